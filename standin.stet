@@ -1,0 +1,3 @@
+// Replaces a private record's contents with invented values that pass and fail the same rules.
+
+pub module
