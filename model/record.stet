@@ -1,0 +1,86 @@
+// A JSON record, taken apart into its shape and a flat list of its values. Every value has a node
+// number, in document order, and the whole record is node 0.
+
+import json
+import ./exact { Exact }
+
+// One value. What a list or an object holds has nodes of its own.
+pub type Value =
+  | null
+  | flag(Bool)
+  | number(Exact)
+  | huge_number  // A number beyond `exact.max_digits`.
+  | text(Text)
+  | list
+  | object
+
+// A list's items are named by their positions.
+pub data Node { parent: Size?, name: Text, children: Map<Text, Size> = Map() }
+
+// `places` has the decimal places that each number is written with, and 0 for any other value.
+pub data Record { nodes: List<Node>, values: List<Value>, places: List<Size> }
+
+pub fn Record.of(tree: json.Tree) -> Record {
+  var record = Record { nodes: [], values: [], places: [] }
+  record.add(tree, none, "")
+  record
+}
+
+fn Record.add(edit self, tree: json.Tree, parent: Size?, name: Str) {
+  node = @nodes.size
+  (value, places) = value_of(tree)
+  @nodes.push(Node { parent, name })
+  @values.push(value)
+  @places.push(places)
+  if parent is some(owner) { @nodes[owner].children[name] = node }
+
+  match tree {
+    :list(items) => for position, item in items { @add(item, node, "{position}") }
+    :object(fields) => for i, member in fields.names { @add(fields.values[i], node, member) }
+    :null | :bool(_) | :number(_) | :text(_) => {}
+  }
+}
+
+// Returns a tree's own value, and its decimal places.
+pub fn value_of(tree: json.Tree) -> (Value, Size) {
+  match tree {
+    :null => (:null, 0)
+    :bool(flag) => (:flag(flag), 0)
+    :number(written) => {
+      (number, places) = exact.parse(written) else return (:huge_number, 0)
+      (:number(number), places)
+    }
+    :text(text) => (:text(text), 0)
+    :list(_) => (:list, 0)
+    :object(_) => (:object, 0)
+  }
+}
+
+// Builds the JSON for a node and all that it holds, which can't include a huge number.
+pub fn Record.tree(self, node: Size = 0) -> json.Tree {
+  children = @nodes[node].children
+  match @values[node] {
+    :null => :null
+    :flag(flag) => :bool(flag)
+    :number(number) => {
+      :number(json.Number.of(number.written(@places[node])) else panic("a decimal is valid JSON"))
+    }
+    :huge_number => panic("a huge number is replaced or refused before it's written")
+    :text(text) => :text(text)
+    :list => :list(children.map((_, child) => @tree(child)))
+    :object => json.from_members(children.map((name, child) => (name[..], @tree(child))))
+  }
+}
+
+// Returns a node's JSON Pointer (RFC 6901), such as /lines/0/price.
+pub fn Record.path(self, node: Size) -> Text {
+  var names = List<Str>(), current = node
+  while @nodes[current].parent is some(parent) {
+    names.push(@nodes[current].name)
+    current = parent
+  }
+
+  names.reversed().map(name => pointer_step(name)).join("")
+}
+
+pub fn pointer_step(name: Str) -> Text { "/" + name.replace("~", "~0").replace("/", "~1") }
