@@ -1,0 +1,88 @@
+// A regular expression as an automaton, so that matching never backtracks.
+
+import ./pattern_syntax { CodeRange, InvalidPattern, Syntax }
+
+// Counts are written out, so without a limit ((a{999}){999}){999} would fill the memory.
+const max_states = 100_000
+
+type State = accept | consume(List<CodeRange>, Size) | fork(List<Size>)
+
+// State 0 is the one that accepts.
+pub type Pattern { states: List<State>, start: Size }
+
+// The states that some text leads to, in order and without the forks.
+pub type Position = List<Size>
+
+pub fn Pattern.parse(source: Str) -> Pattern {
+  var pattern = Pattern { states: [:accept], start: 0 }
+  pattern.start = pattern.compile(pattern_syntax.parse(source), 0)
+  pattern
+}
+
+// Adds states that match `syntax` and then go to `next`, and returns the first.
+fn Pattern.compile(edit self, syntax: Syntax, next: Size) -> Size fails InvalidPattern {
+  var first = next
+  match syntax {
+    :one_char(ranges) => first = @add(:consume(ranges, next))
+    :sequence(parts) => for _, part in reverse parts { first = @compile(part, first) }
+    :either(branches) => {
+      starts = branches.map(branch => @compile(branch, next))
+      first = @add(:fork(starts))
+    }
+    :repeat(part, fewest, most) => {
+      if most is some(limit) {
+        for _ in fewest..limit {
+          once_more = @compile(part, first)
+          first = @add(:fork([once_more, next]))
+        }
+      } else {
+        first = @add(:fork([]))
+        once_more = @compile(part, first)
+        @states[first] = :fork([once_more, next])
+      }
+
+      for _ in 0..fewest { first = @compile(part, first) }
+    }
+  }
+
+  first
+}
+
+fn Pattern.add(edit self, take state: State) -> Size {
+  if @states.size >= max_states {
+    fail InvalidPattern { reason: "its counts make it longer than {max_states} steps" }
+  }
+
+  @states.push(state)
+  @states.size - 1
+}
+
+pub fn Pattern.first_position(self) -> Position { @through_forks([@start]) }
+
+pub fn Pattern.advance(self, position: Position, code: Int) -> Position {
+  @through_forks(position.filter_map(state => {
+    :consume(ranges, next) = @states[state] else return none
+    if ranges.any(range => range.first <= code <= range.last) { next } else { none }
+  }))
+}
+
+fn Pattern.through_forks(self, take pending: List<Size>) -> Position {
+  var seen = Set<Size>(), position = List<Size>()
+  while pending.pop() is some(state) {
+    if seen.has(state) { continue }
+    seen.add(state)
+    if @states[state] is :fork(targets) { pending.extend(targets) } else { position.push(state) }
+  }
+
+  position.sort()
+  position
+}
+
+pub fn is_match(position: Position) -> Bool { position.first() == 0 }
+
+// Returns whether the whole of `text` matches.
+pub fn Pattern.matches(self, text: Str) -> Bool {
+  var position = @first_position()
+  for char in text.chars { position = @advance(position, Int(char)) }
+  is_match(position)
+}
