@@ -1,0 +1,46 @@
+// What a rule can ask of one value by itself.
+
+import time { Date }
+import ../model/pattern { Pattern }
+import ../model/record { Value }
+
+// `matches` and `listed` hold a position in a Catalog.
+pub type Quality =
+  | min_length(Size)
+  | max_length(Size)
+  | max_places(Size)
+  | matches(Size)
+  | listed(Size)
+  | date
+  | luhn
+
+// The patterns and the lists of values that the rules mention.
+pub data Catalog { patterns: List<Pattern> = [], lists: List<Set<Value>> = [] }
+
+pub fn Catalog.has_quality(self, value: Value, quality: Quality) -> Bool {
+  match quality {
+    :min_length(length) => value is :text(text) and text.char_count() >= length
+    :max_length(length) => value is :text(text) and text.char_count() <= length
+    :max_places(places) => value is :number(number) and number.places <= places
+    :matches(index) => value is :text(text) and @patterns[index].matches(text)
+    :listed(index) => @lists[index].has(value)
+    :date => day_of(value) is not none
+    :luhn => value is :text(text) and has_luhn_digit(text)
+  }
+}
+
+// Returns the days since 1970, if the value is a date that's written YYYY-MM-DD.
+pub fn day_of(value: Value) -> Int? {
+  :text(text) = value else return none
+  (try Date.parse(text)).day_number()
+}
+
+fn has_luhn_digit(text: Str) -> Bool {
+  var total = 0
+  for position, byte in text.bytes.reversed() {
+    digit = Int(byte.to_digit(10) else return false)
+    total += if position % 2 == 0 { digit } else { digit * 2 % 10 + digit / 5 }
+  }
+
+  not text.is_empty() and total % 10 == 0
+}

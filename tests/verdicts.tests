@@ -1,0 +1,48 @@
+import json
+import standin { Verdict }
+import ./helpers { rules_of, tree }
+
+// Checks each item of a JSON list, and returns + for a pass and - for a failure.
+fn marks(check: Str, items: Str) -> Text {
+  found = standin.verdicts(tree(items), rules_of([("/*", check)]))
+  found.map(verdict => if verdict.passed { "+" } else { "-" }).join("")
+}
+
+expect marks(`"present"`, `[null, false, "", []]`) == "-+++"
+expect marks(`{"kind":"number"}`, `[1, "1", null]`) == "+--"
+expect marks(`{"min_length":2}`, `["é", "ab", [1, 2], {"a":1}, 100]`) == "-++--"
+expect marks(`{"max_length":1}`, `["é", "ab", [1, 2], {"a":1}, 1]`) == "+--+-"
+expect marks(`{"max_places":1}`, `[1, 1.50, 1.25, 1e-2, "1"]`) == "++---"
+expect marks(`{"pattern":"[0-9]+"}`, `["12", "1a", 12]`) == "+--"
+expect marks(`{"one_of":[1, "a", null]}`, `[1.0, "1", "a", null, true, []]`) == "+-++--"
+expect marks(`"date"`, `["2024-02-29", "2023-02-29", "2024-2-9", 20240229]`) == "+---"
+expect marks(`"luhn"`, `["79927398713", "79927398710", "", "0 0", 0]`) == "+----"
+expect marks(`{"at":["*", "present"]}`, `[[1, 2], [1, null], [], 3]`) == "+-++"
+expect marks(`{"at":["a", {"max_length":9}]}`, `[{"a":""}, {}]`) == "+-"
+expect marks(`{"all_of":["present", {"kind":"text"}]}`, `["a", 1]`) == "+-"
+expect marks(`{"any_of":["date", "luhn"]}`, `["0", "2020-01-01", "a"]`) == "++-"
+expect marks(`{"none_of":["date", "luhn"]}`, `["0", "2020-01-01", "a"]`) == "--+"
+expect marks(`{"when":["present", "date"]}`, `[null, "2020-01-01", "a"]`) == "++-"
+
+test "a verdict names its rule and its path, even where a value is missing" {
+  rules = rules_of([("/lines/*/sku", `"present"`), ("", `{"kind":"object"}`)])
+  expect standin.verdicts(tree(`{"lines":[{"sku":"a"},{}]}`), rules) == [
+    Verdict { rule: "r0", path: "/lines/0/sku", passed: true },
+    Verdict { rule: "r0", path: "/lines/1/sku", passed: false },
+    Verdict { rule: "r1", path: "", passed: true },
+  ]
+}
+
+test "a mistake in a rule is reported, even if the record doesn't reach it" {
+  check =
+    each(`{"pattern":"("}`, `{"at":["a/..","date"]}`, `{"one_of":[[]]}`, `{"one_of":[1e9999]}`)
+  expect standin.verdicts(tree("[]"), rules_of([("/*", check)])) fails :invalid_rule("r0", _)
+}
+
+expect standin.read_rules(`[{"name":"a","ta":"/b","check":"date"}]`) fails json.Error { .. }
+
+test "a huge number is refused only if a rule reads it" {
+  record = tree(`{"a":1e999999999,"b":1}`)
+  expect standin.verdicts(record, rules_of([("/a", `"present"`)])) fails :number_too_long("/a")
+  expect standin.verdicts(record, rules_of([("/b", `"present"`)]))[0].passed
+}
