@@ -11,6 +11,8 @@ import ./rules/rulebook { Rulebook }
 pub type Rule = language.Rule
 pub type Check = language.Check
 pub type Kind = language.Kind
+pub type Term = language.Term
+pub type Relation = language.Relation
 pub type Verdict = language.Verdict
 pub type Problem = language.Problem
 

@@ -20,11 +20,43 @@ pub type Check =
   | one_of(List<json.Tree>)
   | date
   | luhn
+  | less_than(json.Tree)
+  | at_most(json.Tree)
+  | at_least(json.Tree)
+  | greater_than(json.Tree)
+  | compare(Term, Relation, Term)
+  | ascending(Text)
+  | unique(Text)
+  | refers_to(Text)
   | at(Text, Check)
   | all_of(List<Check>)
   | any_of(List<Check>)
   | none_of(List<Check>)
   | when(Check, Check)
+
+pub type Term =
+  | field(Text)
+  | number(json.Number)
+  | sum(Text)
+  | count(Text)
+  | days(Text)
+  | plus(Term, Term)
+  | minus(Term, Term)
+  | times(Term, Term)
+
+pub type Relation = equal | not_equal | less_than | at_most | at_least | greater_than
+
+// `order` is negative, zero or positive, as the left side is below, at or above the right.
+pub fn Relation.holds(self, order: Int) -> Bool {
+  match self {
+    :equal => order == 0
+    :not_equal => order != 0
+    :less_than => order < 0
+    :at_most => order <= 0
+    :at_least => order >= 0
+    :greater_than => order > 0
+  }
+}
 
 pub data Verdict { rule: Text, path: Text, passed: Bool }
 

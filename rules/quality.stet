@@ -13,6 +13,8 @@ pub type Quality =
   | listed(Size)
   | date
   | luhn
+  | before(Text)
+  | after(Text)
 
 // The patterns and the lists of values that the rules mention.
 pub data Catalog { patterns: List<Pattern> = [], lists: List<Set<Value>> = [] }
@@ -26,6 +28,8 @@ pub fn Catalog.has_quality(self, value: Value, quality: Quality) -> Bool {
     :listed(index) => @lists[index].has(value)
     :date => day_of(value) is not none
     :luhn => value is :text(text) and has_luhn_digit(text)
+    :before(limit) => value is :text(text) and text < limit
+    :after(limit) => value is :text(text) and text > limit
   }
 }
 

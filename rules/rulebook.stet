@@ -2,25 +2,42 @@
 // mistake in a rule is found here, whether or not a record would reach it.
 
 import json
+import ../model/exact { Exact }
 import ../model/pattern { Pattern }
 import ../model/record { Value, value_of }
 import ../model/selector { Selector }
-import ./language { Check, Kind, Problem, Rule }
+import ./language { Check, Kind, Problem, Relation, Rule, Term }
 import ./quality { Catalog, Quality }
 
 pub type Test =
   | present
   | kind(Kind)
   | has(Quality)
+  | compare(Formula, Relation, Formula)
+  | ascending(Selector)
+  | unique(Selector)
+  | refers_to(Selector)
   | at(Selector, Test)
   | all_of(List<Test>)
   | negation(Test)
+
+pub type Operator = add | multiply
+
+pub type Formula =
+  | field(Selector)
+  | constant(Exact)
+  | sum(Selector)
+  | count(Selector)
+  | days(Selector)
+  | combine(Formula, Operator, Formula)
 
 pub data ParsedRule { name: Text, at: Selector, test: Test }
 
 pub data Rulebook { rules: List<ParsedRule> = [], catalog: Catalog = Catalog {} }
 
 data Mistake { reason: Text }
+
+const too_many_digits = Mistake { reason: "a number has too many digits" }
 
 pub fn Rulebook.parse(rules: [Rule]) -> Rulebook {
   var book = Rulebook {}
@@ -48,6 +65,14 @@ fn Rulebook.parse_check(edit self, check: Check) -> Test fails Mistake {
     :one_of(choices) => :has(@add_list(choices))
     :date => :has(:date)
     :luhn => :has(:luhn)
+    :less_than(limit) => @parse_limit(:less_than, limit)
+    :at_most(limit) => @parse_limit(:at_most, limit)
+    :at_least(limit) => @parse_limit(:at_least, limit)
+    :greater_than(limit) => @parse_limit(:greater_than, limit)
+    :compare(left, relation, right) => :compare(@parse_term(left), relation, @parse_term(right))
+    :ascending(path) => :ascending(@parse_path(path))
+    :unique(path) => :unique(@parse_path(path))
+    :refers_to(path) => :refers_to(@parse_path(path))
     :at(path, inner) => :at(@parse_path(path), @parse_check(inner))
     :all_of(checks) => :all_of(checks.map(each => @parse_check(each)))
     :none_of(checks) => :all_of(checks.map(each => Test.negation(@parse_check(each))))
@@ -56,6 +81,43 @@ fn Rulebook.parse_check(edit self, check: Check) -> Test fails Mistake {
       :negation(:all_of([@parse_check(condition), :negation(@parse_check(then))]))
     }
   }
+}
+
+fn Rulebook.parse_limit(edit self, relation: Relation, limit: json.Tree) -> Test {
+  match parse_constant(limit) {
+    :number(number) => :compare(:field(@parse_path("")), relation, :constant(number))
+    :text(text) => {
+      var tests: List<Test> = [:kind(:text)]
+      if relation is :less_than { tests.push(:has(:before(text))) }
+      if relation is :at_most { tests.push(:negation(:has(:after(text)))) }
+      if relation is :at_least { tests.push(:negation(:has(:before(text)))) }
+      if relation is :greater_than { tests.push(:has(:after(text))) }
+      :all_of(tests)
+    }
+    else => fail Mistake { reason: "a limit isn't a number or a text" }
+  }
+}
+
+fn Rulebook.parse_term(edit self, term: Term) -> Formula fails Mistake {
+  match term {
+    :field(path) => :field(@parse_single_path(path))
+    :number(number) => :constant((exact.parse(number) else fail too_many_digits).0)
+    :sum(path) => :sum(@parse_path(path))
+    :count(path) => :count(@parse_path(path))
+    :days(path) => :days(@parse_single_path(path))
+    :plus(left, right) => :combine(@parse_term(left), :add, @parse_term(right))
+    :times(left, right) => :combine(@parse_term(left), :multiply, @parse_term(right))
+    :minus(left, right) => {
+      negated = Formula.combine(:constant(Exact.from_int(-1)), :multiply, @parse_term(right))
+      :combine(@parse_term(left), :add, negated)
+    }
+  }
+}
+
+fn Rulebook.parse_single_path(edit self, path: Str) -> Selector {
+  parsed = @parse_path(path)
+  if not parsed.is_single() { fail Mistake { reason: "\"{path}\" has to name one value" } }
+  parsed
 }
 
 fn Rulebook.parse_path(edit self, path: Str) -> Selector {
@@ -79,6 +141,6 @@ fn Rulebook.add_list(edit self, choices: [json.Tree]) -> Quality {
 fn parse_constant(constant: json.Tree) -> Value {
   value = value_of(constant).0
   if value is :list | :object { fail Mistake { reason: "a constant is a list or an object" } }
-  if value is :huge_number { fail Mistake { reason: "a number has too many digits" } }
+  if value is :huge_number { fail too_many_digits }
   value
 }
