@@ -1,0 +1,202 @@
+// A slow and plain reading of the rules, which shares no code with the package. It knows only the
+// patterns that worlds.tests draws, and no escapes in paths.
+
+import big { Integer }
+import json { Tree }
+import standin { Check, Relation, Rule, Term, Verdict }
+import time { Date }
+
+pub type Names = List<Text>
+
+data Fraction { top: Integer, bottom: Integer }
+
+pub fn plain_verdicts(record: Tree, rules: [Rule]) -> List<Verdict> {
+  rules.flat_map(rule => select(record, [], rule.at).map(here => {
+    Verdict { rule: rule.name, path: pointer(here), passed: passes(record, here, rule.check) }
+  }))
+}
+
+pub fn pointer(names: Names) -> Text { names.map(name => "/{name}").join("") }
+
+pub fn child_names(value: Tree?) -> List<Text> {
+  match value {
+    some(:list(items)) => List.filled_by(items.size, i => "{i}")
+    some(:object(fields)) => fields.names
+    else => []
+  }
+}
+
+pub fn look_up(value: Tree, names: [Text]) -> Tree? {
+  [name, ..] = names else return value
+  if value is :list(items) { return look_up(try items.get(try name.to_int()), names[1..]) }
+  look_up(try value.get(name), names[1..])
+}
+
+pub fn select(record: Tree, here: Names, path: Str) -> List<Names> {
+  var places: List<Names> = [if path.starts_with("/") { [] } else { here }]
+  for part in path.split('/').filter(each => not each.is_empty()) {
+    places = places.flat_map(place => step(record, place, part))
+  }
+
+  places
+}
+
+fn step(record: Tree, place: Names, part: Str) -> List<Names> {
+  if part == ".." { return [copy place[..max(place.size - 1, 0)]] }
+  if part == "*" {
+    return child_names(look_up(record, place)).map(name => place + [name])
+  }
+
+  [place + ["{part}"]]
+}
+
+fn single(record: Tree, here: Names, path: Str) -> Tree? {
+  look_up(record, select(record, here, path)[0])
+}
+
+fn present(record: Tree, here: Names, path: Str) -> List<Tree> {
+  found = select(record, here, path).filter_map(place => look_up(record, place))
+  found.filter(value => value is not :null)
+}
+
+fn passes(record: Tree, here: Names, check: Check) -> Bool {
+  value = look_up(record, here)
+  match check {
+    :present => value is not none | some(:null)
+    :kind(kind) => value is some(found) and kind_name(found) == kind.name
+    :min_length(limit) => length(value) is some(size) and size >= limit
+    :max_length(limit) => length(value) is some(size) and size <= limit
+    :max_places(places) => fraction(value) is some(f) and {
+      f.top.mul_int(10.pow(places)).div_rem_floor(f.bottom)?.remainder == Integer.from_int(0)
+    }
+    :pattern(source) => value is some(:text(text)) and matches(source, text)
+    :one_of(choices) => choices.any(choice => relates(value, :equal, choice))
+    :date => day(value) is not none
+    :luhn => value is some(:text(text)) and is_luhn(text)
+    :less_than(limit) => relates(value, :less_than, limit)
+    :at_most(limit) => relates(value, :at_most, limit)
+    :at_least(limit) => relates(value, :at_least, limit)
+    :greater_than(limit) => relates(value, :greater_than, limit)
+    :compare(:field(a), relation, :field(b)) => {
+      relates(single(record, here, a), relation, single(record, here, b))
+    }
+    :compare(left, relation, right) => {
+      a = amount(record, here, left) else return false
+      b = amount(record, here, right) else return false
+      in_relation(a.top.mul(b.bottom).compare(b.top.mul(a.bottom)), relation)
+    }
+    :ascending(path) => {
+      found = present(record, here, path)
+      for i in 1..found.size {
+        if not relates(found[i - 1], :at_most, found[i]) { return false }
+      }
+
+      true
+    }
+    :unique(path) => {
+      found = present(record, here, path)
+      found.all(a => found.count(b => relates(a, :equal, b)) == 1)
+    }
+    :refers_to(path) => present(record, here, path).any(target => relates(value, :equal, target))
+    :at(path, inner) => select(record, here, path).all(place => passes(record, place, inner))
+    :all_of(checks) => checks.all(inner => passes(record, here, inner))
+    :any_of(checks) => checks.any(inner => passes(record, here, inner))
+    :none_of(checks) => not checks.any(inner => passes(record, here, inner))
+    :when(condition, then) => not passes(record, here, condition) or passes(record, here, then)
+  }
+}
+
+table kind_name(value: Tree) -> Str {
+  :null      => "null"
+  :bool(_)   => "bool"
+  :number(_) => "number"
+  :text(_)   => "text"
+  :list(_)   => "list"
+  :object(_) => "object"
+}
+
+fn length(value: Tree?) -> Int? {
+  match value {
+    some(:text(text)) => text.char_list().size
+    some(:list(_)) | some(:object(_)) => child_names(value).size
+    else => none
+  }
+}
+
+fn matches(source: Str, text: Str) -> Bool {
+  match source {
+    "[0-9]+" => not text.is_empty() and text.bytes.all(byte => byte.is_digit())
+    "a.*" => text.starts_with("a")
+    "[ab]" => text == "a" or text == "b"
+    else => panic("an unknown pattern")
+  }
+}
+
+fn is_luhn(text: Str) -> Bool {
+  if not matches("[0-9]+", text) { return false }
+  var total = 0
+  for i, byte in text.bytes {
+    digit = Int(byte - '0')
+    total += if (text.size - i) % 2 == 0 { [0, 2, 4, 6, 8, 1, 3, 5, 7, 9][digit] } else { digit }
+  }
+
+  total % 10 == 0
+}
+
+pub fn relates(left: Tree?, relation: Relation, right: Tree?) -> Bool {
+  match (left else return false, right else return false) {
+    (:number(a), :number(b)) => in_relation(a.compare(b) else panic("a huge number"), relation)
+    (:text(a), :text(b)) => in_relation(if a == b { 0 } else if a > b { 1 } else { -1 }, relation)
+    (:list(_), _) | (:object(_), _) | (_, :list(_)) | (_, :object(_)) => false
+    (a, b) => relation == if a == b { :equal } else { :not_equal }
+  }
+}
+
+fn in_relation(order: Int, relation: Relation) -> Bool {
+  if order < 0 { return relation is :less_than | :at_most | :not_equal }
+  if order > 0 { return relation is :greater_than | :at_least | :not_equal }
+  relation is :equal | :at_most | :at_least
+}
+
+fn day(value: Tree?) -> Int? {
+  :text(text) = try value else return none
+  (try Date.parse(text)).day_number()
+}
+
+fn whole(n: Int) -> Fraction {
+  Fraction { top: Integer.from_int(n), bottom: Integer.from_int(1) }
+}
+
+fn fraction(value: Tree?) -> Fraction? {
+  :number(number) = try value else return none
+  if number.source == "1e2" { return whole(100) }
+  Fraction {
+    top: try Integer.parse_decimal(number.source.replace(".", "")),
+    bottom: Integer.from_int(10).pow((number.source.cut('.').1 else "").size),
+  }
+}
+
+fn add(a: Fraction, b: Fraction, sign: Int) -> Fraction {
+  top = a.top.mul(b.bottom).add(b.top.mul(a.bottom).mul_int(sign))
+  Fraction { top, bottom: a.bottom.mul(b.bottom) }
+}
+
+fn amount(record: Tree, here: Names, term: Term) -> Fraction? {
+  match term {
+    :field(path) => fraction(single(record, here, path))
+    :number(number) => fraction(:number(number))
+    :count(path) => whole(present(record, here, path).size)
+    :days(path) => whole(try day(single(record, here, path)))
+    :sum(path) => {
+      var total = whole(0)
+      for value in present(record, here, path) { total = add(total, try fraction(value), 1) }
+      total
+    }
+    :plus(a, b) => add(try amount(record, here, a), try amount(record, here, b), 1)
+    :minus(a, b) => add(try amount(record, here, a), try amount(record, here, b), -1)
+    :times(a, b) => {
+      (x, y) = (try amount(record, here, a), try amount(record, here, b))
+      Fraction { top: x.top.mul(y.top), bottom: x.bottom.mul(y.bottom) }
+    }
+  }
+}

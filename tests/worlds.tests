@@ -1,0 +1,112 @@
+// Draws records and rules from few enough names and values that they often meet.
+
+import json
+import random { Rng }
+import standin { Check, Kind, Relation, Rule, Term }
+import ./helpers { tree }
+
+pub data World { record: json.Tree, rules: List<Rule> }
+
+const numbers: List<Text> = ["0", "1", "2", "3", "2.0", "-4", "0.5", "12.25", "1e2", "7351"]
+
+const texts: List<Text> = [
+  "", "a", "b", "ab", "é", "18", "26", "7", "2024-02-28", "2024-03-01", "2023-02-29", "2024",
+]
+
+const single_paths: List<Text> = ["", "a", "b", "../a", "../b", "/a", "/b", "/c", "/rows/0/a"]
+const plural_paths: List<Text> = ["/items/*", "/rows/*/a", "/rows/*/b", "/rows/*", "*", "/*"]
+
+pub fn draw_world(seed: Int) -> World {
+  var rng = random.new(seed), rules = List<Rule>()
+  for index in 0..=rng.below(6) {
+    rules.push(Rule { name: "r{index}", at: draw_path(edit rng), check: draw_check(edit rng, 2) })
+  }
+
+  World { record: draw_record(edit rng), rules }
+}
+
+fn pick<T: Copy>(edit rng: Rng, choices: [T]) -> T { choices[rng.below(choices.size)] }
+
+fn draw_record(edit rng: Rng) -> json.Tree {
+  // Some records are all numbers or all texts, so that whole sums and orderings hold.
+  text_share = pick(edit rng, [0.0, 0.5, 1.0])
+  var record = draw_object(edit rng, text_share)
+  var items = List<json.Tree>()
+  var rows = List<json.Tree>()
+  for _ in 0..rng.below(5) { items.push(draw_value(edit rng, text_share)) }
+  for _ in 0..rng.below(4) { rows.push(draw_object(edit rng, text_share)) }
+  _ = record.put("items", :list(items))
+  _ = record.put("rows", :list(rows))
+  record
+}
+
+fn draw_object(edit rng: Rng, text_share: F64) -> json.Tree {
+  var object = json.from_members([])
+  for name in ["a", "b", "c"] {
+    if rng.chance(0.9) { _ = object.put(name, draw_value(edit rng, text_share)) }
+  }
+
+  object
+}
+
+fn draw_value(edit rng: Rng, text_share: F64) -> json.Tree {
+  if rng.chance(0.1) { return tree(pick(edit rng, ["null", "true", "false"])) }
+  if rng.chance(text_share) { :text(pick(edit rng, texts)) } else { :number(draw_number(edit rng)) }
+}
+
+fn draw_number(edit rng: Rng) -> json.Number {
+  json.Number.of(pick(edit rng, numbers)) else panic("not a number")
+}
+
+fn draw_limit(edit rng: Rng) -> json.Tree {
+  if rng.chance(0.5) { :text(pick(edit rng, texts)) } else { :number(draw_number(edit rng)) }
+}
+
+fn draw_path(edit rng: Rng) -> Text {
+  if rng.chance(0.5) { pick(edit rng, single_paths) } else { pick(edit rng, plural_paths) }
+}
+
+fn draw_check(edit rng: Rng, depth: Int) -> Check {
+  match rng.below(if depth > 0 { 26 } else { 21 }) {
+    0 => :present
+    1 => :kind(pick(edit rng, Kind.all))
+    2 => :min_length(rng.below(4))
+    3 => :max_length(rng.below(4))
+    4 => :max_places(rng.below(2))
+    5 => :pattern(pick(edit rng, ["[0-9]+", "a.*", "[ab]"]))
+    6 => :one_of(List.filled_by(rng.below(6), _ => draw_value(edit rng, 0.5)))
+    7 => :date
+    8 => :luhn
+    9 => :less_than(draw_limit(edit rng))
+    10 => :at_most(draw_limit(edit rng))
+    11 => :at_least(draw_limit(edit rng))
+    12 => :greater_than(draw_limit(edit rng))
+    13 => :ascending(draw_path(edit rng))
+    14 => :unique(draw_path(edit rng))
+    15 => :refers_to(draw_path(edit rng))
+    16 | 17 => {
+      (left, right) = (pick(edit rng, single_paths), pick(edit rng, single_paths))
+      :compare(:field(left), pick(edit rng, Relation.all), :field(right))
+    }
+    18..=20 =>
+      :compare(draw_term(edit rng, 2), pick(edit rng, Relation.all), draw_term(edit rng, 1))
+    21 => :at(draw_path(edit rng), draw_check(edit rng, depth - 1))
+    22 => :all_of(List.filled_by(rng.below(4), _ => draw_check(edit rng, depth - 1)))
+    23 => :any_of(List.filled_by(rng.below(4), _ => draw_check(edit rng, depth - 1)))
+    24 => :none_of(List.filled_by(rng.below(4), _ => draw_check(edit rng, depth - 1)))
+    else => :when(draw_check(edit rng, depth - 1), draw_check(edit rng, depth - 1))
+  }
+}
+
+fn draw_term(edit rng: Rng, depth: Int) -> Term {
+  match rng.below(if depth > 0 { 10 } else { 7 }) {
+    0..=2 => :field(pick(edit rng, single_paths))
+    3 => :number(draw_number(edit rng))
+    4 => :sum(draw_path(edit rng))
+    5 => :count(draw_path(edit rng))
+    6 => :days(pick(edit rng, single_paths))
+    7 => :plus(draw_term(edit rng, depth - 1), draw_term(edit rng, depth - 1))
+    8 => :minus(draw_term(edit rng, depth - 1), draw_term(edit rng, depth - 1))
+    else => :times(draw_term(edit rng, depth - 1), draw_term(edit rng, depth - 1))
+  }
+}
