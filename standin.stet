@@ -3,8 +3,11 @@
 pub module
 
 import json
+import random { Rng }
 import ./model/record { Record }
-import ./rules/judge
+import ./promises/survival { Sighting }
+import ./promises/unread
+import ./rules/judge { Findings }
 import ./rules/language
 import ./rules/rulebook { Rulebook }
 
@@ -16,6 +19,26 @@ pub type Relation = language.Relation
 pub type Verdict = language.Verdict
 pub type Problem = language.Problem
 
+// Only `record` is for sharing. The other fields describe the original.
+pub data Substitute {
+  record: json.Tree,
+  // The original values that are still in `record`, in the original's order.
+  survivors: List<Survivor>,
+  // Member names are always kept. These are the ones that no rule spells out, and so may be data.
+  unknown_names: List<Text>,
+}
+
+pub data Survivor {
+  path: Text,
+  value: json.Tree,
+  found: Found,
+  // The rules that read the value at `path`.
+  read_by: List<Text>,
+}
+
+// A value is still in its own place, or else the value or the name at a path is spelled like it.
+pub type Found = unchanged | as_value(path: Text) | as_name(path: Text)
+
 // Reads a JSON list of rules. An unknown member is refused, since a misspelled "at" would silently
 // apply a rule to the whole record.
 pub fn read_rules(source: [u8]) -> List<Rule> fails json.Error {
@@ -26,4 +49,45 @@ pub fn read_rules(source: [u8]) -> List<Rule> fails json.Error {
 // then of the record.
 pub fn verdicts(record: json.Tree, rules: [Rule]) -> List<Verdict> fails Problem {
   judge.examine(Record.of(record), Rulebook.parse(rules)).verdicts
+}
+
+// Invents a record that gets the same verdicts as `record`.
+pub fn substitute(record: json.Tree, rules: [Rule], edit rng: Rng) -> Substitute fails Problem {
+  book = Rulebook.parse(rules)
+  original = Record.of(record)
+  findings = judge.examine(original, book)
+  is_read = findings.readers.map(readers => not readers.is_empty())
+
+  var draft = unread.blank(original, is_read)
+  unread.fill(edit draft, is_read, edit rng)
+  invented = draft.tree()
+
+  sightings = survival.find_sightings(original, Record.of(invented))
+  Substitute {
+    record: invented,
+    survivors: sightings.map(sighting => describe(sighting, original, findings, rules)),
+    unknown_names: unknown_names(original, book),
+  }
+}
+
+fn describe(sighting: Sighting, original: Record, findings: Findings, rules: [Rule]) -> Survivor {
+  Survivor {
+    path: original.path(sighting.node),
+    value: original.tree(sighting.node),
+    found: match sighting.spot {
+      :in_place => :unchanged
+      :value_of(node) => :as_value(original.path(node))
+      :name_of(node) => :as_name(original.path(node))
+    },
+    read_by: findings.readers[sighting.node].map(index => rules[index].name),
+  }
+}
+
+fn unknown_names(original: Record, book: Rulebook) -> List<Text> {
+  var names = Set<Text>()
+  for index, node in original.nodes {
+    if original.is_member(index) and not book.names.has(node.name) { names.add(node.name) }
+  }
+
+  names.keys()
 }

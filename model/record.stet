@@ -72,6 +72,14 @@ pub fn Record.tree(self, node: Size = 0) -> json.Tree {
   }
 }
 
+// An empty list or object is a leaf too.
+pub fn Record.is_leaf(self, node: Size) -> Bool { @nodes[node].children.is_empty() }
+
+// Returns whether the node is in an object, so that its name is written in the JSON.
+pub fn Record.is_member(self, node: Size) -> Bool {
+  @nodes[node].parent is some(parent) and @values[parent] is :object
+}
+
 // Returns a node's JSON Pointer (RFC 6901), such as /lines/0/price.
 pub fn Record.path(self, node: Size) -> Text {
   var names = List<Str>(), current = node

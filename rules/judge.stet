@@ -7,13 +7,16 @@ import ./language { Kind, Problem, Relation, Verdict }
 import ./quality { Quality, day_of }
 import ./rulebook { Formula, Operator, Rulebook, Test }
 
-// The verdicts are in the order of the rules, and then of the record.
-pub data Findings { verdicts: List<Verdict> = [] }
+pub data Findings {
+  verdicts: List<Verdict> = [],  // In the order of the rules, and then of the record.
+  readers: List<List<Size>>,     // The rules that read each node.
+}
 
 type Judge {
   record: read Record,
   book: read Rulebook,
   findings: Findings,
+  rule_index: Size = 0,
   // A rule on each of n lines may look at all n of them, so what it finds there is remembered.
   sums: Map<(Selector, Place), Exact?> = Map(),
   counts: Map<(Selector, Place), Size> = Map(),
@@ -21,17 +24,22 @@ type Judge {
 }
 
 pub fn examine(record: Record, book: Rulebook) -> Findings {
-  var judge = Judge { record, book, findings: Findings {} }
-  for rule in book.rules {
+  var findings = Findings { readers: List.filled(record.nodes.size, List<Size>()) }
+  for rule_index, rule in book.rules {
+    var judge = Judge { record, book, findings, rule_index }
     for place in rule.at.select(record, Place { node: 0 }) {
       passed = judge.passes(rule.test, place)
       judge.findings.verdicts.push(Verdict { rule: rule.name, path: place.path(record), passed })
     }
+
+    findings = judge.findings
   }
 
-  judge.findings
+  findings
 }
 
+// Every part of a test is tried, even once its verdict is settled, so that which values are read
+// depends only on the record's shape.
 fn Judge.passes(edit self, test: Test, here: Place) -> Bool fails Problem {
   match test {
     :present => @visit(here) is some(node) and @record.values[node] is not :null
@@ -61,6 +69,8 @@ fn Judge.passes(edit self, test: Test, here: Place) -> Bool fails Problem {
 fn Judge.visit(edit self, place: Place) -> Size? {
   node = try place.found()
   if @record.values[node] is :huge_number { fail Problem.number_too_long(@record.path(node)) }
+  edit readers = @findings.readers[node]
+  if readers.last() != @rule_index { readers.push(@rule_index) }
   node
 }
 

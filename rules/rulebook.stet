@@ -33,7 +33,11 @@ pub type Formula =
 
 pub data ParsedRule { name: Text, at: Selector, test: Test }
 
-pub data Rulebook { rules: List<ParsedRule> = [], catalog: Catalog = Catalog {} }
+pub data Rulebook {
+  rules: List<ParsedRule> = [],
+  catalog: Catalog = Catalog {},
+  names: Set<Text> = Set(),  // Those that the rules' paths spell out.
+}
 
 data Mistake { reason: Text }
 
@@ -121,7 +125,12 @@ fn Rulebook.parse_single_path(edit self, path: Str) -> Selector {
 }
 
 fn Rulebook.parse_path(edit self, path: Str) -> Selector {
-  Selector.parse(path) else fail Mistake { reason: "\"{path}\" isn't a path" }
+  parsed = Selector.parse(path) else fail Mistake { reason: "\"{path}\" isn't a path" }
+  for step in parsed.steps {
+    if step is :named(name) { @names.add(name) }
+  }
+
+  parsed
 }
 
 fn Rulebook.add_pattern(edit self, source: Str) -> Quality {

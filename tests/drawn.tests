@@ -1,12 +1,74 @@
 // The package's promises, on drawn records and rules.
 
-import standin
-import ./plain { plain_verdicts }
-import ./worlds { draw_world }
+import json { Tree }
+import random
+import standin { Substitute }
+import ./helpers { tree }
+import ./plain { Names, child_names, look_up, paths_read, plain_verdicts, pointer, relates }
+import ./worlds { World, draw_world }
+
+fn substitute_in(world: World, seed: Int) -> Substitute {
+  var rng = random.new(seed)
+  standin.substitute(world.record, world.rules, edit rng)
+}
+
+fn leaves(record: Tree, here: Names) -> List<Names> {
+  names = child_names(look_up(record, here))
+  if names.is_empty() { [here] } else { names.flat_map(name => leaves(record, here + [name])) }
+}
+
+// Changes each value that isn't at one of the paths in `kept` to another of its type.
+fn scramble(value: Tree, path: Str, kept: Set<Text>) -> Tree {
+  match value {
+    :list(items) => :list(List.filled_by(items.size, i => scramble(items[i], "{path}/{i}", kept)))
+    :object(fields) => json.from_members(List.filled_by(fields.names.size, i => {
+      (fields.names[i][..], scramble(fields.values[i], "{path}/{fields.names[i]}", kept))
+    }))
+    :bool(flag) if not kept.has(path) => :bool(not flag)
+    :number(_) if not kept.has(path) => tree(if path.size % 2 == 0 { "-0.125" } else { "1e9999" })
+    :text(_) if not kept.has(path) => :text("a secret at {path}")
+    else => value
+  }
+}
 
 test "verdicts agree with a plain reading of the rules" (seed: Int) {
   for round in 0..10 {
     world = draw_world(seed *% 10 +% round)
     expect standin.verdicts(world.record, world.rules) == plain_verdicts(world.record, world.rules)
   }
+}
+
+test "a substitute has the same shape and the same verdicts" (seed: Int) {
+  for round in 0..10 {
+    world = draw_world(seed *% 10 +% round)
+    made = substitute_in(world, seed)
+    expect leaves(made.record, []) == leaves(world.record, [])
+    expect plain_verdicts(made.record, world.rules) == plain_verdicts(world.record, world.rules)
+  }
+}
+
+test "every value that's still there is listed, and every listing is true" (seed: Int) {
+  world = draw_world(seed)
+  made = substitute_in(world, seed)
+  places = leaves(world.record, [])
+  for place in places {
+    (before, after) = (look_up(world.record, place), look_up(made.record, place))
+    listed = made.survivors.first_where(survivor => survivor.path == pointer(place))
+    expect (listed?.found == :unchanged) == (before == after or relates(before, :equal, after))
+    if listed is some(survivor) {
+      expect survivor.value == before or relates(survivor.value, :equal, before)
+    } else if before is some(:text(_)) | some(:number(_)) {
+      expect not places.any(other => relates(before, :equal, look_up(made.record, other)))
+    }
+  }
+}
+
+test "what no rule reads has no effect on the substitute" (seed: Int) {
+  world = draw_world(seed)
+  other = World {
+    ..world,
+    record: scramble(world.record, "", paths_read(world.record, world.rules)),
+  }
+
+  expect substitute_in(other, seed).record == substitute_in(world, seed).record
 }

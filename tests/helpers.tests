@@ -1,5 +1,7 @@
 import json
-import standin { Rule }
+import random
+import standin { Rule, Substitute }
+import ./plain { look_up }
 
 pub fn tree(source: Str) -> json.Tree { json.parse(source).tree() }
 
@@ -11,4 +13,19 @@ pub fn rules_of(checks: [(Str, Str)]) -> List<Rule> {
   }
 
   standin.read_rules("[{written.join(",")}]")
+}
+
+pub fn substitute_for(record: Str, checks: [(Str, Str)], seed: Int) -> Substitute {
+  var rng = random.new(seed)
+  standin.substitute(tree(record), rules_of(checks), edit rng)
+}
+
+// Returns the paths whose values are still in their own places.
+pub fn unchanged(made: Substitute) -> List<Text> {
+  made.survivors.filter(each => each.found is :unchanged).map(each => each.path)
+}
+
+// Returns the substitute's value at a path such as lines/0/price.
+pub fn value_at(made: Substitute, path: Str) -> json.Tree {
+  look_up(made.record, path.split('/').map(name => "{name}")) else panic("nothing is at {path}")
 }

@@ -200,3 +200,33 @@ fn amount(record: Tree, here: Names, term: Term) -> Fraction? {
     }
   }
 }
+
+// Returns the paths that the rules mention, whatever the verdicts.
+pub fn paths_read(record: Tree, rules: [Rule]) -> Set<Text> {
+  places = rules.flat_map(rule => read_by_check(record, [], :at(rule.at, rule.check)))
+  Set.of(places.map(place => pointer(place)))
+}
+
+fn read_by_check(record: Tree, here: Names, check: Check) -> List<Names> {
+  match check {
+    :compare(a, _, b) => read_by_term(record, here, a) + read_by_term(record, here, b)
+    :ascending(path) | :unique(path) => select(record, here, path)
+    :refers_to(path) => select(record, here, path) + [here]
+    :at(path, inner) => select(record, here, path).flat_map(p => read_by_check(record, p, inner))
+    :all_of(checks) | :any_of(checks) | :none_of(checks) => {
+      checks.flat_map(inner => read_by_check(record, here, inner))
+    }
+    :when(a, b) => read_by_check(record, here, a) + read_by_check(record, here, b)
+    else => [here]
+  }
+}
+
+fn read_by_term(record: Tree, here: Names, term: Term) -> List<Names> {
+  match term {
+    :number(_) => []
+    :field(path) | :sum(path) | :count(path) | :days(path) => select(record, here, path)
+    :plus(a, b) | :minus(a, b) | :times(a, b) => {
+      read_by_term(record, here, a) + read_by_term(record, here, b)
+    }
+  }
+}

@@ -1,0 +1,44 @@
+// Finds the original values that are still in a substitute, by comparing the two records.
+
+import ../model/record { Record, Value }
+
+// Where a substitute shows a value: in its own place, as another node's value, or as a node's name.
+pub type Spot = in_place | value_of(Size) | name_of(Size)
+
+pub data Sighting { node: Size, spot: Spot }
+
+// The two records have the same shape.
+pub fn find_sightings(original: Record, substitute: Record) -> List<Sighting> {
+  shown = index_spellings(substitute)
+  var sightings = List<Sighting>()
+  for node in 0..original.values.size {
+    if original.is_leaf(node) and original.values[node] == substitute.values[node] {
+      sightings.push(Sighting { node, spot: :in_place })
+    } else if spelling(original.values[node]) is some(text) and shown.get(text) is some(spot) {
+      sightings.push(Sighting { node, spot })
+    }
+  }
+
+  sightings
+}
+
+// Returns a spot for each text, number and member name in the record.
+fn index_spellings(record: Record) -> Map<Text, Spot> {
+  var shown = Map<Text, Spot>()
+  for node in 0..record.values.size {
+    if record.is_member(node) { shown[record.nodes[node].name] = :name_of(node) }
+    if spelling(record.values[node]) is some(text) { shown[text] = :value_of(node) }
+  }
+
+  shown
+}
+
+// A reader would recognize 4711 in "4711", so the two are spelled alike. A true, a false or a null
+// means nothing away from its own path, and has no spelling.
+fn spelling(value: Value) -> Text? {
+  match value {
+    :text(text) => text
+    :number(number) => number.written()
+    :null | :flag(_) | :huge_number | :list | :object => none
+  }
+}

@@ -1,0 +1,50 @@
+// Replaces the values that no rule reads. They're blanked before anything is invented, so nothing
+// that comes later can depend on them.
+
+import random { Rng }
+import ../model/exact { Exact }
+import ../model/record { Record, Value }
+
+// Returns the record with only the JSON type left of each value that isn't read.
+pub fn blank(record: Record, is_read: [Bool]) -> Record {
+  Record {
+    nodes: record.nodes,
+    values: List.filled_by(is_read.size, node => {
+      if is_read[node] { record.values[node] } else { blank_like(record.values[node]) }
+    }),
+    places: List.filled_by(is_read.size, node => if is_read[node] {
+      record.places[node]
+    } else {
+      0
+    }),
+  }
+}
+
+fn blank_like(value: Value) -> Value {
+  match value {
+    :flag(_) => :flag(false)
+    :number(_) | :huge_number => :number(Exact.from_int(0))
+    :text(_) => :text("")
+    :null | :list | :object => value
+  }
+}
+
+// Invents a value for each one that was blanked.
+pub fn fill(edit record: Record, is_read: [Bool], edit rng: Rng) {
+  for node, edit value in record.values {
+    if is_read[node] { continue }
+    match value {
+      :flag(_) => value = :flag(rng.chance(0.5))
+      // A whole number of four digits fits nearly any type that a program might read it into.
+      :number(_) | :huge_number => value = :number(Exact.from_int(rng.between(1_000, 9_999)))
+      :text(_) => value = :text(draw_word(edit rng))
+      :null | :list | :object => {}
+    }
+  }
+}
+
+fn draw_word(edit rng: Rng) -> Text {
+  var word = ""
+  for _ in 0..10 { word.push_char(Char(u8('a' + rng.below(26)))) }
+  word
+}
