@@ -4,7 +4,8 @@ pub module
 
 import json
 import random { Rng }
-import ./model/record { Record }
+import ./model/record { Record, Value }
+import ./promises/matching
 import ./promises/survival { Sighting }
 import ./promises/unread
 import ./rules/judge { Findings }
@@ -62,12 +63,28 @@ pub fn substitute(record: json.Tree, rules: [Rule], edit rng: Rng) -> Substitute
   unread.fill(edit draft, is_read, edit rng)
   invented = draft.tree()
 
-  sightings = survival.find_sightings(original, Record.of(invented))
+  // The promises are checked on the JSON that's returned, with no trust in how it was made.
+  shared = Record.of(invented)
+  if judge.examine(shared, book).verdicts != findings.verdicts { panic("a verdict changed") }
+  if not keeps_identifiers(original, shared, findings) { panic("an identifier's matches changed") }
+
+  sightings = survival.find_sightings(original, shared)
   Substitute {
     record: invented,
     survivors: sightings.map(sighting => describe(sighting, original, findings, rules)),
     unknown_names: unknown_names(original, book),
   }
+}
+
+fn keeps_identifiers(original: Record, shared: Record, findings: Findings) -> Bool {
+  var before = List<Value>(), after = List<Value>()
+  for node, value in original.values {
+    if not findings.is_identifier(node, value) { continue }
+    before.push(value)
+    after.push(shared.values[node])
+  }
+
+  matching.keeps_matches(before, after)
 }
 
 fn describe(sighting: Sighting, original: Record, findings: Findings, rules: [Rule]) -> Survivor {

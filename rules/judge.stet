@@ -8,8 +8,17 @@ import ./quality { Quality, day_of }
 import ./rulebook { Formula, Operator, Rulebook, Test }
 
 pub data Findings {
-  verdicts: List<Verdict> = [],  // In the order of the rules, and then of the record.
-  readers: List<List<Size>>,     // The rules that read each node.
+  verdicts: List<Verdict> = [],   // In the order of the rules, and then of the record.
+  readers: List<List<Size>>,      // The rules that read each node.
+  matched: Set<Size> = Set(),     // The nodes that a rule matches against others.
+  categories: Set<Size> = Set(),  // The nodes that a rule found to be a date or a listed choice.
+}
+
+// A text is taken for an identifier unless it's known to be a category. Treating "kg" or a date as
+// one would show which rows share it, for no gain.
+pub fn Findings.is_identifier(self, node: Size, value: Value) -> Bool {
+  is_read_text = value is :text(_) and not @readers[node].is_empty()
+  @matched.has(node) or (is_read_text and not @categories.has(node))
 }
 
 type Judge {
@@ -56,6 +65,10 @@ fn Judge.passes(edit self, test: Test, here: Place) -> Bool fails Problem {
     :ascending(selector) => @is_ascending(@visit_all(selector, here))
     :unique(selector) => @is_unique(@visit_all(selector, here))
     :refers_to(selector) => @refers_to(selector, here)
+    :identifier => {
+      if @visit(here) is some(node) { @findings.matched.add(node) }
+      true
+    }
     :at(selector, inner) => {
       places = selector.select(@record, here)
       places.map(place => @passes(inner, place)).all(passed => passed)
@@ -94,12 +107,15 @@ fn Judge.has(edit self, node: Size, quality: Quality) -> Bool {
     }
   }
 
-  @book.catalog.has_quality(@record.values[node], quality)
+  holds = @book.catalog.has_quality(@record.values[node], quality)
+  if holds and quality is :date | :listed(_) { @findings.categories.add(node) }
+  holds
 }
 
 fn Judge.relates(edit self, left: Size, relation: Relation, right: Size) -> Bool {
   if relation is :equal | :not_equal {
     if not (@is_comparable(left) and @is_comparable(right)) { return false }
+    @findings.matched.extend([left, right])
     return (@record.values[left] == @record.values[right]) == (relation is :equal)
   }
 
@@ -122,6 +138,7 @@ fn Judge.is_ascending(edit self, nodes: [Size]) -> Bool {
 }
 
 fn Judge.is_unique(edit self, nodes: [Size]) -> Bool {
+  @findings.matched.extend(nodes)
   distinct = Set.of(nodes.map(node => @record.values[node]))
   nodes.all(node => @is_comparable(node)) and distinct.size == nodes.size
 }
@@ -130,10 +147,12 @@ fn Judge.refers_to(edit self, selector: Selector, here: Place) -> Bool {
   key = (copy selector, selector.start(@record, here))
   if not @targets.has(key) {
     nodes = @visit_all(selector, here)
+    @findings.matched.extend(nodes)
     @targets[key] = Set.of(nodes.map(node => @record.values[node]))
   }
 
   node = @visit(here) else return false
+  @findings.matched.add(node)
   @is_comparable(node) and @targets[key].has(@record.values[node])
 }
 

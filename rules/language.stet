@@ -28,6 +28,7 @@ pub type Check =
   | ascending(Text)
   | unique(Text)
   | refers_to(Text)
+  | identifier
   | at(Text, Check)
   | all_of(List<Check>)
   | any_of(List<Check>)

@@ -17,6 +17,7 @@ pub type Test =
   | ascending(Selector)
   | unique(Selector)
   | refers_to(Selector)
+  | identifier
   | at(Selector, Test)
   | all_of(List<Test>)
   | negation(Test)
@@ -77,6 +78,7 @@ fn Rulebook.parse_check(edit self, check: Check) -> Test fails Mistake {
     :ascending(path) => :ascending(@parse_path(path))
     :unique(path) => :unique(@parse_path(path))
     :refers_to(path) => :refers_to(@parse_path(path))
+    :identifier => :identifier
     :at(path, inner) => :at(@parse_path(path), @parse_check(inner))
     :all_of(checks) => :all_of(checks.map(each => @parse_check(each)))
     :none_of(checks) => :all_of(checks.map(each => Test.negation(@parse_check(each))))

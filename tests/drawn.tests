@@ -2,9 +2,9 @@
 
 import json { Tree }
 import random
-import standin { Substitute }
+import standin { Rule, Substitute }
 import ./helpers { tree }
-import ./plain { Names, child_names, look_up, paths_read, plain_verdicts, pointer, relates }
+import ./plain { Names, child_names, look_up, paths_read, plain_verdicts, pointer, relates, select }
 import ./worlds { World, draw_world }
 
 fn substitute_in(world: World, seed: Int) -> Substitute {
@@ -71,4 +71,21 @@ test "what no rule reads has no effect on the substitute" (seed: Int) {
   }
 
   expect substitute_in(other, seed).record == substitute_in(world, seed).record
+}
+
+test "identifiers match exactly where they did" (seed: Int) {
+  var world = draw_world(seed)
+  paths = ["/a", "/items/*", "/rows/*/b"]
+  for path in paths {
+    world.rules.push(Rule { name: "id", at: path, check: :identifier })
+  }
+
+  made = substitute_in(world, seed)
+  places = paths.flat_map(path => select(world.record, [], path))
+  for a in places {
+    for b in places {
+      did_match = relates(look_up(world.record, a), :equal, look_up(world.record, b))
+      expect relates(look_up(made.record, a), :equal, look_up(made.record, b)) == did_match
+    }
+  }
 }

@@ -98,6 +98,7 @@ fn passes(record: Tree, here: Names, check: Check) -> Bool {
       found.all(a => found.count(b => relates(a, :equal, b)) == 1)
     }
     :refers_to(path) => present(record, here, path).any(target => relates(value, :equal, target))
+    :identifier => true
     :at(path, inner) => select(record, here, path).all(place => passes(record, place, inner))
     :all_of(checks) => checks.all(inner => passes(record, here, inner))
     :any_of(checks) => checks.any(inner => passes(record, here, inner))

@@ -84,7 +84,8 @@ fn draw_check(edit rng: Rng, depth: Int) -> Check {
     13 => :ascending(draw_path(edit rng))
     14 => :unique(draw_path(edit rng))
     15 => :refers_to(draw_path(edit rng))
-    16 | 17 => {
+    16 => :identifier
+    17 => {
       (left, right) = (pick(edit rng, single_paths), pick(edit rng, single_paths))
       :compare(:field(left), pick(edit rng, Relation.all), :field(right))
     }
