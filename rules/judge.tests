@@ -26,3 +26,27 @@ expect identifiers(`[1, 2]`, `{"compare":[{"field":"0"},"not_equal",{"field":"1"
   == ["/0", "/1"]
 
 expect identifiers(`[1, 2]`, `{"ascending":"*"}`).is_empty()
+
+fn facts(source: Str, check: Str) -> List<Fact> {
+  findings_for(Record.of(json.parse(source).tree()), check).facts
+}
+
+test "a pass rests on every part, and a failure on the first that failed" {
+  expect facts("[1, 2, 3]", `{"ascending":"*"}`)
+    == [:compare(:number(1), :at_most, :number(2)), :compare(:number(2), :at_most, :number(3))]
+
+  expect facts("[1, 3, 2, 0]", `{"ascending":"*"}`)
+    == [:compare(:number(2), :greater_than, :number(3))]
+}
+
+test "a condition is left free if what follows from it holds" {
+  check = `{"when":[{"at":["0","luhn"]},{"at":["1","date"]}]}`
+  expect facts(`["18", "2024-01-01"]`, check) == [:quality(2, :date, true)]
+  expect facts(`["18", "x"]`, check) == [:quality(1, :luhn, true), :quality(2, :date, false)]
+}
+
+test "dates are ordered as days, and other texts as they're spelled" {
+  expect facts(`["b", "a"]`, `{"ascending":"*"}`) == [:precedes(2, 1)]
+  expect facts(`["2024-01-01", "2024-01-02"]`, `{"ascending":"*"}`)
+    == [:quality(1, :date, true), :quality(2, :date, true), :compare(:day(1), :at_most, :day(2))]
+}

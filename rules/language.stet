@@ -59,6 +59,17 @@ pub fn Relation.holds(self, order: Int) -> Bool {
   }
 }
 
+pub fn Relation.opposite(self) -> Relation {
+  match self {
+    :equal => :not_equal
+    :not_equal => :equal
+    :less_than => :at_least
+    :at_most => :greater_than
+    :at_least => :less_than
+    :greater_than => :at_most
+  }
+}
+
 pub data Verdict { rule: Text, path: Text, passed: Bool }
 
 pub type Problem = invalid_rule(rule: Text, reason: Text) | number_too_long(path: Text)

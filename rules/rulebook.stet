@@ -6,6 +6,7 @@ import ../model/exact { Exact }
 import ../model/pattern { Pattern }
 import ../model/record { Value, value_of }
 import ../model/selector { Selector }
+import ./facts { Operator }
 import ./language { Check, Kind, Problem, Relation, Rule, Term }
 import ./quality { Catalog, Quality }
 
@@ -21,8 +22,6 @@ pub type Test =
   | at(Selector, Test)
   | all_of(List<Test>)
   | negation(Test)
-
-pub type Operator = add | multiply
 
 pub type Formula =
   | field(Selector)
