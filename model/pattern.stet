@@ -1,6 +1,6 @@
 // A regular expression as an automaton, so that matching never backtracks.
 
-import ./pattern_syntax { CodeRange, InvalidPattern, Syntax }
+import ./pattern_syntax { CodeRange, InvalidPattern, Syntax, last_code }
 
 // Counts are written out, so without a limit ((a{999}){999}){999} would fill the memory.
 const max_states = 100_000
@@ -17,6 +17,39 @@ pub fn Pattern.parse(source: Str) -> Pattern {
   var pattern = Pattern { states: [:accept], start: 0 }
   pattern.start = pattern.compile(pattern_syntax.parse(source), 0)
   pattern
+}
+
+// Matches the texts that sort before `limit`.
+pub fn Pattern.before(limit: Str) -> Pattern {
+  var pattern = Pattern.with_any_ending()
+  pattern.start = pattern.push(:fork([]))
+  for code in limit.char_list().reversed().map(char => Int(char)) {
+    same = pattern.push(:consume([CodeRange { first: code, last: code }], pattern.start))
+    lower = pattern.push(:consume([CodeRange { first: 0, last: code - 1 }], any_ending))
+    pattern.start = pattern.push(:fork([0, same, lower]))
+  }
+
+  pattern
+}
+
+// Matches the texts that sort after `limit`.
+pub fn Pattern.after(limit: Str) -> Pattern {
+  var pattern = Pattern.with_any_ending()
+  for code in limit.char_list().reversed().map(char => Int(char)) {
+    same = pattern.push(:consume([CodeRange { first: code, last: code }], pattern.start))
+    higher = pattern.push(:consume([CodeRange { first: code + 1, last: last_code }], any_ending))
+    pattern.start = pattern.push(:fork([same, higher]))
+  }
+
+  pattern
+}
+
+const any_ending = 1
+
+// Matches any text that isn't empty. From the state `any_ending`, it matches an empty one too.
+fn Pattern.with_any_ending() -> Pattern {
+  any_char = State.consume([CodeRange { first: 0, last: last_code }], any_ending)
+  Pattern { states: [:accept, :fork([0, 2]), any_char], start: 2 }
 }
 
 // Adds states that match `syntax` and then go to `next`, and returns the first.
@@ -53,8 +86,25 @@ fn Pattern.add(edit self, take state: State) -> Size {
     fail InvalidPattern { reason: "its counts make it longer than {max_states} steps" }
   }
 
+  @push(state)
+}
+
+fn Pattern.push(edit self, take state: State) -> Size {
   @states.push(state)
   @states.size - 1
+}
+
+pub fn Pattern.size(self) -> Size { @states.size }
+
+// Returns the code points that may advance differently from the one just below them.
+pub fn Pattern.boundaries(self, position: Position) -> List<Int> {
+  var codes = List<Int>()
+  for state in position {
+    :consume(ranges, _) = @states[state] else continue
+    for range in ranges { codes += [range.first, range.last + 1] }
+  }
+
+  codes
 }
 
 pub fn Pattern.first_position(self) -> Position { @through_forks([@start]) }

@@ -1,0 +1,15 @@
+// Counts the search's work, in steps, so that the same call always stops at the same point.
+
+pub type Budget { pub readonly left: Size }
+
+pub data Spent {}
+
+pub fn Budget.new(steps: Size) -> Budget { Budget { left: steps } }
+
+pub fn Budget.spend(edit self, steps: Size) fails Spent {
+  claim fails == (steps > old @left)
+  claim if succeeds { @left == old @left - steps }
+
+  if steps > @left { fail Spent {} }
+  @left -= steps
+}

@@ -1,0 +1,178 @@
+// Draws texts that have a given length, match some patterns and don't match others. It takes a
+// random walk through all the patterns at once, and backs out of dead ends.
+
+import random { Rng }
+import ../model/pattern { Pattern, Position, is_match }
+import ../model/pattern_syntax { CodeRange, last_code }
+import ./budget { Budget, Spent }
+
+pub data Spelling {
+  min_length: Size = 0,
+  max_length: Int = Int.max_value(),
+  patterns: List<(Pattern, Bool)> = [],  // Each with whether it has to match.
+}
+
+// From the most to the least pleasant to find in a record.
+type Tier = alphanumeric | punctuation | non_ascii | invisible
+
+// Where each tier's runs of code points start. The surrogates aren't characters, and have no tier.
+const tier_starts: List<(Int, Tier?)> = [
+  (0x00, :invisible),
+  (0x21, :punctuation),
+  (0x30, :alphanumeric),
+  (0x3a, :punctuation),
+  (0x41, :alphanumeric),
+  (0x5b, :punctuation),
+  (0x61, :alphanumeric),
+  (0x7b, :punctuation),
+  (0x7f, :invisible),
+  (0xa1, :non_ascii),
+  (0xd800, none),
+  (0xe000, :invisible),
+]
+
+// The characters of one tier that all lead to the junction `target`.
+data Move { ranges: List<CodeRange>, tier: Tier, target: Size, weight: Int = 0 }
+
+// A position in every pattern. Its moves are worked out when a walk first gets there.
+data Junction { positions: List<Position>, may_end: Bool, moves: List<Move>? = none }
+
+pub type Speller {
+  spelling: Spelling,
+  junctions: List<Junction> = [],
+  junction_at: Map<List<Position>, Size> = Map(),
+  dead_ends: Set<(Size, Size)> = Set(),  // A junction, and the length that it was reached at.
+}
+
+// A walk ends before this length only if it has to, since short texts often collide.
+const usual_min_length = 6
+const ending_weight = 16
+
+pub fn Speller.new(take spelling: Spelling) -> Speller {
+  // A walk that's lost in a loop has to turn back somewhere, so it gets room to cross each pattern.
+  room = spelling.patterns.sum(((pattern, _)) => pattern.size()) + 24
+  var speller = Speller { spelling }
+  if speller.spelling.max_length - room > speller.spelling.min_length {
+    speller.spelling.max_length = speller.spelling.min_length + room
+  }
+
+  _ = speller.junction(speller.spelling.patterns.map(((pattern, _)) => pattern.first_position()))
+  speller
+}
+
+// Returns none if there's no such text. A draw that isn't `is_plain` gives odd characters and short
+// texts an equal chance, for when the plain ones have run out.
+pub fn Speller.draw(edit self, is_plain: Bool, edit rng: Rng, edit budget: Budget) -> Text? {
+  var text = "", trail: List<Size> = [0]
+  while trail.last() is some(here) {
+    budget.spend(1)
+    length = trail.size - 1
+    if @junctions[here].moves is none { @explore(here, edit budget) }
+    moves = @open_moves(here, length)
+    may_end = @junctions[here].may_end and length >= @spelling.min_length
+    if moves.is_empty() and not may_end {
+      @dead_ends.add((here, length))
+      _ = trail.pop()
+      _ = text.pop()
+      continue
+    }
+
+    var weights = moves.map(move => if is_plain { move.weight } else { ending_weight })
+    if may_end {
+      weights.push(if is_plain and length < usual_min_length { 0 } else { ending_weight })
+    }
+
+    move = moves.get(draw_weighted(weights, edit rng)) else return text
+    text.push_char(draw_char(move.ranges, edit rng))
+    trail.push(move.target)
+  }
+
+  none
+}
+
+fn Speller.open_moves(self, here: Size, length: Size) -> List<read Move> {
+  var open = List<read Move>()
+  if length < @spelling.max_length and @junctions[here].moves is some(moves) {
+    for move in moves {
+      if not @dead_ends.has((move.target, length + 1)) { open.push(move) }
+    }
+  }
+
+  open
+}
+
+fn Speller.junction(edit self, take positions: List<Position>) -> Size {
+  if @junction_at.get(positions) is some(known) { return known }
+
+  var may_end = true
+  for i, (_, must_match) in @spelling.patterns {
+    if is_match(positions[i]) != must_match { may_end = false }
+  }
+
+  @junction_at[positions] = @junctions.size
+  @junctions.push(Junction { positions, may_end })
+  @junctions.size - 1
+}
+
+// Cuts the code points into runs that no pattern or tier tells apart, and follows each run.
+fn Speller.explore(edit self, here: Size, edit budget: Budget) {
+  positions = copy @junctions[here].positions
+  var cuts = tier_starts.map(((start, _)) => start) + [last_code + 1]
+  for i, (pattern, _) in @spelling.patterns { cuts += pattern.boundaries(positions[i]) }
+  cuts.sort()
+  cuts.dedup()
+  budget.spend(cuts.size * (1 + positions.sum(position => position.size)))
+
+  var moves = List<Move>()
+  for i in 1..cuts.size {
+    run = CodeRange { first: cuts[i - 1], last: cuts[i] - 1 }
+    tier = tier_starts[tier_starts.partition_point(((start, _)) => start <= run.first) - 1].1
+      else continue
+    target = @junction(@advance(positions, run.first) else continue)
+    if moves.find_where(move => move.target == target and move.tier == tier) is some(known) {
+      moves[known].ranges.push(run)
+    } else {
+      moves.push(Move { ranges: [run], tier, target })
+    }
+  }
+
+  for i in 0..moves.size { moves[i].weight = plain_weight(moves[i], moves) }
+  @junctions[here].moves = moves
+}
+
+// Returns none if a pattern that has to match no longer can.
+fn Speller.advance(self, positions: [Position], code: Int) -> List<Position>? {
+  var advanced = List<Position>()
+  for i, (pattern, must_match) in @spelling.patterns {
+    advanced.push(pattern.advance(positions[i], code))
+    if must_match and advanced[i].is_empty() { return none }
+  }
+
+  advanced
+}
+
+// Letters and digits outweigh a separator or an ending, so that words have a few of them.
+fn plain_weight(move: Move, moves: [Move]) -> Int {
+  if moves.any(other => other.target == move.target and Int(other.tier) < Int(move.tier)) {
+    return 0
+  }
+
+  match move.tier {
+    :alphanumeric => ending_weight * min(move.ranges.sum(range => width(range)), 6)
+    :punctuation => ending_weight
+    :non_ascii => 1
+    :invisible => 0
+  }
+}
+
+fn width(range: CodeRange) -> Int { range.last - range.first + 1 }
+
+fn draw_char(ranges: [CodeRange], edit rng: Rng) -> Char {
+  range = ranges[draw_weighted(ranges.map(each => width(each)), edit rng)]
+  Char.of(u32(rng.between(range.first, range.last))) else panic("surrogates have no tier")
+}
+
+// Returns a position in `weights`. If they're all zero, it's the last.
+fn draw_weighted(weights: [Int], edit rng: Rng) -> Size {
+  rng.weighted(weights.map(weight => F64(weight))) else (weights.size - 1)
+}

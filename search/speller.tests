@@ -1,0 +1,51 @@
+import random
+
+fn spelling_of(patterns: [(Str, Bool)]) -> Spelling {
+  Spelling { patterns: patterns.map(((source, must_match)) => (Pattern.parse(source), must_match)) }
+}
+
+// Returns the different texts among 200 draws.
+fn draws(spelling: Spelling, is_plain: Bool = true) -> List<Text> {
+  var speller = Speller(spelling), rng = random.new(1), budget = Budget(10_000_000)
+  texts = List.filled_by(200, _ => speller.draw(is_plain, edit rng, edit budget))
+  Set.of(texts.filter_map(text => text)).keys().sorted()
+}
+
+test "a text with no rules is a fresh word" {
+  texts = draws(Spelling {})
+  expect texts.size == 200
+  expect texts.all(text => text.size >= 6 and text.bytes.all(b => b.is_letter() or b.is_digit()))
+}
+
+test "each draw matches the pattern, at a length that's allowed" {
+  source = each(`[^@\s]+@\w+\.[a-z]{2,6}`, `.*needle.*`, `(\d{3}-)+[α-ω]+`)
+  texts = draws(Spelling { ..spelling_of([(source, true)]), min_length: 9, max_length: 12 })
+  expect texts.size > 150
+  expect texts.all(text => Pattern.parse(source).matches(text) and 9 <= text.char_count() <= 12)
+}
+
+expect draws(spelling_of([(`[a-c]{2}`, true), ("a.|.[ab]", false)])) == ["bc", "cc"]
+expect draws(spelling_of([("a+", true), ("a*", false)])).is_empty()
+expect draws(Spelling { max_length: 0 }) == [""]
+expect draws(spelling_of([("[a_\n]?", true)])) == ["a"]
+expect draws(spelling_of([("[a_\n]?", true)]), false) == ["", "\n", "_", "a"]
+
+test "a draw can be kept between two texts" {
+  var spelling = spelling_of([("[a-c]\{1,2}", true)])
+  spelling.patterns += [(Pattern.after("b"), true), (Pattern.before("ca"), true)]
+  expect draws(spelling, false) == ["ba", "bb", "bc", "c"]
+}
+
+test "the patterns for before and after agree with the order of texts" (limit: Text, text: Text) {
+  for other in [text, limit, limit + text, "{limit.first_bytes(1)}"] {
+    expect Pattern.before(limit).matches(other) == (other < limit)
+    expect Pattern.after(limit).matches(other) == (other > limit)
+  }
+}
+
+test "a walk stops when the budget is spent" {
+  var speller = Speller(Spelling { min_length: 1 << 56 })
+  var rng = random.new(1)
+  var budget = Budget(1_000)
+  expect speller.draw(true, edit rng, edit budget) fails Spent {}
+}
