@@ -11,6 +11,8 @@ import ./promises/unread
 import ./rules/judge { Findings }
 import ./rules/language
 import ./rules/rulebook { Rulebook }
+import ./search/puzzle { Puzzle }
+import ./search/search
 
 pub type Rule = language.Rule
 pub type Check = language.Check
@@ -20,6 +22,8 @@ pub type Relation = language.Relation
 pub type Verdict = language.Verdict
 pub type Problem = language.Problem
 
+pub const default_budget = 50_000_000
+
 // Only `record` is for sharing. The other fields describe the original.
 pub data Substitute {
   record: json.Tree,
@@ -27,6 +31,8 @@ pub data Substitute {
   survivors: List<Survivor>,
   // Member names are always kept. These are the ones that no rule spells out, and so may be data.
   unknown_names: List<Text>,
+  // The search was cut short, so a larger budget may leave fewer survivors.
+  is_budget_spent: Bool,
 }
 
 pub data Survivor {
@@ -52,8 +58,13 @@ pub fn verdicts(record: json.Tree, rules: [Rule]) -> List<Verdict> fails Problem
   judge.examine(Record.of(record), Rulebook.parse(rules)).verdicts
 }
 
-// Invents a record that gets the same verdicts as `record`.
-pub fn substitute(record: json.Tree, rules: [Rule], edit rng: Rng) -> Substitute fails Problem {
+// Invents a record that gets the same verdicts as `record`. `budget` limits the search's steps.
+pub fn substitute(
+  record: json.Tree,
+  rules: [Rule],
+  edit rng: Rng,
+  budget: Size = default_budget,
+) -> Substitute fails Problem {
   book = Rulebook.parse(rules)
   original = Record.of(record)
   findings = judge.examine(original, book)
@@ -61,6 +72,8 @@ pub fn substitute(record: json.Tree, rules: [Rule], edit rng: Rng) -> Substitute
 
   var draft = unread.blank(original, is_read)
   unread.fill(edit draft, is_read, edit rng)
+  unknowns = Puzzle(draft, findings, book.catalog)
+  is_finished = search.replace_values(edit draft, unknowns, budget, edit rng)
   invented = draft.tree()
 
   // The promises are checked on the JSON that's returned, with no trust in how it was made.
@@ -73,6 +86,7 @@ pub fn substitute(record: json.Tree, rules: [Rule], edit rng: Rng) -> Substitute
     record: invented,
     survivors: sightings.map(sighting => describe(sighting, original, findings, rules)),
     unknown_names: unknown_names(original, book),
+    is_budget_spent: not is_finished,
   }
 }
 

@@ -8,8 +8,10 @@ import ./plain { Names, child_names, look_up, paths_read, plain_verdicts, pointe
 import ./worlds { World, draw_world }
 
 fn substitute_in(world: World, seed: Int) -> Substitute {
+  // Every promise has to hold when the search is cut short too.
   var rng = random.new(seed)
-  standin.substitute(world.record, world.rules, edit rng)
+  budget = if rng.chance(0.25) { rng.below(2_000) } else { standin.default_budget }
+  standin.substitute(world.record, world.rules, edit rng, budget)
 }
 
 fn leaves(record: Tree, here: Names) -> List<Names> {

@@ -15,9 +15,14 @@ pub fn rules_of(checks: [(Str, Str)]) -> List<Rule> {
   standin.read_rules("[{written.join(",")}]")
 }
 
-pub fn substitute_for(record: Str, checks: [(Str, Str)], seed: Int) -> Substitute {
+pub fn substitute_for(
+  record: Str,
+  checks: [(Str, Str)],
+  seed: Int,
+  budget: Size = standin.default_budget,
+) -> Substitute {
   var rng = random.new(seed)
-  standin.substitute(tree(record), rules_of(checks), edit rng)
+  standin.substitute(tree(record), rules_of(checks), edit rng, budget)
 }
 
 // Returns the paths whose values are still in their own places.

@@ -1,0 +1,125 @@
+// Restates a record's facts as unknowns to find, in groups that can be solved one at a time.
+
+import graph { Graph }
+import ../model/record { Record, Value }
+import ../rules/facts { Fact, Operand, Step }
+import ../rules/judge { Findings }
+import ../rules/quality { Catalog, Quality }
+
+pub data Need { quality: Quality, holds: Bool }
+
+// A value to invent. Identifiers that match are one unknown, with several nodes.
+pub data Unknown {
+  nodes: List<Size> = [],
+  original: Value,
+  places: Size,  // The most decimal places that a number may be given.
+  is_identifier: Bool,
+  needs: List<Need> = [],
+}
+
+// Unknowns, and the facts that link them to each other or to constants.
+pub data Group { unknowns: List<Size> = [], links: List<Fact> = [] }
+
+pub data Puzzle {
+  unknowns: List<Unknown> = [],
+  unknown_at: Map<Size, Size> = Map(),  // By node.
+  groups: List<Group> = [],
+  steps: List<Step>,
+  catalog: Catalog,
+}
+
+pub fn Puzzle.new(record: Record, findings: Findings, catalog: Catalog) -> Puzzle {
+  var puzzle = Puzzle { steps: findings.steps, catalog }
+  puzzle.add_unknowns(record, findings)
+  for fact in findings.facts {
+    if fact is :quality(node, quality, holds) { puzzle.add_need(node, Need { quality, holds }) }
+  }
+
+  puzzle.add_groups(findings.facts)
+  puzzle
+}
+
+fn Puzzle.add_unknowns(edit self, record: Record, findings: Findings) {
+  var by_identifier = Map<Value, Size>()
+  for node, value in record.values {
+    if findings.readers[node].is_empty() or value is :null | :list | :object { continue }
+
+    is_identifier = findings.is_identifier(node, value)
+    next = @unknowns.size
+    index = if is_identifier { by_identifier.get_or_insert(value, next) } else { next }
+    places = record.places[node]
+    if index == next {
+      @unknowns.push(Unknown { original: value, places, is_identifier })
+    }
+
+    @unknowns[index].nodes.push(node)
+    @unknowns[index].places = min(@unknowns[index].places, places)
+    @unknown_at[node] = index
+  }
+}
+
+fn Puzzle.add_need(edit self, node: Size, need: Need) {
+  edit unknown = @unknowns[@unknown_at.get(node) else return]
+  _ = unknown.needs.push_unique(need)
+  if need.holds and need.quality is :max_places(most) { unknown.places = min(unknown.places, most) }
+}
+
+// The graph has a vertex for each unknown, and then one for each step.
+fn Puzzle.add_groups(edit self, facts: [Fact]) {
+  var edges = List<(Int, Int)>()
+  for index, step in @steps {
+    for part in @vertices([step.left, step.right]) { edges.push((@unknowns.size + index, part)) }
+  }
+
+  for fact in facts {
+    if @linked_by(fact) is [left, right] { edges.push((left, right)) }
+  }
+
+  network = Graph.from_edges(@unknowns.size + @steps.size, edges) else panic("over 2^30 values")
+  components = network.connected_components()
+  var groups = List.filled(components.count, Group {})
+  for index in 0..@unknowns.size { groups[components.labels[index]].unknowns.push(index) }
+  for fact in facts {
+    if @linked_by(fact).first() is some(vertex) {
+      groups[components.labels[vertex]].links.push(fact)
+    }
+  }
+
+  // The small ones go first, so that one hard group can't spend the budget of many easy ones.
+  groups.sort_by_int(group => group.unknowns.size)
+  @groups = groups
+}
+
+fn Puzzle.linked_by(self, fact: Fact) -> List<Size> {
+  match fact {
+    :quality(_, _, _) => []
+    :compare(left, _, right) => @vertices([left, right])
+    :precedes(first, second) => [@unknown_at[first], @unknown_at[second]]
+  }
+}
+
+fn Puzzle.vertices(self, operands: [Operand]) -> List<Size> {
+  operands.filter_map(operand => match operand {
+    :constant(_) => none
+    :number(node) | :day(node) => @unknown_at[node]
+    :step(index) => @unknowns.size + index
+  })
+}
+
+pub fn Puzzle.meets(self, value: Value, needs: [Need]) -> Bool {
+  needs.all(need => @catalog.has_quality(value, need.quality) == need.holds)
+}
+
+// Returns the values to choose from, if one of the needs is to be on a list.
+pub fn Puzzle.choices(self, needs: [Need]) -> List<Value>? {
+  for need in needs {
+    if need.holds and need.quality is :listed(index) { return @catalog.lists[index].keys() }
+  }
+
+  none
+}
+
+// Numbers and dates are found by arithmetic, and the other unknowns by drawing.
+pub fn Unknown.is_numeric(self) -> Bool {
+  @original is :number(_) or @needs.has(Need { quality: :date, holds: true })
+}

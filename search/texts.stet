@@ -1,0 +1,98 @@
+// Invents texts and flags.
+
+import ../model/pattern { Pattern }
+import ../model/record { Value }
+import ../rules/quality { Catalog }
+import ./puzzle { Need, Puzzle }
+import ./session { Draft, Session }
+import ./speller { Speller, Spelling }
+
+// A check digit lets one draw in ten through, so this many all but never miss.
+const max_draws = 240
+
+// Where candidates come from. They still have to be tested against the needs.
+type Source = choices(List<Value>) | spelled(Speller)
+
+// The rows of a list have the same needs, so they share a source.
+pub data Sources { known: Map<(Bool, List<Need>), Source> = Map() }
+
+// Returns a value that meets `needs`, or none. It's the original only if nothing else was found, or
+// by the toss of a coin if there's just one other, since that one would give the original away.
+pub fn invent(
+  edit session: Session,
+  edit sources: Sources,
+  draft: Draft,
+  index: Size,
+  needs: [Need],
+) -> Value? {
+  puzzle = session.puzzle
+  original = puzzle.unknowns[index].original
+  is_flag = original is :flag(_)
+  edit source =
+    sources.known.get_or_insert_by((is_flag, copy needs), () => source_for(puzzle, is_flag, needs))
+
+  var others = Set<Value>(), best: Value? = none, is_best_new = false, draws = 0
+  while not (is_best_new and others.size > 1) and (best is none or draws < max_draws) {
+    candidate = source.draw(draws, edit session) else break
+    draws += 1
+    if candidate == original or not puzzle.meets(candidate, needs) { continue }
+    others.add(candidate)
+    if is_best_new or not session.is_free(draft, index, candidate) { continue }
+    is_best_new = not session.revives(index, candidate)
+    best = candidate
+  }
+
+  may_stay = best is none or (others.size == 1 and session.rng.chance(0.5))
+  if may_stay and puzzle.meets(original, needs) and session.is_free(draft, index, original) {
+    return original
+  }
+
+  best
+}
+
+// `draws` counts the earlier draws for this unknown. Returns none when there are no more to try.
+fn Source.draw(edit self, draws: Size, edit session: Session) -> Value? {
+  session.budget.spend(1)
+  match edit self {
+    :choices(values) => {
+      if draws >= values.size { return none }
+      values.swap(draws, session.rng.between(draws, values.size - 1))
+      values[draws]
+    }
+    :spelled(speller) => {
+      if draws >= max_draws { return none }
+      :text(try speller.draw(draws < max_draws / 2, edit session.rng, edit session.budget))
+    }
+  }
+}
+
+fn source_for(puzzle: Puzzle, is_flag: Bool, needs: [Need]) -> Source {
+  if is_flag { return :choices([:flag(false), :flag(true)]) }
+  if puzzle.choices(needs) is some(values) {
+    return :choices(values.filter(each => each is :text(_)))
+  }
+
+  :spelled(Speller(spelling_for(puzzle.catalog, needs)))
+}
+
+fn spelling_for(catalog: Catalog, needs: [Need]) -> Spelling {
+  var spelling = Spelling {}
+  for Need { quality, holds } in needs {
+    match quality {
+      :min_length(n) if holds => spelling.min_length = max(spelling.min_length, n)
+      :min_length(n) => spelling.max_length = min(spelling.max_length, n - 1)
+      :max_length(n) if holds => spelling.max_length = min(spelling.max_length, n)
+      :max_length(n) => spelling.min_length = max(spelling.min_length, n + 1)
+      :matches(index) => spelling.patterns.push((catalog.patterns[index], holds))
+      :before(limit) => spelling.patterns.push((Pattern.before(limit), holds))
+      :after(limit) => spelling.patterns.push((Pattern.after(limit), holds))
+      :luhn if holds => spelling.patterns.push((only_digits, true))
+      // Most draws meet these, so testing each is enough.
+      :luhn | :date | :listed(_) | :max_places(_) => {}
+    }
+  }
+
+  spelling
+}
+
+const only_digits = Pattern.parse("[0-9]+") catch _ { panic("the pattern is valid") }

@@ -1,0 +1,65 @@
+import standin
+import ./helpers { substitute_for, unchanged, value_at }
+
+fn text_at(made: standin.Substitute, path: Str) -> Text {
+  value_at(made, path).as_text() else panic("{path} isn't a text")
+}
+
+test "texts change, whether they pass or fail" {
+  check = each(
+    `"present"`,
+    `"luhn"`,
+    `{"min_length":5}`,
+    `{"max_length":3}`,
+    `{"pattern":"[a-z]+@[a-z]+"}`,
+    `{"one_of":["x", "y", "z", "ann@home"]}`,
+    `{"at_least":"a"}`,
+    `{"less_than":"B"}`,
+  )
+
+  made = substitute_for(`["ann@home", "79927398713", "Bo", ""]`, [("/*", check)], each(0..5))
+  expect made.survivors.is_empty() and not made.is_budget_spent
+}
+
+test "a text that's too long stays too long, and doesn't become too short" {
+  made = substitute_for(
+    `["Wolfeschlegelstein"]`,
+    [("/0", `{"all_of":[{"min_length":9},{"max_length":12}]}`)],
+    each(0..5),
+  )
+  expect text_at(made, "0").size > 12
+}
+
+test "a card number gets a check digit that's right or wrong as before" {
+  checks = [("/*", `{"pattern":"4[0-9]{15}"}`), ("/*", `"luhn"`)]
+  made = substitute_for(`["4111111111111111", "4111111111111112"]`, checks, each(0..5))
+  expect made.survivors.is_empty()
+}
+
+test "identifiers that no rule compares still match, and meet each other's rules" {
+  checks = [("/a", `{"pattern":"C-[0-9]+"}`), ("/b", `{"max_length":5}`), ("/c", `"present"`)]
+  made = substitute_for(`{"a":"C-123","b":"C-123","c":"C-124"}`, checks, each(0..5))
+  expect made.survivors.is_empty()
+  expect text_at(made, "a") == text_at(made, "b") and text_at(made, "a") != text_at(made, "c")
+}
+
+test "identifiers stay distinct when few are left to choose from" {
+  made = substitute_for(`["a", "b", "c"]`, [("/*", `{"pattern":"[a-f]"}`)], each(0..10))
+  expect List.filled_by(3, i => text_at(made, "{i}")).sorted() == ["d", "e", "f"]
+}
+
+test "one of two possible values isn't given away by always changing" {
+  (record, check) = each(
+    (`[true]`, `"present"`),
+    (`["F"]`, `{"one_of":["F","M"]}`),
+    (`["F"]`, `{"pattern":"[FM]"}`),
+  )
+
+  kept = List.filled_by(100, seed => unchanged(substitute_for(record, [("/0", check)], seed)).size)
+  expect 30 < kept.sum() < 70
+}
+
+test "with no budget, what the rules read is kept and listed, and the rest is replaced" {
+  made = substitute_for(`["Ann", "Lee"]`, [("/0", `"present"`)], 1, 0)
+  expect made.is_budget_spent and unchanged(made) == ["/0"]
+}
