@@ -66,6 +66,8 @@ pub fn Exact.compare(self, other: Exact) -> Int {
   @units_at(places).compare(other.units_at(places))
 }
 
+pub fn Exact.digit_count(self) -> Size { max(@units.magnitude.decimal().size, @places) }
+
 // Writes the number with at least `min_places` digits after its point.
 pub fn Exact.written(self, min_places: Size = 0) -> Text {
   places = max(@places, min_places)

@@ -228,6 +228,6 @@ fn quotient_of(total: Bounds, factor: Bounds) -> Bounds? {
 
 fn negated(bounds: Bounds) -> Bounds { Bounds { low: bounds.high.neg(), high: bounds.low.neg() } }
 
-fn floor_div(a: Integer, b: Integer) -> Integer {
-  (a.div_rem_floor(b) else panic("a divisor's bounds leave out zero")).quotient
+pub fn floor_div(a: Integer, b: Integer) -> Integer {
+  (a.div_rem_floor(b) else panic("no caller divides by zero")).quotient
 }

@@ -26,10 +26,16 @@ pub data Puzzle {
   groups: List<Group> = [],
   steps: List<Step>,
   catalog: Catalog,
+  longest_constant: Size,  // In digits.
 }
 
 pub fn Puzzle.new(record: Record, findings: Findings, catalog: Catalog) -> Puzzle {
-  var puzzle = Puzzle { steps: findings.steps, catalog }
+  var puzzle = Puzzle {
+    steps: findings.steps,
+    catalog,
+    longest_constant: longest_constant(findings, catalog),
+  }
+
   puzzle.add_unknowns(record, findings)
   for fact in findings.facts {
     if fact is :quality(node, quality, holds) { puzzle.add_need(node, Need { quality, holds }) }
@@ -37,6 +43,24 @@ pub fn Puzzle.new(record: Record, findings: Findings, catalog: Catalog) -> Puzzl
 
   puzzle.add_groups(findings.facts)
   puzzle
+}
+
+fn longest_constant(findings: Findings, catalog: Catalog) -> Size {
+  var operands = List<Operand>(), longest = 0
+  for step in findings.steps { operands += [step.left, step.right] }
+  for fact in findings.facts {
+    if fact is :compare(left, _, right) { operands += [left, right] }
+  }
+
+  for operand in operands {
+    if operand is :constant(number) { longest = max(longest, number.digit_count()) }
+  }
+
+  for value in catalog.lists.flat_map(list => list.keys()) {
+    if value is :number(number) { longest = max(longest, number.digit_count()) }
+  }
+
+  longest
 }
 
 fn Puzzle.add_unknowns(edit self, record: Record, findings: Findings) {

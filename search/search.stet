@@ -3,9 +3,12 @@
 import random { Rng }
 import ../model/record { Record, Value }
 import ./budget { Budget, Spent }
+import ./numbers { Numbers }
 import ./puzzle { Group, Puzzle }
 import ./session { Draft, Session }
 import ./texts { Sources }
+
+const max_attempts = 10
 
 // Returns false if the budget ran out. The groups that were left then keep their original values.
 pub fn replace_values(edit record: Record, puzzle: Puzzle, budget: Size, edit rng: Rng) -> Bool {
@@ -36,19 +39,51 @@ pub fn replace_values(edit record: Record, puzzle: Puzzle, budget: Size, edit rn
   true
 }
 
+// Whatever gets stuck is pinned to its original value, and the rest is solved around it. The
+// original record is a solution, so this ends, at worst with everything pinned.
 fn solve(edit session: Session, edit sources: Sources, group: Group) -> Draft {
-  puzzle = session.puzzle
-  var draft = Draft {}
-  for index in group.unknowns {
-    unknown = puzzle.unknowns[index]
-    invented = if group.links.is_empty() and not unknown.is_numeric() and group.unknowns.size == 1 {
-      texts.invent(edit session, edit sources, draft, index, unknown.needs)
-    } else {
-      none
-    }
+  var pinned = Set<Size>(), extra_pins = 0
+  if group.links.any(link => link is :precedes(_, _)) { pinned.extend(group.unknowns) }
+  loop {
+    draft = best_draft(edit session, edit sources, group, pinned)
+    stuck = missing_from(draft, group)
+    if stuck.is_empty() { return draft }
 
-    draft.set(puzzle, index, invented else unknown.original)
+    // Pinning just these may only move the trouble along, so each round pins more at random.
+    pinned.extend(stuck)
+    pinned.extend(
+      session.rng.sample(group.unknowns.filter(index => not pinned.has(index)), extra_pins)
+    )
+    extra_pins = 2 * extra_pins + 1
+  }
+}
+
+fn best_draft(
+  edit session: Session,
+  edit sources: Sources,
+  group: Group,
+  pinned: Set<Size>,
+) -> Draft {
+  puzzle = session.puzzle
+  var start = Draft {}
+  for index in pinned { start.set(puzzle, index, puzzle.unknowns[index].original) }
+  if pinned.size == group.unknowns.size { return start }
+
+  var solver = Numbers.prepare(edit session, group, pinned) else return start
+  var best = copy start, stuck = Set<Size>()
+  for attempt in 0..max_attempts {
+    session.budget.spend(group.unknowns.size)
+    var draft = copy start
+    solver.fill(edit session, edit draft, attempt, stuck)
+    texts.fill(edit session, edit sources, edit draft, group)
+    stuck = Set.of(missing_from(draft, group))
+    if stuck.is_empty() and draft.unchanged == 0 { return draft }
+    if (draft.values.size, -draft.unchanged) > (best.values.size, -best.unchanged) { best = draft }
   }
 
-  draft
+  best
+}
+
+fn missing_from(draft: Draft, group: Group) -> List<Size> {
+  group.unknowns.filter(index => not draft.values.has(index))
 }

@@ -19,6 +19,7 @@ pub data Session {
 pub data Draft {
   values: Map<Size, Value> = Map(),  // By unknown.
   claimed: Set<Value> = Set(),
+  unchanged: Size = 0,  // The originals that another attempt might change.
 }
 
 // Returns whether an unknown can have this value without matching an identifier that it didn't.

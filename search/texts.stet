@@ -3,7 +3,7 @@
 import ../model/pattern { Pattern }
 import ../model/record { Value }
 import ../rules/quality { Catalog }
-import ./puzzle { Need, Puzzle }
+import ./puzzle { Group, Need, Puzzle }
 import ./session { Draft, Session }
 import ./speller { Speller, Spelling }
 
@@ -16,9 +16,20 @@ type Source = choices(List<Value>) | spelled(Speller)
 // The rows of a list have the same needs, so they share a source.
 pub data Sources { known: Map<(Bool, List<Need>), Source> = Map() }
 
+// Adds as many of the group's texts and flags to the draft as it can.
+pub fn fill(edit session: Session, edit sources: Sources, edit draft: Draft, group: Group) {
+  puzzle = session.puzzle
+  for index in group.unknowns {
+    unknown = puzzle.unknowns[index]
+    if unknown.is_numeric() or draft.values.has(index) { continue }
+    value = invent(edit session, edit sources, draft, index, unknown.needs) else continue
+    draft.set(puzzle, index, value)
+  }
+}
+
 // Returns a value that meets `needs`, or none. It's the original only if nothing else was found, or
 // by the toss of a coin if there's just one other, since that one would give the original away.
-pub fn invent(
+fn invent(
   edit session: Session,
   edit sources: Sources,
   draft: Draft,

@@ -1,0 +1,195 @@
+// Turns a group's numbers and dates into a Network. A number's cell counts its smallest decimal
+// place, and a date's counts days.
+
+import big { Integer }
+import time { Date }
+import ../model/exact { Exact, power_of_ten }
+import ../model/record { Value }
+import ../rules/facts { Operand }
+import ../rules/language { Relation }
+import ../rules/quality { day_of }
+import ./network { Bounds, Cell, Network }
+import ./puzzle { Group, Puzzle, Unknown }
+
+// The order to choose values in. A product is easy to find from its factors, and a total from its
+// terms, but not the other way around.
+pub type Role = factor | term | plain | derived
+
+pub data Variable {
+  index: Size,  // Of its unknown.
+  cell: Cell,
+  choices: List<Integer>?,  // Sorted.
+  role: Role = :plain,
+}
+
+// The variables are the unknowns that aren't pinned, by their cells.
+pub data Arithmetic { network: Network, variables: Map<Cell, Variable> = Map() }
+
+// A cell, and the decimal place that it counts.
+data Scaled { cell: Cell, places: Size }
+
+type Builder {
+  puzzle: read Puzzle,
+  built: Arithmetic,
+  by_unknown: Map<Size, Scaled> = Map(),
+  by_step: Map<Size, Scaled> = Map(),
+}
+
+const first_day = -719_528   // 0000-01-01
+const day_count = 3_652_425  // Through 9999-12-31.
+
+// A pinned unknown keeps its original value.
+pub fn Arithmetic.new(puzzle: Puzzle, group: Group, pinned: Set<Size>) -> Arithmetic {
+  // Bounds have to be finite, so they're set far beyond any number that the group is tied to.
+  var longest = puzzle.longest_constant
+  for index in pinned {
+    if puzzle.unknowns[index].original is :number(kept) {
+      longest = max(longest, kept.digit_count())
+    }
+  }
+
+  digits = min(20 + 2 * longest, exact.max_digits)
+  var builder = Builder { puzzle, built: Arithmetic { network: Network() } }
+  for index in group.unknowns {
+    if puzzle.unknowns[index].is_numeric() { builder.add_unknown(index, pinned.has(index), digits) }
+  }
+
+  for link in group.links {
+    if link is :compare(left, relation, right) { builder.add_comparison(left, relation, right) }
+  }
+
+  builder.built
+}
+
+fn Builder.add_unknown(edit self, index: Size, is_pinned: Bool, digits: Size) {
+  unknown = @puzzle.unknowns[index]
+  bounds = if is_pinned {
+    Bounds.only(units_of(unknown, unknown.original) else panic("an original fits its own places"))
+  } else if unknown.original is :number(_) {
+    high = power_of_ten(digits + unknown.places).sub_int(1)
+    Bounds { low: high.neg(), high }
+  } else {
+    day_bounds(unknown)
+  }
+
+  cell = @built.network.add_cell(bounds)
+  @by_unknown[index] = Scaled { cell, places: unknown.places }
+  if is_pinned { return }
+
+  var choices =
+    @puzzle.choices(unknown.needs).map(values => values.filter_map(each => units_of(unknown, each)))
+  if edit choices is some(sorted) {
+    sorted.sort_with((a, b) => network.is_less(a, b))
+    @built.network.constrain(:among(cell, sorted))
+  }
+
+  @built.variables[cell] = Variable { index, cell, choices }
+}
+
+// Dates sort as their texts do, so a limit that's any text at all comes to a day.
+fn day_bounds(unknown: Unknown) -> Bounds {
+  var start = 0, end = day_count
+  for need in unknown.needs {
+    (split, is_below) = match need.quality {
+      :before(limit) =>
+        (day_count.partition_point(n => date_text(first_day + n) < limit), need.holds)
+      :after(limit) =>
+        (day_count.partition_point(n => date_text(first_day + n) <= limit), not need.holds)
+      else => continue
+    }
+
+    if is_below { end = min(end, split) } else { start = max(start, split) }
+  }
+
+  Bounds { low: Integer.from_int(first_day + start), high: Integer.from_int(first_day + end - 1) }
+}
+
+fn Builder.add_comparison(edit self, left: Operand, relation: Relation, right: Operand) {
+  (first, second) = (@add_operand(left, 0), @add_operand(right, 0))
+  places = max(first.places, second.places)
+  (a, b) = (@rescale(first, places), @rescale(second, places))
+  least_gap = if @are_distinct_identifiers(left, right) { 1 } else { 0 }
+  match relation {
+    :less_than => @built.network.constrain(:at_most(a, b, 1))
+    :at_most => @built.network.constrain(:at_most(a, b, least_gap))
+    :at_least => @built.network.constrain(:at_most(b, a, least_gap))
+    :greater_than => @built.network.constrain(:at_most(b, a, 1))
+    :not_equal => @built.network.constrain(:differs(a, b))
+    :equal => {
+      @built.network.constrain(:at_most(a, b, 0))
+      @built.network.constrain(:at_most(b, a, 0))
+      if right is :step(_) { @set_role(first.cell, :derived) }
+      if left is :step(_) { @set_role(second.cell, :derived) }
+    }
+  }
+}
+
+fn Builder.are_distinct_identifiers(self, left: Operand, right: Operand) -> Bool {
+  (:number(a), :number(b)) | (:day(a), :day(b)) = (left, right) else return false
+  (first, second) = (@puzzle.unknown_at[a], @puzzle.unknown_at[b])
+  first != second and [first, second].all(index => @puzzle.unknowns[index].is_identifier)
+}
+
+// `depth` counts the steps between this operand and its comparison.
+fn Builder.add_operand(edit self, operand: Operand, depth: Size) -> Scaled {
+  match operand {
+    :constant(number) => {
+      Scaled { cell: @built.network.add_cell(Bounds.only(number.units)), places: number.places }
+    }
+    :number(node) | :day(node) => {
+      scaled = @by_unknown[@puzzle.unknown_at[node]]
+      if depth > 2 { @set_role(scaled.cell, :term) }
+      scaled
+    }
+    :step(index) => {
+      if not @by_step.has(index) { @by_step[index] = @add_step(index, depth + 1) }
+      @by_step[index]
+    }
+  }
+}
+
+fn Builder.add_step(edit self, index: Size, depth: Size) -> Scaled {
+  step = @puzzle.steps[index]
+  (left, right) = (@add_operand(step.left, depth), @add_operand(step.right, depth))
+  match step.operator {
+    :add => {
+      places = max(left.places, right.places)
+      (a, b) = (@rescale(left, places), @rescale(right, places))
+      Scaled { cell: @built.network.add_sum(a, b), places }
+    }
+    :multiply => {
+      if step.right is not :constant(_) { @set_role(left.cell, :factor) }
+      if step.left is not :constant(_) { @set_role(right.cell, :factor) }
+      cell = @built.network.add_product(left.cell, right.cell)
+      Scaled { cell, places: left.places + right.places }
+    }
+  }
+}
+
+fn Builder.rescale(edit self, scaled: Scaled, places: Size) -> Cell {
+  if places == scaled.places { return scaled.cell }
+  factor = @built.network.add_cell(Bounds.only(power_of_ten(places - scaled.places)))
+  @built.network.add_product(scaled.cell, factor)
+}
+
+// A variable that's derived from others stays so, and otherwise it takes its earliest role.
+fn Builder.set_role(edit self, cell: Cell, role: Role) {
+  edit variable = @built.variables.get(cell) else return
+  is_earlier = Int(role) < Int(variable.role)
+  if role is :derived or (is_earlier and variable.role is not :derived) { variable.role = role }
+}
+
+// Returns what an unknown's cell holds for this value, or none if it can't have it.
+fn units_of(unknown: Unknown, value: Value) -> Integer? {
+  if unknown.original is :text(_) { return Integer.from_int(try day_of(value)) }
+  :number(number) = value else return none
+  if number.places <= unknown.places { number.units_at(unknown.places) } else { none }
+}
+
+// The reverse of `units_of`.
+pub fn value_from(unknown: Unknown, units: Integer) -> Value {
+  if unknown.original is :number(_) { return :number(Exact(units, unknown.places)) }
+  :text(date_text(units.to_int() else panic("a day is within its bounds")))
+}
+
+fn date_text(day: Int) -> Text { Date.from_day_number(day).text() }

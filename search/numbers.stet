@@ -1,0 +1,211 @@
+// Invents a group's numbers and dates. Each is drawn from what the Network still allows, and never
+// by moving the original, which would leave it close by.
+
+import big { Integer, Nat }
+import random { Rng }
+import ../model/exact { power_of_ten }
+import ../model/record { Value }
+import ./arithmetic { Arithmetic, Variable, value_from }
+import ./network { Bounds, Cell, Network, floor_div, greatest, is_less, least, overlap, within }
+import ./puzzle { Group, Puzzle, Unknown }
+import ./session { Draft, Session }
+
+// How far apart values are drawn in each attempt, in tenths. Wide draws look best, but in a sum
+// with a limit the first few would use it all up.
+const spreads: List<Int> = [2_000, 200, 30, 3, 1_000_000, 500]
+
+// For one variable: the values to draw, those to try in the network, and those that fit but leave
+// an original value behind before settling for the best.
+const max_draws = 400
+const max_trials = 60
+const max_compromises = 8
+
+const year_2000 = 10_957
+
+// The network has settled, and each attempt leaves it so.
+pub type Numbers {
+  network: Network,
+  variables: Map<Cell, Variable>,
+  two_valued: Set<Cell>,  // These may keep their originals, which the only other would give away.
+}
+
+// The values that follow from one choice, and how many of them are originals.
+data Outcome { values: List<(Size, Value)> = [], unchanged: Size = 0, revived: Size = 0 }
+
+// Returns none if the group can't be solved within the network's bounds.
+pub fn Numbers.prepare(edit session: Session, group: Group, pinned: Set<Size>) -> Numbers? {
+  session.budget.spend(group.unknowns.size)
+  var built = Arithmetic(session.puzzle, group, pinned), two_valued = Set<Cell>()
+  if not built.network.settle(edit session.budget) { return none }
+  for cell, variable in built.variables {
+    if is_two_valued(session.puzzle, variable, built.network.bounds[cell]) { two_valued.add(cell) }
+  }
+
+  Numbers { network: built.network, variables: built.variables, two_valued }
+}
+
+fn is_two_valued(puzzle: Puzzle, variable: Variable, bounds: Bounds) -> Bool {
+  if variable.choices is some(sorted) { return within(sorted, bounds).size == 2 }
+  width = bounds.width().to_int() else return false
+  if width >= 16 { return false }
+  unknown = puzzle.unknowns[variable.index]
+  values = List.filled_by(width + 1, offset => value_from(unknown, bounds.low.add_int(offset)))
+  values.count(value => puzzle.meets(value, unknown.needs)) == 2
+}
+
+// Adds as many values to the draft as it can. The unknowns in `urgent` are chosen first.
+pub fn Numbers.fill(
+  edit self,
+  edit session: Session,
+  edit draft: Draft,
+  attempt: Size,
+  urgent: Set<Size>,
+) {
+  forced = @variables.keys().filter(cell => @network.bounds[cell].is_fixed())
+  for (index, value) in (@outcome(session, draft, forced) else return).values {
+    draft.set(session.puzzle, index, value)
+  }
+
+  var order = @variables.values()
+  session.rng.shuffle(edit order)
+  order.sort_by(variable => @priority(variable, attempt, urgent))
+  start = @network.mark()
+  for variable in order {
+    if @network.bounds[variable.cell].is_fixed() { continue }
+    outcome = @choose(edit session, draft, variable, spreads[attempt % spreads.size]) else continue
+    draft.unchanged += outcome.unchanged
+    for (index, value) in outcome.values { draft.set(session.puzzle, index, value) }
+  }
+
+  @network.undo(start)
+}
+
+fn Numbers.priority(self, variable: Variable, attempt: Size, urgent: Set<Size>) -> Int {
+  if urgent.has(variable.index) { return -1 }
+  if attempt >= spreads.size { return 0 }  // The usual order has had its chance.
+  is_narrow = is_less(@network.bounds[variable.cell].width(), Integer.from_int(1_000))
+  2 * Int(variable.role) + if is_narrow { 0 } else { 1 }
+}
+
+// Fixes the variable at the best value found, or returns none if none fits.
+fn Numbers.choose(
+  edit self,
+  edit session: Session,
+  draft: Draft,
+  variable: Variable,
+  spread: Int,
+) -> Outcome? {
+  puzzle = session.puzzle
+  unknown = puzzle.unknowns[variable.index]
+  bounds = copy @network.bounds[variable.cell]
+  count = if variable.choices is some(sorted) {
+    Integer.from_int(within(sorted, bounds).size)
+  } else {
+    bounds.width().add_int(1)
+  }
+
+  var seen = Set<Integer>(), trials = 0, fitting = List<(Integer, Size, Size)>()
+  mark = @network.mark()
+  for draws in 0..max_draws {
+    if trials == max_trials or fitting.size == max_compromises or count.to_int() == seen.size {
+      break
+    }
+
+    session.budget.spend(1)
+    units = draw(unknown, variable, bounds, spread, draws, edit session.rng)
+    if seen.has(units) { continue }
+    seen.add(units)
+    value = value_from(unknown, units)
+    if not (session.is_free(draft, variable.index, value) and puzzle.meets(value, unknown.needs)) {
+      continue
+    }
+
+    trials += 1
+    if @attempt(edit session, draft, variable.cell, units) is some(outcome) {
+      if outcome.unchanged == 0 and outcome.revived == 0 { return outcome }
+      fitting.push((units, outcome.unchanged, outcome.revived))
+    }
+
+    @network.undo(mark)
+  }
+
+  best = try fitting.min_by(((_, unchanged, revived)) => (unchanged, revived))
+  @attempt(edit session, draft, variable.cell, best.0)
+}
+
+fn Numbers.attempt(
+  edit self,
+  edit session: Session,
+  draft: Draft,
+  cell: Cell,
+  units: Integer,
+) -> Outcome? {
+  mark = @network.mark()
+  if not @network.fix(cell, units, edit session.budget) { return none }
+  @outcome(session, draft, @network.fixed_since(mark))
+}
+
+// Tests what the network doesn't know of, for cells that were just fixed.
+fn Numbers.outcome(self, session: Session, draft: Draft, cells: [Cell]) -> Outcome? {
+  var outcome = Outcome {}, identifiers = Set<Value>()
+  for cell in cells {
+    index = (@variables.get(cell) else continue).index
+    unknown = session.puzzle.unknowns[index]
+    value = value_from(unknown, @network.bounds[cell].low)
+    if not (session.is_free(draft, index, value) and session.puzzle.meets(value, unknown.needs)) {
+      return none
+    }
+
+    if unknown.is_identifier {
+      if identifiers.has(value) { return none }
+      identifiers.add(value)
+    }
+
+    if not @two_valued.has(cell) {
+      if value == unknown.original { outcome.unchanged += 1 }
+      if session.revives(index, value) { outcome.revived += 1 }
+    }
+
+    outcome.values.push((index, value))
+  }
+
+  outcome
+}
+
+// The first draws are modest positive numbers, or dates from 2000 on, or else as near those as the
+// bounds allow. Later ones may reach ever farther, in both directions.
+fn draw(
+  unknown: Unknown,
+  variable: Variable,
+  bounds: Bounds,
+  spread: Int,
+  draws: Size,
+  edit rng: Rng,
+) -> Integer {
+  if variable.choices is some(sorted) {
+    return rng.choice(within(sorted, bounds)) else panic("a cell's bounds are among its choices")
+  }
+
+  is_date = unknown.original is :text(_)
+  stretch = if is_date { 40 } else if unknown.is_identifier { 400 } else { 1 }
+  tenths = power_of_ten(unknown.places).mul_int(spread * stretch)
+  usual_reach = floor_div(tenths, Integer.from_int(10)).add_int(3)
+  reach = usual_reach.shl(2 * rng.below(min(draws / 4, 30) + 1))
+  start =
+    least(greatest(Integer.from_int(if is_date { year_2000 } else { 1 }), bounds.low), bounds.high)
+
+  upward = overlap(bounds, Bounds { low: start, high: start.add(reach) })
+  if draws < 8 and is_less(Integer.from_int(1), upward.width()) {
+    return draw_within(upward, edit rng)
+  }
+
+  draw_within(overlap(bounds, Bounds { low: start.sub(reach), high: upward.high }), edit rng)
+}
+
+fn draw_within(bounds: Bounds, edit rng: Rng) -> Integer {
+  count = bounds.width().add_int(1).magnitude
+
+  // The spare limb makes the remainder's bias too small to see.
+  noise = Nat.from_limbs(List.filled_by(count.limbs.size + 1, _ => rng.next()))
+  bounds.low.add((noise.div_rem(count) else panic("bounds are never empty")).remainder.to_integer())
+}

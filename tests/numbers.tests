@@ -1,0 +1,107 @@
+import ./helpers { substitute_for, unchanged, value_at }
+
+const line_adds_up = `{"compare":[{"times":[{"field":"0"},{"field":"1"}]},"equal",{"field":"2"}]}`
+
+fn sum_is(path: Str, relation: Str, term: Str) -> Text {
+  `{"compare":[{"sum":"` + path + `"},"` + relation + `",` + term + "]}"
+}
+
+// Returns a JSON list.
+fn rows(count: Size, row: fn(Int) -> Text) -> Text {
+  "[{List.filled_by(count, i => row(i)).join(",")}]"
+}
+
+test "numbers change, whether they pass or fail" {
+  check = each(
+    `"present"`,
+    `{"at_least":18}`,
+    `{"less_than":-3.5}`,
+    `{"max_places":1}`,
+    `{"greater_than":1e60}`,
+    `{"one_of":[1, 2, 17, 0.5]}`,
+    `{"compare":[{"field":""},"not_equal",{"number":3}]}`,
+  )
+
+  made = substitute_for(`[17, -4, 0.25, 1e70, 0.30000000000000004]`, [("/*", check)], each(0..5))
+  expect unchanged(made).is_empty()
+}
+
+test "a number keeps its decimal places" {
+  made = substitute_for(`[12.50, 3]`, [("/*", `"present"`)], each(0..5))
+  expect value_at(made, "0").json().cut('.').1?.size == 2
+    and value_at(made, "1").as_int() is not none
+}
+
+test "a new number says nothing of where the original was in its range" {
+  seed = each(0..20)
+  checks = [("/0", `{"at_least":20000}`)]
+  expect substitute_for("[51234]", checks, seed).record
+    == substitute_for("[987654]", checks, seed).record
+}
+
+test "an invoice's products and total hold or fail as they did" {
+  total = each("70.47", "70.48")
+  record = "[[[3, 19.99, 59.97], [2, 5.25, 10.50], [1, 2.00, 0.00]], {total}]"
+  adds_up = sum_is("/0/*/2", "equal", `{"field":"/1"}`)
+  checks = [("/0/*", line_adds_up), ("", adds_up[..]), ("/0/*/*", `{"greater_than":0}`)]
+  expect unchanged(substitute_for(record, checks, each(0..10))).is_empty()
+}
+
+test "a tax that's rounded to the cent" {
+  error = `{"minus":[{"field":"/1"},{"times":[{"field":"/0"},{"number":0.175}]}]}`
+  low = `{"compare":[` + error + `,"at_least",{"number":-0.005}]}`
+  high = `{"compare":[` + error + `,"at_most",{"number":0.005}]}`
+  made = substitute_for("[59.97, 10.49]", [("", low[..]), ("", high[..])], each(0..10))
+  expect unchanged(made).is_empty()
+}
+
+test "shares that have to come to 100 all change" {
+  adds_up = sum_is("*", "equal", `{"number":100}`)
+  checks = [("", adds_up[..]), ("/*", `{"at_least":1}`)]
+  expect unchanged(substitute_for("[1, 1, 1, 2, 5, 10, 30, 50]", checks, each(0..10))).is_empty()
+}
+
+test "many lines share a tight limit" {
+  fits = sum_is("*/2", "at_most", `{"number":3000}`)
+  checks = [("/*", line_adds_up), ("", fits[..]), ("/*/*", `{"greater_than":0}`)]
+  made = substitute_for(rows(100, _ => "[1, 9.99, 9.99]"), checks, each(0..3))
+  expect unchanged(made).is_empty()
+}
+
+test "a long run of distinct numbers stays in order" {
+  checks = [("", `{"ascending":"*"}`), ("", `{"unique":"*"}`), ("/*", `{"at_least":1}`)]
+  expect unchanged(substitute_for(rows(300, i => "{i + 1}"), checks, each(0..3))).is_empty()
+}
+
+test "numeric references keep their targets" {
+  checks = [("/1/*", `{"refers_to":"/0/*"}`)]
+  made = substitute_for("[[7, 8], [8.0, 9, 7]]", checks, each(0..5))
+  expect made.survivors.is_empty() and value_at(made, "1/2") == value_at(made, "0/0")
+}
+
+test "only the numbers that the rules force are kept" {
+  product = `{"compare":[{"times":[{"field":"0"},{"field":"0"}]},"equal",{"number":1522756}]}`
+  above = `{"compare":[{"field":"1"},"greater_than",{"field":"0"}]}`
+  checks = [("", product), ("", above), ("/0", `{"at_least":0}`)]
+  made = substitute_for("[1234, 98765]", checks, each(0..5))
+  expect unchanged(made) == ["/0"] and not made.is_budget_spent
+}
+
+test "one of two possible numbers isn't given away by always changing" {
+  check = each(`{"one_of":[1, 50]}`, `{"all_of":[{"at_least":0},{"at_most":1}]}`)
+  kept = List.filled_by(100, seed => unchanged(substitute_for("[1]", [("/0", check)], seed)).size)
+  expect 30 < kept.sum() < 70
+}
+
+test "dates keep their limits and their distances" {
+  stay = `{"compare":[{"minus":[{"days":"1"},{"days":"0"}]},"equal",{"number":14}]}`
+  limits =
+    each(`{"less_than":"1990"}`, `{"all_of":[{"at_least":"1984-02"},{"at_most":"1984-04-01"}]}`)
+  made = substitute_for(`["1984-02-20", "1984-03-05"]`, [("", stay), ("/*", limits)], each(0..5))
+  expect unchanged(made).is_empty()
+}
+
+test "a date that also has to match a pattern changes" {
+  checks = [("/0", `"date"`), ("/0", each(`{"pattern":"19.*"}`, `{"pattern":".*-01"}`))]
+  expect unchanged(substitute_for(`["1984-02-01"]`, checks, each(0..5))).is_empty()
+}
