@@ -4,6 +4,7 @@ import random { Rng }
 import ../model/record { Record, Value }
 import ./budget { Budget, Spent }
 import ./numbers { Numbers }
+import ./ordered_texts
 import ./puzzle { Group, Puzzle }
 import ./session { Draft, Session }
 import ./texts { Sources }
@@ -43,7 +44,6 @@ pub fn replace_values(edit record: Record, puzzle: Puzzle, budget: Size, edit rn
 // original record is a solution, so this ends, at worst with everything pinned.
 fn solve(edit session: Session, edit sources: Sources, group: Group) -> Draft {
   var pinned = Set<Size>(), extra_pins = 0
-  if group.links.any(link => link is :precedes(_, _)) { pinned.extend(group.unknowns) }
   loop {
     draft = best_draft(edit session, edit sources, group, pinned)
     stuck = missing_from(draft, group)
@@ -75,7 +75,12 @@ fn best_draft(
     session.budget.spend(group.unknowns.size)
     var draft = copy start
     solver.fill(edit session, edit draft, attempt, stuck)
-    texts.fill(edit session, edit sources, edit draft, group)
+    if group.links.any(link => link is :precedes(_, _)) {
+      ordered_texts.fill(edit session, edit sources, edit draft, group)
+    } else {
+      texts.fill(edit session, edit sources, edit draft, group)
+    }
+
     stuck = Set.of(missing_from(draft, group))
     if stuck.is_empty() and draft.unchanged == 0 { return draft }
     if (draft.values.size, -draft.unchanged) > (best.values.size, -best.unchanged) { best = draft }

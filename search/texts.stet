@@ -29,7 +29,7 @@ pub fn fill(edit session: Session, edit sources: Sources, edit draft: Draft, gro
 
 // Returns a value that meets `needs`, or none. It's the original only if nothing else was found, or
 // by the toss of a coin if there's just one other, since that one would give the original away.
-fn invent(
+pub fn invent(
   edit session: Session,
   edit sources: Sources,
   draft: Draft,

@@ -63,3 +63,29 @@ test "with no budget, what the rules read is kept and listed, and the rest is re
   made = substitute_for(`["Ann", "Lee"]`, [("/0", `"present"`)], 1, 0)
   expect made.is_budget_spent and unchanged(made) == ["/0"]
 }
+
+test "a long list of codes stays in order" {
+  codes = List.filled_by(500, i => `"` + (i * 7).zero_pad(6) + `"`).join(",")
+  checks = [
+    ("", `{"ascending":"*"}`),
+    ("/*", `{"pattern":"[0-9]{6}"}`),
+    ("/499", `{"less_than":"3"}`),
+  ]
+  expect unchanged(substitute_for("[{codes}]", checks, each(0..3))).is_empty()
+}
+
+test "ordered texts change around one that can't" {
+  checks = [
+    ("", `{"ascending":"*"}`),
+    ("/2", `{"one_of":["Cy"]}`),
+    ("/4", `{"pattern":"[A-Z][a-z]+"}`),
+  ]
+  made = substitute_for(`["Al", "Bo", "Cy", "Di", "Ed", "Ed"]`, checks, each(0..10))
+  expect unchanged(made) == ["/2"]
+}
+
+test "a text that isn't a date stays between two that are" {
+  checks = [("", `{"ascending":"*"}`), ("/*", `"date"`)]
+  made = substitute_for(`["2023-01-05", "2023-02-29", "2023-03-01"]`, checks, each(0..5))
+  expect unchanged(made).is_empty()
+}

@@ -1,0 +1,143 @@
+// Invents texts that have to sort in a given order.
+//
+// Drawing each one above the last would soon run out of room. So they're drawn freely, sorted, and
+// dealt out in order, and only one that doesn't suit its place is drawn again.
+
+import graph
+import ../model/record { Value }
+import ./puzzle { Group, Need, Puzzle }
+import ./session { Draft, Session }
+import ./texts { Sources, invent }
+
+// The group's unknowns in an order that suits every pair, and those just below and above each.
+data Ordering { sorted: List<Size>, below: Map<Size, List<Size>>, above: Map<Size, List<Size>> }
+
+// Adds as many of the group's texts to the draft as it can. Its dates have already been chosen.
+pub fn fill(edit session: Session, edit sources: Sources, edit draft: Draft, group: Group) {
+  puzzle = session.puzzle
+  pairs = group.links.filter_map(link => {
+    :precedes(first, second) = link else return none
+    (puzzle.unknown_at[first], puzzle.unknown_at[second])
+  })
+
+  drop_misplaced_dates(puzzle, edit draft, pairs)
+  ordering = ordering_of(group, pairs)
+  floors = limits(puzzle, draft, ordering.sorted, ordering.below, :floor)
+  ceilings = limits(puzzle, draft, ordering.sorted.reversed(), ordering.above, :ceiling)
+  pending = ordering.sorted.filter(
+    index => not puzzle.unknowns[index].is_numeric() and not draft.values.has(index)
+  )
+
+  var scratch = Draft { claimed: draft.claimed }, pool = List<Text>()
+  for index in pending {
+    needs = puzzle.unknowns[index].needs + between(floors.get(index), ceilings.get(index))
+    value = invent(edit session, edit sources, scratch, index, needs) else continue
+    scratch.set(puzzle, index, value)
+    pool.push(text_of(value))
+  }
+
+  pool.sort()
+  for position, index in pending {
+    unknown = puzzle.unknowns[index]
+    var needs = unknown.needs + between(floors.get(index), ceilings.get(index))
+    lower = ordering.below[index].filter_map(other => text_of(try draft.values.get(other)))
+    needs += between(lower.max(), none)
+
+    var value = pool.get(position).map(text => Value.text(text))
+    if not (value is some(dealt)
+        and dealt != unknown.original
+        and puzzle.meets(dealt, needs)
+        and session.is_free(draft, index, dealt)) {
+      // Staying below the next in the pool keeps the rest of the pool usable.
+      value = invent(
+        edit session,
+        edit sources,
+        draft,
+        index,
+        needs + between(none, pool.get(position + 1)),
+      )
+      if value is none {
+        value = invent(edit session, edit sources, draft, index, needs)
+      }
+    }
+
+    chosen = value else continue
+    if chosen == unknown.original { draft.unchanged += 1 }
+    draft.set(puzzle, index, chosen)
+  }
+}
+
+// Dates are chosen with no regard for the other texts that they're compared with.
+fn drop_misplaced_dates(puzzle: Puzzle, edit draft: Draft, pairs: [(Size, Size)]) {
+  for (first, second) in pairs {
+    if text_of(draft.values.get(first) else continue)
+        < text_of(draft.values.get(second) else continue) {
+      continue
+    }
+
+    for index in [first, second] {
+      if draft.values[index] != puzzle.unknowns[index].original {
+        _ = draft.values.swap_remove(index)
+      }
+    }
+  }
+}
+
+fn ordering_of(group: Group, pairs: [(Size, Size)]) -> Ordering {
+  var below = Map.of(group.unknowns, index => (index, List<Size>())), above = copy below
+  for (first, second) in pairs {
+    below[second].push(first)
+    above[first].push(second)
+  }
+
+  edges = pairs.map(((first, second)) => (second, first))
+  :sorted(sorted) =
+    graph.dependency_order(group.unknowns, edges) else panic("the originals are in order")
+  Ordering { sorted, below, above }
+}
+
+type Side = floor | ceiling
+
+// Returns the text that each unknown has to stay beyond, because of a value or a limit that's
+// somewhere on that side of it. Each unknown's neighbors come before it in `order`.
+fn limits(
+  puzzle: Puzzle,
+  draft: Draft,
+  order: [Size],
+  neighbors: Map<Size, List<Size>>,
+  side: Side,
+) -> Map<Size, Text> {
+  var found = Map<Size, Text>()
+  for index in order {
+    var texts = List<Text>()
+    for neighbor in neighbors[index] {
+      if found.get(neighbor) is some(text) { texts.push(text) }
+      if draft.values.get(neighbor) is some(value) { texts.push(text_of(value)) }
+      texts += puzzle.unknowns[neighbor].needs.filter_map(need => limit_of(need, side))
+    }
+
+    found[index] = (if side is :floor { texts.max() } else { texts.min() }) else continue
+  }
+
+  found
+}
+
+fn limit_of(need: Need, side: Side) -> Text? {
+  match need.quality {
+    :after(limit) if need.holds == (side is :floor) => limit
+    :before(limit) if need.holds == (side is :ceiling) => limit
+    else => none
+  }
+}
+
+fn between(floor: Str?, ceiling: Str?) -> List<Need> {
+  var needs = List<Need>()
+  if floor is some(limit) { needs.push(Need { quality: :after(limit), holds: true }) }
+  if ceiling is some(limit) { needs.push(Need { quality: :before(limit), holds: true }) }
+  needs
+}
+
+fn text_of(value: Value) -> Text {
+  :text(text) = value else panic("only texts precede each other")
+  text
+}
