@@ -23,6 +23,7 @@ pub type Network {
   trail: List<(Cell, Bounds)> = [],  // What each narrowing replaced.
   queue: Deque<Size> = Deque(),
   is_queued: List<Bool> = [],
+  is_creeping: Bool = false,
 }
 
 data Conflict {}
@@ -114,16 +115,19 @@ pub fn Network.undo(edit self, mark: Size) {
   while @trail.size > mark and @trail.pop() is some((cell, bounds)) { @bounds[cell] = bounds }
 }
 
-// In a cycle such as a < b < a, bounds creep by one each time around, so that counts as a conflict.
+// Around a cycle, bounds may creep closer for ever. So after a while they're only narrowed if that
+// halves them, which soon ends, and still fixes any cell whose value is settled.
 fn Network.propagate(edit self, edit budget: Budget) -> Bool {
-  for _ in 0..40 * @constraints.size + 1_000 {
-    index = @queue.pop_front() else return true
+  var steps = 0
+  while @queue.pop_front() is some(index) {
     @is_queued[index] = false
     budget.spend(1)
+    steps += 1
+    @is_creeping = steps > 10 * @constraints.size + 1_000
     @apply(index) catch Conflict(_) { return false }
   }
 
-  false
+  true
 }
 
 fn Network.apply(edit self, index: Size) {
@@ -161,6 +165,8 @@ fn Network.narrow(edit self, cell: Cell, limits: Bounds) {
 
   narrowed = overlap(current, limits)
   if is_less(narrowed.high, narrowed.low) { fail Conflict {} }
+  if @is_creeping and is_less(current.width(), narrowed.width().mul_int(2)) { return }
+
   @trail.push((cell, replace(edit @bounds[cell], narrowed)))
   for index in @watchers[cell] {
     if not @is_queued[index] { @queue.push_back(index) }

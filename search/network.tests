@@ -49,11 +49,12 @@ test "fixing one factor finds the other, and can be undone" {
   expect network.fixed_since(mark) == [x, y] and network.bounds[y] == span(3, 3)
 }
 
-test "a long chain settles in linear time, and a cycle gives up" {
+test "a long chain settles in linear time, and a cycle's conflict is found once a cell is fixed" {
   var network = Network(), budget = Budget(200_000)
   for _ in 0..1_000 { _ = network.add_cell(span(0, 1 << 60)) }
   for cell in 1..1_000 { network.constrain(:at_most(cell - 1, cell, 1)) }
   expect network.settle(edit budget) and budget.left > 190_000
   network.constrain(:at_most(1, 0, 1))
-  expect not network.settle(edit budget)
+  expect network.settle(edit budget)
+  expect not network.fix(0, Integer.from_int(1 << 50), edit budget)
 }

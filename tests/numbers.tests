@@ -105,3 +105,9 @@ test "a date that also has to match a pattern changes" {
   checks = [("/0", `"date"`), ("/0", each(`{"pattern":"19.*"}`, `{"pattern":".*-01"}`))]
   expect unchanged(substitute_for(`["1984-02-01"]`, checks, each(0..5))).is_empty()
 }
+
+test "each number stays within a tenth of the sum that it's part of" {
+  check = `{"compare":[{"times":[{"field":""},{"number":10}]},"at_most",{"sum":"/*"}]}`
+  made = substitute_for(rows(30, i => "{i + 1}"), [("/*", check)], each(0..3))
+  expect unchanged(made).is_empty()
+}
