@@ -190,12 +190,12 @@ fn draw(
   stretch = if is_date { 40 } else if unknown.is_identifier { 400 } else { 1 }
   tenths = power_of_ten(unknown.places).mul_int(spread * stretch)
   usual_reach = floor_div(tenths, Integer.from_int(10)).add_int(3)
-  reach = usual_reach.shl(2 * rng.below(min(draws / 4, 30) + 1))
+  reach = usual_reach.shl(2 * rng.below(((draws - 12) / 3).clamp(0, 30) + 1))
   start =
     least(greatest(Integer.from_int(if is_date { year_2000 } else { 1 }), bounds.low), bounds.high)
 
   upward = overlap(bounds, Bounds { low: start, high: start.add(reach) })
-  if draws < 8 and is_less(Integer.from_int(1), upward.width()) {
+  if draws < 24 and is_less(Integer.from_int(1), upward.width()) {
     return draw_within(upward, edit rng)
   }
 

@@ -111,3 +111,23 @@ test "each number stays within a tenth of the sum that it's part of" {
   made = substitute_for(rows(30, i => "{i + 1}"), [("/*", check)], each(0..3))
   expect unchanged(made).is_empty()
 }
+
+test "products that have to come to a fixed total all change" {
+  adds_up = sum_is("*/2", "equal", `{"number":100}`)
+  checks = [("/*", line_adds_up), ("", adds_up[..]), ("/*/*", `{"greater_than":0}`)]
+  expect unchanged(substitute_for(rows(10, _ => "[2, 5.00, 10.00]"), checks, each(0..3))).is_empty()
+}
+
+test "what the search can't find is kept and listed, and the rest changes around it" {
+  product = `{"compare":[{"times":[{"field":"0"},{"field":"1"}]},"equal",{"number":999985999949}]}`
+  below = `{"compare":[{"field":"2"},"less_than",{"field":"1"}]}`
+  checks = [("", product), ("", below), ("/*", `{"greater_than":1}`)]
+  expect unchanged(substitute_for("[1000003, 999983, 7]", checks, 1)) == ["/0", "/1"]
+}
+
+test "a hard group spends the budget only after the easy ones are solved" {
+  adds_up = sum_is("/0/*", "equal", `{"number":19900}`)
+  checks = [("", adds_up[..]), ("/1", `"present"`)]
+  made = substitute_for(`[` + rows(200, i => "{i}") + `, "Ann"]`, checks, 1, 1_000)
+  expect made.is_budget_spent and unchanged(made) == List.filled_by(200, i => "/0/{i}")
+}
