@@ -65,6 +65,18 @@ pub fn substitute(
   edit rng: Rng,
   budget: Size = default_budget,
 ) -> Substitute fails Problem {
+  claim if succeeds { verdicts(result.record, rules) == verdicts(record, rules) }
+  claim if succeeds {
+    every sighting in survival.find_sightings(Record.of(record), Record.of(result.record)) {
+      any survivor in result.survivors { survivor.path == Record.of(record).path(sighting.node) }
+    }
+  }
+
+  // Invention starts from the blanked record.
+  claim before unread.fill(given, mask, _) {
+    identical(given, unread.blank(Record.of(record), mask))
+  }
+
   book = Rulebook.parse(rules)
   original = Record.of(record)
   findings = judge.examine(original, book)
@@ -116,8 +128,8 @@ fn describe(sighting: Sighting, original: Record, findings: Findings, rules: [Ru
 
 fn unknown_names(original: Record, book: Rulebook) -> List<Text> {
   var names = Set<Text>()
-  for index, node in original.nodes {
-    if original.is_member(index) and not book.names.has(node.name) { names.add(node.name) }
+  for node in original.nodes {
+    if node.is_member and not book.names.has(node.name) { names.add(node.name) }
   }
 
   names.keys()

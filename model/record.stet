@@ -14,11 +14,15 @@ pub type Value =
   | list
   | object
 
-// A list's items are named by their positions.
-pub data Node { parent: Size?, name: Text, children: Map<Text, Size> = Map() }
+// A list's items are named by their positions. Only a member's name is written in the JSON.
+pub data Node { parent: Size?, name: Text, is_member: Bool, children: Map<Text, Size> = Map() }
 
 // `places` has the decimal places that each number is written with, and 0 for any other value.
 pub data Record { nodes: List<Node>, values: List<Value>, places: List<Size> }
+
+pub fn Record.has_size(self, size: Size) -> Bool {
+  @nodes.size == size and @values.size == size and @places.size == size
+}
 
 pub fn Record.of(tree: json.Tree) -> Record {
   var record = Record { nodes: [], values: [], places: [] }
@@ -29,7 +33,8 @@ pub fn Record.of(tree: json.Tree) -> Record {
 fn Record.add(edit self, tree: json.Tree, parent: Size?, name: Str) {
   node = @nodes.size
   (value, places) = value_of(tree)
-  @nodes.push(Node { parent, name })
+  is_member = parent is some(owner) and @values[owner] is :object
+  @nodes.push(Node { parent, name, is_member })
   @values.push(value)
   @places.push(places)
   if parent is some(owner) { @nodes[owner].children[name] = node }
@@ -74,11 +79,6 @@ pub fn Record.tree(self, node: Size = 0) -> json.Tree {
 
 // An empty list or object is a leaf too.
 pub fn Record.is_leaf(self, node: Size) -> Bool { @nodes[node].children.is_empty() }
-
-// Returns whether the node is in an object, so that its name is written in the JSON.
-pub fn Record.is_member(self, node: Size) -> Bool {
-  @nodes[node].parent is some(parent) and @values[parent] is :object
-}
 
 // Returns a node's JSON Pointer (RFC 6901), such as /lines/0/price.
 pub fn Record.path(self, node: Size) -> Text {

@@ -9,6 +9,18 @@ pub data Sighting { node: Size, spot: Spot }
 
 // The two records have the same shape.
 pub fn find_sightings(original: Record, substitute: Record) -> List<Sighting> {
+  require original.has_size(original.values.size), substitute.has_size(original.values.size)
+
+  claim every node in 0..original.values.size {
+    if is_in_place(original, substitute, node) { result.has(Sighting { node, spot: :in_place }) }
+  }
+
+  claim every node in 0..original.values.size {
+    if spelling(original.values[node]) is some(text) and shows(substitute, text) {
+      any sighting in result { sighting.node == node }
+    }
+  }
+
   shown = index_spellings(substitute)
   var sightings = List<Sighting>()
   for node in 0..original.values.size {
@@ -22,11 +34,33 @@ pub fn find_sightings(original: Record, substitute: Record) -> List<Sighting> {
   sightings
 }
 
+spec fn is_in_place(original: Record, substitute: Record, node: Size) -> Bool {
+  original.nodes[node].children.size == 0 and original.values[node] == substitute.values[node]
+}
+
+spec fn shows_at(record: Record, node: Size, text: Text) -> Bool {
+  spelling(record.values[node]) == text
+    or (record.nodes[node].is_member and record.nodes[node].name == text)
+}
+
+spec fn shows(record: Record, text: Text) -> Bool {
+  any node in 0..record.values.size { shows_at(record, node, text) }
+}
+
 // Returns a spot for each text, number and member name in the record.
 fn index_spellings(record: Record) -> Map<Text, Spot> {
+  require record.has_size(record.values.size)
+  claim every text: Text {
+    if shows(record, text) { result.has(text) }
+  }
+
   var shown = Map<Text, Spot>()
   for node in 0..record.values.size {
-    if record.is_member(node) { shown[record.nodes[node].name] = :name_of(node) }
+    invariant every text: Text {
+      every done in 0..node { not shows_at(record, done, text) or shown.has(text) }
+    }
+
+    if record.nodes[node].is_member { shown[record.nodes[node].name] = :name_of(node) }
     if spelling(record.values[node]) is some(text) { shown[text] = :value_of(node) }
   }
 

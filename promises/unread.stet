@@ -7,6 +7,8 @@ import ../model/record { Record, Value }
 
 // Returns the record with only the JSON type left of each value that isn't read.
 pub fn blank(record: Record, is_read: [Bool]) -> Record {
+  require record.has_size(is_read.size)
+
   Record {
     nodes: record.nodes,
     values: List.filled_by(is_read.size, node => {
@@ -47,4 +49,28 @@ fn draw_word(edit rng: Rng) -> Text {
   var word = ""
   for _ in 0..10 { word.push_char(Char(u8('a' + rng.below(26)))) }
   word
+}
+
+// Two records that differ only in values that aren't read, and not in their types, blank the same.
+pub proof fn hides_what_isnt_read(a: Record, b: Record, is_read: [Bool]) {
+  require identical(a.nodes, b.nodes)
+  require a.has_size(is_read.size), b.has_size(is_read.size)
+  require every node in 0..is_read.size {
+    if is_read[node] {
+      identical(a.values[node], b.values[node]) and a.places[node] == b.places[node]
+    } else {
+      have_one_type(a.values[node], b.values[node])
+    }
+  }
+
+  claim identical(blank(a, is_read), blank(b, is_read))
+}
+
+spec fn have_one_type(a: Value, b: Value) -> Bool {
+  match a {
+    :flag(_) => b is :flag(_)
+    :number(_) | :huge_number => b is :number(_) | :huge_number
+    :text(_) => b is :text(_)
+    :null | :list | :object => a == b
+  }
 }
