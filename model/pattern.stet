@@ -7,14 +7,15 @@ const max_states = 100_000
 
 type State = accept | consume(List<CodeRange>, Size) | fork(List<Size>)
 
-// State 0 is the one that accepts.
-pub type Pattern { states: List<State>, start: Size }
+// State 0 is the one that accepts. From each state, a match takes at least its distance in
+// characters.
+pub type Pattern { states: List<State> = [:accept], distances: List<Size> = [0], start: Size = 0 }
 
 // The states that some text leads to, in order and without the forks.
 pub type Position = List<Size>
 
 pub fn Pattern.parse(source: Str) -> Pattern {
-  var pattern = Pattern { states: [:accept], start: 0 }
+  var pattern = Pattern {}
   pattern.start = pattern.compile(pattern_syntax.parse(source), 0)
   pattern
 }
@@ -48,8 +49,11 @@ const any_ending = 1
 
 // Matches any text that isn't empty. From the state `any_ending`, it matches an empty one too.
 fn Pattern.with_any_ending() -> Pattern {
-  any_char = State.consume([CodeRange { first: 0, last: last_code }], any_ending)
-  Pattern { states: [:accept, :fork([0, 2]), any_char], start: 2 }
+  var pattern = Pattern {}
+  _ = pattern.push(:fork([0]))
+  pattern.start = pattern.push(:consume([CodeRange { first: 0, last: last_code }], any_ending))
+  pattern.states[any_ending] = :fork([0, pattern.start])
+  pattern
 }
 
 // Adds states that match `syntax` and then go to `next`, and returns the first.
@@ -69,7 +73,7 @@ fn Pattern.compile(edit self, syntax: Syntax, next: Size) -> Size fails InvalidP
           first = @add(:fork([once_more, next]))
         }
       } else {
-        first = @add(:fork([]))
+        first = @add(:fork([next]))
         once_more = @compile(part, first)
         @states[first] = :fork([once_more, next])
       }
@@ -90,8 +94,20 @@ fn Pattern.add(edit self, take state: State) -> Size {
 }
 
 fn Pattern.push(edit self, take state: State) -> Size {
+  @distances.push(match state {
+    :accept => 0
+    :consume(_, next) => @distances[next] + 1
+    :fork(targets) => @distance(targets)
+  })
+
   @states.push(state)
   @states.size - 1
+}
+
+// A match takes at least this many more characters. That holds of any number if there are no
+// states.
+pub fn Pattern.distance(self, states: [Size]) -> Size {
+  states.map(state => @distances[state]).min() else 0
 }
 
 pub fn Pattern.size(self) -> Size { @states.size }

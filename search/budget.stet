@@ -1,6 +1,6 @@
 // Counts the search's work, in steps, so that the same call always stops at the same point.
 
-pub type Budget { pub readonly left: Size }
+pub type Budget { pub readonly left: Size, pub readonly has_run_out: Bool = false }
 
 pub data Spent {}
 
@@ -10,6 +10,10 @@ pub fn Budget.spend(edit self, steps: Size) fails Spent {
   claim fails == (steps > old @left)
   claim if succeeds { @left == old @left - steps }
 
-  if steps > @left { fail Spent {} }
+  if steps > @left {
+    @has_run_out = true
+    fail Spent {}
+  }
+
   @left -= steps
 }

@@ -38,13 +38,17 @@ pub fn Bounds.has(self, value: Integer) -> Bool {
   not is_less(value, @low) and not is_less(@high, value)
 }
 
+pub fn Bounds.nearest(self, target: Int) -> Integer {
+  least(greatest(Integer.from_int(target), @low), @high)
+}
+
 pub fn is_less(a: Integer, b: Integer) -> Bool { a.compare(b) < 0 }
 
-pub fn least(a: Integer, b: Integer) -> Integer {
+fn least(a: Integer, b: Integer) -> Integer {
   if is_less(a, b) { a } else { b }
 }
 
-pub fn greatest(a: Integer, b: Integer) -> Integer {
+fn greatest(a: Integer, b: Integer) -> Integer {
   if is_less(a, b) { b } else { a }
 }
 

@@ -6,7 +6,7 @@ import random { Rng }
 import ../model/exact { power_of_ten }
 import ../model/record { Value }
 import ./arithmetic { Arithmetic, Variable, value_from }
-import ./network { Bounds, Cell, Network, floor_div, greatest, is_less, least, overlap, within }
+import ./network { Bounds, Cell, Network, floor_div, is_less, overlap, within }
 import ./puzzle { Group, Puzzle, Unknown }
 import ./session { Draft, Session }
 
@@ -20,6 +20,7 @@ const max_draws = 400
 const max_trials = 60
 const max_compromises = 8
 
+const modest_draws = 24
 const year_2000 = 10_957
 
 // The network has settled, and each attempt leaves it so.
@@ -186,16 +187,18 @@ fn draw(
     return rng.choice(within(sorted, bounds)) else panic("a cell's bounds are among its choices")
   }
 
+  // Where few values fit, as when a product has to be zero, one is often the nearest to zero.
+  if draws == modest_draws { return bounds.nearest(0) }
+
   is_date = unknown.original is :text(_)
   stretch = if is_date { 40 } else if unknown.is_identifier { 400 } else { 1 }
   tenths = power_of_ten(unknown.places).mul_int(spread * stretch)
   usual_reach = floor_div(tenths, Integer.from_int(10)).add_int(3)
   reach = usual_reach.shl(2 * rng.below(((draws - 12) / 3).clamp(0, 30) + 1))
-  start =
-    least(greatest(Integer.from_int(if is_date { year_2000 } else { 1 }), bounds.low), bounds.high)
+  start = bounds.nearest(if is_date { year_2000 } else { 1 })
 
   upward = overlap(bounds, Bounds { low: start, high: start.add(reach) })
-  if draws < 24 and is_less(Integer.from_int(1), upward.width()) {
+  if draws < modest_draws and is_less(Integer.from_int(1), upward.width()) {
     return draw_within(upward, edit rng)
   }
 

@@ -37,7 +37,7 @@ pub fn replace_values(edit record: Record, puzzle: Puzzle, budget: Size, edit rn
     }
   }
 
-  true
+  not session.budget.has_run_out
 }
 
 // Whatever gets stuck is pinned to its original value, and the rest is solved around it. The
@@ -72,13 +72,18 @@ fn best_draft(
   var solver = Numbers.prepare(edit session, group, pinned) else return start
   var best = copy start, stuck = Set<Size>()
   for attempt in 0..max_attempts {
-    session.budget.spend(group.unknowns.size)
-    var draft = copy start
-    solver.fill(edit session, edit draft, attempt, stuck)
-    if group.links.any(link => link is :precedes(_, _)) {
-      ordered_texts.fill(edit session, edit sources, edit draft, group)
-    } else {
-      texts.fill(edit session, edit sources, edit draft, group)
+    draft = attempt_group(
+      edit session,
+      edit sources,
+      edit solver,
+      group,
+      start,
+      attempt,
+      stuck,
+    ) catch spent {
+      // An earlier attempt that changed most of the group is far better than none.
+      if missing_from(best, group).is_empty() { return best }
+      fail spent
     }
 
     stuck = Set.of(missing_from(draft, group))
@@ -87,6 +92,27 @@ fn best_draft(
   }
 
   best
+}
+
+fn attempt_group(
+  edit session: Session,
+  edit sources: Sources,
+  edit solver: Numbers,
+  group: Group,
+  start: Draft,
+  attempt: Size,
+  urgent: Set<Size>,
+) -> Draft {
+  session.budget.spend(group.unknowns.size)
+  var draft = copy start
+  solver.fill(edit session, edit draft, attempt, urgent)
+  if group.links.any(link => link is :precedes(_, _)) {
+    ordered_texts.fill(edit session, edit sources, edit draft, group)
+  } else {
+    texts.fill(edit session, edit sources, edit draft, group)
+  }
+
+  draft
 }
 
 fn missing_from(draft: Draft, group: Group) -> List<Size> {

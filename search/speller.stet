@@ -34,8 +34,14 @@ const tier_starts: List<(Int, Tier?)> = [
 // The characters of one tier that all lead to the junction `target`.
 data Move { ranges: List<CodeRange>, tier: Tier, target: Size, weight: Int = 0 }
 
-// A position in every pattern. Its moves are worked out when a walk first gets there.
-data Junction { positions: List<Position>, may_end: Bool, moves: List<Move>? = none }
+// A position in every pattern, and the fewest characters that could lead from it to an end. Its
+// moves are worked out when a walk first gets there.
+data Junction {
+  positions: List<Position>,
+  may_end: Bool,
+  distance: Size,
+  moves: List<Move>? = none,
+}
 
 pub type Speller {
   spelling: Spelling,
@@ -92,9 +98,10 @@ pub fn Speller.draw(edit self, is_plain: Bool, edit rng: Rng, edit budget: Budge
 
 fn Speller.open_moves(self, here: Size, length: Size) -> List<read Move> {
   var open = List<read Move>()
-  if length < @spelling.max_length and @junctions[here].moves is some(moves) {
+  if @junctions[here].moves is some(moves) {
     for move in moves {
-      if not @dead_ends.has((move.target, length + 1)) { open.push(move) }
+      has_room = length + @junctions[move.target].distance < @spelling.max_length
+      if has_room and not @dead_ends.has((move.target, Size(length + 1))) { open.push(move) }
     }
   }
 
@@ -104,13 +111,14 @@ fn Speller.open_moves(self, here: Size, length: Size) -> List<read Move> {
 fn Speller.junction(edit self, take positions: List<Position>) -> Size {
   if @junction_at.get(positions) is some(known) { return known }
 
-  var may_end = true
-  for i, (_, must_match) in @spelling.patterns {
+  var may_end = true, distance = 0
+  for i, (pattern, must_match) in @spelling.patterns {
     if is_match(positions[i]) != must_match { may_end = false }
+    if must_match { distance = max(distance, pattern.distance(positions[i])) }
   }
 
   @junction_at[positions] = @junctions.size
-  @junctions.push(Junction { positions, may_end })
+  @junctions.push(Junction { positions, may_end, distance })
   @junctions.size - 1
 }
 

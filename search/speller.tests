@@ -49,3 +49,8 @@ test "a walk stops when the budget is spent" {
   var budget = Budget(1_000)
   expect speller.draw(true, edit rng, edit budget) fails Spent {}
 }
+
+test "a walk turns toward the end while there's still room" {
+  texts = draws(spelling_of([(`.*@.{40}`, true)]))
+  expect texts.size == 200 and texts.all(text => text.last_bytes(41).starts_with("@"))
+}

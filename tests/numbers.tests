@@ -131,3 +131,13 @@ test "a hard group spends the budget only after the easy ones are solved" {
   made = substitute_for(`[` + rows(200, i => "{i}") + `, "Ann"]`, checks, 1, 1_000)
   expect made.is_budget_spent and unchanged(made) == List.filled_by(200, i => "/0/{i}")
 }
+
+test "a budget that runs out while improving a solution keeps that solution" {
+  // One number in each pair has to be zero, so no attempt changes them all.
+  one_sided = `{"compare":[{"times":[{"field":"0"},{"field":"1"}]},"equal",{"number":0}]}`
+  balanced = sum_is("*/0", "equal", `{"sum":"*/1"}`)
+  checks = [("/*", one_sided), ("", balanced[..]), ("/*/*", `{"at_least":0}`)]
+  ledger = rows(60, i => if i % 2 == 0 { "[0.00, 5.00]" } else { "[5.00, 0.00]" })
+  results = List.filled_by(6, i => substitute_for(ledger, checks, 1, 10_000 << i))
+  expect results.any(made => made.is_budget_spent and unchanged(made).size < 60)
+}
