@@ -62,6 +62,7 @@ pub fn value_of(tree: json.Tree) -> (Value, Size) {
 }
 
 // Builds the JSON for a node and all that it holds, which can't include a huge number.
+// allow(may-not-terminate): It's as deep as the JSON that the record was made from.
 pub fn Record.tree(self, node: Size = 0) -> json.Tree {
   children = @nodes[node].children
   match @values[node] {

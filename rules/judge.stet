@@ -129,6 +129,7 @@ fn Judge.visit_all(edit self, selector: Selector, here: Place) -> List<Size> {
   nodes.filter(node => @record.values[node] is not :null)
 }
 
+// allow(may-not-terminate): It only calls itself for :date, which doesn't call it again.
 fn Judge.has(edit self, node: Size, quality: Quality) -> Bool {
   if @record.values[node] is :list | :object {
     size = @record.nodes[node].children.size
@@ -239,6 +240,8 @@ fn Judge.day_at(edit self, node: Size) -> Amount? {
 
 // Adds by halves, so that a change to one of n numbers is only log n steps from the total.
 fn Judge.sum(edit self, nodes: [Size]) -> Amount? {
+  decreases nodes.size
+
   if nodes.is_empty() { return constant(Exact.from_int(0)) }
   if nodes is [node] { return @number_at(node) }
   (first, second) = (try @sum(nodes[..nodes.size / 2]), try @sum(nodes[nodes.size / 2..]))

@@ -80,13 +80,15 @@ fn Rulebook.parse_check(edit self, check: Check) -> Test fails Mistake {
     :identifier => :identifier
     :at(path, inner) => :at(@parse_path(path), @parse_check(inner))
     :all_of(checks) => :all_of(checks.map(each => @parse_check(each)))
-    :none_of(checks) => :all_of(checks.map(each => Test.negation(@parse_check(each))))
-    :any_of(checks) => :negation(@parse_check(:none_of(checks)))
+    :none_of(checks) => none_of(checks.map(each => @parse_check(each)))
+    :any_of(checks) => :negation(none_of(checks.map(each => @parse_check(each))))
     :when(condition, then) => {
       :negation(:all_of([@parse_check(condition), :negation(@parse_check(then))]))
     }
   }
 }
+
+fn none_of(tests: [Test]) -> Test { :all_of(tests.map(each => Test.negation(each))) }
 
 fn Rulebook.parse_limit(edit self, relation: Relation, limit: json.Tree) -> Test {
   match parse_constant(limit) {

@@ -131,6 +131,7 @@ fn Builder.are_distinct_identifiers(self, left: Operand, right: Operand) -> Bool
 }
 
 // `depth` counts the steps between this operand and its comparison.
+// allow(may-not-terminate): A step only uses earlier ones, and a sum of n is log n deep.
 fn Builder.add_operand(edit self, operand: Operand, depth: Size) -> Scaled {
   match operand {
     :constant(number) => {

@@ -227,7 +227,15 @@ fn quotient_of(total: Bounds, factor: Bounds) -> Bounds? {
     return Bounds { low: reach.neg(), high: reach }
   }
 
-  if divisor.low.negative { return quotient_of(negated(total), negated(divisor)) }
+  if divisor.low.negative {
+    divided(negated(total), negated(divisor))
+  } else {
+    divided(total, divisor)
+  }
+}
+
+// The divisor is positive. The quotient's bounds are rounded inward, since it's a whole number.
+fn divided(total: Bounds, divisor: Bounds) -> Bounds {
   low_divisor = if total.low.negative { divisor.low } else { divisor.high }
   high_divisor = if total.high.negative { divisor.high } else { divisor.low }
   Bounds {
