@@ -19,6 +19,15 @@ fn leaves(record: Tree, here: Names) -> List<Names> {
   if names.is_empty() { [here] } else { names.flat_map(name => leaves(record, here + [name])) }
 }
 
+// Returns a text, or a number with no exponent or spare zeros.
+fn spelled(value: Tree?) -> Text {
+  match value {
+    some(:text(text)) => text
+    some(:number(number)) => "{number.float() else panic("not a float")}"
+    else => panic("only a text or a number is found elsewhere")
+  }
+}
+
 // Changes each value that isn't at one of the paths in `kept` to another of its type.
 fn scramble(value: Tree, path: Str, kept: Set<Text>) -> Tree {
   match value {
@@ -59,6 +68,11 @@ test "every value that's still there is listed, and every listing is true" (seed
     expect (listed?.found == :unchanged) == (before == after or relates(before, :equal, after))
     if listed is some(survivor) {
       expect survivor.value == before or relates(survivor.value, :equal, before)
+      if survivor.found is :as_value(path) {
+        expect spelled(look_up(made.record, select(made.record, [], path)[0])) == spelled(before)
+      }
+
+      if survivor.found is :as_name(path) { expect path.ends_with("/{spelled(before)}") }
     } else if before is some(:text(_)) | some(:number(_)) {
       expect not places.any(other => relates(before, :equal, look_up(made.record, other)))
     }
