@@ -11,3 +11,15 @@
 3. Identifiers that matched still match, and distinct ones stay distinct.
 4. What I wrote in a field that no rule reads has no effect on the substitute.
 5. The search stops when its budget is spent, and the rules above hold even then.
+
+## Other rules that a user would notice
+- A verdict is kept for the same reason: the first part of an `all_of` that failed, or the first of an `any_of` that passed. A value can stay unchanged, and be listed, although another branch would have allowed a different one.
+- A null, an empty list and an empty object can't change, and are always listed.
+- A bool or a null is a survivor only at its own path. A text or a number is one wherever it shows up whole, and 4711 counts as "4711". A value inside a longer text isn't listed.
+- As identifiers, 1 and 1.0 match, but 1 and "1" don't.
+- An identifier stays unchanged if every other value that it could have is taken. Two identifiers are never swapped to get around that.
+- A number that a rule reads gets no more decimal places than it was written with, and is written without an exponent.
+- A text that no rule reads becomes ten lower-case letters, a number becomes a whole one of four digits, and a bool is a coin toss.
+- Values that rules tie together are solved as a group, smallest first. If the budget runs out before a group has a solution, all of it is kept.
+- Reading and checking the record, and replacing what no rule reads, cost nothing from the budget.
+- A pattern is refused if its groups are nested about 200 deep, or its counts expand to over 100,000 steps. Its `.` matches a line break too.

@@ -1,2 +1,96 @@
 # standin
-Replaces a private record's contents with invented values that pass and fail the same rules.
+Replaces a private record's contents with invented values that pass and fail the same rules, so that a validation problem can be shared without the customer's details.
+
+Add it to a project with `stet add PATH_TO_THIS_FOLDER support/standin`. Then give it a JSON record, your rules and a random number generator:
+
+```stet
+import json
+import random
+import support/standin
+
+const record = `{"name": "Ann Lee", "currency": "GBP", "prices": [19.99, 5.25], "total": 25.42}`
+
+const rules: List<standin.Rule> = [
+  standin.Rule { name: "currency", at: "/currency", check: :one_of([:text("GBP")]) },
+  standin.Rule { name: "positive", at: "/prices/*", check: :greater_than(json.from_int(0)) },
+  standin.Rule { name: "adds up", check: :compare(:sum("/prices/*"), :equal, :field("/total")) },
+]
+
+fn main() {
+  var rng = random.new(Random.bytes(8).load_le64(0))
+  made = standin.substitute(json.parse(record).tree(), rules, edit rng)
+
+  Console.print(made.record.json())  // It fails "adds up" and passes the rest, as the original does.
+  for survivor in made.survivors { Log.line("check before sharing: {survivor.path}") }
+  for name in made.unknown_names { Log.line("check this name too: {name}") }
+}
+```
+
+demo/ has a fuller example, with its order and its rules in JSON files. Run it with `stet run demo/main.stet`.
+
+## Calls
+| Call | What it does |
+|-|-|
+| `substitute(record, rules, edit rng, budget)` | Returns a `Substitute`. The same arguments give the same one. |
+| `verdicts(record, rules)` | Returns each rule's name, path and whether it passed, for each place that it applies to. |
+| `read_rules(json)` | Reads a list of rules, such as `[{"name": "born", "at": "/born", "check": "date"}]`. |
+
+`substitute` and `verdicts` fail with a `Problem` if a rule is malformed, or reads a number that has over 1,000 digits on one side of its point.
+
+**Share only a Substitute's `record`.** Its other fields describe the original, and are for deciding whether to:
+- `survivors` has each original value that's still there, with its path and the rules that read it. It's either unchanged, or spelled like a value or a name elsewhere, as small numbers often are by chance.
+- `unknown_names` has the member names that no rule spells out. Names are never changed, so look for any that are data, such as a map's keys.
+- `is_budget_spent` says that the search was cut short. Whatever it didn't get to is unchanged, and among the survivors.
+
+`budget` counts steps of the search, and defaults to 50 million, which is about ten seconds' worth. An order of 20,000 lines takes about two seconds. A rule that ties each of n values to the sum of them all takes n² steps.
+
+## Rules
+A rule has a `name`, a `check`, and the path `at` which to apply it, which defaults to the whole record. Paths are JSON Pointers in which `*` is every item or member, as in `/lines/*/price`. One that doesn't begin with `/` starts at the place being checked, so `""` is that place and `../currency` is its neighbor. In a name, write `~0` for `~`, `~1` for `/`, `~2` for `*` and `~3` for a dot in `..`.
+
+| Check | Passes if |
+|-|-|
+| `"present"` | The value is there and isn't null. |
+| `{"kind": "text"}` | It's of that type: `null`, `bool`, `number`, `text`, `list` or `object`. |
+| `{"min_length": 2}`, `max_length` | A text has at least, or at most, that many code points, or a list or an object that many items. |
+| `{"max_places": 2}` | A number needs no more decimal places. With 0, it's whole. |
+| `{"pattern": "[A-Z]\\d+"}` | The whole text matches. Patterns have `. [] [^] () \| * + ? {n,m}` and ASCII `\d \w \s`, but no lookaround or backreferences. |
+| `{"one_of": ["kg", 1, null]}` | It equals one of those. |
+| `"date"` | It's a real date, written YYYY-MM-DD. |
+| `"luhn"` | It's a text of digits that ends in a Luhn check digit. |
+| `{"at_least": 18}`, `at_most`, `less_than`, `greater_than` | It's on that side of a number or a text. Texts sort by code point, which suits dates. |
+| `{"compare": [TERM, "at_most", TERM]}` | The terms are so related, by one of those four, `equal` or `not_equal`. |
+| `{"ascending": PATH}` | The values at the path never go down. |
+| `{"unique": PATH}` | No two of them are equal. |
+| `{"refers_to": PATH}` | The value equals one of them. |
+| `"identifier"` | Always. It marks the value as an identifier. |
+| `{"at": [PATH, CHECK]}` | Every place at the path passes. |
+| `{"all_of": [CHECK, …]}`, `any_of`, `none_of` | All, any or none of them pass. |
+| `{"when": [CHECK, CHECK]}` | The first fails or the second passes. |
+
+A term is `{"field": PATH}`, `{"number": 1.5}`, `{"sum": PATH}`, `{"count": PATH}`, `{"days": PATH}` for a date's days since 1970, or `{"plus": [TERM, TERM]}`, `minus` or `times`. Arithmetic is exact. Two fields can also be compared as texts, and for equality as any type but a list or an object.
+
+A value that's missing or of the wrong type fails, so write `{"when": ["present", CHECK]}` for an optional one. `sum`, `count`, `ascending` and `unique` skip what's missing or null.
+
+**Identifiers** that matched still match, and distinct ones stay distinct. They are:
+- the values that `identifier`, `unique` or `refers_to` reads, two fields that are compared for equality, and texts that are put in order, unless both are dates
+- any other text that a rule reads, unless the rule finds it to be a date or one of a list
+
+So if an id is a plain number, or no rule reads it, give it an `identifier` rule.
+
+## What a substitute still shows
+It shows the survivors, the record's shape (names, list sizes and JSON types), the decimal places of the numbers that rules read, which identifiers match, and whatever the verdicts rest on, such as which item was out of order.
+
+A value that rules read is drawn afresh, and never made by altering the original. But the search steers clear of the original, so where the rules allow only a few values, a reader can rule some out. Where they allow just two, as for a bool, it tosses a coin instead, and lists the value if it comes out the same.
+
+## What's proved and what's tested
+Checked on every call, where a mistake would be a panic and never a wrong substitute:
+- The substitute gets the same verdicts at the same paths. It's proved that none is returned without passing this check.
+- Identifiers match exactly where they did. The comparison is proved right, but picking out the identifiers is only tested.
+
+Proved:
+- The survivors include the path of every value that's unchanged, and of every text or number that's spelled like a value or a name anywhere in the substitute. Reading the JSON into values, spelling them and writing paths are only tested.
+- Values that no rule reads are blanked before their replacements are drawn, and the blanked record is the same whatever they held, given their types. Finding which values are read, and that nothing else carries them into the substitute, is only tested.
+
+Only tested:
+- That the checks mean what this page says. They're compared with a separate, plain implementation on drawn records and rules, which also test each of the promises above.
+- That the search changes what can be changed, and stops within its budget. It may miss a solution that exists, and then keeps and lists the original.
