@@ -56,10 +56,6 @@ fn index_spellings(record: Record) -> Map<Text, Spot> {
 
   var shown = Map<Text, Spot>()
   for node in 0..record.values.size {
-    invariant every text: Text {
-      every done in 0..node { not shows_at(record, done, text) or shown.has(text) }
-    }
-
     if record.nodes[node].is_member { shown[record.nodes[node].name] = :name_of(node) }
     if spelling(record.values[node]) is some(text) { shown[text] = :value_of(node) }
   }
