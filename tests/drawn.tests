@@ -3,8 +3,14 @@
 import json { Tree }
 import random
 import standin { Rule, Substitute }
+import ../model/record { Record }
+import ../rules/judge
+import ../rules/rulebook { Rulebook }
 import ./helpers { tree }
-import ./plain { Names, child_names, look_up, paths_read, plain_verdicts, pointer, relates, select }
+import ./plain {
+  Names, child_names, look_up, paths_read, plain_identifiers, plain_verdicts, pointer, relates,
+  select,
+}
 import ./worlds { World, draw_world }
 
 fn substitute_in(world: World, seed: Int) -> Substitute {
@@ -39,6 +45,16 @@ fn scramble(value: Tree, path: Str, kept: Set<Text>) -> Tree {
     :number(_) if not kept.has(path) => tree(if path.size % 2 == 0 { "-0.125" } else { "1e9999" })
     :text(_) if not kept.has(path) => :text("a secret at {path}")
     else => value
+  }
+}
+
+fn expect_same_matches(world: World, seed: Int, places: [Names]) {
+  made = substitute_in(world, seed)
+  for a in places {
+    for b in places {
+      did_match = relates(look_up(world.record, a), :equal, look_up(world.record, b))
+      expect relates(look_up(made.record, a), :equal, look_up(made.record, b)) == did_match
+    }
   }
 }
 
@@ -96,12 +112,27 @@ test "identifiers match exactly where they did" (seed: Int) {
     world.rules.push(Rule { name: "id", at: path, check: :identifier })
   }
 
-  made = substitute_in(world, seed)
-  places = paths.flat_map(path => select(world.record, [], path))
-  for a in places {
-    for b in places {
-      did_match = relates(look_up(world.record, a), :equal, look_up(world.record, b))
-      expect relates(look_up(made.record, a), :equal, look_up(made.record, b)) == did_match
+  expect_same_matches(world, seed, paths.flat_map(path => select(world.record, [], path)))
+}
+
+test "identifiers that no rule marks match where they did too" (seed: Int) {
+  for round in 0..10 {
+    world = draw_world(seed *% 10 +% round)
+    expect_same_matches(world, seed, plain_identifiers(world.record, world.rules))
+  }
+}
+
+test "the identifiers are those of a plain reading of the rules" (seed: Int) {
+  for round in 0..10 {
+    world = draw_world(seed *% 10 +% round)
+    record = Record.of(world.record)
+    findings = judge.examine(record, Rulebook.parse(world.rules))
+    var found = Set<Text>()
+    for node, value in record.values {
+      if value is :null | :list | :object { continue }
+      if findings.is_identifier(node, value) { found.add(record.path(node)) }
     }
+
+    expect found == Set.of(plain_identifiers(world.record, world.rules).map(each => pointer(each)))
   }
 }

@@ -231,3 +231,77 @@ fn read_by_term(record: Tree, here: Names, term: Term) -> List<Names> {
     }
   }
 }
+
+// What the checks make of the values that they read.
+data Roles { matched: List<Names> = [], categories: List<Names> = [] }
+
+// Returns the places of the texts, numbers and bools that README.md calls identifiers.
+pub fn plain_identifiers(record: Tree, rules: [Rule]) -> List<Names> {
+  var roles = Roles {}, found = Set<Names>()
+  for rule in rules { roles.note_check(record, [], :at(rule.at, rule.check)) }
+
+  for rule in rules {
+    for place in read_by_check(record, [], :at(rule.at, rule.check)) {
+      value = look_up(record, place) else continue
+      if value is :null | :list(_) | :object(_) { continue }
+      if roles.matched.has(place) or (value is :text(_) and not roles.categories.has(place)) {
+        found.add(place)
+      }
+    }
+  }
+
+  found.keys()
+}
+
+fn Roles.note_check(edit self, record: Tree, here: Names, check: Check) {
+  match check {
+    :identifier | :unique(_) | :refers_to(_) => @matched += read_by_check(record, here, check)
+    :date | :one_of(_) => if passes(record, here, check) { @categories.push(here) }
+    :less_than(limit) | :at_most(limit) | :at_least(limit) | :greater_than(limit) => {
+      if limit is :text(_) { @note_check(record, here, :date) }
+    }
+    :compare(:field(a), relation, :field(b)) => {
+      @note_pair(record, select(record, here, a)[0], relation, select(record, here, b)[0])
+    }
+    :compare(a, _, b) => for term in [a, b] { @note_term(record, here, term) }
+    :ascending(path) => {
+      places = select(record, here, path).filter(place => passes(record, place, :present))
+      for i in 1..places.size { @note_pair(record, places[i - 1], :at_most, places[i]) }
+    }
+    :at(path, inner) => for place in select(record, here, path) {
+      @note_check(record, place, inner)
+    }
+    :all_of(checks) | :any_of(checks) | :none_of(checks) => {
+      for inner in checks { @note_check(record, here, inner) }
+    }
+    :when(a, b) => for inner in [a, b] { @note_check(record, here, inner) }
+    :present
+      | :kind(_)
+      | :min_length(_)
+      | :max_length(_)
+      | :max_places(_)
+      | :pattern(_)
+      | :luhn => {}
+  }
+}
+
+fn Roles.note_pair(edit self, record: Tree, left: Names, relation: Relation, right: Names) {
+  values = [look_up(record, left), look_up(record, right)]
+  if relation is :equal | :not_equal {
+    if values.all(value => relates(value, :equal, value)) { @matched += [left, right] }
+  } else if values.all(value => day(value) is not none) {
+    @categories += [left, right]
+  } else if values.all(value => value is some(:text(_))) {
+    @matched += [left, right]
+  }
+}
+
+fn Roles.note_term(edit self, record: Tree, here: Names, term: Term) {
+  match term {
+    :days(path) => @note_check(record, here, :at(path, :date))
+    :plus(a, b) | :minus(a, b) | :times(a, b) => {
+      for part in [a, b] { @note_term(record, here, part) }
+    }
+    :field(_) | :number(_) | :sum(_) | :count(_) => {}
+  }
+}

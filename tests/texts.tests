@@ -43,6 +43,12 @@ test "identifiers that no rule compares still match, and meet each other's rules
   expect text_at(made, "a") == text_at(made, "b") and text_at(made, "a") != text_at(made, "c")
 }
 
+test "texts that several rules read still match" {
+  checks = [("/*", `"present"`), ("/*", `{"max_length":9}`)]
+  made = substitute_for(`{"a":"C-17","b":"C-17"}`, checks, each(0..5))
+  expect made.survivors.is_empty() and text_at(made, "a") == text_at(made, "b")
+}
+
 test "identifiers stay distinct when few are left to choose from" {
   made = substitute_for(`["a", "b", "c"]`, [("/*", `{"pattern":"[a-f]"}`)], each(0..10))
   expect List.filled_by(3, i => text_at(made, "{i}")).sorted() == ["d", "e", "f"]
