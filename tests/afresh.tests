@@ -1,0 +1,70 @@
+// A value that rules read is drawn afresh. So if two records give the rules the same reasons for
+// their verdicts, the same random numbers give them the same substitute. A value that was made by
+// altering the original, or that kept its length or its first letter, would tell them apart.
+
+import json
+import time { Date }
+import ./helpers { substitute_for }
+
+type Day = Int where -25_000 <= it <= 10_000  // From 1901 to 1997.
+type Nights = Int where 1 <= it <= 30
+
+fn expect_one_substitute(first: Str, second: Str, checks: [(Str, Str)], seed: Int) {
+  made = substitute_for(first, checks, seed)
+  expect made.survivors.is_empty()
+  expect made.record == substitute_for(second, checks, seed).record
+}
+
+fn dates(days: [Int]) -> Text {
+  "[{days.map(day => json.quote(Date.from_day_number(day).text())).join(",")}]"
+}
+
+test "a new text says nothing of the original" (first: Text, second: Text, seed: Int) {
+  checks = [("/0", `"present"`)]
+  expect_one_substitute("[{json.quote(first)}]", "[{json.quote(second)}]", checks, seed)
+}
+
+test "a new text says no more than its check's verdict does" {
+  (check, first, second) = each(
+    (`{"min_length":3}`, `["Ann"]`, `["Wolfeschlegelstein"]`),
+    (`{"max_length":3}`, `["Anna"]`, `["Wolfeschlegelstein"]`),
+    (`{"pattern":"[a-z]+@[a-z]+"}`, `["ann@home"]`, `["bartholomew@work"]`),
+    (`{"pattern":"C-[0-9]{9}"}`, `["C-000000017"]`, `["C-998877665"]`),
+    (`{"pattern":"C-[0-9]{9}"}`, `["C-17"]`, `["not an id"]`),
+    (`"luhn"`, `["79927398713"]`, `["4111111111111111"]`),
+    (`"luhn"`, `["79927398710"]`, `["no card"]`),
+    (`"date"`, `["2023-02-29"]`, `["last Tuesday"]`),
+    (`{"one_of":["GB", "IE"]}`, `["gb"]`, `["Éire"]`),
+    (`{"at_least":"M"}`, `["Mabel"]`, `["zu Guttenberg"]`),
+  )
+
+  expect_one_substitute(first, second, [("/0", check)], each(0..5))
+}
+
+test "new texts say no more than their order and their matches do" {
+  check = each(`{"ascending":"*"}`, `{"unique":"*"}`)
+  (first, second) = (`["Al", "Bo", "Bo", "Cy"]`, `["0017", "Xavier", "Xavier", "élan"]`)
+  expect_one_substitute(first, second, [("", check)], each(0..5))
+}
+
+test "a new date says nothing of the original" (first: Day, second: Day, seed: Int) {
+  for check in [`"date"`, `{"at_least":"1900-01-01"}`, `{"greater_than":"1900"}`] {
+    expect_one_substitute(dates([first]), dates([second]), [("/0", check)], seed)
+  }
+}
+
+test "a new date says nothing of where the original was below its limit" {
+  checks = [("/0", `{"less_than":"2009-01-01"}`)]
+  expect_one_substitute(`["1931-07-19"]`, `["1984-02-20"]`, checks, each(0..10))
+}
+
+test "new dates don't keep how far apart they were" (day: Day, nights: Nights, seed: Int) {
+  checks = [("", `{"compare":[{"minus":[{"days":"1"},{"days":"0"}]},"at_least",{"number":1}]}`)]
+  expect_one_substitute(dates([day, day + nights]), dates([0, 365]), checks, seed)
+}
+
+test "new numbers don't keep their shares of a total" {
+  checks = [("", `{"compare":[{"sum":"0/*"},"equal",{"field":"1"}]}`)]
+  (first, second) = (`[[901.01, 902.02], 1803.03]`, `[[-5.50, 71234.75], 71229.25]`)
+  expect_one_substitute(first, second, checks, each(0..10))
+}
