@@ -15,7 +15,7 @@
 ## Other rules that a user would notice
 - A verdict is kept for the same reason: the first part of an `all_of` that failed, or the first of an `any_of` that passed. A value can stay unchanged, and be listed, although another branch would have allowed a different one.
 - A null, an empty list and an empty object can't change, and are always listed.
-- A bool or a null is a survivor only at its own path. A text or a number is one wherever it shows up whole, and 4711 counts as "4711". A value inside a longer text isn't listed.
+- A bool or a null is a survivor only at its own path. A text or a number is one wherever it shows up whole, and a text that writes out a number counts as that number, so 12.5, 12.50 and "12.50" are alike. A value inside a longer text isn't listed.
 - As identifiers, 1 and 1.0 match, but 1 and "1" don't.
 - An identifier stays unchanged if every other value that it could have is taken. Two identifiers are never swapped to get around that.
 - A number that a rule reads gets no more decimal places than it was written with, and is written without an exponent.

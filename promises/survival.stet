@@ -1,5 +1,7 @@
 // Finds the original values that are still in a substitute, by comparing the two records.
 
+import json
+import ../model/exact
 import ../model/record { Record, Value }
 
 // Where a substitute shows a value: in its own place, as another node's value, or as a node's name.
@@ -40,7 +42,7 @@ spec fn is_in_place(original: Record, substitute: Record, node: Size) -> Bool {
 
 spec fn shows_at(record: Record, node: Size, text: Text) -> Bool {
   spelling(record.values[node]) == text
-    or (record.nodes[node].is_member and record.nodes[node].name == text)
+    or (record.nodes[node].is_member and text_spelling(record.nodes[node].name) == text)
 }
 
 spec fn shows(record: Record, text: Text) -> Bool {
@@ -56,7 +58,10 @@ fn index_spellings(record: Record) -> Map<Text, Spot> {
 
   var shown = Map<Text, Spot>()
   for node in 0..record.values.size {
-    if record.nodes[node].is_member { shown[record.nodes[node].name] = :name_of(node) }
+    if record.nodes[node].is_member {
+      shown[text_spelling(record.nodes[node].name)] = :name_of(node)
+    }
+
     if spelling(record.values[node]) is some(text) { shown[text] = :value_of(node) }
   }
 
@@ -67,8 +72,15 @@ fn index_spellings(record: Record) -> Map<Text, Spot> {
 // means nothing away from its own path, and has no spelling.
 fn spelling(value: Value) -> Text? {
   match value {
-    :text(text) => text
+    :text(text) => text_spelling(text)
     :number(number) => number.written()
     :null | :flag(_) | :huge_number | :list | :object => none
   }
+}
+
+// The number 12.50 is spelled 12.5, so the text "12.50" has to be too, or it would hide that
+// number.
+fn text_spelling(text: Str) -> Text {
+  (number, _) = exact.parse(json.Number.of(text) else return text) else return text
+  number.written()
 }

@@ -8,8 +8,8 @@ import ../rules/judge
 import ../rules/rulebook { Rulebook }
 import ./helpers { tree }
 import ./plain {
-  Names, child_names, look_up, paths_read, plain_identifiers, plain_verdicts, pointer, relates,
-  select,
+  Names, child_names, kind_name, look_up, paths_read, plain_identifiers, plain_verdicts, pointer,
+  relates, select,
 }
 import ./worlds { World, draw_world }
 
@@ -25,14 +25,24 @@ fn leaves(record: Tree, here: Names) -> List<Names> {
   if names.is_empty() { [here] } else { names.flat_map(name => leaves(record, here + [name])) }
 }
 
-// Returns a text, or a number with no exponent or spare zeros.
-fn spelled(value: Tree?) -> Text {
+fn member_names(value: Tree) -> List<Text> {
   match value {
-    some(:text(text)) => text
-    some(:number(number)) => "{number.float() else panic("not a float")}"
-    else => panic("only a text or a number is found elsewhere")
+    :list(items) => items.flat_map(item => member_names(item))
+    :object(fields) => fields.names + fields.values.flat_map(inner => member_names(inner))
+    else => []
   }
 }
+
+// Returns the number that a value is or writes out, or else its text. The rest have no spelling.
+fn spelled(value: Tree?) -> Tree? {
+  match value {
+    some(:text(text)) => :number(json.Number.of(text) else return value)
+    some(:number(_)) => value
+    else => none
+  }
+}
+
+fn are_spelled_alike(a: Tree?, b: Tree?) -> Bool { relates(spelled(a), :equal, spelled(b)) }
 
 // Changes each value that isn't at one of the paths in `kept` to another of its type.
 fn scramble(value: Tree, path: Str, kept: Set<Text>) -> Tree {
@@ -70,6 +80,11 @@ test "a substitute has the same shape and the same verdicts" (seed: Int) {
     world = draw_world(seed *% 10 +% round)
     made = substitute_in(world, seed)
     expect leaves(made.record, []) == leaves(world.record, [])
+    for place in leaves(world.record, []) {
+      (before, after) = (look_up(world.record, place), look_up(made.record, place))
+      expect after.map(value => kind_name(value)) == before.map(value => kind_name(value))
+    }
+
     expect plain_verdicts(made.record, world.rules) == plain_verdicts(world.record, world.rules)
   }
 }
@@ -85,12 +100,15 @@ test "every value that's still there is listed, and every listing is true" (seed
     if listed is some(survivor) {
       expect survivor.value == before or relates(survivor.value, :equal, before)
       if survivor.found is :as_value(path) {
-        expect spelled(look_up(made.record, select(made.record, [], path)[0])) == spelled(before)
+        expect are_spelled_alike(before, look_up(made.record, select(made.record, [], path)[0]))
       }
 
-      if survivor.found is :as_name(path) { expect path.ends_with("/{spelled(before)}") }
-    } else if before is some(:text(_)) | some(:number(_)) {
-      expect not places.any(other => relates(before, :equal, look_up(made.record, other)))
+      if survivor.found is :as_name(path) {
+        expect are_spelled_alike(before, :text(path.cut_last('/').1 else ""))
+      }
+    } else {
+      expect not places.any(other => are_spelled_alike(before, look_up(made.record, other)))
+      expect not member_names(made.record).any(name => are_spelled_alike(before, :text(name)))
     }
   }
 }

@@ -107,7 +107,7 @@ fn passes(record: Tree, here: Names, check: Check) -> Bool {
   }
 }
 
-table kind_name(value: Tree) -> Str {
+pub table kind_name(value: Tree) -> Str {
   :null      => "null"
   :bool(_)   => "bool"
   :number(_) => "number"

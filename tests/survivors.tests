@@ -1,5 +1,8 @@
+import json
+import random
 import standin { Survivor }
-import ./helpers { substitute_for, tree, unchanged, value_at }
+import ./helpers { rules_of, substitute_for, tree, unchanged, value_at }
+import ./plain { relates }
 
 test "values that no rule reads are replaced by others of their type" {
   made = substitute_for(`{"name":"Ann Lee","salary":51234.56,"huge":1e999999}`, [], 1)
@@ -35,4 +38,56 @@ test "a value that's invented again by chance is listed" {
 
 test "a value that's spelled like its own name is listed, though it changed" {
   expect substitute_for(`{"a":"a"}`, [], 1).survivors.map(each => each.found) == [:as_name("/a")]
+}
+
+test "a number is listed if a name or a text writes it another way" {
+  (number, text) = each(("12.50", `"12.50"`), ("1e2", `"1e2"`), ("7.0", `"7"`), ("7", `"7.00"`))
+  as_name = substitute_for("[{number}, \{{text}:1}]", [], 1)
+  expect as_name.survivors.map(each => each.path) == ["/0"]
+
+  as_text = substitute_for("[{number}, {text}]", [("/1", `{"one_of":[` + text + "]}")], 1)
+  expect as_text.survivors.map(each => each.found) == [:as_value("/1"), :unchanged]
+}
+
+test "a text is listed if a number that's kept is written like it" {
+  made = substitute_for(`["12.50", 12.50]`, [("/1", `{"one_of":[12.5]}`)], 1)
+  expect made.record.json().ends_with(",12.50]")
+  expect made.survivors.map(each => each.found) == [:as_value("/1"), :unchanged]
+}
+
+// Returns each value that holds no others, with its JSON Pointer.
+fn leaves(value: json.Tree, path: Str) -> List<(Text, json.Tree)> {
+  var found = List<(Text, json.Tree)>()
+  if value is :list(items) {
+    for i, item in items { found += leaves(item, "{path}/{i}") }
+  }
+
+  if value is :object(fields) {
+    for i, name in fields.names {
+      escaped = name.char_list().map(c => match c {
+        '~' => "~0"
+        '/' => "~1"
+        else => "{c}"
+      })
+
+      found += leaves(fields.values[i], "{path}/{escaped.join("")}")
+    }
+  }
+
+  if found.is_empty() { [(path, value)] } else { found }
+}
+
+test "in any JSON, a value that's unchanged is listed at its own path" (sample: json.Sample) {
+  record = json.from_members([("a/b~1", sample.tree()), ("", :list([sample.tree()]))])
+  rules = rules_of([("/*", `"present"`), ("/*/*", `"present"`)])
+  for budget in [0, standin.default_budget] {
+    var rng = random.new(1)
+    made = standin.substitute(record, rules, edit rng, budget)
+    (before, after) = (leaves(record, ""), leaves(made.record, ""))
+    expect before.map(((path, _)) => path) == after.map(((path, _)) => path)
+    for i, (path, value) in before {
+      is_same = value == after[i].1 or relates(value, :equal, after[i].1)
+      expect unchanged(made).has(path) == is_same
+    }
+  }
 }
