@@ -3,7 +3,7 @@
 ## Open questions
 - **Is a record's shape part of its contents?** Verdicts have to fall at the same paths, so the shape is kept: member names, list sizes and each value's JSON type, even where no rule looks. A name can itself be private, as in a map keyed by e-mail address, so the result lists the names that no rule spells out.
 - **Which values are identifiers?** A field that no rule reads is replaced without a look at it, so it can't also keep matching another. Only the rules can make a value an identifier, and the `identifier` check does so without judging it.
-- **Should a value always change if it can?** Not if it has just two possibilities, since always giving the other one would give the original away. It's drawn at random, and listed if it comes out the same.
+- **Should a value always change if it can?** Not if it has just two possibilities, since always giving the other one would give the original away. It's drawn at random, and listed if it comes out the same, along with any number that follows from it. The search can miss that there are only two, as when x × x has to be 4, and then gives the other.
 
 ## Rules that must always hold
 1. The substitute passes and fails exactly the same rules as my record, at the same paths.

@@ -39,19 +39,33 @@ pub fn Numbers.prepare(edit session: Session, group: Group, pinned: Set<Size>) -
   var built = Arithmetic(session.puzzle, group, pinned), two_valued = Set<Cell>()
   if not built.network.settle(edit session.budget) { return none }
   for cell, variable in built.variables {
-    if is_two_valued(session.puzzle, variable, built.network.bounds[cell]) { two_valued.add(cell) }
+    if is_two_valued(session.puzzle, variable, built.network) { two_valued.add(cell) }
   }
 
   Numbers { network: built.network, variables: built.variables, two_valued }
 }
 
-fn is_two_valued(puzzle: Puzzle, variable: Variable, bounds: Bounds) -> Bool {
-  if variable.choices is some(sorted) { return within(sorted, bounds).size == 2 }
+fn is_two_valued(puzzle: Puzzle, variable: Variable, network: Network) -> Bool {
+  bounds = network.bounds[variable.cell]
+  if variable.choices is some(sorted) {
+    return allows_two(puzzle, variable, network, within(sorted, bounds))
+  }
+
   width = bounds.width().to_int() else return false
   if width >= 16 { return false }
+  allows_two(puzzle, variable, network, List.filled_by(width + 1, i => bounds.low.add_int(i)))
+}
+
+fn allows_two(puzzle: Puzzle, variable: Variable, network: Network, candidates: [Integer]) -> Bool {
   unknown = puzzle.unknowns[variable.index]
-  values = List.filled_by(width + 1, offset => value_from(unknown, bounds.low.add_int(offset)))
-  values.count(value => puzzle.meets(value, unknown.needs)) == 2
+  var allowed = 0
+  for units in candidates {
+    if network.excludes(variable.cell, units) { continue }
+    if puzzle.meets(value_from(unknown, units), unknown.needs) { allowed += 1 }
+    if allowed > 2 { break }
+  }
+
+  allowed == 2
 }
 
 // Adds as many values to the draft as it can. The unknowns in `urgent` are chosen first.
@@ -143,7 +157,10 @@ fn Numbers.attempt(
 ) -> Outcome? {
   mark = @network.mark()
   if not @network.fix(cell, units, edit session.budget) { return none }
-  @outcome(session, draft, @network.fixed_since(mark))
+  outcome = try @outcome(session, draft, @network.fixed_since(mark))
+
+  // Steering what follows from a coin toss away from its original would steer the toss too.
+  if @two_valued.has(cell) { Outcome { values: outcome.values } } else { outcome }
 }
 
 // Tests what the network doesn't know of, for cells that were just fixed.

@@ -28,12 +28,13 @@ pub fn fill(edit session: Session, edit sources: Sources, edit draft: Draft, gro
     index => not puzzle.unknowns[index].is_numeric() and not draft.values.has(index)
   )
 
-  var scratch = Draft { claimed: draft.claimed }, pool = List<Text>()
+  var scratch = Draft { claimed: draft.claimed }, pool = List<Text>(), tossed = Set<Size>()
   for index in pending {
     needs = puzzle.unknowns[index].needs + between(floors.get(index), ceilings.get(index))
-    value = invent(edit session, edit sources, scratch, index, needs) else continue
-    scratch.set(puzzle, index, value)
-    pool.push(text_of(value))
+    made = invent(edit session, edit sources, scratch, index, needs) else continue
+    scratch.set(puzzle, index, made.value)
+    pool.push(text_of(made.value))
+    if made.is_tossed { tossed.add(index) }
   }
 
   pool.sort()
@@ -45,7 +46,7 @@ pub fn fill(edit session: Session, edit sources: Sources, edit draft: Draft, gro
 
     var value = pool.get(position).map(text => Value.text(text))
     if not (value is some(dealt)
-        and dealt != unknown.original
+        and (dealt != unknown.original or tossed.has(index))
         and puzzle.meets(dealt, needs)
         and session.is_free(draft, index, dealt)) {
       // Staying below the next in the pool keeps the rest of the pool usable.
@@ -55,14 +56,14 @@ pub fn fill(edit session: Session, edit sources: Sources, edit draft: Draft, gro
         draft,
         index,
         needs + between(none, pool.get(position + 1)),
-      )
+      )?.value
       if value is none {
-        value = invent(edit session, edit sources, draft, index, needs)
+        value = invent(edit session, edit sources, draft, index, needs)?.value
       }
     }
 
     chosen = value else continue
-    if chosen == unknown.original { draft.unchanged += 1 }
+    if chosen == unknown.original and not tossed.has(index) { draft.unchanged += 1 }
     draft.set(puzzle, index, chosen)
   }
 }

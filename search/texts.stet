@@ -16,14 +16,17 @@ type Source = choices(List<Value>) | spelled(Speller)
 // The rows of a list have the same needs, so they share a source.
 pub data Sources { known: Map<(Bool, List<Need>), Source> = Map() }
 
+// `is_tossed` says that there was just one value besides the original.
+pub data Invention { value: Value, is_tossed: Bool }
+
 // Adds as many of the group's texts and flags to the draft as it can.
 pub fn fill(edit session: Session, edit sources: Sources, edit draft: Draft, group: Group) {
   puzzle = session.puzzle
   for index in group.unknowns {
     unknown = puzzle.unknowns[index]
     if unknown.is_numeric() or draft.values.has(index) { continue }
-    value = invent(edit session, edit sources, draft, index, unknown.needs) else continue
-    draft.set(puzzle, index, value)
+    made = invent(edit session, edit sources, draft, index, unknown.needs) else continue
+    draft.set(puzzle, index, made.value)
   }
 }
 
@@ -35,7 +38,7 @@ pub fn invent(
   draft: Draft,
   index: Size,
   needs: [Need],
-) -> Value? {
+) -> Invention? {
   puzzle = session.puzzle
   original = puzzle.unknowns[index].original
   is_flag = original is :flag(_)
@@ -53,12 +56,13 @@ pub fn invent(
     best = candidate
   }
 
-  may_stay = best is none or (others.size == 1 and session.rng.chance(0.5))
+  is_tossed = best is not none and others.size == 1
+  may_stay = best is none or (is_tossed and session.rng.chance(0.5))
   if may_stay and puzzle.meets(original, needs) and session.is_free(draft, index, original) {
-    return original
+    return Invention { value: original, is_tossed }
   }
 
-  best
+  Invention { value: try best, is_tossed }
 }
 
 // `draws` counts the earlier draws for this unknown. Returns none when there are no more to try.

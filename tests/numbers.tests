@@ -88,9 +88,23 @@ test "only the numbers that the rules force are kept" {
 }
 
 test "one of two possible numbers isn't given away by always changing" {
-  check = each(`{"one_of":[1, 50]}`, `{"all_of":[{"at_least":0},{"at_most":1}]}`)
+  check = each(
+    `{"one_of":[1, 50]}`,
+    `{"all_of":[{"at_least":0},{"at_most":1}]}`,
+    `{"all_of":[{"one_of":[1, 2, 3]},{"one_of":[1, 3, 5]}]}`,
+    `{"all_of":[{"one_of":[1, 2, 3]},{"compare":[{"field":""},"not_equal",{"number":2}]}]}`,
+  )
+
   kept = List.filled_by(100, seed => unchanged(substitute_for("[1]", [("/0", check)], seed)).size)
   expect 30 < kept.sum() < 70
+}
+
+test "one of two possible numbers isn't given away by what follows from it" {
+  fee = `{"compare":[{"field":"1"},"equal",{"times":[{"field":"0"},{"number":100}]}]}`
+  checks = [("/0", `{"one_of":[1, 2]}`), ("", fee)]
+  record = each("[1, 100]", "[2, 200]")
+  kept = List.filled_by(100, seed => unchanged(substitute_for(record, checks, seed)))
+  expect 30 < kept.count(paths => paths == ["/0", "/1"]) < 70
 }
 
 test "dates keep their limits and their distances" {

@@ -65,6 +65,18 @@ test "one of two possible values isn't given away by always changing" {
   expect 30 < kept.sum() < 70
 }
 
+// The order favors the lower of the two, but it has to do so whichever the original was.
+test "one of two possible texts isn't given away by being put in order" {
+  checks = [("/0", each(`{"one_of":["F","M"]}`, `{"pattern":"[FM]"}`)), ("", `{"ascending":"*"}`)]
+  counts = [`["F", "Zoe"]`, `["M", "Zoe"]`].map(record => {
+    List
+      .filled_by(400, seed => text_at(substitute_for(record, checks, seed), "0"))
+      .count(t => t == "F")
+  })
+
+  expect counts.all(count => 80 < count < 320) and (counts[0] - counts[1]).abs() < 40
+}
+
 test "with no budget, what the rules read is kept and listed, and the rest is replaced" {
   made = substitute_for(`["Ann", "Lee"]`, [("/0", `"present"`)], 1, 0)
   expect made.is_budget_spent and unchanged(made) == ["/0"]
