@@ -76,8 +76,8 @@ fn Builder.add_unknown(edit self, index: Size, is_pinned: Bool, digits: Size) {
   @by_unknown[index] = Scaled { cell, places: unknown.places }
   if is_pinned { return }
 
-  var choices =
-    @puzzle.choices(unknown.needs).map(values => values.filter_map(each => units_of(unknown, each)))
+  var choices = @puzzle.choices(unknown.needs)
+    .map(values => values.keys().filter_map(each => units_of(unknown, each)))
   if edit choices is some(sorted) {
     sorted.sort_with((a, b) => network.is_less(a, b))
     @built.network.constrain(:among(cell, sorted))

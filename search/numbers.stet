@@ -35,7 +35,12 @@ data Outcome { values: List<(Size, Value)> = [], unchanged: Size = 0, revived: S
 
 // Returns none if the group can't be solved within the network's bounds.
 pub fn Numbers.prepare(edit session: Session, group: Group, pinned: Set<Size>) -> Numbers? {
-  session.budget.spend(group.unknowns.size)
+  // Each number or date that has to be on a list gets its own sorted copy.
+  session.budget.spend(group.unknowns.sum(index => {
+    unknown = session.puzzle.unknowns[index]
+    1 + if unknown.is_numeric() { session.puzzle.choices(unknown.needs)?.size else 0 } else { 0 }
+  }))
+
   var built = Arithmetic(session.puzzle, group, pinned), two_valued = Set<Cell>()
   if not built.network.settle(edit session.budget) { return none }
   for cell, variable in built.variables {

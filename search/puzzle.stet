@@ -135,9 +135,9 @@ pub fn Puzzle.meets(self, value: Value, needs: [Need]) -> Bool {
 }
 
 // Returns the values to choose from, if one of the needs is to be on a list.
-pub fn Puzzle.choices(self, needs: [Need]) -> List<Value>? {
+pub fn Puzzle.choices(self, needs: [Need]) -> read Set<Value>? {
   for need in needs {
-    if need.holds and need.quality is :listed(index) { return @catalog.lists[index].keys() }
+    if need.holds and need.quality is :listed(index) { return @catalog.lists[index] }
   }
 
   none

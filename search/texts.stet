@@ -3,6 +3,7 @@
 import ../model/pattern { Pattern }
 import ../model/record { Value }
 import ../rules/quality { Catalog }
+import ./budget { Budget }
 import ./puzzle { Group, Need, Puzzle }
 import ./session { Draft, Session }
 import ./speller { Speller, Spelling }
@@ -42,11 +43,13 @@ pub fn invent(
   puzzle = session.puzzle
   original = puzzle.unknowns[index].original
   is_flag = original is :flag(_)
-  edit source =
-    sources.known.get_or_insert_by((is_flag, copy needs), () => source_for(puzzle, is_flag, needs))
+  edit source = sources.known.get_or_insert_by((is_flag, copy needs), () => {
+    source_for(puzzle, is_flag, needs, edit session.budget)
+  })
 
   var others = Set<Value>(), best: Value? = none, is_best_new = false, draws = 0
   while not (is_best_new and others.size > 1) and (best is none or draws < max_draws) {
+    session.budget.spend(1)
     candidate = source.draw(draws, edit session) else break
     draws += 1
     if candidate == original or not puzzle.meets(candidate, needs) { continue }
@@ -67,7 +70,6 @@ pub fn invent(
 
 // `draws` counts the earlier draws for this unknown. Returns none when there are no more to try.
 fn Source.draw(edit self, draws: Size, edit session: Session) -> Value? {
-  session.budget.spend(1)
   match edit self {
     :choices(values) => {
       if draws >= values.size { return none }
@@ -81,13 +83,17 @@ fn Source.draw(edit self, draws: Size, edit session: Session) -> Value? {
   }
 }
 
-fn source_for(puzzle: Puzzle, is_flag: Bool, needs: [Need]) -> Source {
+// A source has its own copy of a list or of patterns, and ordered texts may each need a source.
+fn source_for(puzzle: Puzzle, is_flag: Bool, needs: [Need], edit budget: Budget) -> Source {
   if is_flag { return :choices([:flag(false), :flag(true)]) }
   if puzzle.choices(needs) is some(values) {
-    return :choices(values.filter(each => each is :text(_)))
+    budget.spend(values.size)
+    return :choices(values.keys().filter(each => each is :text(_)))
   }
 
-  :spelled(Speller(spelling_for(puzzle.catalog, needs)))
+  spelling = spelling_for(puzzle.catalog, needs)
+  budget.spend(spelling.patterns.sum(((pattern, _)) => pattern.size()))
+  :spelled(Speller(spelling))
 }
 
 fn spelling_for(catalog: Catalog, needs: [Need]) -> Spelling {

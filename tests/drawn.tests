@@ -113,6 +113,17 @@ test "every value that's still there is listed, and every listing is true" (seed
   }
 }
 
+test "a budget that isn't spent makes no difference" (seed: Int) {
+  world = draw_world(seed)
+  var rng = random.new(seed)
+  unhurried = standin.substitute(world.record, world.rules, edit rng)
+  for budget in [0, 10, 100, 1_000, 10_000] {
+    rng = random.new(seed)
+    made = standin.substitute(world.record, world.rules, edit rng, budget)
+    expect made.is_budget_spent or made == unhurried
+  }
+}
+
 test "what no rule reads has no effect on the substitute" (seed: Int) {
   world = draw_world(seed)
   other = World {
