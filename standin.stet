@@ -81,25 +81,42 @@ pub fn substitute(
   original = Record.of(record)
   findings = judge.examine(original, book)
   is_read = findings.readers.map(readers => not readers.is_empty())
-
-  var draft = unread.blank(original, is_read)
-  unread.fill(edit draft, is_read, edit rng)
-  unknowns = Puzzle(draft, findings, book.catalog)
-  is_finished = search.replace_values(edit draft, unknowns, budget, edit rng)
-  invented = draft.tree()
+  invented = invent(unread.blank(original, is_read), is_read, book, budget, edit rng)
 
   // The promises are checked on the JSON that's returned, with no trust in how it was made.
-  shared = Record.of(invented)
-  if judge.examine(shared, book).verdicts != findings.verdicts { panic("a verdict changed") }
+  shared = Record.of(invented.record)
+  if shared.nodes != original.nodes { panic("the shape changed") }
+  if examine_again(shared, book).verdicts != findings.verdicts { panic("a verdict changed") }
   if not keeps_identifiers(original, shared, findings) { panic("an identifier's matches changed") }
 
   sightings = survival.find_sightings(original, shared)
   Substitute {
-    record: invented,
+    record: invented.record,
     survivors: sightings.map(sighting => describe(sighting, original, findings, rules)),
     unknown_names: unknown_names(original, book),
-    is_budget_spent: not is_finished,
+    is_budget_spent: not invented.is_finished,
   }
+}
+
+data Invented { record: json.Tree, is_finished: Bool }
+
+// This never sees the original, or anything that was found there but which values are read.
+fn invent(
+  take blanked: Record,
+  is_read: [Bool],
+  book: Rulebook,
+  budget: Size,
+  edit rng: Rng,
+) -> Invented {
+  unknowns = Puzzle(blanked, examine_again(blanked, book), book.catalog)
+  unread.fill(edit blanked, is_read, edit rng)
+  is_finished = search.replace_values(edit blanked, unknowns, budget, edit rng)
+  Invented { record: blanked.tree(), is_finished }
+}
+
+// Examines a record that was made from one that the rules have already accepted.
+fn examine_again(record: Record, book: Rulebook) -> Findings {
+  judge.examine(record, book) catch _ { panic("no huge number is invented") }
 }
 
 fn keeps_identifiers(original: Record, shared: Record, findings: Findings) -> Bool {

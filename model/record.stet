@@ -89,7 +89,16 @@ pub fn Record.path(self, node: Size) -> Text {
     current = parent
   }
 
-  names.reversed().map(name => pointer_step(name)).join("")
+  var pointer = ""
+  for _, name in reverse names { add_step(edit pointer, name) }
+  pointer
 }
 
-pub fn pointer_step(name: Str) -> Text { "/" + name.replace("~", "~0").replace("/", "~1") }
+pub fn add_step(edit pointer: Text, name: Str) {
+  pointer.push('/')
+  if name.has('~') or name.has('/') {
+    pointer.add(name.replace("~", "~0").replace("/", "~1"))
+  } else {
+    pointer.add(name)
+  }
+}

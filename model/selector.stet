@@ -1,6 +1,6 @@
 // The paths that rules are written with, such as /lines/*/price or ../currency.
 
-import ./record { Record, Value, pointer_step }
+import ./record { Record, Value, add_step }
 
 pub type Step = named(Text) | every_child
 
@@ -78,5 +78,7 @@ pub fn Place.found(self) -> Size? {
 }
 
 pub fn Place.path(self, record: Record) -> Text {
-  record.path(@node) + @missing.map(name => pointer_step(name)).join("")
+  var pointer = record.path(@node)
+  for name in @missing { add_step(edit pointer, name) }
+  pointer
 }
