@@ -1,6 +1,6 @@
 // The paths that rules are written with, such as /lines/*/price or ../currency.
 
-import ./record { Record, Value, add_step }
+import ./record { Node, Record, Value, add_step }
 
 pub type Step = named(Text) | every_child
 
@@ -40,10 +40,14 @@ pub fn Selector.is_single(self) -> Bool { @steps.all(step => step is :named(_)) 
 
 // Returns the place that the steps start from. Above the whole record is the record again.
 pub fn Selector.start(self, record: Record, here: Place) -> Place {
+  claim result == @origin(record.nodes, here)
+
   if @is_absolute { return Place { node: 0 } }
 
   var place = copy here
-  for _ in 0..@levels_up {
+  for level in 0..@levels_up {
+    invariant place == above(record.nodes, here, level)
+
     if place.missing.pop() is none { place.node = record.nodes[place.node].parent else 0 }
   }
 
@@ -52,8 +56,17 @@ pub fn Selector.start(self, record: Record, here: Place) -> Place {
 
 // Returns the places in document order. A name always leads to one place, even if nothing is there.
 pub fn Selector.select(self, record: Record, here: Place) -> List<Place> {
+  claim every place: Place { result.has(place) == @selects(record.nodes, here, place) }
+  claim if @is_single() { result.size == 1 }
+
   var places: List<Place> = [@start(record, here)]
-  for step in @steps {
+  for done, step in @steps {
+    invariant every place: Place {
+      places.has(place) == leads(record.nodes, @origin(record.nodes, here), @steps[..done], place)
+    }
+
+    invariant if @is_single() { places.size == 1 }
+
     places = places.flat_map(place => place.follow(record, step))
   }
 
@@ -61,6 +74,9 @@ pub fn Selector.select(self, record: Record, here: Place) -> List<Place> {
 }
 
 fn Place.follow(self, record: Record, step: Step) -> List<Place> {
+  claim every to: Place { result.has(to) == is_step(record.nodes, self, step, to) }
+  claim if step is :named(_) { result.size == 1 }
+
   children = record.nodes[@node].children
   match step {
     :every_child if @missing.is_empty() => children.map((_, node) => Place { node })
@@ -81,4 +97,42 @@ pub fn Place.path(self, record: Record) -> Text {
   var pointer = record.path(@node)
   for name in @missing { add_step(edit pointer, name) }
   pointer
+}
+
+// What a path means, in terms of the record's shape alone.
+pub spec fn Selector.selects(self, shape: [Node], here: Place, place: Place) -> Bool {
+  leads(shape, @origin(shape, here), @steps, place)
+}
+
+pub spec fn Selector.origin(self, shape: [Node], here: Place) -> Place {
+  if @is_absolute { Place { node: 0 } } else { above(shape, here, @levels_up) }
+}
+
+spec fn above(shape: [Node], here: Place, levels: Int) -> Place {
+  if levels <= 0 { return here }
+  below = above(shape, here, levels - 1)
+  if below.missing.is_empty() { return Place { node: shape.get(below.node)?.parent else 0 } }
+  Place { node: below.node, missing: below.missing[..below.missing.size - 1] }
+}
+
+pub spec fn leads(shape: [Node], from: Place, steps: [Step], to: Place) -> Bool {
+  last = steps.last() else return from == to
+  any via: Place {
+    leads(shape, from, steps[..steps.size - 1], via) and is_step(shape, via, last, to)
+  }
+}
+
+spec fn is_step(shape: [Node], from: Place, step: Step, to: Place) -> Bool {
+  owner = shape.get(from.node) else return false
+  children = owner.children
+  match step {
+    :every_child => {
+      from.missing.is_empty() and to.missing.is_empty() and children.values().has(to.node)
+    }
+    :named(name) => if from.missing.is_empty() and children.has(name) {
+      to.missing.is_empty() and to.node == children[name]
+    } else {
+      to.node == from.node and to.missing == from.missing + [name]
+    }
+  }
 }
