@@ -8,6 +8,8 @@ pub type Step = named(Text) | every_child
 // that's being checked.
 pub data Selector { is_absolute: Bool, levels_up: Size, steps: List<Step> }
 
+pub type SingleSelector = Selector where it.is_single()
+
 // Somewhere that a value is or would be: a node, and then the names below it that don't exist.
 pub data Place { node: Size, missing: List<Text> = [] }
 

@@ -17,3 +17,25 @@ pub type Fact =
   | quality(node: Size, quality: Quality, holds: Bool)
   | compare(Operand, Relation, Operand)
   | precedes(Size, Size)  // One node's text sorts strictly before another's.
+
+// Parts that all have to pass, each of which adds its facts to one list. A pass rests on the facts
+// of every part, but a failure rests only on the first part that failed.
+pub type Conjunction { start: Size, part_start: Size, cause: List<Fact>? = none }
+
+pub fn Conjunction.new(facts: [Fact]) -> Conjunction {
+  Conjunction { start: facts.size, part_start: facts.size }
+}
+
+// Call this after each part.
+pub fn Conjunction.add(edit self, passed: Bool, edit facts: List<Fact>) {
+  if not passed and @cause is none { @cause = facts.split_off(@part_start) }
+  @part_start = facts.size
+}
+
+// Returns whether every part passed.
+pub fn Conjunction.finish(take self, edit facts: List<Fact>) -> Bool {
+  cause = take @cause else return true
+  facts.truncate(@start)
+  facts.append(cause)
+  false
+}

@@ -2,10 +2,11 @@
 
 import ../model/exact { Exact }
 import ../model/record { Record, Value }
-import ../model/selector { Place, Selector }
-import ./facts { Fact, Operand, Operator, Step }
+import ../model/selector { Place, Selector, SingleSelector }
+import ./facts { Conjunction, Fact, Operand, Operator, Step }
 import ./language { Kind, Problem, Relation, Verdict }
 import ./quality { Quality, day_of }
+import ./reading { is_at, reaches, reaches_from, reads, reads_at, rules_read, term_reads }
 import ./rulebook { Formula, Rulebook, Test }
 
 pub data Findings {
@@ -24,6 +25,10 @@ pub fn Findings.is_identifier(self, node: Size, value: Value) -> Bool {
   @matched.has(node) or (is_read_text and not @categories.has(node))
 }
 
+pub spec fn Findings.is_read(self, node: Int) -> Bool {
+  0 <= node < @readers.size and not @readers[node].is_empty()
+}
+
 // What a formula comes to in this record, and how to work it out for another.
 data Amount { value: Exact, operand: Operand }
 
@@ -37,12 +42,47 @@ type Judge {
   counts: Map<(Selector, Place), Size> = Map(),
   targets: Map<(Selector, Place), Set<Value>> = Map(),
 }
+  // What's remembered has been read, so using it again reads nothing new.
+  claim every key: (Selector, Place) {
+    if @sums.has(key) or @counts.has(key) or @targets.has(key) {
+      every node: Size {
+        if reaches_from(@record.nodes, key.1, key.0.steps, node) { @findings.is_read(node) }
+      }
+    }
+  }
+
+spec fn Judge.follows(self, earlier: Judge) -> Bool {
+  identical(@record, earlier.record)
+    and identical(@book, earlier.book)
+    and @findings.readers.size == earlier.findings.readers.size
+}
 
 pub fn examine(record: Record, book: Rulebook) -> Findings {
+  claim if succeeds { result.readers.size == record.nodes.size }
+  claim if succeeds {
+    every node: Size {
+      result.is_read(node) == rules_read(record.nodes, book.rules, node)
+    }
+  }
+
   var findings = Findings { readers: List.filled(record.nodes.size, List<Size>()) }
   for rule_index, rule in book.rules {
+    invariant findings.readers.size == record.nodes.size
+    invariant every node: Size {
+      findings.is_read(node) == rules_read(record.nodes, book.rules[..rule_index], node)
+    }
+
     var judge = Judge { record, book, findings, rule_index }
-    for place in rule.at.select(record, Place { node: 0 }) {
+    places = rule.at.select(record, Place { node: 0 })
+    spec start = judge
+    for done, place in places {
+      invariant judge.follows(start)
+      invariant every node: Size {
+        judge.findings.is_read(node)
+          == (start.findings.is_read(node)
+            or any i in 0..done { reads(record.nodes, rule.test, places[i], node) })
+      }
+
       passed = judge.passes(rule.test, place)
       judge.findings.verdicts.push(Verdict { rule: rule.name, path: place.path(record), passed })
     }
@@ -56,6 +96,14 @@ pub fn examine(record: Record, book: Rulebook) -> Findings {
 // Every part of a test is tried, even once its verdict is settled, so that which values are read
 // depends only on the record's shape.
 fn Judge.passes(edit self, test: Test, here: Place) -> Bool fails Problem {
+  claim if succeeds { @follows(old self) }
+  claim if succeeds {
+    every node: Size {
+      @findings.is_read(node)
+        == ((old self).findings.is_read(node) or reads(@record.nodes, test, here, node))
+    }
+  }
+
   match test {
     :present => @visit(here) is some(node) and @record.values[node] is not :null
     :kind(kind) => @visit(here) is some(node) and kind_of(@record.values[node]) == kind
@@ -68,50 +116,94 @@ fn Judge.passes(edit self, test: Test, here: Place) -> Bool fails Problem {
       (first, second) = (@amount(left, here), @amount(right, here))
       first is some(a) and second is some(b) and @compares(a, relation, b)
     }
-    :ascending(selector) => {
-      nodes = @visit_all(selector, here)
-      @all_pass(
-        max(nodes.size - 1, 0),
-        (judge, i) => judge.relates(nodes[i], :at_most, nodes[i + 1]),
-      )
-    }
+    :ascending(selector) => @is_ascending(@visit_all(selector, here))
     :unique(selector) => @is_unique(@visit_all(selector, here))
     :refers_to(selector) => @refers_to(selector, here)
     :identifier => {
       if @visit(here) is some(node) { @findings.matched.add(node) }
       true
     }
-    :at(selector, inner) => {
-      places = selector.select(@record, here)
-      @all_pass(places.size, (judge, i) => judge.passes(inner, places[i]))
-    }
-    :all_of(tests) => @all_pass(tests.size, (judge, i) => judge.passes(tests[i], here))
+    :at(selector, inner) => @passes_everywhere(inner, selector.select(@record, here))
+    :all_of(tests) => @passes_all(tests, here)
     :negation(inner) => not @passes(inner, here)
   }
 }
 
-// A pass rests on the facts of every part, but a failure rests only on the first part that failed.
-fn Judge.all_pass(
-  edit self,
-  count: Size,
-  part_passes: fn(edit Judge, Size) -> Bool fails Problem,
-) -> Bool fails Problem {
-  start = @findings.facts.size
-  var cause: List<Fact>? = none
-  for i in 0..count {
-    part_start = @findings.facts.size
-    passed = part_passes(edit self, i)
-    if not passed and cause is none { cause = @findings.facts.split_off(part_start) }
+fn Judge.passes_everywhere(edit self, test: Test, places: [Place]) -> Bool fails Problem {
+  claim if succeeds { @follows(old self) }
+  claim if succeeds {
+    every node: Size {
+      @findings.is_read(node)
+        == ((old self).findings.is_read(node)
+          or any place in places { reads(@record.nodes, test, place, node) })
+    }
   }
 
-  facts = cause else return true
-  @findings.facts.truncate(start)
-  @findings.facts.append(facts)
-  false
+  var parts = Conjunction(@findings.facts)
+  for done, place in places {
+    invariant @follows(old self)
+    invariant every node: Size {
+      @findings.is_read(node)
+        == ((old self).findings.is_read(node)
+          or any i in 0..done { reads(@record.nodes, test, places[i], node) })
+    }
+
+    passed = @passes(test, place)
+    parts.add(passed, edit @findings.facts)
+  }
+
+  parts.finish(edit @findings.facts)
+}
+
+fn Judge.passes_all(edit self, tests: [Test], here: Place) -> Bool fails Problem {
+  claim if succeeds { @follows(old self) }
+  claim if succeeds {
+    every node: Size {
+      @findings.is_read(node)
+        == ((old self).findings.is_read(node)
+          or any test in tests { reads(@record.nodes, test, here, node) })
+    }
+  }
+
+  var parts = Conjunction(@findings.facts)
+  for done, test in tests {
+    invariant @follows(old self)
+    invariant every node: Size {
+      @findings.is_read(node)
+        == ((old self).findings.is_read(node)
+          or any i in 0..done { reads(@record.nodes, tests[i], here, node) })
+    }
+
+    passed = @passes(test, here)
+    parts.add(passed, edit @findings.facts)
+  }
+
+  parts.finish(edit @findings.facts)
+}
+
+fn Judge.is_ascending(edit self, nodes: [Size]) -> Bool {
+  claim @follows(old self) and identical(@findings.readers, old @findings.readers)
+
+  var parts = Conjunction(@findings.facts)
+  for i in 1..nodes.size {
+    invariant @follows(old self) and identical(@findings.readers, old @findings.readers)
+
+    passed = @relates(nodes[i - 1], :at_most, nodes[i])
+    parts.add(passed, edit @findings.facts)
+  }
+
+  parts.finish(edit @findings.facts)
 }
 
 // Returns the node at a place. Every value that a rule reads is reached through this.
 fn Judge.visit(edit self, place: Place) -> Size? {
+  claim if succeeds { @follows(old self) }
+  claim if succeeds {
+    every other: Size {
+      @findings.is_read(other) == ((old self).findings.is_read(other) or is_at(place, other))
+    }
+  }
+
   node = try place.found()
   if @record.values[node] is :huge_number { fail Problem.number_too_long(@record.path(node)) }
   edit readers = @findings.readers[node]
@@ -119,18 +211,47 @@ fn Judge.visit(edit self, place: Place) -> Size? {
   node
 }
 
-fn Judge.visit_single(edit self, selector: Selector, here: Place) -> Size? {
+fn Judge.visit_single(edit self, selector: SingleSelector, here: Place) -> Size? {
+  claim if succeeds { @follows(old self) }
+  claim if succeeds {
+    every node: Size {
+      @findings.is_read(node)
+        == ((old self).findings.is_read(node) or reaches(@record.nodes, selector, here, node))
+    }
+  }
+
   @visit(selector.select(@record, here)[0])
 }
 
 // Returns the nodes that are present, which leaves out what's missing or null.
 fn Judge.visit_all(edit self, selector: Selector, here: Place) -> List<Size> {
-  nodes = selector.select(@record, here).filter_map(place => @visit(place))
-  nodes.filter(node => @record.values[node] is not :null)
+  claim if succeeds { @follows(old self) }
+  claim if succeeds {
+    every node: Size {
+      @findings.is_read(node)
+        == ((old self).findings.is_read(node) or reaches(@record.nodes, selector, here, node))
+    }
+  }
+
+  places = selector.select(@record, here)
+  var nodes = List<Size>()
+  for done, place in places {
+    invariant @follows(old self)
+    invariant every node: Size {
+      @findings.is_read(node)
+        == ((old self).findings.is_read(node) or any i in 0..done { is_at(places[i], node) })
+    }
+
+    if @visit(place) is some(node) and @record.values[node] is not :null { nodes.push(node) }
+  }
+
+  nodes
 }
 
 // allow(may-not-terminate): It only calls itself for :date, which doesn't call it again.
 fn Judge.has(edit self, node: Size, quality: Quality) -> Bool {
+  claim @follows(old self) and identical(@findings.readers, old @findings.readers)
+
   if @record.values[node] is :list | :object {
     size = @record.nodes[node].children.size
     return match quality {
@@ -205,6 +326,14 @@ fn Judge.refers_to(edit self, selector: Selector, here: Place) -> Bool {
 
 // Returns none if the formula needs a number or a date where there isn't one.
 fn Judge.amount(edit self, formula: Formula, here: Place) -> Amount? fails Problem {
+  claim if succeeds { @follows(old self) }
+  claim if succeeds {
+    every node: Size {
+      @findings.is_read(node)
+        == ((old self).findings.is_read(node) or term_reads(@record.nodes, formula, here, node))
+    }
+  }
+
   match formula {
     :field(selector) => @number_at(try @visit_single(selector, here))
     :constant(number) => constant(number)
@@ -241,6 +370,7 @@ fn Judge.day_at(edit self, node: Size) -> Amount? {
 // Adds by halves, so that a change to one of n numbers is only log n steps from the total.
 fn Judge.sum(edit self, nodes: [Size]) -> Amount? {
   decreases nodes.size
+  claim @follows(old self) and identical(@findings.readers, old @findings.readers)
 
   if nodes.is_empty() { return constant(Exact.from_int(0)) }
   if nodes is [node] { return @number_at(node) }

@@ -5,7 +5,7 @@ import json
 import ../model/exact { Exact }
 import ../model/pattern { Pattern }
 import ../model/record { Value, value_of }
-import ../model/selector { Selector }
+import ../model/selector { Selector, SingleSelector }
 import ./facts { Operator }
 import ./language { Check, Kind, Problem, Relation, Rule, Term }
 import ./quality { Catalog, Quality }
@@ -24,11 +24,11 @@ pub type Test =
   | negation(Test)
 
 pub type Formula =
-  | field(Selector)
+  | field(SingleSelector)
   | constant(Exact)
   | sum(Selector)
   | count(Selector)
-  | days(Selector)
+  | days(SingleSelector)
   | combine(Formula, Operator, Formula)
 
 pub data ParsedRule { name: Text, at: Selector, test: Test }
@@ -92,7 +92,7 @@ fn none_of(tests: [Test]) -> Test { :all_of(tests.map(each => Test.negation(each
 
 fn Rulebook.parse_limit(edit self, relation: Relation, limit: json.Tree) -> Test {
   match parse_constant(limit) {
-    :number(number) => :compare(:field(@parse_path("")), relation, :constant(number))
+    :number(number) => :compare(:field(@parse_single_path("")), relation, :constant(number))
     :text(text) => {
       var tests: List<Test> = [:kind(:text)]
       if relation is :less_than { tests.push(:has(:before(text))) }
@@ -121,7 +121,7 @@ fn Rulebook.parse_term(edit self, term: Term) -> Formula fails Mistake {
   }
 }
 
-fn Rulebook.parse_single_path(edit self, path: Str) -> Selector {
+fn Rulebook.parse_single_path(edit self, path: Str) -> SingleSelector {
   parsed = @parse_path(path)
   if not parsed.is_single() { fail Mistake { reason: "\"{path}\" has to name one value" } }
   parsed
