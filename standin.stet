@@ -10,6 +10,7 @@ import ./promises/survival { Sighting }
 import ./promises/unread
 import ./rules/judge { Findings }
 import ./rules/language
+import ./rules/reading
 import ./rules/rulebook { Rulebook }
 import ./search/puzzle { Puzzle }
 import ./search/search
@@ -65,6 +66,7 @@ pub fn substitute(
   edit rng: Rng,
   budget: Size = default_budget,
 ) -> Substitute fails Problem {
+  claim succeeds == (verdicts(record, rules) returns _)
   claim if succeeds { verdicts(result.record, rules) == verdicts(record, rules) }
   claim if succeeds {
     every sighting in survival.find_sightings(Record.of(record), Record.of(result.record)) {
@@ -72,9 +74,15 @@ pub fn substitute(
     }
   }
 
-  // Invention starts from the blanked record.
+  // Invention starts from the blanked record, and just what no rule reads is blanked.
   claim before unread.fill(given, mask, _) {
     identical(given, unread.blank(Record.of(record), mask))
+  }
+
+  claim before unread.fill(given, mask, _) {
+    every node in 0..mask.size {
+      mask[node] == reading.rules_read(given.nodes, Rulebook.parse(rules).rules, node)
+    }
   }
 
   book = Rulebook.parse(rules)

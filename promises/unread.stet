@@ -66,7 +66,7 @@ pub proof fn hides_what_isnt_read(a: Record, b: Record, is_read: [Bool]) {
   claim identical(blank(a, is_read), blank(b, is_read))
 }
 
-spec fn have_one_type(a: Value, b: Value) -> Bool {
+pub spec fn have_one_type(a: Value, b: Value) -> Bool {
   match a {
     :flag(_) => b is :flag(_)
     :number(_) | :huge_number => b is :number(_) | :huge_number
