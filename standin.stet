@@ -8,6 +8,7 @@ import ./model/record { Record, Value }
 import ./promises/matching
 import ./promises/survival { Sighting }
 import ./promises/unread
+import ./rules/identifiers { must_be_identifier }
 import ./rules/judge { Findings }
 import ./rules/language
 import ./rules/reading
@@ -74,6 +75,29 @@ pub fn substitute(
     }
   }
 
+  claim if succeeds { Record.of(result.record).nodes == Record.of(record).nodes }
+
+  // Identifiers match exactly where they did: those that have to be, and all that the judge picks.
+  claim if succeeds {
+    spec original = Record.of(record)
+    spec book = Rulebook.parse(rules)
+    every a in 0..original.values.size {
+      every b in 0..original.values.size {
+        if must_be_identifier(original, book, a) and must_be_identifier(original, book, b) {
+          keeps_match(original, Record.of(result.record), a, b)
+        }
+      }
+    }
+  }
+
+  claim if succeeds {
+    keeps_identifiers(
+      Record.of(record),
+      Record.of(result.record),
+      judge.examine(Record.of(record), Rulebook.parse(rules)),
+    )
+  }
+
   // Invention starts from the blanked record, and just what no rule reads is blanked.
   claim before unread.fill(given, mask, _) {
     identical(given, unread.blank(Record.of(record), mask))
@@ -88,7 +112,7 @@ pub fn substitute(
   book = Rulebook.parse(rules)
   original = Record.of(record)
   findings = judge.examine(original, book)
-  is_read = findings.readers.map(readers => not readers.is_empty())
+  is_read = findings.read_mask()
   invented = invent(unread.blank(original, is_read), is_read, book, budget, edit rng)
 
   // The promises are checked on the JSON that's returned, with no trust in how it was made.
@@ -128,14 +152,27 @@ fn examine_again(record: Record, book: Rulebook) -> Findings {
 }
 
 fn keeps_identifiers(original: Record, shared: Record, findings: Findings) -> Bool {
-  var before = List<Value>(), after = List<Value>()
-  for node, value in original.values {
-    if not findings.is_identifier(node, value) { continue }
-    before.push(value)
-    after.push(shared.values[node])
+  claim result == every a in 0..original.values.size {
+    every b in 0..original.values.size {
+      if findings.counts_as_identifier(a, original.values[a])
+          and findings.counts_as_identifier(b, original.values[b]) {
+        keeps_match(original, shared, a, b)
+      }
+    }
   }
 
-  matching.keeps_matches(before, after)
+  nodes = List
+    .filled_by(original.values.size, node => node)
+    .filter(node => findings.is_identifier(node, original.values[node]))
+  matching.keeps_matches(
+    nodes.map(node => original.values[node]),
+    nodes.map(node => shared.values[node]),
+  )
+}
+
+spec fn keeps_match(original: Record, shared: Record, a: Int, b: Int) -> Bool {
+  (original.values.get(a) == original.values.get(b))
+    == (shared.values.get(a) == shared.values.get(b))
 }
 
 fn describe(sighting: Sighting, original: Record, findings: Findings, rules: [Rule]) -> Survivor {

@@ -25,12 +25,16 @@ pub fn Record.has_size(self, size: Size) -> Bool {
 }
 
 pub fn Record.of(tree: json.Tree) -> Record {
+  claim result.has_size(result.nodes.size)
+
   var record = Record { nodes: [], values: [], places: [] }
   record.add(tree, none, "")
   record
 }
 
 fn Record.add(edit self, tree: json.Tree, parent: Size?, name: Str) {
+  claim if (old self).has_size(old @nodes.size) { @has_size(@nodes.size) }
+
   node = @nodes.size
   (value, places) = value_of(tree)
   is_member = parent is some(owner) and @values[owner] is :object

@@ -4,6 +4,9 @@ import ../model/exact { Exact }
 import ../model/record { Record, Value }
 import ../model/selector { Place, Selector, SingleSelector }
 import ./facts { Conjunction, Fact, Operand, Operator, Step }
+import ./identifiers {
+  is_present, matches, may_be_category, must_be_identifier, reaches_present, rules_match,
+}
 import ./language { Kind, Problem, Relation, Verdict }
 import ./quality { Quality, day_of }
 import ./reading { is_at, reaches, reaches_from, reads, reads_at, rules_read, term_reads }
@@ -21,8 +24,24 @@ pub data Findings {
 // A text is taken for an identifier unless it's known to be a category. Treating "kg" or a date as
 // one would show which rows share it, for no gain.
 pub fn Findings.is_identifier(self, node: Size, value: Value) -> Bool {
+  claim result == @counts_as_identifier(node, value)
+
   is_read_text = value is :text(_) and not @readers[node].is_empty()
   @matched.has(node) or (is_read_text and not @categories.has(node))
+}
+
+// Returns whether each node is read.
+pub fn Findings.read_mask(self) -> List<Bool> { @readers.map(readers => not readers.is_empty()) }
+
+pub spec fn Findings.counts_as_identifier(self, node: Size, value: Value) -> Bool {
+  if @matched.has(node) { return true }
+  value is :text(_) and @is_read(node) and not @categories.has(node)
+}
+
+spec fn has_true_categories(findings: Findings, record: Record, book: Rulebook) -> Bool {
+  every node in findings.categories {
+    record.values.get(node) is some(value) and may_be_category(book.catalog, value)
+  }
 }
 
 pub spec fn Findings.is_read(self, node: Int) -> Bool {
@@ -50,11 +69,22 @@ type Judge {
       }
     }
   }
+  claim every key: (Selector, Place) {
+    if @targets.has(key) {
+      every node: Size {
+        if reaches_from(@record.nodes, key.1, key.0.steps, node) and is_present(@record, node) {
+          @findings.matched.has(node)
+        }
+      }
+    }
+  }
+  claim has_true_categories(@findings, @record, @book)
 
 spec fn Judge.follows(self, earlier: Judge) -> Bool {
   identical(@record, earlier.record)
     and identical(@book, earlier.book)
     and @findings.readers.size == earlier.findings.readers.size
+    and every node in earlier.findings.matched { @findings.matched.has(node) }
 }
 
 pub fn examine(record: Record, book: Rulebook) -> Findings {
@@ -65,9 +95,22 @@ pub fn examine(record: Record, book: Rulebook) -> Findings {
     }
   }
 
+  claim if succeeds {
+    every node in 0..record.values.size {
+      if must_be_identifier(record, book, node) {
+        result.counts_as_identifier(node, record.values[node])
+      }
+    }
+  }
+
   var findings = Findings { readers: List.filled(record.nodes.size, List<Size>()) }
   for rule_index, rule in book.rules {
     invariant findings.readers.size == record.nodes.size
+    invariant has_true_categories(findings, record, book)
+    invariant every node: Size {
+      if rules_match(record, book.rules[..rule_index], node) { findings.matched.has(node) }
+    }
+
     invariant every node: Size {
       findings.is_read(node) == rules_read(record.nodes, book.rules[..rule_index], node)
     }
@@ -77,6 +120,12 @@ pub fn examine(record: Record, book: Rulebook) -> Findings {
     spec start = judge
     for done, place in places {
       invariant judge.follows(start)
+      invariant every i in 0..done {
+        every node: Size {
+          if matches(record, rule.test, places[i], node) { judge.findings.matched.has(node) }
+        }
+      }
+
       invariant every node: Size {
         judge.findings.is_read(node)
           == (start.findings.is_read(node)
@@ -101,6 +150,12 @@ fn Judge.passes(edit self, test: Test, here: Place) -> Bool fails Problem {
     every node: Size {
       @findings.is_read(node)
         == ((old self).findings.is_read(node) or reads(@record.nodes, test, here, node))
+    }
+  }
+
+  claim if succeeds {
+    every node: Size {
+      if matches(@record, test, here, node) { @findings.matched.has(node) }
     }
   }
 
@@ -139,6 +194,12 @@ fn Judge.passes_everywhere(edit self, test: Test, places: [Place]) -> Bool fails
     }
   }
 
+  claim if succeeds {
+    every node: Size {
+      if any place in places { matches(@record, test, place, node) } { @findings.matched.has(node) }
+    }
+  }
+
   var parts = Conjunction(@findings.facts)
   for done, place in places {
     invariant @follows(old self)
@@ -146,6 +207,12 @@ fn Judge.passes_everywhere(edit self, test: Test, places: [Place]) -> Bool fails
       @findings.is_read(node)
         == ((old self).findings.is_read(node)
           or any i in 0..done { reads(@record.nodes, test, places[i], node) })
+    }
+
+    invariant every i in 0..done {
+      every node: Size {
+        if matches(@record, test, places[i], node) { @findings.matched.has(node) }
+      }
     }
 
     passed = @passes(test, place)
@@ -165,6 +232,12 @@ fn Judge.passes_all(edit self, tests: [Test], here: Place) -> Bool fails Problem
     }
   }
 
+  claim if succeeds {
+    every node: Size {
+      if any test in tests { matches(@record, test, here, node) } { @findings.matched.has(node) }
+    }
+  }
+
   var parts = Conjunction(@findings.facts)
   for done, test in tests {
     invariant @follows(old self)
@@ -172,6 +245,12 @@ fn Judge.passes_all(edit self, tests: [Test], here: Place) -> Bool fails Problem
       @findings.is_read(node)
         == ((old self).findings.is_read(node)
           or any i in 0..done { reads(@record.nodes, tests[i], here, node) })
+    }
+
+    invariant every i in 0..done {
+      every node: Size {
+        if matches(@record, tests[i], here, node) { @findings.matched.has(node) }
+      }
     }
 
     passed = @passes(test, here)
@@ -204,6 +283,8 @@ fn Judge.visit(edit self, place: Place) -> Size? {
     }
   }
 
+  claim if succeeds { result == place.found() }
+
   node = try place.found()
   if @record.values[node] is :huge_number { fail Problem.number_too_long(@record.path(node)) }
   edit readers = @findings.readers[node]
@@ -220,6 +301,12 @@ fn Judge.visit_single(edit self, selector: SingleSelector, here: Place) -> Size?
     }
   }
 
+  claim if succeeds {
+    every node: Size {
+      (result == node) == reaches(@record.nodes, selector, here, node)
+    }
+  }
+
   @visit(selector.select(@record, here)[0])
 }
 
@@ -233,6 +320,12 @@ fn Judge.visit_all(edit self, selector: Selector, here: Place) -> List<Size> {
     }
   }
 
+  claim if succeeds {
+    every node: Size {
+      result.has(node) == reaches_present(@record, selector, here, node)
+    }
+  }
+
   places = selector.select(@record, here)
   var nodes = List<Size>()
   for done, place in places {
@@ -240,6 +333,10 @@ fn Judge.visit_all(edit self, selector: Selector, here: Place) -> List<Size> {
     invariant every node: Size {
       @findings.is_read(node)
         == ((old self).findings.is_read(node) or any i in 0..done { is_at(places[i], node) })
+    }
+
+    invariant every node: Size {
+      nodes.has(node) == (is_present(@record, node) and any i in 0..done { is_at(places[i], node) })
     }
 
     if @visit(place) is some(node) and @record.values[node] is not :null { nodes.push(node) }
