@@ -13,8 +13,10 @@ import ./rules/judge { Findings }
 import ./rules/language
 import ./rules/reading
 import ./rules/rulebook { Rulebook }
+import ./search/budget { Budget }
 import ./search/puzzle { Puzzle }
 import ./search/search
+import ./search/work
 
 pub type Rule = language.Rule
 pub type Check = language.Check
@@ -97,6 +99,9 @@ pub fn substitute(
       judge.examine(Record.of(record), Rulebook.parse(rules)),
     )
   }
+
+  claim if succeeds { work.steps_taken() <= budget }
+  claim if succeeds { result.is_budget_spent or Budget.spend never failed }
 
   // Invention starts from the blanked record, and just what no rule reads is blanked.
   claim before unread.fill(given, mask, _) {

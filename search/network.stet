@@ -4,6 +4,7 @@
 
 import big { Integer }
 import ./budget { Budget, Spent }
+import ./work { is_paid }
 
 pub type Cell = Size
 
@@ -86,6 +87,8 @@ pub fn Network.constrain(edit self, take constraint: Constraint) {
 
 // Applies all the constraints, once they've been added. Returns false on a conflict.
 pub fn Network.settle(edit self, edit budget: Budget) -> Bool {
+  claim is_paid(old budget, budget)
+
   // A chain of n orderings takes n² steps from the queue alone, but only a sweep each way.
   count = @constraints.size
   budget.spend(4 * count)
@@ -104,6 +107,8 @@ pub fn Network.settle(edit self, edit budget: Budget) -> Bool {
 
 // Gives a cell a value. Returns false on a conflict, which the caller then has to undo.
 pub fn Network.fix(edit self, cell: Cell, value: Integer, edit budget: Budget) -> Bool {
+  claim is_paid(old budget, budget)
+
   @narrow(cell, Bounds.only(value)) catch Conflict(_) { return false }
   @propagate(edit budget)
 }
@@ -131,8 +136,13 @@ pub fn Network.undo(edit self, mark: Size) {
 // Around a cycle, bounds may creep closer for ever. So after a while they're only narrowed if that
 // halves them, which soon ends, and still fixes any cell whose value is settled.
 fn Network.propagate(edit self, edit budget: Budget) -> Bool {
+  claim is_paid(old budget, budget)
+
   var steps = 0
   while @queue.pop_front() is some(index) {
+    invariant is_paid(old budget, budget)
+    decreases budget.left
+
     @is_queued[index] = false
     budget.spend(1)
     steps += 1

@@ -9,6 +9,7 @@ import ./arithmetic { Arithmetic, Variable, value_from }
 import ./network { Bounds, Cell, Network, floor_div, is_less, overlap, within }
 import ./puzzle { Group, Puzzle, Unknown }
 import ./session { Draft, Session }
+import ./work { is_paid }
 
 // How far apart values are drawn in each attempt, in tenths. Wide draws look best, but in a sum
 // with a limit the first few would use it all up.
@@ -35,6 +36,8 @@ data Outcome { values: List<(Size, Value)> = [], unchanged: Size = 0, revived: S
 
 // Returns none if the group can't be solved within the network's bounds.
 pub fn Numbers.prepare(edit session: Session, group: Group, pinned: Set<Size>) -> Numbers? {
+  claim is_paid(old session.budget, session.budget)
+
   // Each number or date that has to be on a list gets its own sorted copy.
   session.budget.spend(group.unknowns.sum(index => {
     unknown = session.puzzle.unknowns[index]
@@ -81,6 +84,8 @@ pub fn Numbers.fill(
   attempt: Size,
   urgent: Set<Size>,
 ) {
+  claim is_paid(old session.budget, session.budget)
+
   forced = @variables.keys().filter(cell => @network.bounds[cell].is_fixed())
   for (index, value) in (@outcome(session, draft, forced) else return).values {
     draft.set(session.puzzle, index, value)
@@ -91,6 +96,8 @@ pub fn Numbers.fill(
   order.sort_by(variable => @priority(variable, attempt, urgent))
   start = @network.mark()
   for variable in order {
+    invariant is_paid(old session.budget, session.budget)
+
     if @network.bounds[variable.cell].is_fixed() { continue }
     outcome = @choose(edit session, draft, variable, spreads[attempt % spreads.size]) else continue
     draft.unchanged += outcome.unchanged
@@ -115,6 +122,8 @@ fn Numbers.choose(
   variable: Variable,
   spread: Int,
 ) -> Outcome? {
+  claim is_paid(old session.budget, session.budget)
+
   puzzle = session.puzzle
   unknown = puzzle.unknowns[variable.index]
   bounds = copy @network.bounds[variable.cell]
@@ -127,6 +136,8 @@ fn Numbers.choose(
   var seen = Set<Integer>(), trials = 0, fitting = List<(Integer, Size, Size)>()
   mark = @network.mark()
   for draws in 0..max_draws {
+    invariant is_paid(old session.budget, session.budget)
+
     if trials == max_trials or fitting.size == max_compromises or count.to_int() == seen.size {
       break
     }

@@ -8,12 +8,15 @@ import ../model/record { Value }
 import ./puzzle { Group, Need, Puzzle }
 import ./session { Draft, Session }
 import ./texts { Sources, invent }
+import ./work { is_paid }
 
 // The group's unknowns in an order that suits every pair, and those just below and above each.
 data Ordering { sorted: List<Size>, below: Map<Size, List<Size>>, above: Map<Size, List<Size>> }
 
 // Adds as many of the group's texts to the draft as it can. Its dates have already been chosen.
 pub fn fill(edit session: Session, edit sources: Sources, edit draft: Draft, group: Group) {
+  claim is_paid(old session.budget, session.budget)
+
   puzzle = session.puzzle
   pairs = group.links.filter_map(link => {
     :precedes(first, second) = link else return none
@@ -30,6 +33,8 @@ pub fn fill(edit session: Session, edit sources: Sources, edit draft: Draft, gro
 
   var scratch = Draft { claimed: draft.claimed }, pool = List<Text>(), tossed = Set<Size>()
   for index in pending {
+    invariant is_paid(old session.budget, session.budget)
+
     needs = puzzle.unknowns[index].needs + between(floors.get(index), ceilings.get(index))
     made = invent(edit session, edit sources, scratch, index, needs) else continue
     scratch.set(puzzle, index, made.value)
@@ -39,6 +44,8 @@ pub fn fill(edit session: Session, edit sources: Sources, edit draft: Draft, gro
 
   pool.sort()
   for position, index in pending {
+    invariant is_paid(old session.budget, session.budget)
+
     unknown = puzzle.unknowns[index]
     var needs = unknown.needs + between(floors.get(index), ceilings.get(index))
     lower = ordering.below[index].filter_map(other => text_of(try draft.values.get(other)))

@@ -8,11 +8,15 @@ import ./ordered_texts
 import ./puzzle { Group, Puzzle }
 import ./session { Draft, Session }
 import ./texts { Sources }
+import ./work { is_paid, steps_taken }
 
 const max_attempts = 10
 
 // Returns false if the budget ran out. The groups that were left then keep their original values.
 pub fn replace_values(edit record: Record, puzzle: Puzzle, budget: Size, edit rng: Rng) -> Bool {
+  claim if succeeds { steps_taken() <= budget }
+  claim if result { Budget.spend never failed }
+
   identifiers =
     Set.of(puzzle.unknowns.filter(each => each.is_identifier).map(each => each.original))
   var sources = Sources {}
@@ -24,7 +28,10 @@ pub fn replace_values(edit record: Record, puzzle: Puzzle, budget: Size, edit rn
     original_identifiers: identifiers,
   }
 
+  spec start = session.budget
   for group in puzzle.groups {
+    invariant is_paid(start, session.budget)
+
     for index in group.unknowns {
       unknown = puzzle.unknowns[index]
       if unknown.is_identifier { _ = session.claimed.swap_remove(unknown.original) }
@@ -43,8 +50,12 @@ pub fn replace_values(edit record: Record, puzzle: Puzzle, budget: Size, edit rn
 // Whatever gets stuck is pinned to its original value, and the rest is solved around it. The
 // original record is a solution, so this ends, at worst with everything pinned.
 fn solve(edit session: Session, edit sources: Sources, group: Group) -> Draft {
+  claim is_paid(old session.budget, session.budget)
+
   var pinned = Set<Size>(), extra_pins = 0
   loop {
+    invariant is_paid(old session.budget, session.budget)
+
     draft = best_draft(edit session, edit sources, group, pinned)
     stuck = missing_from(draft, group)
     if stuck.is_empty() { return draft }
@@ -64,6 +75,8 @@ fn best_draft(
   group: Group,
   pinned: Set<Size>,
 ) -> Draft {
+  claim is_paid(old session.budget, session.budget)
+
   puzzle = session.puzzle
   var start = Draft {}
   for index in pinned { start.set(puzzle, index, puzzle.unknowns[index].original) }
@@ -72,6 +85,8 @@ fn best_draft(
   var solver = Numbers.prepare(edit session, group, pinned) else return start
   var best = copy start, stuck = Set<Size>()
   for attempt in 0..max_attempts {
+    invariant is_paid(old session.budget, session.budget)
+
     draft = attempt_group(
       edit session,
       edit sources,
@@ -103,6 +118,8 @@ fn attempt_group(
   attempt: Size,
   urgent: Set<Size>,
 ) -> Draft {
+  claim is_paid(old session.budget, session.budget)
+
   session.budget.spend(group.unknowns.size)
   var draft = copy start
   solver.fill(edit session, edit draft, attempt, urgent)

@@ -5,6 +5,7 @@ import random { Rng }
 import ../model/pattern { Pattern, Position, is_match }
 import ../model/pattern_syntax { CodeRange, last_code }
 import ./budget { Budget, Spent }
+import ./work { is_paid }
 
 pub data Spelling {
   min_length: Size = 0,
@@ -69,8 +70,13 @@ pub fn Speller.new(take spelling: Spelling) -> Speller {
 // Returns none if there's no such text. A draw that isn't `is_plain` gives odd characters and short
 // texts an equal chance, for when the plain ones have run out.
 pub fn Speller.draw(edit self, is_plain: Bool, edit rng: Rng, edit budget: Budget) -> Text? {
+  claim is_paid(old budget, budget)
+
   var text = "", trail: List<Size> = [0]
   while trail.last() is some(here) {
+    invariant is_paid(old budget, budget)
+    decreases budget.left
+
     budget.spend(1)
     length = trail.size - 1
     if @junctions[here].moves is none { @explore(here, edit budget) }
@@ -124,6 +130,8 @@ fn Speller.junction(edit self, take positions: List<Position>) -> Size {
 
 // Cuts the code points into runs that no pattern or tier tells apart, and follows each run.
 fn Speller.explore(edit self, here: Size, edit budget: Budget) {
+  claim is_paid(old budget, budget)
+
   positions = copy @junctions[here].positions
   var cuts = tier_starts.map(((start, _)) => start) + [last_code + 1]
   for i, (pattern, _) in @spelling.patterns { cuts += pattern.boundaries(positions[i]) }

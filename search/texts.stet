@@ -1,5 +1,6 @@
 // Invents texts and flags.
 
+import random { Rng }
 import ../model/pattern { Pattern }
 import ../model/record { Value }
 import ../rules/quality { Catalog }
@@ -7,6 +8,7 @@ import ./budget { Budget }
 import ./puzzle { Group, Need, Puzzle }
 import ./session { Draft, Session }
 import ./speller { Speller, Spelling }
+import ./work { is_paid }
 
 // A check digit lets one draw in ten through, so this many all but never miss.
 const max_draws = 240
@@ -22,8 +24,12 @@ pub data Invention { value: Value, is_tossed: Bool }
 
 // Adds as many of the group's texts and flags to the draft as it can.
 pub fn fill(edit session: Session, edit sources: Sources, edit draft: Draft, group: Group) {
+  claim is_paid(old session.budget, session.budget)
+
   puzzle = session.puzzle
   for index in group.unknowns {
+    invariant is_paid(old session.budget, session.budget)
+
     unknown = puzzle.unknowns[index]
     if unknown.is_numeric() or draft.values.has(index) { continue }
     made = invent(edit session, edit sources, draft, index, unknown.needs) else continue
@@ -40,6 +46,8 @@ pub fn invent(
   index: Size,
   needs: [Need],
 ) -> Invention? {
+  claim is_paid(old session.budget, session.budget)
+
   puzzle = session.puzzle
   original = puzzle.unknowns[index].original
   is_flag = original is :flag(_)
@@ -49,6 +57,9 @@ pub fn invent(
 
   var others = Set<Value>(), best: Value? = none, is_best_new = false, draws = 0
   while not (is_best_new and others.size > 1) and (best is none or draws < max_draws) {
+    invariant is_paid(old session.budget, session.budget)
+    decreases session.budget.left
+
     session.budget.spend(1)
     candidate = source.draw(draws, edit session) else break
     draws += 1
@@ -73,14 +84,19 @@ fn Source.draw(edit self, draws: Size, edit session: Session) -> Value? {
   match edit self {
     :choices(values) => {
       if draws >= values.size { return none }
-      values.swap(draws, session.rng.between(draws, values.size - 1))
-      values[draws]
+      draw_choice(edit values, draws, edit session.rng)
     }
     :spelled(speller) => {
       if draws >= max_draws { return none }
       :text(try speller.draw(draws < max_draws / 2, edit session.rng, edit session.budget))
     }
   }
+}
+
+// The first `draws` values are those that have been tried, and this one joins them.
+fn draw_choice(edit values: List<Value>, draws: Size, edit rng: Rng) -> Value {
+  values.swap(draws, rng.between(draws, values.size - 1))
+  values[draws]
 }
 
 // A source has its own copy of a list or of patterns, and ordered texts may each need a source.

@@ -1,0 +1,24 @@
+// Counts the search's work by the calls that do it, and not by what it says that it has spent.
+
+import ./budget { Budget }
+import ./network
+import ./numbers
+import ./speller
+import ./texts
+
+// The choices and numbers that were drawn, the moves that were weighed or worked out on the way to
+// a text, and the constraints that were applied.
+pub spec fn steps_taken() -> Int {
+  texts.draw_choice.calls.size
+    + numbers.draw.calls.size
+    + speller.Speller.open_moves.calls.size
+    + speller.Speller.advance.calls.size
+    + network.Network.apply.calls.size
+}
+
+// Whether every step of this call was paid for as a budget went from `before` to `now`, and any
+// that it couldn't pay for was noted.
+pub spec fn is_paid(before: Budget, now: Budget) -> Bool {
+  steps_taken() <= before.left - now.left
+    and now.has_run_out == (before.has_run_out or Budget.spend failed _)
+}
