@@ -77,6 +77,25 @@ pub fn substitute(
     }
   }
 
+  // The same, without trusting how values are spelled: a text or a number that's equal to any value
+  // in the substitute is listed.
+  claim if succeeds {
+    spec original = Record.of(record)
+    every node in 0..original.values.size {
+      if survival.reappears(original, Record.of(result.record), node) {
+        any survivor in result.survivors { survivor.path == original.path(node) }
+      }
+    }
+  }
+
+  claim if succeeds {
+    every node in Record.of(result.record).nodes {
+      if node.is_member {
+        Rulebook.parse(rules).names.has(node.name) or result.unknown_names.has(node.name)
+      }
+    }
+  }
+
   claim if succeeds { Record.of(result.record).nodes == Record.of(record).nodes }
 
   // Identifiers match exactly where they did: those that have to be, and all that the judge picks.
@@ -194,8 +213,16 @@ fn describe(sighting: Sighting, original: Record, findings: Findings, rules: [Ru
 }
 
 fn unknown_names(original: Record, book: Rulebook) -> List<Text> {
+  claim every node in original.nodes {
+    if node.is_member { book.names.has(node.name) or result.has(node.name) }
+  }
+
   var names = Set<Text>()
-  for node in original.nodes {
+  for done, node in original.nodes {
+    invariant every seen in original.nodes[..done] {
+      if seen.is_member { book.names.has(seen.name) or names.has(seen.name) }
+    }
+
     if node.is_member and not book.names.has(node.name) { names.add(node.name) }
   }
 

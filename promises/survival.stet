@@ -23,9 +23,21 @@ pub fn find_sightings(original: Record, substitute: Record) -> List<Sighting> {
     }
   }
 
+  claim every node in 0..original.values.size {
+    if reappears(original, substitute, node) {
+      any sighting in result { sighting.node == node }
+    }
+  }
+
   shown = index_spellings(substitute)
   var sightings = List<Sighting>()
   for node in 0..original.values.size {
+    invariant every done in 0..node {
+      if reappears(original, substitute, done) {
+        any sighting in sightings { sighting.node == done }
+      }
+    }
+
     if original.is_leaf(node) and original.values[node] == substitute.values[node] {
       sightings.push(Sighting { node, spot: :in_place })
     } else if spelling(original.values[node]) is some(text) and shown.get(text) is some(spot) {
@@ -38,6 +50,10 @@ pub fn find_sightings(original: Record, substitute: Record) -> List<Sighting> {
 
 spec fn is_in_place(original: Record, substitute: Record, node: Size) -> Bool {
   original.nodes[node].children.size == 0 and original.values[node] == substitute.values[node]
+}
+
+pub spec fn reappears(original: Record, substitute: Record, node: Size) -> Bool {
+  original.values[node] is :text(_) | :number(_) and substitute.values.has(original.values[node])
 }
 
 spec fn shows_at(record: Record, node: Size, text: Text) -> Bool {

@@ -15,6 +15,7 @@ const max_attempts = 10
 // Returns false if the budget ran out. The groups that were left then keep their original values.
 pub fn replace_values(edit record: Record, puzzle: Puzzle, budget: Size, edit rng: Rng) -> Bool {
   claim if succeeds { steps_taken() <= budget }
+  claim terminates
   claim if result { Budget.spend never failed }
 
   identifiers =
@@ -55,7 +56,9 @@ fn solve(edit session: Session, edit sources: Sources, group: Group) -> Draft {
   var pinned = Set<Size>(), extra_pins = 0
   loop {
     invariant is_paid(old session.budget, session.budget)
+    decreases session.budget.left
 
+    session.budget.spend(1)
     draft = best_draft(edit session, edit sources, group, pinned)
     stuck = missing_from(draft, group)
     if stuck.is_empty() { return draft }
@@ -75,6 +78,7 @@ fn best_draft(
   group: Group,
   pinned: Set<Size>,
 ) -> Draft {
+  claim session.budget.left <= old session.budget.left
   claim is_paid(old session.budget, session.budget)
 
   puzzle = session.puzzle

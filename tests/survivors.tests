@@ -77,6 +77,12 @@ fn leaves(value: json.Tree, path: Str) -> List<(Text, json.Tree)> {
   if found.is_empty() { [(path, value)] } else { found }
 }
 
+test "a name is listed unless a rule's path spells it out" {
+  record = `{"by mail":{"ann@home":[{"a/b":1,"*":2}],"bo@work":[{"a/b":3}]}}`
+  made = substitute_for(record, [("/by mail/*", `{"unique":"*/a~1b"}`)], 1)
+  expect made.unknown_names == ["ann@home", "*", "bo@work"]
+}
+
 test "in any JSON, a value that's unchanged is listed at its own path" (sample: json.Sample) {
   record = json.from_members([("a/b~1", sample.tree()), ("", :list([sample.tree()]))])
   rules = rules_of([("/*", `"present"`), ("/*/*", `"present"`)])
