@@ -135,13 +135,13 @@ pub fn Pattern.advance(self, position: Position, code: Int) -> Position {
 fn Pattern.through_forks(self, take pending: List<Size>) -> Position {
   var seen = Set<Size>(), position = List<Size>()
   while pending.pop() is some(state) {
-    invariant every each in seen { each < @states.size }
-    invariant seen.size <= @states.size
     decreases (@states.size - seen.size, pending.size)
 
     if seen.has(state) { continue }
     seen.add(state)
     if @states[state] is :fork(targets) { pending.extend(targets) } else { position.push(state) }
+
+    // No more states can be seen than there are.
     proof pigeonhole_in_range(seen.keys(), each => each, 0, @states.size)
   }
 

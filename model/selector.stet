@@ -67,8 +67,6 @@ pub fn Selector.select(self, record: Record, here: Place) -> List<Place> {
       places.has(place) == leads(record.nodes, @origin(record.nodes, here), @steps[..done], place)
     }
 
-    invariant if @is_single() { places.size == 1 }
-
     places = places.flat_map(place => place.follow(record, step))
   }
 

@@ -80,6 +80,7 @@ type Judge {
   }
   claim has_true_categories(@findings, @record, @book)
 
+// What no step of judging changes or takes back.
 spec fn Judge.follows(self, earlier: Judge) -> Bool {
   identical(@record, earlier.record)
     and identical(@book, earlier.book)
@@ -201,20 +202,7 @@ fn Judge.passes_everywhere(edit self, test: Test, places: [Place]) -> Bool fails
   }
 
   var parts = Conjunction(@findings.facts)
-  for done, place in places {
-    invariant @follows(old self)
-    invariant every node: Size {
-      @findings.is_read(node)
-        == ((old self).findings.is_read(node)
-          or any i in 0..done { reads(@record.nodes, test, places[i], node) })
-    }
-
-    invariant every i in 0..done {
-      every node: Size {
-        if matches(@record, test, places[i], node) { @findings.matched.has(node) }
-      }
-    }
-
+  for place in places {
     passed = @passes(test, place)
     parts.add(passed, edit @findings.facts)
   }
@@ -239,20 +227,7 @@ fn Judge.passes_all(edit self, tests: [Test], here: Place) -> Bool fails Problem
   }
 
   var parts = Conjunction(@findings.facts)
-  for done, test in tests {
-    invariant @follows(old self)
-    invariant every node: Size {
-      @findings.is_read(node)
-        == ((old self).findings.is_read(node)
-          or any i in 0..done { reads(@record.nodes, tests[i], here, node) })
-    }
-
-    invariant every i in 0..done {
-      every node: Size {
-        if matches(@record, tests[i], here, node) { @findings.matched.has(node) }
-      }
-    }
-
+  for test in tests {
     passed = @passes(test, here)
     parts.add(passed, edit @findings.facts)
   }
@@ -265,8 +240,6 @@ fn Judge.is_ascending(edit self, nodes: [Size]) -> Bool {
 
   var parts = Conjunction(@findings.facts)
   for i in 1..nodes.size {
-    invariant @follows(old self) and identical(@findings.readers, old @findings.readers)
-
     passed = @relates(nodes[i - 1], :at_most, nodes[i])
     parts.add(passed, edit @findings.facts)
   }

@@ -140,7 +140,6 @@ fn Network.propagate(edit self, edit budget: Budget) -> Bool {
 
   var steps = 0
   while @queue.pop_front() is some(index) {
-    invariant is_paid(old budget, budget)
     decreases budget.left
 
     @is_queued[index] = false

@@ -96,8 +96,6 @@ pub fn Numbers.fill(
   order.sort_by(variable => @priority(variable, attempt, urgent))
   start = @network.mark()
   for variable in order {
-    invariant is_paid(old session.budget, session.budget)
-
     if @network.bounds[variable.cell].is_fixed() { continue }
     outcome = @choose(edit session, draft, variable, spreads[attempt % spreads.size]) else continue
     draft.unchanged += outcome.unchanged

@@ -89,8 +89,6 @@ fn best_draft(
   var solver = Numbers.prepare(edit session, group, pinned) else return start
   var best = copy start, stuck = Set<Size>()
   for attempt in 0..max_attempts {
-    invariant is_paid(old session.budget, session.budget)
-
     draft = attempt_group(
       edit session,
       edit sources,

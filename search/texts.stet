@@ -57,7 +57,6 @@ pub fn invent(
 
   var others = Set<Value>(), best: Value? = none, is_best_new = false, draws = 0
   while not (is_best_new and others.size > 1) and (best is none or draws < max_draws) {
-    invariant is_paid(old session.budget, session.budget)
     decreases session.budget.left
 
     session.budget.spend(1)
