@@ -9,7 +9,7 @@ import ./identifiers {
 }
 import ./language { Kind, Problem, Relation, Verdict }
 import ./quality { Quality, day_of }
-import ./reading { is_at, reaches, reaches_from, reads, reads_at, rules_read, term_reads }
+import ./reading { is_at, reaches, reaches_from, reads, rules_read, term_reads }
 import ./rulebook { Formula, Rulebook, Test }
 
 pub data Findings {

@@ -11,7 +11,7 @@ import ./plain {
   Names, child_names, kind_name, look_up, paths_read, plain_identifiers, plain_verdicts, pointer,
   relates, select,
 }
-import ./worlds { World, draw_world }
+import ./worlds { World, draw_crowded_world, draw_world }
 
 fn substitute_in(world: World, seed: Int) -> Substitute {
   // Every promise has to hold when the search is cut short too.
@@ -148,6 +148,15 @@ test "identifiers that no rule marks match where they did too" (seed: Int) {
   for round in 0..10 {
     world = draw_world(seed *% 10 +% round)
     expect_same_matches(world, seed, plain_identifiers(world.record, world.rules))
+  }
+}
+
+test "identifiers match where they did, when the rules leave them little room" (seed: Int) {
+  for round in 0..3 {
+    world = draw_crowded_world(seed *% 10 +% round)
+    expect_same_matches(world, seed, select(world.record, [], "/*"))
+    made = substitute_in(world, seed)
+    expect plain_verdicts(made.record, world.rules) == plain_verdicts(world.record, world.rules)
   }
 }
 

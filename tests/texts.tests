@@ -102,6 +102,12 @@ test "ordered texts change around one that can't" {
   expect unchanged(made) == ["/2"]
 }
 
+test "a date stays on its side of a text that can't change" {
+  checks = [("", `{"ascending":"*"}`), ("/0", `"date"`), ("/1", `{"one_of":["1990-06"]}`)]
+  made = substitute_for(`["1990-05-05", "1990-06"]`, checks, each(0..5))
+  expect text_at(made, "0") < "1990-06" and unchanged(made).has("/1")
+}
+
 test "a text that isn't a date stays between two that are" {
   checks = [("", `{"ascending":"*"}`), ("/*", `"date"`)]
   made = substitute_for(`["2023-01-05", "2023-02-29", "2023-03-01"]`, checks, each(0..5))

@@ -25,6 +25,35 @@ pub fn draw_world(seed: Int) -> World {
   World { record: draw_record(edit rng), rules }
 }
 
+// A list of identifiers with about as many values to choose from, where one often forces another.
+pub fn draw_crowded_world(seed: Int) -> World {
+  var rng = random.new(seed)
+  values: List<Text> = match rng.below(3) {
+    0 => ["0", "1", "2", "3", "4"]
+    1 => [`"a"`, `"ab"`, `"b"`, `"2024-02-28"`, `"2024-03-01"`]
+    else => [`"2024-02-27"`, `"2024-02-28"`, `"2024-02-29"`, `"2024-03-01"`]
+  }
+
+  record = tree("[{List.filled_by(rng.between(2, 5), _ => pick(edit rng, values)).join(",")}]")
+  var checks: List<(Str, Check)> = [("/*", :identifier), ("/*", :one_of(values.map(v => tree(v))))]
+  for _ in 0..rng.below(4) { checks.push(("", draw_link(edit rng))) }
+  World { record, rules: checks.map(((at, check)) => Rule { name: "r", at, check }) }
+}
+
+fn draw_link(edit rng: Rng) -> Check {
+  paths = List.filled_by(3, _ => "/{rng.below(3)}")
+  relation = if rng.chance(0.5) { Relation.equal } else { pick(edit rng, Relation.all) }
+  small = Term.number(json.Number.from_int(rng.below(7)))
+  match rng.below(6) {
+    0 => :ascending("*")
+    1 => :compare(:sum("*"), relation, small)
+    2 => :compare(:plus(:field(paths[0]), :field(paths[1])), relation, :field(paths[2]))
+    3 => :compare(:times(:field(paths[0]), :field(paths[1])), relation, small)
+    4 => :compare(:minus(:days(paths[0]), :days(paths[1])), relation, small)
+    else => :compare(:field(paths[0]), relation, :field(paths[1]))
+  }
+}
+
 fn pick<T: Copy>(edit rng: Rng, choices: [T]) -> T { choices[rng.below(choices.size)] }
 
 fn draw_record(edit rng: Rng) -> json.Tree {
