@@ -42,7 +42,7 @@ demo/ has a fuller example, with its order and its rules in JSON files. Run it w
 - `unknown_names` has the member names that no rule spells out. Names are never changed, so look for any that are data, such as a map's keys.
 - `is_budget_spent` says that the search was cut short. Whatever it didn't get to is unchanged, and among the survivors.
 
-`budget` counts steps of the search, and defaults to 50 million, which is about ten seconds' worth. An order of 20,000 lines takes about two seconds. A rule that ties each of n values to the sum of them all takes n² steps.
+`budget` counts steps of the search, and defaults to 50 million, which is about ten seconds' worth. An order of 20,000 lines takes about two seconds. A rule that ties each of n values to the sum of them all takes n² steps, and n numbers or dates that have to be on a list of m take n × m.
 
 ## Rules
 A rule has a `name`, a `check`, and the path `at` which to apply it, which defaults to the whole record. Paths are JSON Pointers in which `*` is every item or member, as in `/lines/*/price`. One that doesn't begin with `/` starts at the place being checked, so `""` is that place and `../currency` is its neighbor. In a name, write `~0` for `~`, `~1` for `/`, `~2` for `*` and `~3` for a dot in `..`.
@@ -73,24 +73,33 @@ A value that's missing or of the wrong type fails, so write `{"when": ["present"
 
 **Identifiers** that matched still match, and distinct ones stay distinct. They are:
 - the values that `identifier`, `unique` or `refers_to` reads, two fields that are compared for equality, and texts that are put in order, unless both are dates
-- any other text that a rule reads, unless the rule finds it to be a date or one of a list
+- any other text that a rule reads, unless some rule finds it to be a date or one of a list
 
 So if an id is a plain number, or no rule reads it, give it an `identifier` rule.
 
 ## What a substitute still shows
 It shows the survivors, the record's shape (names, list sizes and JSON types), the decimal places of the numbers that rules read, which identifiers match, and whatever the verdicts rest on, such as which item was out of order.
 
-A value that rules read is drawn afresh, and never made by altering the original. But the search steers clear of the original, so where the rules allow only a few values, a reader can rule some out. Where they allow just two, as for a bool, it tosses a coin instead, and lists the value if it comes out the same.
+A value that rules read is drawn afresh, and never made by altering the original. But the search steers clear of the original, so where the rules allow only a few values, a reader can rule some out. Where they allow just two, as for a bool, it tosses a coin instead, and lists the value if it comes out the same. It can miss that there are only two, as when x × x has to be 4, and then gives the other.
 
 ## What's proved and what's tested
-Checked on every call, where a mistake would be a panic and never a wrong substitute:
-- The substitute gets the same verdicts at the same paths. It's proved that none is returned without passing this check.
-- Identifiers match exactly where they did. The comparison is proved right, but picking out the identifiers is only tested.
+The proofs start from the record as it's been read into values, and from the rules as they've been parsed. Reading and writing JSON, parsing rules and writing paths are only tested. The proofs cover the calls that return: that `substitute` doesn't panic is only tested.
 
-Proved:
-- The survivors include the path of every value that's unchanged, and of every text or number that's spelled like a value or a name anywhere in the substitute. Reading the JSON into values, spelling them and writing paths are only tested.
-- Values that no rule reads are blanked before their replacements are drawn, and the blanked record is the same whatever they held, given their types. Finding which values are read, and that nothing else carries them into the substitute, is only tested.
+**Checked on every call,** where a mistake would be a panic and never a wrong substitute. It's proved that none is returned without passing these checks:
+- The substitute has the same names and list sizes.
+- It gets the same verdicts at the same paths. That the checks mean what this page says is only tested.
+- Identifiers match exactly where they did. The comparison is proved right, and so is most of what goes into it: the values that `identifier`, `unique` or `refers_to` reads, two fields that are compared for equality, and any text that a rule reads, if it isn't a date or on any rule's list. Picking out the other identifiers is only tested.
 
-Only tested:
-- That the checks mean what this page says. They're compared with a separate, plain implementation on drawn records and rules, which also test each of the promises above.
-- That the search changes what can be changed, and stops within its budget. It may miss a solution that exists, and then keeps and lists the original.
+**Proved:**
+- A field that no rule reads has no effect on the substitute's `record`. Two records that differ only in such values, and not in their JSON types, get the same one from the same random numbers. A value counts as read exactly if a rule's paths reach it, which depends only on the record's shape (rules/reading.stet).
+- The survivors include the path of every value that's unchanged, and of every text or number that equals a value anywhere in the substitute, or is spelled like a value or a name there. What counts as spelled alike is only tested, and so are a survivor's other fields, and that nothing else is listed.
+- `unknown_names` has every member name, other than those that were noted as the rules' paths were parsed.
+- The search ends. The choices and numbers that it draws, the characters that it weighs and the constraints that it applies come to no more than `budget`, and `is_budget_spent` is true if it was refused a step. That copies of lists and patterns are paid for too is only tested. Nothing bounds the time that one step takes, which grows with the numbers' digits and the patterns' sizes.
+- `substitute` fails only where `verdicts` does. Which records and rules that refuses is only tested.
+
+**Only tested:**
+- What each check means, and exactly which values are identifiers. Both are compared with a separate, plain implementation on drawn records and rules, which also test the verdicts, matches, survivors and unread fields of their substitutes.
+- That a value keeps its JSON type.
+- That texts, numbers and dates are drawn afresh: different originals that pass and fail for the same reasons get the same substitute, unless the search draws one of them.
+- That one of two possible values isn't given away.
+- That the search changes what can be changed. It may miss a solution that exists, and then keeps and lists the original.
