@@ -88,6 +88,7 @@ pub fn Network.constrain(edit self, take constraint: Constraint) {
 // Applies all the constraints, once they've been added. Returns false on a conflict.
 pub fn Network.settle(edit self, edit budget: Budget) -> Bool {
   claim is_paid(old budget, budget)
+  claim budget.left <= old budget.left
 
   // A chain of n orderings takes n² steps from the queue alone, but only a sweep each way.
   count = @constraints.size
@@ -108,6 +109,7 @@ pub fn Network.settle(edit self, edit budget: Budget) -> Bool {
 // Gives a cell a value. Returns false on a conflict, which the caller then has to undo.
 pub fn Network.fix(edit self, cell: Cell, value: Integer, edit budget: Budget) -> Bool {
   claim is_paid(old budget, budget)
+  claim budget.left <= old budget.left
 
   @narrow(cell, Bounds.only(value)) catch Conflict(_) { return false }
   @propagate(edit budget)
@@ -137,6 +139,7 @@ pub fn Network.undo(edit self, mark: Size) {
 // halves them, which soon ends, and still fixes any cell whose value is settled.
 fn Network.propagate(edit self, edit budget: Budget) -> Bool {
   claim is_paid(old budget, budget)
+  claim budget.left <= old budget.left
 
   var steps = 0
   while @queue.pop_front() is some(index) {

@@ -37,6 +37,7 @@ data Outcome { values: List<(Size, Value)> = [], unchanged: Size = 0, revived: S
 // Returns none if the group can't be solved within the network's bounds.
 pub fn Numbers.prepare(edit session: Session, group: Group, pinned: Set<Size>) -> Numbers? {
   claim is_paid(old session.budget, session.budget)
+  claim session.budget.left <= old session.budget.left
 
   // Each number or date that has to be on a list gets its own sorted copy.
   session.budget.spend(group.unknowns.sum(index => {
@@ -85,6 +86,7 @@ pub fn Numbers.fill(
   urgent: Set<Size>,
 ) {
   claim is_paid(old session.budget, session.budget)
+  claim session.budget.left <= old session.budget.left
 
   forced = @variables.keys().filter(cell => @network.bounds[cell].is_fixed())
   for (index, value) in (@outcome(session, draft, forced) else return).values {
@@ -121,6 +123,7 @@ fn Numbers.choose(
   spread: Int,
 ) -> Outcome? {
   claim is_paid(old session.budget, session.budget)
+  claim session.budget.left <= old session.budget.left
 
   puzzle = session.puzzle
   unknown = puzzle.unknowns[variable.index]

@@ -16,6 +16,7 @@ data Ordering { sorted: List<Size>, below: Map<Size, List<Size>>, above: Map<Siz
 // Adds as many of the group's texts to the draft as it can. Its dates have already been chosen.
 pub fn fill(edit session: Session, edit sources: Sources, edit draft: Draft, group: Group) {
   claim is_paid(old session.budget, session.budget)
+  claim session.budget.left <= old session.budget.left
 
   puzzle = session.puzzle
   pairs = group.links.filter_map(link => {

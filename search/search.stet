@@ -78,8 +78,8 @@ fn best_draft(
   group: Group,
   pinned: Set<Size>,
 ) -> Draft {
-  claim session.budget.left <= old session.budget.left
   claim is_paid(old session.budget, session.budget)
+  claim session.budget.left <= old session.budget.left
 
   puzzle = session.puzzle
   var start = Draft {}
@@ -121,6 +121,7 @@ fn attempt_group(
   urgent: Set<Size>,
 ) -> Draft {
   claim is_paid(old session.budget, session.budget)
+  claim session.budget.left <= old session.budget.left
 
   session.budget.spend(group.unknowns.size)
   var draft = copy start

@@ -71,6 +71,7 @@ pub fn Speller.new(take spelling: Spelling) -> Speller {
 // texts an equal chance, for when the plain ones have run out.
 pub fn Speller.draw(edit self, is_plain: Bool, edit rng: Rng, edit budget: Budget) -> Text? {
   claim is_paid(old budget, budget)
+  claim budget.left <= old budget.left
 
   var text = "", trail: List<Size> = [0]
   while trail.last() is some(here) {
@@ -131,6 +132,7 @@ fn Speller.junction(edit self, take positions: List<Position>) -> Size {
 // Cuts the code points into runs that no pattern or tier tells apart, and follows each run.
 fn Speller.explore(edit self, here: Size, edit budget: Budget) {
   claim is_paid(old budget, budget)
+  claim budget.left <= old budget.left
 
   positions = copy @junctions[here].positions
   var cuts = tier_starts.map(((start, _)) => start) + [last_code + 1]

@@ -25,6 +25,7 @@ pub data Invention { value: Value, is_tossed: Bool }
 // Adds as many of the group's texts and flags to the draft as it can.
 pub fn fill(edit session: Session, edit sources: Sources, edit draft: Draft, group: Group) {
   claim is_paid(old session.budget, session.budget)
+  claim session.budget.left <= old session.budget.left
 
   puzzle = session.puzzle
   for index in group.unknowns {
@@ -47,6 +48,7 @@ pub fn invent(
   needs: [Need],
 ) -> Invention? {
   claim is_paid(old session.budget, session.budget)
+  claim session.budget.left <= old session.budget.left
 
   puzzle = session.puzzle
   original = puzzle.unknowns[index].original

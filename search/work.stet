@@ -18,6 +18,8 @@ pub spec fn steps_taken() -> Int {
 
 // Whether every step of this call was paid for as a budget went from `before` to `now`, and any
 // that it couldn't pay for was noted.
+// The proof that the search ends can't use a claim about calls, so each function that it depends on
+// also claims that the budget never grows.
 pub spec fn is_paid(before: Budget, now: Budget) -> Bool {
   steps_taken() <= before.left - now.left
     and now.has_run_out == (before.has_run_out or Budget.spend failed _)
