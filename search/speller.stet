@@ -75,7 +75,7 @@ pub fn Speller.draw(edit self, is_plain: Bool, edit rng: Rng, edit budget: Budge
 
   var text = "", trail: List<Size> = [0]
   while trail.last() is some(here) {
-    invariant is_paid(old budget, budget)
+    invariant is_paid(old budget, budget)  // The prover can find this, but slowly.
     decreases budget.left
 
     budget.spend(1)
