@@ -65,6 +65,12 @@ test "one of two possible values isn't given away by always changing" {
   expect 30 < kept.sum() < 70
 }
 
+test "an optional M or F isn't given away by always becoming the other" {
+  checks = [("/0", `{"pattern":"[MF]?"}`)]
+  made = List.filled_by(100, seed => text_at(substitute_for(`["M"]`, checks, seed), "0"))
+  expect made.count(text => text == "F") < 70
+}
+
 // The order favors the lower of the two, but it has to do so whichever the original was.
 test "one of two possible texts isn't given away by being put in order" {
   checks = [("/0", each(`{"one_of":["F","M"]}`, `{"pattern":"[FM]"}`)), ("", `{"ascending":"*"}`)]
