@@ -1,0 +1,47 @@
+// Where the rules allow only a few values, no original may nearly always get the same substitute,
+// or whoever has the rules could work back to it.
+
+import json
+import random
+import ./helpers { substitute_for, value_at }
+
+// No value should come up more than half the time, and the rest is room for chance.
+fn expect_no_giveaway(record: Str, checks: [(Str, Str)], path: Str) {
+  var counts = Map<Text, Int>()
+  for seed in 0..100 {
+    counts.increment(value_at(substitute_for(record, checks, seed), path).json())
+  }
+
+  expect counts.all((_, count) => count < 70)
+}
+
+// Some are far likelier than others to be drawn from a pattern.
+const words: List<Text> = ["", "M", "F", "M-", "Yes", "Yes!", "-", " ", "é", "Övrigt"]
+
+test "a text that has few values isn't given away" (seed: Int, is_pattern: Bool) {
+  var rng = random.new(seed)
+  allowed = rng.sample(words, rng.between(2, 4))
+  check = if is_pattern {
+    `{"pattern":` + json.quote(allowed.join("|")) + "}"
+  } else {
+    `{"one_of":` + json.encode(allowed) + "}"
+  }
+
+  expect_no_giveaway(json.encode([allowed[0]]), [("/0", check[..])], "0")
+}
+
+test "a number that has few values isn't given away" (seed: Int) {
+  // A short range around zero, with holes in it.
+  var rng = random.new(seed)
+  (low, size) = (rng.between(-3, 1), rng.between(3, 7))
+  var numbers = List.filled_by(size, i => low + i)
+  rng.shuffle(edit numbers)
+  holes = numbers.split_off(rng.between(2, 3))
+  checks: List<(Text, Text)> = [
+    ("/0", `{"at_least":` + "{low}}"),
+    ("/0", `{"less_than":` + "{low + size}}"),
+    ("/0", `{"none_of":[{"one_of":` + json.encode(holes) + "}]}"),
+  ]
+
+  expect_no_giveaway("[{numbers[0]}]", checks.map(((at, check)) => (at[..], check[..])), "0")
+}
