@@ -21,6 +21,9 @@ const max_draws = 400
 const max_trials = 60
 const max_compromises = 8
 
+// Bounds that are closer than this allow so few values that each is looked at.
+const few_values = 16
+
 const modest_draws = 24
 const year_2000 = 10_957
 
@@ -61,7 +64,7 @@ fn is_two_valued(puzzle: Puzzle, variable: Variable, network: Network) -> Bool {
   }
 
   width = bounds.width().to_int() else return false
-  if width >= 16 { return false }
+  if width >= few_values { return false }
   allows_two(puzzle, variable, network, List.filled_by(width + 1, i => bounds.low.add_int(i)))
 }
 
@@ -223,6 +226,9 @@ fn draw(
 
   // Where few values fit, as when a product has to be zero, one is often the nearest to zero.
   if draws == modest_draws { return bounds.nearest(0) }
+
+  // Favoring some of just a few values could leave only one besides the original.
+  if is_less(bounds.width(), Integer.from_int(few_values)) { return draw_within(bounds, edit rng) }
 
   is_date = unknown.original is :text(_)
   stretch = if is_date { 40 } else if unknown.is_identifier { 400 } else { 1 }

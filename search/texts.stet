@@ -57,8 +57,8 @@ pub fn invent(
     source_for(puzzle, is_flag, needs, edit session.budget)
   })
 
-  var others = Set<Value>(), best: Value? = none, is_best_new = false, draws = 0
-  while not (is_best_new and others.size > 1) and (best is none or draws < max_draws) {
+  var others = Set<Value>(), fresh = List<Value>(), best: Value? = none, draws = 0
+  while fresh.size < 2 and (best is none or draws < max_draws) {
     decreases session.budget.left
 
     session.budget.spend(1)
@@ -66,11 +66,13 @@ pub fn invent(
     draws += 1
     if candidate == original or not puzzle.meets(candidate, needs) { continue }
     others.add(candidate)
-    if is_best_new or not session.is_free(draft, index, candidate) { continue }
-    is_best_new = not session.revives(index, candidate)
+    if not session.is_free(draft, index, candidate) { continue }
+    if not session.revives(index, candidate) { _ = fresh.push_unique(candidate) }
     best = candidate
   }
 
+  // Draws favor some texts, so the first to differ from the original could always be the same one.
+  best = session.rng.choice(fresh) else best
   is_tossed = best is not none and others.size == 1
   may_stay = best is none or (is_tossed and session.rng.chance(0.5))
   if may_stay and puzzle.meets(original, needs) and session.is_free(draft, index, original) {
