@@ -107,6 +107,13 @@ test "one of two possible numbers isn't given away by what follows from it" {
   expect 30 < kept.count(paths => paths == ["/0", "/1"]) < 70
 }
 
+test "one of two possible numbers isn't given away if it's written as following from another" {
+  plan = `{"compare":[{"field":"0"},"equal",{"times":[{"field":"1"},{"number":0.01}]}]}`
+  checks = [("/0", `{"one_of":[1, 2]}`), ("", plan)]
+  kept = List.filled_by(100, seed => unchanged(substitute_for("[1, 100]", checks, seed)))
+  expect 30 < kept.count(paths => paths == ["/0", "/1"]) < 70
+}
+
 test "dates keep their limits and their distances" {
   stay = `{"compare":[{"minus":[{"days":"1"},{"days":"0"}]},"equal",{"number":14}]}`
   limits =
