@@ -45,3 +45,19 @@ test "a number that has few values isn't given away" (seed: Int) {
 
   expect_no_giveaway("[{numbers[0]}]", checks.map(((at, check)) => (at[..], check[..])), "0")
 }
+
+test "a number that has two values isn't given away, however others are tied to it" {
+  (record, left, right) = each(
+    ("[20, 2000]", `{"times":[{"field":"0"},{"number":100}]}`, `{"field":"1"}`),
+    ("[20, 2000]", `{"times":[{"field":"1"},{"number":0.01}]}`, `{"field":"0"}`),
+    ("[20, 80]", `{"minus":[{"number":100},{"field":"1"}]}`, `{"field":"0"}`),
+    ("[20, 80]", `{"sum":"*"}`, `{"number":100}`),
+    ("[20, 50]", `{"times":[{"field":"0"},{"field":"1"}]}`, `{"number":1000}`),
+    ("[20, 400]", `{"times":[{"field":"0"},{"field":"0"}]}`, `{"field":"1"}`),
+  )
+
+  (first, second) = each((left, right), (right, left))
+  tie = `{"compare":[` + first + `,"equal",` + second + "]}"
+  choice = each(`{"one_of":[20, 50]}`, `{"one_of":[20, 25]}`)
+  expect_no_giveaway(record, [("/0", choice), ("", tie[..]), ("/1", `{"at_least":0}`)], "0")
+}
