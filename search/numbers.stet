@@ -80,7 +80,7 @@ fn allows_two(puzzle: Puzzle, variable: Variable, network: Network, candidates: 
   allowed == 2
 }
 
-// Adds as many values to the draft as it can. The unknowns in `urgent` are chosen first.
+// Adds as many values to the draft as it can. The unknowns in `urgent` are chosen early.
 pub fn Numbers.fill(
   edit self,
   edit session: Session,
@@ -111,6 +111,8 @@ pub fn Numbers.fill(
 }
 
 fn Numbers.priority(self, variable: Variable, attempt: Size, urgent: Set<Size>) -> Int {
+  // Coins are tossed first, or steering another number away from its original could settle one.
+  if @two_valued.has(variable.cell) { return -2 }
   if urgent.has(variable.index) { return -1 }
   if attempt >= spreads.size { return 0 }  // The usual order has had its chance.
   is_narrow = is_less(@network.bounds[variable.cell].width(), Integer.from_int(1_000))
