@@ -71,6 +71,12 @@ test "an optional M or F isn't given away by always becoming the other" {
   expect made.count(text => text == "F") < 70
 }
 
+test "an identifier isn't given away when another has one of its three values" {
+  checks = [("/0", `{"pattern":"[ABC]"}`), ("/1", `{"pattern":"B"}`)]
+  made = List.filled_by(100, seed => text_at(substitute_for(`["A", "B"]`, checks, seed), "0"))
+  expect 30 < made.count(text => text == "C") < 70
+}
+
 // The order favors the lower of the two, but it has to do so whichever the original was.
 test "one of two possible texts isn't given away by being put in order" {
   checks = [("/0", each(`{"one_of":["F","M"]}`, `{"pattern":"[FM]"}`)), ("", `{"ascending":"*"}`)]
