@@ -61,3 +61,21 @@ test "a number that has two values isn't given away, however others are tied to 
   choice = each(`{"one_of":[20, 50]}`, `{"one_of":[20, 25]}`)
   expect_no_giveaway(record, [("/0", choice), ("", tie[..]), ("/1", `{"at_least":0}`)], "0")
 }
+
+test "an identifier isn't given away when others have taken most of its values" (seed: Int) {
+  var rng = random.new(seed)
+  quote = rng.choice(["", `"`]) else ""
+  var values = List.filled_by(rng.between(3, 6), i => "{quote}{i}{quote}")
+  rng.shuffle(edit values)
+  var checks: List<(Text, Text)> = [("/*", `"identifier"`)]
+  checks.push(("/*", `{"one_of":[` + values.join(",") + "]}"))
+
+  // One value is left over, and some of the identifiers can't move.
+  held = values[1..]
+  for i in 1..held.size {
+    if rng.chance(0.5) { checks.push(("/{i}", `{"one_of":[` + held[i] + "]}")) }
+  }
+
+  record = "[{held.join(",")}]"
+  expect_no_giveaway(record, checks.map(((at, check)) => (at[..], check[..])), "0")
+}
