@@ -37,8 +37,9 @@ pub type Numbers {
 // The values that follow from one choice, and how many of them are originals.
 data Outcome { values: List<(Size, Value)> = [], unchanged: Size = 0, revived: Size = 0 }
 
-// Returns none if the group can't be solved within the network's bounds.
-pub fn Numbers.prepare(edit session: Session, group: Group, pinned: Set<Size>) -> Numbers? {
+// `pinned` has the values that are kept. Returns none if the rest of the group can't be solved
+// within the network's bounds.
+pub fn Numbers.prepare(edit session: Session, group: Group, pinned: Draft) -> Numbers? {
   claim is_paid(old session.budget, session.budget)
   claim session.budget.left <= old session.budget.left
 
@@ -48,32 +49,40 @@ pub fn Numbers.prepare(edit session: Session, group: Group, pinned: Set<Size>) -
     1 + if unknown.is_numeric() { session.puzzle.choices(unknown.needs)?.size else 0 } else { 0 }
   }))
 
-  var built = Arithmetic(session.puzzle, group, pinned), two_valued = Set<Cell>()
+  var built = Arithmetic(session.puzzle, group, Set.of(pinned.values.keys()))
+  var two_valued = Set<Cell>()
   if not built.network.settle(edit session.budget) { return none }
   for cell, variable in built.variables {
-    if is_two_valued(session.puzzle, variable, built.network) { two_valued.add(cell) }
+    if is_two_valued(session, pinned, variable, built.network) { two_valued.add(cell) }
   }
 
   Numbers { network: built.network, variables: built.variables, two_valued }
 }
 
-fn is_two_valued(puzzle: Puzzle, variable: Variable, network: Network) -> Bool {
+fn is_two_valued(session: Session, pinned: Draft, variable: Variable, network: Network) -> Bool {
   bounds = network.bounds[variable.cell]
   if variable.choices is some(sorted) {
-    return allows_two(puzzle, variable, network, within(sorted, bounds))
+    return allows_two(session, pinned, variable, network, within(sorted, bounds))
   }
 
   width = bounds.width().to_int() else return false
   if width >= few_values { return false }
-  allows_two(puzzle, variable, network, List.filled_by(width + 1, i => bounds.low.add_int(i)))
+  candidates = List.filled_by(width + 1, i => bounds.low.add_int(i))
+  allows_two(session, pinned, variable, network, candidates)
 }
 
-fn allows_two(puzzle: Puzzle, variable: Variable, network: Network, candidates: [Integer]) -> Bool {
-  unknown = puzzle.unknowns[variable.index]
+fn allows_two(
+  session: Session,
+  pinned: Draft,
+  variable: Variable,
+  network: Network,
+  candidates: [Integer],
+) -> Bool {
+  unknown = session.puzzle.unknowns[variable.index]
   var allowed = 0
   for units in candidates {
     if network.excludes(variable.cell, units) { continue }
-    if puzzle.meets(value_from(unknown, units), unknown.needs) { allowed += 1 }
+    if session.allows(pinned, variable.index, value_from(unknown, units)) { allowed += 1 }
     if allowed > 2 { break }
   }
 
@@ -130,8 +139,7 @@ fn Numbers.choose(
   claim is_paid(old session.budget, session.budget)
   claim session.budget.left <= old session.budget.left
 
-  puzzle = session.puzzle
-  unknown = puzzle.unknowns[variable.index]
+  unknown = session.puzzle.unknowns[variable.index]
   bounds = copy @network.bounds[variable.cell]
   count = if variable.choices is some(sorted) {
     Integer.from_int(within(sorted, bounds).size)
@@ -152,10 +160,7 @@ fn Numbers.choose(
     units = draw(unknown, variable, bounds, spread, draws, edit session.rng)
     if seen.has(units) { continue }
     seen.add(units)
-    value = value_from(unknown, units)
-    if not (session.is_free(draft, variable.index, value) and puzzle.meets(value, unknown.needs)) {
-      continue
-    }
+    if not session.allows(draft, variable.index, value_from(unknown, units)) { continue }
 
     trials += 1
     if @attempt(edit session, draft, variable.cell, units) is some(outcome) {
@@ -192,9 +197,7 @@ fn Numbers.outcome(self, session: Session, draft: Draft, cells: [Cell]) -> Outco
     index = (@variables.get(cell) else continue).index
     unknown = session.puzzle.unknowns[index]
     value = value_from(unknown, @network.bounds[cell].low)
-    if not (session.is_free(draft, index, value) and session.puzzle.meets(value, unknown.needs)) {
-      return none
-    }
+    if not session.allows(draft, index, value) { return none }
 
     if unknown.is_identifier {
       if identifiers.has(value) { return none }

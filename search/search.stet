@@ -86,7 +86,7 @@ fn best_draft(
   for index in pinned { start.set(puzzle, index, puzzle.unknowns[index].original) }
   if pinned.size == group.unknowns.size { return start }
 
-  var solver = Numbers.prepare(edit session, group, pinned) else return start
+  var solver = Numbers.prepare(edit session, group, start) else return start
   var best = copy start, stuck = Set<Size>()
   for attempt in 0..max_attempts {
     draft = attempt_group(

@@ -27,6 +27,11 @@ pub fn Session.is_free(self, draft: Draft, index: Size, value: Value) -> Bool {
   not (@puzzle.unknowns[index].is_identifier and (@claimed.has(value) or draft.claimed.has(value)))
 }
 
+// Returns whether the value is free, and meets the unknown's own needs.
+pub fn Session.allows(self, draft: Draft, index: Size, value: Value) -> Bool {
+  @is_free(draft, index, value) and @puzzle.meets(value, @puzzle.unknowns[index].needs)
+}
+
 // Returns whether this would put an original identifier in the substitute, which is a last resort.
 pub fn Session.revives(self, index: Size, value: Value) -> Bool {
   @puzzle.unknowns[index].is_identifier and @original_identifiers.has(value)

@@ -19,7 +19,7 @@ type Source = choices(List<Value>) | spelled(Speller)
 // The rows of a list have the same needs, so they share a source.
 pub data Sources { known: Map<(Bool, List<Need>), Source> = Map() }
 
-// `is_tossed` says that there was just one value besides the original.
+// `is_tossed` says that just one value was free besides the original.
 pub data Invention { value: Value, is_tossed: Bool }
 
 // Adds as many of the group's texts and flags to the draft as it can.
@@ -64,16 +64,16 @@ pub fn invent(
     session.budget.spend(1)
     candidate = source.draw(draws, edit session) else break
     draws += 1
-    if candidate == original or not puzzle.meets(candidate, needs) { continue }
+    if candidate == original or not session.is_free(draft, index, candidate) { continue }
+    if not puzzle.meets(candidate, needs) { continue }
     others.add(candidate)
-    if not session.is_free(draft, index, candidate) { continue }
     if not session.revives(index, candidate) { _ = fresh.push_unique(candidate) }
     best = candidate
   }
 
   // Draws favor some texts, so the first to differ from the original could always be the same one.
   best = session.rng.choice(fresh) else best
-  is_tossed = best is not none and others.size == 1
+  is_tossed = others.size == 1
   may_stay = best is none or (is_tossed and session.rng.chance(0.5))
   if may_stay and puzzle.meets(original, needs) and session.is_free(draft, index, original) {
     return Invention { value: original, is_tossed }
