@@ -232,9 +232,6 @@ fn draw(
   // Where few values fit, as when a product has to be zero, one is often the nearest to zero.
   if draws == modest_draws { return bounds.nearest(0) }
 
-  // Favoring some of just a few values could leave only one besides the original.
-  if is_less(bounds.width(), Integer.from_int(few_values)) { return draw_within(bounds, edit rng) }
-
   is_date = unknown.original is :text(_)
   stretch = if is_date { 40 } else if unknown.is_identifier { 400 } else { 1 }
   tenths = power_of_ten(unknown.places).mul_int(spread * stretch)
@@ -243,7 +240,10 @@ fn draw(
   start = bounds.nearest(if is_date { year_2000 } else { 1 })
 
   upward = overlap(bounds, Bounds { low: start, high: start.add(reach) })
-  if draws < modest_draws and is_less(Integer.from_int(1), upward.width()) {
+
+  // Favoring some of just a few values could leave only one besides the original.
+  has_few = is_less(bounds.width(), Integer.from_int(few_values))
+  if draws < modest_draws and not has_few and is_less(Integer.from_int(1), upward.width()) {
     return draw_within(upward, edit rng)
   }
 

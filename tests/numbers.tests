@@ -68,6 +68,12 @@ test "many lines share a tight limit" {
   expect unchanged(made).is_empty()
 }
 
+test "small quantities share a tight limit" {
+  fits = sum_is("*", "at_most", `{"number":300}`)
+  checks = [("", fits[..]), ("/*", `{"all_of":[{"at_least":1},{"at_most":10}]}`)]
+  expect unchanged(substitute_for(rows(100, _ => "1"), checks, each(0..3))).size < 5
+}
+
 test "a long run of distinct numbers stays in order" {
   checks = [("", `{"ascending":"*"}`), ("", `{"unique":"*"}`), ("/*", `{"at_least":1}`)]
   expect unchanged(substitute_for(rows(300, i => "{i + 1}"), checks, each(0..3))).is_empty()
