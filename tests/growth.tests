@@ -1,0 +1,20 @@
+// Time and memory grow with the record, and not with its square, even where the budget has no say.
+
+import tasks
+import ./helpers { substitute_for, unchanged }
+
+// These leave room for many times what the records here need.
+const limits = tasks.Limits { cpu: :total(5s), memory: 128 << 20 }
+
+fn rows(count: Size, row: fn(Int) -> Text) -> Text {
+  "[{List.filled_by(count, i => row(i)).join(",")}]"
+}
+
+fn expect_within_limits(record: Str, checks: [(Str, Str)], budget: Size) {
+  made = tasks.isolated(limits: limits, () => substitute_for(record, checks, 1, budget))
+  expect made.is_budget_spent or unchanged(made).size < 100
+}
+
+test "each of many lines can ask whether the lines are in order" {
+  expect_within_limits(rows(4_000, i => "{i}"), [("/*", `{"ascending":"/*"}`)], 0)
+}
