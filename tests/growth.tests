@@ -18,3 +18,22 @@ fn expect_within_limits(record: Str, checks: [(Str, Str)], budget: Size) {
 test "each of many lines can ask whether the lines are in order" {
   expect_within_limits(rows(4_000, i => "{i}"), [("/*", `{"ascending":"/*"}`)], 0)
 }
+
+test "each of many lines can apply any check to all the lines" {
+  template = each(
+    `{"ascending":"PATH"}`,
+    `{"unique":"PATH"}`,
+    `{"refers_to":"PATH"}`,
+    `{"at":["PATH",{"at_least":0}]}`,
+    `{"compare":[{"sum":"PATH"},"greater_than",{"count":"PATH"}]}`,
+  )
+
+  check = each(
+    template.replace("PATH", "/lines/*"),
+    template.replace("PATH", "../*"),
+    `{"at":["/lines",` + template.replace("PATH", "*") + "]}",
+  )
+
+  record = `{"lines":` + rows(20_000, i => "{i}") + "}"
+  expect_within_limits(record, [("/lines/*", check[..])], 0)
+}
