@@ -18,24 +18,38 @@ pub type Fact =
   | compare(Operand, Relation, Operand)
   | precedes(Size, Size)  // One node's text sorts strictly before another's.
 
-// Parts that all have to pass, each of which adds its facts to one list. A pass rests on the facts
-// of every part, but a failure rests only on the first part that failed.
-pub type Conjunction { start: Size, part_start: Size, cause: List<Fact>? = none }
+// A fact, or the position of a list of reasons that several verdicts may rest on.
+pub type Reason = fact(Fact) | shared(Size)
 
-pub fn Conjunction.new(facts: [Fact]) -> Conjunction {
-  Conjunction { start: facts.size, part_start: facts.size }
+// Adds the facts that `reasons` come to. A shared list is used up, so its facts are added once.
+// allow(may-not-terminate): A shared list only names earlier ones.
+pub fn gather(take reasons: List<Reason>, edit shared: [List<Reason>], edit facts: List<Fact>) {
+  for reason in take reasons {
+    match take reason {
+      :fact(fact) => facts.push(fact)
+      :shared(index) => gather(replace(edit shared[index], []), edit shared, edit facts)
+    }
+  }
+}
+
+// Parts that all have to pass, each of which adds its reasons to one list. A pass rests on the
+// reasons of every part, but a failure rests only on the first part that failed.
+pub type Conjunction { start: Size, part_start: Size, cause: List<Reason>? = none }
+
+pub fn Conjunction.new(reasons: [Reason]) -> Conjunction {
+  Conjunction { start: reasons.size, part_start: reasons.size }
 }
 
 // Call this after each part.
-pub fn Conjunction.add(edit self, passed: Bool, edit facts: List<Fact>) {
-  if not passed and @cause is none { @cause = facts.split_off(@part_start) }
-  @part_start = facts.size
+pub fn Conjunction.add(edit self, passed: Bool, edit reasons: List<Reason>) {
+  if not passed and @cause is none { @cause = reasons.split_off(@part_start) }
+  @part_start = reasons.size
 }
 
 // Returns whether every part passed.
-pub fn Conjunction.finish(take self, edit facts: List<Fact>) -> Bool {
+pub fn Conjunction.finish(take self, edit reasons: List<Reason>) -> Bool {
   cause = take @cause else return true
-  facts.truncate(@start)
-  facts.append(cause)
+  reasons.truncate(@start)
+  reasons.append(cause)
   false
 }

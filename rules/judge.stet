@@ -3,7 +3,7 @@
 import ../model/exact { Exact }
 import ../model/record { Record, Value }
 import ../model/selector { Place, Selector, SingleSelector }
-import ./facts { Conjunction, Fact, Operand, Operator, Step }
+import ./facts { Conjunction, Fact, Operand, Operator, Reason, Step, gather }
 import ./identifiers {
   is_present, matches, may_be_category, must_be_identifier, reaches_present, rules_match,
 }
@@ -51,15 +51,20 @@ pub spec fn Findings.is_read(self, node: Int) -> Bool {
 // What a formula comes to in this record, and how to work it out for another.
 data Amount { value: Exact, operand: Operand }
 
+data Outcome { passed: Bool, reason: Reason }
+
 type Judge {
   record: read Record,
   book: read Rulebook,
   findings: Findings,
   rule_index: Size = 0,
+  reasons: List<Reason> = [],
+  shared_reasons: List<List<Reason>> = [],
   // A rule on each of n lines may look at all n of them, so what it finds there is remembered.
   sums: Map<(Selector, Place), Amount?> = Map(),
   counts: Map<(Selector, Place), Size> = Map(),
   targets: Map<(Selector, Place), Set<Value>> = Map(),
+  outcomes: Map<(Test, Place), Outcome> = Map(),
 }
   // What's remembered has been read, so using it again reads nothing new.
   claim every key: (Selector, Place) {
@@ -75,6 +80,14 @@ type Judge {
         if reaches_from(@record.nodes, key.1, key.0.steps, node) and is_present(@record, node) {
           @findings.matched.has(node)
         }
+      }
+    }
+  }
+  claim every key: (Test, Place) {
+    if @outcomes.has(key) {
+      every node: Size {
+        (if reads(@record.nodes, key.0, key.1, node) { @findings.is_read(node) })
+          and (if matches(@record, key.0, key.1, node) { @findings.matched.has(node) })
       }
     }
   }
@@ -137,6 +150,7 @@ pub fn examine(record: Record, book: Rulebook) -> Findings {
       judge.findings.verdicts.push(Verdict { rule: rule.name, path: place.path(record), passed })
     }
 
+    gather(judge.reasons, edit judge.shared_reasons, edit judge.findings.facts)
     findings = judge.findings
   }
 
@@ -179,10 +193,42 @@ fn Judge.passes(edit self, test: Test, here: Place) -> Bool fails Problem {
       if @visit(here) is some(node) { @findings.matched.add(node) }
       true
     }
+    :at(selector, inner) if selector.steps.is_empty() => {
+      @passes_once(inner, selector.start(@record, here))
+    }
     :at(selector, inner) => @passes_everywhere(inner, selector.select(@record, here))
     :all_of(tests) => @passes_all(tests, here)
     :negation(inner) => not @passes(inner, here)
   }
+}
+
+// Many places can lead up to the same one, and the test is only applied there the first time.
+fn Judge.passes_once(edit self, test: Test, here: Place) -> Bool fails Problem {
+  claim if succeeds { @follows(old self) }
+  claim if succeeds {
+    every node: Size {
+      @findings.is_read(node)
+        == ((old self).findings.is_read(node) or reads(@record.nodes, test, here, node))
+    }
+  }
+
+  claim if succeeds {
+    every node: Size {
+      if matches(@record, test, here, node) { @findings.matched.has(node) }
+    }
+  }
+
+  key = (copy test, copy here)
+  if not @outcomes.has(key) {
+    start = @reasons.size
+    passed = @passes(test, here)
+    @shared_reasons.push(@reasons.split_off(start))
+    @outcomes[key] = Outcome { passed, reason: :shared(@shared_reasons.size - 1) }
+  }
+
+  outcome = @outcomes[key]
+  @reasons.push(outcome.reason)
+  outcome.passed
 }
 
 fn Judge.passes_everywhere(edit self, test: Test, places: [Place]) -> Bool fails Problem {
@@ -201,13 +247,13 @@ fn Judge.passes_everywhere(edit self, test: Test, places: [Place]) -> Bool fails
     }
   }
 
-  var parts = Conjunction(@findings.facts)
+  var parts = Conjunction(@reasons)
   for place in places {
     passed = @passes(test, place)
-    parts.add(passed, edit @findings.facts)
+    parts.add(passed, edit @reasons)
   }
 
-  parts.finish(edit @findings.facts)
+  parts.finish(edit @reasons)
 }
 
 fn Judge.passes_all(edit self, tests: [Test], here: Place) -> Bool fails Problem {
@@ -226,25 +272,25 @@ fn Judge.passes_all(edit self, tests: [Test], here: Place) -> Bool fails Problem
     }
   }
 
-  var parts = Conjunction(@findings.facts)
+  var parts = Conjunction(@reasons)
   for test in tests {
     passed = @passes(test, here)
-    parts.add(passed, edit @findings.facts)
+    parts.add(passed, edit @reasons)
   }
 
-  parts.finish(edit @findings.facts)
+  parts.finish(edit @reasons)
 }
 
 fn Judge.is_ascending(edit self, nodes: [Size]) -> Bool {
   claim @follows(old self) and identical(@findings.readers, old @findings.readers)
 
-  var parts = Conjunction(@findings.facts)
+  var parts = Conjunction(@reasons)
   for i in 1..nodes.size {
     passed = @relates(nodes[i - 1], :at_most, nodes[i])
-    parts.add(passed, edit @findings.facts)
+    parts.add(passed, edit @reasons)
   }
 
-  parts.finish(edit @findings.facts)
+  parts.finish(edit @reasons)
 }
 
 // Returns the node at a place. Every value that a rule reads is reached through this.
@@ -333,7 +379,7 @@ fn Judge.has(edit self, node: Size, quality: Quality) -> Bool {
 
   holds = @book.catalog.has_quality(@record.values[node], quality)
   if holds and quality is :date | :listed(_) { @findings.categories.add(node) }
-  @findings.facts.push(:quality(node, quality, holds))
+  @reasons.push(:fact(:quality(node, quality, holds)))
 
   // A date that's compared with a limit stays a date, even if no rule says that it has to be one.
   if quality is :before(_) | :after(_) and day_of(@record.values[node]) is not none {
@@ -361,15 +407,15 @@ fn Judge.relates(edit self, left: Size, relation: Relation, right: Size) -> Bool
 
   (:text(first), :text(second)) = (@record.values[left], @record.values[right]) else return false
   @findings.matched.extend([left, right])
-  if first < second { @findings.facts.push(:precedes(left, right)) }
-  if first > second { @findings.facts.push(:precedes(right, left)) }
+  if first < second { @reasons.push(:fact(:precedes(left, right))) }
+  if first > second { @reasons.push(:fact(:precedes(right, left))) }
   relation.holds(if first < second { -1 } else if first == second { 0 } else { 1 })
 }
 
 fn Judge.compares(edit self, left: Amount, relation: Relation, right: Amount) -> Bool {
   holds = relation.holds(left.value.compare(right.value))
   true_relation = if holds { relation } else { relation.opposite() }
-  @findings.facts.push(:compare(left.operand, true_relation, right.operand))
+  @reasons.push(:fact(:compare(left.operand, true_relation, right.operand)))
   holds
 }
 

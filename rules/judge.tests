@@ -45,6 +45,12 @@ test "a condition is left free if what follows from it holds" {
   expect facts(`["18", "x"]`, check) == [:quality(1, :luhn, true), :quality(2, :date, false)]
 }
 
+test "what several places rest on is noted once, and only if one of them does" {
+  check = `{"at":["1/*",{"any_of":[{"kind":"null"},{"ascending":"/0/*"}]}]}`
+  expect facts("[[1, 2], [null, null]]", check).is_empty()
+  expect facts("[[1, 2], [null, 7, 8]]", check) == [:compare(:number(2), :at_most, :number(3))]
+}
+
 test "dates are ordered as days, and other texts as they're spelled" {
   expect facts(`["b", "a"]`, `{"ascending":"*"}`) == [:precedes(2, 1)]
   expect facts(`["2024-01-01", "2024-01-02"]`, `{"ascending":"*"}`)

@@ -74,11 +74,14 @@ fn Rulebook.parse_check(edit self, check: Check) -> Test fails Mistake {
     :at_least(limit) => @parse_limit(:at_least, limit)
     :greater_than(limit) => @parse_limit(:greater_than, limit)
     :compare(left, relation, right) => :compare(@parse_term(left), relation, @parse_term(right))
-    :ascending(path) => :ascending(@parse_path(path))
-    :unique(path) => :unique(@parse_path(path))
+    :ascending(path) => from_start(@parse_path(path), below => :ascending(below))
+    :unique(path) => from_start(@parse_path(path), below => :unique(below))
     :refers_to(path) => :refers_to(@parse_path(path))
     :identifier => :identifier
-    :at(path, inner) => :at(@parse_path(path), @parse_check(inner))
+    :at(path, inner) => {
+      (parsed, test) = (@parse_path(path), @parse_check(inner))
+      from_start(parsed, below => :at(below, test))
+    }
     :all_of(checks) => :all_of(checks.map(each => @parse_check(each)))
     :none_of(checks) => none_of(checks.map(each => @parse_check(each)))
     :any_of(checks) => :negation(none_of(checks.map(each => @parse_check(each))))
@@ -86,6 +89,14 @@ fn Rulebook.parse_check(edit self, check: Check) -> Test fails Mistake {
       :negation(:all_of([@parse_check(condition), :negation(@parse_check(then))]))
     }
   }
+}
+
+// A path that goes up is split in two, with an `at` for the way up. The judge remembers what it
+// finds at the top, which may be the same for each of many lines.
+fn from_start(path: Selector, test_of: fn(Selector) -> Test) -> Test {
+  if not path.is_absolute and path.levels_up == 0 { return test_of(path) }
+  below = Selector { is_absolute: false, levels_up: 0, steps: path.steps }
+  :at(Selector { ..path, steps: [] }, test_of(below))
 }
 
 fn none_of(tests: [Test]) -> Test { :all_of(tests.map(each => Test.negation(each))) }
