@@ -1,5 +1,6 @@
 // Time and memory grow with the record, and not with its square, even where the budget has no say.
 
+import standin
 import tasks
 import ./helpers { substitute_for, unchanged }
 
@@ -12,7 +13,7 @@ fn rows(count: Size, row: fn(Int) -> Text) -> Text {
 
 fn expect_within_limits(record: Str, checks: [(Str, Str)], budget: Size) {
   made = tasks.isolated(limits: limits, () => substitute_for(record, checks, 1, budget))
-  expect made.is_budget_spent or unchanged(made).size < 100
+  expect budget == 0 or (not made.is_budget_spent and unchanged(made).size < 100)
 }
 
 test "each of many lines can ask whether the lines are in order" {
@@ -36,4 +37,11 @@ test "each of many lines can apply any check to all the lines" {
 
   record = `{"lines":` + rows(20_000, i => "{i}") + "}"
   expect_within_limits(record, [("/lines/*", check[..])], 0)
+}
+
+test "many prices can be on one long list, and have a total" {
+  prices = rows(2_000, i => "{i}")
+  listed = `{"one_of":` + prices + "}"
+  checks = [("", `{"compare":[{"sum":"*"},"at_least",{"number":5}]}`), ("/*", listed[..])]
+  expect_within_limits(prices, checks, standin.default_budget)
 }
