@@ -1,7 +1,9 @@
 // Time and memory grow with the record, and not with its square, even where the budget has no say.
 
+import json
 import standin
 import tasks
+import time { Date }
 import ./helpers { substitute_for, unchanged }
 
 // These leave room for many times what the records here need.
@@ -44,4 +46,21 @@ test "many prices can be on one long list, and have a total" {
   listed = `{"one_of":` + prices + "}"
   checks = [("", `{"compare":[{"sum":"*"},"at_least",{"number":5}]}`), ("/*", listed[..])]
   expect_within_limits(prices, checks, standin.default_budget)
+}
+
+type Sort = number | date | text
+
+fn nth(sort: Sort, n: Int) -> Text {
+  match sort {
+    :number => "{n}"
+    :date => json.quote(Date.from_day_number(n).text())
+    :text => json.quote(n.zero_pad(5))
+  }
+}
+
+test "values of any sort can be on one long list, and be in order" {
+  sort = each(Sort.all)
+  listed = `{"one_of":` + rows(3_000, i => nth(sort, i)) + "}"
+  checks = [("", `{"ascending":"*"}`), ("/*", listed[..])]
+  expect_within_limits(rows(2_900, i => nth(sort, i)), checks, standin.default_budget)
 }
