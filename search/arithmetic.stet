@@ -9,16 +9,19 @@ import ../rules/facts { Operand }
 import ../rules/language { Relation }
 import ../rules/quality { day_of }
 import ./network { Bounds, Cell, Network }
-import ./puzzle { Group, Puzzle, Unknown }
+import ./puzzle { Group, Puzzle, Unknown, required_list }
 
 // The order to choose values in. A product is easy to find from its factors, and a total from its
 // terms, but not the other way around.
 pub type Role = factor | term | plain | derived
 
+// The values on a list, in order, as a cell counts them.
+pub type Choices = Frozen<List<Integer>>
+
 pub data Variable {
   index: Size,  // Of its unknown.
   cell: Cell,
-  choices: List<Integer>?,  // Sorted.
+  choices: Choices?,
   role: Role = :plain,
 }
 
@@ -28,11 +31,15 @@ pub data Arithmetic { network: Network, variables: Map<Cell, Variable> = Map() }
 // A cell, and the decimal place that it counts.
 data Scaled { cell: Cell, places: Size }
 
+// A list in the catalog, and what decides how its values are counted.
+data Reading { list: Size, is_date: Bool, places: Size }
+
 type Builder {
   puzzle: read Puzzle,
   built: Arithmetic,
   by_unknown: Map<Size, Scaled> = Map(),
   by_step: Map<Size, Scaled> = Map(),
+  by_list: Map<Reading, Choices> = Map(),
 }
 
 const first_day = -719_528   // 0000-01-01
@@ -76,14 +83,22 @@ fn Builder.add_unknown(edit self, index: Size, is_pinned: Bool, digits: Size) {
   @by_unknown[index] = Scaled { cell, places: unknown.places }
   if is_pinned { return }
 
-  var choices = @puzzle.choices(unknown.needs)
-    .map(values => values.keys().filter_map(each => units_of(unknown, each)))
-  if edit choices is some(sorted) {
+  choices = @choices_for(unknown)
+  if choices is some(sorted) { @built.network.constrain(:among(cell, sorted)) }
+  @built.variables[cell] = Variable { index, cell, choices }
+}
+
+// Many unknowns may be on one long list, so they share it.
+fn Builder.choices_for(edit self, unknown: Unknown) -> Choices? {
+  list = try required_list(unknown.needs)
+  key = Reading { list, is_date: unknown.original is :text(_), places: unknown.places }
+  if not @by_list.has(key) {
+    var sorted = @puzzle.catalog.lists[list].filter_map(each => units_of(unknown, each))
     sorted.sort_with((a, b) => network.is_less(a, b))
-    @built.network.constrain(:among(cell, sorted))
+    @by_list[key] = Frozen.of(sorted)
   }
 
-  @built.variables[cell] = Variable { index, cell, choices }
+  @by_list[key]
 }
 
 // Dates sort as their texts do, so a limit that's any text at all comes to a day.

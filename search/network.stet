@@ -15,7 +15,7 @@ pub type Constraint =
   | product(Cell, Cell, total: Cell)
   | at_most(Cell, Cell, gap: Int)  // The first is at least `gap` below the second.
   | differs(Cell, Cell)
-  | among(Cell, sorted: List<Integer>)
+  | among(Cell, sorted: Frozen<List<Integer>>)
 
 pub type Network {
   pub readonly bounds: List<Bounds> = [],
@@ -176,7 +176,7 @@ fn Network.apply(edit self, index: Size) {
       if @bounds[a].is_fixed() { @narrow(b, without(@bounds[b], @bounds[a].low)) }
     }
     :among(cell, sorted) => {
-      inside = within(sorted, @bounds[cell])
+      inside = within(sorted.value, @bounds[cell])
       if inside.is_empty() { fail Conflict {} }
       bounds = Bounds { low: inside[0], high: inside[inside.size - 1] }
       @narrow(cell, bounds)

@@ -43,7 +43,7 @@ pub fn Numbers.prepare(edit session: Session, group: Group, pinned: Draft) -> Nu
   claim is_paid(old session.budget, session.budget)
   claim session.budget.left <= old session.budget.left
 
-  // Each number or date that has to be on a list gets its own sorted copy.
+  // For each number or date that has to be on a list, it may have to be sorted or looked through.
   session.budget.spend(group.unknowns.sum(index => {
     unknown = session.puzzle.unknowns[index]
     1 + if unknown.is_numeric() { session.puzzle.choices(unknown.needs)?.size else 0 } else { 0 }
@@ -62,7 +62,7 @@ pub fn Numbers.prepare(edit session: Session, group: Group, pinned: Draft) -> Nu
 fn is_two_valued(session: Session, pinned: Draft, variable: Variable, network: Network) -> Bool {
   bounds = network.bounds[variable.cell]
   if variable.choices is some(sorted) {
-    return allows_two(session, pinned, variable, network, within(sorted, bounds))
+    return allows_two(session, pinned, variable, network, within(sorted.value, bounds))
   }
 
   width = bounds.width().to_int() else return false
@@ -142,7 +142,7 @@ fn Numbers.choose(
   unknown = session.puzzle.unknowns[variable.index]
   bounds = copy @network.bounds[variable.cell]
   count = if variable.choices is some(sorted) {
-    Integer.from_int(within(sorted, bounds).size)
+    Integer.from_int(within(sorted.value, bounds).size)
   } else {
     bounds.width().add_int(1)
   }
@@ -226,7 +226,8 @@ fn draw(
   edit rng: Rng,
 ) -> Integer {
   if variable.choices is some(sorted) {
-    return rng.choice(within(sorted, bounds)) else panic("a cell's bounds are among its choices")
+    return rng.choice(within(sorted.value, bounds))
+      else panic("a cell's bounds are among its choices")
   }
 
   // Where few values fit, as when a product has to be zero, one is often the nearest to zero.

@@ -136,8 +136,13 @@ pub fn Puzzle.meets(self, value: Value, needs: [Need]) -> Bool {
 
 // Returns the values to choose from, if one of the needs is to be on a list.
 pub fn Puzzle.choices(self, needs: [Need]) -> read Set<Value>? {
+  @catalog.lists[try required_list(needs)]
+}
+
+// Returns that list's position in the catalog.
+pub fn required_list(needs: [Need]) -> Size? {
   for need in needs {
-    if need.holds and need.quality is :listed(index) { return @catalog.lists[index] }
+    if need.holds and need.quality is :listed(index) { return index }
   }
 
   none

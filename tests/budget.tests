@@ -26,7 +26,7 @@ test "each character that's drawn is paid for" {
   expect_cost("[{json.quote("x".repeat(3_000))}]", [("/0", `{"min_length":3000}`)], 6_000)
 }
 
-test "each copy of a list of numbers is paid for" {
+test "a list of numbers is paid for by each number that's on it" {
   expect_cost(list_of(50, i => "{i}"), [("/*", one_of(200, i => "{i}")[..])], 10_000)
 }
 

@@ -168,3 +168,10 @@ test "a budget that runs out while improving a solution keeps that solution" {
   results = List.filled_by(6, i => substitute_for(ledger, checks, 1, 10_000 << i))
   expect results.any(made => made.is_budget_spent and unchanged(made).size < 60)
 }
+
+test "numbers and dates that are tied together each take what suits them from one list" {
+  listed = `{"one_of":[1, 2, 3, 0.5, 1.5, 2.5, "1970-02-01", "1970-03-01", "1970-04-01"]}`
+  below = `{"compare":[{"plus":[{"field":"0"},{"field":"1"}]},"less_than",{"days":"2"}]}`
+  checks = [("/*", listed), ("", below)]
+  expect unchanged(substitute_for(`[1, 0.5, "1970-02-01"]`, checks, each(0..5))).is_empty()
+}
