@@ -49,6 +49,11 @@ test "a number is listed if a name or a text writes it another way" {
   expect as_text.survivors.map(each => each.found) == [:as_value("/1"), :unchanged]
 }
 
+test "a huge number is listed if it's also a name" {
+  made = substitute_for(`[1e1001, {"1e1001":"x"}]`, [], 1)
+  expect made.survivors.map(each => each.path) == ["/0"]
+}
+
 test "a text is listed if a number that's kept is written like it" {
   made = substitute_for(`["12.50", 12.50]`, [("/1", `{"one_of":[12.5]}`)], 1)
   expect made.record.json().ends_with(",12.50]")
