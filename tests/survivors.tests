@@ -54,6 +54,19 @@ test "a huge number is listed if it's also a name" {
   expect made.survivors.map(each => each.path) == ["/0"]
 }
 
+test "any number is listed if a name or a text repeats it" (whole: Int, part: u16, exponent: i16) {
+  for number in ["{whole}.{part}", "{whole}e{exponent}", "{whole}.{part}E{exponent}"] {
+    text = json.quote(number)
+    for other in ["\{{text}:true}", text] {
+      // With no budget, the text is kept.
+      made = substitute_for("[{number}, {other}]", [("/1", `"present"`)], 1, 0)
+      listed =
+        made.survivors.first_where(each => each.path == "/0") else panic("{number} isn't listed")
+      expect listed.value == tree(number) or relates(listed.value, :equal, tree(number))
+    }
+  }
+}
+
 test "a text is listed if a number that's kept is written like it" {
   made = substitute_for(`["12.50", 12.50]`, [("/1", `{"one_of":[12.5]}`)], 1)
   expect made.record.json().ends_with(",12.50]")
