@@ -9,7 +9,7 @@ pub type Value =
   | null
   | flag(Bool)
   | number(Exact)
-  | huge_number  // A number beyond `exact.max_digits`.
+  | huge_number(Text)  // A number beyond `exact.max_digits`, as it's written.
   | text(Text)
   | list
   | object
@@ -56,7 +56,7 @@ pub fn value_of(tree: json.Tree) -> (Value, Size) {
     :null => (:null, 0)
     :bool(flag) => (:flag(flag), 0)
     :number(written) => {
-      (number, places) = exact.parse(written) else return (:huge_number, 0)
+      (number, places) = exact.parse(written) else return (:huge_number(written.source), 0)
       (:number(number), places)
     }
     :text(text) => (:text(text), 0)
@@ -65,21 +65,23 @@ pub fn value_of(tree: json.Tree) -> (Value, Size) {
   }
 }
 
-// Builds the JSON for a node and all that it holds, which can't include a huge number.
+// Builds the JSON for a node and all that it holds.
 // allow(may-not-terminate): It's as deep as the JSON that the record was made from.
 pub fn Record.tree(self, node: Size = 0) -> json.Tree {
   children = @nodes[node].children
   match @values[node] {
     :null => :null
     :flag(flag) => :bool(flag)
-    :number(number) => {
-      :number(json.Number.of(number.written(@places[node])) else panic("a decimal is valid JSON"))
-    }
-    :huge_number => panic("a huge number is replaced or refused before it's written")
+    :number(number) => number_tree(number.written(@places[node]))
+    :huge_number(written) => number_tree(written)
     :text(text) => :text(text)
     :list => :list(children.map((_, child) => @tree(child)))
     :object => json.from_members(children.map((name, child) => (name[..], @tree(child))))
   }
+}
+
+fn number_tree(written: Str) -> json.Tree {
+  :number(json.Number.of(written) else panic("a number is written as JSON"))
 }
 
 // An empty list or object is a leaf too.

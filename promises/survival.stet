@@ -90,7 +90,8 @@ fn spelling(value: Value) -> Text? {
   match value {
     :text(text) => text_spelling(text)
     :number(number) => number.written()
-    :null | :flag(_) | :huge_number | :list | :object => none
+    :huge_number(written) => written
+    :null | :flag(_) | :list | :object => none
   }
 }
 

@@ -25,7 +25,7 @@ pub fn blank(record: Record, is_read: [Bool]) -> Record {
 fn blank_like(value: Value) -> Value {
   match value {
     :flag(_) => :flag(false)
-    :number(_) | :huge_number => :number(Exact.from_int(0))
+    :number(_) | :huge_number(_) => :number(Exact.from_int(0))
     :text(_) => :text("")
     :null | :list | :object => value
   }
@@ -38,7 +38,7 @@ pub fn fill(edit record: Record, is_read: [Bool], edit rng: Rng) {
     match value {
       :flag(_) => value = :flag(rng.chance(0.5))
       // A whole number of four digits fits nearly any type that a program might read it into.
-      :number(_) | :huge_number => value = :number(Exact.from_int(rng.between(1_000, 9_999)))
+      :number(_) | :huge_number(_) => value = :number(Exact.from_int(rng.between(1_000, 9_999)))
       :text(_) => value = :text(draw_word(edit rng))
       :null | :list | :object => {}
     }
@@ -69,7 +69,7 @@ pub proof fn hides_what_isnt_read(a: Record, b: Record, is_read: [Bool]) {
 pub spec fn have_one_type(a: Value, b: Value) -> Bool {
   match a {
     :flag(_) => b is :flag(_)
-    :number(_) | :huge_number => b is :number(_) | :huge_number
+    :number(_) | :huge_number(_) => b is :number(_) | :huge_number(_)
     :text(_) => b is :text(_)
     :null | :list | :object => a == b
   }

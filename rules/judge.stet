@@ -305,7 +305,7 @@ fn Judge.visit(edit self, place: Place) -> Size? {
   claim if succeeds { result == place.found() }
 
   node = try place.found()
-  if @record.values[node] is :huge_number { fail Problem.number_too_long(@record.path(node)) }
+  if @record.values[node] is :huge_number(_) { fail Problem.number_too_long(@record.path(node)) }
   edit readers = @findings.readers[node]
   if readers.last() != @rule_index { readers.push(@rule_index) }
   node
@@ -506,10 +506,10 @@ fn Judge.combine(edit self, left: Amount, operator: Operator, right: Amount) -> 
 }
 
 table kind_of(value: Value) -> Kind {
-  :null                      => :null
-  :flag(_)                   => :bool
-  :number(_) or :huge_number => :number
-  :text(_)                   => :text
-  :list                      => :list
-  :object                    => :object
+  :null                         => :null
+  :flag(_)                      => :bool
+  :number(_) or :huge_number(_) => :number
+  :text(_)                      => :text
+  :list                         => :list
+  :object                       => :object
 }

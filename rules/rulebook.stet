@@ -164,6 +164,6 @@ fn Rulebook.add_list(edit self, choices: [json.Tree]) -> Quality {
 fn parse_constant(constant: json.Tree) -> Value {
   value = value_of(constant).0
   if value is :list | :object { fail Mistake { reason: "a constant is a list or an object" } }
-  if value is :huge_number { fail too_many_digits }
+  if value is :huge_number(_) { fail too_many_digits }
   value
 }
