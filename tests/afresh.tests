@@ -41,6 +41,12 @@ test "a new text says no more than its check's verdict does" {
   expect_one_substitute(first, second, [("/0", check)], each(0..5))
 }
 
+test "a new bool says nothing of the original, even to someone who knows the seed" {
+  (checks, seed) = ([("/0", `"present"`)], each(0..5))
+  expect substitute_for("[true]", checks, seed).record
+    == substitute_for("[false]", checks, seed).record
+}
+
 test "new texts say no more than their order and their matches do" {
   check = each(`{"ascending":"*"}`, `{"unique":"*"}`)
   (first, second) = (`["Al", "Bo", "Bo", "Cy"]`, `["0017", "Xavier", "Xavier", "élan"]`)
