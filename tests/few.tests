@@ -79,3 +79,21 @@ test "an identifier isn't given away when others have taken most of its values" 
   record = "[{held.join(",")}]"
   expect_no_giveaway(record, checks.map(((at, check)) => (at[..], check[..])), "0")
 }
+
+test "either of two possible values gets the same substitute from the same seed" (seed: Int) {
+  (first, second, check) = each(
+    ("true", "false", `"present"`),
+    (`"F"`, `"M"`, `{"one_of":["F", "M"]}`),
+    (`"F"`, `"M"`, `{"pattern":"[FM]"}`),
+    (`"no"`, `"é"`, `{"pattern":"no|é"}`),
+    ("1", "50", `{"one_of":[1, 50]}`),
+    ("0", "1", `{"all_of":[{"at_least":0},{"at_most":1}]}`),
+    (`"2024-02-29"`, `"2024-03-01"`, `{"all_of":["date",{"one_of":["2024-02-29", "2024-03-01"]}]}`),
+  )
+
+  // The text after it would show if the two took different amounts of random numbers.
+  tie = each(`"present"`, `{"unique":"*"}`, `{"ascending":"*"}`)
+  checks = [("/0", check), ("/1", `"present"`), ("", tie)]
+  made = [first, second].map(value => substitute_for("[{value}, \"ñandú\"]", checks, seed).record)
+  expect made[0] == made[1]
+}
