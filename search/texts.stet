@@ -74,12 +74,18 @@ pub fn invent(
   // Draws favor some texts, so the first to differ from the original could always be the same one.
   best = session.rng.choice(fresh) else best
   is_tossed = others.size == 1
-  may_stay = best is none or (is_tossed and session.rng.chance(0.5))
-  if may_stay and puzzle.meets(original, needs) and session.is_free(draft, index, original) {
-    return Invention { value: original, is_tossed }
+  if others.size < 2 and puzzle.meets(original, needs) and session.is_free(draft, index, original) {
+    return Invention { value: toss(others.keys() + [original], edit session.rng), is_tossed }
   }
 
   Invention { value: try best, is_tossed }
+}
+
+// The values are sorted first, so that even someone who knows how the coin fell can't tell which
+// was the original.
+fn toss(take values: List<Value>, edit rng: Rng) -> Value {
+  values.sort_by(value => (value is :flag(true), if value is :text(text) { text[..] } else { "" }))
+  values[rng.below(values.size)]
 }
 
 // `draws` counts the earlier draws for this unknown. Returns none when there are no more to try.
