@@ -42,7 +42,7 @@ demo/ has a fuller example, with its order and its rules in JSON files. Run it w
 - `unknown_names` has the member names that no rule spells out. Names are never changed, so look for any that are data, such as a map's keys.
 - `is_budget_spent` says that the search was cut short. Whatever it didn't get to is unchanged, and among the survivors.
 
-`budget` counts steps of the search, and defaults to 50 million, which is about ten seconds' worth. An order of 20,000 lines takes about two seconds. A rule that ties each of n values to the sum of them all takes n² steps, and n numbers or dates that have to be on a list of m take n × m.
+`budget` counts steps of the search, and defaults to 50 million, which is usually about ten seconds' worth. It can be minutes if numbers with hundreds of digits are multiplied, and it doesn't cover checking the record. An order of 20,000 lines takes about two seconds. A rule that ties each of n values to the sum of them all takes n² steps, and n numbers or dates that have to be on a list of m take n × m.
 
 ## Rules
 A rule has a `name`, a `check`, and the path `at` which to apply it, which defaults to the whole record. Paths are JSON Pointers in which `*` is every item or member, as in `/lines/*/price`. One that doesn't begin with `/` starts at the place being checked, so `""` is that place and `../currency` is its neighbor. In a name, write `~0` for `~`, `~1` for `/`, `~2` for `*` and `~3` for a dot in `..`.
@@ -80,7 +80,12 @@ So if an id is a plain number, or no rule reads it, give it an `identifier` rule
 ## What a substitute still shows
 It shows the survivors, the record's shape (names, list sizes and JSON types), the decimal places of the numbers that rules read, which identifiers match, and whatever the verdicts rest on, such as which item was out of order.
 
-A value that rules read is drawn afresh, and never made by altering the original. But the search steers clear of the original, so where the rules allow only a few values, a reader can rule some out. Where they allow just two, as for a bool, it tosses a coin instead, and lists the value if it comes out the same. It can miss that there are only two, as when x × x has to be 4, and then gives the other.
+A value that rules read is drawn afresh, and never made by altering the original. But the search steers clear of the original, so where the rules allow only a few values, a reader can rule some out. Where just two are possible, as for a bool, it tosses a coin instead, and lists the value if it comes out the same.
+
+So take care with fields that have few values, since these can give one away with nothing listed:
+- The search can miss that a number or a date has only two, as when x × x has to be 4, and then gives the other.
+- Identifiers avoid each other's originals too. If three out of six possible codes are in use, the substitute has just the other three.
+- Someone who knows the seed can replay the search, and may see which value it avoided. Use a fresh seed each time, and keep it to yourself.
 
 ## What's proved and what's tested
 The proofs start from the record as it's been read into values, and from the rules as they've been parsed. Reading and writing JSON, parsing rules and writing paths are only tested. The proofs cover the calls that return: that `substitute` doesn't panic is only tested.
@@ -101,5 +106,6 @@ The proofs start from the record as it's been read into values, and from the rul
 - What each check means, and exactly which values are identifiers. Both are compared with a separate, plain implementation on drawn records and rules, which also test the verdicts, matches, survivors and unread fields of their substitutes.
 - That a value keeps its JSON type.
 - That texts, numbers and dates are drawn afresh: different originals that pass and fail for the same reasons get the same substitute, unless the search draws one of them.
-- That one of two possible values isn't given away.
+- That a value with few possibilities isn't given away, apart from the cases above.
+- That time and memory grow in step with the record when a rule on each line looks at all the lines, and memory does when many values are on one long list.
 - That the search changes what can be changed. It may miss a solution that exists, and then keeps and lists the original.
