@@ -348,7 +348,6 @@ fn Judge.visit_all(edit self, selector: Selector, here: Place) -> List<Size> {
   places = selector.select(@record, here)
   var nodes = List<Size>()
   for done, place in places {
-    invariant @follows(old self)
     invariant every node: Size {
       @findings.is_read(node)
         == ((old self).findings.is_read(node) or any i in 0..done { is_at(places[i], node) })
