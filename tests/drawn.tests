@@ -8,8 +8,8 @@ import ../rules/judge
 import ../rules/rulebook { Rulebook }
 import ./helpers { tree }
 import ./plain {
-  Names, child_names, kind_name, look_up, paths_read, plain_identifiers, plain_verdicts, pointer,
-  relates, select,
+  Names, child_names, kind_name, look_up, paths_read, plain_identifiers, plain_parts,
+  plain_verdicts, pointer, relates, select,
 }
 import ./worlds { World, draw_crowded_world, draw_world }
 
@@ -86,6 +86,14 @@ test "a substitute has the same shape and the same verdicts" (seed: Int) {
     }
 
     expect plain_verdicts(made.record, world.rules) == plain_verdicts(world.record, world.rules)
+  }
+}
+
+test "every part that a verdict rests on passes or fails as it did, at any depth" (seed: Int) {
+  for round in 0..10 {
+    world = draw_world(seed *% 10 +% round)
+    made = substitute_in(world, seed)
+    for part in plain_parts(world.record, world.rules) { expect part.holds_for(made.record) }
   }
 }
 

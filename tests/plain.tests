@@ -305,3 +305,40 @@ fn Roles.note_term(edit self, record: Tree, here: Names, term: Term) {
     :field(_) | :number(_) | :sum(_) | :count(_) => {}
   }
 }
+
+// A check that a verdict rests on, where it was applied, and how it came out.
+pub data Part { here: Names, check: Check, passed: Bool }
+
+// Returns the parts that README.md says come out the same in a substitute.
+pub fn plain_parts(record: Tree, rules: [Rule]) -> List<Part> {
+  rules.flat_map(rule => parts_of(record, [], :at(rule.at, rule.check)))
+}
+
+pub fn Part.holds_for(self, record: Tree) -> Bool { passes(record, @here, @check) == @passed }
+
+fn parts_of(record: Tree, here: Names, check: Check) -> List<Part> {
+  inner: List<Part> = match check {
+    :all_of(checks) => checks.flat_map(part => parts_of(record, here, part))
+    :at(path, part) => select(record, here, path).flat_map(place => parts_of(record, place, part))
+    :ascending(path) => {
+      places = select(record, here, path).filter(place => passes(record, place, :present))
+      pairs = List.filled_by(max(places.size - 1, 0), i => {
+        Check.compare(:field(pointer(places[i])), :at_most, :field(pointer(places[i + 1])))
+      })
+
+      pairs.flat_map(pair => parts_of(record, [], pair))
+    }
+    :any_of(checks) | :none_of(checks) => {
+      match checks.first_where(part => passes(record, here, part)) {
+        some(first) => parts_of(record, here, first)
+        none => checks.flat_map(part => parts_of(record, here, part))
+      }
+    }
+    :when(condition, _) if not passes(record, here, condition) => parts_of(record, here, condition)
+    :when(_, then) if passes(record, here, then) => parts_of(record, here, then)
+    :when(condition, then) => parts_of(record, here, condition) + parts_of(record, here, then)
+    else => []
+  }
+
+  [Part { here, check, passed: passes(record, here, check) }] + inner
+}
