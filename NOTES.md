@@ -5,7 +5,6 @@
 - **Which values are identifiers?** A field that no rule reads is replaced without a look at it, so it can't also keep matching another. Only the rules can make a value an identifier, and the `identifier` check does so without judging it.
 - **Should a value always change if it can?** Not if it has just two possibilities, since always giving the other one would give the original away. It's drawn at random, and listed if it comes out the same, along with any number that follows from it. With three or more it always changes, which rules that one out.
 - **Should a value be kept, and listed, wherever changing it could give it away?** Today it's changed, and nothing is listed, in three such cases. The search can miss that a number or a date has only two values, as when x × x has to be 4. Identifiers that use half of their possible codes get exactly the other half. And someone who knows the seed can see which of a few values was avoided. Drawing with no regard for the originals would end all three, but leave many more survivors.
-- **Should a failing `all_of` still pass its earlier parts?** Only the part that failed first is held to, since no verdict depends on the others. So under "16 digits, and a Luhn digit", a card with a bad check digit may become a word, which a validator that gives reasons would refuse for another one. Holding to the earlier parts would show more of the original. Until then, write each part as its own rule.
 - **Should the budget limit time?** It counts steps, so that the same call always gives the same answer, and a step takes longer with long numbers or large patterns. Charging for their size would cap the time, but give up sooner on such records.
 
 ## Rules that must always hold
@@ -14,9 +13,11 @@
 3. Identifiers that matched still match, and distinct ones stay distinct.
 4. What I wrote in a field that no rule reads has no effect on the substitute.
 5. The search stops when its budget is spent, and the rules above hold even then.
+6. A check that fails does so at the same parts as in my record.
 
 ## Other rules that a user would notice
-- The first part of an `all_of` that failed still fails, and the first of an `any_of` that passed still passes. A value can stay unchanged, and be listed, although another branch would have allowed a different one.
+- Every part of an `all_of`, every place of an `at` and every pair of neighbors in an `ascending` passes or fails as it did, at any depth, wherever a verdict rests on it.
+- An `any_of` that passes, or a `none_of` that fails, rests only on its first part that passed. A `when` that passes rests on its condition if that failed, and otherwise only on its second part. A value can stay unchanged, and be listed, although another branch would have allowed a different one.
 - A null, an empty list and an empty object can't change, and are always listed.
 - A bool or a null is a survivor only at its own path. A text or a number is one wherever it shows up whole, and a text that writes out a number counts as that number, so 12.5, 12.50 and "12.50" are alike. A number of over 1,000 digits has to be written the same way. A value inside a longer text isn't listed.
 - As identifiers, 1 and 1.0 match, but 1 and "1" don't.

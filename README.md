@@ -78,7 +78,7 @@ A value that's missing or of the wrong type fails, so write `{"when": ["present"
 So if an id is a plain number, or no rule reads it, give it an `identifier` rule.
 
 ## What a substitute still shows
-It shows the survivors, the record's shape (names, list sizes and JSON types), the decimal places of the numbers that rules read, which identifiers match, and whatever the verdicts rest on, such as which item was out of order.
+It shows the survivors, the record's shape (names, list sizes and JSON types), the decimal places of the numbers that rules read, which identifiers match, and whatever the verdicts rest on. That includes which parts failed: each part of an `all_of`, each place of an `at` and each pair of neighbors in an `ascending` passes or fails as it did, so a validator gives the same error.
 
 A value that rules read is drawn afresh, and never made by altering the original. But the search steers clear of the original, so where the rules allow only a few values, a reader can rule some out. Where just two are possible, as for a bool, it tosses a coin instead, and lists the value if it comes out the same.
 
@@ -103,7 +103,7 @@ The proofs start from the record as it's been read into values, and from the rul
 - `substitute` fails only where `verdicts` does. Which records and rules that refuses is only tested.
 
 **Only tested:**
-- What each check means, and exactly which values are identifiers. Both are compared with a separate, plain implementation on drawn records and rules, which also test the verdicts, matches, survivors and unread fields of their substitutes.
+- What each check means, and exactly which values are identifiers. Both are compared with a separate, plain implementation on drawn records and rules, which also test the verdicts, failing parts, matches, survivors and unread fields of their substitutes.
 - That a value keeps its JSON type.
 - That texts, numbers and dates are drawn afresh: different originals that pass and fail for the same reasons get the same substitute, unless the search draws one of them.
 - That a value with few possibilities isn't given away, apart from the cases above.

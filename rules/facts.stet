@@ -31,25 +31,3 @@ pub fn gather(take reasons: List<Reason>, edit shared: [List<Reason>], edit fact
     }
   }
 }
-
-// Parts that all have to pass, each of which adds its reasons to one list. A pass rests on the
-// reasons of every part, but a failure rests only on the first part that failed.
-pub type Conjunction { start: Size, part_start: Size, cause: List<Reason>? = none }
-
-pub fn Conjunction.new(reasons: [Reason]) -> Conjunction {
-  Conjunction { start: reasons.size, part_start: reasons.size }
-}
-
-// Call this after each part.
-pub fn Conjunction.add(edit self, passed: Bool, edit reasons: List<Reason>) {
-  if not passed and @cause is none { @cause = reasons.split_off(@part_start) }
-  @part_start = reasons.size
-}
-
-// Returns whether every part passed.
-pub fn Conjunction.finish(take self, edit reasons: List<Reason>) -> Bool {
-  cause = take @cause else return true
-  reasons.truncate(@start)
-  reasons.append(cause)
-  false
-}

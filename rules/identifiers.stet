@@ -44,7 +44,7 @@ pub spec fn matches(record: Record, test: Test, here: Place, node: Int) -> Bool 
     :at(path, inner) => any place: Place {
       path.selects(record.nodes, here, place) and matches(record, inner, place, node)
     }
-    :all_of(parts) => any part in parts { matches(record, part, here, node) }
+    :all_of(parts) | :any_of(parts) => any part in parts { matches(record, part, here, node) }
     :negation(inner) => matches(record, inner, here, node)
     :present | :kind(_) | :has(_) | :compare(_, _, _) | :ascending(_) => false
   }

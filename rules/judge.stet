@@ -3,7 +3,7 @@
 import ../model/exact { Exact }
 import ../model/record { Record, Value }
 import ../model/selector { Place, Selector, SingleSelector }
-import ./facts { Conjunction, Fact, Operand, Operator, Reason, Step, gather }
+import ./facts { Fact, Operand, Operator, Reason, Step, gather }
 import ./identifiers {
   is_present, matches, may_be_category, must_be_identifier, reaches_present, rules_match,
 }
@@ -158,7 +158,7 @@ pub fn examine(record: Record, book: Rulebook) -> Findings {
 }
 
 // Every part of a test is tried, even once its verdict is settled, so that which values are read
-// depends only on the record's shape.
+// depends only on the record's shape. A verdict rests on all of its parts, except in `passes_any`.
 fn Judge.passes(edit self, test: Test, here: Place) -> Bool fails Problem {
   claim if succeeds { @follows(old self) }
   claim if succeeds {
@@ -198,6 +198,7 @@ fn Judge.passes(edit self, test: Test, here: Place) -> Bool fails Problem {
     }
     :at(selector, inner) => @passes_everywhere(inner, selector.select(@record, here))
     :all_of(tests) => @passes_all(tests, here)
+    :any_of(tests) => @passes_any(tests, here)
     :negation(inner) => not @passes(inner, here)
   }
 }
@@ -247,13 +248,12 @@ fn Judge.passes_everywhere(edit self, test: Test, places: [Place]) -> Bool fails
     }
   }
 
-  var parts = Conjunction(@reasons)
+  var passed = true
   for place in places {
-    passed = @passes(test, place)
-    parts.add(passed, edit @reasons)
+    if not @passes(test, place) { passed = false }
   }
 
-  parts.finish(edit @reasons)
+  passed
 }
 
 fn Judge.passes_all(edit self, tests: [Test], here: Place) -> Bool fails Problem {
@@ -272,25 +272,53 @@ fn Judge.passes_all(edit self, tests: [Test], here: Place) -> Bool fails Problem
     }
   }
 
-  var parts = Conjunction(@reasons)
+  var passed = true
   for test in tests {
-    passed = @passes(test, here)
-    parts.add(passed, edit @reasons)
+    if not @passes(test, here) { passed = false }
   }
 
-  parts.finish(edit @reasons)
+  passed
+}
+
+// A pass rests only on the first part that passed, which leaves the others free.
+fn Judge.passes_any(edit self, tests: [Test], here: Place) -> Bool fails Problem {
+  claim if succeeds { @follows(old self) }
+  claim if succeeds {
+    every node: Size {
+      @findings.is_read(node)
+        == ((old self).findings.is_read(node)
+          or any test in tests { reads(@record.nodes, test, here, node) })
+    }
+  }
+
+  claim if succeeds {
+    every node: Size {
+      if any test in tests { matches(@record, test, here, node) } { @findings.matched.has(node) }
+    }
+  }
+
+  start = @reasons.size
+  var cause: List<Reason>? = none
+  for test in tests {
+    part_start = @reasons.size
+    if @passes(test, here) and cause is none { cause = @reasons.split_off(part_start) }
+  }
+
+  reasons = take cause else return false
+  @reasons.truncate(start)
+  @reasons.append(reasons)
+  true
 }
 
 fn Judge.is_ascending(edit self, nodes: [Size]) -> Bool {
   claim @follows(old self) and identical(@findings.readers, old @findings.readers)
 
-  var parts = Conjunction(@reasons)
+  var passed = true
   for i in 1..nodes.size {
-    passed = @relates(nodes[i - 1], :at_most, nodes[i])
-    parts.add(passed, edit @reasons)
+    if not @relates(nodes[i - 1], :at_most, nodes[i]) { passed = false }
   }
 
-  parts.finish(edit @reasons)
+  passed
 }
 
 // Returns the node at a place. Every value that a rule reads is reached through this.

@@ -31,12 +31,20 @@ fn facts(source: Str, check: Str) -> List<Fact> {
   findings_for(Record.of(json.parse(source).tree()), check).facts
 }
 
-test "a pass rests on every part, and a failure on the first that failed" {
+test "a pass and a failure both rest on every part" {
   expect facts("[1, 2, 3]", `{"ascending":"*"}`)
     == [:compare(:number(1), :at_most, :number(2)), :compare(:number(2), :at_most, :number(3))]
 
-  expect facts("[1, 3, 2, 0]", `{"ascending":"*"}`)
-    == [:compare(:number(2), :greater_than, :number(3))]
+  expect facts("[1, 3, 2, 0]", `{"ascending":"*"}`) == [
+    :compare(:number(1), :at_most, :number(2)),
+    :compare(:number(2), :greater_than, :number(3)),
+    :compare(:number(3), :greater_than, :number(4)),
+  ]
+}
+
+test "an any_of that passes, and a none_of that fails, rest on the first part that passed" {
+  check = `{"at":["0",{"` + each("any_of", "none_of") + `":["date","luhn",{"min_length":1}]}]}`
+  expect facts(`["18"]`, check) == [:quality(1, :luhn, true)]
 }
 
 test "a condition is left free if what follows from it holds" {

@@ -26,7 +26,7 @@ pub spec fn reads(shape: [Node], test: Test, here: Place, node: Int) -> Bool {
     :at(path, inner) => any place: Place {
       path.selects(shape, here, place) and reads(shape, inner, place, node)
     }
-    :all_of(parts) => any part in parts { reads(shape, part, here, node) }
+    :all_of(parts) | :any_of(parts) => any part in parts { reads(shape, part, here, node) }
     :negation(inner) => reads(shape, inner, here, node)
   }
 }

@@ -21,6 +21,7 @@ pub type Test =
   | identifier
   | at(Selector, Test)
   | all_of(List<Test>)
+  | any_of(List<Test>)
   | negation(Test)
 
 pub type Formula =
@@ -83,11 +84,9 @@ fn Rulebook.parse_check(edit self, check: Check) -> Test fails Mistake {
       from_start(parsed, below => :at(below, test))
     }
     :all_of(checks) => :all_of(checks.map(each => @parse_check(each)))
-    :none_of(checks) => none_of(checks.map(each => @parse_check(each)))
-    :any_of(checks) => :negation(none_of(checks.map(each => @parse_check(each))))
-    :when(condition, then) => {
-      :negation(:all_of([@parse_check(condition), :negation(@parse_check(then))]))
-    }
+    :any_of(checks) => :any_of(checks.map(each => @parse_check(each)))
+    :none_of(checks) => :negation(:any_of(checks.map(each => @parse_check(each))))
+    :when(condition, then) => :any_of([:negation(@parse_check(condition)), @parse_check(then)])
   }
 }
 
@@ -98,8 +97,6 @@ fn from_start(path: Selector, test_of: fn(Selector) -> Test) -> Test {
   below = Selector { is_absolute: false, levels_up: 0, steps: path.steps }
   :at(Selector { ..path, steps: [] }, test_of(below))
 }
-
-fn none_of(tests: [Test]) -> Test { :all_of(tests.map(each => Test.negation(each))) }
 
 fn Rulebook.parse_limit(edit self, relation: Relation, limit: json.Tree) -> Test {
   match parse_constant(limit) {
