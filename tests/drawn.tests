@@ -8,7 +8,7 @@ import ../rules/judge
 import ../rules/rulebook { Rulebook }
 import ./helpers { tree }
 import ./plain {
-  Names, child_names, kind_name, look_up, paths_read, plain_identifiers, plain_parts,
+  Names, child_names, kind_name, look_up, paths_read, plain_identifiers, plain_parts, plain_reasons,
   plain_verdicts, pointer, relates, select,
 }
 import ./worlds { World, draw_crowded_world, draw_world }
@@ -140,6 +140,21 @@ test "what no rule reads has no effect on the substitute" (seed: Int) {
   }
 
   expect substitute_in(other, seed).record == substitute_in(world, seed).record
+}
+
+// A substitute differs from its record in just the values that were replaced. So if it has the same
+// reasons, and those values had no effect, the same random numbers make it its own substitute.
+test "a value that's replaced has no effect on the substitute, at any budget" (seed: Int) {
+  for round in 0..10 {
+    draw = seed *% 10 +% round
+    world = if round < 7 { draw_world(draw) } else { draw_crowded_world(draw) }
+    World { record, rules } = world
+    shown = substitute_in(world, draw).record
+    if plain_reasons(shown, rules) == plain_reasons(record, rules)
+        and plain_identifiers(shown, rules) == plain_identifiers(record, rules) {
+      expect substitute_in(World { record: shown, rules }, draw).record == shown
+    }
+  }
 }
 
 test "identifiers match exactly where they did" (seed: Int) {
