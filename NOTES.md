@@ -3,9 +3,6 @@
 ## Open questions
 - **Is a record's shape part of its contents?** Verdicts have to fall at the same paths, so the shape is kept: member names, list sizes and each value's JSON type, even where no rule looks. A name can itself be private, as in a map keyed by e-mail address, so the result lists the names that no rule spells out.
 - **Which values are identifiers?** A field that no rule reads is replaced without a look at it, so it can't also keep matching another. Only the rules can make a value an identifier, and the `identifier` check does so without judging it.
-- **Should a value always change if it can?** Not if it has just two possibilities, since always giving the other one would give the original away. It's drawn at random, and listed if it comes out the same, along with any number that follows from it. With three or more it always changes, which rules that one out.
-- **Should a value be kept, and listed, wherever changing it could give it away?** Today it's changed, and nothing is listed, in three such cases. The search can miss that a number or a date has only two values, as when x × x has to be 4. Identifiers that use half of their possible codes get exactly the other half. And someone who knows the seed can see which of a few values was avoided. Drawing with no regard for the originals would end all three, but leave many more survivors.
-- **Should the budget limit time?** It counts steps, so that the same call always gives the same answer, and a step takes longer with long numbers or large patterns. Charging for their size would cap the time, but give up sooner on such records.
 
 ## Rules that must always hold
 1. The substitute passes and fails exactly the same rules as my record, at the same paths.
@@ -14,16 +11,20 @@
 4. What I wrote in a field that no rule reads has no effect on the substitute.
 5. The search stops when its budget is spent, and the rules above hold even then.
 6. A check that fails does so at the same parts as in my record.
+7. Nobody can work out a replaced value from the substitute, even with the seed, beyond what README.md says that it shows.
 
 ## Other rules that a user would notice
+- Values are invented with no regard for the originals: neither a value's own, nor another identifier's, nor how many would be unchanged. One that comes out as its original by chance stays, and is listed as unchanged.
+- An original is only used where the search gives up on it, or the budget runs out. It's then kept and listed. Other values may depend on one that's kept, but never on one that's replaced.
 - Every part of an `all_of`, every place of an `at` and every pair of neighbors in an `ascending` passes or fails as it did, at any depth, wherever a verdict rests on it.
 - An `any_of` that passes, or a `none_of` that fails, rests only on its first part that passed. A `when` that passes rests on its condition if that failed, and otherwise only on its second part. A value can stay unchanged, and be listed, although another branch would have allowed a different one.
 - A null, an empty list and an empty object can't change, and are always listed.
 - A bool or a null is a survivor only at its own path. A text or a number is one wherever it shows up whole, and a text that writes out a number counts as that number, so 12.5, 12.50 and "12.50" are alike. A number of over 1,000 digits has to be written the same way. A value inside a longer text isn't listed.
 - As identifiers, 1 and 1.0 match, but 1 and "1" don't.
-- An identifier stays unchanged if every other value that it could have is taken, and it's a coin toss if just one is free. Two identifiers are never swapped to get around that.
+- If an identifier has to be kept, and its value was invented for another, that one's group is solved again. If no budget is left for that, the group is kept too.
 - A number that a rule reads gets no more decimal places than it was written with, and is written without an exponent.
 - A text that no rule reads becomes ten lower-case letters, a number becomes a whole one of four digits, and a bool is a coin toss.
 - Values that rules tie together are solved as a group, smallest first. If the budget runs out before a group has a solution, all of it is kept.
+- The budget counts steps and not time, so that the same call always gives the same answer.
 - Reading and checking the record, and replacing what no rule reads, cost nothing from the budget.
 - A pattern is refused if its groups are nested about 200 deep, or its counts expand to over 100,000 steps. Its `.` matches a line break too.

@@ -38,7 +38,7 @@ demo/ has a fuller example, with its order and its rules in JSON files. Run it w
 `substitute` and `verdicts` fail with a `Problem` if a rule is malformed, or reads a number that has over 1,000 digits on one side of its point.
 
 **Share only a Substitute's `record`.** Its other fields describe the original, and are for deciding whether to:
-- `survivors` has each original value that's still there, with its path and the rules that read it. It's either unchanged, or spelled like a value or a name elsewhere, as small numbers often are by chance.
+- `survivors` has each original value that's still there, with its path and the rules that read it. It's either unchanged, whether it was kept or drawn again by chance, or spelled like a value or a name elsewhere, as small numbers often are by chance.
 - `unknown_names` has the member names that no rule spells out. Names are never changed, so look for any that are data, such as a map's keys.
 - `is_budget_spent` says that the search was cut short. Whatever it didn't get to is unchanged, and among the survivors.
 
@@ -80,12 +80,9 @@ So if an id is a plain number, or no rule reads it, give it an `identifier` rule
 ## What a substitute still shows
 It shows the survivors, the record's shape (names, list sizes and JSON types), the decimal places of the numbers that rules read, which identifiers match, and whatever the verdicts rest on. That includes which parts failed: each part of an `all_of`, each place of an `at` and each pair of neighbors in an `ascending` passes or fails as it did, so a validator gives the same error.
 
-A value that rules read is drawn afresh, and never made by altering the original. But the search steers clear of the original, so where the rules allow only a few values, a reader can rule some out. Where just two are possible, as for a bool, it tosses a coin instead, and lists the value if it comes out the same.
+Values are invented with no regard for the originals. Take two records that are alike in all that it shows, and so pass and fail for the same reasons. They get the same substitute from the same random numbers and budget, so knowing the seed tells a reader nothing more. The one exception is a value that the search gives up on, or has no budget for. That's kept and listed, and others may depend on it.
 
-So take care with fields that have few values, since these can give one away with nothing listed:
-- The search can miss that a number or a date has only two, as when x × x has to be 4, and then gives the other.
-- Identifiers avoid each other's originals too. If three out of six possible codes are in use, the substitute has just the other three.
-- Someone who knows the seed can replay the search, and may see which value it avoided. Use a fresh seed each time, and keep it to yourself.
+**Fields with few values will often be listed by chance,** as a bool is half the time. **Don't run it again until none is listed, since that gives them away:** a reader would know that each is not what the substitute says.
 
 ## What's proved and what's tested
 The proofs start from the record as it's been read into values, and from the rules as they've been parsed. Reading and writing JSON, parsing rules and writing paths are only tested. The proofs cover the calls that return: that `substitute` doesn't panic is only tested.
@@ -105,7 +102,6 @@ The proofs start from the record as it's been read into values, and from the rul
 **Only tested:**
 - What each check means, and exactly which values are identifiers. Both are compared with a separate, plain implementation on drawn records and rules, which also test the verdicts, failing parts, matches, survivors and unread fields of their substitutes.
 - That a value keeps its JSON type.
-- That texts, numbers and dates are drawn afresh: different originals that pass and fail for the same reasons get the same substitute, unless the search draws one of them.
-- That a value with few possibilities isn't given away, apart from the cases above.
+- That a value that's replaced has no effect on the substitute. The search is never given the record, and can only see an original by keeping it (search/progress.stet).
 - That time and memory grow in step with the record when a rule on each line looks at all the lines, and memory does when many values are on one long list.
-- That the search changes what can be changed. It may miss a solution that exists, and then keeps and lists the original.
+- That the search seldom gives up. It may miss a solution that exists, and then keeps and lists the original.

@@ -14,6 +14,7 @@ import ./rules/language
 import ./rules/reading
 import ./rules/rulebook { Rulebook }
 import ./search/budget { Budget }
+import ./search/progress { Progress }
 import ./search/puzzle { Puzzle }
 import ./search/search
 import ./search/work
@@ -166,8 +167,9 @@ fn invent(
 ) -> Invented {
   unknowns = Puzzle(blanked, examine_again(blanked, book), book.catalog)
   unread.fill(edit blanked, is_read, edit rng)
-  is_finished = search.replace_values(edit blanked, unknowns, budget, edit rng)
-  Invented { record: blanked.tree(), is_finished }
+  searched = search.solve_all(unknowns, Progress(blanked, unknowns), budget, edit rng)
+  searched.progress.write(unknowns, edit blanked)
+  Invented { record: blanked.tree(), is_finished: searched.is_finished }
 }
 
 // Examines a record that was made from one that the rules have already accepted.

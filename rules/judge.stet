@@ -532,7 +532,7 @@ fn Judge.combine(edit self, left: Amount, operator: Operator, right: Amount) -> 
   Amount { value, operand: :step(@findings.steps.size - 1) }
 }
 
-table kind_of(value: Value) -> Kind {
+pub table kind_of(value: Value) -> Kind {
   :null                         => :null
   :flag(_)                      => :bool
   :number(_) or :huge_number(_) => :number

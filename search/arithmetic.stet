@@ -8,7 +8,7 @@ import ../model/record { Value }
 import ../rules/facts { Operand }
 import ../rules/language { Relation }
 import ../rules/quality { day_of }
-import ./network { Bounds, Cell, Network }
+import ./network { Bounds, Cell, Network, within }
 import ./puzzle { Group, Puzzle, Unknown, required_list }
 
 // The order to choose values in. A product is easy to find from its factors, and a total from its
@@ -23,6 +23,11 @@ pub data Variable {
   cell: Cell,
   choices: Choices?,
   role: Role = :plain,
+}
+
+pub fn Variable.count_within(self, bounds: Bounds) -> Integer {
+  sorted = @choices else return bounds.width().add_int(1)
+  Integer.from_int(within(sorted.value, bounds).size)
 }
 
 // The variables are the unknowns that aren't pinned, by their cells.
@@ -45,20 +50,18 @@ type Builder {
 const first_day = -719_528   // 0000-01-01
 const day_count = 3_652_425  // Through 9999-12-31.
 
-// A pinned unknown keeps its original value.
-pub fn Arithmetic.new(puzzle: Puzzle, group: Group, pinned: Set<Size>) -> Arithmetic {
+// `pinned` has the values that are kept, by unknown.
+pub fn Arithmetic.new(puzzle: Puzzle, group: Group, pinned: Map<Size, Value>) -> Arithmetic {
   // Bounds have to be finite, so they're set far beyond any number that the group is tied to.
   var longest = puzzle.longest_constant
-  for index in pinned {
-    if puzzle.unknowns[index].original is :number(kept) {
-      longest = max(longest, kept.digit_count())
-    }
+  for _, value in pinned {
+    if value is :number(kept) { longest = max(longest, kept.digit_count()) }
   }
 
   digits = min(20 + 2 * longest, exact.max_digits)
   var builder = Builder { puzzle, built: Arithmetic { network: Network() } }
   for index in group.unknowns {
-    if puzzle.unknowns[index].is_numeric() { builder.add_unknown(index, pinned.has(index), digits) }
+    if puzzle.unknowns[index].is_numeric() { builder.add_unknown(index, pinned.get(index), digits) }
   }
 
   for link in group.links {
@@ -68,11 +71,11 @@ pub fn Arithmetic.new(puzzle: Puzzle, group: Group, pinned: Set<Size>) -> Arithm
   builder.built
 }
 
-fn Builder.add_unknown(edit self, index: Size, is_pinned: Bool, digits: Size) {
+fn Builder.add_unknown(edit self, index: Size, pinned: read Value?, digits: Size) {
   unknown = @puzzle.unknowns[index]
-  bounds = if is_pinned {
-    Bounds.only(units_of(unknown, unknown.original) else panic("an original fits its own places"))
-  } else if unknown.original is :number(_) {
+  bounds = if pinned is some(kept) {
+    Bounds.only(units_of(unknown, kept) else panic("an original fits its own places"))
+  } else if unknown.kind is :number {
     high = power_of_ten(digits + unknown.places).sub_int(1)
     Bounds { low: high.neg(), high }
   } else {
@@ -81,7 +84,7 @@ fn Builder.add_unknown(edit self, index: Size, is_pinned: Bool, digits: Size) {
 
   cell = @built.network.add_cell(bounds)
   @by_unknown[index] = Scaled { cell, places: unknown.places }
-  if is_pinned { return }
+  if pinned is not none { return }
 
   choices = @choices_for(unknown)
   if choices is some(sorted) { @built.network.constrain(:among(cell, sorted)) }
@@ -91,7 +94,7 @@ fn Builder.add_unknown(edit self, index: Size, is_pinned: Bool, digits: Size) {
 // Many unknowns may be on one long list, so they share it.
 fn Builder.choices_for(edit self, unknown: Unknown) -> Choices? {
   list = try required_list(unknown.needs)
-  key = Reading { list, is_date: unknown.original is :text(_), places: unknown.places }
+  key = Reading { list, is_date: unknown.kind is :text, places: unknown.places }
   if not @by_list.has(key) {
     var sorted = @puzzle.catalog.lists[list].filter_map(each => units_of(unknown, each))
     sorted.sort_with((a, b) => network.is_less(a, b))
@@ -197,14 +200,14 @@ fn Builder.set_role(edit self, cell: Cell, role: Role) {
 
 // Returns what an unknown's cell holds for this value, or none if it can't have it.
 fn units_of(unknown: Unknown, value: Value) -> Integer? {
-  if unknown.original is :text(_) { return Integer.from_int(try day_of(value)) }
+  if unknown.kind is :text { return Integer.from_int(try day_of(value)) }
   :number(number) = value else return none
   if number.places <= unknown.places { number.units_at(unknown.places) } else { none }
 }
 
 // The reverse of `units_of`.
 pub fn value_from(unknown: Unknown, units: Integer) -> Value {
-  if unknown.original is :number(_) { return :number(Exact(units, unknown.places)) }
+  if unknown.kind is :number { return :number(Exact(units, unknown.places)) }
   :text(date_text(units.to_int() else panic("a day is within its bounds")))
 }
 

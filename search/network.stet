@@ -115,15 +115,6 @@ pub fn Network.fix(edit self, cell: Cell, value: Integer, edit budget: Budget) -
   @propagate(edit budget)
 }
 
-// Returns whether the cell has to differ from one that's fixed at this value, which its bounds
-// can't show unless the value is at one end.
-pub fn Network.excludes(self, cell: Cell, value: Integer) -> Bool {
-  @watchers[cell].any(index => {
-    @constraints[index] is :differs(a, b)
-      and @bounds[if a == cell { b } else { a }] == Bounds.only(value)
-  })
-}
-
 pub fn Network.mark(self) -> Size { @trail.size }
 
 pub fn Network.fixed_since(self, mark: Size) -> List<Cell> {

@@ -24,7 +24,7 @@ pub fn fill(edit session: Session, edit sources: Sources, edit draft: Draft, gro
     (puzzle.unknown_at[first], puzzle.unknown_at[second])
   })
 
-  drop_misplaced_dates(puzzle, edit draft, pairs)
+  drop_misplaced_dates(session.progress.kept, edit draft, pairs)
   ordering = ordering_of(group, pairs)
   floors = limits(puzzle, draft, ordering.sorted, ordering.below, :floor)
   ceilings = limits(puzzle, draft, ordering.sorted.reversed(), ordering.above, :ceiling)
@@ -32,15 +32,14 @@ pub fn fill(edit session: Session, edit sources: Sources, edit draft: Draft, gro
     index => not puzzle.unknowns[index].is_numeric() and not draft.values.has(index)
   )
 
-  var scratch = Draft { claimed: draft.claimed }, pool = List<Text>(), tossed = Set<Size>()
+  var scratch = Draft { claimed: draft.claimed }, pool = List<Text>()
   for index in pending {
     invariant is_paid(old session.budget, session.budget)
 
     needs = puzzle.unknowns[index].needs + between(floors.get(index), ceilings.get(index))
-    made = invent(edit session, edit sources, scratch, index, needs) else continue
-    scratch.set(puzzle, index, made.value)
-    pool.push(text_of(made.value))
-    if made.is_tossed { tossed.add(index) }
+    value = invent(edit session, edit sources, scratch, index, needs) else continue
+    scratch.set(puzzle, index, value)
+    pool.push(text_of(value))
   }
 
   pool.sort()
@@ -54,7 +53,6 @@ pub fn fill(edit session: Session, edit sources: Sources, edit draft: Draft, gro
 
     var value = pool.get(position).map(text => Value.text(text))
     if not (value is some(dealt)
-        and (dealt != unknown.original or tossed.has(index))
         and puzzle.meets(dealt, needs)
         and session.is_free(draft, index, dealt)) {
       // Staying below the next in the pool keeps the rest of the pool usable.
@@ -64,20 +62,18 @@ pub fn fill(edit session: Session, edit sources: Sources, edit draft: Draft, gro
         draft,
         index,
         needs + between(none, pool.get(position + 1)),
-      )?.value
+      )
       if value is none {
-        value = invent(edit session, edit sources, draft, index, needs)?.value
+        value = invent(edit session, edit sources, draft, index, needs)
       }
     }
 
-    chosen = value else continue
-    if chosen == unknown.original and not tossed.has(index) { draft.unchanged += 1 }
-    draft.set(puzzle, index, chosen)
+    draft.set(puzzle, index, value else continue)
   }
 }
 
 // Dates are chosen with no regard for the other texts that they're compared with.
-fn drop_misplaced_dates(puzzle: Puzzle, edit draft: Draft, pairs: [(Size, Size)]) {
+fn drop_misplaced_dates(kept: Map<Size, Value>, edit draft: Draft, pairs: [(Size, Size)]) {
   for (first, second) in pairs {
     if text_of(draft.values.get(first) else continue)
         < text_of(draft.values.get(second) else continue) {
@@ -85,9 +81,7 @@ fn drop_misplaced_dates(puzzle: Puzzle, edit draft: Draft, pairs: [(Size, Size)]
     }
 
     for index in [first, second] {
-      if draft.values[index] != puzzle.unknowns[index].original {
-        _ = draft.values.swap_remove(index)
-      }
+      if not kept.has(index) { _ = draft.values.swap_remove(index) }
     }
   }
 }

@@ -1,9 +1,11 @@
-// Restates a record's facts as unknowns to find, in groups that can be solved one at a time.
+// Restates a record's facts as unknowns to find, in groups that can be solved one at a time. It
+// holds none of the record's values.
 
 import graph { Graph }
 import ../model/record { Record, Value }
 import ../rules/facts { Fact, Operand, Step }
-import ../rules/judge { Findings }
+import ../rules/judge { Findings, kind_of }
+import ../rules/language { Kind }
 import ../rules/quality { Catalog, Quality }
 
 pub data Need { quality: Quality, holds: Bool }
@@ -11,7 +13,7 @@ pub data Need { quality: Quality, holds: Bool }
 // A value to invent. Identifiers that match are one unknown, with several nodes.
 pub data Unknown {
   nodes: List<Size> = [],
-  original: Value,
+  kind: Kind,
   places: Size,  // The most decimal places that a number may be given.
   is_identifier: Bool,
   needs: List<Need> = [],
@@ -73,7 +75,7 @@ fn Puzzle.add_unknowns(edit self, record: Record, findings: Findings) {
     index = if is_identifier { by_identifier.get_or_insert(value, next) } else { next }
     places = record.places[node]
     if index == next {
-      @unknowns.push(Unknown { original: value, places, is_identifier })
+      @unknowns.push(Unknown { kind: kind_of(value), places, is_identifier })
     }
 
     @unknowns[index].nodes.push(node)
@@ -150,5 +152,5 @@ pub fn required_list(needs: [Need]) -> Size? {
 
 // Numbers and dates are found by arithmetic, and the other unknowns by drawing.
 pub fn Unknown.is_numeric(self) -> Bool {
-  @original is :number(_) or @needs.has(Need { quality: :date, holds: true })
+  @kind is :number or @needs.has(Need { quality: :date, holds: true })
 }

@@ -1,10 +1,10 @@
-// Replaces the values that rules read, one group at a time.
+// Invents the values that rules read, one group at a time.
 
 import random { Rng }
-import ../model/record { Record, Value }
 import ./budget { Budget, Spent }
 import ./numbers { Numbers }
 import ./ordered_texts
+import ./progress { Progress }
 import ./puzzle { Group, Puzzle }
 import ./session { Draft, Session }
 import ./texts { Sources }
@@ -12,79 +12,72 @@ import ./work { is_paid, steps_taken }
 
 const max_attempts = 10
 
-// Returns false if the budget ran out. The groups that were left then keep their original values.
-pub fn replace_values(edit record: Record, puzzle: Puzzle, budget: Size, edit rng: Rng) -> Bool {
+pub data Searched { progress: Progress, is_finished: Bool }
+
+// If the budget runs out, the groups that are left keep their original values.
+pub fn solve_all(puzzle: Puzzle, take progress: Progress, budget: Size, edit rng: Rng) -> Searched {
   claim if succeeds { steps_taken() <= budget }
   claim terminates
-  claim if result { Budget.spend never failed }
+  claim if result.is_finished { Budget.spend never failed }
 
-  identifiers =
-    Set.of(puzzle.unknowns.filter(each => each.is_identifier).map(each => each.original))
   var sources = Sources {}
-  var session = Session {
-    puzzle,
-    rng: random.new(rng.next()),
-    budget: Budget(budget),
-    claimed: identifiers,
-    original_identifiers: identifiers,
-  }
+  var session = Session { puzzle, rng: random.new(rng.next()), budget: Budget(budget), progress }
 
   spec start = session.budget
-  for group in puzzle.groups {
+  while session.progress.next_group() is some(group) {
     invariant is_paid(start, session.budget)
+    decreases session.budget.left
 
-    for index in group.unknowns {
-      unknown = puzzle.unknowns[index]
-      if unknown.is_identifier { _ = session.claimed.swap_remove(unknown.original) }
+    draft = solve(edit session, edit sources, puzzle.groups[group]) catch Spent(_) {
+      for index in puzzle.groups[group].unknowns { session.progress.keep(puzzle, index) }
+      session.progress.keep_unsolved(puzzle)
+      break
     }
 
-    draft = solve(edit session, edit sources, group) catch Spent(_) { return false }
-    session.claimed.add_all(draft.claimed)
-    for index, value in draft.values {
-      for node in puzzle.unknowns[index].nodes { record.values[node] = value }
-    }
+    session.progress.solve(puzzle, group, draft.values)
   }
 
-  not session.budget.has_run_out
+  Searched { is_finished: not session.budget.has_run_out, progress: session.progress }
 }
 
 // Whatever gets stuck is pinned to its original value, and the rest is solved around it. The
 // original record is a solution, so this ends, at worst with everything pinned.
 fn solve(edit session: Session, edit sources: Sources, group: Group) -> Draft {
   claim is_paid(old session.budget, session.budget)
+  claim if succeeds { session.budget.left < old session.budget.left }
 
-  var pinned = Set<Size>(), extra_pins = 0
+  var extra_pins = 0
   loop {
     invariant is_paid(old session.budget, session.budget)
     decreases session.budget.left
 
     session.budget.spend(1)
-    draft = best_draft(edit session, edit sources, group, pinned)
+    draft = best_draft(edit session, edit sources, group)
     stuck = missing_from(draft, group)
     if stuck.is_empty() { return draft }
 
     // Pinning just these may only move the trouble along, so each round pins more at random.
-    pinned.extend(stuck)
-    pinned.extend(
-      session.rng.sample(group.unknowns.filter(index => not pinned.has(index)), extra_pins)
-    )
+    for index in stuck { session.progress.keep(session.puzzle, index) }
+    loose = group.unknowns.filter(index => not session.progress.kept.has(index))
+    for index in session.rng.sample(loose, extra_pins) {
+      session.progress.keep(session.puzzle, index)
+    }
+
     extra_pins = 2 * extra_pins + 1
   }
 }
 
-fn best_draft(
-  edit session: Session,
-  edit sources: Sources,
-  group: Group,
-  pinned: Set<Size>,
-) -> Draft {
+fn best_draft(edit session: Session, edit sources: Sources, group: Group) -> Draft {
   claim is_paid(old session.budget, session.budget)
   claim session.budget.left <= old session.budget.left
 
   puzzle = session.puzzle
   var start = Draft {}
-  for index in pinned { start.set(puzzle, index, puzzle.unknowns[index].original) }
-  if pinned.size == group.unknowns.size { return start }
+  for index in group.unknowns {
+    if session.progress.kept.get(index) is some(value) { start.set(puzzle, index, value) }
+  }
+
+  if start.values.size == group.unknowns.size { return start }
 
   var solver = Numbers.prepare(edit session, group, start) else return start
   var best = copy start, stuck = Set<Size>()
@@ -98,14 +91,16 @@ fn best_draft(
       attempt,
       stuck,
     ) catch spent {
-      // An earlier attempt that changed most of the group is far better than none.
+      // An earlier attempt that solved the group is far better than none.
       if missing_from(best, group).is_empty() { return best }
       fail spent
     }
 
     stuck = Set.of(missing_from(draft, group))
-    if stuck.is_empty() and draft.unchanged == 0 { return draft }
-    if (draft.values.size, -draft.unchanged) > (best.values.size, -best.unchanged) { best = draft }
+    if stuck.is_empty() and draft.predictability <= group.unknowns.size / 20 { return draft }
+    if (draft.values.size, -draft.predictability) > (best.values.size, -best.predictability) {
+      best = draft
+    }
   }
 
   best

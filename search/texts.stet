@@ -19,9 +19,6 @@ type Source = choices(List<Value>) | spelled(Speller)
 // The rows of a list have the same needs, so they share a source.
 pub data Sources { known: Map<(Bool, List<Need>), Source> = Map() }
 
-// `is_tossed` says that just one value was free besides the original.
-pub data Invention { value: Value, is_tossed: Bool }
-
 // Adds as many of the group's texts and flags to the draft as it can.
 pub fn fill(edit session: Session, edit sources: Sources, edit draft: Draft, group: Group) {
   claim is_paid(old session.budget, session.budget)
@@ -33,59 +30,42 @@ pub fn fill(edit session: Session, edit sources: Sources, edit draft: Draft, gro
 
     unknown = puzzle.unknowns[index]
     if unknown.is_numeric() or draft.values.has(index) { continue }
-    made = invent(edit session, edit sources, draft, index, unknown.needs) else continue
-    draft.set(puzzle, index, made.value)
+    value = invent(edit session, edit sources, draft, index, unknown.needs) else continue
+    draft.set(puzzle, index, value)
   }
 }
 
-// Returns a value that meets `needs`, or none. It's the original only if nothing else was found, or
-// by the toss of a coin if there's just one other, since that one would give the original away.
+// Returns a value that's free and meets `needs`, or none.
 pub fn invent(
   edit session: Session,
   edit sources: Sources,
   draft: Draft,
   index: Size,
   needs: [Need],
-) -> Invention? {
+) -> Value? {
   claim is_paid(old session.budget, session.budget)
   claim session.budget.left <= old session.budget.left
 
   puzzle = session.puzzle
-  original = puzzle.unknowns[index].original
-  is_flag = original is :flag(_)
+  is_flag = puzzle.unknowns[index].kind is :bool
   edit source = sources.known.get_or_insert_by((is_flag, copy needs), () => {
     source_for(puzzle, is_flag, needs, edit session.budget)
   })
 
-  var others = Set<Value>(), fresh = List<Value>(), best: Value? = none, draws = 0
-  while fresh.size < 2 and (best is none or draws < max_draws) {
+  var found = List<Value>(), draws = 0
+  while found.size < 2 and (found.is_empty() or draws < max_draws) {
     decreases session.budget.left
 
     session.budget.spend(1)
     candidate = source.draw(draws, edit session) else break
     draws += 1
-    if candidate == original or not session.is_free(draft, index, candidate) { continue }
-    if not puzzle.meets(candidate, needs) { continue }
-    others.add(candidate)
-    if not session.revives(index, candidate) { _ = fresh.push_unique(candidate) }
-    best = candidate
+    if session.is_free(draft, index, candidate) and puzzle.meets(candidate, needs) {
+      _ = found.push_unique(candidate)
+    }
   }
 
-  // Draws favor some texts, so the first to differ from the original could always be the same one.
-  best = session.rng.choice(fresh) else best
-  is_tossed = others.size == 1
-  if others.size < 2 and puzzle.meets(original, needs) and session.is_free(draft, index, original) {
-    return Invention { value: toss(others.keys() + [original], edit session.rng), is_tossed }
-  }
-
-  Invention { value: try best, is_tossed }
-}
-
-// The values are sorted first, so that even someone who knows how the coin fell can't tell which
-// was the original.
-fn toss(take values: List<Value>, edit rng: Rng) -> Value {
-  values.sort_by(value => (value is :flag(true), if value is :text(text) { text[..] } else { "" }))
-  values[rng.below(values.size)]
+  // Draws favor some texts, so the first could nearly always be the same one.
+  session.rng.choice(found)
 }
 
 // `draws` counts the earlier draws for this unknown. Returns none when there are no more to try.

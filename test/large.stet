@@ -1,4 +1,4 @@
-// Runs large records through the package, and fails unless the default budget changes every value.
+// Runs large records through the package, and fails unless the default budget invents every value.
 
 import json
 import random
@@ -10,15 +10,18 @@ fn list_of(count: Size, item: fn(Int) -> Text) -> Text {
   "[{List.filled_by(count, i => item(i)).join(",")}]"
 }
 
-fn order(line_count: Size) -> Text {
+fn order(line_count: Size, variant: Int) -> Text {
   lines = list_of(line_count, i => {
     `{"sku":"`
-      + ["ABC", "DEF", "GHI"][i % 3]
+      + [["ABC", "DEF", "GHI"], ["JKL", "MNO", "PQR"]][variant][i % 3]
       + "-{(i % 1_000).zero_pad(3)}"
-      + `","quantity":2,"price":1.25,"amount":2.50}`
+      + [
+        `","quantity":2,"price":1.25,"amount":2.50}`,
+        `","quantity":4,"price":2.00,"amount":8.00}`,
+      ][variant]
   })
 
-  `{"lines":` + lines + `,"total":` + "{line_count * 5 / 2}.00}"
+  `{"lines":` + lines + `,"total":` + "{line_count * [5, 16][variant] / 2}.00}"
 }
 
 const in_sequence = `[{"name":"a","check":{"all_of":[{"ascending":"*"},{"unique":"*"}]}}]`
@@ -26,22 +29,32 @@ const in_sequence = `[{"name":"a","check":{"all_of":[{"ascending":"*"},{"unique"
 const within_a_tenth = `[{"name":"a","at":"/*","check":{"compare":[`
   + `{"times":[{"field":""},{"number":10}]},"at_most",{"sum":"/*"}]}}]`
 
-fn changes_all(title: Str, record: Str, rules: [u8]) -> Bool {
+fn substitute_for(record: Str, rules: [u8]) -> standin.Substitute {
   var rng = random.new(1)
+  standin.substitute(json.parse(record).tree(), standin.read_rules(rules), edit rng)
+}
+
+// A few values are unchanged by chance. But variants 0 and 1 of a record differ in every value, so
+// they only get one substitute if none is kept.
+fn invents_all(title: Str, record: fn(Int) -> Text, rules: [u8]) -> Bool {
   start = Clock.monotonic()
-  made = standin.substitute(json.parse(record).tree(), standin.read_rules(rules), edit rng)
+  made = substitute_for(record(0), rules)
   unchanged = made.survivors.count(survivor => survivor.found is :unchanged)
   Console.print("{title}: {unchanged} unchanged, in {Clock.monotonic() - start}")
-  unchanged == 0 and not made.is_budget_spent
+  made.record == substitute_for(record(1), rules).record and not made.is_budget_spent
 }
 
 fn main() -> u8 {
   results = [
-    changes_all("order", order(20_000), order_rules),
-    changes_all("numbers", list_of(20_000, i => "{i}"), in_sequence),
-    changes_all("texts", list_of(20_000, i => json.quote(i.zero_pad(6))), in_sequence),
-    changes_all("unread", list_of(200_000, i => json.quote("{i}")), "[]"),
-    changes_all("share", list_of(2_000, i => "{i}"), within_a_tenth),
+    invents_all("order", variant => order(20_000, variant), order_rules),
+    invents_all("numbers", variant => list_of(20_000, i => "{i + variant}"), in_sequence),
+    invents_all(
+      "texts",
+      variant => list_of(20_000, i => json.quote((i + variant).zero_pad(6))),
+      in_sequence,
+    ),
+    invents_all("unread", variant => list_of(200_000, i => json.quote("{i + variant}")), "[]"),
+    invents_all("share", variant => list_of(2_000, i => "{i + variant}"), within_a_tenth),
   ]
 
   if results.all(passed => passed) { 0 } else { 1 }

@@ -1,6 +1,12 @@
 import json
 import random
 import standin { Rule, Substitute }
+import ../model/record { Record }
+import ../rules/judge
+import ../rules/rulebook { Rulebook }
+import ../search/progress { Progress }
+import ../search/puzzle { Puzzle }
+import ../search/search
 import ./plain { look_up }
 
 pub fn tree(source: Str) -> json.Tree { json.parse(source).tree() }
@@ -28,6 +34,17 @@ pub fn substitute_for(
 // Returns the paths whose values are still in their own places.
 pub fn unchanged(made: Substitute) -> List<Text> {
   made.survivors.filter(each => each.found is :unchanged).map(each => each.path)
+}
+
+// Returns the paths whose values the search gives up on. A substitute can't tell those from the
+// ones that are unchanged by chance.
+pub fn given_up(source: Str, checks: [(Str, Str)], seed: Int) -> List<Text> {
+  (record, book) = (Record.of(tree(source)), Rulebook.parse(rules_of(checks)))
+  puzzle = Puzzle(record, judge.examine(record, book), book.catalog)
+  var rng = random.new(seed)
+  searched = search.solve_all(puzzle, Progress(record, puzzle), standin.default_budget, edit rng)
+  nodes = searched.progress.kept.keys().flat_map(index => puzzle.unknowns[index].nodes)
+  nodes.sorted().map(node => record.path(node))
 }
 
 // Returns the substitute's value at a path such as lines/0/price.

@@ -1,4 +1,4 @@
-import ./helpers { substitute_for, unchanged, value_at }
+import ./helpers { given_up, substitute_for, unchanged, value_at }
 
 const line_adds_up = `{"compare":[{"times":[{"field":"0"},{"field":"1"}]},"equal",{"field":"2"}]}`
 
@@ -55,23 +55,22 @@ test "a tax that's rounded to the cent" {
   expect unchanged(made).is_empty()
 }
 
-test "shares that have to come to 100 all change" {
+test "shares that have to come to 100 are all invented" {
   adds_up = sum_is("*", "equal", `{"number":100}`)
   checks = [("", adds_up[..]), ("/*", `{"at_least":1}`)]
-  expect unchanged(substitute_for("[1, 1, 1, 2, 5, 10, 30, 50]", checks, each(0..10))).is_empty()
+  expect given_up("[1, 1, 1, 2, 5, 10, 30, 50]", checks, each(0..10)).is_empty()
 }
 
 test "many lines share a tight limit" {
   fits = sum_is("*/2", "at_most", `{"number":3000}`)
   checks = [("/*", line_adds_up), ("", fits[..]), ("/*/*", `{"greater_than":0}`)]
-  made = substitute_for(rows(100, _ => "[1, 9.99, 9.99]"), checks, each(0..3))
-  expect unchanged(made).is_empty()
+  expect given_up(rows(100, _ => "[1, 9.99, 9.99]"), checks, each(0..3)).is_empty()
 }
 
 test "small quantities share a tight limit" {
   fits = sum_is("*", "at_most", `{"number":300}`)
   checks = [("", fits[..]), ("/*", `{"all_of":[{"at_least":1},{"at_most":10}]}`)]
-  expect unchanged(substitute_for(rows(100, _ => "1"), checks, each(0..3))).size < 5
+  expect given_up(rows(100, _ => "1"), checks, each(0..3)).is_empty()
 }
 
 test "a long run of distinct numbers stays in order" {
@@ -135,14 +134,13 @@ test "a date that also has to match a pattern changes" {
 
 test "each number stays within a tenth of the sum that it's part of" {
   check = `{"compare":[{"times":[{"field":""},{"number":10}]},"at_most",{"sum":"/*"}]}`
-  made = substitute_for(rows(30, i => "{i + 1}"), [("/*", check)], each(0..3))
-  expect unchanged(made).is_empty()
+  expect given_up(rows(30, i => "{i + 1}"), [("/*", check)], each(0..3)).is_empty()
 }
 
-test "products that have to come to a fixed total all change" {
+test "products that have to come to a fixed total are all invented" {
   adds_up = sum_is("*/2", "equal", `{"number":100}`)
   checks = [("/*", line_adds_up), ("", adds_up[..]), ("/*/*", `{"greater_than":0}`)]
-  expect unchanged(substitute_for(rows(10, _ => "[2, 5.00, 10.00]"), checks, each(0..3))).is_empty()
+  expect given_up(rows(10, _ => "[2, 5.00, 10.00]"), checks, each(0..3)).is_empty()
 }
 
 test "what the search can't find is kept and listed, and the rest changes around it" {
@@ -160,7 +158,7 @@ test "a hard group spends the budget only after the easy ones are solved" {
 }
 
 test "a budget that runs out while improving a solution keeps that solution" {
-  // One number in each pair has to be zero, so no attempt changes them all.
+  // One number in each pair has to be zero, so every attempt is rated as predictable.
   one_sided = `{"compare":[{"times":[{"field":"0"},{"field":"1"}]},"equal",{"number":0}]}`
   balanced = sum_is("*/0", "equal", `{"sum":"*/1"}`)
   checks = [("/*", one_sided), ("", balanced[..]), ("/*/*", `{"at_least":0}`)]
@@ -173,5 +171,5 @@ test "numbers and dates that are tied together each take what suits them from on
   listed = `{"one_of":[1, 2, 3, 0.5, 1.5, 2.5, "1970-02-01", "1970-03-01", "1970-04-01"]}`
   below = `{"compare":[{"plus":[{"field":"0"},{"field":"1"}]},"less_than",{"days":"2"}]}`
   checks = [("/*", listed), ("", below)]
-  expect unchanged(substitute_for(`[1, 0.5, "1970-02-01"]`, checks, each(0..5))).is_empty()
+  expect given_up(`[1, 0.5, "1970-02-01"]`, checks, each(0..5)).is_empty()
 }

@@ -346,8 +346,11 @@ fn parts_of(record: Tree, here: Names, check: Check) -> List<Part> {
 // Why a record passes and fails. A comparison also depends on whether what it reads is a date.
 pub fn plain_reasons(record: Tree, rules: [Rule]) -> List<Part> {
   plain_parts(record, rules).flat_map(part => {
-    is_comparison =
-      part.check is :compare(_, _, _) | :less_than(_) | :at_most(_) | :at_least(_) | :greater_than(_)
+    is_comparison = part.check is :compare(_, _, _)
+      | :less_than(_)
+      | :at_most(_)
+      | :at_least(_)
+      | :greater_than(_)
     compared = if is_comparison { read_by_check(record, part.here, part.check) } else { [] }
     compared.flat_map(place => parts_of(record, place, :date)) + [part]
   })

@@ -50,8 +50,10 @@ test "texts that several rules read still match" {
 }
 
 test "identifiers stay distinct when few are left to choose from" {
-  made = substitute_for(`["a", "b", "c"]`, [("/*", `{"pattern":"[a-f]"}`)], each(0..10))
-  expect List.filled_by(3, i => text_at(made, "{i}")).sorted() == ["d", "e", "f"]
+  (checks, seed) = ([("/*", `{"pattern":"[a-f]"}`)], each(0..10))
+  made = substitute_for(`["a", "b", "c"]`, checks, seed)
+  expect Set.of(List.filled_by(3, i => text_at(made, "{i}"))).size == 3
+  expect made.record == substitute_for(`["f", "e", "d"]`, checks, seed).record
 }
 
 test "one of two possible values isn't given away by always changing" {
