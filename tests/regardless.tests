@@ -93,3 +93,12 @@ test "a name, a price and a date are seldom unchanged" {
 
   expect counts.all((_, count) => count <= 3)
 }
+
+test "a sum that no verdict rests on doesn't show whether a text was a date" {
+  // Only a date has days, so only one of the records gets as far as the sum.
+  sum = `{"plus":[{"days":"0"},{"field":"1"}]}`
+  either = `{"any_of":["present",{"compare":[` + sum + `,"at_least",{"number":0}]}]}`
+  (checks, seed) = ([("", either[..]), ("/0", `"identifier"`)], each(0..5))
+  expect substitute_for(`["2001-02-03", 5]`, checks, seed).record
+    == substitute_for(`["unknown", 5]`, checks, seed).record
+}
