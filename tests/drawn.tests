@@ -11,7 +11,7 @@ import ./plain {
   Names, child_names, kind_name, look_up, paths_read, plain_identifiers, plain_parts, plain_reasons,
   plain_verdicts, pointer, relates, select,
 }
-import ./worlds { World, draw_crowded_world, draw_world }
+import ./worlds { World, draw_crowded_world, draw_idle_world, draw_world }
 
 fn substitute_in(world: World, seed: Int) -> Substitute {
   // Every promise has to hold when the search is cut short too.
@@ -145,9 +145,14 @@ test "what no rule reads has no effect on the substitute" (seed: Int) {
 // A substitute differs from its record in just the values that were replaced. So if it has the same
 // reasons, and those values had no effect, the same random numbers make it its own substitute.
 test "a value that's replaced has no effect on the substitute, at any budget" (seed: Int) {
-  for round in 0..10 {
-    draw = seed *% 10 +% round
-    world = if round < 7 { draw_world(draw) } else { draw_crowded_world(draw) }
+  for round in 0..20 {
+    draw = seed *% 20 +% round
+    world = match round {
+      0..=6 => draw_world(draw)
+      7..=9 => draw_crowded_world(draw)
+      else => draw_idle_world(draw)
+    }
+
     World { record, rules } = world
     shown = substitute_in(world, draw).record
     if plain_reasons(shown, rules) == plain_reasons(record, rules)

@@ -25,6 +25,14 @@ pub fn draw_world(seed: Int) -> World {
   World { record: draw_record(edit rng), rules }
 }
 
+// Every value is an identifier, and the drawn checks are in parts that no verdict rests on.
+pub fn draw_idle_world(seed: Int) -> World {
+  World { record, rules } = draw_world(seed)
+  idle = rules.map(rule => Rule { ..rule, check: :any_of([:identifier, rule.check]) })
+  marks = ["/*", "/*/*", "/*/*/*"].map(at => Rule { name: "id", at, check: :identifier })
+  World { record, rules: idle + marks }
+}
+
 // A list of identifiers with about as many values to choose from, where one often forces another.
 pub fn draw_crowded_world(seed: Int) -> World {
   var rng = random.new(seed)
