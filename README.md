@@ -78,7 +78,7 @@ A value that's missing or of the wrong type fails, so write `{"when": ["present"
 So if an id is a plain number, or no rule reads it, give it an `identifier` rule.
 
 ## What a substitute still shows
-It shows the survivors, the record's shape (names, list sizes and JSON types), the decimal places of the numbers that rules read, which identifiers match, and whatever the verdicts rest on. That includes which parts failed: each part of an `all_of`, each place of an `at` and each pair of neighbors in an `ascending` passes or fails as it did, so a validator gives the same error.
+It shows the survivors, the record's shape (names, list sizes and JSON types), the decimal places of the numbers that rules read, which values are identifiers and which of those match, whether a text that's compared is a date, and whatever the verdicts rest on. That includes which parts failed: each part of an `all_of`, each place of an `at` and each pair of neighbors in an `ascending` passes or fails as it did, so a validator gives the same error.
 
 Values are invented with no regard for the originals. Take two records that are alike in all that it shows, and so pass and fail for the same reasons. They get the same substitute from the same random numbers and budget, so knowing the seed tells a reader nothing more. The one exception is a value that the search gives up on, or has no budget for. That's kept and listed, and others may depend on it.
 

@@ -32,10 +32,11 @@ pub data Puzzle {
 }
 
 pub fn Puzzle.new(record: Record, findings: Findings, catalog: Catalog) -> Puzzle {
+  operands = used_operands(findings)
   var puzzle = Puzzle {
     steps: findings.steps,
     catalog,
-    longest_constant: longest_constant(findings, catalog),
+    longest_constant: longest_constant(operands, catalog),
   }
 
   puzzle.add_unknowns(record, findings)
@@ -43,17 +44,27 @@ pub fn Puzzle.new(record: Record, findings: Findings, catalog: Catalog) -> Puzzl
     if fact is :quality(node, quality, holds) { puzzle.add_need(node, Need { quality, holds }) }
   }
 
-  puzzle.add_groups(findings.facts)
+  puzzle.add_groups(findings.facts, operands)
   puzzle
 }
 
-fn longest_constant(findings: Findings, catalog: Catalog) -> Size {
-  var operands = List<Operand>(), longest = 0
-  for step in findings.steps { operands += [step.left, step.right] }
+// Returns what the facts compare, and all that it's worked out from. The other steps are from parts
+// that no verdict rests on, and would show how far the original got in those.
+fn used_operands(findings: Findings) -> List<Operand> {
+  var used = Set<Operand>()
   for fact in findings.facts {
-    if fact is :compare(left, _, right) { operands += [left, right] }
+    if fact is :compare(left, _, right) { used.extend([left, right]) }
   }
 
+  for index, step in reverse findings.steps {
+    if used.has(:step(index)) { used.extend([step.left, step.right]) }
+  }
+
+  used.keys()
+}
+
+fn longest_constant(operands: [Operand], catalog: Catalog) -> Size {
+  var longest = 0
   for operand in operands {
     if operand is :constant(number) { longest = max(longest, number.digit_count()) }
   }
@@ -91,9 +102,11 @@ fn Puzzle.add_need(edit self, node: Size, need: Need) {
 }
 
 // The graph has a vertex for each unknown, and then one for each step.
-fn Puzzle.add_groups(edit self, facts: [Fact]) {
+fn Puzzle.add_groups(edit self, facts: [Fact], operands: [Operand]) {
   var edges = List<(Int, Int)>()
-  for index, step in @steps {
+  for operand in operands {
+    :step(index) = operand else continue
+    step = @steps[index]
     for part in @vertices([step.left, step.right]) { edges.push((@unknowns.size + index, part)) }
   }
 
@@ -110,6 +123,8 @@ fn Puzzle.add_groups(edit self, facts: [Fact]) {
       groups[components.labels[vertex]].links.push(fact)
     }
   }
+
+  groups.retain(group => not group.unknowns.is_empty())
 
   // The small ones go first, so that one hard group can't spend the budget of many easy ones.
   groups.sort_by_int(group => group.unknowns.size)
