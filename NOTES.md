@@ -21,7 +21,7 @@
 - A null, an empty list and an empty object can't change, and are always listed.
 - A bool or a null is a survivor only at its own path. A text or a number is one wherever it shows up whole, and a text that writes out a number counts as that number, so 12.5, 12.50 and "12.50" are alike. A number of over 1,000 digits has to be written the same way. A value inside a longer text isn't listed.
 - As identifiers, 1 and 1.0 match, but 1 and "1" don't.
-- If an identifier has to be kept, and its value was invented for another, that one's group is solved again. If no budget is left for that, the group is kept too.
+- If an identifier needs or has to keep a value that was invented for another, that one's group is solved again. If no budget is left for that, the group is kept too.
 - A number that a rule reads gets no more decimal places than it was written with, and is written without an exponent.
 - A text that no rule reads becomes ten lower-case letters, a number becomes a whole one of four digits, and a bool is a coin toss.
 - Values that rules tie together are solved as a group, smallest first. If the budget runs out before a group has a solution, all of it is kept.

@@ -2,7 +2,7 @@
 //
 // This hides the originals from the search, which can only see one by keeping it for good. So
 // nothing that it invents can depend on an original that's replaced. That means that it may invent
-// an identifier that another one later has to keep. The group that invented it is then undone.
+// an identifier that another one later needs. The group that invented it is then undone.
 
 import ../model/record { Record, Value }
 import ./puzzle { Puzzle }
@@ -37,7 +37,7 @@ pub fn Progress.is_invented(self, identifier: Value) -> Bool { @inventors.has(id
 // Returns a group that the caller has to solve or keep.
 pub fn Progress.next_group(edit self) -> Size? { @unsolved.pop() }
 
-// Takes a value for each of the group's unknowns.
+// Takes a value for each of the group's unknowns, and undoes any other group that has one of them.
 pub fn Progress.solve(edit self, puzzle: Puzzle, group: Size, values: Map<Size, Value>) {
   for index, value in values {
     if @kept.has(index) { continue }

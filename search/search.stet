@@ -12,6 +12,10 @@ import ./work { is_paid, steps_taken }
 
 const max_attempts = 10
 
+// Groups could take one identifier from each other for ever, so one may only do that until this
+// many of its unknowns have been solved again.
+const max_redone = 1_000
+
 pub data Searched { progress: Progress, is_finished: Bool }
 
 // If the budget runs out, the groups that are left keep their original values.
@@ -20,7 +24,7 @@ pub fn solve_all(puzzle: Puzzle, take progress: Progress, budget: Size, edit rng
   claim terminates
   claim if result.is_finished { Budget.spend never failed }
 
-  var sources = Sources {}
+  var sources = Sources {}, redone = Map<Size, Int>()
   var session = Session { puzzle, rng: random.new(rng.next()), budget: Budget(budget), progress }
 
   spec start = session.budget
@@ -28,7 +32,9 @@ pub fn solve_all(puzzle: Puzzle, take progress: Progress, budget: Size, edit rng
     invariant is_paid(start, session.budget)
     decreases session.budget.left
 
-    draft = solve(edit session, edit sources, puzzle.groups[group]) catch Spent(_) {
+    may_displace = redone.get_or_insert(group, 0) < max_redone
+    redone[group] += puzzle.groups[group].unknowns.size
+    draft = solve(edit session, edit sources, puzzle.groups[group], may_displace) catch Spent(_) {
       for index in puzzle.groups[group].unknowns { session.progress.keep(puzzle, index) }
       session.progress.keep_unsolved(puzzle)
       break
@@ -42,7 +48,7 @@ pub fn solve_all(puzzle: Puzzle, take progress: Progress, budget: Size, edit rng
 
 // Whatever gets stuck is pinned to its original value, and the rest is solved around it. The
 // original record is a solution, so this ends, at worst with everything pinned.
-fn solve(edit session: Session, edit sources: Sources, group: Group) -> Draft {
+fn solve(edit session: Session, edit sources: Sources, group: Group, may_displace: Bool) -> Draft {
   claim is_paid(old session.budget, session.budget)
   claim if succeeds { session.budget.left < old session.budget.left }
 
@@ -52,7 +58,16 @@ fn solve(edit session: Session, edit sources: Sources, group: Group) -> Draft {
     decreases session.budget.left
 
     session.budget.spend(1)
-    draft = best_draft(edit session, edit sources, group)
+    var draft = best_draft(edit session, edit sources, group)
+
+    // Other groups may have taken all the values that an identifier could have. They can move.
+    if may_displace
+        and missing_from(draft, group).any(index => session.puzzle.unknowns[index].is_identifier) {
+      session.is_displacing = true
+      draft = best_draft(edit session, edit sources, group)
+      session.is_displacing = false
+    }
+
     stuck = missing_from(draft, group)
     if stuck.is_empty() { return draft }
 

@@ -6,7 +6,13 @@ import ./budget { Budget }
 import ./puzzle { Puzzle }
 import ./progress { Progress }
 
-pub data Session { puzzle: read Puzzle, rng: Rng, budget: Budget, progress: Progress }
+pub data Session {
+  puzzle: read Puzzle,
+  rng: Rng,
+  budget: Budget,
+  progress: Progress,
+  is_displacing: Bool = false,  // The identifiers that other groups have invented count as free.
+}
 
 // One attempt at a group.
 pub data Draft {
@@ -20,7 +26,8 @@ pub data Draft {
 // Returns whether an unknown can have this value without matching an identifier that it didn't.
 pub fn Session.is_free(self, draft: Draft, index: Size, value: Value) -> Bool {
   if not @puzzle.unknowns[index].is_identifier { return true }
-  not (draft.claimed.has(value) or @progress.is_kept(value) or @progress.is_invented(value))
+  if draft.claimed.has(value) or @progress.is_kept(value) { return false }
+  @is_displacing or not @progress.is_invented(value)
 }
 
 // Returns whether the value is free, and meets the unknown's own needs.

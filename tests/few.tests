@@ -3,7 +3,7 @@
 
 import json
 import random
-import ./helpers { substitute_for, value_at }
+import ./helpers { given_up, substitute_for, value_at }
 
 // No value should come up more than half the time, and the rest is room for chance.
 fn expect_no_giveaway(record: Str, checks: [(Str, Str)], path: Str) {
@@ -96,4 +96,24 @@ test "either of two possible values gets the same substitute from the same seed"
   checks = [("/0", check), ("/1", `"present"`), ("", tie)]
   made = [first, second].map(value => substitute_for("[{value}, \"ñandú\"]", checks, seed).record)
   expect made[0] == made[1]
+}
+
+test "identifiers aren't given up on because others have taken their values" (seed: Int) {
+  // Each has a list of its own, with its original and some of the others'.
+  var rng = random.new(seed)
+  quote = rng.choice(["", `"`]) else ""
+  values = List.filled_by(rng.between(2, 6), i => "{quote}{i}{quote}")
+  var checks: List<(Text, Text)> = [("/*", `"identifier"`)]
+  for i, value in values {
+    allowed = values.filter(other => other == value or rng.chance(0.5))
+    checks.push(("/{i}", `{"one_of":[` + allowed.join(",") + "]}"))
+  }
+
+  record = "[{values.join(",")}]"
+  expect given_up(record, checks.map(((at, check)) => (at[..], check[..])), seed).is_empty()
+}
+
+test "identifiers can use every value that there is" {
+  record = json.encode(List.filled_by(1_000, i => i.zero_pad(3)))
+  expect given_up(record, [("/*", `{"pattern":"[0-9]{3}"}`)], each(0..10)).is_empty()
 }
