@@ -43,7 +43,7 @@ pub fn fill(edit session: Session, edit sources: Sources, edit draft: Draft, gro
   }
 
   pool.sort()
-  for position, index in pending {
+  for position, index in dealing_order(puzzle, pending, pool, floors, ceilings) {
     invariant is_paid(old session.budget, session.budget)
 
     unknown = puzzle.unknowns[index]
@@ -70,6 +70,37 @@ pub fn fill(edit session: Session, edit sources: Sources, edit draft: Draft, gro
 
     draft.set(puzzle, index, value else continue)
   }
+}
+
+// Where a list goes down, its runs can be dealt in many orders. So each text in the pool goes to
+// the unknown with the lowest ceiling, of those whose floor it's above. That still suits every
+// pair, since limits never fall along one, and ties keep their order in `pending`.
+fn dealing_order(
+  puzzle: Puzzle,
+  pending: [Size],
+  pool: [Text],
+  floors: Map<Size, Text>,
+  ceilings: Map<Size, Text>,
+) -> List<Size> {
+  by_ceiling = pending.sorted_by(index => {
+    ceiling = all_limits(puzzle, ceilings, index, :ceiling).min()
+    (ceiling is none, ceiling else "")
+  })
+
+  floor_at = by_ceiling.map(index => all_limits(puzzle, floors, index, :floor).max() else "")
+  by_floor = List.filled_by(pending.size, rank => rank).sorted_by(rank => floor_at[rank][..])
+  var order = List<Size>(), open = Heap<Int>()
+  for rank in by_floor {
+    while pool.get(order.size) is some(text) and text <= floor_at[rank] {
+      decreases open.size
+
+      order.push(by_ceiling[open.pop((a, b) => a < b) else break])
+    }
+
+    open.push(rank, (a, b) => a < b)
+  }
+
+  order + open.into_list().sorted().map(rank => by_ceiling[rank])
 }
 
 // Dates are chosen with no regard for the other texts that they're compared with.
@@ -114,15 +145,21 @@ fn limits(
   for index in order {
     var texts = List<Text>()
     for neighbor in neighbors[index] {
-      if found.get(neighbor) is some(text) { texts.push(text) }
       if draft.values.get(neighbor) is some(value) { texts.push(text_of(value)) }
-      texts += puzzle.unknowns[neighbor].needs.filter_map(need => limit_of(need, side))
+      texts += all_limits(puzzle, found, neighbor, side)
     }
 
     found[index] = (if side is :floor { texts.max() } else { texts.min() }) else continue
   }
 
   found
+}
+
+// Returns an unknown's own limits on one side, and any that `found` has for it.
+fn all_limits(puzzle: Puzzle, found: Map<Size, Text>, index: Size, side: Side) -> List<Text> {
+  var texts = puzzle.unknowns[index].needs.filter_map(need => limit_of(need, side))
+  if found.get(index) is some(text) { texts.push(text) }
+  texts
 }
 
 fn limit_of(need: Need, side: Side) -> Text? {

@@ -1,5 +1,7 @@
+import json
+import random
 import standin
-import ./helpers { substitute_for, unchanged, value_at }
+import ./helpers { given_up, substitute_for, unchanged, value_at }
 
 fn text_at(made: standin.Substitute, path: Str) -> Text {
   value_at(made, path).as_text() else panic("{path} isn't a text")
@@ -104,6 +106,19 @@ test "a long list of codes stays in order" {
     ("/499", `{"less_than":"3"}`),
   ]
   expect unchanged(substitute_for("[{codes}]", checks, each(0..3))).is_empty()
+}
+
+test "a long list of codes that goes down in places stays within its limits" (seed: Int) {
+  var rng = random.new(seed)
+  var codes = List.filled_by(100, i => (i * 9_973).zero_pad(6))
+  for _ in 0..3 { codes.swap(rng.below(100), rng.below(100)) }
+  var checks: List<(Text, Text)> = [("", `{"ascending":"*"}`), ("/*", `{"pattern":"[0-9]{6}"}`)]
+  for _ in 0..3 {
+    checks.push(("/{rng.below(100)}", `{"less_than":"` + "{rng.between(1, 9)}\"}"))
+  }
+
+  written = checks.map(((at, check)) => (at[..], check[..]))
+  expect given_up(json.encode(codes), written, seed).is_empty()
 }
 
 test "ordered texts change around one that can't" {
