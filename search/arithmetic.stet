@@ -64,8 +64,12 @@ pub fn Arithmetic.new(puzzle: Puzzle, group: Group, pinned: Map<Size, Value>) ->
     if puzzle.unknowns[index].is_numeric() { builder.add_unknown(index, pinned.get(index), digits) }
   }
 
+  has_dates = not builder.by_unknown.is_empty()
   for link in group.links {
     if link is :compare(left, relation, right) { builder.add_comparison(left, relation, right) }
+    if link is :precedes(first, second) and has_dates {
+      builder.add_order(puzzle.unknown_at[first], puzzle.unknown_at[second], pinned)
+    }
   }
 
   builder.built
@@ -120,6 +124,26 @@ fn day_bounds(unknown: Unknown) -> Bounds {
   }
 
   Bounds { low: Integer.from_int(first_day + start), high: Integer.from_int(first_day + end - 1) }
+}
+
+// Dates have to stay in order across the other texts that are between them, and with those that are
+// kept. So such a text gets a cell too, for the last day that doesn't sort after it.
+fn Builder.add_order(edit self, first: Size, second: Size, pinned: Map<Size, Value>) {
+  for index in [first, second] {
+    if @by_unknown.has(index) { continue }
+    bounds = if pinned.get(index) is some(:text(kept)) {
+      days = day_count.partition_point(n => date_text(first_day + n) <= kept)
+      Bounds.only(Integer.from_int(first_day + days - 1))
+    } else {
+      Bounds { low, high } = day_bounds(@puzzle.unknowns[index])
+      Bounds { low: low.sub_int(1), high }
+    }
+
+    @by_unknown[index] = Scaled { cell: @built.network.add_cell(bounds), places: 0 }
+  }
+
+  gap = if @puzzle.unknowns[second].is_numeric() { 1 } else { 0 }
+  @built.network.constrain(:at_most(@by_unknown[first].cell, @by_unknown[second].cell, gap))
 }
 
 fn Builder.add_comparison(edit self, left: Operand, relation: Relation, right: Operand) {

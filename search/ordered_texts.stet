@@ -24,7 +24,6 @@ pub fn fill(edit session: Session, edit sources: Sources, edit draft: Draft, gro
     (puzzle.unknown_at[first], puzzle.unknown_at[second])
   })
 
-  drop_misplaced_dates(session.progress.kept, edit draft, pairs)
   ordering = ordering_of(group, pairs)
   floors = limits(puzzle, draft, ordering.sorted, ordering.below, :floor)
   ceilings = limits(puzzle, draft, ordering.sorted.reversed(), ordering.above, :ceiling)
@@ -101,20 +100,6 @@ fn dealing_order(
   }
 
   order + open.into_list().sorted().map(rank => by_ceiling[rank])
-}
-
-// Dates are chosen with no regard for the other texts that they're compared with.
-fn drop_misplaced_dates(kept: Map<Size, Value>, edit draft: Draft, pairs: [(Size, Size)]) {
-  for (first, second) in pairs {
-    if text_of(draft.values.get(first) else continue)
-        < text_of(draft.values.get(second) else continue) {
-      continue
-    }
-
-    for index in [first, second] {
-      if not kept.has(index) { _ = draft.values.swap_remove(index) }
-    }
-  }
 }
 
 fn ordering_of(group: Group, pairs: [(Size, Size)]) -> Ordering {

@@ -142,3 +142,10 @@ test "a text that isn't a date stays between two that are" {
   made = substitute_for(`["2023-01-05", "2023-02-29", "2023-03-01"]`, checks, each(0..5))
   expect unchanged(made).is_empty()
 }
+
+test "dates that go down in places stay in order around several texts that aren't dates" {
+  var dates = List.filled_by(30, i => "{1970 + i}-02-{if i % 6 == 3 { 30 } else { 28 }}")
+  dates.swap(0, 1)
+  checks = [("", `{"ascending":"*"}`), ("/*", `"date"`)]
+  expect given_up(json.encode(dates), checks, each(0..10)).is_empty()
+}
