@@ -103,5 +103,6 @@ The proofs start from the record as it's been read into values, and from the rul
 - What each check means, and exactly which values are identifiers. Both are compared with a separate, plain implementation on drawn records and rules, which also test the verdicts, failing parts, matches, survivors and unread fields of their substitutes.
 - That a value keeps its JSON type.
 - That a value that's replaced has no effect on the substitute. The search is never given the record, and can only see an original by keeping it (search/progress.stet).
+- That a text, a price or a date with thousands of possible values is unchanged in no more than about 1 run of 100.
 - That time and memory grow in step with the record when a rule on each line looks at all the lines, and memory does when many values are on one long list.
 - That the search seldom gives up. It may miss a solution that exists, and then keeps and lists the original.

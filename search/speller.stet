@@ -51,6 +51,9 @@ pub type Speller {
   dead_ends: Set<(Size, Size)> = Set(),  // A junction, and the length that it was reached at.
 }
 
+// `chance` is about how likely a draw is to give this text.
+pub data Spelled { text: Text, chance: F64 }
+
 // A walk ends before this length only if it has to, since short texts often collide.
 const usual_min_length = 6
 const ending_weight = 16
@@ -69,12 +72,12 @@ pub fn Speller.new(take spelling: Spelling) -> Speller {
 
 // Returns none if there's no such text. A draw that isn't `is_plain` gives odd characters and short
 // texts an equal chance, for when the plain ones have run out.
-pub fn Speller.draw(edit self, is_plain: Bool, edit rng: Rng, edit budget: Budget) -> Text? {
+pub fn Speller.draw(edit self, is_plain: Bool, edit rng: Rng, edit budget: Budget) -> Spelled? {
   claim is_paid(old budget, budget)
   claim budget.left <= old budget.left
 
-  var text = "", trail: List<Size> = [0]
-  while trail.last() is some(here) {
+  var text = "", trail: List<(Size, F64)> = [(0, 1.0)]
+  while trail.last() is some((here, chance_so_far)) {
     invariant is_paid(old budget, budget)  // The prover can find this, but slowly.
     decreases budget.left
 
@@ -95,9 +98,11 @@ pub fn Speller.draw(edit self, is_plain: Bool, edit rng: Rng, edit budget: Budge
       weights.push(if is_plain and length < usual_min_length { 0 } else { ending_weight })
     }
 
-    move = moves.get(draw_weighted(weights, edit rng)) else return text
+    chosen = draw_weighted(weights, edit rng)
+    chance = chance_so_far * F64(max(weights[chosen], 1)) / F64(max(weights.sum(), 1))
+    move = moves.get(chosen) else return Spelled { text, chance }
     text.push_char(draw_char(move.ranges, edit rng))
-    trail.push(move.target)
+    trail.push((move.target, chance / F64(move.ranges.sum(range => width(range)))))
   }
 
   none

@@ -8,7 +8,7 @@ fn spelling_of(patterns: [(Str, Bool)]) -> Spelling {
 fn draws(spelling: Spelling, is_plain: Bool = true) -> List<Text> {
   var speller = Speller(spelling), rng = random.new(1), budget = Budget(10_000_000)
   texts = List.filled_by(200, _ => speller.draw(is_plain, edit rng, edit budget))
-  Set.of(texts.filter_map(text => text)).keys().sorted()
+  Set.of(texts.filter_map(drawn => drawn?.text)).keys().sorted()
 }
 
 test "a text with no rules is a fresh word" {

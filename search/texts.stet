@@ -13,6 +13,14 @@ import ./work { is_paid }
 // A check digit lets one draw in ten through, so this many all but never miss.
 const max_draws = 240
 
+// A walk through a pattern favors its short branches, such as "none" in none|\d{6}. So a text is
+// only taken at once if it's this unlikely. Otherwise one is picked evenly from up to
+// `max_favored`.
+const unlikely = 0.002
+const max_favored = 40
+
+data Candidate { value: Value, is_favored: Bool }
+
 // Where candidates come from. They still have to be tested against the needs.
 type Source = choices(List<Value>) | spelled(Speller)
 
@@ -52,32 +60,32 @@ pub fn invent(
     source_for(puzzle, is_flag, needs, edit session.budget)
   })
 
-  var found = List<Value>(), draws = 0
-  while found.size < 2 and (found.is_empty() or draws < max_draws) {
+  var favored = List<Value>(), draws = 0
+  while favored.size < max_favored {
     decreases session.budget.left
 
     session.budget.spend(1)
-    candidate = source.draw(draws, edit session) else break
+    Candidate { value, is_favored } = source.draw(draws, edit session) else break
     draws += 1
-    if session.is_free(draft, index, candidate) and puzzle.meets(candidate, needs) {
-      _ = found.push_unique(candidate)
-    }
+    if not (session.is_free(draft, index, value) and puzzle.meets(value, needs)) { continue }
+    if not is_favored { return value }
+    _ = favored.push_unique(value)
   }
 
-  // Draws favor some texts, so the first could nearly always be the same one.
-  session.rng.choice(found)
+  session.rng.choice(favored)
 }
 
 // `draws` counts the earlier draws for this unknown. Returns none when there are no more to try.
-fn Source.draw(edit self, draws: Size, edit session: Session) -> Value? {
+fn Source.draw(edit self, draws: Size, edit session: Session) -> Candidate? {
   match edit self {
     :choices(values) => {
       if draws >= values.size { return none }
-      draw_choice(edit values, draws, edit session.rng)
+      Candidate { value: draw_choice(edit values, draws, edit session.rng), is_favored: false }
     }
     :spelled(speller) => {
       if draws >= max_draws { return none }
-      :text(try speller.draw(draws < max_draws / 2, edit session.rng, edit session.budget))
+      drawn = try speller.draw(draws < max_draws / 2, edit session.rng, edit session.budget)
+      Candidate { value: :text(drawn.text), is_favored: drawn.chance > unlikely }
     }
   }
 }

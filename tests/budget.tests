@@ -17,13 +17,13 @@ fn expect_cost(record: Str, checks: [(Str, Str)], steps: Size) {
 }
 
 test "each text that's tried is paid for" {
-  // Only the original is on both lists, so each row tries all 100.
+  // Only the original is on both lists, so each row tries half of the 100 on average.
   checks = [("/*", one_of(100, i => json.quote("{i}"))[..]), ("/*", `{"one_of":["7"]}`)]
-  expect_cost(list_of(50, _ => `"7"`), checks, 5_000)
+  expect_cost(list_of(50, _ => `"7"`), checks, 2_000)
 }
 
 test "each character that's drawn is paid for" {
-  expect_cost("[{json.quote("x".repeat(3_000))}]", [("/0", `{"min_length":3000}`)], 6_000)
+  expect_cost("[{json.quote("x".repeat(3_000))}]", [("/0", `{"min_length":3000}`)], 3_000)
 }
 
 test "a list of numbers is paid for by each number that's on it" {
