@@ -45,7 +45,7 @@ pub fn Bounds.nearest(self, target: Int) -> Integer {
 
 pub fn is_less(a: Integer, b: Integer) -> Bool { a.compare(b) < 0 }
 
-fn least(a: Integer, b: Integer) -> Integer {
+pub fn least(a: Integer, b: Integer) -> Integer {
   if is_less(a, b) { a } else { b }
 }
 

@@ -6,7 +6,7 @@ import random { Rng }
 import ../model/exact { power_of_ten }
 import ../model/record { Value }
 import ./arithmetic { Arithmetic, Variable, value_from }
-import ./network { Bounds, Cell, Network, floor_div, is_less, overlap, within }
+import ./network { Bounds, Cell, Network, floor_div, is_less, least, overlap, within }
 import ./puzzle { Group, Puzzle, Unknown }
 import ./session { Draft, Session }
 import ./work { is_paid }
@@ -21,6 +21,9 @@ const max_trials = 60
 
 // Bounds that are closer than this allow so few values that none is favored.
 const few_values = 16
+
+// Any one of this many values comes up in well under 1 draw of 100.
+const many_values = 200
 
 const modest_draws = 24
 const year_2000 = 10_957
@@ -194,10 +197,11 @@ fn draw(
   start = bounds.nearest(if is_date { year_2000 } else { 1 })
 
   upward = overlap(bounds, Bounds { low: start, high: start.add(reach) })
-
   has_few = is_less(bounds.width(), Integer.from_int(few_values))
   if draws < modest_draws and not has_few and is_less(Integer.from_int(1), upward.width()) {
-    return draw_within(upward, edit rng)
+    // A limit just above the start would leave so few values that each came up too often.
+    low = least(start, upward.high.sub(least(reach, Integer.from_int(many_values))))
+    return draw_within(overlap(bounds, Bounds { low, high: upward.high }), edit rng)
   }
 
   draw_within(overlap(bounds, Bounds { low: start.sub(reach), high: upward.high }), edit rng)

@@ -11,7 +11,7 @@ fn rows(count: Size, row: fn(Int) -> Text) -> Text {
   "[{List.filled_by(count, i => row(i)).join(",")}]"
 }
 
-test "numbers change, whether they pass or fail" {
+test "numbers are invented, whether they pass or fail" {
   check = each(
     `"present"`,
     `{"at_least":18}`,
@@ -22,8 +22,8 @@ test "numbers change, whether they pass or fail" {
     `{"compare":[{"field":""},"not_equal",{"number":3}]}`,
   )
 
-  made = substitute_for(`[17, -4, 0.25, 1e70, 0.30000000000000004]`, [("/*", check)], each(0..5))
-  expect unchanged(made).is_empty()
+  record = `[17, -4, 0.25, 1e70, 0.30000000000000004]`
+  expect given_up(record, [("/*", check)], each(0..5)).is_empty()
 }
 
 test "a number keeps its decimal places" {

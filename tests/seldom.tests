@@ -27,3 +27,34 @@ test "a short text among long ones isn't favored" {
 
   expect_no_favorite(record, [("/0", check)])
 }
+
+test "a price or a date isn't favored for being just under its limit" {
+  (record, check) = each(
+    ("[0.10]", `{"at_most":0.2}`),
+    ("[5]", `{"at_most":10}`),
+    (`["2000-01-05"]`, `{"less_than":"2000-01-10"}`),
+  )
+
+  expect_no_favorite(record, [("/0", check)])
+}
+
+fn list_of(count: Size, item: fn(Int) -> Text) -> Text {
+  "[{List.filled_by(count, i => item(i)).join(",")}]"
+}
+
+test "no price or date is favored in a list that's in order" {
+  (record, lowest) = each(
+    (list_of(30, i => "{i}.00"), "0"),
+    (list_of(5, i => "{i}"), "0"),
+    (list_of(30, i => json.quote("{2020 + i}-01-01")), `"2020"`),
+  )
+
+  limit = each(`"present"`, `{"at_least":` + lowest + "}")
+  expect_no_favorite(record, [("", `{"ascending":"*"}`), ("/*", limit[..])])
+}
+
+test "no price is favored when the prices share a tight total" {
+  (relation, total) = each(("at_most", "300"), ("equal", "300"))
+  adds_up = `{"compare":[{"sum":"*"},"` + relation + `",{"number":` + total + "}]}"
+  expect_no_favorite(list_of(30, _ => "10.00"), [("", adds_up[..]), ("/*", `{"at_least":0}`)])
+}
