@@ -115,6 +115,16 @@ pub fn Network.fix(edit self, cell: Cell, value: Integer, edit budget: Budget) -
   @propagate(edit budget)
 }
 
+// Returns the cells that are added to others, each before any that it's the sum of.
+pub fn Network.terms(self) -> List<Cell> {
+  var cells = List<Cell>()
+  for _, constraint in reverse @constraints {
+    if constraint is :sum(a, b, _) { cells += [a, b] }
+  }
+
+  cells
+}
+
 pub fn Network.mark(self) -> Size { @trail.size }
 
 pub fn Network.fixed_since(self, mark: Size) -> List<Cell> {

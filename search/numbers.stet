@@ -13,7 +13,8 @@ import ./work { is_paid }
 
 // How far apart values are drawn in each attempt, in tenths. Wide draws look best, but in a sum
 // with a limit the first few would use it all up.
-const spreads: List<Int> = [2_000, 200, 30, 3, 1_000_000, 500]
+const spreads: List<Int> = [2_000, 2_000, 200, 30, 3, 1_000_000, 500]
+const sharing_attempt = 1
 
 // For one variable: the values to draw, and those to try in the network.
 const max_draws = 400
@@ -28,8 +29,8 @@ const many_values = 200
 const modest_draws = 24
 const year_2000 = 10_957
 
-// The network has settled, and each attempt leaves it so. `room` has each cell's bounds then.
-pub type Numbers { network: Network, variables: Map<Cell, Variable>, room: List<Bounds> }
+// The network has settled, and each attempt leaves it so. `room` has each variable's bounds then.
+pub type Numbers { network: Network, variables: Map<Cell, Variable>, room: Map<Cell, Bounds> }
 
 // The values that follow from one choice, and what they add to a draft's `predictability`.
 data Outcome { values: List<(Size, Value)> = [], predictability: Int = 0 }
@@ -48,7 +49,8 @@ pub fn Numbers.prepare(edit session: Session, group: Group, pinned: Draft) -> Nu
 
   var built = Arithmetic(session.puzzle, group, pinned.values)
   if not built.network.settle(edit session.budget) { return none }
-  Numbers { room: built.network.bounds, network: built.network, variables: built.variables }
+  room = Map.of(built.variables.keys(), cell => (cell, built.network.bounds[cell]))
+  Numbers { network: built.network, variables: built.variables, room }
 }
 
 // Adds as many values to the draft as it can. The unknowns in `urgent` are chosen early.
@@ -71,6 +73,7 @@ pub fn Numbers.fill(
   session.rng.shuffle(edit order)
   order.sort_by(variable => @priority(variable, attempt, urgent))
   start = @network.mark()
+  if attempt == sharing_attempt { @share_out_sums(edit session, edit draft) }
   for variable in order {
     if @network.bounds[variable.cell].is_fixed() { continue }
     outcome = @choose(edit session, draft, variable, spreads[attempt % spreads.size]) else continue
@@ -79,6 +82,36 @@ pub fn Numbers.fill(
   }
 
   @network.undo(start)
+}
+
+// Splits each sum that has limits about evenly, from the top down. Its terms then can't use
+// up each other's room, whichever end of their own limits they have to be near.
+fn Numbers.share_out_sums(edit self, edit session: Session, edit draft: Draft) {
+  claim is_paid(old session.budget, session.budget)
+  claim session.budget.left <= old session.budget.left
+
+  for cell in @network.terms() {
+    invariant is_paid(old session.budget, session.budget)
+
+    bounds = copy @network.bounds[cell]
+    is_limited = bounds.width().to_int() is not none
+    if @variables.has(cell) or bounds.is_fixed() or not is_limited { continue }
+
+    session.budget.spend(1)
+    quarter = floor_div(bounds.width(), Integer.from_int(4))
+    middle = Bounds { low: bounds.low.add(quarter), high: bounds.high.sub(quarter) }
+    mark = @network.mark()
+    if @network.fix(cell, draw_within(middle, edit session.rng), edit session.budget) {
+      cells = @network.fixed_since(mark)
+      if @values_of(session, draft, cells) is some(values) {
+        for (index, value) in values { draft.set(session.puzzle, index, value) }
+        draft.predictability += @nearness_to_ends(cells)
+        continue
+      }
+    }
+
+    @network.undo(mark)
+  }
 }
 
 fn Numbers.priority(self, variable: Variable, attempt: Size, urgent: Set<Size>) -> Int {
@@ -158,7 +191,11 @@ fn Numbers.predictability(self, chosen: Variable, reach: Integer, pushed: [Cell]
   // Rating what follows from one of a few values would leave only those in the middle.
   if is_less(chosen.count_within(@room[chosen.cell]), Integer.from_int(few_values)) { return 0 }
 
-  @chance(chosen, reach) + pushed.sum(cell => {
+  @chance(chosen, reach) + @nearness_to_ends(pushed)
+}
+
+fn Numbers.nearness_to_ends(self, cells: [Cell]) -> Int {
+  cells.sum(cell => {
     variable = @variables.get(cell) else return 0
     (room, units) = (@room[cell], @network.bounds[cell].low)
     below = variable.count_within(Bounds { low: room.low, high: units })

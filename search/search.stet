@@ -10,7 +10,7 @@ import ./session { Draft, Session }
 import ./texts { Sources }
 import ./work { is_paid, steps_taken }
 
-const max_attempts = 10
+const max_attempts = 11
 
 // Groups could take one identifier from each other for ever, so one may only do that until this
 // many of its unknowns have been solved again.

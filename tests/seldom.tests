@@ -54,7 +54,15 @@ test "no price or date is favored in a list that's in order" {
 }
 
 test "no price is favored when the prices share a tight total" {
-  (relation, total) = each(("at_most", "300"), ("equal", "300"))
+  (price, total, relation) = each(
+    ("10.00", "300", "at_most"),
+    ("10.00", "300", "equal"),
+    ("600.00", "18000", "equal"),
+    ("850.00", "25500", "equal"),
+    ("850.00", "25500", "at_least"),
+  )
+
   adds_up = `{"compare":[{"sum":"*"},"` + relation + `",{"number":` + total + "}]}"
-  expect_no_favorite(list_of(30, _ => "10.00"), [("", adds_up[..]), ("/*", `{"at_least":0}`)])
+  checks = [("", adds_up[..]), ("/*", `{"all_of":[{"at_least":0},{"at_most":1000}]}`)]
+  expect_no_favorite(list_of(30, _ => price), checks)
 }
