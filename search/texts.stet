@@ -25,7 +25,9 @@ data Candidate { value: Value, is_favored: Bool }
 type Source = choices(List<Value>) | spelled(Speller)
 
 // The rows of a list have the same needs, so they share a source.
-pub data Sources { known: Map<(Bool, List<Need>), Source> = Map() }
+pub data Sources { known: Map<Demand, Source> = Map() }
+
+data Demand { is_flag: Bool, is_identifier: Bool, needs: List<Need> }
 
 // Adds as many of the group's texts and flags to the draft as it can.
 pub fn fill(edit session: Session, edit sources: Sources, edit draft: Draft, group: Group) {
@@ -55,8 +57,10 @@ pub fn invent(
   claim session.budget.left <= old session.budget.left
 
   puzzle = session.puzzle
-  is_flag = puzzle.unknowns[index].kind is :bool
-  edit source = sources.known.get_or_insert_by((is_flag, copy needs), () => {
+  unknown = puzzle.unknowns[index]
+  (is_flag, is_identifier) = (unknown.kind is :bool, unknown.is_identifier)
+  demand = Demand { is_flag, is_identifier, needs: copy needs }
+  edit source = sources.known.get_or_insert_by(demand, () => {
     source_for(puzzle, is_flag, needs, edit session.budget)
   })
 
@@ -72,6 +76,8 @@ pub fn invent(
     _ = favored.push_unique(value)
   }
 
+  // Only identifiers use their values up, so any other text can be picked from the same ones.
+  if not is_identifier and not favored.is_empty() { source = :choices(favored) }
   session.rng.choice(favored)
 }
 

@@ -56,3 +56,9 @@ test "wherever the budget runs out, the rules still hold" {
 
   expect budget > 50 and unchanged(substitute_for(record, checks, 1, budget)).is_empty()
 }
+
+test "many texts that share a few spellings only look for them once" {
+  // The list makes these no identifiers, but their verdicts rest on the pattern alone.
+  check = `{"any_of":[{"pattern":"GB|IE|FR"},{"one_of":["GB"]}]}`
+  expect_cost(list_of(1_000, _ => `"GB"`), [("/*", check)], 4_000)
+}
