@@ -98,10 +98,8 @@ fn Numbers.share_out_sums(edit self, edit session: Session, edit draft: Draft) {
     if @variables.has(cell) or bounds.is_fixed() or not is_limited { continue }
 
     session.budget.spend(1)
-    quarter = floor_div(bounds.width(), Integer.from_int(4))
-    middle = Bounds { low: bounds.low.add(quarter), high: bounds.high.sub(quarter) }
     mark = @network.mark()
-    if @network.fix(cell, draw_within(middle, edit session.rng), edit session.budget) {
+    if @network.fix(cell, draw_share(bounds, edit session.rng), edit session.budget) {
       cells = @network.fixed_since(mark)
       if @values_of(session, draft, cells) is some(values) {
         for (index, value) in values { draft.set(session.puzzle, index, value) }
@@ -242,6 +240,11 @@ fn draw(
   }
 
   draw_within(overlap(bounds, Bounds { low: start.sub(reach), high: upward.high }), edit rng)
+}
+
+fn draw_share(bounds: Bounds, edit rng: Rng) -> Integer {
+  quarter = floor_div(bounds.width(), Integer.from_int(4))
+  draw_within(Bounds { low: bounds.low.add(quarter), high: bounds.high.sub(quarter) }, edit rng)
 }
 
 fn reach_of(unknown: Unknown, spread: Int) -> Integer {

@@ -11,6 +11,7 @@ import ./texts
 pub spec fn steps_taken() -> Int {
   texts.draw_choice.calls.size
     + numbers.draw.calls.size
+    + numbers.draw_share.calls.size
     + speller.Speller.open_moves.calls.size
     + speller.Speller.advance.calls.size
     + network.Network.apply.calls.size
