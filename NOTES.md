@@ -3,6 +3,8 @@
 ## Open questions
 - **Is a record's shape part of its contents?** Verdicts have to fall at the same paths, so the shape is kept: member names, list sizes and each value's JSON type, even where no rule looks. A name can itself be private, as in a map keyed by e-mail address, so the result lists the names that no rule spells out.
 - **Which values are identifiers?** A field that no rule reads is replaced without a look at it, so it can't also keep matching another. Only the rules can make a value an identifier, and the `identifier` check does so without judging it.
+- **Does 1 run in 100 hold where the rules crowd many values together?** It can't always: 1,000 prices that total 10.00 have many possible values each, but most have to be near 0. It's taken to mean values that have room. The first few of thousands in order are also often at their lowest, and a text of one character is one of 62 letters and digits.
+- **Is being a date, or an identifier, one of the reasons that a record passes and fails for?** It's taken to be. A date that's compared stays a date. A text that any part of a rule finds on its list isn't an identifier, even if no verdict rests on that part, so with few values and the seed a reader may learn that it was on the list. Hiding that would mean showing which such texts match.
 
 ## Rules that must always hold
 1. The substitute passes and fails exactly the same rules as my record, at the same paths.
@@ -16,6 +18,7 @@
 ## Other rules that a user would notice
 - Values are invented with no regard for the originals: neither a value's own, nor another identifier's, nor how many would be unchanged. One that comes out as its original by chance stays, and is listed as unchanged.
 - An original is only used where the search gives up on it, or the budget runs out. It's then kept and listed. Other values may depend on one that's kept, but never on one that's replaced.
+- A text, a price or a date that has thousands of possible values is unchanged in no more than about 1 run of 100.
 - Every part of an `all_of`, every place of an `at` and every pair of neighbors in an `ascending` passes or fails as it did, at any depth, wherever a verdict rests on it.
 - An `any_of` that passes, or a `none_of` that fails, rests only on its first part that passed. A `when` that passes rests on its condition if that failed, and otherwise only on its second part. A value can stay unchanged, and be listed, although another branch would have allowed a different one.
 - A null, an empty list and an empty object can't change, and are always listed.

@@ -80,9 +80,11 @@ So if an id is a plain number, or no rule reads it, give it an `identifier` rule
 ## What a substitute still shows
 It shows the survivors, the record's shape (names, list sizes and JSON types), the decimal places of the numbers that rules read, which values are identifiers and which of those match, whether a text that's compared is a date, and whatever the verdicts rest on. That includes which parts failed: each part of an `all_of`, each place of an `at` and each pair of neighbors in an `ascending` passes or fails as it did, so a validator gives the same error.
 
+It also shows which part of an `any_of` or a `none_of` was the first to pass, and whether a `when`'s condition held. So a condition such as "the country is GB" can give a value away, even though that value is replaced.
+
 Values are invented with no regard for the originals. Take two records that are alike in all that it shows, and so pass and fail for the same reasons. They get the same substitute from the same random numbers and budget, so knowing the seed tells a reader nothing more. The one exception is a value that the search gives up on, or has no budget for. That's kept and listed, and others may depend on it.
 
-**Fields with few values will often be listed by chance,** as a bool is half the time. **Don't run it again until none is listed, since that gives them away:** a reader would know that each is not what the substitute says.
+**Fields with few values will often be listed by chance,** as a bool is half the time. **Running again until none is listed gives them away,** since a reader then knows that each original is one of the values that are missing.
 
 ## What's proved and what's tested
 The proofs start from the record as it's been read into values, and from the rules as they've been parsed. Reading and writing JSON, parsing rules and writing paths are only tested. The proofs cover the calls that return: that `substitute` doesn't panic is only tested.
@@ -103,6 +105,6 @@ The proofs start from the record as it's been read into values, and from the rul
 - What each check means, and exactly which values are identifiers. Both are compared with a separate, plain implementation on drawn records and rules, which also test the verdicts, failing parts, matches, survivors and unread fields of their substitutes.
 - That a value keeps its JSON type.
 - That a value that's replaced has no effect on the substitute. The search is never given the record, and can only see an original by keeping it (search/progress.stet).
-- That a text, a price or a date with thousands of possible values is unchanged in no more than about 1 run of 100.
+- That a text, a price or a date with thousands of possible values is unchanged in no more than about 1 run of 100. It can be more where the rules crowd many values together, as when thousands are in order or share a small total.
 - That time and memory grow in step with the record when a rule on each line looks at all the lines, and memory does when many values are on one long list.
 - That the search seldom gives up. It may miss a solution that exists, and then keeps and lists the original.

@@ -12,7 +12,7 @@ import ./session { Draft, Session }
 import ./work { is_paid }
 
 // How far apart values are drawn in each attempt, in tenths. Wide draws look best, but in a sum
-// with a limit the first few would use it all up.
+// with a limit the first few would use it all up. The second attempt shares out sums first.
 const spreads: List<Int> = [2_000, 2_000, 200, 30, 3, 1_000_000, 500]
 const sharing_attempt = 1
 
@@ -84,8 +84,8 @@ pub fn Numbers.fill(
   @network.undo(start)
 }
 
-// Splits each sum that has limits about evenly, from the top down. Its terms then can't use
-// up each other's room, whichever end of their own limits they have to be near.
+// Splits each sum that has limits about evenly, from the top down. Its terms then can't use up
+// each other's room, whichever end of their own limits they have to be near.
 fn Numbers.share_out_sums(edit self, edit session: Session, edit draft: Draft) {
   claim is_paid(old session.budget, session.budget)
   claim session.budget.left <= old session.budget.left

@@ -112,6 +112,8 @@ fn best_draft(edit session: Session, edit sources: Sources, group: Group) -> Dra
     }
 
     stuck = Set.of(missing_from(draft, group))
+
+    // In a large group, a few values are near their limits by chance.
     if stuck.is_empty() and draft.predictability <= group.unknowns.size / 20 { return draft }
     if (draft.values.size, -draft.predictability) > (best.values.size, -best.predictability) {
       best = draft

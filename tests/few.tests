@@ -1,5 +1,5 @@
-// Where the rules allow only a few values, no original may nearly always get the same substitute,
-// or whoever has the rules could work back to it.
+// Where the rules allow only a few values, none may nearly always be drawn, and which one is drawn
+// can't depend on the original.
 
 import json
 import random
