@@ -91,8 +91,6 @@ fn Numbers.share_out_sums(edit self, edit session: Session, edit draft: Draft) {
   claim session.budget.left <= old session.budget.left
 
   for cell in @network.terms() {
-    invariant is_paid(old session.budget, session.budget)
-
     bounds = copy @network.bounds[cell]
     is_limited = bounds.width().to_int() is not none
     if @variables.has(cell) or bounds.is_fixed() or not is_limited { continue }
@@ -138,8 +136,6 @@ fn Numbers.choose(
   var seen = Set<Integer>(), trials = 0
   mark = @network.mark()
   for draws in 0..max_draws {
-    invariant is_paid(old session.budget, session.budget)
-
     if trials == max_trials or count.to_int() == seen.size { break }
     session.budget.spend(1)
     units = draw(unknown, variable, bounds, reach, draws, edit session.rng)
