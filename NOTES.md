@@ -1,10 +1,7 @@
 # Notes
 
 ## Open questions
-- **Is a record's shape part of its contents?** Verdicts have to fall at the same paths, so the shape is kept: member names, list sizes and each value's JSON type, even where no rule looks. A name can itself be private, as in a map keyed by e-mail address, so the result lists the names that no rule spells out.
-- **Which values are identifiers?** A field that no rule reads is replaced without a look at it, so it can't also keep matching another. Only the rules can make a value an identifier, and the `identifier` check does so without judging it.
-- **Does 1 run in 100 hold where the rules crowd many values together?** It can't always: 1,000 prices that total 10.00 have many possible values each, but most have to be near 0. It's taken to mean values that have room. The first few of thousands in order are also often at their lowest, and a text of one character is one of 62 letters and digits.
-- **Is being a date, or an identifier, one of the reasons that a record passes and fails for?** It's taken to be. A date that's compared stays a date. A text that any part of a rule finds on its list isn't an identifier, even if no verdict rests on that part, so with few values and the seed a reader may learn that it was on the list. Hiding that would mean showing which such texts match.
+None. The owner has settled the four that there were, and the answers are under "Settled" below.
 
 ## Rules that must always hold
 1. The substitute passes and fails exactly the same rules as my record, at the same paths.
@@ -14,8 +11,25 @@
 5. The search stops when its budget is spent, and the rules above hold even then.
 6. A check that fails does so at the same parts as in my record.
 7. Nobody can work out a replaced value from the substitute, even with the seed, beyond what README.md says that it shows.
+8. Every miss of a near rule keeps its gap's size or its texts' forms, at any budget.
+9. A near rule shows nothing more than the list says. Records that are alike as README.md describes, and have the same list, get the same substitute, except for values that are kept.
 
 ## Other rules that a user would notice
+Settled:
+- **A record's shape is kept:** member names, list sizes and each value's JSON type, even where no rule looks. A name can itself be private, as in a map keyed by e-mail address, so the result lists the names that no rule spells out.
+- **Only the rules make a value an identifier,** and the `identifier` check does so without judging it. A field that no rule reads is replaced without a look at it, so it can't also keep matching another.
+- **1 run in 100 is for values that have room.** 1,000 prices that total 10.00 have many possible values each, but most have to be near 0. The first few of thousands in order are also often at their lowest, and a text of one character is one of 62 letters and digits.
+- **Being a date, or an identifier, is one of the reasons that a record passes and fails for.** A date that's compared stays a date. A text that any part of a rule finds on its list isn't an identifier, even if no verdict rests on that part, so with few values and the seed a reader may learn that it was on the list.
+
+Near rules:
+- If no near rule has a miss, the substitute is the same as without `near`, from the same random numbers and budget.
+- A form or a gap is never dropped to let a value change. Within it, a value is invented like any other.
+- A `days` term is a number, so two of them have a gap. A field that's a date only has a gap with another such field, or with a limit that's a date.
+- A miss with no gap and no text, such as a missing value or a number with too many places, has no entry.
+- A substitute has the same list as its record. So where an impossible date such as 2023-02-29 leaves a miss with forms and no gap, it doesn't become a real date.
+- A `U` becomes an accented Latin letter, unless the rules or other identifiers leave none.
+
+The rest:
 - Values are invented with no regard for the originals: neither a value's own, nor another identifier's, nor how many would be unchanged. One that comes out as its original by chance stays, and is listed as unchanged.
 - An original is only used where the search gives up on it, or the budget runs out. It's then kept and listed. Other values may depend on one that's kept, but never on one that's replaced.
 - A text, a price or a date that has thousands of possible values is unchanged in no more than about 1 run of 100.
@@ -26,7 +40,7 @@
 - As identifiers, 1 and 1.0 match, but 1 and "1" don't.
 - If an identifier needs or has to keep a value that was invented for another, that one's group is solved again. If no budget is left for that, the group is kept too.
 - A number that a rule reads gets no more decimal places than it was written with, and is written without an exponent.
-- A number is positive, and a date is from 2000 on, where the rules leave about 200 such values. With fewer, it may be negative or earlier, so that it's seldom unchanged.
+- A number is positive, and a date is from 2000 on, where the rules, the gaps and the values that were drawn before it leave about 200 such values. With fewer, it may be negative or earlier, so that it's seldom unchanged.
 - A text that no rule reads becomes ten lower-case letters, a number becomes a whole one of four digits, and a bool is a coin toss.
 - Values that rules tie together are solved as a group, smallest first. If the budget runs out before a group has a solution, all of it is kept.
 - The budget counts steps and not time, so that the same call always gives the same answer.
