@@ -46,7 +46,7 @@ pub spec fn matches(record: Record, test: Test, here: Place, node: Int) -> Bool 
     }
     :all_of(parts) | :any_of(parts) => any part in parts { matches(record, part, here, node) }
     :negation(inner) => matches(record, inner, here, node)
-    :present | :kind(_) | :has(_) | :compare(_, _, _) | :ascending(_) => false
+    :present | :kind(_) | :has(_) | :text_limit(_, _) | :compare(_, _, _) | :ascending(_) => false
   }
 }
 

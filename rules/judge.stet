@@ -178,6 +178,7 @@ fn Judge.passes(edit self, test: Test, here: Place) -> Bool fails Problem {
     :present => @visit(here) is some(node) and @record.values[node] is not :null
     :kind(kind) => @visit(here) is some(node) and kind_of(@record.values[node]) == kind
     :has(quality) => @visit(here) is some(node) and @has(node, quality)
+    :text_limit(relation, limit) => @visit(here) is some(node) and @is_within(node, relation, limit)
     :compare(:field(left), relation, :field(right)) => {
       (first, second) = (@visit_single(left, here), @visit_single(right, here))
       first is some(a) and second is some(b) and @relates(a, relation, b)
@@ -414,6 +415,14 @@ fn Judge.has(edit self, node: Size, quality: Quality) -> Bool {
   }
 
   holds
+}
+
+fn Judge.is_within(edit self, node: Size, relation: Relation, limit: Str) -> Bool {
+  claim @follows(old self) and identical(@findings.readers, old @findings.readers)
+
+  holds =
+    @has(node, if relation is :less_than | :at_least { :before(limit) } else { :after(limit) })
+  @record.values[node] is :text(_) and holds == (relation is :less_than | :greater_than)
 }
 
 fn Judge.relates(edit self, left: Size, relation: Relation, right: Size) -> Bool {

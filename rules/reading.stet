@@ -18,7 +18,7 @@ pub spec fn reads_at(shape: [Node], path: Selector, test: Test, here: Place, nod
 // Whether `test` reads the node when it's applied `here`.
 pub spec fn reads(shape: [Node], test: Test, here: Place, node: Int) -> Bool {
   match test {
-    :present | :kind(_) | :has(_) | :identifier => is_at(here, node)
+    :present | :kind(_) | :has(_) | :text_limit(_, _) | :identifier => is_at(here, node)
     :compare(left, _, right) =>
       term_reads(shape, left, here, node) or term_reads(shape, right, here, node)
     :ascending(path) | :unique(path) => reaches(shape, path, here, node)

@@ -14,6 +14,7 @@ pub type Test =
   | present
   | kind(Kind)
   | has(Quality)
+  | text_limit(Relation, Text)
   | compare(Formula, Relation, Formula)
   | ascending(Selector)
   | unique(Selector)
@@ -101,14 +102,7 @@ fn from_start(path: Selector, test_of: fn(Selector) -> Test) -> Test {
 fn Rulebook.parse_limit(edit self, relation: Relation, limit: json.Tree) -> Test {
   match parse_constant(limit) {
     :number(number) => :compare(:field(@parse_single_path("")), relation, :constant(number))
-    :text(text) => {
-      var tests: List<Test> = [:kind(:text)]
-      if relation is :less_than { tests.push(:has(:before(text))) }
-      if relation is :at_most { tests.push(:negation(:has(:after(text)))) }
-      if relation is :at_least { tests.push(:negation(:has(:before(text)))) }
-      if relation is :greater_than { tests.push(:has(:after(text))) }
-      :all_of(tests)
-    }
+    :text(text) => :text_limit(relation, text)
     else => fail Mistake { reason: "a limit isn't a number or a text" }
   }
 }
