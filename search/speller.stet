@@ -1,7 +1,8 @@
-// Draws texts that have a given length, match some patterns and don't match others. It takes a
-// random walk through all the patterns at once, and backs out of dead ends.
+// Draws texts that have a given length or form, match some patterns and don't match others. It
+// takes a random walk through all the patterns at once, and backs out of dead ends.
 
 import random { Rng }
+import ../model/form { codes_of, usual_codes_of }
 import ../model/pattern { Pattern, Position, is_match }
 import ../model/pattern_syntax { CodeRange, last_code }
 import ./budget { Budget, Spent }
@@ -49,6 +50,9 @@ pub type Speller {
   junctions: List<Junction> = [],
   junction_at: Map<List<Position>, Size> = Map(),
   dead_ends: Set<(Size, Size)> = Set(),  // A junction, and the length that it was reached at.
+  form: Text? = none,
+  // The chance of each text of that form, if all were as likely.
+  pub readonly even_chance: F64 = 0.0,
 }
 
 // `chance` is about how likely a draw is to give this text.
@@ -57,6 +61,9 @@ pub data Spelled { text: Text, chance: F64 }
 // A walk ends before this length only if it has to, since short texts often collide.
 const usual_min_length = 6
 const ending_weight = 16
+
+// In a form, each of a mark's usual characters is this much likelier than all its others.
+const usual_weight = 1_000
 
 pub fn Speller.new(take spelling: Spelling) -> Speller {
   // A walk that's lost in a loop has to turn back somewhere, so it gets room to cross each pattern.
@@ -68,6 +75,18 @@ pub fn Speller.new(take spelling: Spelling) -> Speller {
 
   _ = speller.junction(speller.spelling.patterns.map(((pattern, _)) => pattern.first_position()))
   speller
+}
+
+// Later draws have this form, whatever lengths were asked for. The junctions suit any form, so
+// texts of many forms can share a speller.
+pub fn Speller.set_form(edit self, form: Str) {
+  if @form == form { return }
+  @form = form
+  @spelling.min_length = form.size
+  @spelling.max_length = form.size
+  @dead_ends = Set()
+  @even_chance = 1.0
+  for mark in form.bytes { @even_chance /= F64(total_width(usual_codes_of(mark))) }
 }
 
 // Returns none if there's no such text. A draw that isn't `is_plain` gives odd characters and short
@@ -84,7 +103,13 @@ pub fn Speller.draw(edit self, is_plain: Bool, edit rng: Rng, edit budget: Budge
     budget.spend(1)
     length = trail.size - 1
     if @junctions[here].moves is none { @explore(here, edit budget) }
-    moves = @open_moves(here, length)
+    var moves = @open_moves(here, length)
+    var marked = List<Move>()
+    if @form is some(form) {
+      marked = moves.flat_map(move => with_mark(move, form[length]))
+      moves = marked.map(move => move)
+    }
+
     may_end = @junctions[here].may_end and length >= @spelling.min_length
     if moves.is_empty() and not may_end {
       @dead_ends.add((here, length))
@@ -102,7 +127,7 @@ pub fn Speller.draw(edit self, is_plain: Bool, edit rng: Rng, edit budget: Budge
     chance = chance_so_far * F64(max(weights[chosen], 1)) / F64(max(weights.sum(), 1))
     move = moves.get(chosen) else return Spelled { text, chance }
     text.push_char(draw_char(move.ranges, edit rng))
-    trail.push((move.target, chance / F64(move.ranges.sum(range => width(range)))))
+    trail.push((move.target, chance / F64(total_width(move.ranges))))
   }
 
   none
@@ -118,6 +143,36 @@ fn Speller.open_moves(self, here: Size, length: Size) -> List<read Move> {
   }
 
   open
+}
+
+// Narrows a move to the characters that have a mark, with the usual ones in a move of their own.
+fn with_mark(move: Move, mark: u8) -> List<Move> {
+  ranges = overlap(move.ranges, [codes_of(mark)])
+  if ranges.is_empty() { return [] }
+
+  usual = overlap(ranges, usual_codes_of(mark))
+  var moves = List<Move>()
+  if not usual.is_empty() {
+    moves.push(Move { ..move, ranges: usual, weight: usual_weight * total_width(usual) })
+  }
+
+  if total_width(ranges) > total_width(usual) {
+    moves.push(Move { ..move, ranges, weight: if move.tier is :invisible { 0 } else { 1 } })
+  }
+
+  moves
+}
+
+fn overlap(ranges: [CodeRange], others: [CodeRange]) -> List<CodeRange> {
+  var shared = List<CodeRange>()
+  for a in ranges {
+    for b in others {
+      both = CodeRange { first: max(a.first, b.first), last: min(a.last, b.last) }
+      if both.first <= both.last { shared.push(both) }
+    }
+  }
+
+  shared
 }
 
 fn Speller.junction(edit self, take positions: List<Position>) -> Size {
@@ -181,7 +236,7 @@ fn plain_weight(move: Move, moves: [Move]) -> Int {
   }
 
   match move.tier {
-    :alphanumeric => ending_weight * min(move.ranges.sum(range => width(range)), 6)
+    :alphanumeric => ending_weight * min(total_width(move.ranges), 6)
     :punctuation => ending_weight
     :non_ascii => 1
     :invisible => 0
@@ -189,6 +244,8 @@ fn plain_weight(move: Move, moves: [Move]) -> Int {
 }
 
 fn width(range: CodeRange) -> Int { range.last - range.first + 1 }
+
+fn total_width(ranges: [CodeRange]) -> Int { ranges.sum(range => width(range)) }
 
 fn draw_char(ranges: [CodeRange], edit rng: Rng) -> Char {
   range = ranges[draw_weighted(ranges.map(each => width(each)), edit rng)]

@@ -1,4 +1,5 @@
 import random
+import ../model/form { form_of }
 
 fn spelling_of(patterns: [(Str, Bool)]) -> Spelling {
   Spelling { patterns: patterns.map(((source, must_match)) => (Pattern.parse(source), must_match)) }
@@ -6,7 +7,18 @@ fn spelling_of(patterns: [(Str, Bool)]) -> Spelling {
 
 // Returns the different texts among 200 draws.
 fn draws(spelling: Spelling, is_plain: Bool = true) -> List<Text> {
-  var speller = Speller(spelling), rng = random.new(1), budget = Budget(10_000_000)
+  var speller = Speller(spelling)
+  draws_from(edit speller, is_plain)
+}
+
+fn draws_in(form: Str, patterns: [(Str, Bool)]) -> List<Text> {
+  var speller = Speller(spelling_of(patterns))
+  speller.set_form(form)
+  draws_from(edit speller, true)
+}
+
+fn draws_from(edit speller: Speller, is_plain: Bool) -> List<Text> {
+  var rng = random.new(1), budget = Budget(10_000_000)
   texts = List.filled_by(200, _ => speller.draw(is_plain, edit rng, edit budget))
   Set.of(texts.filter_map(drawn => drawn?.text)).keys().sorted()
 }
@@ -53,4 +65,29 @@ test "a walk stops when the budget is spent" {
 test "a walk turns toward the end while there's still room" {
   texts = draws(spelling_of([(`.*@.{40}`, true)]))
   expect texts.size == 200 and texts.all(text => text.last_bytes(41).starts_with("@"))
+}
+
+test "each draw has the form that was set" (text: Text, is_plain: Bool) {
+  var speller = Speller(Spelling {})
+  speller.set_form(form_of(text))
+  texts = draws_from(edit speller, is_plain)
+  expect not texts.is_empty() and texts.all(drawn => form_of(drawn) == form_of(text))
+}
+
+expect draws_in("9", [("[0-6]", false)]) == ["7", "8", "9"]
+expect draws_in("a-9", [("[ab].1|cc1", true)]) == ["a-1", "b-1"]
+expect draws_in("A", [("[a-z]", true)]).is_empty()
+
+test "a U is an accented letter, unless the patterns need another" {
+  expect draws_in("U", []).size > 100 and draws_in("U", []).all(text => "À" <= text <= "ž")
+  expect draws_in("U", [("[αβ]", true)]) == ["α", "β"]
+  expect draws_in("UU", [("[^α]+", false)]).all(text => text.contains("α"))
+}
+
+test "a dead end in one form isn't one in the next" {
+  var speller = Speller(spelling_of([("x[1a]", true)]))
+  for (form, texts) in [("aA", 0), ("a9", 1), ("aa", 1)] {
+    speller.set_form(form)
+    expect draws_from(edit speller, true).size == texts
+  }
 }
