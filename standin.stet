@@ -25,6 +25,8 @@ pub type Kind = language.Kind
 pub type Term = language.Term
 pub type Relation = language.Relation
 pub type Verdict = language.Verdict
+pub type NearMiss = language.NearMiss
+pub type Kept = language.Kept
 pub type Problem = language.Problem
 
 pub const default_budget = 50_000_000
@@ -36,6 +38,8 @@ pub data Substitute {
   survivors: List<Survivor>,
   // Member names are always kept. These are the ones that no rule spells out, and so may be data.
   unknown_names: List<Text>,
+  // What `record` shows of how the near rules failed, in the order of the verdicts.
+  near_misses: List<NearMiss>,
   // The search was cut short, so a larger budget may leave fewer survivors.
   is_budget_spent: Bool,
 }
@@ -143,7 +147,9 @@ pub fn substitute(
   // The promises are checked on the JSON that's returned, with no trust in how it was made.
   shared = Record.of(invented.record)
   if shared.nodes != original.nodes { panic("the shape changed") }
-  if examine_again(shared, book).verdicts != findings.verdicts { panic("a verdict changed") }
+  (near_misses, again) = (findings.near_misses(original), examine_again(shared, book))
+  if again.verdicts != findings.verdicts { panic("a verdict changed") }
+  if again.near_misses(shared) != near_misses { panic("a near miss changed") }
   if not keeps_identifiers(original, shared, findings) { panic("an identifier's matches changed") }
 
   sightings = survival.find_sightings(original, shared)
@@ -151,6 +157,7 @@ pub fn substitute(
     record: invented.record,
     survivors: sightings.map(sighting => describe(sighting, original, findings, rules)),
     unknown_names: unknown_names(original, book),
+    near_misses,
     is_budget_spent: not invented.is_finished,
   }
 }

@@ -7,7 +7,8 @@ import ./facts { Fact, Operand, Operator, Reason, Step, gather }
 import ./identifiers {
   is_present, matches, may_be_category, must_be_identifier, reaches_present, rules_match,
 }
-import ./language { Kind, Problem, Relation, Verdict }
+import ./language { Kind, NearMiss, Problem, Relation, Verdict }
+import ./misses { Misses }
 import ./quality { Quality, day_of }
 import ./reading { is_at, reaches, reaches_from, reads, rules_read, term_reads }
 import ./rulebook { Formula, Rulebook, Test }
@@ -19,6 +20,7 @@ pub data Findings {
   categories: Set<Size> = Set(),  // The nodes that a rule found to be a date or a listed choice.
   facts: List<Fact> = [],
   steps: List<Step> = [],
+  misses: List<Misses> = [],  // By rule.
 }
 
 // A text is taken for an identifier unless it's known to be a category. Treating "kg" or a date as
@@ -32,6 +34,11 @@ pub fn Findings.is_identifier(self, node: Size, value: Value) -> Bool {
 
 // Returns whether each node is read.
 pub fn Findings.read_mask(self) -> List<Bool> { @readers.map(readers => not readers.is_empty()) }
+
+// `record` is the one that was examined.
+pub fn Findings.near_misses(self, record: Record) -> List<NearMiss> {
+  @misses.flat_map(misses => misses.entries(record))
+}
 
 pub spec fn Findings.counts_as_identifier(self, node: Size, value: Value) -> Bool {
   if @matched.has(node) { return true }
@@ -51,13 +58,14 @@ pub spec fn Findings.is_read(self, node: Int) -> Bool {
 // What a formula comes to in this record, and how to work it out for another.
 data Amount { value: Exact, operand: Operand }
 
-data Outcome { passed: Bool, reason: Reason }
+data Outcome { passed: Bool, reason: Reason, misses: Reason? }
 
 type Judge {
   record: read Record,
   book: read Rulebook,
   findings: Findings,
   rule_index: Size = 0,
+  misses: Misses,
   reasons: List<Reason> = [],
   shared_reasons: List<List<Reason>> = [],
   // A rule on each of n lines may look at all n of them, so what it finds there is remembered.
@@ -129,7 +137,14 @@ pub fn examine(record: Record, book: Rulebook) -> Findings {
       findings.is_read(node) == rules_read(record.nodes, book.rules[..rule_index], node)
     }
 
-    var judge = Judge { record, book, findings, rule_index }
+    var judge = Judge {
+      record,
+      book,
+      findings,
+      rule_index,
+      misses: Misses(rule.name, rule.is_near),
+    }
+
     places = rule.at.select(record, Place { node: 0 })
     spec start = judge
     for done, place in places {
@@ -151,6 +166,8 @@ pub fn examine(record: Record, book: Rulebook) -> Findings {
     }
 
     gather(judge.reasons, edit judge.shared_reasons, edit judge.findings.facts)
+    judge.misses.add_facts(edit judge.findings.facts)
+    judge.findings.misses.push(judge.misses)
     findings = judge.findings
   }
 
@@ -174,18 +191,27 @@ fn Judge.passes(edit self, test: Test, here: Place) -> Bool fails Problem {
     }
   }
 
-  match test {
+  mark = @misses.mark()
+  passed = match test {
     :present => @visit(here) is some(node) and @record.values[node] is not :null
     :kind(kind) => @visit(here) is some(node) and kind_of(@record.values[node]) == kind
     :has(quality) => @visit(here) is some(node) and @has(node, quality)
     :text_limit(relation, limit) => @visit(here) is some(node) and @is_within(node, relation, limit)
     :compare(:field(left), relation, :field(right)) => {
       (first, second) = (@visit_single(left, here), @visit_single(right, here))
-      first is some(a) and second is some(b) and @relates(a, relation, b)
+      holds = first is some(a) and second is some(b) and @relates(a, relation, b)
+      if not holds { @misses.note_pair(@record, first, second) }
+      holds
     }
     :compare(left, relation, right) => {
       (first, second) = (@amount(left, here), @amount(right, here))
-      first is some(a) and second is some(b) and @compares(a, relation, b)
+      if first is some(a) and second is some(b) {
+        @compares(a, relation, b)
+      } else {
+        @misses.note_formula(@record, left, here)
+        @misses.note_formula(@record, right, here)
+        false
+      }
     }
     :ascending(selector) => @is_ascending(@visit_all(selector, here))
     :unique(selector) => @is_unique(@visit_all(selector, here))
@@ -202,6 +228,15 @@ fn Judge.passes(edit self, test: Test, here: Place) -> Bool fails Problem {
     :any_of(tests) => @passes_any(tests, here)
     :negation(inner) => not @passes(inner, here)
   }
+
+  // A miss only counts if every test above it failed, and none of them is a negation.
+  if passed or test is :negation(_) {
+    @misses.forget(mark)
+  } else if test is :kind(_) | :has(_) | :refers_to(_) {
+    @misses.note_value(@record, here)
+  }
+
+  passed
 }
 
 // Many places can lead up to the same one, and the test is only applied there the first time.
@@ -222,14 +257,16 @@ fn Judge.passes_once(edit self, test: Test, here: Place) -> Bool fails Problem {
 
   key = (copy test, copy here)
   if not @outcomes.has(key) {
-    start = @reasons.size
+    (start, mark) = (@reasons.size, @misses.mark())
     passed = @passes(test, here)
     @shared_reasons.push(@reasons.split_off(start))
-    @outcomes[key] = Outcome { passed, reason: :shared(@shared_reasons.size - 1) }
+    reason = Reason.shared(@shared_reasons.size - 1)
+    @outcomes[key] = Outcome { passed, reason, misses: @misses.share(mark) }
   }
 
   outcome = @outcomes[key]
   @reasons.push(outcome.reason)
+  @misses.repeat(outcome.misses)
   outcome.passed
 }
 
@@ -316,7 +353,10 @@ fn Judge.is_ascending(edit self, nodes: [Size]) -> Bool {
 
   var passed = true
   for i in 1..nodes.size {
-    if not @relates(nodes[i - 1], :at_most, nodes[i]) { passed = false }
+    if not @relates(nodes[i - 1], :at_most, nodes[i]) {
+      passed = false
+      @misses.note_pair(@record, nodes[i - 1], nodes[i])
+    }
   }
 
   passed
@@ -422,7 +462,9 @@ fn Judge.is_within(edit self, node: Size, relation: Relation, limit: Str) -> Boo
 
   holds =
     @has(node, if relation is :less_than | :at_least { :before(limit) } else { :after(limit) })
-  @record.values[node] is :text(_) and holds == (relation is :less_than | :greater_than)
+  passed = @record.values[node] is :text(_) and holds == (relation is :less_than | :greater_than)
+  if not passed { @misses.note_limit(@record, node, limit) }
+  passed
 }
 
 fn Judge.relates(edit self, left: Size, relation: Relation, right: Size) -> Bool {

@@ -4,7 +4,8 @@ import json { Json }
 import ../model/exact
 
 // `check` is applied at every place that the path `at` selects, and each place gets a verdict.
-pub data Rule { name: Text, at: Text = "", check: Check }
+// Where a rule that's `near` fails, the substitute also shows how.
+pub data Rule { name: Text, at: Text = "", check: Check, near: Bool = false }
 
 pub Rule is Json
 
@@ -71,6 +72,11 @@ pub fn Relation.opposite(self) -> Relation {
 }
 
 pub data Verdict { rule: Text, path: Text, passed: Bool }
+
+// Something that the substitute shows because a near rule failed.
+pub data NearMiss { rule: Text, path: Text, kept: Kept }
+
+pub type Kept = form(Text)
 
 pub type Problem = invalid_rule(rule: Text, reason: Text) | number_too_long(path: Text)
 

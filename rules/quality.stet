@@ -1,6 +1,7 @@
 // What a rule can ask of one value by itself.
 
 import time { Date }
+import ../model/form { form_of }
 import ../model/pattern { Pattern }
 import ../model/record { Value }
 
@@ -15,6 +16,7 @@ pub type Quality =
   | luhn
   | before(Text)
   | after(Text)
+  | form(Text)
 
 // The patterns and the lists of values that the rules mention.
 pub data Catalog { patterns: List<Pattern> = [], lists: List<Set<Value>> = [] }
@@ -30,6 +32,7 @@ pub fn Catalog.has_quality(self, value: Value, quality: Quality) -> Bool {
     :luhn => value is :text(text) and has_luhn_digit(text)
     :before(limit) => value is :text(text) and text < limit
     :after(limit) => value is :text(text) and text > limit
+    :form(form) => value is :text(text) and form_of(text) == form
   }
 }
 

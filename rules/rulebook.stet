@@ -33,7 +33,7 @@ pub type Formula =
   | days(SingleSelector)
   | combine(Formula, Operator, Formula)
 
-pub data ParsedRule { name: Text, at: Selector, test: Test }
+pub data ParsedRule { name: Text, at: Selector, test: Test, is_near: Bool }
 
 pub data Rulebook {
   rules: List<ParsedRule> = [],
@@ -57,7 +57,7 @@ pub fn Rulebook.parse(rules: [Rule]) -> Rulebook {
 fn Rulebook.add(edit self, rule: Rule) {
   at = @parse_path(rule.at)
   parsed = @parse_check(rule.check)
-  @rules.push(ParsedRule { name: rule.name, at, test: parsed })
+  @rules.push(ParsedRule { name: rule.name, at, test: parsed, is_near: rule.near })
 }
 
 fn Rulebook.parse_check(edit self, check: Check) -> Test fails Mistake {

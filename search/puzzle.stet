@@ -165,6 +165,14 @@ pub fn required_list(needs: [Need]) -> Size? {
   none
 }
 
+pub fn required_form(needs: [Need]) -> Str? {
+  for need in needs {
+    if need.quality is :form(form) { return form }
+  }
+
+  none
+}
+
 // Numbers and dates are found by arithmetic, and the other unknowns by drawing.
 pub fn Unknown.is_numeric(self) -> Bool {
   @kind is :number or @needs.has(Need { quality: :date, holds: true })

@@ -5,7 +5,7 @@ import ../model/pattern { Pattern }
 import ../model/record { Value }
 import ../rules/quality { Catalog }
 import ./budget { Budget }
-import ./puzzle { Group, Need, Puzzle }
+import ./puzzle { Group, Need, Puzzle, required_form }
 import ./session { Draft, Session }
 import ./speller { Speller, Spelling }
 import ./work { is_paid }
@@ -24,10 +24,10 @@ data Candidate { value: Value, is_favored: Bool }
 // Where candidates come from. They still have to be tested against the needs.
 type Source = choices(List<Value>) | spelled(Speller)
 
-// The rows of a list have the same needs, so they share a source.
+// The rows of a list have the same needs, so they share a source, even if their forms differ.
 pub data Sources { known: Map<Demand, Source> = Map() }
 
-data Demand { is_flag: Bool, is_identifier: Bool, needs: List<Need> }
+data Demand { is_flag: Bool, is_identifier: Bool, has_form: Bool, needs: List<Need> }
 
 // Adds as many of the group's texts and flags to the draft as it can.
 pub fn fill(edit session: Session, edit sources: Sources, edit draft: Draft, group: Group) {
@@ -59,10 +59,14 @@ pub fn invent(
   puzzle = session.puzzle
   unknown = puzzle.unknowns[index]
   (is_flag, is_identifier) = (unknown.kind is :bool, unknown.is_identifier)
-  demand = Demand { is_flag, is_identifier, needs: copy needs }
+  form = required_form(needs)
+  others = needs.filter(need => need.quality is not :form(_))
+  demand = Demand { is_flag, is_identifier, has_form: form is not none, needs: others }
   edit source = sources.known.get_or_insert_by(demand, () => {
     source_for(puzzle, is_flag, needs, edit session.budget)
   })
+
+  if form is some(marks) and edit source is :spelled(speller) { speller.set_form(marks) }
 
   var favored = List<Value>(), draws = 0
   while favored.size < max_favored {
@@ -76,8 +80,9 @@ pub fn invent(
     _ = favored.push_unique(value)
   }
 
-  // Only identifiers use their values up, so any other text can be picked from the same ones.
-  if not is_identifier and not favored.is_empty() { source = :choices(favored) }
+  // Only identifiers use their values up, so any other text can be picked from the same ones,
+  // unless they were for one form.
+  if not is_identifier and form is none and not favored.is_empty() { source = :choices(favored) }
   session.rng.choice(favored)
 }
 
@@ -91,7 +96,10 @@ fn Source.draw(edit self, draws: Size, edit session: Session) -> Candidate? {
     :spelled(speller) => {
       if draws >= max_draws { return none }
       drawn = try speller.draw(draws < max_draws / 2, edit session.rng, edit session.budget)
-      Candidate { value: :text(drawn.text), is_favored: drawn.chance > unlikely }
+
+      // In a form with few texts, all are likely, and yet none need be favored.
+      is_favored = drawn.chance > max(unlikely, 1.5 * speller.even_chance)
+      Candidate { value: :text(drawn.text), is_favored }
     }
   }
 }
@@ -127,6 +135,7 @@ fn spelling_for(catalog: Catalog, needs: [Need]) -> Spelling {
       :before(limit) => spelling.patterns.push((Pattern.before(limit), holds))
       :after(limit) => spelling.patterns.push((Pattern.after(limit), holds))
       :luhn if holds => spelling.patterns.push((only_digits, true))
+      :form(_) => {}  // It's set before each text is drawn.
       // Most draws meet these, so testing each is enough.
       :luhn | :date | :listed(_) | :max_places(_) => {}
     }

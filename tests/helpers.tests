@@ -31,6 +31,21 @@ pub fn substitute_for(
   standin.substitute(tree(record), rules_of(checks), edit rng, budget)
 }
 
+// The same, with every rule near.
+pub fn near_substitute_for(
+  record: Str,
+  checks: [(Str, Str)],
+  seed: Int,
+  budget: Size = standin.default_budget,
+) -> Substitute {
+  var rng = random.new(seed)
+  standin.substitute(tree(record), near_rules_of(checks), edit rng, budget)
+}
+
+pub fn near_rules_of(checks: [(Str, Str)]) -> List<Rule> {
+  rules_of(checks).map(rule => Rule { ..rule, near: true })
+}
+
 // Returns the paths whose values are still in their own places.
 pub fn unchanged(made: Substitute) -> List<Text> {
   made.survivors.filter(each => each.found is :unchanged).map(each => each.path)

@@ -355,3 +355,14 @@ pub fn plain_reasons(record: Tree, rules: [Rule]) -> List<Part> {
     compared.flat_map(place => parts_of(record, place, :date)) + [part]
   })
 }
+
+pub fn plain_form(text: Str) -> Text {
+  marks = text.char_list().map(char => {
+    if "ABCDEFGHIJKLMNOPQRSTUVWXYZ".contains("{char}") { return "A" }
+    if "abcdefghijklmnopqrstuvwxyz".contains("{char}") { return "a" }
+    if "0123456789".contains("{char}") { return "9" }
+    if char.utf8_size() > 1 { "U" } else { "{char}" }
+  })
+
+  marks.join("")
+}

@@ -1,0 +1,95 @@
+// What a near rule keeps of the checks that missed. Its entries are read from the same facts that
+// the search is given, so the search can't know more of a miss than the list says.
+
+import ../model/form { form_of }
+import ../model/record { Record, Value }
+import ../model/selector { Place }
+import ./facts { Fact, Reason, gather }
+import ./language { NearMiss }
+import ./quality { day_of }
+import ./rulebook { Formula }
+
+// One rule's misses, in the order of its verdicts. A rule that isn't near has none.
+pub type Misses {
+  rule: Text,
+  is_near: Bool,
+  found: List<Reason> = [],
+  shared: List<List<Reason>> = [],
+}
+
+pub fn Misses.new(rule: Str, is_near: Bool) -> Misses { Misses { rule, is_near } }
+
+pub fn Misses.mark(self) -> Size { @found.size }
+
+// Forgets what was noted since `mark`, for parts whose failure doesn't fail the rule.
+pub fn Misses.forget(edit self, mark: Size) { @found.truncate(mark) }
+
+// Sets aside what was noted since `mark`, so that it can be repeated without being copied.
+pub fn Misses.share(edit self, mark: Size) -> Reason? {
+  if @found.size == mark { return none }
+  @shared.push(@found.split_off(mark))
+  :shared(@shared.size - 1)
+}
+
+pub fn Misses.repeat(edit self, shared: Reason?) {
+  if shared is some(reason) { @found.push(reason) }
+}
+
+// Notes a check that failed on the value at `place`.
+pub fn Misses.note_value(edit self, record: Record, place: Place) {
+  if @is_near and place.found() is some(node) and record.values[node] is :text(text) {
+    @found.push(:fact(:quality(node, :form(form_of(text)), true)))
+  }
+}
+
+// Notes a side of a comparison that has no gap.
+pub fn Misses.note_formula(edit self, record: Record, formula: Formula, here: Place) {
+  if not @is_near { return }
+  match formula {
+    :field(path) | :days(path) => @note_value(record, path.select(record, here)[0])
+    :combine(left, _, right) => {
+      @note_formula(record, left, here)
+      @note_formula(record, right, here)
+    }
+    :constant(_) | :sum(_) | :count(_) => {}
+  }
+}
+
+// Notes two fields that failed to be related.
+pub fn Misses.note_pair(edit self, record: Record, left: Size?, right: Size?) {
+  if not @is_near { return }
+  nodes = [left, right].filter_map(node => node)
+  if nodes.count(node => day_of(record.values[node]) is not none) == 2 { return }
+  for node in nodes { @note_value(record, Place { node }) }
+}
+
+// Notes a value that's on the wrong side of a limit that's a text.
+pub fn Misses.note_limit(edit self, record: Record, node: Size, limit: Str) {
+  if day_of(record.values[node]) is not none and day_of(:text(limit)) is not none { return }
+  @note_value(record, Place { node })
+}
+
+// Adds what the misses keep.
+pub fn Misses.add_facts(self, edit facts: List<Fact>) {
+  var shared = copy @shared
+  gather(@found, edit shared, edit facts)
+}
+
+pub fn Misses.entries(self, record: Record) -> List<NearMiss> {
+  var entries = List<NearMiss>()
+  @add_entries(record, @found, edit entries)
+  entries
+}
+
+// allow(may-not-terminate): A shared list only names earlier ones.
+fn Misses.add_entries(self, record: Record, reasons: [Reason], edit entries: List<NearMiss>) {
+  for reason in reasons {
+    match reason {
+      :fact(:quality(node, :form(form), _)) => {
+        entries.push(NearMiss { rule: @rule, path: record.path(node), kept: :form(form) })
+      }
+      :fact(_) => {}
+      :shared(index) => @add_entries(record, @shared[index], edit entries)
+    }
+  }
+}
