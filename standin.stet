@@ -4,6 +4,7 @@ pub module
 
 import json
 import random { Rng }
+import ./model/gap
 import ./model/record { Record, Value }
 import ./promises/matching
 import ./promises/survival { Sighting }
@@ -27,6 +28,7 @@ pub type Relation = language.Relation
 pub type Verdict = language.Verdict
 pub type NearMiss = language.NearMiss
 pub type Kept = language.Kept
+pub type GapSize = gap.GapSize
 pub type Problem = language.Problem
 
 pub const default_budget = 50_000_000

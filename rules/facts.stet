@@ -2,11 +2,28 @@
 // shape and its identifiers' matches do. A fact names nodes, and holds none of their values.
 
 import ../model/exact { Exact }
+import ../model/gap { GapSize }
+import ../model/record { Record }
+import ../model/selector { Place }
 import ./language { Relation }
-import ./quality { Quality }
+import ./quality { Quality, day_of }
 
 // `number` and `day` hold a node, and `step` holds a position in a list of Steps.
 pub type Operand = constant(Exact) | number(Size) | day(Size) | step(Size)
+
+// What a formula comes to in this record, and how to work it out for another.
+pub data Amount { value: Exact, operand: Operand }
+
+pub fn constant(value: Exact) -> Amount { Amount { value, operand: :constant(value) } }
+
+pub fn number_at(record: Record, node: Size) -> Amount? {
+  :number(value) = record.values[node] else return none
+  Amount { value, operand: :number(node) }
+}
+
+pub fn day_at(record: Record, node: Size) -> Amount? {
+  Amount { value: Exact.from_int(try day_of(record.values[node])), operand: :day(node) }
+}
 
 pub type Operator = add | multiply
 
@@ -16,7 +33,11 @@ pub data Step { left: Operand, operator: Operator, right: Operand }
 pub type Fact =
   | quality(node: Size, quality: Quality, holds: Bool)
   | compare(Operand, Relation, Operand)
+  | gap(Operand, Operand, GapSize, listed_at: Place)  // Of the first minus the second.
   | precedes(Size, Size)  // One node's text sorts strictly before another's.
+  // A text of the form 9999-99-99 is only made a date if another fact says that it's one. Otherwise
+  // a miss with forms could become one with a gap. This doesn't say whether it was a date.
+  | no_chance_date(Size)
 
 // A fact, or the position of a list of reasons that several verdicts may rest on.
 pub type Reason = fact(Fact) | shared(Size)

@@ -3,7 +3,7 @@
 import ../model/exact { Exact }
 import ../model/record { Record, Value }
 import ../model/selector { Place, Selector, SingleSelector }
-import ./facts { Fact, Operand, Operator, Reason, Step, gather }
+import ./facts { Amount, Fact, Operator, Reason, Step, constant, day_at, gather, number_at }
 import ./identifiers {
   is_present, matches, may_be_category, must_be_identifier, reaches_present, rules_match,
 }
@@ -54,9 +54,6 @@ spec fn has_true_categories(findings: Findings, record: Record, book: Rulebook) 
 pub spec fn Findings.is_read(self, node: Int) -> Bool {
   0 <= node < @readers.size and not @readers[node].is_empty()
 }
-
-// What a formula comes to in this record, and how to work it out for another.
-data Amount { value: Exact, operand: Operand }
 
 data Outcome { passed: Bool, reason: Reason, misses: Reason? }
 
@@ -200,13 +197,15 @@ fn Judge.passes(edit self, test: Test, here: Place) -> Bool fails Problem {
     :compare(:field(left), relation, :field(right)) => {
       (first, second) = (@visit_single(left, here), @visit_single(right, here))
       holds = first is some(a) and second is some(b) and @relates(a, relation, b)
-      if not holds { @misses.note_pair(@record, first, second) }
+      if not holds { @misses.note_pair(@record, first, second, here) }
       holds
     }
     :compare(left, relation, right) => {
       (first, second) = (@amount(left, here), @amount(right, here))
       if first is some(a) and second is some(b) {
-        @compares(a, relation, b)
+        holds = @compares(a, relation, b)
+        if not holds { @misses.note_gap(a, b, here) }
+        holds
       } else {
         @misses.note_formula(@record, left, here)
         @misses.note_formula(@record, right, here)
@@ -355,7 +354,7 @@ fn Judge.is_ascending(edit self, nodes: [Size]) -> Bool {
   for i in 1..nodes.size {
     if not @relates(nodes[i - 1], :at_most, nodes[i]) {
       passed = false
-      @misses.note_pair(@record, nodes[i - 1], nodes[i])
+      @misses.note_pair(@record, nodes[i - 1], nodes[i], Place { node: nodes[i] })
     }
   }
 
@@ -474,7 +473,7 @@ fn Judge.relates(edit self, left: Size, relation: Relation, right: Size) -> Bool
     return (@record.values[left] == @record.values[right]) == (relation is :equal)
   }
 
-  if @number_at(left) is some(a) and @number_at(right) is some(b) {
+  if number_at(@record, left) is some(a) and number_at(@record, right) is some(b) {
     return @compares(a, relation, b)
   }
 
@@ -529,7 +528,10 @@ fn Judge.amount(edit self, formula: Formula, here: Place) -> Amount? fails Probl
   }
 
   match formula {
-    :field(selector) => @number_at(try @visit_single(selector, here))
+    :field(selector) => {
+      node = try @visit_single(selector, here)
+      number_at(@record, node)
+    }
     :constant(number) => constant(number)
     :sum(selector) => {
       key = (copy selector, selector.start(@record, here))
@@ -549,16 +551,9 @@ fn Judge.amount(edit self, formula: Formula, here: Place) -> Amount? fails Probl
   }
 }
 
-fn constant(value: Exact) -> Amount { Amount { value, operand: :constant(value) } }
-
-fn Judge.number_at(self, node: Size) -> Amount? {
-  :number(value) = @record.values[node] else return none
-  Amount { value, operand: :number(node) }
-}
-
 fn Judge.day_at(edit self, node: Size) -> Amount? {
   if not @has(node, :date) { return none }
-  Amount { value: Exact.from_int(try day_of(@record.values[node])), operand: :day(node) }
+  day_at(@record, node)
 }
 
 // Adds by halves, so that a change to one of n numbers is only log n steps from the total.
@@ -567,7 +562,7 @@ fn Judge.sum(edit self, nodes: [Size]) -> Amount? {
   claim @follows(old self) and identical(@findings.readers, old @findings.readers)
 
   if nodes.is_empty() { return constant(Exact.from_int(0)) }
-  if nodes is [node] { return @number_at(node) }
+  if nodes is [node] { return number_at(@record, node) }
   (first, second) = (try @sum(nodes[..nodes.size / 2]), try @sum(nodes[nodes.size / 2..]))
   @combine(first, :add, second)
 }

@@ -2,6 +2,7 @@
 
 import json { Json }
 import ../model/exact
+import ../model/gap { GapSize }
 
 // `check` is applied at every place that the path `at` selects, and each place gets a verdict.
 // Where a rule that's `near` fails, the substitute also shows how.
@@ -76,7 +77,8 @@ pub data Verdict { rule: Text, path: Text, passed: Bool }
 // Something that the substitute shows because a near rule failed.
 pub data NearMiss { rule: Text, path: Text, kept: Kept }
 
-pub type Kept = form(Text)
+// A form's path is its text's. A gap's is the place that was checked, or the later of a pair.
+pub type Kept = gap(GapSize) | form(Text)
 
 pub type Problem = invalid_rule(rule: Text, reason: Text) | number_too_long(path: Text)
 

@@ -1,10 +1,12 @@
 // What a near rule keeps of the checks that missed. Its entries are read from the same facts that
 // the search is given, so the search can't know more of a miss than the list says.
 
+import ../model/exact { Exact }
 import ../model/form { form_of }
+import ../model/gap { size_between }
 import ../model/record { Record, Value }
 import ../model/selector { Place }
-import ./facts { Fact, Reason, gather }
+import ./facts { Amount, Fact, Reason, constant, day_at, gather, number_at }
 import ./language { NearMiss }
 import ./quality { day_of }
 import ./rulebook { Formula }
@@ -55,19 +57,50 @@ pub fn Misses.note_formula(edit self, record: Record, formula: Formula, here: Pl
   }
 }
 
-// Notes two fields that failed to be related.
-pub fn Misses.note_pair(edit self, record: Record, left: Size?, right: Size?) {
+// Notes a comparison of two numbers that failed.
+pub fn Misses.note_gap(edit self, left: Amount, right: Amount, here: Place) {
   if not @is_near { return }
-  nodes = [left, right].filter_map(node => node)
-  if nodes.count(node => day_of(record.values[node]) is not none) == 2 { return }
-  for node in nodes { @note_value(record, Place { node }) }
+  size = size_between(left.value, right.value)
+  @found.push(:fact(:gap(left.operand, right.operand, size, here)))
+}
+
+// Notes a comparison of two fields that failed. Either may be missing.
+pub fn Misses.note_pair(edit self, record: Record, left: Size?, right: Size?, here: Place) {
+  if not @is_near { return }
+  if left is some(a) and right is some(b) {
+    if number_at(record, a) is some(first) and number_at(record, b) is some(second) {
+      return @note_gap(first, second, here)
+    }
+
+    if day_at(record, a) is some(first) and day_at(record, b) is some(second) {
+      // Two dates that only have to be equal, or not to be, wouldn't otherwise stay dates.
+      for node in [a, b] { @found.push(:fact(:quality(node, :date, true))) }
+      return @note_gap(first, second, here)
+    }
+
+    if [a, b].all(node => has_date_form(record.values[node])) {
+      for node in [a, b] { @found.push(:fact(:no_chance_date(node))) }
+    }
+  }
+
+  for node in [left, right] { @note_value(record, Place { node: node else continue }) }
 }
 
 // Notes a value that's on the wrong side of a limit that's a text.
 pub fn Misses.note_limit(edit self, record: Record, node: Size, limit: Str) {
-  if day_of(record.values[node]) is not none and day_of(:text(limit)) is not none { return }
+  if not @is_near { return }
+  if day_of(:text(limit)) is some(day) {
+    if day_at(record, node) is some(value) {
+      return @note_gap(value, constant(Exact.from_int(day)), Place { node })
+    }
+
+    if has_date_form(record.values[node]) { @found.push(:fact(:no_chance_date(node))) }
+  }
+
   @note_value(record, Place { node })
 }
+
+fn has_date_form(value: Value) -> Bool { value is :text(text) and form_of(text) == "9999-99-99" }
 
 // Adds what the misses keep.
 pub fn Misses.add_facts(self, edit facts: List<Fact>) {
@@ -87,6 +120,9 @@ fn Misses.add_entries(self, record: Record, reasons: [Reason], edit entries: Lis
     match reason {
       :fact(:quality(node, :form(form), _)) => {
         entries.push(NearMiss { rule: @rule, path: record.path(node), kept: :form(form) })
+      }
+      :fact(:gap(_, _, size, place)) => {
+        entries.push(NearMiss { rule: @rule, path: place.path(record), kept: :gap(size) })
       }
       :fact(_) => {}
       :shared(index) => @add_entries(record, @shared[index], edit entries)

@@ -4,6 +4,7 @@
 import big { Integer }
 import time { Date }
 import ../model/exact { Exact, power_of_ten }
+import ../model/gap { GapSize, ends_of }
 import ../model/record { Value }
 import ../rules/facts { Operand }
 import ../rules/language { Relation }
@@ -67,6 +68,7 @@ pub fn Arithmetic.new(puzzle: Puzzle, group: Group, pinned: Map<Size, Value>) ->
   has_dates = not builder.by_unknown.is_empty()
   for link in group.links {
     if link is :compare(left, relation, right) { builder.add_comparison(left, relation, right) }
+    if link is :gap(left, right, size, _) { builder.add_gap(left, right, size) }
     if link is :precedes(first, second) and has_dates {
       builder.add_order(puzzle.unknown_at[first], puzzle.unknown_at[second], pinned)
     }
@@ -164,6 +166,18 @@ fn Builder.add_comparison(edit self, left: Operand, relation: Relation, right: O
       if left is :step(_) { @set_role(second.cell, :derived) }
     }
   }
+}
+
+// A gap ties its sides nearly as tightly as an equation does, so a total still follows from its
+// terms.
+fn Builder.add_gap(edit self, left: Operand, right: Operand, size: GapSize) {
+  (first, second) = (@add_operand(left, 0), @add_operand(right, 0))
+  places = max(first.places, second.places)
+  (a, b) = (@rescale(first, places), @rescale(second, places))
+  (low, high) = ends_of(size, places)
+  @built.network.constrain(:apart(a, b, Frozen.of(Bounds { low, high })))
+  if right is :step(_) { @set_role(first.cell, :derived) }
+  if left is :step(_) { @set_role(second.cell, :derived) }
 }
 
 fn Builder.are_distinct_identifiers(self, left: Operand, right: Operand) -> Bool {

@@ -15,6 +15,7 @@ pub type Constraint =
   | product(Cell, Cell, total: Cell)
   | at_most(Cell, Cell, gap: Int)  // The first is at least `gap` below the second.
   | differs(Cell, Cell)
+  | apart(Cell, Cell, Frozen<Bounds>)  // The first minus the second is within the bounds.
   | among(Cell, sorted: Frozen<List<Integer>>)
 
 pub type Network {
@@ -76,7 +77,7 @@ pub fn Network.add_product(edit self, a: Cell, b: Cell) -> Cell {
 pub fn Network.constrain(edit self, take constraint: Constraint) {
   cells: List<Cell> = match constraint {
     :sum(a, b, total) | :product(a, b, total) => [a, b, total]
-    :at_most(a, b, _) | :differs(a, b) => [a, b]
+    :at_most(a, b, _) | :differs(a, b) | :apart(a, b, _) => [a, b]
     :among(cell, _) => [cell]
   }
 
@@ -175,6 +176,11 @@ fn Network.apply(edit self, index: Size) {
     :differs(a, b) => {
       if @bounds[b].is_fixed() { @narrow(a, without(@bounds[a], @bounds[b].low)) }
       if @bounds[a].is_fixed() { @narrow(b, without(@bounds[b], @bounds[a].low)) }
+    }
+    :apart(a, b, gap) => {
+      allowed = copy gap.value
+      @narrow(a, sum_of(@bounds[b], allowed))
+      @narrow(b, difference_of(@bounds[a], allowed))
     }
     :among(cell, sorted) => {
       inside = within(sorted.value, @bounds[cell])

@@ -36,12 +36,18 @@ pub fn Puzzle.new(record: Record, findings: Findings, catalog: Catalog) -> Puzzl
   var puzzle = Puzzle {
     steps: findings.steps,
     catalog,
-    longest_constant: longest_constant(operands, catalog),
+    longest_constant: longest_constant(operands, findings.facts, catalog),
   }
 
   puzzle.add_unknowns(record, findings)
   for fact in findings.facts {
     if fact is :quality(node, quality, holds) { puzzle.add_need(node, Need { quality, holds }) }
+  }
+
+  for fact in findings.facts {
+    if fact is :no_chance_date(node) and not puzzle.unknowns[puzzle.unknown_at[node]].is_numeric() {
+      puzzle.add_need(node, Need { quality: :date, holds: false })
+    }
   }
 
   puzzle.add_groups(findings.facts, operands)
@@ -53,7 +59,7 @@ pub fn Puzzle.new(record: Record, findings: Findings, catalog: Catalog) -> Puzzl
 fn used_operands(findings: Findings) -> List<Operand> {
   var used = Set<Operand>()
   for fact in findings.facts {
-    if fact is :compare(left, _, right) { used.extend([left, right]) }
+    if fact is :compare(left, _, right) | :gap(left, right, _, _) { used.extend([left, right]) }
   }
 
   for index, step in reverse findings.steps {
@@ -63,10 +69,16 @@ fn used_operands(findings: Findings) -> List<Operand> {
   used.keys()
 }
 
-fn longest_constant(operands: [Operand], catalog: Catalog) -> Size {
+fn longest_constant(operands: [Operand], facts: [Fact], catalog: Catalog) -> Size {
   var longest = 0
   for operand in operands {
     if operand is :constant(number) { longest = max(longest, number.digit_count()) }
+  }
+
+  for fact in facts {
+    if fact is :gap(_, _, :positive(power) | :negative(power), _) {
+      longest = max(longest, power + 1)
+    }
   }
 
   for value in catalog.lists.flat_map(list => list.keys()) {
@@ -133,8 +145,8 @@ fn Puzzle.add_groups(edit self, facts: [Fact], operands: [Operand]) {
 
 fn Puzzle.linked_by(self, fact: Fact) -> List<Size> {
   match fact {
-    :quality(_, _, _) => []
-    :compare(left, _, right) => @vertices([left, right])
+    :quality(_, _, _) | :no_chance_date(_) => []
+    :compare(left, _, right) | :gap(left, right, _, _) => @vertices([left, right])
     :precedes(first, second) => [@unknown_at[first], @unknown_at[second]]
   }
 }

@@ -1,6 +1,5 @@
 // A validator names the part or the item that failed, so a substitute has to fail at the same ones.
 
-import json
 import standin { Substitute }
 import ./helpers { rules_of, substitute_for, value_at }
 import ./plain { plain_verdicts }
