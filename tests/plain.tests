@@ -3,7 +3,7 @@
 
 import big { Integer }
 import json { Tree }
-import standin { Check, Relation, Rule, Term, Verdict }
+import standin { Check, GapSize, NearMiss, Relation, Rule, Term, Verdict }
 import time { Date }
 
 pub type Names = List<Text>
@@ -354,6 +354,88 @@ pub fn plain_reasons(record: Tree, rules: [Rule]) -> List<Part> {
     compared = if is_comparison { read_by_check(record, part.here, part.check) } else { [] }
     compared.flat_map(place => parts_of(record, place, :date)) + [part]
   })
+}
+
+// Returns the gaps and forms that README.md says near rules keep.
+pub fn plain_misses(record: Tree, rules: [Rule]) -> List<NearMiss> {
+  rules.filter(rule => rule.near).flat_map(rule => {
+    misses_of(record, [], :at(rule.at, rule.check))
+      .map(miss => NearMiss { ..miss, rule: rule.name })
+  })
+}
+
+fn misses_of(record: Tree, here: Names, check: Check) -> List<NearMiss> {
+  if passes(record, here, check) { return [] }
+  match check {
+    :all_of(parts) | :any_of(parts) => parts.flat_map(part => misses_of(record, here, part))
+    :at(path, part) => select(record, here, path).flat_map(place => misses_of(record, place, part))
+    :when(_, then) => misses_of(record, here, then)
+    :none_of(_) | :unique(_) => []
+    :ascending(path) => {
+      places = select(record, here, path).filter(place => passes(record, place, :present))
+      List.filled_by(places.size - 1, i => i).flat_map(i => {
+        pair = Check.compare(:field(pointer(places[i])), :at_most, :field(""))
+        misses_of(record, places[i + 1], pair)
+      })
+    }
+    :less_than(limit) | :at_most(limit) | :at_least(limit) | :greater_than(limit) => {
+      gap_between(look_up(record, here), limit, here) else form_entry(record, here)
+    }
+    :compare(left, _, right) => {
+      if amount(record, here, left) is some(a) and amount(record, here, right) is some(b) {
+        return gap_entry(a, b, here)
+      }
+
+      if (left, right) is (:field(a), :field(b))
+          and gap_between(single(record, here, a), single(record, here, b), here) is some(entries) {
+        return entries
+      }
+
+      (named_by(left) + named_by(right)).flat_map(path => {
+        form_entry(record, select(record, here, path)[0])
+      })
+    }
+    else => form_entry(record, here)
+  }
+}
+
+fn named_by(term: Term) -> List<Text> {
+  match term {
+    :field(path) | :days(path) => [path]
+    :plus(a, b) | :minus(a, b) | :times(a, b) => named_by(a) + named_by(b)
+    :number(_) | :sum(_) | :count(_) => []
+  }
+}
+
+fn gap_between(left: Tree?, right: Tree?, here: Names) -> List<NearMiss>? {
+  if fraction(left) is some(a) and fraction(right) is some(b) { return gap_entry(a, b, here) }
+  gap_entry(whole(try day(left)), whole(try day(right)), here)
+}
+
+fn gap_entry(left: Fraction, right: Fraction, here: Names) -> List<NearMiss> {
+  [NearMiss { rule: "", path: pointer(here), kept: :gap(size_of(add(left, right, -1))) }]
+}
+
+// Moves the point until the gap is at least 1 and below 10.
+fn size_of(gap: Fraction) -> GapSize {
+  if gap.top.is_zero() { return :zero }
+  var top = gap.top.abs(), bottom = copy gap.bottom, power = 0
+  while top.compare(bottom) < 0 {
+    top = top.mul_int(10)
+    power -= 1
+  }
+
+  while top.compare(bottom.mul_int(10)) >= 0 {
+    bottom = bottom.mul_int(10)
+    power += 1
+  }
+
+  if gap.top.negative { :negative(power) } else { :positive(power) }
+}
+
+fn form_entry(record: Tree, place: Names) -> List<NearMiss> {
+  some(:text(text)) = look_up(record, place) else return []
+  [NearMiss { rule: "", path: pointer(place), kept: :form(plain_form(text)) }]
 }
 
 pub fn plain_form(text: Str) -> Text {

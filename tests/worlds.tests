@@ -25,6 +25,15 @@ pub fn draw_world(seed: Int) -> World {
   World { record: draw_record(edit rng), rules }
 }
 
+// If `is_near`, most of the rules are made near.
+pub fn near_if(is_near: Bool, world: World, seed: Int) -> World {
+  var rng = random.new(seed)
+  World {
+    ..world,
+    rules: world.rules.map(rule => Rule { ..rule, near: is_near and rng.chance(0.8) }),
+  }
+}
+
 // Every value is an identifier, and the drawn checks are in parts that no verdict rests on.
 pub fn draw_idle_world(seed: Int) -> World {
   World { record, rules } = draw_world(seed)
