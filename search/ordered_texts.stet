@@ -4,14 +4,21 @@
 // dealt out in order, and only one that doesn't suit its place is drawn again.
 
 import graph
+import ../model/form { first_of, last_of, started_like }
 import ../model/record { Value }
-import ./puzzle { Group, Need, Puzzle }
+import ./puzzle { Group, Need, Puzzle, required_form }
 import ./session { Draft, Session }
 import ./texts { Sources, invent }
 import ./work { is_paid }
 
+// This much of a form is plenty to hold a place in the order.
+const max_held_length = 20
+
 // The group's unknowns in an order that suits every pair, and those just below and above each.
 data Ordering { sorted: List<Size>, below: Map<Size, List<Size>>, above: Map<Size, List<Size>> }
+
+// The texts that have no value yet, in that order, and the limits that the others set for them.
+data Remaining { pending: List<Size>, floors: Map<Size, Text>, ceilings: Map<Size, Text> }
 
 // Adds as many of the group's texts to the draft as it can. Its dates have already been chosen.
 pub fn fill(edit session: Session, edit sources: Sources, edit draft: Draft, group: Group) {
@@ -25,12 +32,8 @@ pub fn fill(edit session: Session, edit sources: Sources, edit draft: Draft, gro
   })
 
   ordering = ordering_of(group, pairs)
-  floors = limits(puzzle, draft, ordering.sorted, ordering.below, :floor)
-  ceilings = limits(puzzle, draft, ordering.sorted.reversed(), ordering.above, :ceiling)
-  pending = ordering.sorted.filter(
-    index => not puzzle.unknowns[index].is_numeric() and not draft.values.has(index)
-  )
-
+  fill_forms(edit session, edit sources, edit draft, ordering)
+  Remaining { pending, floors, ceilings } = remaining(puzzle, draft, ordering)
   var scratch = Draft { claimed: draft.claimed }, pool = List<Text>()
   for index in pending {
     invariant is_paid(old session.budget, session.budget)
@@ -68,6 +71,94 @@ pub fn fill(edit session: Session, edit sources: Sources, edit draft: Draft, gro
     }
 
     draft.set(puzzle, index, value else continue)
+  }
+}
+
+// There's often no text of a given form between two others, so the texts with forms are dealt
+// first. Each of the others only holds its place, with a draw of a neighbor's form, so that it's
+// left room.
+fn fill_forms(edit session: Session, edit sources: Sources, edit draft: Draft, ordering: Ordering) {
+  claim is_paid(old session.budget, session.budget)
+  claim session.budget.left <= old session.budget.left
+
+  puzzle = session.puzzle
+  forms = ordering.sorted.filter_map(index => required_form(puzzle.unknowns[index].needs))
+  var form = forms.first() else return
+  Remaining { pending, floors, ceilings } = remaining(puzzle, draft, ordering)
+
+  var pool = List<Text>(), drawn = Map<Size, Text>()
+  for index in pending {
+    invariant is_paid(old session.budget, session.budget)
+
+    own = required_form(puzzle.unknowns[index].needs)
+    form = own else form
+    var needs = between(floors.get(index), ceilings.get(index))
+    if own is none {
+      needs.push(Need { quality: :form(form.first_bytes(max_held_length)), holds: true })
+    } else {
+      needs += puzzle.unknowns[index].needs
+    }
+
+    text = text_of(invent(edit session, edit sources, draft, index, needs) else continue)
+    if own is not none { drawn[index] = text }
+    pool.push(text)
+  }
+
+  pool.sort()
+  var highest = Map<Size, Text>()  // Of the texts that have been dealt at or below each unknown.
+  for position, index in dealing_order(puzzle, pending, pool, floors, ceilings) {
+    invariant is_paid(old session.budget, session.budget)
+
+    lower = ordering.below[index].filter_map(other => highest.get(other)).max()
+    if lower is some(text) { highest[index] = text }
+    own = drawn.get(index) else continue
+    var needs = puzzle.unknowns[index].needs + between(floors.get(index), ceilings.get(index))
+    needs += between(lower, none)
+
+    // The text that it's dealt may have another form, and then only its start is used.
+    upcoming = pool[min(position, pool.size)..]
+    var value = Value.text(started_like(own, upcoming.first() else ""))
+    if not (puzzle.meets(value, needs) and session.is_free(draft, index, value)) {
+      value = invent_low(edit session, edit sources, draft, index, needs, upcoming) else continue
+    }
+
+    highest[index] = text_of(value)
+    draft.set(puzzle, index, value)
+  }
+}
+
+// Returns a value that passes few of the `upcoming` texts, since those that it passes can't be
+// dealt.
+fn invent_low(
+  edit session: Session,
+  edit sources: Sources,
+  draft: Draft,
+  index: Size,
+  needs: [Need],
+  upcoming: [Text],
+) -> Value? {
+  claim is_paid(old session.budget, session.budget)
+  claim session.budget.left <= old session.budget.left
+
+  var reach = 1
+  while upcoming.get(reach) is some(ceiling) {
+    decreases upcoming.size - reach
+
+    value = invent(edit session, edit sources, draft, index, needs + between(none, ceiling))
+    if value is not none { return value }
+    reach *= 4
+  }
+
+  invent(edit session, edit sources, draft, index, needs)
+}
+
+fn remaining(puzzle: Puzzle, draft: Draft, ordering: Ordering) -> Remaining {
+  Remaining {
+    pending: ordering.sorted.filter(
+      index => not puzzle.unknowns[index].is_numeric() and not draft.values.has(index)
+    ),
+    floors: limits(puzzle, draft, ordering.sorted, ordering.below, :floor),
+    ceilings: limits(puzzle, draft, ordering.sorted.reversed(), ordering.above, :ceiling),
   }
 }
 
@@ -151,6 +242,7 @@ fn limit_of(need: Need, side: Side) -> Text? {
   match need.quality {
     :after(limit) if need.holds == (side is :floor) => limit
     :before(limit) if need.holds == (side is :ceiling) => limit
+    :form(form) => if side is :floor { first_of(form) } else { last_of(form) }
     else => none
   }
 }

@@ -53,8 +53,14 @@ pub fn unchanged(made: Substitute) -> List<Text> {
 
 // Returns the paths whose values the search gives up on. A substitute can't tell those from the
 // ones that are unchanged by chance.
-pub fn given_up(source: Str, checks: [(Str, Str)], seed: Int) -> List<Text> {
-  (record, book) = (Record.of(tree(source)), Rulebook.parse(rules_of(checks)))
+pub fn given_up(
+  source: Str,
+  checks: [(Str, Str)],
+  seed: Int,
+  are_near: Bool = false,
+) -> List<Text> {
+  rules = if are_near { near_rules_of(checks) } else { rules_of(checks) }
+  (record, book) = (Record.of(tree(source)), Rulebook.parse(rules))
   puzzle = Puzzle(record, judge.examine(record, book), book.catalog)
   var rng = random.new(seed)
   searched = search.solve_all(puzzle, Progress(record, puzzle), standin.default_budget, edit rng)
