@@ -46,13 +46,23 @@ type Builder {
   by_unknown: Map<Size, Scaled> = Map(),
   by_step: Map<Size, Scaled> = Map(),
   by_list: Map<Reading, Choices> = Map(),
+  gaps: Map<Operand, (Operand, GapSize)> = Map(),  // By each side, if the network is roomy.
 }
 
 const first_day = -719_528   // 0000-01-01
 const day_count = 3_652_425  // Through 9999-12-31.
 
-// `pinned` has the values that are kept, by unknown.
-pub fn Arithmetic.new(puzzle: Puzzle, group: Group, pinned: Map<Size, Value>) -> Arithmetic {
+// A wider gap has so many values in it that identifiers don't meet there.
+const max_clearance_digits = 9
+
+// `pinned` has the values that are kept, by unknown. A network that `is_roomy` asks for more than
+// the rules do, so it may have no solution.
+pub fn Arithmetic.new(
+  puzzle: Puzzle,
+  group: Group,
+  pinned: Map<Size, Value>,
+  is_roomy: Bool,
+) -> Arithmetic {
   // Bounds have to be finite, so they're set far beyond any number that the group is tied to.
   var longest = puzzle.longest_constant
   for _, value in pinned {
@@ -63,6 +73,13 @@ pub fn Arithmetic.new(puzzle: Puzzle, group: Group, pinned: Map<Size, Value>) ->
   var builder = Builder { puzzle, built: Arithmetic { network: Network() } }
   for index in group.unknowns {
     if puzzle.unknowns[index].is_numeric() { builder.add_unknown(index, pinned.get(index), digits) }
+  }
+
+  for link in group.links {
+    if is_roomy and link is :gap(left, right, size, _) {
+      builder.gaps[left] = (right, size)
+      builder.gaps[right] = (left, size)
+    }
   }
 
   has_dates = not builder.by_unknown.is_empty()
@@ -152,7 +169,7 @@ fn Builder.add_comparison(edit self, left: Operand, relation: Relation, right: O
   (first, second) = (@add_operand(left, 0), @add_operand(right, 0))
   places = max(first.places, second.places)
   (a, b) = (@rescale(first, places), @rescale(second, places))
-  least_gap = if @are_distinct_identifiers(left, right) { 1 } else { 0 }
+  least_gap = @least_gap(left, right, places)
   match relation {
     :less_than => @built.network.constrain(:at_most(a, b, 1))
     :at_most => @built.network.constrain(:at_most(a, b, least_gap))
@@ -178,6 +195,24 @@ fn Builder.add_gap(edit self, left: Operand, right: Operand, size: GapSize) {
   @built.network.constrain(:apart(a, b, Frozen.of(Bounds { low, high })))
   if right is :step(_) { @set_role(first.cell, :derived) }
   if left is :step(_) { @set_role(second.cell, :derived) }
+}
+
+// Returns how far apart to keep two operands that the rules allow to be equal.
+fn Builder.least_gap(self, left: Operand, right: Operand, places: Size) -> Int {
+  if not @are_distinct_identifiers(left, right) { return 0 }
+
+  // Where a list goes down by a gap, its neighbors could be squeezed into the gap, and so onto the
+  // same values. So they stay well clear of it.
+  1 + [(left, right), (right, left)].sum(((side, neighbor)) => {
+    (other_side, size) = @gaps.get(side) else return 0
+    :positive(power) | :negative(power) = size else return 0
+    digits = power + 1 + places
+    if other_side != neighbor and 0 < digits <= max_clearance_digits {
+      3 * 10.pow(digits)
+    } else {
+      0
+    }
+  })
 }
 
 fn Builder.are_distinct_identifiers(self, left: Operand, right: Operand) -> Bool {

@@ -47,7 +47,8 @@ pub fn Numbers.prepare(edit session: Session, group: Group, pinned: Draft) -> Nu
     1 + if unknown.is_numeric() { session.puzzle.choices(unknown.needs)?.size else 0 } else { 0 }
   }))
 
-  var built = Arithmetic(session.puzzle, group, pinned.values)
+  // Identifiers that get stuck have a second try, which is no time to ask for extra room.
+  var built = Arithmetic(session.puzzle, group, pinned.values, is_roomy: not session.is_displacing)
   if not built.network.settle(edit session.budget) { return none }
   room = Map.of(built.variables.keys(), cell => (cell, built.network.bounds[cell]))
   Numbers { network: built.network, variables: built.variables, room }

@@ -3,7 +3,7 @@
 import json
 import standin { GapSize, NearMiss, Substitute }
 import time { Date }
-import ./helpers { near_substitute_for, unchanged, value_at }
+import ./helpers { given_up, near_substitute_for, unchanged, value_at }
 
 // Returns a number without its point, which for a price is its cents.
 fn units(made: Substitute, path: Str) -> Int {
@@ -131,4 +131,17 @@ test "20,000 prices are replaced, and their total is still a few cents too high"
   prices = json.decode<List<json.Tree>>(value_at(made, "0").json())
   sum = prices.sum(price => price.json().replace(".", "").to_int() else panic("not a price"))
   expect 1 <= units(made, "1") - sum <= 9
+}
+
+test "distinct numbers that are out of order in many places are all invented" {
+  var numbers = List.filled_by(1_000, i => i)
+  for i in 0..1_000 by 10 { numbers.swap(i, i + 1) }
+  checks = [("", `{"ascending":"*"}`), ("", `{"unique":"*"}`)]
+  expect given_up(json.encode(numbers), checks, each(0..5), are_near: true).is_empty()
+}
+
+test "they're invented even if their limits leave no room around the gap" {
+  limits = `{"all_of":[{"at_least":1},{"at_most":20}]}`
+  checks = [("", `{"ascending":"*"}`), ("", `{"unique":"*"}`), ("/*", limits)]
+  expect given_up("[1, 2, 4, 3, 5]", checks, each(0..20), are_near: true).is_empty()
 }
