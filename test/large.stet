@@ -29,6 +29,17 @@ const in_sequence = `[{"name":"a","check":{"all_of":[{"ascending":"*"},{"unique"
 const within_a_tenth = `[{"name":"a","at":"/*","check":{"compare":[`
   + `{"times":[{"field":""},{"number":10}]},"at_most",{"sum":"/*"}]}}]`
 
+const near_total =
+  `[{"name":"a","near":true,"check":` + `{"compare":[{"field":"/1"},"equal",{"sum":"/0/*"}]}}]`
+
+const near_order =
+  `[{"name":"a","near":true,"check":{"all_of":[{"ascending":"*"},{"unique":"*"}]}}]`
+
+const near_length = `[{"name":"a","near":true,"check":{"max_length":65535}}]`
+
+// Every tenth item has changed places with the next.
+fn swapped(i: Int) -> Int { i + [1, -1, 0][min(i % 10, 2)] }
+
 fn substitute_for(record: Str, rules: [u8]) -> standin.Substitute {
   var rng = random.new(1)
   standin.substitute(json.parse(record).tree(), standin.read_rules(rules), edit rng)
@@ -55,6 +66,26 @@ fn main() -> u8 {
     ),
     invents_all("unread", variant => list_of(200_000, i => json.quote("{i + variant}")), "[]"),
     invents_all("share", variant => list_of(2_000, i => "{i + variant}"), within_a_tenth),
+    invents_all(
+      "near total",
+      variant => "[{list_of(20_000, _ => "{variant + 1}.25")},{25_000 + 20_000 * variant}.09]",
+      near_total,
+    ),
+    invents_all(
+      "near numbers",
+      variant => list_of(20_000, i => "{swapped(i) + variant}"),
+      near_order,
+    ),
+    invents_all(
+      "near texts",
+      variant => list_of(20_000, i => json.quote((swapped(i) + variant).zero_pad(6))),
+      near_order,
+    ),
+    invents_all(
+      "near form",
+      variant => json.quote(["word ", "text "][variant].repeat(1_000_000)),
+      near_length,
+    ),
   ]
 
   if results.all(passed => passed) { 0 } else { 1 }

@@ -4,7 +4,7 @@ import json
 import standin
 import tasks
 import time { Date }
-import ./helpers { substitute_for, unchanged }
+import ./helpers { near_substitute_for, substitute_for, unchanged }
 
 // These leave room for many times what the records here need.
 const limits = tasks.Limits { cpu: :total(5s), memory: 128 << 20 }
@@ -39,6 +39,17 @@ test "each of many lines can apply any check to all the lines" {
 
   record = `{"lines":` + rows(20_000, i => "{i}") + "}"
   expect_within_limits(record, [("/lines/*", check[..])], 0)
+}
+
+test "each of many lines can repeat a near miss, or look past many that don't count" {
+  (record, check, entries) = each(
+    (rows(20_000, i => "{(i + 1) % 20_000}"), `{"ascending":"/*"}`, 20_000),
+    (rows(20_000, i => "{-i}"), `{"any_of":[{"ascending":"/*"},"present"]}`, 0),
+    (rows(20_000, i => "{i}"), `{"at":["/*",{"at":["/0","date"]}]}`, 0),
+  )
+
+  made = tasks.isolated(limits: limits, () => near_substitute_for(record, [("/*", check)], 1, 0))
+  expect made.near_misses.size == entries
 }
 
 test "many prices can be on one long list, and have a total" {

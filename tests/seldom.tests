@@ -3,13 +3,19 @@
 // often.
 
 import json
-import ./helpers { substitute_for }
+import ./helpers { near_substitute_for, substitute_for }
 
 // The record is a list. Of 1,000 runs, 10 is the aim, and the rest is room for chance.
-fn expect_no_favorite(record: Str, checks: [(Str, Str)]) {
+fn expect_no_favorite(record: Str, checks: [(Str, Str)], are_near: Bool = false) {
   var counts = Map<(Size, Text), Int>()
   for seed in 0..1_000 {
-    :list(items) = substitute_for(record, checks, seed).record else panic("the shape is kept")
+    made = if are_near {
+      near_substitute_for(record, checks, seed)
+    } else {
+      substitute_for(record, checks, seed)
+    }
+
+    :list(items) = made.record else panic("the shape is kept")
     for position, item in items { counts.increment((position, item.json())) }
   }
 
@@ -65,4 +71,23 @@ test "no price is favored when the prices share a tight total" {
   adds_up = `{"compare":[{"sum":"*"},"` + relation + `",{"number":` + total + "}]}"
   checks = [("", adds_up[..]), ("/*", `{"all_of":[{"at_least":0},{"at_most":1000}]}`)]
   expect_no_favorite(list_of(30, _ => price), checks)
+}
+
+test "no text is favored within a form, and no price or date within a gap" {
+  (record, check) = each(
+    (`["é"]`, `{"at":["0","date"]}`),
+    (`["123"]`, `{"at":["0",{"pattern":"[0-9]{5}"}]}`),
+    (`["none"]`, `{"at":["0",{"all_of":[{"pattern":"none|[b-m]{4}"},"date"]}]}`),
+    (`["Bob", "Al", "Cyril"]`, `{"ascending":"*"}`),
+    ("[5000]", `{"at":["0",{"at_most":10}]}`),
+    ("[-50.00]", `{"at":["0",{"at_least":0}]}`),
+    (`["2019-01-01"]`, `{"at":["0",{"at_least":"2026-01-01"}]}`),
+    ("[10.00, 20.00, 19.99, 30.00]", `{"ascending":"*"}`),
+    (
+      "[19.99, 5.25, 25.33]",
+      `{"compare":[{"field":"2"},"equal",{"plus":[{"field":"0"},{"field":"1"}]}]}`,
+    ),
+  )
+
+  expect_no_favorite(record, [("", check)], are_near: true)
 }
