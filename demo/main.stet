@@ -18,6 +18,16 @@ fn main() {
     if not verdict.passed { Console.print("  {verdict.rule}, at {verdict.path}") }
   }
 
+  Console.print("\nIt also shows how the near rules failed:")
+  for miss in made.near_misses {
+    what = match miss.kept {
+      :gap(size) => "the gap is {size}"
+      :form(form) => "the form is {json.quote(form)}"
+    }
+
+    Console.print("  {miss.rule}, at {miss.path}: {what}")
+  }
+
   Console.print("\nBefore you share it, check the values that survived:")
   for survivor in made.survivors {
     why = match survivor.found {

@@ -1,6 +1,6 @@
 import system { FakeStdout }
 
-test "the demo fails the same rules, and shows nothing private but the country" {
+test "the demo fails the same rules, lists its near misses, and shows no private value but the country" {
   var stdout = FakeStdout.new()
   code = with Console = edit stdout { main() }
   expect code == 0
@@ -11,6 +11,11 @@ test "the demo fails the same rules, and shows nothing private but the country" 
       shipped after ordering, at /shipped
       no repeated sku, at /lines
       line amount, at /lines/1
+
+    It also shows how the near rules failed:
+      British postcode, at /customer/postcode: the form is "99999"
+      shipped after ordering, at /shipped: the gap is at most -1 and above -10
+      line amount, at /lines/1: the gap is at most -0.1 and above -1
 
     Before you share it, check the values that survived:
       /customer/country = "GB" is unchanged (read by: British postcode)
