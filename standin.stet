@@ -126,6 +126,14 @@ pub fn substitute(
     )
   }
 
+  // The list depends on just the record and the rules, and the substitute has the same one.
+  claim if succeeds {
+    spec (original, shared) = (Record.of(record), Record.of(result.record))
+    spec book = Rulebook.parse(rules)
+    result.near_misses == judge.examine(original, book).near_misses(original)
+      and result.near_misses == judge.examine(shared, book).near_misses(shared)
+  }
+
   claim if succeeds { work.steps_taken() <= budget }
   claim if succeeds { result.is_budget_spent or Budget.spend never failed }
 

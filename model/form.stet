@@ -21,6 +21,11 @@ const accented: List<CodeRange> = [
 
 // A form is all ASCII, so its marks are its bytes.
 pub fn form_of(text: Str) -> Text {
+  // It never shows a letter, a digit or anything beyond ASCII, other than as one of the four marks.
+  claim every byte in result.bytes {
+    byte is 'A' | 'a' | '9' | 'U' or (byte < 0x80 and not byte.is_letter() and not byte.is_digit())
+  }
+
   var form = ""
   for char in text.chars { form.push_char(mark_of(char)) }
   form
