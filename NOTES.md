@@ -26,7 +26,7 @@ Near rules:
 - A form or a gap is never dropped to let a value change. Within it, a value is invented like any other.
 - A `days` term is a number, so two of them have a gap. A field that's a date only has a gap with another such field, or with a limit that's a date.
 - A miss with no gap and no text, such as a missing value or a number with too many places, has no entry.
-- A substitute has the same list as its record. So where an impossible date such as 2023-02-29 leaves a miss with forms and no gap, it doesn't become a real date.
+- A substitute has the same list as its record. So where an impossible date such as 2023-02-29 leaves a miss with forms and no gap, it doesn't become a real date. Nor does the text that it was compared with, unless another check keeps that one a date, so the miss doesn't show which of the two was impossible.
 - A `U` becomes an accented Latin letter, unless the rules or other identifiers leave none.
 
 The rest:

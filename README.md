@@ -40,6 +40,7 @@ demo/ has a fuller example, with its order and its rules in JSON files. Run it w
 **Share only a Substitute's `record`.** Its other fields describe the original, and are for deciding whether to:
 - `survivors` has each original value that's still there, with its path and the rules that read it. It's either unchanged, whether it was kept or drawn again by chance, or spelled like a value or a name elsewhere, as small numbers often are by chance.
 - `unknown_names` has the member names that no rule spells out. Names are never changed, so look for any that are data, such as a map's keys.
+- `near_misses` has every gap and form that the [near rules](#near-rules) keep.
 - `is_budget_spent` says that the search was cut short. Whatever it didn't get to is unchanged, and among the survivors.
 
 `budget` counts steps of the search, and defaults to 50 million, which is usually about ten seconds' worth. It can be minutes if numbers with hundreds of digits are multiplied, and it doesn't cover checking the record. An order of 20,000 lines takes about two seconds. A rule that ties each of n values to the sum of them all takes n² steps, and n numbers or dates that have to be on a list of m take n × m.
@@ -77,12 +78,42 @@ A value that's missing or of the wrong type fails, so write `{"when": ["present"
 
 So if an id is a plain number, or no rule reads it, give it an `identifier` rule.
 
+## Near rules
+A rule that says `"near": true` also shows how a value failed: a zip code with a digit missing still has four digits, and a total that's 9 cents out is still 1 to 9 cents out. It changes no verdict, and if no near rule has a miss, it changes nothing at all.
+
+**A form can give away a password, a short word or a sentence.** It shows the length, the capitals, the spaces and all the punctuation, and a reader may guess the rest. Look through `near_misses` before you share, and don't make a rule near if it reads a secret.
+
+**Misses.** Where a near rule fails, start at its check, and go into every failing part of an `all_of`, `any_of` or `at`, and into the second part of a `when`. Every other failed check that this reaches is a miss, except `none_of` and `unique`. In an `ascending`, each failing pair is a miss, taken as a `compare` of the earlier with the later.
+
+**Gaps.** A limit or a `compare` that misses, with two numbers or two dates as its sides, keeps the size of its gap. That's the left side minus the right, or the value minus the limit, in days for dates. Its size is its sign and its power of ten, so 0.09 stays at least 0.01 and below 0.1, and -250 stays at most -100 and above -1000. Zero stays zero. The exact gap isn't kept, but its size does show roughly where a value is, if the other side is a constant.
+
+**Forms.** With any other miss, the texts at fault keep their forms. For a `compare`, those are the texts that its `field` and `days` terms name, at any depth. Otherwise it's the value being checked, so `refers_to` doesn't show its targets. An identifier that matches such a text has its form too. "Zoë 12-B" has the form `AaU 99-A`, with a mark for each code point:
+
+| Mark | Stands for |
+|-|-|
+| `A`, `a`, `9` | A to Z, a to z, and 0 to 9 |
+| `U` | anything beyond ASCII, which usually becomes an accented letter |
+| any other ASCII character | itself, even a space or a control character |
+
+**The list.** Each entry of `near_misses` has the `rule`'s name, a `path`, and what's `kept`:
+
+| `kept` | `path` |
+|-|-|
+| `:form("9999")` | The text's. |
+| `:gap(:positive(-2))` for 0.09, `:gap(:negative(2))` for -250, or `:gap(:zero)`. A size prints in words, as in "at least 0.01 and below 0.1". | The place being checked, or the later value of a pair. |
+
+Entries come in the order of the verdicts, then of their parts, then from left to right, and the list is the same at any budget. Repeats stay, so a rule on each of n lines that finds m misses among all the lines has n × m entries.
+
+Within its form or gap, a value is invented with no regard for the original. If that leaves only the original, as with "--", or the search gives up, it's unchanged and among the survivors. A form or a gap is never dropped to let a value change.
+
 ## What a substitute still shows
 It shows the survivors, the record's shape (names, list sizes and JSON types), the decimal places of the numbers that rules read, which values are identifiers and which of those match, whether a text that's compared is a date, and whatever the verdicts rest on. That includes which parts failed: each part of an `all_of`, each place of an `at` and each pair of neighbors in an `ascending` passes or fails as it did, so a validator gives the same error.
 
 It also shows which part of an `any_of` or a `none_of` was the first to pass, and whether a `when`'s condition held. So a condition such as "the country is GB" can give a value away, even though that value is replaced.
 
-Values are invented with no regard for the originals. Take two records that are alike in all that it shows, and so pass and fail for the same reasons. They get the same substitute from the same random numbers and budget, so knowing the seed tells a reader nothing more. The one exception is a value that the search gives up on, or has no budget for. That's kept and listed, and others may depend on it.
+Near rules add the gaps and forms in `near_misses`, and nothing more.
+
+Values are invented with no regard for the originals. Take two records that are alike in all that it shows, and so pass and fail for the same reasons and have the same `near_misses`. They get the same substitute from the same random numbers and budget, so knowing the seed tells a reader nothing more. The one exception is a value that the search gives up on, or has no budget for. That's kept and listed, and others may depend on it.
 
 **Fields with few values will often be listed by chance,** as a bool is half the time. **Running again until none is listed gives them away,** since a reader then knows that each original is one of the values that are missing.
 
@@ -92,6 +123,7 @@ The proofs start from the record as it's been read into values, and from the rul
 **Checked on every call,** where a mistake would be a panic and never a wrong substitute. It's proved that none is returned without passing these checks:
 - The substitute has the same names and list sizes.
 - It gets the same verdicts at the same paths. That the checks mean what this page says is only tested.
+- It has the same gaps and forms as the record, at any budget, and those are the ones in `near_misses`. Finding the misses, and working out a gap's size or a text's form, are only tested.
 - Identifiers match exactly where they did. The comparison is proved right, and so is most of what goes into it: the values that `identifier`, `unique` or `refers_to` reads, two fields that are compared for equality, and any text that a rule reads, if it isn't a date or on any rule's list. Picking out the other identifiers is only tested.
 
 **Proved:**
@@ -99,12 +131,14 @@ The proofs start from the record as it's been read into values, and from the rul
 - The survivors include the path of every value that's unchanged, and of every text or number that equals a value anywhere in the substitute, or is spelled like a value or a name there. What counts as spelled alike is only tested, and so are a survivor's other fields, and that nothing else is listed.
 - `unknown_names` has every member name, other than those that were noted as the rules' paths were parsed.
 - The search ends. The choices and numbers that it draws, the characters that it weighs and the constraints that it applies come to no more than `budget`, and `is_budget_spent` is true if it was refused a step. That copies of lists and patterns are paid for too is only tested. Nothing bounds the time that one step takes, which grows with the numbers' digits and the patterns' sizes.
+- The function that works out a form never returns a letter, a digit or a character beyond ASCII, other than the four marks.
 - `substitute` fails only where `verdicts` does. Which records and rules that refuses is only tested.
 
 **Only tested:**
-- What each check means, and exactly which values are identifiers. Both are compared with a separate, plain implementation on drawn records and rules, which also test the verdicts, failing parts, matches, survivors and unread fields of their substitutes.
+- What each check means, exactly which values are identifiers, and which gaps and forms are listed. These are compared with a separate, plain implementation on drawn records and rules, which also test the verdicts, failing parts, matches, survivors and unread fields of their substitutes.
 - That a value keeps its JSON type.
 - That a value that's replaced has no effect on the substitute. The search is never given the record, and can only see an original by keeping it (search/progress.stet).
+- That a near rule shows no more than its entries, and makes no difference if it has none.
 - That a text, a price or a date with thousands of possible values is unchanged in no more than about 1 run of 100. It can be more where the rules crowd many values together, as when thousands are in order or share a small total.
 - That time and memory grow in step with the record when a rule on each line looks at all the lines, and memory does when many values are on one long list.
-- That the search seldom gives up. It may miss a solution that exists, and then keeps and lists the original.
+- That the search seldom gives up. It may miss a solution that exists, and then keeps and lists the original. That's likelier where a thousand or more texts are in order and nearly all keep their forms.
