@@ -1,7 +1,7 @@
 # Notes
 
 ## Open questions
-None. The owner has settled the four that there were, and the answers are under "Settled" below.
+- **Should a timestamp that no rule reads stay a timestamp?** The ticket asks for one in place of any timestamp, but then what's written in an unread field would affect the substitute, against rule 4. Rule 4 is kept, so such a field becomes ten letters, and a validator that parses it will still refuse it. A `present` rule on the field makes it stay a timestamp.
 
 ## Rules that must always hold
 1. The substitute passes and fails exactly the same rules as my record, at the same paths.
@@ -13,6 +13,9 @@ None. The owner has settled the four that there were, and the answers are under 
 7. Nobody can work out a replaced value from the substitute, even with the seed, beyond what README.md says that it shows.
 8. Every miss of a near rule keeps its gap's size or its texts' forms, at any budget.
 9. A near rule shows nothing more than the list says. Records that are alike as README.md describes, and have the same list, get the same substitute, except for values that are kept.
+10. A timestamp that a rule reads is a real timestamp in the substitute, at any budget.
+11. A substitute doesn't show when a replaced timestamp was, beyond what the verdicts rest on.
+12. A record with no timestamp gets the same substitute as it did before timestamps were kept, from the same random numbers and budget.
 
 ## Other rules that a user would notice
 Settled:
@@ -29,6 +32,12 @@ Near rules:
 - A substitute has the same list as its record. So where an impossible date such as 2023-02-29 leaves a miss with forms and no gap, it doesn't become a real date. Nor does the text that it was compared with, unless another check keeps that one a date, so the miss doesn't show which of the two was impossible.
 - A `U` becomes an accented Latin letter, unless the rules or other identifiers leave none.
 
+Timestamps:
+- One stays a timestamp if any rule reads it, even in a part that no verdict rests on.
+- It never becomes another kind of text in order to change. If it's the only timestamp on its `one_of` list, it's unchanged and listed.
+- It's an identifier wherever another text would be, so equal ones stay equal and distinct ones stay distinct. It isn't a date, so it fails `date` and has no `days`.
+- Nothing stops another text from coming out as a timestamp by chance, as under a pattern of digits, since rule 12 would then be broken.
+
 The rest:
 - Values are invented with no regard for the originals: neither a value's own, nor another identifier's, nor how many would be unchanged. One that comes out as its original by chance stays, and is listed as unchanged.
 - An original is only used where the search gives up on it, or the budget runs out. It's then kept and listed. Other values may depend on one that's kept, but never on one that's replaced.
@@ -41,7 +50,7 @@ The rest:
 - If an identifier needs or has to keep a value that was invented for another, that one's group is solved again. If no budget is left for that, the group is kept too.
 - A number that a rule reads gets no more decimal places than it was written with, and is written without an exponent.
 - A number is positive, and a date is from 2000 on, where the rules, the gaps and the values that were drawn before it leave about 200 such values. With fewer, it may be negative or earlier, so that it's seldom unchanged.
-- A text that no rule reads becomes ten lower-case letters, a number becomes a whole one of four digits, and a bool is a coin toss.
+- A text that no rule reads becomes ten lower-case letters, even if it's a timestamp, a number becomes a whole one of four digits, and a bool is a coin toss.
 - Values that rules tie together are solved as a group, smallest first. If the budget runs out before a group has a solution, all of it is kept.
 - The budget counts steps and not time, so that the same call always gives the same answer.
 - Reading and checking the record, and replacing what no rule reads, cost nothing from the budget.
