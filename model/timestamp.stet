@@ -1,0 +1,29 @@
+// A timestamp is a whole text such as 2026-12-01T22:15:00Z, with a real date and time, in the years
+// 0001 to 9999.
+
+import time { Date }
+import ./form { form_of }
+import ./pattern { Pattern }
+
+pub fn is_timestamp(text: Str) -> Bool {
+  if text.size != 20 or form_of(text) != "9999-99-99A99:99:99A" { return false }
+  date = Date.parse(text[..10]) else return false
+  is_real_time = text[11..13] < "24" and text[14..16] < "60" and text[17..19] < "60"
+  date.year >= 1 and is_real_time and text[10] == 'T' and text[19] == 'Z'
+}
+
+// Matches just the timestamps, so that one can be spelled to suit other patterns and limits too.
+pub const timestamp_pattern = Pattern.parse(
+  "({year}-{usual_day}|{leap_year}-02-29)T{time_of_day}Z"
+) catch _ {
+  panic("the pattern is valid")
+}
+
+const year = `(000[1-9]|00[1-9]\d|0[1-9]\d\d|[1-9]\d\d\d)`
+const multiple_of_four = `(0[48]|[2468][048]|[13579][26])`
+const leap_year = "(\\d\\d{multiple_of_four}|{multiple_of_four}00)"
+
+const usual_day =
+  `((0[1-9]|1[0-2])-(0[1-9]|1\d|2[0-8])|(0[13-9]|1[0-2])-(29|30)|(0[13578]|1[02])-31)`
+
+const time_of_day = `([01]\d|2[0-3]):[0-5]\d:[0-5]\d`
