@@ -4,6 +4,7 @@ import time { Date }
 import ../model/form { form_of }
 import ../model/pattern { Pattern }
 import ../model/record { Value }
+import ../model/timestamp { is_timestamp }
 
 // `matches` and `listed` hold a position in a Catalog.
 pub type Quality =
@@ -17,6 +18,7 @@ pub type Quality =
   | before(Text)
   | after(Text)
   | form(Text)
+  | timestamp
 
 // The patterns and the lists of values that the rules mention.
 pub data Catalog { patterns: List<Pattern> = [], lists: List<Set<Value>> = [] }
@@ -33,6 +35,7 @@ pub fn Catalog.has_quality(self, value: Value, quality: Quality) -> Bool {
     :before(limit) => value is :text(text) and text < limit
     :after(limit) => value is :text(text) and text > limit
     :form(form) => value is :text(text) and form_of(text) == form
+    :timestamp => holds_timestamp(value)
   }
 }
 
@@ -41,6 +44,8 @@ pub fn day_of(value: Value) -> Int? {
   :text(text) = value else return none
   (try Date.parse(text)).day_number()
 }
+
+pub fn holds_timestamp(value: Value) -> Bool { value is :text(text) and is_timestamp(text) }
 
 fn has_luhn_digit(text: Str) -> Bool {
   var total = 0

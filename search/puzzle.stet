@@ -6,9 +6,11 @@ import ../model/record { Record, Value }
 import ../rules/facts { Fact, Operand, Step }
 import ../rules/judge { Findings, kind_of }
 import ../rules/language { Kind }
-import ../rules/quality { Catalog, Quality }
+import ../rules/quality { Catalog, Quality, holds_timestamp }
 
 pub data Need { quality: Quality, holds: Bool }
+
+pub const be_timestamp = Need { quality: :timestamp, holds: true }
 
 // A value to invent. Identifiers that match are one unknown, with several nodes.
 pub data Unknown {
@@ -104,6 +106,9 @@ fn Puzzle.add_unknowns(edit self, record: Record, findings: Findings) {
     @unknowns[index].nodes.push(node)
     @unknowns[index].places = min(@unknowns[index].places, places)
     @unknown_at[node] = index
+
+    // No rule asks for this, but a validator that parses times would refuse any other text.
+    if holds_timestamp(value) { @add_need(node, be_timestamp) }
   }
 }
 

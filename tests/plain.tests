@@ -448,3 +448,10 @@ pub fn plain_form(text: Str) -> Text {
 
   marks.join("")
 }
+
+// A timestamp is a whole second after the year 0, written just as the standard library writes it.
+pub fn is_plain_timestamp(value: Tree?) -> Bool {
+  some(:text(text)) = value else return false
+  moment = time.parse(text) else return false
+  text >= "0001" and time.format(moment) == text.replace("Z", ".000Z") and text.size == 20
+}
