@@ -6,7 +6,7 @@
 import graph
 import ../model/form { first_of, last_of, started_like }
 import ../model/record { Value }
-import ./puzzle { Group, Need, Puzzle, required_form }
+import ./puzzle { Group, Need, Puzzle, be_timestamp, required_form }
 import ./session { Draft, Session }
 import ./texts { Sources, invent }
 import ./work { is_paid }
@@ -32,6 +32,7 @@ pub fn fill(edit session: Session, edit sources: Sources, edit draft: Draft, gro
   })
 
   ordering = ordering_of(group, pairs)
+  fill_timestamps(edit session, edit sources, edit draft, ordering)
   fill_forms(edit session, edit sources, edit draft, ordering)
   Remaining { pending, floors, ceilings } = remaining(puzzle, draft, ordering)
   var scratch = Draft { claimed: draft.claimed }, pool = List<Text>()
@@ -74,8 +75,50 @@ pub fn fill(edit session: Session, edit sources: Sources, edit draft: Draft, gro
   }
 }
 
+// There's seldom a timestamp between two other texts, so timestamps are dealt first of all. Each of
+// the other texts holds its place with a timestamp too, so that it's left room.
+fn fill_timestamps(
+  edit session: Session,
+  edit sources: Sources,
+  edit draft: Draft,
+  ordering: Ordering,
+) {
+  claim is_paid(old session.budget, session.budget)
+  claim session.budget.left <= old session.budget.left
+
+  puzzle = session.puzzle
+  if not ordering.sorted.any(index => puzzle.unknowns[index].is_timestamp()) { return }
+  left = remaining(puzzle, draft, ordering)
+
+  var scratch = Draft { claimed: draft.claimed }, pool = List<Text>(), drawn = Map<Size, Text>()
+  for index in left.pending {
+    invariant is_paid(old session.budget, session.budget)
+
+    unknown = puzzle.unknowns[index]
+    var needs = between(left.floors.get(index), left.ceilings.get(index))
+    if unknown.is_timestamp() {
+      needs += unknown.needs
+    } else {
+      needs += unknown.needs.filter(need => need.quality is :before(_) | :after(_)) + [be_timestamp]
+    }
+
+    value = invent(edit session, edit sources, scratch, index, needs) else {
+      // No timestamp is within its limits, but the pool still needs a text for its place.
+      pool.push(all_limits(puzzle, left.floors, index, :floor).max() else "")
+      continue
+    }
+
+    scratch.set(puzzle, index, value)
+    if unknown.is_timestamp() { drawn[index] = text_of(value) }
+    pool.push(text_of(value))
+  }
+
+  pool.sort()
+  deal_drawn(edit session, edit sources, edit draft, ordering, left, pool, drawn)
+}
+
 // There's often no text of a given form between two others, so the texts with forms are dealt
-// first. Each of the others only holds its place, with a draw of a neighbor's form, so that it's
+// next. Each of the others only holds its place, with a draw of a neighbor's form, so that it's
 // left room.
 fn fill_forms(edit session: Session, edit sources: Sources, edit draft: Draft, ordering: Ordering) {
   claim is_paid(old session.budget, session.budget)
@@ -84,15 +127,15 @@ fn fill_forms(edit session: Session, edit sources: Sources, edit draft: Draft, o
   puzzle = session.puzzle
   forms = ordering.sorted.filter_map(index => required_form(puzzle.unknowns[index].needs))
   var form = forms.first() else return
-  Remaining { pending, floors, ceilings } = remaining(puzzle, draft, ordering)
+  left = remaining(puzzle, draft, ordering)
 
   var pool = List<Text>(), drawn = Map<Size, Text>()
-  for index in pending {
+  for index in left.pending {
     invariant is_paid(old session.budget, session.budget)
 
     own = required_form(puzzle.unknowns[index].needs)
     form = own else form
-    var needs = between(floors.get(index), ceilings.get(index))
+    var needs = between(left.floors.get(index), left.ceilings.get(index))
     if own is none {
       needs.push(Need { quality: :form(form.first_bytes(max_held_length)), holds: true })
     } else {
@@ -105,6 +148,25 @@ fn fill_forms(edit session: Session, edit sources: Sources, edit draft: Draft, o
   }
 
   pool.sort()
+  deal_drawn(edit session, edit sources, edit draft, ordering, left, pool, drawn)
+}
+
+// Deals a sorted pool to the unknowns in `drawn`, which has a text of each one's form. The others
+// pass over their places in the pool.
+fn deal_drawn(
+  edit session: Session,
+  edit sources: Sources,
+  edit draft: Draft,
+  ordering: Ordering,
+  left: Remaining,
+  pool: [Text],
+  drawn: Map<Size, Text>,
+) {
+  claim is_paid(old session.budget, session.budget)
+  claim session.budget.left <= old session.budget.left
+
+  puzzle = session.puzzle
+  Remaining { pending, floors, ceilings } = left
   var highest = Map<Size, Text>()  // Of the texts that have been dealt at or below each unknown.
   for position, index in dealing_order(puzzle, pending, pool, floors, ceilings) {
     invariant is_paid(old session.budget, session.budget)

@@ -194,3 +194,5 @@ pub fn required_form(needs: [Need]) -> Str? {
 pub fn Unknown.is_numeric(self) -> Bool {
   @kind is :number or @needs.has(Need { quality: :date, holds: true })
 }
+
+pub fn Unknown.is_timestamp(self) -> Bool { @needs.has(be_timestamp) }

@@ -2,7 +2,6 @@
 
 import json
 import standin { NearMiss, Substitute }
-import time
 import ./helpers { near_substitute_for, substitute_for, tree, unchanged, value_at }
 import ./plain { is_plain_timestamp }
 
@@ -62,24 +61,6 @@ test "a timestamp stays on its side of a limit that isn't one" {
     made = substitute_for(`["2031-05-01T00:00:00Z"]`, [("/0", `{"less_than":"2027"}`)], seed)
     expect timestamps_of(made)[0] >= "2027" and unchanged(made).is_empty()
   }
-}
-
-// Returns timestamps that are a minute apart, from 2026-12-01T00:00:00Z.
-fn log_of(count: Size) -> List<Text> {
-  List.filled_by(count, minutes => {
-    time.format(Moment.from_seconds(1_796_083_200 + 60 * minutes)).replace(".000", "")
-  })
-}
-
-test "a log of 3,000 timestamps goes down only where it did" {
-  var log = log_of(3_000)
-  expect log[0] == "2026-12-01T00:00:00Z"
-  log.swap(99, 100)
-  (record, checks) = (json.encode(log), [("", `{"ascending":"*"}`)])
-  made = each(substitute_for(record, checks, 1), near_substitute_for(record, checks, 1))
-  times = timestamps_of(made)
-  expect times.size == 3_000 and not made.is_budget_spent and unchanged(made).is_empty()
-  for i in 1..3_000 { expect (times[i] < times[i - 1]) == (i == 100) }
 }
 
 test "a timestamp that no rule reads is replaced like any other text" {

@@ -1,0 +1,67 @@
+// Timestamps that are in order, by themselves or among other texts.
+
+import json
+import time
+import ./helpers { given_up, near_substitute_for, substitute_for, unchanged }
+import ./plain { is_plain_timestamp }
+
+const in_order: List<(Str, Str)> = [("", `{"ascending":"*"}`)]
+
+// Returns timestamps from 2026-12-01T00:00:00Z on.
+fn log_of(count: Size, seconds_apart: Int = 60) -> List<Text> {
+  List.filled_by(count, i => {
+    time.format(Moment.from_seconds(1_796_083_200 + seconds_apart * i)).replace(".000", "")
+  })
+}
+
+fn with_swaps(take log: List<Text>) -> List<Text> {
+  for i in 1..log.size by 10 { log.swap(i - 1, i) }
+  log
+}
+
+test "a log of 3,000 timestamps goes down only where it did" {
+  var log = log_of(3_000)
+  expect log[0] == "2026-12-01T00:00:00Z"
+  log.swap(99, 100)
+  record = json.encode(log)
+  made = each(substitute_for(record, in_order, 1), near_substitute_for(record, in_order, 1))
+  times = json.decode<List<Text>>(made.record.json())
+  expect times.size == 3_000 and times.all(text => is_plain_timestamp(:text(text)))
+  expect not made.is_budget_spent and unchanged(made).is_empty()
+  for i in 1..3_000 { expect (times[i] < times[i - 1]) == (i == 100) }
+}
+
+test "a log is all invented when it nearly fills its hour, or its list" {
+  listed = `{"one_of":` + json.encode(log_of(1_000, 1)) + "}"
+  check = each(`{"pattern":"2026-12-01T00.*"}`, listed)
+  record = json.encode(with_swaps(log_of(900, 1)))
+  expect given_up(record, in_order + [("/*", check[..])], 1, each(false, true)).is_empty()
+}
+
+// Every other entry of a log has its end replaced.
+fn mixed_log(kept_length: Size, ending: Str) -> List<Text> {
+  var log = log_of(200, 86_400)
+  for i in 1..log.size by 2 { log[i] = "{log[i][..kept_length]}{ending}" }
+  with_swaps(log)
+}
+
+test "a log is all invented when half of it isn't timestamps" {
+  (kept_length, ending) = each((19, "+01:00"), (17, "61Z"), (10, " 09:14:07"), (10, ""), (0, "n/a"))
+  check = each(`"present"`, `"date"`, `{"pattern":"\\d{4}-\\d\\d-\\d\\dT.*Z"}`)
+  record = json.encode(mixed_log(kept_length, ending))
+  expect given_up(record, in_order + [("/*", check)], each(0..2), each(false, true)).is_empty()
+}
+
+test "the other texts in a log aren't dealt its timestamps" {
+  log = mixed_log(19, "+01:00")
+  made = substitute_for(json.encode(log), in_order, each(0..3))
+  for i, text in json.decode<List<Text>>(made.record.json()) {
+    expect is_plain_timestamp(:text(text)) == is_plain_timestamp(:text(log[i]))
+  }
+}
+
+test "a log is all invented between texts whose limits leave out every timestamp" {
+  (low, high) = (List.filled_by(100, i => "#{100 + i}"), List.filled_by(100, i => "x{100 + i}"))
+  checks = in_order + [("/99", `{"less_than":"0"}`), ("/200", `{"at_least":"a"}`)]
+  expect given_up(json.encode(low + log_of(100) + high), checks, each(0..3)).is_empty()
+}
