@@ -5,8 +5,10 @@ import time { Date }
 import ./form { form_of }
 import ./pattern { Pattern }
 
+pub const timestamp_length = 20
+
 pub fn is_timestamp(text: Str) -> Bool {
-  if text.size != 20 or form_of(text) != "9999-99-99A99:99:99A" { return false }
+  if text.size != timestamp_length or form_of(text) != "9999-99-99A99:99:99A" { return false }
   date = Date.parse(text[..10]) else return false
   is_real_time = text[11..13] < "24" and text[14..16] < "60" and text[17..19] < "60"
   date.year >= 1 and is_real_time and text[10] == 'T' and text[19] == 'Z'

@@ -65,3 +65,22 @@ test "a log is all invented between texts whose limits leave out every timestamp
   checks = in_order + [("/99", `{"less_than":"0"}`), ("/200", `{"at_least":"a"}`)]
   expect given_up(json.encode(low + log_of(100) + high), checks, each(0..3)).is_empty()
 }
+
+test "a log is all invented when a pattern or a list holds one end of it to a few years" {
+  (first, last, check) = each(
+    ("2026-01-01T00:00:00Z", "2026-12-31T00:00:00Z", `{"pattern":"2026-.*"}`),
+    ("2026-11", "2027-01", `{"pattern":"20\\d\\d-\\d\\d"}`),
+    ("2026", "2027", `{"one_of":["2025", "2026", "2027", "2028"]}`),
+  )
+
+  var log = log_of(300)
+  (log[0], log[299]) = (first, last)
+  checks = in_order + [(each("/0", "/299"), check)]
+  expect given_up(json.encode(log), checks, each(0..3)).is_empty()
+}
+
+test "a date stays on its side of a timestamp that's held to one day" {
+  checks = in_order + [("/*", `"date"`), ("/1", `{"pattern":"2024-02-29.*"}`)]
+  record = `["2024-02-01", "2024-02-29T08:00:00Z", "2024-03-05"]`
+  expect given_up(record, checks, each(0..10)).is_empty()
+}
