@@ -69,6 +69,19 @@ test "new dates don't keep how far apart they were" (day: Day, nights: Nights, s
   expect_one_substitute(dates([day, day + nights]), dates([0, 365]), checks, seed)
 }
 
+type Second = Int where -62_135_596_800 <= it <= 253_402_000_000  // From 0001 to late in 9999.
+type Pause = Int where 1 <= it <= 100_000
+
+fn timestamps(seconds: [Int]) -> Text {
+  json.encode(seconds.map(second => time.format(Moment.from_seconds(second)).replace(".000", "")))
+}
+
+test "new timestamps don't say when, or how far apart" (start: Second, pause: Pause, seed: Int) {
+  check = each(`{"at":["*","present"]}`, `{"ascending":"*"}`, `{"unique":"*"}`)
+  first = timestamps([start, start + 2 * pause, start + pause])
+  expect_one_substitute(first, timestamps([0, 1_800_000_000, 1]), [("", check)], seed)
+}
+
 test "new numbers don't keep their shares of a total" {
   checks = [("", `{"compare":[{"sum":"0/*"},"equal",{"field":"1"}]}`)]
   (first, second) = (`[[901.01, 902.02], 1803.03]`, `[[-5.50, 71234.75], 71229.25]`)

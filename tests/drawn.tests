@@ -8,10 +8,12 @@ import ../rules/judge
 import ../rules/rulebook { Rulebook }
 import ./helpers { tree }
 import ./plain {
-  Names, child_names, kind_name, look_up, paths_read, plain_identifiers, plain_misses, plain_parts,
-  plain_reasons, plain_verdicts, pointer, relates, select,
+  Names, child_names, is_plain_timestamp, kind_name, look_up, paths_read, plain_identifiers,
+  plain_misses, plain_parts, plain_reasons, plain_verdicts, pointer, relates, select,
 }
-import ./worlds { World, draw_crowded_world, draw_idle_world, draw_world, near_if }
+import ./worlds {
+  Flavor, World, draw_crowded_world, draw_idle_world, draw_world, each_flavor, flavored,
+}
 
 fn substitute_in(world: World, seed: Int) -> Substitute {
   // Every promise has to hold when the search is cut short too.
@@ -58,6 +60,13 @@ fn scramble(value: Tree, path: Str, kept: Set<Text>) -> Tree {
   }
 }
 
+fn timestamps_read(record: Tree, rules: [Rule]) -> List<Names> {
+  paths = paths_read(record, rules)
+  leaves(record, []).filter(place => {
+    paths.has(pointer(place)) and is_plain_timestamp(look_up(record, place))
+  })
+}
+
 fn expect_same_matches(world: World, seed: Int, places: [Names]) {
   made = substitute_in(world, seed)
   for a in places {
@@ -69,17 +78,17 @@ fn expect_same_matches(world: World, seed: Int, places: [Names]) {
 }
 
 test "verdicts agree with a plain reading of the rules" (seed: Int) {
-  is_near = each(false, true)
+  flavor = each_flavor()
   for round in 0..10 {
-    world = near_if(is_near, draw_world(seed *% 10 +% round), seed)
+    world = flavored(flavor, draw_world(seed *% 10 +% round), seed)
     expect standin.verdicts(world.record, world.rules) == plain_verdicts(world.record, world.rules)
   }
 }
 
 test "a substitute has the same shape and the same verdicts" (seed: Int) {
-  is_near = each(false, true)
+  flavor = each_flavor()
   for round in 0..10 {
-    world = near_if(is_near, draw_world(seed *% 10 +% round), seed)
+    world = flavored(flavor, draw_world(seed *% 10 +% round), seed)
     made = substitute_in(world, seed)
     expect leaves(made.record, []) == leaves(world.record, [])
     for place in leaves(world.record, []) {
@@ -92,17 +101,17 @@ test "a substitute has the same shape and the same verdicts" (seed: Int) {
 }
 
 test "every part that a verdict rests on passes or fails as it did, at any depth" (seed: Int) {
-  is_near = each(false, true)
+  flavor = each_flavor()
   for round in 0..10 {
-    world = near_if(is_near, draw_world(seed *% 10 +% round), seed)
+    world = flavored(flavor, draw_world(seed *% 10 +% round), seed)
     made = substitute_in(world, seed)
     for part in plain_parts(world.record, world.rules) { expect part.holds_for(made.record) }
   }
 }
 
 test "every value that's still there is listed, and every listing is true" (seed: Int) {
-  is_near = each(false, true)
-  world = near_if(is_near, draw_world(seed), seed)
+  flavor = each_flavor()
+  world = flavored(flavor, draw_world(seed), seed)
   made = substitute_in(world, seed)
   places = leaves(world.record, [])
   for place in places {
@@ -126,8 +135,8 @@ test "every value that's still there is listed, and every listing is true" (seed
 }
 
 test "a budget that isn't spent makes no difference" (seed: Int) {
-  is_near = each(false, true)
-  world = near_if(is_near, draw_world(seed), seed)
+  flavor = each_flavor()
+  world = flavored(flavor, draw_world(seed), seed)
   var rng = random.new(seed)
   unhurried = standin.substitute(world.record, world.rules, edit rng)
   for budget in [0, 10, 100, 1_000, 10_000] {
@@ -138,8 +147,8 @@ test "a budget that isn't spent makes no difference" (seed: Int) {
 }
 
 test "what no rule reads has no effect on the substitute" (seed: Int) {
-  is_near = each(false, true)
-  world = near_if(is_near, draw_world(seed), seed)
+  flavor = each_flavor()
+  world = flavored(flavor, draw_world(seed), seed)
   other = World {
     ..world,
     record: scramble(world.record, "", paths_read(world.record, world.rules)),
@@ -151,7 +160,7 @@ test "what no rule reads has no effect on the substitute" (seed: Int) {
 // A substitute differs from its record in just the values that were replaced. So if it has the same
 // reasons, and those values had no effect, the same random numbers make it its own substitute.
 test "a value that's replaced has no effect on the substitute, at any budget" (seed: Int) {
-  is_near = each(false, true)
+  flavor = each_flavor()
   for round in 0..20 {
     draw = seed *% 20 +% round
     world = match round {
@@ -160,18 +169,19 @@ test "a value that's replaced has no effect on the substitute, at any budget" (s
       else => draw_idle_world(draw)
     }
 
-    World { record, rules } = near_if(is_near, world, draw)
+    World { record, rules } = flavored(flavor, world, draw)
     shown = substitute_in(World { record, rules }, draw).record
     if plain_reasons(shown, rules) == plain_reasons(record, rules)
-        and plain_identifiers(shown, rules) == plain_identifiers(record, rules) {
+        and plain_identifiers(shown, rules) == plain_identifiers(record, rules)
+        and timestamps_read(shown, rules) == timestamps_read(record, rules) {
       expect substitute_in(World { record: shown, rules }, draw).record == shown
     }
   }
 }
 
 test "identifiers match exactly where they did" (seed: Int) {
-  is_near = each(false, true)
-  var world = near_if(is_near, draw_world(seed), seed)
+  flavor = each_flavor()
+  var world = flavored(flavor, draw_world(seed), seed)
   paths = ["/a", "/items/*", "/rows/*/b"]
   for path in paths {
     world.rules.push(Rule { name: "id", at: path, check: :identifier })
@@ -181,17 +191,17 @@ test "identifiers match exactly where they did" (seed: Int) {
 }
 
 test "identifiers that no rule marks match where they did too" (seed: Int) {
-  is_near = each(false, true)
+  flavor = each_flavor()
   for round in 0..10 {
-    world = near_if(is_near, draw_world(seed *% 10 +% round), seed)
+    world = flavored(flavor, draw_world(seed *% 10 +% round), seed)
     expect_same_matches(world, seed, plain_identifiers(world.record, world.rules))
   }
 }
 
 test "identifiers match where they did, when the rules leave them little room" (seed: Int) {
-  is_near = each(false, true)
+  flavor = each_flavor()
   for round in 0..3 {
-    world = near_if(is_near, draw_crowded_world(seed *% 10 +% round), seed)
+    world = flavored(flavor, draw_crowded_world(seed *% 10 +% round), seed)
     expect_same_matches(world, seed, select(world.record, [], "/*"))
     made = substitute_in(world, seed)
     expect plain_verdicts(made.record, world.rules) == plain_verdicts(world.record, world.rules)
@@ -199,9 +209,9 @@ test "identifiers match where they did, when the rules leave them little room" (
 }
 
 test "the identifiers are those of a plain reading of the rules" (seed: Int) {
-  is_near = each(false, true)
+  flavor = each_flavor()
   for round in 0..10 {
-    world = near_if(is_near, draw_world(seed *% 10 +% round), seed)
+    world = flavored(flavor, draw_world(seed *% 10 +% round), seed)
     record = Record.of(world.record)
     findings = judge.examine(record, Rulebook.parse(world.rules))
     var found = Set<Text>()
@@ -215,10 +225,11 @@ test "the identifiers are those of a plain reading of the rules" (seed: Int) {
 }
 
 test "the list is that of a plain reading, and the substitute keeps it, at any budget" (seed: Int) {
+  flavor = Flavor { is_near: true, has_timestamps: each(false, true) }
   for round in 0..20 {
     draw = seed *% 20 +% round
     world =
-      near_if(true, if round < 17 { draw_world(draw) } else { draw_crowded_world(draw) }, draw)
+      flavored(flavor, if round < 17 { draw_world(draw) } else { draw_crowded_world(draw) }, draw)
     made = substitute_in(world, draw)
     expect made.near_misses == plain_misses(world.record, world.rules)
     expect plain_misses(made.record, world.rules) == made.near_misses
@@ -226,14 +237,28 @@ test "the list is that of a plain reading, and the substitute keeps it, at any b
 }
 
 test "near rules with nothing to list make no difference, at any budget" (seed: Int) {
+  flavor = Flavor { is_near: false, has_timestamps: each(false, true) }
   for round in 0..20 {
     draw = seed *% 20 +% round
-    World { record, rules } = draw_world(draw)
+    World { record, rules } = flavored(flavor, draw_world(draw), draw)
     marked = rules.map(rule => {
       Rule { ..rule, near: plain_misses(record, [Rule { ..rule, near: true }]).is_empty() }
     })
 
     expect substitute_in(World { record, rules: marked }, draw)
       == substitute_in(World { record, rules }, draw)
+  }
+}
+
+test "every timestamp that a rule reads is still one, at any budget" (seed: Int) {
+  flavor = Flavor { is_near: each(false, true), has_timestamps: true }
+  for round in 0..20 {
+    draw = seed *% 20 +% round
+    world =
+      flavored(flavor, if round < 17 { draw_world(draw) } else { draw_crowded_world(draw) }, draw)
+    made = substitute_in(world, draw)
+    for place in timestamps_read(world.record, world.rules) {
+      expect is_plain_timestamp(look_up(made.record, place))
+    }
   }
 }

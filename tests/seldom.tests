@@ -73,6 +73,20 @@ test "no price is favored when the prices share a tight total" {
   expect_no_favorite(list_of(30, _ => price), checks)
 }
 
+test "no timestamp is favored in a short span, or for being alone in its year" {
+  (record, check) = each(
+    (`["2024-02-29T08:00:00Z"]`, `{"pattern":"2024-02-29T08.*"}`),
+    (`["2024-02-29T08:00:00Z"]`, `{"pattern":"2024-02-29T08:00:00Z|2025.*"}`),
+    (
+      `["2026-12-31T23:59:59Z"]`,
+      `{"all_of":[{"at_least":"2026-12-31T23:59:59Z"},{"less_than":"2027-01-01T01"}]}`,
+    ),
+    (`["2026-12-01T22:15:00Z", "2026-12-01T08:00:00Z"]`, `{"pattern":"2026-12-01T.*:00Z"}`),
+  )
+
+  expect_no_favorite(record, [("/*", check), ("", `{"ascending":"*"}`)])
+}
+
 test "no text is favored within a form, and no price or date within a gap" {
   (record, check) = each(
     (`["é"]`, `{"at":["0","date"]}`),

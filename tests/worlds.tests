@@ -34,6 +34,33 @@ pub fn near_if(is_near: Bool, world: World, seed: Int) -> World {
   }
 }
 
+pub data Flavor { is_near: Bool, has_timestamps: Bool }
+
+pub fn each_flavor() -> Flavor {
+  Flavor { is_near: each(false, true), has_timestamps: each(false, true) }
+}
+
+pub fn flavored(flavor: Flavor, world: World, seed: Int) -> World {
+  near_if(flavor.is_near, if flavor.has_timestamps { with_timestamps(world) } else { world }, seed)
+}
+
+// Turns some of the texts into timestamps, and one into an impossible time, in the rules as well.
+fn with_timestamps(world: World) -> World {
+  World {
+    record: tree(put_timestamps(world.record.json())),
+    rules: standin.read_rules(put_timestamps(json.encode_deep(world.rules))),
+  }
+}
+
+fn put_timestamps(source: Str) -> Text {
+  source
+    .replace(`"ab"`, `"2024-02-28T23:59:59Z"`)
+    .replace(`"18"`, `"2024-02-29T00:00:00Z"`)
+    .replace(`"7"`, `"0001-01-01T00:00:00Z"`)
+    .replace(`"2024-03-01"`, `"2024-03-01T08:00:00Z"`)
+    .replace(`"é"`, `"2024-02-28T24:00:00Z"`)
+}
+
 // Every value is an identifier, and the drawn checks are in parts that no verdict rests on.
 pub fn draw_idle_world(seed: Int) -> World {
   World { record, rules } = draw_world(seed)
