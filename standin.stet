@@ -12,6 +12,7 @@ import ./promises/unread
 import ./rules/identifiers { must_be_identifier }
 import ./rules/judge { Findings }
 import ./rules/language
+import ./rules/quality { holds_timestamp }
 import ./rules/reading
 import ./rules/rulebook { Rulebook }
 import ./search/budget { Budget }
@@ -134,6 +135,17 @@ pub fn substitute(
       and result.near_misses == judge.examine(shared, book).near_misses(shared)
   }
 
+  // A timestamp that a rule reads is still a timestamp.
+  claim if succeeds {
+    spec original = Record.of(record)
+    every node in 0..original.values.size {
+      if reading.rules_read(original.nodes, Rulebook.parse(rules).rules, node)
+          and holds_timestamp(original.values[node]) {
+        holds_timestamp(Record.of(result.record).values[node])
+      }
+    }
+  }
+
   claim if succeeds { work.steps_taken() <= budget }
   claim if succeeds { result.is_budget_spent or Budget.spend never failed }
 
@@ -161,6 +173,7 @@ pub fn substitute(
   if again.verdicts != findings.verdicts { panic("a verdict changed") }
   if again.near_misses(shared) != near_misses { panic("a near miss changed") }
   if not keeps_identifiers(original, shared, findings) { panic("an identifier's matches changed") }
+  if not keeps_timestamps(original, shared, is_read) { panic("a timestamp is no longer one") }
 
   sightings = survival.find_sightings(original, shared)
   Substitute {
@@ -216,6 +229,23 @@ fn keeps_identifiers(original: Record, shared: Record, findings: Findings) -> Bo
 spec fn keeps_match(original: Record, shared: Record, a: Int, b: Int) -> Bool {
   (original.values.get(a) == original.values.get(b))
     == (shared.values.get(a) == shared.values.get(b))
+}
+
+fn keeps_timestamps(original: Record, shared: Record, is_read: [Bool]) -> Bool {
+  require original.values.size == is_read.size, shared.values.size == is_read.size
+  claim result == every node in 0..original.values.size {
+    if is_read[node] and holds_timestamp(original.values[node]) {
+      holds_timestamp(shared.values[node])
+    }
+  }
+
+  for node, value in original.values {
+    if is_read[node] and holds_timestamp(value) and not holds_timestamp(shared.values[node]) {
+      return false
+    }
+  }
+
+  true
 }
 
 fn describe(sighting: Sighting, original: Record, findings: Findings, rules: [Rule]) -> Survivor {

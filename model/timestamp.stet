@@ -2,17 +2,22 @@
 // 0001 to 9999.
 
 import time { Date }
-import ./form { form_of }
 import ./pattern { Pattern }
 
 pub const timestamp_length = 20
 
 pub fn is_timestamp(text: Str) -> Bool {
-  if text.size != timestamp_length or form_of(text) != "9999-99-99A99:99:99A" { return false }
-  date = Date.parse(text[..10]) else return false
-  is_real_time = text[11..13] < "24" and text[14..16] < "60" and text[17..19] < "60"
-  date.year >= 1 and is_real_time and text[10] == 'T' and text[19] == 'Z'
+  bytes = text.bytes
+  if bytes.size != timestamp_length { return false }
+  if [bytes[10], bytes[13], bytes[16], bytes[19]] != ['T', ':', ':', 'Z'] { return false }
+  date = Date.parse(bytes[..10]) else return false
+  date.year >= 1
+    and is_below(bytes[11..13], 24)
+    and is_below(bytes[14..16], 60)
+    and is_below(bytes[17..19], 60)
 }
+
+fn is_below(digits: [u8], end: u64) -> Bool { digits.to_u64() is some(number) and number < end }
 
 // Matches just the timestamps, so that one can be spelled to suit other patterns and limits too.
 pub const timestamp_pattern = Pattern.parse(

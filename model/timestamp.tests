@@ -28,6 +28,11 @@ test "no other text is a timestamp" {
     "2026-11-30T09:14:07+01:00",
     "2026-11-30T09:14:07.5Z",
     "2026-11-30T09:14:07Z\n",
+    "2026-11-30T09.14:07Z",
+    "2026-11-30T09:14.07Z",
+    "2026/11/30T09:14:07Z",
+    "+026-11-30T09:14:07Z",
+    "2026-11-30T 9:14:07Z",
     "2026-11-30T+9:14:07Z",
     "2026-11-3é09:14:07Z",
   )
