@@ -3,6 +3,7 @@
 import json
 import random
 import standin
+import time
 
 const order_rules: [u8] = embed "../demo/rules.json"
 
@@ -39,6 +40,10 @@ const near_length = `[{"name":"a","near":true,"check":{"max_length":65535}}]`
 
 // Every tenth item has changed places with the next.
 fn swapped(i: Int) -> Int { i + [1, -1, 0][min(i % 10, 2)] }
+
+fn timestamp(minutes: Int, zone: Str) -> Text {
+  json.quote(time.format(Moment.from_seconds(60 * minutes)).replace(".000Z", zone))
+}
 
 fn substitute_for(record: Str, rules: [u8]) -> standin.Substitute {
   var rng = random.new(1)
@@ -79,6 +84,16 @@ fn main() -> u8 {
     invents_all(
       "near texts",
       variant => list_of(20_000, i => json.quote((swapped(i) + variant).zero_pad(6))),
+      near_order,
+    ),
+    invents_all(
+      "timestamps",
+      variant => list_of(100_000, i => timestamp(swapped(i) + variant, "Z")),
+      in_sequence,
+    ),
+    invents_all(
+      "near timestamps among other texts",
+      variant => list_of(20_000, i => timestamp(swapped(i) + variant, ["Z", "+01:00"][i % 2])),
       near_order,
     ),
     invents_all(
