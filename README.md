@@ -78,6 +78,15 @@ A value that's missing or of the wrong type fails, so write `{"when": ["present"
 
 So if an id is a plain number, or no rule reads it, give it an `identifier` rule.
 
+## Timestamps
+A timestamp that a rule reads becomes another real timestamp, so a validator that parses times gets as far as the problem that you want to share. There's no check or option for this.
+
+A timestamp is a whole text written `YYYY-MM-DDThh:mm:ssZ`, with a capital T and a capital Z. Its date is real and in the years 0001 to 9999, its hour is 00 to 23, and its minute and second are 00 to 59. A plain date, an impossible time, and a time with an offset or a fraction of a second aren't timestamps, and are replaced like any other text.
+
+The invented one may be in any of those years that the rules allow. Timestamps are compared as texts, so a near miss between two has forms and no gap. One that the search gives up on, or has no budget for, is kept and listed.
+
+**A timestamp that no rule reads becomes ten letters,** since nothing that's written in such a field affects the substitute. To keep it a timestamp, give it a `present` rule.
+
 ## Near rules
 A rule that says `"near": true` also shows how a value failed: a zip code with a digit missing still has four digits, and a total that's 9 cents out is still 1 to 9 cents out. It changes no verdict, and if no near rule has a miss, it changes nothing at all.
 
@@ -107,9 +116,11 @@ Entries come in the order of the verdicts, then of their parts, then from left t
 Within its form or gap, a value is invented with no regard for the original. If that leaves only the original, as with "--", or the search gives up, it's unchanged and among the survivors. A form or a gap is never dropped to let a value change.
 
 ## What a substitute still shows
-It shows the survivors, the record's shape (names, list sizes and JSON types), the decimal places of the numbers that rules read, which values are identifiers and which of those match, whether a text that's compared is a date, and whatever the verdicts rest on. That includes which parts failed: each part of an `all_of`, each place of an `at` and each pair of neighbors in an `ascending` passes or fails as it did, so a validator gives the same error.
+It shows the survivors, the record's shape (names, list sizes and JSON types), the decimal places of the numbers that rules read, which values are identifiers and which of those match, whether a text that's compared is a date, which of the values that rules read were timestamps, and whatever the verdicts rest on. That includes which parts failed: each part of an `all_of`, each place of an `at` and each pair of neighbors in an `ascending` passes or fails as it did, so a validator gives the same error.
 
 It also shows which part of an `any_of` or a `none_of` was the first to pass, and whether a `when`'s condition held. So a condition such as "the country is GB" can give a value away, even though that value is replaced.
+
+It doesn't show when a replaced timestamp was, beyond what the verdicts rest on, such as its order among others or its side of a limit. Another text can come out as a timestamp by chance, as under a pattern of digits.
 
 Near rules add the gaps and forms in `near_misses`, and nothing more.
 
@@ -125,6 +136,7 @@ The proofs start from the record as it's been read into values, and from the rul
 - It gets the same verdicts at the same paths. That the checks mean what this page says is only tested.
 - It has the same gaps and forms as the record, at any budget, and those are the ones in `near_misses`. Finding the misses, and working out a gap's size or a text's form, are only tested.
 - Identifiers match exactly where they did. The comparison is proved right, and so is most of what goes into it: the values that `identifier`, `unique` or `refers_to` reads, two fields that are compared for equality, and any text that a rule reads, if it isn't a date or on any rule's list. Picking out the other identifiers is only tested.
+- Each timestamp that a rule reads is still a timestamp, at any budget. Telling whether a text is one is only tested.
 
 **Proved:**
 - A field that no rule reads has no effect on the substitute's `record`. Two records that differ only in such values, and not in their JSON types, get the same one from the same random numbers. A value counts as read exactly if a rule's paths reach it, which depends only on the record's shape (rules/reading.stet).
@@ -137,8 +149,9 @@ The proofs start from the record as it's been read into values, and from the rul
 **Only tested:**
 - What each check means, exactly which values are identifiers, and which gaps and forms are listed. These are compared with a separate, plain implementation on drawn records and rules, which also test the verdicts, failing parts, matches, survivors and unread fields of their substitutes.
 - That a value keeps its JSON type.
-- That a value that's replaced has no effect on the substitute. The search is never given the record, and can only see an original by keeping it (search/progress.stet).
+- That a value that's replaced has no effect on the substitute, and so that it doesn't show when a timestamp was. The search is never given the record, and can only see an original by keeping it (search/progress.stet).
+- That a record with no timestamp gets the same substitute as it did before timestamps were kept (tests/as_before.tests).
 - That a near rule shows no more than its entries, and makes no difference if it has none.
 - That a text, a price or a date with thousands of possible values is unchanged in no more than about 1 run of 100. It can be more where the rules crowd many values together, as when thousands are in order or share a small total.
 - That time and memory grow in step with the record when a rule on each line looks at all the lines, and memory does when many values are on one long list.
-- That the search seldom gives up. It may miss a solution that exists, and then keeps and lists the original. That's likelier where a thousand or more texts are in order and nearly all keep their forms.
+- That the search seldom gives up. It may miss a solution that exists, and then keeps and lists the original. That's likelier where a thousand or more texts are in order and nearly all keep their forms, or where a text with a form or a narrow pattern has to fit between timestamps.
