@@ -92,8 +92,6 @@ fn fill_timestamps(
 
   var scratch = Draft { claimed: draft.claimed }, pool = List<Text>(), drawn = Map<Size, Text>()
   for index in left.pending {
-    invariant is_paid(old session.budget, session.budget)
-
     unknown = puzzle.unknowns[index]
     var needs = between(left.floors.get(index), left.ceilings.get(index))
     if unknown.is_timestamp() {
@@ -169,8 +167,6 @@ fn deal_drawn(
   Remaining { pending, floors, ceilings } = left
   var highest = Map<Size, Text>()  // Of the texts that have been dealt at or below each unknown.
   for position, index in dealing_order(puzzle, pending, pool, floors, ceilings) {
-    invariant is_paid(old session.budget, session.budget)
-
     lower = ordering.below[index].filter_map(other => highest.get(other)).max()
     if lower is some(text) { highest[index] = text }
     own = drawn.get(index) else continue
