@@ -131,18 +131,20 @@ Values are invented with no regard for the originals. Take two records that are 
 ## What's proved and what's tested
 The proofs start from the record as it's been read into values, and from the rules as they've been parsed. Reading and writing JSON, parsing rules and writing paths are only tested. The proofs cover the calls that return: that `substitute` doesn't panic is only tested.
 
+**It isn't proved that a value that a rule reads gets replaced.** A substitute that kept them all, and listed them, would meet every proof. So always look at the survivors.
+
 **Checked on every call,** where a mistake would be a panic and never a wrong substitute. It's proved that none is returned without passing these checks:
 - The substitute has the same names and list sizes.
-- It gets the same verdicts at the same paths. That the checks mean what this page says is only tested.
+- It gets the same verdicts at the same paths. That the checks mean what this page says, and that a rule fails at the same parts, are only tested.
 - It has the same gaps and forms as the record, at any budget, and those are the ones in `near_misses`. Finding the misses, and working out a gap's size or a text's form, are only tested.
-- Identifiers match exactly where they did. The comparison is proved right, and so is most of what goes into it: the values that `identifier`, `unique` or `refers_to` reads, two fields that are compared for equality, and any text that a rule reads, if it isn't a date or on any rule's list. Picking out the other identifiers is only tested.
+- Identifiers match exactly where they did. It's proved that this covers the values that `identifier`, `unique` or `refers_to` reads, two fields that are compared for equality, and any text that a rule reads, unless it's a date or on some rule's list. Picking out the other identifiers is only tested.
 - Each timestamp that a rule reads is still a timestamp, at any budget. Telling whether a text is one is only tested.
 
 **Proved:**
-- A field that no rule reads has no effect on the substitute's `record`. Two records that differ only in such values, and not in their JSON types, get the same one from the same random numbers. A value counts as read exactly if a rule's paths reach it, which depends only on the record's shape (rules/reading.stet).
+- A text, a number or a bool that no rule reads has no effect on the substitute's `record`, apart from its JSON type. Names and list sizes still show, even inside a field that no rule reads. A value counts as read exactly if a rule's paths reach it, which depends only on the record's shape (rules/reading.stet).
 - The survivors include the path of every value that's unchanged, and of every text or number that equals a value anywhere in the substitute, or is spelled like a value or a name there. What counts as spelled alike is only tested, and so are a survivor's other fields, and that nothing else is listed.
-- `unknown_names` has every member name, other than those that were noted as the rules' paths were parsed.
-- The search ends. The choices and numbers that it draws, the characters that it weighs and the constraints that it applies come to no more than `budget`, and `is_budget_spent` is true if it was refused a step. That copies of lists and patterns are paid for too is only tested. Nothing bounds the time that one step takes, which grows with the numbers' digits and the patterns' sizes.
+- `unknown_names` has every member name that no rule spells out. Finding the names that the rules spell out is only tested.
+- The search ends, it takes no more than `budget` steps, and `is_budget_spent` is true if it ran out. A step is drawing a choice or a number, weighing a character or applying a constraint. That copying lists and patterns counts too is only tested. Nothing bounds the time that one step takes, which grows with the numbers' digits and the patterns' sizes.
 - The function that works out a form never returns a letter, a digit or a character beyond ASCII, other than the four marks.
 - `substitute` fails only where `verdicts` does. Which records and rules that refuses is only tested.
 
