@@ -1,7 +1,7 @@
 # Notes
 
 ## Open questions
-- **Should a timestamp that no rule reads stay a timestamp?** The ticket asks for one in place of any timestamp, but then what's written in an unread field would affect the substitute, against rule 4. Rule 4 is kept, so such a field becomes ten letters, and a validator that parses it will still refuse it. A `present` rule on the field makes it stay a timestamp.
+None.
 
 ## Rules that must always hold
 1. The substitute passes and fails exactly the same rules as my record, at the same paths.
@@ -15,10 +15,10 @@
 9. A near rule shows nothing more than the list says. Records that are alike as README.md describes, and have the same list, get the same substitute, except for values that are kept.
 10. A timestamp that a rule reads is a real timestamp in the substitute, at any budget.
 11. A substitute doesn't show when a replaced timestamp was, beyond what the verdicts rest on.
-12. A record with no timestamp gets the same substitute as it did before timestamps were kept, from the same random numbers and budget.
 
 ## Other rules that a user would notice
 Settled:
+- **A substitute may differ from one version of the package to the next.** Within a version, the same arguments give the same one.
 - **A record's shape is kept:** member names, list sizes and each value's JSON type, even where no rule looks. A name can itself be private, as in a map keyed by e-mail address, so the result lists the names that no rule spells out.
 - **Only the rules make a value an identifier,** and the `identifier` check does so without judging it. A field that no rule reads is replaced without a look at it, so it can't also keep matching another.
 - **1 run in 100 is for values that have room.** 1,000 prices that total 10.00 have many possible values each, but most have to be near 0. The first few of thousands in order are also often at their lowest, and a text of one character is one of 62 letters and digits.
@@ -36,7 +36,6 @@ Timestamps:
 - One stays a timestamp if any rule reads it, even in a part that no verdict rests on.
 - It never becomes another kind of text in order to change. If it's the only timestamp on its `one_of` list, it's unchanged and listed.
 - It's an identifier wherever another text would be, so equal ones stay equal and distinct ones stay distinct. It isn't a date, so it fails `date` and has no `days`.
-- Nothing stops another text from coming out as a timestamp by chance, as under a pattern of digits, since rule 12 would then be broken.
 
 The rest:
 - Values are invented with no regard for the originals: neither a value's own, nor another identifier's, nor how many would be unchanged. One that comes out as its original by chance stays, and is listed as unchanged.

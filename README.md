@@ -152,7 +152,6 @@ The proofs start from the record as it's been read into values, and from the rul
 - What each check means, exactly which values are identifiers, and which gaps and forms are listed. These are compared with a separate, plain implementation on drawn records and rules, which also test the verdicts, failing parts, matches, survivors and unread fields of their substitutes.
 - That a value keeps its JSON type.
 - That a value that's replaced has no effect on the substitute, and so that it doesn't show when a timestamp was. The search is never given the record, and can only see an original by keeping it (search/progress.stet).
-- That a record with no timestamp gets the same substitute as it did before timestamps were kept (tests/as_before.tests).
 - That a near rule shows no more than its entries, and makes no difference if it has none.
 - That a text, a price or a date with thousands of possible values is unchanged in no more than about 1 run of 100. It can be more where the rules crowd many values together, as when thousands are in order or share a small total.
 - That time and memory grow in step with the record when a rule on each line looks at all the lines, and memory does when many values are on one long list.
