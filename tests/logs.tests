@@ -84,3 +84,22 @@ test "a date stays on its side of a timestamp that's held to one day" {
   record = `["2024-02-01", "2024-02-29T08:00:00Z", "2024-03-05"]`
   expect given_up(record, checks, each(0..10)).is_empty()
 }
+
+fn expect_real_and_replaced(log: [Text], checks: [(Str, Str)], seed: Int, most_unchanged: Size) {
+  made = substitute_for(json.encode(log), in_order + checks, seed)
+  expect not made.is_budget_spent
+  expect unchanged(made).size <= most_unchanged
+  expect json.decode<List<Text>>(made.record.json()).all(text => is_plain_timestamp(:text(text)))
+}
+
+test "a month's log is replaced when it goes in and out of office hours every day" {
+  log = log_of(300, 144 * 60)
+  expect log[299] == "2026-12-30T21:36:00Z"
+  checks = [("/*", `{"pattern":"2026-12-.*"}`), ("/*", `{"pattern":".*T(09|1[0-6]):.*"}`)]
+  expect_real_and_replaced(log, checks, each(0..10), 10)
+}
+
+test "a log is replaced when its first entry mustn't match a pattern" {
+  checks = [("/0", `{"none_of":[{"pattern":"[01].*"}]}`)]
+  expect_real_and_replaced(log_of(300), checks, each(0..10), 3)
+}

@@ -1,0 +1,47 @@
+// Sorted lists of codes, of which some are mistyped.
+
+import json
+import ./helpers { near_substitute_for, substitute_for, unchanged }
+import ./plain { plain_form }
+
+const six_digits: List<(Str, Str)> = [("", `{"ascending":"*"}`), ("/*", `{"pattern":"INV-\\d{6}"}`)]
+
+// Returns codes that are 10 apart, of which some have lost their last digit.
+fn invoices(count: Size, is_short: fn(Int) -> Bool) -> Text {
+  json.encode(List.filled_by(count, i => {
+    number = 204_100 + 10 * i
+    "INV-{if is_short(i) { number / 10 } else { number }}"
+  }))
+}
+
+test "a short code keeps its form between two others, and all are seldom unchanged" {
+  var counts = Map<Text, Int>()
+  for seed in 0..300 {
+    made = near_substitute_for(`["INV-204170", "INV-20418", "INV-204190"]`, six_digits, seed)
+    expect plain_form(json.decode<List<Text>>(made.record.json())[1]) == "AAA-99999"
+    for path in unchanged(made) { counts.increment(path) }
+  }
+
+  expect counts.all((_, count) => count <= 3)
+}
+
+test "100 codes are replaced around a short one that keeps its form" {
+  record = invoices(100, i => i == 50)
+  runs = List.filled_by(20, seed => near_substitute_for(record, six_digits, seed))
+  expect runs.all(made => not made.is_budget_spent)
+  expect runs.sum(made => unchanged(made).size) <= 20
+}
+
+test "1,000 codes are replaced when a tenth are short" {
+  made = substitute_for(invoices(1_000, i => i % 10 == 5), six_digits, each(0..3))
+  expect not made.is_budget_spent
+  expect unchanged(made).size <= 20
+}
+
+test "200 codes are replaced when a tenth have an extra letter" {
+  codes = List.filled_by(200, i => "INV-{20_100 + i}{if i % 10 == 5 { "A" } else { "" }}")
+  checks = [("", `{"ascending":"*"}`), ("/*", `{"pattern":"INV-\\d{5}"}`)]
+  made = substitute_for(json.encode(codes), checks, each(0..3))
+  expect not made.is_budget_spent
+  expect unchanged(made).size <= 10
+}
