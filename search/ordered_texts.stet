@@ -8,6 +8,7 @@ import ../model/form { first_of, last_of, started_like }
 import ../model/record { Value }
 import ./puzzle { Group, Need, Puzzle, be_timestamp, required_form }
 import ./session { Draft, Session }
+import ./speller { Span }
 import ./texts { Sources, invent }
 import ./work { is_paid }
 
@@ -39,8 +40,9 @@ pub fn fill(edit session: Session, edit sources: Sources, edit draft: Draft, gro
   for index in pending {
     invariant is_paid(old session.budget, session.budget)
 
-    needs = puzzle.unknowns[index].needs + between(floors.get(index), ceilings.get(index))
-    value = invent(edit session, edit sources, scratch, index, needs) else continue
+    span = Span { floor: floors.get(index), ceiling: ceilings.get(index) }
+    value = invent(edit session, edit sources, scratch, index, puzzle.unknowns[index].needs, span)
+      else continue
     scratch.set(puzzle, index, value)
     pool.push(text_of(value))
   }
@@ -49,25 +51,22 @@ pub fn fill(edit session: Session, edit sources: Sources, edit draft: Draft, gro
   for position, index in dealing_order(puzzle, pending, pool, floors, ceilings) {
     invariant is_paid(old session.budget, session.budget)
 
-    unknown = puzzle.unknowns[index]
-    var needs = unknown.needs + between(floors.get(index), ceilings.get(index))
-    lower = ordering.below[index].filter_map(other => text_of(try draft.values.get(other)))
-    needs += between(lower.max(), none)
+    needs = puzzle.unknowns[index].needs
+    var lower = ordering.below[index].filter_map(other => text_of(try draft.values.get(other)))
+    if floors.get(index) is some(text) { lower.push(text) }
+    floor = lower.max()
+    span = Span { floor, ceiling: ceilings.get(index) }
 
     var value = pool.get(position).map(text => Value.text(text))
     if not (value is some(dealt)
+        and span.has(text_of(dealt))
         and puzzle.meets(dealt, needs)
         and session.is_free(draft, index, dealt)) {
       // Staying below the next in the pool keeps the rest of the pool usable.
-      value = invent(
-        edit session,
-        edit sources,
-        draft,
-        index,
-        needs + between(none, pool.get(position + 1)),
-      )
+      value =
+        invent(edit session, edit sources, draft, index, needs, span.below(pool.get(position + 1)))
       if value is none {
-        value = invent(edit session, edit sources, draft, index, needs)
+        value = invent(edit session, edit sources, draft, index, needs, span)
       }
     }
 
@@ -93,14 +92,15 @@ fn fill_timestamps(
   var scratch = Draft { claimed: draft.claimed }, pool = List<Text>(), drawn = Map<Size, Text>()
   for index in left.pending {
     unknown = puzzle.unknowns[index]
-    var needs = between(left.floors.get(index), left.ceilings.get(index))
+    span = Span { floor: left.floors.get(index), ceiling: left.ceilings.get(index) }
+    var needs = List<Need>()
     if unknown.is_timestamp() {
       needs += unknown.needs
     } else {
       needs += unknown.needs.filter(need => need.quality is :before(_) | :after(_)) + [be_timestamp]
     }
 
-    value = invent(edit session, edit sources, scratch, index, needs) else {
+    value = invent(edit session, edit sources, scratch, index, needs, span) else {
       // No timestamp is within its limits, but the pool still needs a text for its place.
       pool.push(all_limits(puzzle, left.floors, index, :floor).max() else "")
       continue
@@ -133,14 +133,15 @@ fn fill_forms(edit session: Session, edit sources: Sources, edit draft: Draft, o
 
     own = required_form(puzzle.unknowns[index].needs)
     form = own else form
-    var needs = between(left.floors.get(index), left.ceilings.get(index))
+    span = Span { floor: left.floors.get(index), ceiling: left.ceilings.get(index) }
+    var needs = List<Need>()
     if own is none {
       needs.push(Need { quality: :form(form.first_bytes(max_held_length)), holds: true })
     } else {
       needs += puzzle.unknowns[index].needs
     }
 
-    text = text_of(invent(edit session, edit sources, draft, index, needs) else continue)
+    text = text_of(invent(edit session, edit sources, draft, index, needs, span) else continue)
     if own is not none { drawn[index] = text }
     pool.push(text)
   }
@@ -170,14 +171,16 @@ fn deal_drawn(
     lower = ordering.below[index].filter_map(other => highest.get(other)).max()
     if lower is some(text) { highest[index] = text }
     own = drawn.get(index) else continue
-    var needs = puzzle.unknowns[index].needs + between(floors.get(index), ceilings.get(index))
-    needs += between(lower, none)
+    needs = puzzle.unknowns[index].needs
+    span = Span { floor: floors.get(index), ceiling: ceilings.get(index) }.above(lower)
 
     // The text that it's dealt may have another form, and then only its start is used.
     upcoming = pool[min(position, pool.size)..]
     var value = Value.text(started_like(own, upcoming.first() else ""))
-    if not (puzzle.meets(value, needs) and session.is_free(draft, index, value)) {
-      value = invent_low(edit session, edit sources, draft, index, needs, upcoming) else continue
+    if not (span.has(text_of(value))
+        and puzzle.meets(value, needs)
+        and session.is_free(draft, index, value)) {
+      value = invent_low(edit session, edit sources, draft, index, span, upcoming) else continue
     }
 
     highest[index] = text_of(value)
@@ -192,22 +195,23 @@ fn invent_low(
   edit sources: Sources,
   draft: Draft,
   index: Size,
-  needs: [Need],
+  span: Span,
   upcoming: [Text],
 ) -> Value? {
   claim is_paid(old session.budget, session.budget)
   claim session.budget.left <= old session.budget.left
 
+  needs = session.puzzle.unknowns[index].needs
   var reach = 1
   while upcoming.get(reach) is some(ceiling) {
     decreases upcoming.size - reach
 
-    value = invent(edit session, edit sources, draft, index, needs + between(none, ceiling))
+    value = invent(edit session, edit sources, draft, index, needs, span.below(ceiling))
     if value is not none { return value }
     reach *= 4
   }
 
-  invent(edit session, edit sources, draft, index, needs)
+  invent(edit session, edit sources, draft, index, needs, span)
 }
 
 fn remaining(puzzle: Puzzle, draft: Draft, ordering: Ordering) -> Remaining {
@@ -303,13 +307,6 @@ fn limit_of(need: Need, side: Side) -> Text? {
     :form(form) => if side is :floor { first_of(form) } else { last_of(form) }
     else => none
   }
-}
-
-fn between(floor: Str?, ceiling: Str?) -> List<Need> {
-  var needs = List<Need>()
-  if floor is some(limit) { needs.push(Need { quality: :after(limit), holds: true }) }
-  if ceiling is some(limit) { needs.push(Need { quality: :before(limit), holds: true }) }
-  needs
 }
 
 fn text_of(value: Value) -> Text {

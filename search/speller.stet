@@ -14,6 +14,22 @@ pub data Spelling {
   patterns: List<(Pattern, Bool)> = [],  // Each with whether it has to match.
 }
 
+// The texts that sort after `floor` and before `ceiling`.
+pub data Span { floor: Str? = none, ceiling: Str? = none }
+
+pub fn Span.has(self, text: Str) -> Bool {
+  not (@floor is some(limit) and text <= limit) and not (@ceiling is some(limit) and text >= limit)
+}
+
+// Returns the part of the span that's above `limit`.
+pub fn Span.above(self, limit: Str?) -> Span {
+  Span { ..self, floor: if @floor is some(own) { max(own, limit else own) } else { limit } }
+}
+
+pub fn Span.below(self, limit: Str?) -> Span {
+  Span { ..self, ceiling: if @ceiling is some(own) { min(own, limit else own) } else { limit } }
+}
+
 // From the most to the least pleasant to find in a record.
 type Tier = alphanumeric | punctuation | non_ascii | invisible
 
@@ -49,7 +65,8 @@ pub type Speller {
   spelling: Spelling,
   junctions: List<Junction> = [],
   junction_at: Map<List<Position>, Size> = Map(),
-  dead_ends: Set<(Size, Size)> = Set(),  // A junction, and the length that it was reached at.
+  // A junction, the length that it was reached at, and the longest that the text could be.
+  dead_ends: Set<(Size, Size, Int)> = Set(),
   form: Text? = none,
   // The chance of each text of that form, if all were as likely.
   pub readonly even_chance: F64 = 0.0,
@@ -57,6 +74,18 @@ pub type Speller {
 
 // `chance` is about how likely a draw is to give this text.
 pub data Spelled { text: Text, chance: F64 }
+
+// Where a walk has got to. While its text is the start of its floor or its ceiling, that limits the
+// next character. The characters that have led nowhere are then taken out of `codes`.
+data Footing {
+  junction: Size,
+  chance: F64,
+  is_on_floor: Bool,
+  is_on_ceiling: Bool,
+  codes: CodeRange,
+}
+
+const any_code = CodeRange { first: 0, last: last_code }
 
 // A walk ends before this length only if it has to, since short texts often collide.
 const usual_min_length = 6
@@ -66,13 +95,7 @@ const ending_weight = 16
 const usual_weight = 1_000
 
 pub fn Speller.new(take spelling: Spelling) -> Speller {
-  // A walk that's lost in a loop has to turn back somewhere, so it gets room to cross each pattern.
-  room = spelling.patterns.sum(((pattern, _)) => pattern.size()) + 24
   var speller = Speller { spelling }
-  if speller.spelling.max_length - room > speller.spelling.min_length {
-    speller.spelling.max_length = speller.spelling.min_length + room
-  }
-
   _ = speller.junction(speller.spelling.patterns.map(((pattern, _)) => pattern.first_position()))
   speller
 }
@@ -89,31 +112,50 @@ pub fn Speller.set_form(edit self, form: Str) {
   for mark in form.bytes { @even_chance /= F64(total_width(usual_codes_of(mark))) }
 }
 
-// Returns none if there's no such text. A draw that isn't `is_plain` gives odd characters and short
-// texts an equal chance, for when the plain ones have run out.
-pub fn Speller.draw(edit self, is_plain: Bool, edit rng: Rng, edit budget: Budget) -> Spelled? {
+// Returns none if there's no such text in the span. A draw that isn't `is_plain` gives odd
+// characters and short texts an equal chance, for when the plain ones have run out.
+pub fn Speller.draw(
+  edit self,
+  span: Span,
+  is_plain: Bool,
+  edit rng: Rng,
+  edit budget: Budget,
+) -> Spelled? {
   claim is_paid(old budget, budget)
   claim budget.left <= old budget.left
 
-  var text = "", trail: List<(Size, F64)> = [(0, 1.0)]
-  while trail.last() is some((here, chance_so_far)) {
+  // A walk that's lost in a loop has to turn back somewhere, so it gets room to cross each pattern.
+  room = @spelling.patterns.sum(((pattern, _)) => pattern.size())
+    + 24
+    + max((span.floor else "").size, (span.ceiling else "").size)
+  longest = min(@spelling.max_length, @spelling.min_length + room)
+
+  var text = "", trail: List<Footing> = [first_footing(span)]
+  while trail.last() is some(here) {
     invariant is_paid(old budget, budget)  // The prover can find this, but slowly.
     decreases budget.left
 
     budget.spend(1)
     length = trail.size - 1
-    if @junctions[here].moves is none { @explore(here, edit budget) }
-    var moves = @open_moves(here, length)
-    var marked = List<Move>()
+    if @junctions[here.junction].moves is none { @explore(here.junction, edit budget) }
+    var moves = @open_moves(here.junction, length, longest)
+    var clipped = List<Move>(), marked = List<Move>()
+    if here.codes != any_code {
+      clipped = within(moves, here.codes)
+      moves = clipped.map(move => move)
+    }
+
     if @form is some(form) {
       marked = moves.flat_map(move => with_mark(move, form[length]))
       moves = marked.map(move => move)
     }
 
-    may_end = @junctions[here].may_end and length >= @spelling.min_length
+    may_end = @junctions[here.junction].may_end
+      and length >= @spelling.min_length
+      and not here.is_on_floor
+      and not (here.is_on_ceiling and text.size == span.ceiling?.size)
     if moves.is_empty() and not may_end {
-      @dead_ends.add((here, length))
-      _ = trail.pop()
+      @turn_back(edit trail, longest)
       _ = text.pop()
       continue
     }
@@ -124,25 +166,75 @@ pub fn Speller.draw(edit self, is_plain: Bool, edit rng: Rng, edit budget: Budge
     }
 
     chosen = draw_weighted(weights, edit rng)
-    chance = chance_so_far * F64(max(weights[chosen], 1)) / F64(max(weights.sum(), 1))
+    chance = here.chance * F64(max(weights[chosen], 1)) / F64(max(weights.sum(), 1))
     move = moves.get(chosen) else return Spelled { text, chance }
-    text.push_char(draw_char(move.ranges, edit rng))
-    trail.push((move.target, chance / F64(total_width(move.ranges))))
+    char = draw_char(move.ranges, edit rng)
+    next = Footing {
+      junction: move.target,
+      chance: chance / F64(total_width(move.ranges)),
+      is_on_floor: here.is_on_floor and code_at(span.floor, text.size) == Int(char),
+      is_on_ceiling: here.is_on_ceiling and code_at(span.ceiling, text.size) == Int(char),
+      codes: any_code,
+    }
+
+    text.push_char(char)
+    trail.push(next.limited(span, text.size))
   }
 
   none
 }
 
-fn Speller.open_moves(self, here: Size, length: Size) -> List<read Move> {
+fn first_footing(span: Span) -> Footing {
+  (is_on_floor, is_on_ceiling) = (span.floor is not none, span.ceiling is not none)
+  Footing { junction: 0, chance: 1.0, is_on_floor, is_on_ceiling, codes: any_code }.limited(span, 0)
+}
+
+// `size` is that of the text so far, in bytes. Any character can follow the whole floor, and none
+// the whole ceiling.
+fn Footing.limited(self, span: Span, size: Size) -> Footing {
+  first = if @is_on_floor { code_at(span.floor, size) else 0 } else { 0 }
+  last = if @is_on_ceiling { code_at(span.ceiling, size) else -1 } else { last_code }
+  Footing { ..self, codes: CodeRange { first, last } }
+}
+
+fn code_at(limit: Str?, at: Size) -> Int? { Int((try (try limit).decode_char(at)).0) }
+
+// Takes back the last step. A junction that led nowhere along a limit may still do so elsewhere.
+fn Speller.turn_back(edit self, edit trail: List<Footing>, longest: Int) {
+  lost = trail.pop() else return
+  if not lost.is_on_floor and not lost.is_on_ceiling {
+    @dead_ends.add((lost.junction, trail.size, longest))
+  } else if edit trail.last() is some(before) {
+    if lost.is_on_floor { before.codes.first += 1 } else { before.codes.last -= 1 }
+  }
+}
+
+fn Speller.open_moves(self, here: Size, length: Size, longest: Int) -> List<read Move> {
   var open = List<read Move>()
   if @junctions[here].moves is some(moves) {
     for move in moves {
-      has_room = length + @junctions[move.target].distance < @spelling.max_length
-      if has_room and not @dead_ends.has((move.target, Size(length + 1))) { open.push(move) }
+      has_room = length + @junctions[move.target].distance < longest
+      if has_room and not @dead_ends.has((move.target, Size(length + 1), longest)) {
+        open.push(move)
+      }
     }
   }
 
   open
+}
+
+// Narrows the moves to some characters, and weighs them again, since the plainest may be gone.
+fn within(moves: [read Move], codes: CodeRange) -> List<Move> {
+  var narrowed = List<Move>()
+  for move in moves {
+    ranges = overlap(move.ranges, [codes])
+    if not ranges.is_empty() {
+      narrowed.push(Move { ranges, tier: move.tier, target: move.target })
+    }
+  }
+
+  weigh(edit narrowed)
+  narrowed
 }
 
 // Narrows a move to the characters that have a mark, with the usual ones in a move of their own.
@@ -214,7 +306,7 @@ fn Speller.explore(edit self, here: Size, edit budget: Budget) {
     }
   }
 
-  for i in 0..moves.size { moves[i].weight = plain_weight(moves[i], moves) }
+  weigh(edit moves)
   @junctions[here].moves = moves
 }
 
@@ -227,6 +319,10 @@ fn Speller.advance(self, positions: [Position], code: Int) -> List<Position>? {
   }
 
   advanced
+}
+
+fn weigh(edit moves: [Move]) {
+  for i in 0..moves.size { moves[i].weight = plain_weight(moves[i], moves) }
 }
 
 // Letters and digits outweigh a separator or an ending, so that words have a few of them.

@@ -17,9 +17,9 @@ fn draws_in(form: Str, patterns: [(Str, Bool)]) -> List<Text> {
   draws_from(edit speller, true)
 }
 
-fn draws_from(edit speller: Speller, is_plain: Bool) -> List<Text> {
+fn draws_from(edit speller: Speller, is_plain: Bool, span: Span = Span {}) -> List<Text> {
   var rng = random.new(1), budget = Budget(10_000_000)
-  texts = List.filled_by(200, _ => speller.draw(is_plain, edit rng, edit budget))
+  texts = List.filled_by(200, _ => speller.draw(span, is_plain, edit rng, edit budget))
   Set.of(texts.filter_map(drawn => drawn?.text)).keys().sorted()
 }
 
@@ -59,7 +59,7 @@ test "a walk stops when the budget is spent" {
   var speller = Speller(Spelling { min_length: 1 << 56 })
   var rng = random.new(1)
   var budget = Budget(1_000)
-  expect speller.draw(true, edit rng, edit budget) fails Spent {}
+  expect speller.draw(Span {}, true, edit rng, edit budget) fails Spent {}
 }
 
 test "a walk turns toward the end while there's still room" {
@@ -90,4 +90,35 @@ test "a dead end in one form isn't one in the next" {
     speller.set_form(form)
     expect draws_from(edit speller, true).size == texts
   }
+}
+
+// Every text of up to three of these letters, in order. One takes more than a byte.
+fn short_texts() -> List<Text> {
+  letters: List<Text> = ["", "a", "b", "é"]
+  texts = letters.flat_map(x => letters.flat_map(y => letters.map(z => "{x}{y}{z}")))
+  Set.of(texts).keys().sorted()
+}
+
+const short_patterns: List<Text> = [`[abé]{0,2}`, `[abé]b[aé]`, `a|béa|é[ab]?`]
+
+test "one speller draws just the texts in each span that it's given" (seed: Int) {
+  var rng = random.new(seed)
+  (source, texts) = (short_patterns[rng.below(3)], short_texts())
+  var speller = Speller(spelling_of([(source[..], true)]))
+  for _ in 0..3 {
+    span = Span { floor: texts.get(rng.below(50)), ceiling: texts.get(rng.below(50)) }
+    expected = texts.filter(text => span.has(text) and Pattern.parse(source).matches(text))
+    drawn = draws_from(edit speller, false, span)
+    expect drawn.all(text => expected.has(text)) and 2 * drawn.size >= expected.size
+  }
+}
+
+test "a draw follows its limits as far as they agree, and is plain where it can be" {
+  start = "x".repeat(100)
+  var speller = Speller(Spelling {})
+  texts = draws_from(edit speller, true, Span { floor: "{start}1", ceiling: "{start}2" })
+  expect texts.size > 150
+  expect texts.all(text => Pattern.parse(`x{100}1[0-9A-Za-z]+`).matches(text))
+  texts_below = draws_from(edit speller, true, Span { ceiling: "0" })
+  expect texts_below.all(text => Pattern.parse(`[!-/][0-9A-Za-z]+`).matches(text))
 }

@@ -8,7 +8,7 @@ import ../rules/quality { Catalog }
 import ./budget { Budget }
 import ./puzzle { Group, Need, Puzzle, required_form }
 import ./session { Draft, Session }
-import ./speller { Speller, Spelling }
+import ./speller { Span, Speller, Spelling }
 import ./work { is_paid }
 
 // A check digit lets one draw in ten through, so this many all but never miss.
@@ -22,13 +22,21 @@ const max_favored = 40
 
 data Candidate { value: Value, is_favored: Bool }
 
-// Where candidates come from. They still have to be tested against the needs.
-type Source = choices(List<Value>) | spelled(Speller)
+// Where candidates come from. They still have to be tested against the needs. A list is `sorted`
+// for texts that are in order.
+type Source = choices(List<Value>) | sorted(List<Text>) | spelled(Speller)
 
-// The rows of a list have the same needs, so they share a source, even if their forms differ.
+// The rows of a list have the same needs, so they share a source, even if their forms or their
+// spans differ.
 pub data Sources { known: Map<Demand, Source> = Map() }
 
-data Demand { is_flag: Bool, is_identifier: Bool, has_form: Bool, needs: List<Need> }
+data Demand {
+  is_flag: Bool,
+  is_identifier: Bool,
+  is_ordered: Bool,
+  has_form: Bool,
+  needs: List<Need>,
+}
 
 // Adds as many of the group's texts and flags to the draft as it can.
 pub fn fill(edit session: Session, edit sources: Sources, edit draft: Draft, group: Group) {
@@ -46,13 +54,14 @@ pub fn fill(edit session: Session, edit sources: Sources, edit draft: Draft, gro
   }
 }
 
-// Returns a value that's free and meets `needs`, or none.
+// Returns a value that's free and meets `needs`, or none. A text that's in order has a span.
 pub fn invent(
   edit session: Session,
   edit sources: Sources,
   draft: Draft,
   index: Size,
   needs: [Need],
+  span: Span? = none,
 ) -> Value? {
   claim is_paid(old session.budget, session.budget)
   claim session.budget.left <= old session.budget.left
@@ -62,9 +71,16 @@ pub fn invent(
   (is_flag, is_identifier) = (unknown.kind is :bool, unknown.is_identifier)
   form = required_form(needs)
   others = needs.filter(need => need.quality is not :form(_))
-  demand = Demand { is_flag, is_identifier, has_form: form is not none, needs: others }
+  demand = Demand {
+    is_flag,
+    is_identifier,
+    is_ordered: span is not none,
+    has_form: form is not none,
+    needs: others,
+  }
+
   edit source = sources.known.get_or_insert_by(demand, () => {
-    source_for(puzzle, is_flag, needs, edit session.budget)
+    source_for(puzzle, demand, edit session.budget)
   })
 
   if form is some(marks) and edit source is :spelled(speller) { speller.set_form(marks) }
@@ -74,7 +90,7 @@ pub fn invent(
     decreases session.budget.left
 
     session.budget.spend(1)
-    Candidate { value, is_favored } = source.draw(draws, edit session) else break
+    Candidate { value, is_favored } = source.draw(span else Span {}, draws, edit session) else break
     draws += 1
     if not (session.is_free(draft, index, value) and puzzle.meets(value, needs)) { continue }
     if not is_favored { return value }
@@ -88,15 +104,19 @@ pub fn invent(
 }
 
 // `draws` counts the earlier draws for this unknown. Returns none when there are no more to try.
-fn Source.draw(edit self, draws: Size, edit session: Session) -> Candidate? {
+fn Source.draw(edit self, span: Span, draws: Size, edit session: Session) -> Candidate? {
   match edit self {
     :choices(values) => {
       if draws >= values.size { return none }
       Candidate { value: draw_choice(edit values, draws, edit session.rng), is_favored: false }
     }
+    :sorted(texts) => {
+      if draws >= max_draws { return none }
+      Candidate { value: :text(try session.rng.choice(in_span(texts, span))), is_favored: false }
+    }
     :spelled(speller) => {
       if draws >= max_draws { return none }
-      drawn = try speller.draw(draws < max_draws / 2, edit session.rng, edit session.budget)
+      drawn = try speller.draw(span, draws < max_draws / 2, edit session.rng, edit session.budget)
 
       // In a form with few texts, all are likely, and yet none need be favored.
       is_favored = drawn.chance > max(unlikely, 1.5 * speller.even_chance)
@@ -111,15 +131,29 @@ fn draw_choice(edit values: List<Value>, draws: Size, edit rng: Rng) -> Value {
   values[draws]
 }
 
-// A source has its own copy of a list or of patterns, and ordered texts may each need a source.
-fn source_for(puzzle: Puzzle, is_flag: Bool, needs: [Need], edit budget: Budget) -> Source {
-  if is_flag { return :choices([:flag(false), :flag(true)]) }
-  if puzzle.choices(needs) is some(values) {
+fn in_span(sorted: [Text], span: Span) -> [Text] {
+  rest = sorted[sorted.partition_point(text => not Span { floor: span.floor }.has(text))..]
+  rest[..rest.partition_point(text => span.has(text))]
+}
+
+// A source has its own copy of a list or of patterns.
+fn source_for(puzzle: Puzzle, demand: Demand, edit budget: Budget) -> Source {
+  if demand.is_flag { return :choices([:flag(false), :flag(true)]) }
+  if puzzle.choices(demand.needs) is some(values) {
     budget.spend(values.size)
-    return :choices(values.keys().filter(each => each is :text(_)))
+    if not demand.is_ordered {
+      return :choices(values.keys().filter(each => each is :text(_)))
+    }
+
+    var texts = List<Text>()
+    for value in values {
+      if value is :text(text) and puzzle.meets(value, demand.needs) { texts.push(text) }
+    }
+
+    return :sorted(texts.sorted())
   }
 
-  spelling = spelling_for(puzzle.catalog, needs)
+  spelling = spelling_for(puzzle.catalog, demand.needs)
   budget.spend(spelling.patterns.sum(((pattern, _)) => pattern.size()))
   :spelled(Speller(spelling))
 }
