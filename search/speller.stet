@@ -75,6 +75,13 @@ pub type Speller {
 // `chance` is about how likely a draw is to give this text.
 pub data Spelled { text: Text, chance: F64 }
 
+pub type End = first | last
+
+// How a walk chooses its steps.
+type Aim = plain | any | outermost(End)
+
+data Step { char: Char, target: Size }
+
 // Where a walk has got to. While its text is the start of its floor or its ceiling, that limits the
 // next character. The characters that have led nowhere are then taken out of `codes`.
 data Footing {
@@ -86,6 +93,9 @@ data Footing {
 }
 
 const any_code = CodeRange { first: 0, last: last_code }
+
+// This many more characters leave room for any number of texts that a record could hold.
+pub const spare_length = 12
 
 // A walk ends before this length only if it has to, since short texts often collide.
 const usual_min_length = 6
@@ -128,7 +138,38 @@ pub fn Speller.draw(
   room = @spelling.patterns.sum(((pattern, _)) => pattern.size())
     + 24
     + max((span.floor else "").size, (span.ceiling else "").size)
-  longest = min(@spelling.max_length, @spelling.min_length + room)
+  aim = if is_plain { Aim.plain } else { :any }
+  @walk(aim, span, min(@spelling.max_length, @spelling.min_length + room), edit rng, edit budget)
+}
+
+// Returns the first or the last text in the span. Texts that can go on for ever have neither, so
+// this leaves out those of over `length` characters, unless they have little to spare.
+pub fn Speller.outermost(
+  edit self,
+  end: End,
+  span: Span,
+  length: Size,
+  edit rng: Rng,
+  edit budget: Budget,
+) -> Text? {
+  claim is_paid(old budget, budget)
+  claim budget.left <= old budget.left
+
+  least = max(@spelling.min_length, @junctions[0].distance)
+  longest = min(@spelling.max_length, max(length, least + spare_length))
+  (try @walk(:outermost(end), span, longest, edit rng, edit budget)).text
+}
+
+fn Speller.walk(
+  edit self,
+  aim: Aim,
+  span: Span,
+  longest: Int,
+  edit rng: Rng,
+  edit budget: Budget,
+) -> Spelled? {
+  claim is_paid(old budget, budget)
+  claim budget.left <= old budget.left
 
   var text = "", trail: List<Footing> = [first_footing(span)]
   while trail.last() is some(here) {
@@ -160,18 +201,17 @@ pub fn Speller.draw(
       continue
     }
 
-    var weights = moves.map(move => if is_plain { move.weight } else { ending_weight })
-    if may_end {
-      weights.push(if is_plain and length < usual_min_length { 0 } else { ending_weight })
+    (step, odds) = match aim {
+      :plain => draw_step(moves, may_end, true, length, edit rng)
+      :any => draw_step(moves, may_end, false, length, edit rng)
+      :outermost(end) => (outermost_step(moves, may_end, end), 1.0)
     }
 
-    chosen = draw_weighted(weights, edit rng)
-    chance = here.chance * F64(max(weights[chosen], 1)) / F64(max(weights.sum(), 1))
-    move = moves.get(chosen) else return Spelled { text, chance }
-    char = draw_char(move.ranges, edit rng)
+    chance = here.chance * odds
+    Step { char, target } = step else return Spelled { text, chance }
     next = Footing {
-      junction: move.target,
-      chance: chance / F64(total_width(move.ranges)),
+      junction: target,
+      chance,
       is_on_floor: here.is_on_floor and code_at(span.floor, text.size) == Int(char),
       is_on_ceiling: here.is_on_ceiling and code_at(span.ceiling, text.size) == Int(char),
       codes: any_code,
@@ -182,6 +222,41 @@ pub fn Speller.draw(
   }
 
   none
+}
+
+// Returns a step, or none to end the text, and its chance.
+fn draw_step(
+  moves: [read Move],
+  may_end: Bool,
+  is_plain: Bool,
+  length: Size,
+  edit rng: Rng,
+) -> (Step?, F64) {
+  var weights = moves.map(move => if is_plain { move.weight } else { ending_weight })
+  if may_end {
+    weights.push(if is_plain and length < usual_min_length { 0 } else { ending_weight })
+  }
+
+  chosen = draw_weighted(weights, edit rng)
+  chance = F64(max(weights[chosen], 1)) / F64(max(weights.sum(), 1))
+  move = moves.get(chosen) else return (none, chance)
+  step = Step { char: draw_char(move.ranges, edit rng), target: move.target }
+  (step, chance / F64(total_width(move.ranges)))
+}
+
+// A text sorts before any that it's the start of.
+fn outermost_step(moves: [read Move], may_end: Bool, end: End) -> Step? {
+  if end is :first and may_end { return none }
+  var best: Step? = none
+  for move in moves {
+    for range in move.ranges {
+      char = char_of(if end is :first { range.first } else { range.last })
+      if best is some(other) and (other.char < char) == (end is :first) { continue }
+      best = Step { char, target: move.target }
+    }
+  }
+
+  best
 }
 
 fn first_footing(span: Span) -> Footing {
@@ -345,8 +420,10 @@ fn total_width(ranges: [CodeRange]) -> Int { ranges.sum(range => width(range)) }
 
 fn draw_char(ranges: [CodeRange], edit rng: Rng) -> Char {
   range = ranges[draw_weighted(ranges.map(each => width(each)), edit rng)]
-  Char.of(u32(rng.between(range.first, range.last))) else panic("surrogates have no tier")
+  char_of(rng.between(range.first, range.last))
 }
+
+fn char_of(code: Int) -> Char { Char.of(u32(code)) else panic("surrogates have no tier") }
 
 // Returns a position in `weights`. If they're all zero, it's the last.
 fn draw_weighted(weights: [Int], edit rng: Rng) -> Size {

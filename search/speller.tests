@@ -122,3 +122,28 @@ test "a draw follows its limits as far as they agree, and is plain where it can 
   texts_below = draws_from(edit speller, true, Span { ceiling: "0" })
   expect texts_below.all(text => Pattern.parse(`[!-/][0-9A-Za-z]+`).matches(text))
 }
+
+fn outermost_of(spelling: Spelling, end: End, span: Span, length: Size = 0) -> Text? {
+  var speller = Speller(spelling), rng = random.new(1), budget = Budget(100_000)
+  speller.outermost(end, span, length, edit rng, edit budget)
+}
+
+test "the outermost texts in a span are the first and the last of a sorted list" (seed: Int) {
+  var rng = random.new(seed)
+  (source, texts) = (short_patterns[rng.below(3)], short_texts())
+  spelling = spelling_of([(source[..], true), (".a", false)])
+  span = Span { floor: texts.get(rng.below(50)), ceiling: texts.get(rng.below(50)) }
+  expected = texts.filter(text => {
+    span.has(text) and spelling.patterns.all(((pattern, holds)) => pattern.matches(text) == holds)
+  })
+
+  expect outermost_of(spelling, :first, span) == expected.first()
+  expect outermost_of(spelling, :last, span) == expected.last()
+}
+
+test "an outermost text that could go on for ever stops at its length" {
+  digits = spelling_of([(`\d+`, true)])
+  expect outermost_of(digits, :first, Span { floor: "5" }) == "50"
+  expect outermost_of(digits, :last, Span { ceiling: "5" }) == "4" + "9".repeat(spare_length)
+  expect outermost_of(digits, :last, Span { ceiling: "5" }, 40) == "4" + "9".repeat(39)
+}
