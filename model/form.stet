@@ -51,29 +51,3 @@ pub table codes_of(mark: u8) -> CodeRange {
 pub fn usual_codes_of(mark: u8) -> List<CodeRange> {
   if mark == 'U' { accented } else { [codes_of(mark)] }
 }
-
-// Returns the text of this form that sorts first.
-pub fn first_of(form: Str) -> Text { text_of(form.bytes.map(mark => codes_of(mark).first)) }
-
-// Returns the text of this form that sorts last.
-pub fn last_of(form: Str) -> Text { text_of(form.bytes.map(mark => codes_of(mark).last)) }
-
-fn text_of(codes: [Int]) -> Text {
-  var text = ""
-  for code in codes {
-    text.push_char(Char.of(u32(code)) else panic("no range ends at a surrogate"))
-  }
-
-  text
-}
-
-// Returns `text` with as much of `start` in place of its own start as leaves its form the same.
-pub fn started_like(text: Str, start: Str) -> Text {
-  var chars = text.char_list()
-  for i, char in start.char_list().first_items(chars.size) {
-    if mark_of(char) != mark_of(chars[i]) { break }
-    chars[i] = char
-  }
-
-  text_of(chars.map(char => Int(char)))
-}

@@ -8,7 +8,3 @@ test "a mark's code points are those that have it" (mark_from: Char, char: Char)
     expect (codes.first <= Int(other) <= codes.last) == (mark_of(other) == mark_of(mark_from))
   }
 }
-
-expect (first_of("Aa-9U"), last_of("Aa-9U")) == ("Aa-0\u{80}", "Zz-9\u{10ffff}")
-expect started_like("Zoë 12", "Abc 34") == "Abë 12"
-expect started_like("Zo", "Abc") == "Ab"

@@ -1,315 +1,213 @@
 // Invents texts that have to sort in a given order.
 //
 // Drawing each one above the last would soon run out of room. So they're drawn freely, sorted, and
-// dealt out in order, and only one that doesn't suit its place is drawn again.
+// dealt out in order. If their needs differ, a text is only dealt where it leaves a value for every
+// other. The places that are passed over are dealt again, between those that were filled.
 
-import graph
-import ../model/form { first_of, last_of, started_like }
 import ../model/record { Value }
-import ./puzzle { Group, Need, Puzzle, be_timestamp, required_form }
+import ./ordering { Edges, Ordering, next_edge }
+import ./puzzle { Group, Unknown }
 import ./session { Draft, Session }
 import ./speller { Span }
-import ./texts { Sources, invent }
+import ./texts { Sources, invent, text_of }
 import ./work { is_paid }
 
-// This much of a form is plenty to hold a place in the order.
-const max_held_length = 20
-
-// The group's unknowns in an order that suits every pair, and those just below and above each.
-data Ordering { sorted: List<Size>, below: Map<Size, List<Size>>, above: Map<Size, List<Size>> }
-
-// The texts that have no value yet, in that order, and the limits that the others set for them.
-data Remaining { pending: List<Size>, floors: Map<Size, Text>, ceilings: Map<Size, Text> }
+// A text to deal, and the unknown whose needs it's known to meet.
+data Card { text: Text, drawn_for: Size? }
 
 // Adds as many of the group's texts to the draft as it can. Its dates have already been chosen.
 pub fn fill(edit session: Session, edit sources: Sources, edit draft: Draft, group: Group) {
   claim is_paid(old session.budget, session.budget)
   claim session.budget.left <= old session.budget.left
 
-  puzzle = session.puzzle
-  pairs = group.links.filter_map(link => {
-    :precedes(first, second) = link else return none
-    (puzzle.unknown_at[first], puzzle.unknown_at[second])
-  })
-
-  ordering = ordering_of(group, pairs)
-  fill_timestamps(edit session, edit sources, edit draft, ordering)
-  fill_forms(edit session, edit sources, edit draft, ordering)
-  Remaining { pending, floors, ceilings } = remaining(puzzle, draft, ordering)
-  var scratch = Draft { claimed: draft.claimed }, pool = List<Text>()
-  for index in pending {
+  ordering = Ordering(session.puzzle, group)
+  var stretches = ordering.stretches(ordering.texts, draft)
+  while stretches.pop() is some(stretch) {
     invariant is_paid(old session.budget, session.budget)
+    decreases session.budget.left
 
-    span = Span { floor: floors.get(index), ceiling: ceilings.get(index) }
-    value = invent(edit session, edit sources, scratch, index, puzzle.unknowns[index].needs, span)
-      else continue
-    scratch.set(puzzle, index, value)
-    pool.push(text_of(value))
+    session.budget.spend(1 + stretch.size)
+    if deal_alike(edit session, edit sources, edit draft, ordering, stretch) { continue }
+    stuck = deal_narrowest(edit session, edit sources, edit draft, ordering, stretch)
+    stretches += ordering.stretches(stretch.filter(index => index != stuck), draft)
+  }
+}
+
+// Texts with the same needs can take each other's places, so any that are drawn will do. Returns
+// false, and deals none, if their needs differ or too few are drawn.
+fn deal_alike(
+  edit session: Session,
+  edit sources: Sources,
+  edit draft: Draft,
+  ordering: Ordering,
+  stretch: [Size],
+) -> Bool {
+  claim is_paid(old session.budget, session.budget)
+  claim session.budget.left <= old session.budget.left
+
+  puzzle = session.puzzle
+  needs = puzzle.unknowns[stretch[0]].needs
+  if not stretch.all(index => puzzle.unknowns[index].needs == needs) { return false }
+
+  spans = stretch.map(index => ordering.span(index, draft, Edges(), Edges()))
+  span = Span {
+    floor: spans.filter_map(each => each.floor).max(),
+    ceiling: spans.filter_map(each => each.ceiling).min(),
   }
 
-  pool.sort()
-  for position, index in dealing_order(puzzle, pending, pool, floors, ceilings) {
+  var pool = List<Card>()
+  for index in stretch {
     invariant is_paid(old session.budget, session.budget)
 
-    needs = puzzle.unknowns[index].needs
-    var lower = ordering.below[index].filter_map(other => text_of(try draft.values.get(other)))
-    if floors.get(index) is some(text) { lower.push(text) }
-    floor = lower.max()
-    span = Span { floor, ceiling: ceilings.get(index) }
+    pool.push(draw_card(edit session, edit sources, edit draft, index, span) else break)
+  }
 
-    var value = pool.get(position).map(text => Value.text(text))
-    if not (value is some(dealt)
-        and span.has(text_of(dealt))
-        and puzzle.meets(dealt, needs)
-        and session.is_free(draft, index, dealt)) {
-      // Staying below the next in the pool keeps the rest of the pool usable.
-      value =
-        invent(edit session, edit sources, draft, index, needs, span.below(pool.get(position + 1)))
-      if value is none {
-        value = invent(edit session, edit sources, draft, index, needs, span)
+  gather(edit pool, edit draft)
+  if pool.size < stretch.size { return false }
+  for turn, card in pool { draft.set(puzzle, stretch[turn], :text(card.text)) }
+  true
+}
+
+// Gives a value to at least one of the texts with the narrowest needs, or else returns one that
+// can't have any.
+fn deal_narrowest(
+  edit session: Session,
+  edit sources: Sources,
+  edit draft: Draft,
+  ordering: Ordering,
+  stretch: [Size],
+) -> Size? {
+  claim is_paid(old session.budget, session.budget)
+  claim session.budget.left <= old session.budget.left
+
+  puzzle = session.puzzle
+  narrowest = stretch.map(index => breadth(puzzle.unknowns[index])).min()
+  players = stretch.filter(index => breadth(puzzle.unknowns[index]) == narrowest)
+  firsts = ordering.edges(edit session, edit sources, draft, stretch, :first)
+  lasts = ordering.edges(edit session, edit sources, draft, stretch, :last)
+
+  var pool = List<Card>()
+  for index in players {
+    invariant is_paid(old session.budget, session.budget)
+
+    span = ordering.span(index, draft, firsts, lasts)
+    card = draw_card(edit session, edit sources, edit draft, index, span)
+    pool.push(card else Card { text: firsts.get(index)?.text else "", drawn_for: none })
+  }
+
+  gather(edit pool, edit draft)
+  turns = dealing_order(players, pool, firsts, lasts)
+
+  // A place that's passed over holds on to the first text that it could have.
+  var held = Edges()
+  for index in stretch {
+    invariant is_paid(old session.budget, session.budget)
+
+    if turns.get(index) is some(turn) {
+      span = ordering.span(index, draft, held, lasts)
+      if deal(edit session, edit sources, draft, index, span, pool, turn) is some(value) {
+        draft.set(puzzle, index, value)
+        continue
       }
     }
 
-    draft.set(puzzle, index, value else continue)
+    floor = ordering.limit(index, :first, draft, held)
+    held[index] = next_edge(edit session, edit sources, draft, index, :first, floor) else continue
   }
+
+  if players.any(index => draft.values.has(index)) { return none }
+
+  // The pool suited none of them, so they're cut in two for the next deal.
+  middle = players[players.size / 2]
+  span = ordering.span(middle, draft, firsts, lasts)
+  value = invent(edit session, edit sources, draft, middle, span) else return middle
+  draft.set(puzzle, middle, value)
+  none
 }
 
-// There's seldom a timestamp between two other texts, so timestamps are dealt first of all. Each of
-// the other texts holds its place with a timestamp too, so that it's left room.
-fn fill_timestamps(
+// There's usually room for a text with broad needs between two with narrow ones, and seldom the
+// other way around.
+fn breadth(unknown: Unknown) -> Int {
+  breadths = unknown.needs.filter(need => need.holds).map(need => match need.quality {
+    :listed(_) => 0
+    :timestamp => 1
+    :form(_) => 2
+    :matches(_) | :luhn => 3
+    else => 4
+  })
+
+  breadths.min() else 4
+}
+
+// The card's text is claimed until the pool is gathered, so that no other card has it.
+fn draw_card(
   edit session: Session,
   edit sources: Sources,
   edit draft: Draft,
-  ordering: Ordering,
-) {
+  index: Size,
+  span: Span,
+) -> Card? {
   claim is_paid(old session.budget, session.budget)
   claim session.budget.left <= old session.budget.left
 
-  puzzle = session.puzzle
-  if not ordering.sorted.any(index => puzzle.unknowns[index].is_timestamp()) { return }
-  left = remaining(puzzle, draft, ordering)
-
-  var scratch = Draft { claimed: draft.claimed }, pool = List<Text>(), drawn = Map<Size, Text>()
-  for index in left.pending {
-    unknown = puzzle.unknowns[index]
-    span = Span { floor: left.floors.get(index), ceiling: left.ceilings.get(index) }
-    var needs = List<Need>()
-    if unknown.is_timestamp() {
-      needs += unknown.needs
-    } else {
-      needs += unknown.needs.filter(need => need.quality is :before(_) | :after(_)) + [be_timestamp]
-    }
-
-    value = invent(edit session, edit sources, scratch, index, needs, span) else {
-      // No timestamp is within its limits, but the pool still needs a text for its place.
-      pool.push(all_limits(puzzle, left.floors, index, :floor).max() else "")
-      continue
-    }
-
-    scratch.set(puzzle, index, value)
-    if unknown.is_timestamp() { drawn[index] = text_of(value) }
-    pool.push(text_of(value))
-  }
-
-  pool.sort()
-  deal_drawn(edit session, edit sources, edit draft, ordering, left, pool, drawn)
+  value = try invent(edit session, edit sources, draft, index, span)
+  draft.claimed.add(value)
+  Card { text: text_of(value), drawn_for: index }
 }
 
-// There's often no text of a given form between two others, so the texts with forms are dealt
-// next. Each of the others only holds its place, with a draw of a neighbor's form, so that it's
-// left room.
-fn fill_forms(edit session: Session, edit sources: Sources, edit draft: Draft, ordering: Ordering) {
-  claim is_paid(old session.budget, session.budget)
-  claim session.budget.left <= old session.budget.left
-
-  puzzle = session.puzzle
-  forms = ordering.sorted.filter_map(index => required_form(puzzle.unknowns[index].needs))
-  var form = forms.first() else return
-  left = remaining(puzzle, draft, ordering)
-
-  var pool = List<Text>(), drawn = Map<Size, Text>()
-  for index in left.pending {
-    invariant is_paid(old session.budget, session.budget)
-
-    own = required_form(puzzle.unknowns[index].needs)
-    form = own else form
-    span = Span { floor: left.floors.get(index), ceiling: left.ceilings.get(index) }
-    var needs = List<Need>()
-    if own is none {
-      needs.push(Need { quality: :form(form.first_bytes(max_held_length)), holds: true })
-    } else {
-      needs += puzzle.unknowns[index].needs
-    }
-
-    text = text_of(invent(edit session, edit sources, draft, index, needs, span) else continue)
-    if own is not none { drawn[index] = text }
-    pool.push(text)
-  }
-
-  pool.sort()
-  deal_drawn(edit session, edit sources, edit draft, ordering, left, pool, drawn)
-}
-
-// Deals a sorted pool to the unknowns in `drawn`, which has a text of each one's form. The others
-// pass over their places in the pool.
-fn deal_drawn(
-  edit session: Session,
-  edit sources: Sources,
-  edit draft: Draft,
-  ordering: Ordering,
-  left: Remaining,
-  pool: [Text],
-  drawn: Map<Size, Text>,
-) {
-  claim is_paid(old session.budget, session.budget)
-  claim session.budget.left <= old session.budget.left
-
-  puzzle = session.puzzle
-  Remaining { pending, floors, ceilings } = left
-  var highest = Map<Size, Text>()  // Of the texts that have been dealt at or below each unknown.
-  for position, index in dealing_order(puzzle, pending, pool, floors, ceilings) {
-    lower = ordering.below[index].filter_map(other => highest.get(other)).max()
-    if lower is some(text) { highest[index] = text }
-    own = drawn.get(index) else continue
-    needs = puzzle.unknowns[index].needs
-    span = Span { floor: floors.get(index), ceiling: ceilings.get(index) }.above(lower)
-
-    // The text that it's dealt may have another form, and then only its start is used.
-    upcoming = pool[min(position, pool.size)..]
-    var value = Value.text(started_like(own, upcoming.first() else ""))
-    if not (span.has(text_of(value))
-        and puzzle.meets(value, needs)
-        and session.is_free(draft, index, value)) {
-      value = invent_low(edit session, edit sources, draft, index, span, upcoming) else continue
-    }
-
-    highest[index] = text_of(value)
-    draft.set(puzzle, index, value)
+// Sorts the pool, and frees its texts to be dealt.
+fn gather(edit pool: [Card], edit draft: Draft) {
+  pool.sort_by(card => card.text[..])
+  for card in pool {
+    if card.drawn_for is not none { _ = draft.claimed.swap_remove(:text(card.text)) }
   }
 }
 
-// Returns a value that passes few of the `upcoming` texts, since those that it passes can't be
-// dealt.
-fn invent_low(
+// Returns the text whose turn it is, if it suits the unknown. Otherwise it draws one between the
+// cards on either side, which keeps the rest usable.
+fn deal(
   edit session: Session,
   edit sources: Sources,
   draft: Draft,
   index: Size,
   span: Span,
-  upcoming: [Text],
+  pool: [Card],
+  turn: Size,
 ) -> Value? {
   claim is_paid(old session.budget, session.budget)
   claim session.budget.left <= old session.budget.left
 
-  needs = session.puzzle.unknowns[index].needs
-  var reach = 1
-  while upcoming.get(reach) is some(ceiling) {
-    decreases upcoming.size - reach
-
-    value = invent(edit session, edit sources, draft, index, needs, span.below(ceiling))
-    if value is not none { return value }
-    reach *= 4
+  puzzle = session.puzzle
+  (card, needs) = (pool[turn], puzzle.unknowns[index].needs)
+  value = Value.text(card.text)
+  if span.has(card.text) and session.is_free(draft, index, value) {
+    is_alike = card.drawn_for is some(other) and puzzle.unknowns[other].needs == needs
+    if is_alike or puzzle.meets(value, needs) { return value }
   }
 
-  invent(edit session, edit sources, draft, index, needs, span)
+  nearby = Span { floor: pool.get(turn - 1)?.text, ceiling: pool.get(turn + 1)?.text }
+  invent(edit session, edit sources, draft, index, span.overlap(nearby))
 }
 
-fn remaining(puzzle: Puzzle, draft: Draft, ordering: Ordering) -> Remaining {
-  Remaining {
-    pending: ordering.sorted.filter(
-      index => not puzzle.unknowns[index].is_numeric() and not draft.values.has(index)
-    ),
-    floors: limits(puzzle, draft, ordering.sorted, ordering.below, :floor),
-    ceilings: limits(puzzle, draft, ordering.sorted.reversed(), ordering.above, :ceiling),
-  }
-}
-
-// Where a list goes down, its runs can be dealt in many orders. So each text in the pool goes to
-// the unknown with the lowest ceiling, of those whose floor it's above. That still suits every
-// pair, since limits never fall along one, and ties keep their order in `pending`.
-fn dealing_order(
-  puzzle: Puzzle,
-  pending: [Size],
-  pool: [Text],
-  floors: Map<Size, Text>,
-  ceilings: Map<Size, Text>,
-) -> List<Size> {
-  by_ceiling = pending.sorted_by(index => {
-    ceiling = all_limits(puzzle, ceilings, index, :ceiling).min()
-    (ceiling is none, ceiling else "")
-  })
-
-  floor_at = by_ceiling.map(index => all_limits(puzzle, floors, index, :floor).max() else "")
-  by_floor = List.filled_by(pending.size, rank => rank).sorted_by(rank => floor_at[rank][..])
-  var order = List<Size>(), open = Heap<Int>()
-  for rank in by_floor {
-    while pool.get(order.size) is some(text) and text <= floor_at[rank] {
+// Returns each unknown's position in the pool. Where a list goes down, its runs can be dealt in
+// many orders. So each text goes to the unknown whose last text is lowest, of those whose first it
+// has reached. That still suits every pair, since edges never fall along one, and ties keep their
+// order.
+fn dealing_order(players: [Size], pool: [Card], firsts: Edges, lasts: Edges) -> Map<Size, Size> {
+  by_last = players.sorted_by(index => (not lasts.has(index), lasts.get(index)?.text else ""))
+  first_at = by_last.map(index => firsts.get(index)?.text else "")
+  by_first = List.filled_by(players.size, rank => rank).sorted_by(rank => first_at[rank][..])
+  var order = List<Int>(), open = Heap<Int>()
+  for rank in by_first {
+    while pool.get(order.size) is some(card) and card.text < first_at[rank] {
       decreases open.size
 
-      order.push(by_ceiling[open.pop((a, b) => a < b) else break])
+      order.push(open.pop((a, b) => a < b) else break)
     }
 
     open.push(rank, (a, b) => a < b)
   }
 
-  order + open.into_list().sorted().map(rank => by_ceiling[rank])
-}
-
-fn ordering_of(group: Group, pairs: [(Size, Size)]) -> Ordering {
-  var below = Map.of(group.unknowns, index => (index, List<Size>())), above = copy below
-  for (first, second) in pairs {
-    below[second].push(first)
-    above[first].push(second)
-  }
-
-  edges = pairs.map(((first, second)) => (second, first))
-  :sorted(sorted) =
-    graph.dependency_order(group.unknowns, edges) else panic("the originals are in order")
-  Ordering { sorted, below, above }
-}
-
-type Side = floor | ceiling
-
-// Returns the text that each unknown has to stay beyond, because of a value or a limit that's
-// somewhere on that side of it. Each unknown's neighbors come before it in `order`.
-fn limits(
-  puzzle: Puzzle,
-  draft: Draft,
-  order: [Size],
-  neighbors: Map<Size, List<Size>>,
-  side: Side,
-) -> Map<Size, Text> {
-  var found = Map<Size, Text>()
-  for index in order {
-    var texts = List<Text>()
-    for neighbor in neighbors[index] {
-      if draft.values.get(neighbor) is some(value) { texts.push(text_of(value)) }
-      texts += all_limits(puzzle, found, neighbor, side)
-    }
-
-    found[index] = (if side is :floor { texts.max() } else { texts.min() }) else continue
-  }
-
-  found
-}
-
-// Returns an unknown's own limits on one side, and any that `found` has for it.
-fn all_limits(puzzle: Puzzle, found: Map<Size, Text>, index: Size, side: Side) -> List<Text> {
-  var texts = puzzle.unknowns[index].needs.filter_map(need => limit_of(need, side))
-  if found.get(index) is some(text) { texts.push(text) }
-  texts
-}
-
-fn limit_of(need: Need, side: Side) -> Text? {
-  match need.quality {
-    :after(limit) if need.holds == (side is :floor) => limit
-    :before(limit) if need.holds == (side is :ceiling) => limit
-    :form(form) => if side is :floor { first_of(form) } else { last_of(form) }
-    else => none
-  }
-}
-
-fn text_of(value: Value) -> Text {
-  :text(text) = value else panic("only texts precede each other")
-  text
+  order += open.into_list().sorted()
+  Map.of_pairs(List.filled_by(order.size, turn => (by_last[order[turn]], Size(turn))))
 }

@@ -11,7 +11,7 @@ import ../rules/quality { Catalog, Quality, holds_timestamp }
 
 pub data Need { quality: Quality, holds: Bool }
 
-pub const be_timestamp = Need { quality: :timestamp, holds: true }
+const be_timestamp = Need { quality: :timestamp, holds: true }
 
 // A value to invent. Identifiers that match are one unknown, with several nodes.
 pub data Unknown {

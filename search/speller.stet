@@ -15,19 +15,18 @@ pub data Spelling {
 }
 
 // The texts that sort after `floor` and before `ceiling`.
-pub data Span { floor: Str? = none, ceiling: Str? = none }
+pub data Span { floor: Text? = none, ceiling: Text? = none }
 
 pub fn Span.has(self, text: Str) -> Bool {
   not (@floor is some(limit) and text <= limit) and not (@ceiling is some(limit) and text >= limit)
 }
 
-// Returns the part of the span that's above `limit`.
-pub fn Span.above(self, limit: Str?) -> Span {
-  Span { ..self, floor: if @floor is some(own) { max(own, limit else own) } else { limit } }
-}
-
-pub fn Span.below(self, limit: Str?) -> Span {
-  Span { ..self, ceiling: if @ceiling is some(own) { min(own, limit else own) } else { limit } }
+// Returns the texts that are in both spans.
+pub fn Span.overlap(self, other: Span) -> Span {
+  Span {
+    floor: [@floor, other.floor].filter_map(limit => limit).max(),
+    ceiling: [@ceiling, other.ceiling].filter_map(limit => limit).min(),
+  }
 }
 
 // From the most to the least pleasant to find in a record.
@@ -97,6 +96,9 @@ const any_code = CodeRange { first: 0, last: last_code }
 // This many more characters leave room for any number of texts that a record could hold.
 pub const spare_length = 12
 
+// One very long text or pattern mustn't make every outermost text near it as long.
+pub const max_padded_length = 200
+
 // A walk ends before this length only if it has to, since short texts often collide.
 const usual_min_length = 6
 const ending_weight = 16
@@ -143,7 +145,7 @@ pub fn Speller.draw(
 }
 
 // Returns the first or the last text in the span. Texts that can go on for ever have neither, so
-// this leaves out those of over `length` characters, unless they have little to spare.
+// this leaves out those of over `length` characters, unless its patterns may call for more.
 pub fn Speller.outermost(
   edit self,
   end: End,
@@ -156,7 +158,9 @@ pub fn Speller.outermost(
   claim budget.left <= old budget.left
 
   least = max(@spelling.min_length, @junctions[0].distance)
-  longest = min(@spelling.max_length, max(length, least + spare_length))
+  widest = @spelling.patterns.map(((pattern, _)) => pattern.size()).max() else 0
+  needed = max(least, min(widest, max_padded_length))
+  longest = min(@spelling.max_length, max(length, needed + spare_length))
   (try @walk(:outermost(end), span, longest, edit rng, edit budget)).text
 }
 

@@ -144,6 +144,6 @@ test "the outermost texts in a span are the first and the last of a sorted list"
 test "an outermost text that could go on for ever stops at its length" {
   digits = spelling_of([(`\d+`, true)])
   expect outermost_of(digits, :first, Span { floor: "5" }) == "50"
-  expect outermost_of(digits, :last, Span { ceiling: "5" }) == "4" + "9".repeat(spare_length)
+  expect outermost_of(digits, :last, Span { ceiling: "5" }) == "4" + "9".repeat(16)
   expect outermost_of(digits, :last, Span { ceiling: "5" }, 40) == "4" + "9".repeat(39)
 }

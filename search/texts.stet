@@ -6,9 +6,9 @@ import ../model/record { Value }
 import ../model/timestamp { timestamp_pattern }
 import ../rules/quality { Catalog }
 import ./budget { Budget }
-import ./puzzle { Group, Need, Puzzle, required_form }
+import ./puzzle { Group, Need, Puzzle, Unknown, required_form }
 import ./session { Draft, Session }
-import ./speller { Span, Speller, Spelling }
+import ./speller { End, Span, Speller, Spelling }
 import ./work { is_paid }
 
 // A check digit lets one draw in ten through, so this many all but never miss.
@@ -49,18 +49,18 @@ pub fn fill(edit session: Session, edit sources: Sources, edit draft: Draft, gro
 
     unknown = puzzle.unknowns[index]
     if unknown.is_numeric() or draft.values.has(index) { continue }
-    value = invent(edit session, edit sources, draft, index, unknown.needs) else continue
+    value = invent(edit session, edit sources, draft, index) else continue
     draft.set(puzzle, index, value)
   }
 }
 
-// Returns a value that's free and meets `needs`, or none. A text that's in order has a span.
+// Returns a value that's free and meets the unknown's needs, or none. A text that's in order has a
+// span.
 pub fn invent(
   edit session: Session,
   edit sources: Sources,
   draft: Draft,
   index: Size,
-  needs: [Need],
   span: Span? = none,
 ) -> Value? {
   claim is_paid(old session.budget, session.budget)
@@ -68,23 +68,7 @@ pub fn invent(
 
   puzzle = session.puzzle
   unknown = puzzle.unknowns[index]
-  (is_flag, is_identifier) = (unknown.kind is :bool, unknown.is_identifier)
-  form = required_form(needs)
-  others = needs.filter(need => need.quality is not :form(_))
-  demand = Demand {
-    is_flag,
-    is_identifier,
-    is_ordered: span is not none,
-    has_form: form is not none,
-    needs: others,
-  }
-
-  edit source = sources.known.get_or_insert_by(demand, () => {
-    source_for(puzzle, demand, edit session.budget)
-  })
-
-  if form is some(marks) and edit source is :spelled(speller) { speller.set_form(marks) }
-
+  edit source = sources.source_of(puzzle, unknown, span is not none, edit session.budget)
   var favored = List<Value>(), draws = 0
   while favored.size < max_favored {
     decreases session.budget.left
@@ -92,15 +76,79 @@ pub fn invent(
     session.budget.spend(1)
     Candidate { value, is_favored } = source.draw(span else Span {}, draws, edit session) else break
     draws += 1
-    if not (session.is_free(draft, index, value) and puzzle.meets(value, needs)) { continue }
+    if not session.allows(draft, index, value) { continue }
     if not is_favored { return value }
     _ = favored.push_unique(value)
   }
 
   // Only identifiers use their values up, so any other text can be picked from the same ones,
   // unless they were for one form.
-  if not is_identifier and form is none and not favored.is_empty() { source = :choices(favored) }
+  if not unknown.is_identifier and required_form(unknown.needs) is none and not favored.is_empty() {
+    source = :choices(favored)
+  }
+
   session.rng.choice(favored)
+}
+
+// Returns the first text above `limit`, or the last below it, that an ordered unknown could have.
+// If very many in a row are refused, it returns the last of those, which is still a true limit.
+pub fn outermost(
+  edit session: Session,
+  edit sources: Sources,
+  draft: Draft,
+  index: Size,
+  end: End,
+  limit: Str?,
+  length: Size,
+) -> Text? {
+  claim is_paid(old session.budget, session.budget)
+  claim session.budget.left <= old session.budget.left
+
+  puzzle = session.puzzle
+  edit source = sources.source_of(puzzle, puzzle.unknowns[index], true, edit session.budget)
+  var reached: Text? = limit
+  for _ in 0..max_draws {
+    session.budget.spend(1)
+    span = if end is :first { Span { floor: reached } } else { Span { ceiling: reached } }
+    text = try source.outermost(end, span, length, edit session)
+    if session.allows(draft, index, :text(text)) { return text }
+    reached = text
+  }
+
+  reached
+}
+
+fn Source.outermost(edit self, end: End, span: Span, length: Size, edit session: Session) -> Text? {
+  match edit self {
+    :choices(_) => panic("an ordered text's list is sorted")
+    :sorted(texts) => if end is :first {
+      in_span(texts, span).first()
+    } else {
+      in_span(texts, span).last()
+    }
+    :spelled(speller) => speller.outermost(end, span, length, edit session.rng, edit session.budget)
+  }
+}
+
+fn Sources.source_of(
+  edit self,
+  puzzle: Puzzle,
+  unknown: Unknown,
+  is_ordered: Bool,
+  edit budget: Budget,
+) -> edit Source fails budget.Spent {
+  form = required_form(unknown.needs)
+  demand = Demand {
+    is_flag: unknown.kind is :bool,
+    is_identifier: unknown.is_identifier,
+    is_ordered,
+    has_form: form is not none,
+    needs: unknown.needs.filter(need => need.quality is not :form(_)),
+  }
+
+  edit source = @known.get_or_insert_by(demand, () => source_for(puzzle, demand, edit budget))
+  if form is some(marks) and edit source is :spelled(speller) { speller.set_form(marks) }
+  source
 }
 
 // `draws` counts the earlier draws for this unknown. Returns none when there are no more to try.
@@ -132,7 +180,8 @@ fn draw_choice(edit values: List<Value>, draws: Size, edit rng: Rng) -> Value {
 }
 
 fn in_span(sorted: [Text], span: Span) -> [Text] {
-  rest = sorted[sorted.partition_point(text => not Span { floor: span.floor }.has(text))..]
+  start = if span.floor is some(floor) { sorted.partition_point(text => text <= floor) } else { 0 }
+  rest = sorted[start..]
   rest[..rest.partition_point(text => span.has(text))]
 }
 
@@ -178,6 +227,11 @@ fn spelling_for(catalog: Catalog, needs: [Need]) -> Spelling {
   }
 
   spelling
+}
+
+pub fn text_of(value: Value) -> Text {
+  :text(text) = value else panic("only texts precede each other")
+  text
 }
 
 const only_digits = Pattern.parse("[0-9]+") catch _ { panic("the pattern is valid") }

@@ -1,7 +1,7 @@
 // Sorted lists of codes, of which some are mistyped.
 
 import json
-import ./helpers { near_substitute_for, substitute_for, unchanged }
+import ./helpers { given_up, near_substitute_for, substitute_for, unchanged }
 import ./plain { plain_form }
 
 const six_digits: List<(Str, Str)> = [("", `{"ascending":"*"}`), ("/*", `{"pattern":"INV-\\d{6}"}`)]
@@ -44,4 +44,13 @@ test "200 codes are replaced when a tenth have an extra letter" {
   made = substitute_for(json.encode(codes), checks, each(0..3))
   expect not made.is_budget_spent
   expect unchanged(made).size <= 10
+}
+
+test "codes are replaced where only a long limit or a long branch has room for them" {
+  start = "https://example.org/accounts/7/invoices/"
+  codes = List.filled_by(20, i => "{start}{845_000 + 50 * i}{if i % 5 == 3 { "A" } else { "" }}")
+  pattern = `{"pattern":"` + each("", "none|") + start + `\\d{6}"}`
+  limit = `{"less_than":"` + start + `845415"}`
+  checks = [("", `{"ascending":"*"}`), ("/*", pattern[..]), ("/*", limit[..])]
+  expect given_up(json.encode(codes), checks, each(0..3)).is_empty()
 }

@@ -1,0 +1,124 @@
+// Which of a group's texts have to sort before which, and how much room that leaves each one.
+
+import graph { Graph }
+import ./puzzle { Group, Puzzle }
+import ./session { Draft, Session }
+import ./speller { End, Span, max_padded_length, spare_length }
+import ./texts { Sources, outermost, text_of }
+import ./work { is_paid }
+
+// The group's texts, other than its dates, in an order that suits every pair, and the unknowns just
+// below and above each.
+pub data Ordering { texts: List<Size>, below: Map<Size, List<Size>>, above: Map<Size, List<Size>> }
+
+// The first or the last text that an unknown can have, if all those beyond it are to have one too.
+// Its neighbor's edge is looked for among the texts of up to `length` characters.
+pub data Edge { text: Text, length: Size }
+
+pub type Edges = Map<Size, Edge>  // By unknown.
+
+pub fn Ordering.new(puzzle: Puzzle, group: Group) -> Ordering {
+  var below = Map.of(group.unknowns, index => (index, List<Size>())), above = copy below
+  var pairs = List<(Size, Size)>()
+  for link in group.links {
+    :precedes(earlier, later) = link else continue
+    (first, second) = (puzzle.unknown_at[earlier], puzzle.unknown_at[later])
+    below[second].push(first)
+    above[first].push(second)
+    pairs.push((second, first))
+  }
+
+  :sorted(sorted) =
+    graph.dependency_order(group.unknowns, pairs) else panic("the originals are in order")
+  Ordering { texts: sorted.filter(index => not puzzle.unknowns[index].is_numeric()), below, above }
+}
+
+// Returns those of `texts` that have no value yet, in stretches that no pair joins. Each keeps the
+// order of `texts`.
+pub fn Ordering.stretches(self, texts: [Size], draft: Draft) -> List<List<Size>> {
+  pending = texts.filter(index => not draft.values.has(index))
+  var position_of = Map<Size, Int>(), pairs = List<(Int, Int)>()
+  for position, index in pending {
+    position_of[index] = position
+    for other in @below[index] { pairs.push((position_of.get(other) else continue, position)) }
+  }
+
+  network = Graph.from_edges(pending.size, pairs) else panic("over 2^30 values")
+  components = network.connected_components()
+  var stretches = List.filled(components.count, List<Size>())
+  for position, index in pending { stretches[components.labels[position]].push(index) }
+  stretches
+}
+
+// Returns the tightest of the values and the edges that an unknown's neighbors have, toward one
+// end.
+pub fn Ordering.limit(self, index: Size, end: End, draft: Draft, edges: Edges) -> Edge? {
+  neighbors = if end is :first { @below[index] } else { @above[index] }
+  limits = neighbors.filter_map(other => match draft.values.get(other) {
+    some(value) => edge_at(text_of(value))
+    none => edges.get(other)
+  })
+
+  if end is :first {
+    limits.max_by(edge => edge.text[..])
+  } else {
+    limits.min_by(edge => edge.text[..])
+  }
+}
+
+// Returns the span that those limits leave it.
+pub fn Ordering.span(self, index: Size, draft: Draft, firsts: Edges, lasts: Edges) -> Span {
+  Span {
+    floor: @limit(index, :first, draft, firsts)?.text,
+    ceiling: @limit(index, :last, draft, lasts)?.text,
+  }
+}
+
+// Returns a stretch's edges toward one end.
+pub fn Ordering.edges(
+  self,
+  edit session: Session,
+  edit sources: Sources,
+  draft: Draft,
+  stretch: [Size],
+  end: End,
+) -> Edges {
+  claim is_paid(old session.budget, session.budget)
+  claim session.budget.left <= old session.budget.left
+
+  var edges = Edges()
+  for index in if end is :first { copy stretch } else { stretch.reversed() } {
+    invariant is_paid(old session.budget, session.budget)
+
+    limit = @limit(index, end, draft, edges)
+    edges[index] = next_edge(edit session, edit sources, draft, index, end, limit) else continue
+  }
+
+  edges
+}
+
+// Returns an unknown's edge, just inside `limit`. If it finds no text there, the limit is passed
+// on.
+pub fn next_edge(
+  edit session: Session,
+  edit sources: Sources,
+  draft: Draft,
+  index: Size,
+  end: End,
+  limit: Edge?,
+) -> Edge? {
+  claim is_paid(old session.budget, session.budget)
+  claim session.budget.left <= old session.budget.left
+
+  length = limit?.length else 0
+  text =
+    outermost(edit session, edit sources, draft, index, end, limit?.text, length) else return limit
+
+  // A text that ran to its full length can't ask for more, or each edge would outgrow the last.
+  if text.char_count() == length { Edge { text, length } } else { edge_at(text) }
+}
+
+fn edge_at(take text: Text) -> Edge {
+  length = min(text.char_count() + spare_length, max_padded_length)
+  Edge { text, length }
+}
