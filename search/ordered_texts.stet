@@ -21,15 +21,29 @@ pub fn fill(edit session: Session, edit sources: Sources, edit draft: Draft, gro
   claim session.budget.left <= old session.budget.left
 
   ordering = Ordering(session.puzzle, group)
-  var stretches = ordering.stretches(ordering.texts, draft)
+  var stretches = ordering.stretches(ordering.texts, draft), mixed = Set<Size>()
   while stretches.pop() is some(stretch) {
     invariant is_paid(old session.budget, session.budget)
     decreases session.budget.left
 
     session.budget.spend(1 + stretch.size)
     if deal_alike(edit session, edit sources, edit draft, ordering, stretch) { continue }
+    mixed.extend(stretch)
     stuck = deal_narrowest(edit session, edit sources, edit draft, ordering, stretch)
     stretches += ordering.stretches(stretch.filter(index => index != stuck), draft)
+  }
+
+  // A text may have left its neighbors only just enough room, where they're easy to guess. So each
+  // run with the same needs is dealt again, over all the room that it turned out to have.
+  dealt = ordering.texts.filter(index => mixed.has(index) and draft.values.has(index))
+  for run in ordering.runs(session.puzzle, dealt) {
+    invariant is_paid(old session.budget, session.budget)
+
+    if run.size == 1 { continue }
+    earlier = run.map(index => draft.unset(index))
+    if not deal_alike(edit session, edit sources, edit draft, ordering, run) {
+      for i, value in earlier { draft.set(session.puzzle, run[i], value) }
+    }
   }
 }
 

@@ -36,18 +36,30 @@ pub fn Ordering.new(puzzle: Puzzle, group: Group) -> Ordering {
 // Returns those of `texts` that have no value yet, in stretches that no pair joins. Each keeps the
 // order of `texts`.
 pub fn Ordering.stretches(self, texts: [Size], draft: Draft) -> List<List<Size>> {
-  pending = texts.filter(index => not draft.values.has(index))
+  @split(texts.filter(index => not draft.values.has(index)), (_, _) => true)
+}
+
+// The same for all of `texts`, where only a pair with the same needs counts as joined.
+pub fn Ordering.runs(self, puzzle: Puzzle, texts: [Size]) -> List<List<Size>> {
+  @split(texts, (a, b) => puzzle.unknowns[a].needs == puzzle.unknowns[b].needs)
+}
+
+fn Ordering.split(self, texts: [Size], are_joined: fn(Size, Size) -> Bool) -> List<List<Size>> {
   var position_of = Map<Size, Int>(), pairs = List<(Int, Int)>()
-  for position, index in pending {
+  for position, index in texts {
     position_of[index] = position
-    for other in @below[index] { pairs.push((position_of.get(other) else continue, position)) }
+    for other in @below[index] {
+      if position_of.get(other) is some(earlier) and are_joined(other, index) {
+        pairs.push((earlier, position))
+      }
+    }
   }
 
-  network = Graph.from_edges(pending.size, pairs) else panic("over 2^30 values")
+  network = Graph.from_edges(texts.size, pairs) else panic("over 2^30 values")
   components = network.connected_components()
-  var stretches = List.filled(components.count, List<Size>())
-  for position, index in pending { stretches[components.labels[position]].push(index) }
-  stretches
+  var parts = List.filled(components.count, List<Size>())
+  for position, index in texts { parts[components.labels[position]].push(index) }
+  parts
 }
 
 // Returns the tightest of the values and the edges that an unknown's neighbors have, toward one

@@ -39,3 +39,10 @@ pub fn Draft.set(edit self, puzzle: Puzzle, index: Size, take value: Value) {
   if puzzle.unknowns[index].is_identifier { @claimed.add(value) }
   @values[index] = value
 }
+
+// Takes back an identifier's value.
+pub fn Draft.unset(edit self, index: Size) -> Value {
+  value = @values.swap_remove(index) else panic("the unknown has a value")
+  _ = @claimed.swap_remove(value)
+  value
+}

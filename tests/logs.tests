@@ -103,3 +103,18 @@ test "a log is replaced when its first entry mustn't match a pattern" {
   checks = [("/0", `{"none_of":[{"pattern":"[01].*"}]}`)]
   expect_real_and_replaced(log_of(300), checks, each(0..10), 3)
 }
+
+test "the entries of a tight log aren't crowded against the ends of office hours" {
+  record = json.encode(log_of(300, 24 * 60))
+  checks =
+    in_order + [("/*", `{"pattern":"2026-12-0[1-6].*"}`), ("/*", `{"pattern":".*T(09|1[0-6]):.*"}`)]
+  times = List
+    .filled_by(
+      10,
+      seed => json.decode<List<Text>>(substitute_for(record, checks, seed).record.json()),
+    )
+    .flat_map(texts => texts.map(text => "{text[11..16]}"))
+
+  // These are 4 of a day's 1,440 minutes, so about 8 of the 3,000 should be in them.
+  expect times.count(minute => ["08:59", "09:00", "16:59", "17:00"].any(end => end == minute)) <= 30
+}
