@@ -20,6 +20,10 @@ const max_draws = 240
 const unlikely = 0.002
 const max_favored = 40
 
+// Between two close neighbors every text is likely, and there may be thousands of such places. So
+// there, one is picked after this many favored draws, whether or not they differ.
+const max_favored_between = 6
+
 data Candidate { value: Value, is_favored: Bool }
 
 // Where candidates come from. They still have to be tested against the needs. A list is `sorted`
@@ -69,8 +73,9 @@ pub fn invent(
   puzzle = session.puzzle
   unknown = puzzle.unknowns[index]
   edit source = sources.source_of(puzzle, unknown, span is not none, edit session.budget)
-  var favored = List<Value>(), draws = 0
-  while favored.size < max_favored {
+  is_between = span is some(limits) and limits.floor is not none and limits.ceiling is not none
+  var favored = List<Value>(), draws = 0, favored_draws = 0
+  while favored.size < max_favored and not (is_between and favored_draws == max_favored_between) {
     decreases session.budget.left
 
     session.budget.spend(1)
@@ -79,6 +84,7 @@ pub fn invent(
     if not session.allows(draft, index, value) { continue }
     if not is_favored { return value }
     _ = favored.push_unique(value)
+    favored_draws += 1
   }
 
   // Only identifiers use their values up, so any other text can be picked from the same ones,

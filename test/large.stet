@@ -38,6 +38,19 @@ const near_order =
 
 const near_length = `[{"name":"a","near":true,"check":{"max_length":65535}}]`
 
+const near_codes = `[{"name":"a","check":{"ascending":"*"}},`
+  + `{"name":"b","at":"/*","near":true,"check":{"pattern":"INV-\\d{6}"}}]`
+
+const office_hours = `[{"name":"a","check":{"ascending":"*"}},`
+  + `{"name":"b","at":"/*","check":{"pattern":"1970-01-.*"}},`
+  + `{"name":"c","at":"/*","check":{"pattern":".*T(09|1[0-6]):.*"}}]`
+
+// Every tenth code has lost its last digit.
+fn code(i: Int, variant: Int) -> Text {
+  number = 100_000 + 200_000 * variant + 10 * i
+  json.quote("INV-{if i % 10 == 5 { number / 10 } else { number }}")
+}
+
 // Every tenth item has changed places with the next.
 fn swapped(i: Int) -> Int { i + [1, -1, 0][min(i % 10, 2)] }
 
@@ -95,6 +108,12 @@ fn main() -> u8 {
       "near timestamps among other texts",
       variant => list_of(20_000, i => timestamp(swapped(i) + variant, ["Z", "+01:00"][i % 2])),
       near_order,
+    ),
+    invents_all("near codes", variant => list_of(50_000, i => code(i, variant)), near_codes),
+    invents_all(
+      "office hours",
+      variant => list_of(20_000, i => timestamp(2 * i + variant, "Z")),
+      office_hours,
     ),
     invents_all(
       "near form",
