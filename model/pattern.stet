@@ -157,30 +157,3 @@ pub fn Pattern.matches(self, text: Str) -> Bool {
   for char in text.chars { position = @advance(position, Int(char)) }
   is_match(position)
 }
-
-// Returns an ASCII text of at most `length` characters that no match sorts before.
-pub fn Pattern.floor(self, length: Size) -> Text {
-  var text = "", position = @first_position()
-  for _ in 0..length {
-    lowest = @boundaries(position).min() else break
-    if is_match(position) or lowest >= 0x80 { break }
-    text.push(u8(lowest))
-    position = @advance(position, lowest)
-  }
-
-  text
-}
-
-// Returns such a text that every match sorts before, or none if it can't find one.
-pub fn Pattern.ceiling(self, length: Size) -> Text? {
-  var text = "", position = @first_position(), ceiling: Text? = none
-  for _ in 0..length {
-    past_highest = @boundaries(position).max() else break
-    if past_highest >= 0x80 { break }
-    ceiling = "{text}{Char(u8(past_highest))}"
-    text.push(u8(past_highest - 1))
-    position = @advance(position, past_highest - 1)
-  }
-
-  ceiling
-}

@@ -1,5 +1,3 @@
-import random
-
 fn matching(source: Str, texts: [Str]) -> List<Str> {
   pattern = Pattern.parse(source)
   texts.filter(text => pattern.matches(text))
@@ -31,26 +29,4 @@ test "a pattern that would exhaust the stack or the memory is refused" {
 test "any source is parsed or refused" (source: Text, text: Text) {
   pattern = Pattern.parse(source) catch _ { return }
   _ = pattern.matches(text)
-}
-
-fn bounds_of(source: Str) -> (Text, Text?) {
-  pattern = Pattern.parse(source)
-  (pattern.floor(6), pattern.ceiling(6))
-}
-
-expect bounds_of(`20\d\d-.*`) == ("2000-", "2099.")
-expect bounds_of(`(19|20)\d{9}`) == ("190000", "20999:")
-expect bounds_of("b|bc|") == ("", "bd")
-expect bounds_of("[α-ω]a") == ("", none)
-
-test "every match is within a pattern's floor and ceiling" (seed: Int) {
-  var rng = random.new(seed)
-  parts = ["a", "b?", "[ab]", "[^a]", "a*", "(b|ac)", "é?", ".", "(|c)", "[c-\u{7f}]"]
-  pattern = Pattern.parse(List.filled_by(rng.below(4), _ => parts[rng.below(10)]).join(""))
-  (floor, ceiling) = (pattern.floor(rng.below(5)), pattern.ceiling(rng.below(5)))
-  for _ in 0..300 {
-    chars = List.filled_by(rng.below(5), _ => ["\u{0}", "a", "b", "c", "\u{7f}", "é"][rng.below(6)])
-    text = chars.join("")
-    if pattern.matches(text) { expect floor <= text and (text < (ceiling else continue)) }
-  }
 }

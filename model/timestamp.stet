@@ -4,7 +4,7 @@
 import time { Date }
 import ./pattern { Pattern }
 
-pub const timestamp_length = 20
+const timestamp_length = 20
 
 pub fn is_timestamp(text: Str) -> Bool {
   bytes = text.bytes

@@ -10,6 +10,7 @@ import ../rules/facts { Operand }
 import ../rules/language { Relation }
 import ../rules/quality { day_of }
 import ./network { Bounds, Cell, Network, within }
+import ./ordering { Room }
 import ./puzzle { Group, Puzzle, Unknown, required_list }
 
 // The order to choose values in. A product is easy to find from its factors, and a total from its
@@ -61,6 +62,7 @@ pub fn Arithmetic.new(
   puzzle: Puzzle,
   group: Group,
   pinned: Map<Size, Value>,
+  text_room: Room,
   is_roomy: Bool,
 ) -> Arithmetic {
   // Bounds have to be finite, so they're set far beyond any number that the group is tied to.
@@ -87,7 +89,7 @@ pub fn Arithmetic.new(
     if link is :compare(left, relation, right) { builder.add_comparison(left, relation, right) }
     if link is :gap(left, right, size, _) { builder.add_gap(left, right, size) }
     if link is :precedes(first, second) and has_dates {
-      builder.add_order(puzzle.unknown_at[first], puzzle.unknown_at[second], pinned)
+      builder.add_order(puzzle.unknown_at[first], puzzle.unknown_at[second], pinned, text_room)
     }
   }
 
@@ -147,15 +149,16 @@ fn day_bounds(unknown: Unknown) -> Bounds {
 
 // Dates have to stay in order across the other texts that are between them, and with those that are
 // kept. So such a text gets a cell too, for the last day that doesn't sort after it.
-fn Builder.add_order(edit self, first: Size, second: Size, pinned: Map<Size, Value>) {
+fn Builder.add_order(edit self, first: Size, second: Size, pinned: Map<Size, Value>, room: Room) {
   for index in [first, second] {
     if @by_unknown.has(index) { continue }
     bounds = if pinned.get(index) is some(:text(kept)) {
-      days = day_count.partition_point(n => date_text(first_day + n) <= kept)
-      Bounds.only(Integer.from_int(first_day + days - 1))
+      Bounds.only(last_day_by(kept))
     } else {
-      Bounds { low, high } = day_bounds(@puzzle.unknowns[index])
-      Bounds { low: low.sub_int(1), high }
+      Bounds {
+        low: last_day_by(room.firsts.get(index)?.text else ""),
+        high: last_day_by(room.lasts.get(index)?.text else date_text(first_day + day_count - 1)),
+      }
     }
 
     @by_unknown[index] = Scaled { cell: @built.network.add_cell(bounds), places: 0 }
@@ -163,6 +166,10 @@ fn Builder.add_order(edit self, first: Size, second: Size, pinned: Map<Size, Val
 
   gap = if @puzzle.unknowns[second].is_numeric() { 1 } else { 0 }
   @built.network.constrain(:at_most(@by_unknown[first].cell, @by_unknown[second].cell, gap))
+}
+
+fn last_day_by(text: Str) -> Integer {
+  Integer.from_int(first_day + day_count.partition_point(n => date_text(first_day + n) <= text) - 1)
 }
 
 fn Builder.add_comparison(edit self, left: Operand, relation: Relation, right: Operand) {

@@ -7,6 +7,7 @@ import ../model/exact { power_of_ten }
 import ../model/record { Value }
 import ./arithmetic { Arithmetic, Variable, value_from }
 import ./network { Bounds, Cell, Network, floor_div, is_less, least, overlap, within }
+import ./ordering { Room }
 import ./puzzle { Group, Puzzle, Unknown }
 import ./session { Draft, Session }
 import ./work { is_paid }
@@ -37,7 +38,12 @@ data Outcome { values: List<(Size, Value)> = [], predictability: Int = 0 }
 
 // `pinned` has the values that are kept. Returns none if the rest of the group can't be solved
 // within the network's bounds.
-pub fn Numbers.prepare(edit session: Session, group: Group, pinned: Draft) -> Numbers? {
+pub fn Numbers.prepare(
+  edit session: Session,
+  group: Group,
+  pinned: Draft,
+  text_room: Room,
+) -> Numbers? {
   claim is_paid(old session.budget, session.budget)
   claim session.budget.left <= old session.budget.left
 
@@ -48,7 +54,8 @@ pub fn Numbers.prepare(edit session: Session, group: Group, pinned: Draft) -> Nu
   }))
 
   // Identifiers that get stuck have a second try, which is no time to ask for extra room.
-  var built = Arithmetic(session.puzzle, group, pinned.values, is_roomy: not session.is_displacing)
+  var built =
+    Arithmetic(session.puzzle, group, pinned.values, text_room, is_roomy: not session.is_displacing)
   if not built.network.settle(edit session.budget) { return none }
   room = Map.of(built.variables.keys(), cell => (cell, built.network.bounds[cell]))
   Numbers { network: built.network, variables: built.variables, room }

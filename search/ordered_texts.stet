@@ -5,7 +5,7 @@
 // other. The places that are passed over are dealt again, between those that were filled.
 
 import ../model/record { Value }
-import ./ordering { Edges, Ordering, next_edge }
+import ./ordering { Edges, Ordering, Room, next_edge }
 import ./puzzle { Group, Unknown }
 import ./session { Draft, Session }
 import ./speller { Span }
@@ -14,6 +14,24 @@ import ./work { is_paid }
 
 // A text to deal, and the unknown whose needs it's known to meet.
 data Card { text: Text, drawn_for: Size? }
+
+// Returns the room that a group's texts have, for its dates to keep to, since they're chosen first.
+pub fn room_among_dates(
+  edit session: Session,
+  edit sources: Sources,
+  draft: Draft,
+  group: Group,
+) -> Room {
+  claim is_paid(old session.budget, session.budget)
+  claim session.budget.left <= old session.budget.left
+
+  puzzle = session.puzzle
+  has_dates = group.unknowns.any(index => puzzle.unknowns[index].is_numeric())
+  if not (group.has_ordered_texts() and has_dates) { return Room {} }
+  ordering = Ordering(puzzle, group)
+  pending = ordering.texts.filter(index => not draft.values.has(index))
+  ordering.room(edit session, edit sources, draft, pending)
+}
 
 // Adds as many of the group's texts to the draft as it can. Its dates have already been chosen.
 pub fn fill(edit session: Session, edit sources: Sources, edit draft: Draft, group: Group) {
@@ -97,8 +115,7 @@ fn deal_narrowest(
   puzzle = session.puzzle
   narrowest = stretch.map(index => breadth(puzzle.unknowns[index])).min()
   players = stretch.filter(index => breadth(puzzle.unknowns[index]) == narrowest)
-  firsts = ordering.edges(edit session, edit sources, draft, stretch, :first)
-  lasts = ordering.edges(edit session, edit sources, draft, stretch, :last)
+  Room { firsts, lasts } = ordering.room(edit session, edit sources, draft, stretch)
 
   var pool = List<Card>()
   for index in players {

@@ -17,6 +17,9 @@ pub data Edge { text: Text, length: Size }
 
 pub type Edges = Map<Size, Edge>  // By unknown.
 
+// Both edges of some texts.
+pub data Room { firsts: Edges = Map(), lasts: Edges = Map() }
+
 pub fn Ordering.new(puzzle: Puzzle, group: Group) -> Ordering {
   var below = Map.of(group.unknowns, index => (index, List<Size>())), above = copy below
   var pairs = List<(Size, Size)>()
@@ -86,20 +89,35 @@ pub fn Ordering.span(self, index: Size, draft: Draft, firsts: Edges, lasts: Edge
   }
 }
 
-// Returns a stretch's edges toward one end.
-pub fn Ordering.edges(
+// Returns the edges of the `texts`, which have no values yet.
+pub fn Ordering.room(
   self,
   edit session: Session,
   edit sources: Sources,
   draft: Draft,
-  stretch: [Size],
+  texts: [Size],
+) -> Room {
+  claim is_paid(old session.budget, session.budget)
+  claim session.budget.left <= old session.budget.left
+
+  firsts = @edges(edit session, edit sources, draft, texts, :first)
+  Room { firsts, lasts: @edges(edit session, edit sources, draft, texts.reversed(), :last) }
+}
+
+// The texts are in order from `end`.
+fn Ordering.edges(
+  self,
+  edit session: Session,
+  edit sources: Sources,
+  draft: Draft,
+  texts: [Size],
   end: End,
 ) -> Edges {
   claim is_paid(old session.budget, session.budget)
   claim session.budget.left <= old session.budget.left
 
   var edges = Edges()
-  for index in if end is :first { copy stretch } else { stretch.reversed() } {
+  for index in texts {
     invariant is_paid(old session.budget, session.budget)
 
     limit = @limit(index, end, draft, edges)

@@ -3,15 +3,12 @@
 
 import graph { Graph }
 import ../model/record { Record, Value }
-import ../model/timestamp { timestamp_length }
 import ../rules/facts { Fact, Operand, Step }
 import ../rules/judge { Findings, kind_of }
 import ../rules/language { Kind }
 import ../rules/quality { Catalog, Quality, holds_timestamp }
 
 pub data Need { quality: Quality, holds: Bool }
-
-const be_timestamp = Need { quality: :timestamp, holds: true }
 
 // A value to invent. Identifiers that match are one unknown, with several nodes.
 pub data Unknown {
@@ -54,7 +51,6 @@ pub fn Puzzle.new(record: Record, findings: Findings, catalog: Catalog) -> Puzzl
   }
 
   puzzle.add_groups(findings.facts, operands)
-  puzzle.add_implied_limits()
   puzzle
 }
 
@@ -110,7 +106,7 @@ fn Puzzle.add_unknowns(edit self, record: Record, findings: Findings) {
     @unknown_at[node] = index
 
     // No rule asks for this, but a validator that parses times would refuse any other text.
-    if holds_timestamp(value) { @add_need(node, be_timestamp) }
+    if holds_timestamp(value) { @add_need(node, Need { quality: :timestamp, holds: true }) }
   }
 }
 
@@ -148,47 +144,6 @@ fn Puzzle.add_groups(edit self, facts: [Fact], operands: [Operand]) {
   // The small ones go first, so that one hard group can't spend the budget of many easy ones.
   groups.sort_by_int(group => group.unknowns.size)
   @groups = groups
-}
-
-// A pattern such as 2026-.* or a list may hold a text to a few years. There's always room for other
-// texts above it, but timestamps that were drawn from all the years would run out of room. So where
-// timestamps are in order, those bounds are stated as limits, which the whole order then keeps to.
-fn Puzzle.add_implied_limits(edit self) {
-  var known = Map<Quality, List<Need>>()
-  for group in @groups {
-    is_ordered = group.links.any(link => link is :precedes(_, _))
-    if not (is_ordered and group.unknowns.any(index => @unknowns[index].is_timestamp())) {
-      continue
-    }
-
-    for index in group.unknowns {
-      for need in @unknowns[index].needs.filter(each => each.holds) {
-        limits = known.get_or_insert_by(need.quality, () => implied_limits(@catalog, need.quality))
-        for limit in limits { _ = @unknowns[index].needs.push_unique(limit) }
-      }
-    }
-  }
-}
-
-// Returns limits that every value with this quality is within.
-fn implied_limits(catalog: Catalog, quality: Quality) -> List<Need> {
-  (floor, ceiling): (Text?, Text?) = match quality {
-    :matches(index) => {
-      pattern = catalog.patterns[index]
-      (pattern.floor(timestamp_length), pattern.ceiling(timestamp_length))
-    }
-    :listed(index) => {
-      texts =
-        catalog.lists[index].filter_map(value => if value is :text(text) { text } else { none })
-      (texts.min(), texts.max())
-    }
-    else => return []
-  }
-
-  var limits = List<Need>()
-  if floor is some(text) { limits.push(Need { quality: :before(text), holds: false }) }
-  if ceiling is some(text) { limits.push(Need { quality: :after(text), holds: false }) }
-  limits
 }
 
 fn Puzzle.linked_by(self, fact: Fact) -> List<Size> {
@@ -238,4 +193,4 @@ pub fn Unknown.is_numeric(self) -> Bool {
   @kind is :number or @needs.has(Need { quality: :date, holds: true })
 }
 
-pub fn Unknown.is_timestamp(self) -> Bool { @needs.has(be_timestamp) }
+pub fn Group.has_ordered_texts(self) -> Bool { @links.any(link => link is :precedes(_, _)) }

@@ -94,7 +94,8 @@ fn best_draft(edit session: Session, edit sources: Sources, group: Group) -> Dra
 
   if start.values.size == group.unknowns.size { return start }
 
-  var solver = Numbers.prepare(edit session, group, start) else return start
+  room = ordered_texts.room_among_dates(edit session, edit sources, start, group)
+  var solver = Numbers.prepare(edit session, group, start, room) else return start
   var best = copy start, stuck = Set<Size>()
   for attempt in 0..max_attempts {
     draft = attempt_group(
@@ -138,7 +139,7 @@ fn attempt_group(
   session.budget.spend(group.unknowns.size)
   var draft = copy start
   solver.fill(edit session, edit draft, attempt, urgent)
-  if group.links.any(link => link is :precedes(_, _)) {
+  if group.has_ordered_texts() {
     ordered_texts.fill(edit session, edit sources, edit draft, group)
   } else {
     texts.fill(edit session, edit sources, edit draft, group)

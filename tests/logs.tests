@@ -118,3 +118,13 @@ test "the entries of a tight log aren't crowded against the ends of office hours
   // These are 4 of a day's 1,440 minutes, so about 8 of the 3,000 should be in them.
   expect times.count(minute => ["08:59", "09:00", "16:59", "17:00"].any(end => end == minute)) <= 30
 }
+
+test "a date leaves room for a timestamp that mustn't match a pattern" {
+  (record, at, source) = each(
+    (`["1990-02-01", "1990-02-28T08:00:00Z"]`, "/1", "[2-9].*"),
+    (`["3026-02-28T08:00:00Z", "3026-03-05"]`, "/0", "[0-2].*"),
+  )
+
+  check = `{"none_of":[{"pattern":"` + source + `"}]}`
+  expect given_up(record, in_order + [("/*", `"date"`), (at, check[..])], each(0..10)).is_empty()
+}
