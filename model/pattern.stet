@@ -149,11 +149,32 @@ fn Pattern.through_forks(self, take pending: List<Size>) -> Position {
   position
 }
 
-pub fn is_match(position: Position) -> Bool { position.first() == 0 }
+fn is_match(position: Position) -> Bool { position.first() == 0 }
 
 // Returns whether the whole of `text` matches.
 pub fn Pattern.matches(self, text: Str) -> Bool {
   var position = @first_position()
   for char in text.chars { position = @advance(position, Int(char)) }
   is_match(position)
+}
+
+// Advances several patterns, each with whether it has to match. Returns none if one that has to
+// no longer can.
+pub fn advance_all(patterns: [(Pattern, Bool)], positions: [Position], code: Int) -> List<Position>? {
+  var advanced = List<Position>()
+  for i, (pattern, must_match) in patterns {
+    advanced.push(pattern.advance(positions[i], code))
+    if must_match and advanced[i].is_empty() { return none }
+  }
+
+  advanced
+}
+
+// Returns whether a text that ends at these positions matches just the patterns that it has to.
+pub fn are_met(patterns: [(Pattern, Bool)], positions: [Position]) -> Bool {
+  for i, (_, must_match) in patterns {
+    if is_match(positions[i]) != must_match { return false }
+  }
+
+  true
 }

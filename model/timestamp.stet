@@ -26,6 +26,11 @@ pub const timestamp_pattern = Pattern.parse(
   panic("the pattern is valid")
 }
 
+// Matches just the real dates, which unlike timestamps can be in the year 0000.
+pub const date_pattern = Pattern.parse("\\d\\d\\d\\d-{usual_day}|({leap_year}|0000)-02-29") catch _ {
+  panic("the pattern is valid")
+}
+
 const year = `(000[1-9]|00[1-9]\d|0[1-9]\d\d|[1-9]\d\d\d)`
 const multiple_of_four = `(0[48]|[2468][048]|[13579][26])`
 const leap_year = "(\\d\\d{multiple_of_four}|{multiple_of_four}00)"

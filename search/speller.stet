@@ -3,7 +3,7 @@
 
 import random { Rng }
 import ../model/form { codes_of, usual_codes_of }
-import ../model/pattern { Pattern, Position, is_match }
+import ../model/pattern { Pattern, Position, advance_all, are_met }
 import ../model/pattern_syntax { CodeRange, last_code }
 import ./budget { Budget, Spent }
 import ./work { is_paid }
@@ -349,9 +349,9 @@ fn overlap(ranges: [CodeRange], others: [CodeRange]) -> List<CodeRange> {
 fn Speller.junction(edit self, take positions: List<Position>) -> Size {
   if @junction_at.get(positions) is some(known) { return known }
 
-  var may_end = true, distance = 0
+  may_end = are_met(@spelling.patterns, positions)
+  var distance = 0
   for i, (pattern, must_match) in @spelling.patterns {
-    if is_match(positions[i]) != must_match { may_end = false }
     if must_match { distance = max(distance, pattern.distance(positions[i])) }
   }
 
@@ -377,7 +377,7 @@ fn Speller.explore(edit self, here: Size, edit budget: Budget) {
     run = CodeRange { first: cuts[i - 1], last: cuts[i] - 1 }
     tier = tier_starts[tier_starts.partition_point(((start, _)) => start <= run.first) - 1].1
       else continue
-    target = @junction(@advance(positions, run.first) else continue)
+    target = @junction(advance_all(@spelling.patterns, positions, run.first) else continue)
     if moves.find_where(move => move.target == target and move.tier == tier) is some(known) {
       moves[known].ranges.push(run)
     } else {
@@ -387,17 +387,6 @@ fn Speller.explore(edit self, here: Size, edit budget: Budget) {
 
   weigh(edit moves)
   @junctions[here].moves = moves
-}
-
-// Returns none if a pattern that has to match no longer can.
-fn Speller.advance(self, positions: [Position], code: Int) -> List<Position>? {
-  var advanced = List<Position>()
-  for i, (pattern, must_match) in @spelling.patterns {
-    advanced.push(pattern.advance(positions[i], code))
-    if must_match and advanced[i].is_empty() { return none }
-  }
-
-  advanced
 }
 
 fn weigh(edit moves: [Move]) {

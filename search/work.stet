@@ -1,5 +1,6 @@
 // Counts the search's work by the calls that do it, and not by what it says that it has spent.
 
+import ../model/pattern
 import ./budget { Budget }
 import ./network
 import ./numbers
@@ -7,13 +8,13 @@ import ./speller
 import ./texts
 
 // The choices and numbers that were drawn, the moves that were weighed or worked out on the way to
-// a text, and the constraints that were applied.
+// a text or a calendar, and the constraints that were applied.
 pub spec fn steps_taken() -> Int {
   texts.draw_choice.calls.size
     + numbers.draw.calls.size
     + numbers.draw_share.calls.size
     + speller.Speller.open_moves.calls.size
-    + speller.Speller.advance.calls.size
+    + pattern.advance_all.calls.size
     + network.Network.apply.calls.size
 }
 
