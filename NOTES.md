@@ -49,6 +49,7 @@ The rest:
 - If an identifier needs or has to keep a value that was invented for another, that one's group is solved again. If no budget is left for that, the group is kept too.
 - A number that a rule reads gets no more decimal places than it was written with, and is written without an exponent.
 - A number is positive, and a date is from 2000 on, where the rules, the gaps and the values that were drawn before it leave about 200 such values. With fewer, it may be negative or earlier, so that it's seldom unchanged.
+- A date whose patterns rule out some days is spread evenly over up to 40,000 of those that are left, which is more than a century's.
 - A text that no rule reads becomes ten lower-case letters, even if it's a timestamp, a number becomes a whole one of four digits, and a bool is a coin toss.
 - Values that rules tie together are solved as a group, smallest first. If the budget runs out before a group has a solution, all of it is kept.
 - The budget counts steps and not time, so that the same call always gives the same answer.

@@ -160,7 +160,11 @@ pub fn Pattern.matches(self, text: Str) -> Bool {
 
 // Advances several patterns, each with whether it has to match. Returns none if one that has to
 // no longer can.
-pub fn advance_all(patterns: [(Pattern, Bool)], positions: [Position], code: Int) -> List<Position>? {
+pub fn advance_all(
+  patterns: [(Pattern, Bool)],
+  positions: [Position],
+  code: Int,
+) -> List<Position>? {
   var advanced = List<Position>()
   for i, (pattern, must_match) in patterns {
     advanced.push(pattern.advance(positions[i], code))

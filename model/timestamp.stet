@@ -27,7 +27,9 @@ pub const timestamp_pattern = Pattern.parse(
 }
 
 // Matches just the real dates, which unlike timestamps can be in the year 0000.
-pub const date_pattern = Pattern.parse("\\d\\d\\d\\d-{usual_day}|({leap_year}|0000)-02-29") catch _ {
+pub const date_pattern = Pattern.parse(
+  "\\d\\d\\d\\d-{usual_day}|({leap_year}|0000)-02-29"
+) catch _ {
   panic("the pattern is valid")
 }
 

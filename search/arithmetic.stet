@@ -9,27 +9,26 @@ import ../model/record { Value }
 import ../rules/facts { Operand }
 import ../rules/language { Relation }
 import ../rules/quality { day_of }
-import ./network { Bounds, Cell, Network, within }
+import ./choices { Choices }
+import ./network { Bounds, Cell, Network }
 import ./ordering { Room }
-import ./puzzle { Group, Puzzle, Unknown, required_list }
+import ./puzzle { Group, Puzzle, Unknown }
 
 // The order to choose values in. A product is easy to find from its factors, and a total from its
 // terms, but not the other way around.
 pub type Role = factor | term | plain | derived
 
-// The values on a list, in order, as a cell counts them.
-pub type Choices = Frozen<List<Integer>>
-
 pub data Variable {
   index: Size,  // Of its unknown.
   cell: Cell,
-  choices: Choices?,
+  choices: Frozen<Choices>?,
   role: Role = :plain,
 }
 
 pub fn Variable.count_within(self, bounds: Bounds) -> Integer {
-  sorted = @choices else return bounds.width().add_int(1)
-  Integer.from_int(within(sorted.value, bounds).size)
+  choices = @choices else return bounds.width().add_int(1)
+  (first, end) = choices.value.ranks(bounds)
+  Integer.from_int(end - first)
 }
 
 // The variables are the unknowns that aren't pinned, by their cells.
@@ -38,30 +37,27 @@ pub data Arithmetic { network: Network, variables: Map<Cell, Variable> = Map() }
 // A cell, and the decimal place that it counts.
 data Scaled { cell: Cell, places: Size }
 
-// A list in the catalog, and what decides how its values are counted.
-data Reading { list: Size, is_date: Bool, places: Size }
-
 type Builder {
   puzzle: read Puzzle,
   built: Arithmetic,
   by_unknown: Map<Size, Scaled> = Map(),
   by_step: Map<Size, Scaled> = Map(),
-  by_list: Map<Reading, Choices> = Map(),
   gaps: Map<Operand, (Operand, GapSize)> = Map(),  // By each side, if the network is roomy.
 }
 
-const first_day = -719_528   // 0000-01-01
-const day_count = 3_652_425  // Through 9999-12-31.
+const first_day = -719_528       // 0000-01-01
+pub const day_count = 3_652_425  // Through 9999-12-31.
 
 // A wider gap has so many values in it that identifiers don't meet there.
 const max_clearance_digits = 9
 
-// `pinned` has the values that are kept, by unknown. A network that `is_roomy` asks for more than
-// the rules do, so it may have no solution.
+// `pinned` has the values that are kept, by unknown, and `choices` those that the others have. A
+// network that `is_roomy` asks for more than the rules do, so it may have no solution.
 pub fn Arithmetic.new(
   puzzle: Puzzle,
   group: Group,
   pinned: Map<Size, Value>,
+  choices: Map<Size, Frozen<Choices>>,
   text_room: Room,
   is_roomy: Bool,
 ) -> Arithmetic {
@@ -74,7 +70,9 @@ pub fn Arithmetic.new(
   digits = min(20 + 2 * longest, exact.max_digits)
   var builder = Builder { puzzle, built: Arithmetic { network: Network() } }
   for index in group.unknowns {
-    if puzzle.unknowns[index].is_numeric() { builder.add_unknown(index, pinned.get(index), digits) }
+    if puzzle.unknowns[index].is_numeric() {
+      builder.add_unknown(index, pinned.get(index), choices.get(index), digits)
+    }
   }
 
   for link in group.links {
@@ -96,7 +94,13 @@ pub fn Arithmetic.new(
   builder.built
 }
 
-fn Builder.add_unknown(edit self, index: Size, pinned: read Value?, digits: Size) {
+fn Builder.add_unknown(
+  edit self,
+  index: Size,
+  pinned: read Value?,
+  choices: Frozen<Choices>?,
+  digits: Size,
+) {
   unknown = @puzzle.unknowns[index]
   bounds = if pinned is some(kept) {
     Bounds.only(units_of(unknown, kept) else panic("an original fits its own places"))
@@ -111,22 +115,8 @@ fn Builder.add_unknown(edit self, index: Size, pinned: read Value?, digits: Size
   @by_unknown[index] = Scaled { cell, places: unknown.places }
   if pinned is not none { return }
 
-  choices = @choices_for(unknown)
-  if choices is some(sorted) { @built.network.constrain(:among(cell, sorted)) }
+  if choices is some(allowed) { @built.network.constrain(:among(cell, allowed)) }
   @built.variables[cell] = Variable { index, cell, choices }
-}
-
-// Many unknowns may be on one long list, so they share it.
-fn Builder.choices_for(edit self, unknown: Unknown) -> Choices? {
-  list = try required_list(unknown.needs)
-  key = Reading { list, is_date: unknown.kind is :text, places: unknown.places }
-  if not @by_list.has(key) {
-    var sorted = @puzzle.catalog.lists[list].filter_map(each => units_of(unknown, each))
-    sorted.sort_with((a, b) => network.is_less(a, b))
-    @by_list[key] = Frozen.of(sorted)
-  }
-
-  @by_list[key]
 }
 
 // Dates sort as their texts do, so a limit that's any text at all comes to a day.
@@ -279,7 +269,7 @@ fn Builder.set_role(edit self, cell: Cell, role: Role) {
 }
 
 // Returns what an unknown's cell holds for this value, or none if it can't have it.
-fn units_of(unknown: Unknown, value: Value) -> Integer? {
+pub fn units_of(unknown: Unknown, value: Value) -> Integer? {
   if unknown.kind is :text { return Integer.from_int(try day_of(value)) }
   :number(number) = value else return none
   if number.places <= unknown.places { number.units_at(unknown.places) } else { none }

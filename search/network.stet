@@ -4,6 +4,7 @@
 
 import big { Integer }
 import ./budget { Budget, Spent }
+import ./choices { Choices }
 import ./work { is_paid }
 
 pub type Cell = Size
@@ -16,7 +17,7 @@ pub type Constraint =
   | at_most(Cell, Cell, gap: Int)  // The first is at least `gap` below the second.
   | differs(Cell, Cell)
   | apart(Cell, Cell, Frozen<Bounds>)  // The first minus the second is within the bounds.
-  | among(Cell, sorted: Frozen<List<Integer>>)
+  | among(Cell, Frozen<Choices>)
 
 pub type Network {
   pub readonly bounds: List<Bounds> = [],
@@ -182,10 +183,10 @@ fn Network.apply(edit self, index: Size) {
       @narrow(a, sum_of(@bounds[b], allowed))
       @narrow(b, difference_of(@bounds[a], allowed))
     }
-    :among(cell, sorted) => {
-      inside = within(sorted.value, @bounds[cell])
-      if inside.is_empty() { fail Conflict {} }
-      bounds = Bounds { low: inside[0], high: inside[inside.size - 1] }
+    :among(cell, choices) => {
+      (first, end) = choices.value.ranks(@bounds[cell])
+      if first >= end { fail Conflict {} }
+      bounds = Bounds { low: choices.value.at(first), high: choices.value.at(end - 1) }
       @narrow(cell, bounds)
     }
   }
@@ -215,11 +216,6 @@ fn Network.narrow_if_worthwhile(edit self, cell: Cell, limits: Bounds) {
 
 pub fn overlap(a: Bounds, b: Bounds) -> Bounds {
   Bounds { low: greatest(a.low, b.low), high: least(a.high, b.high) }
-}
-
-pub fn within(sorted: [Integer], bounds: Bounds) -> [Integer] {
-  rest = sorted[sorted.partition_point(value => is_less(value, bounds.low))..]
-  rest[..rest.partition_point(value => not is_less(bounds.high, value))]
 }
 
 fn without(bounds: Bounds, value: Integer) -> Bounds {

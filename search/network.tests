@@ -26,7 +26,10 @@ test "fixed cells settle exactly when they meet the constraint" {
     (:at_most(0, 1, 1), a < b),
     (:differs(0, 1), a != b),
     (:apart(0, 1, Frozen.of(span(-3, -2))), -3 <= a - b <= -2),
-    (:among(0, Frozen.of([Integer.from_int(-1), Integer.from_int(1)])), a.abs() == 1),
+    (
+      :among(0, Frozen.of(Choices.sorted([Integer.from_int(-1), Integer.from_int(1)]))),
+      a.abs() == 1,
+    ),
   ]
 
   for (constraint, holds) in cases {

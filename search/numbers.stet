@@ -6,7 +6,8 @@ import random { Rng }
 import ../model/exact { power_of_ten }
 import ../model/record { Value }
 import ./arithmetic { Arithmetic, Variable, value_from }
-import ./network { Bounds, Cell, Network, floor_div, is_less, least, overlap, within }
+import ./choices { Choices }
+import ./network { Bounds, Cell, Network, floor_div, is_less, least, overlap }
 import ./ordering { Room }
 import ./puzzle { Group, Puzzle, Unknown }
 import ./session { Draft, Session }
@@ -53,9 +54,24 @@ pub fn Numbers.prepare(
     1 + if unknown.is_numeric() { session.puzzle.choices(unknown.needs)?.size else 0 } else { 0 }
   }))
 
+  var choices = Map<Size, Frozen<Choices>>()
+  for index in group.unknowns {
+    invariant is_paid(old session.budget, session.budget)
+
+    unknown = session.puzzle.unknowns[index]
+    if not unknown.is_numeric() or pinned.values.has(index) { continue }
+    choices[index] = session.choices.of(session.puzzle, unknown, edit session.budget) else continue
+  }
+
   // Identifiers that get stuck have a second try, which is no time to ask for extra room.
-  var built =
-    Arithmetic(session.puzzle, group, pinned.values, text_room, is_roomy: not session.is_displacing)
+  var built = Arithmetic(
+    session.puzzle,
+    group,
+    pinned.values,
+    choices,
+    text_room,
+    is_roomy: not session.is_displacing,
+  )
   if not built.network.settle(edit session.budget) { return none }
   room = Map.of(built.variables.keys(), cell => (cell, built.network.bounds[cell]))
   Numbers { network: built.network, variables: built.variables, room }
@@ -140,7 +156,7 @@ fn Numbers.choose(
 
   unknown = session.puzzle.unknowns[variable.index]
   bounds = copy @network.bounds[variable.cell]
-  (count, reach) = (variable.count_within(bounds), reach_of(unknown, spread))
+  (count, reach) = (variable.count_within(bounds), reach_of(unknown, variable, spread))
   var seen = Set<Integer>(), trials = 0
   mark = @network.mark()
   for draws in 0..max_draws {
@@ -213,27 +229,44 @@ fn Numbers.chance(self, variable: Variable, count: Integer) -> Int {
   100 / (count.to_int() else return 0)
 }
 
-// The first draws are modest positive numbers, or dates from 2000 on, or else as near those as the
-// bounds allow. Later ones may reach ever farther, in both directions.
+// A date with a pattern is drawn by its rank among the days that the pattern allows.
 fn draw(
   unknown: Unknown,
   variable: Variable,
+  bounds: Bounds,
+  reach: Integer,
+  draws: Size,
+  edit rng: Rng,
+) -> Integer {
+  if variable.choices is some(choices) {
+    (first, end) = choices.value.ranks(bounds)
+    :days(calendar) = choices.value else return choices.value.at(rng.between(first, end - 1))
+    ranks = Bounds { low: Integer.from_int(first), high: Integer.from_int(end - 1) }
+    rank = draw_near(calendar.locate(year_2000).0, ranks, reach, draws, edit rng)
+    return choices.value.at(rank.to_int() else panic("a rank is within its bounds"))
+  }
+
+  if unknown.kind is :text { return draw_near(year_2000, bounds, reach, draws, edit rng) }
+
+  // Where few values fit, as when a product has to be zero, one is often the nearest to zero.
+  if draws == modest_draws {
+    bounds.nearest(0)
+  } else {
+    draw_near(1, bounds, reach, draws, edit rng)
+  }
+}
+
+// The first draws are a little above `origin`, or else as near it as the bounds allow. Later ones
+// may reach ever farther, in both directions.
+fn draw_near(
+  origin: Int,
   bounds: Bounds,
   usual_reach: Integer,
   draws: Size,
   edit rng: Rng,
 ) -> Integer {
-  if variable.choices is some(sorted) {
-    return rng.choice(within(sorted.value, bounds))
-      else panic("a cell's bounds are among its choices")
-  }
-
-  // Where few values fit, as when a product has to be zero, one is often the nearest to zero.
-  if draws == modest_draws { return bounds.nearest(0) }
-
-  is_date = unknown.kind is :text
   reach = usual_reach.shl(2 * rng.below(((draws - 12) / 3).clamp(0, 30) + 1))
-  start = bounds.nearest(if is_date { year_2000 } else { 1 })
+  start = bounds.nearest(origin)
 
   upward = overlap(bounds, Bounds { low: start, high: start.add(reach) })
   has_few = is_less(bounds.width(), Integer.from_int(few_values))
@@ -251,8 +284,17 @@ fn draw_share(bounds: Bounds, edit rng: Rng) -> Integer {
   draw_within(Bounds { low: bounds.low.add(quarter), high: bounds.high.sub(quarter) }, edit rng)
 }
 
-fn reach_of(unknown: Unknown, spread: Int) -> Integer {
-  stretch = if unknown.kind is :text { 40 } else if unknown.is_identifier { 400 } else { 1 }
+fn reach_of(unknown: Unknown, variable: Variable, spread: Int) -> Integer {
+  stretch = if variable.choices is some(choices) and choices.value is :days(_) {
+    200  // Enough for all of a century.
+  } else if unknown.kind is :text {
+    40
+  } else if unknown.is_identifier {
+    400
+  } else {
+    1
+  }
+
   tenths = power_of_ten(unknown.places).mul_int(spread * stretch)
   floor_div(tenths, Integer.from_int(10)).add_int(3)
 }

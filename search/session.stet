@@ -3,6 +3,7 @@
 import random { Rng }
 import ../model/record { Value }
 import ./budget { Budget }
+import ./choices { KnownChoices }
 import ./puzzle { Puzzle }
 import ./progress { Progress }
 
@@ -11,6 +12,7 @@ pub data Session {
   rng: Rng,
   budget: Budget,
   progress: Progress,
+  choices: KnownChoices = KnownChoices(),
   is_displacing: Bool = false,  // The identifiers that other groups have invented count as free.
 }
 

@@ -213,7 +213,7 @@ fn source_for(puzzle: Puzzle, demand: Demand, edit budget: Budget) -> Source {
   :spelled(Speller(spelling))
 }
 
-fn spelling_for(catalog: Catalog, needs: [Need]) -> Spelling {
+pub fn spelling_for(catalog: Catalog, needs: [Need]) -> Spelling {
   var spelling = Spelling {}
   for Need { quality, holds } in needs {
     match quality {
