@@ -8,8 +8,9 @@ import ../rules/judge
 import ../rules/rulebook { Rulebook }
 import ./helpers { tree }
 import ./plain {
-  Names, child_names, is_plain_timestamp, kind_name, look_up, paths_read, plain_identifiers,
-  plain_misses, plain_parts, plain_reasons, plain_verdicts, pointer, relates, select,
+  Names, child_names, is_plain_date, is_plain_timestamp, kind_name, look_up, paths_read,
+  plain_compared_dates, plain_identifiers, plain_misses, plain_parts, plain_reasons, plain_verdicts,
+  pointer, relates, select,
 }
 import ./worlds {
   Flavor, World, draw_crowded_world, draw_idle_world, draw_world, each_flavor, flavored,
@@ -259,6 +260,24 @@ test "every timestamp that a rule reads is still one, at any budget" (seed: Int)
     made = substitute_in(world, draw)
     for place in timestamps_read(world.record, world.rules) {
       expect is_plain_timestamp(look_up(made.record, place))
+    }
+  }
+}
+
+test "every date that's compared is still one, at any budget" (seed: Int) {
+  flavor = each_flavor()
+  for round in 0..20 {
+    draw = seed *% 20 +% round
+    drawn = match round {
+      0..=11 => draw_world(draw)
+      12..=15 => draw_crowded_world(draw)
+      else => draw_idle_world(draw)
+    }
+
+    world = flavored(flavor, drawn, draw)
+    made = substitute_in(world, draw)
+    for place in plain_compared_dates(world.record, world.rules) {
+      expect is_plain_date(look_up(made.record, place))
     }
   }
 }

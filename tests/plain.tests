@@ -232,6 +232,29 @@ fn read_by_term(record: Tree, here: Names, term: Term) -> List<Names> {
   }
 }
 
+// Returns the places of the real dates that are a field of a compare, or that an ascending reads.
+pub fn plain_compared_dates(record: Tree, rules: [Rule]) -> List<Names> {
+  places = rules.flat_map(rule => compared_by(record, [], :at(rule.at, rule.check)))
+  places.filter(place => is_plain_date(look_up(record, place)))
+}
+
+fn compared_by(record: Tree, here: Names, check: Check) -> List<Names> {
+  match check {
+    :compare(a, _, b) => {
+      [a, b].flat_map(term => if term is :field(path) { select(record, here, path) } else { [] })
+    }
+    :ascending(path) => select(record, here, path)
+    :at(path, inner) => select(record, here, path).flat_map(p => compared_by(record, p, inner))
+    :all_of(checks) | :any_of(checks) | :none_of(checks) => {
+      checks.flat_map(inner => compared_by(record, here, inner))
+    }
+    :when(a, b) => compared_by(record, here, a) + compared_by(record, here, b)
+    else => []
+  }
+}
+
+pub fn is_plain_date(value: Tree?) -> Bool { day(value) is not none }
+
 // What the checks make of the values that they read.
 data Roles { matched: List<Names> = [], categories: List<Names> = [] }
 
