@@ -15,6 +15,7 @@ None.
 9. A near rule shows nothing more than the list says. Records that are alike as README.md describes, and have the same list, get the same substitute, except for values that are kept.
 10. A timestamp that a rule reads is a real timestamp in the substitute, at any budget.
 11. A substitute doesn't show when a replaced timestamp was, beyond what the verdicts rest on.
+12. A date that's compared is a real date in the substitute, at any budget.
 
 ## Other rules that a user would notice
 Settled:
@@ -22,14 +23,18 @@ Settled:
 - **A record's shape is kept:** member names, list sizes and each value's JSON type, even where no rule looks. A name can itself be private, as in a map keyed by e-mail address, so the result lists the names that no rule spells out.
 - **Only the rules make a value an identifier,** and the `identifier` check does so without judging it. A field that no rule reads is replaced without a look at it, so it can't also keep matching another.
 - **1 run in 100 is for values that have room.** 1,000 prices that total 10.00 have many possible values each, but most have to be near 0. The first few of thousands in order are also often at their lowest, and a text of one character is one of 62 letters and digits.
-- **Being a date, or an identifier, is one of the reasons that a record passes and fails for.** A date that's compared stays a date. A text that any part of a rule finds on its list isn't an identifier, even if no verdict rests on that part, so with few values and the seed a reader may learn that it was on the list.
+- **Being a date, or an identifier, is one of the reasons that a record passes and fails for.** A text that any part of a rule finds on its list isn't an identifier, even if no verdict rests on that part, so with few values and the seed a reader may learn that it was on the list.
+
+Compared dates:
+- A field of a `compare`, or a value that an `ascending` reads, stays a date even in a part that no verdict rests on, and even if the other side is a number or is missing. A limit that's a number counts as a `compare`.
+- A date that only a `days` term, or a limit that's a text, reads stays one wherever a verdict rests on that.
 
 Near rules:
 - If no near rule has a miss, the substitute is the same as without `near`, from the same random numbers and budget.
 - A form or a gap is never dropped to let a value change. Within it, a value is invented like any other.
 - A `days` term is a number, so two of them have a gap. A field that's a date only has a gap with another such field, or with a limit that's a date.
 - A miss with no gap and no text, such as a missing value or a number with too many places, has no entry.
-- A substitute has the same list as its record. So where an impossible date such as 2023-02-29 leaves a miss with forms and no gap, it doesn't become a real date. Nor does the text that it was compared with, unless another check keeps that one a date, so the miss doesn't show which of the two was impossible.
+- A substitute has the same list as its record. So where an impossible date such as 2023-02-29 leaves a miss with forms and no gap, it doesn't become a real date. A real date that it was compared with stays one, so the miss may show which of the two was impossible.
 - A `U` becomes an accented Latin letter, unless the rules or other identifiers leave none.
 
 Timestamps:

@@ -35,9 +35,6 @@ pub type Fact =
   | compare(Operand, Relation, Operand)
   | gap(Operand, Operand, GapSize, listed_at: Place)  // Of the first minus the second.
   | precedes(Size, Size)  // One node's text sorts strictly before another's.
-  // A text of the form 9999-99-99 is only made a date if another fact says that it's one. Otherwise
-  // a miss with forms could become one with a gap. This doesn't say whether it was a date.
-  | no_chance_date(Size)
 
 // A fact, or the position of a list of reasons that several verdicts may rest on.
 pub type Reason = fact(Fact) | shared(Size)

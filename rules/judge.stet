@@ -18,6 +18,7 @@ pub data Findings {
   readers: List<List<Size>>,      // The rules that read each node.
   matched: Set<Size> = Set(),     // The nodes that a rule matches against others.
   categories: Set<Size> = Set(),  // The nodes that a rule found to be a date or a listed choice.
+  compared: Set<Size> = Set(),    // The fields of a compare, and what an ascending reads.
   facts: List<Fact> = [],
   steps: List<Step> = [],
   misses: List<Misses> = [],  // By rule.
@@ -30,6 +31,10 @@ pub fn Findings.is_identifier(self, node: Size, value: Value) -> Bool {
 
   is_read_text = value is :text(_) and not @readers[node].is_empty()
   @matched.has(node) or (is_read_text and not @categories.has(node))
+}
+
+pub fn Findings.is_compared_date(self, node: Size, value: Value) -> Bool {
+  @compared.has(node) and day_of(value) is not none
 }
 
 // Returns whether each node is read.
@@ -186,6 +191,10 @@ fn Judge.passes(edit self, test: Test, here: Place) -> Bool fails Problem {
     every node: Size {
       if matches(@record, test, here, node) { @findings.matched.has(node) }
     }
+  }
+
+  if test is :compare(left, _, right) {
+    @findings.compared.extend([left, right].filter_map(side => field_at(@record, side, here)))
   }
 
   mark = @misses.mark()
@@ -350,6 +359,7 @@ fn Judge.passes_any(edit self, tests: [Test], here: Place) -> Bool fails Problem
 fn Judge.is_ascending(edit self, nodes: [Size]) -> Bool {
   claim @follows(old self) and identical(@findings.readers, old @findings.readers)
 
+  @findings.compared.extend(nodes)
   var passed = true
   for i in 1..nodes.size {
     if not @relates(nodes[i - 1], :at_most, nodes[i]) {
@@ -576,6 +586,11 @@ fn Judge.combine(edit self, left: Amount, operator: Operator, right: Amount) -> 
   if left.operand is :constant(_) and right.operand is :constant(_) { return constant(value) }
   @findings.steps.push(Step { left: left.operand, operator, right: right.operand })
   Amount { value, operand: :step(@findings.steps.size - 1) }
+}
+
+fn field_at(record: Record, formula: Formula, here: Place) -> Size? {
+  :field(selector) = formula else return none
+  selector.select(record, here)[0].found()
 }
 
 pub table kind_of(value: Value) -> Kind {

@@ -73,13 +73,11 @@ pub fn Misses.note_pair(edit self, record: Record, left: Size?, right: Size?, he
     }
 
     if day_at(record, a) is some(first) and day_at(record, b) is some(second) {
-      // Two dates that only have to be equal, or not to be, wouldn't otherwise stay dates.
-      for node in [a, b] { @found.push(:fact(:quality(node, :date, true))) }
       return @note_gap(first, second, here)
     }
 
     if [a, b].all(node => has_date_form(record.values[node])) {
-      for node in [a, b] { @found.push(:fact(:no_chance_date(node))) }
+      for node in [a, b] { @note_if_impossible(record, node) }
     }
   }
 
@@ -94,10 +92,15 @@ pub fn Misses.note_limit(edit self, record: Record, node: Size, limit: Str) {
       return @note_gap(value, constant(Exact.from_int(day)), Place { node })
     }
 
-    if has_date_form(record.values[node]) { @found.push(:fact(:no_chance_date(node))) }
+    if has_date_form(record.values[node]) { @note_if_impossible(record, node) }
   }
 
   @note_value(record, Place { node })
+}
+
+// An impossible date mustn't become a real one, or a miss with forms would become one with a gap.
+fn Misses.note_if_impossible(edit self, record: Record, node: Size) {
+  if day_of(record.values[node]) is none { @found.push(:fact(:quality(node, :date, false))) }
 }
 
 fn has_date_form(value: Value) -> Bool { value is :text(text) and form_of(text) == "9999-99-99" }

@@ -44,12 +44,6 @@ pub fn Puzzle.new(record: Record, findings: Findings, catalog: Catalog) -> Puzzl
     if fact is :quality(node, quality, holds) { puzzle.add_need(node, Need { quality, holds }) }
   }
 
-  for fact in findings.facts {
-    if fact is :no_chance_date(node) and not puzzle.unknowns[puzzle.unknown_at[node]].is_numeric() {
-      puzzle.add_need(node, Need { quality: :date, holds: false })
-    }
-  }
-
   puzzle.add_groups(findings.facts, operands)
   puzzle
 }
@@ -105,8 +99,11 @@ fn Puzzle.add_unknowns(edit self, record: Record, findings: Findings) {
     @unknowns[index].places = min(@unknowns[index].places, places)
     @unknown_at[node] = index
 
-    // No rule asks for this, but a validator that parses times would refuse any other text.
+    // No rule asks for these, but a validator that parses times or dates would refuse other texts.
     if holds_timestamp(value) { @add_need(node, Need { quality: :timestamp, holds: true }) }
+    if findings.is_compared_date(node, value) {
+      @add_need(node, Need { quality: :date, holds: true })
+    }
   }
 }
 
@@ -148,7 +145,7 @@ fn Puzzle.add_groups(edit self, facts: [Fact], operands: [Operand]) {
 
 fn Puzzle.linked_by(self, fact: Fact) -> List<Size> {
   match fact {
-    :quality(_, _, _) | :no_chance_date(_) => []
+    :quality(_, _, _) => []
     :compare(left, _, right) | :gap(left, right, _, _) => @vertices([left, right])
     :precedes(first, second) => [@unknown_at[first], @unknown_at[second]]
   }

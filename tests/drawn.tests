@@ -174,6 +174,7 @@ test "a value that's replaced has no effect on the substitute, at any budget" (s
     shown = substitute_in(World { record, rules }, draw).record
     if plain_reasons(shown, rules) == plain_reasons(record, rules)
         and plain_identifiers(shown, rules) == plain_identifiers(record, rules)
+        and plain_compared_dates(shown, rules) == plain_compared_dates(record, rules)
         and timestamps_read(shown, rules) == timestamps_read(record, rules) {
       expect substitute_in(World { record: shown, rules }, draw).record == shown
     }

@@ -112,9 +112,9 @@ test "an impossible date has a form and no gap, and doesn't become a real date" 
   }
 }
 
-test "two forms don't show which text was the impossible date" {
+test "two forms show no more of a real and an impossible date than which was which" {
   check = each(`{"ascending":"*"}`, `{"compare":[{"field":"0"},"equal",{"field":"1"}]}`)
-  records = [`["2023-03-01", "2023-02-29"]`, `["2023-02-29", "2023-02-28"]`]
+  records = [`["2023-03-01", "2023-02-29"]`, `["1987-06-05", "1911-13-45"]`]
   for seed in 0..300 {
     made = records.map(record => near_substitute_for(record, [("", check)], seed).record)
     expect made[0] == made[1]
