@@ -1,6 +1,7 @@
-// Sorted lists of codes, of which some are mistyped.
+// Sorted lists of codes or dates, of which some are mistyped.
 
 import json
+import time { Date }
 import ./helpers { given_up, near_substitute_for, substitute_for, unchanged }
 import ./plain { plain_form }
 
@@ -53,4 +54,17 @@ test "codes are replaced where only a long limit or a long branch has room for t
   limit = `{"less_than":"` + start + `845415"}`
   checks = [("", `{"ascending":"*"}`), ("/*", pattern[..]), ("/*", limit[..])]
   expect given_up(json.encode(codes), checks, each(0..3)).is_empty()
+}
+
+test "a sorted list of dates is all invented around those that are mistyped" {
+  (kept_length, ending) = each((8, "32"), (9, ""))
+  (gap, period) = (each(1, 20), each(2, 10))
+  dates = List.filled_by(200, i => {
+    date = Date.from_day_number(20_454 + gap * i).text()
+    if i % period == 1 { "{date[..kept_length]}{ending}" } else { date }
+  })
+
+  (check, is_near) = each((`"date"`, true), (`{"pattern":"20\\d\\d-\\d\\d-\\d+"}`, false))
+  checks = [("", `{"ascending":"*"}`), ("/*", check)]
+  expect given_up(json.encode(dates.sorted()), checks, 1, is_near).is_empty()
 }
