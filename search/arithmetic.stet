@@ -51,7 +51,7 @@ pub const day_count = 3_652_425  // Through 9999-12-31.
 // A wider gap has so many values in it that identifiers don't meet there.
 const max_clearance_digits = 9
 
-// `pinned` has the values that are kept, by unknown, and `choices` those that the others have. A
+// `pinned` has the values that are settled, by unknown, and `choices` those that the others have. A
 // network that `is_roomy` asks for more than the rules do, so it may have no solution.
 pub fn Arithmetic.new(
   puzzle: Puzzle,

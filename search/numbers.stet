@@ -37,7 +37,7 @@ pub type Numbers { network: Network, variables: Map<Cell, Variable>, room: Map<C
 // The values that follow from one choice, and what they add to a draft's `predictability`.
 data Outcome { values: List<(Size, Value)> = [], predictability: Int = 0 }
 
-// `pinned` has the values that are kept. Returns none if the rest of the group can't be solved
+// `pinned` has the values that are settled. Returns none if the rest of the group can't be solved
 // within the network's bounds.
 pub fn Numbers.prepare(
   edit session: Session,

@@ -15,7 +15,7 @@ import ./work { is_paid }
 // A text to deal, and the unknown whose needs it's known to meet.
 data Card { text: Text, drawn_for: Size? }
 
-// Returns the room that a group's texts have, for its dates to keep to, since they're chosen first.
+// Returns the room that a group's texts have, for its dates to keep to if they're chosen first.
 pub fn room_among_dates(
   edit session: Session,
   edit sources: Sources,
@@ -26,41 +26,46 @@ pub fn room_among_dates(
   claim session.budget.left <= old session.budget.left
 
   puzzle = session.puzzle
-  has_dates = group.unknowns.any(index => puzzle.unknowns[index].is_numeric())
-  if not (group.has_ordered_texts() and has_dates) { return Room {} }
+  if not puzzle.has_texts_among_dates(group) { return Room {} }
   ordering = Ordering(puzzle, group)
-  pending = ordering.texts.filter(index => not draft.values.has(index))
+  pending = ordering.sorted.filter(
+    index => not puzzle.unknowns[index].is_numeric() and not draft.values.has(index)
+  )
+
   ordering.room(edit session, edit sources, draft, pending)
 }
 
-// Adds as many of the group's texts to the draft as it can. Its dates have already been chosen.
+// Adds as many of the group's texts to the draft as it can. A date that has no value yet isn't
+// given one, but is left room.
 pub fn fill(edit session: Session, edit sources: Sources, edit draft: Draft, group: Group) {
   claim is_paid(old session.budget, session.budget)
   claim session.budget.left <= old session.budget.left
 
-  ordering = Ordering(session.puzzle, group)
-  var stretches = ordering.stretches(ordering.texts, draft), mixed = Set<Size>()
+  puzzle = session.puzzle
+  ordering = Ordering(puzzle, group)
+  var stretches = ordering.stretches(ordering.sorted, draft), mixed = Set<Size>()
   while stretches.pop() is some(stretch) {
     invariant is_paid(old session.budget, session.budget)
     decreases session.budget.left
 
     session.budget.spend(1 + stretch.size)
+    if stretch.all(index => puzzle.unknowns[index].is_numeric()) { continue }
     if deal_alike(edit session, edit sources, edit draft, ordering, stretch) { continue }
     mixed.extend(stretch)
     stuck = deal_narrowest(edit session, edit sources, edit draft, ordering, stretch)
     stretches += ordering.stretches(stretch.filter(index => index != stuck), draft)
   }
 
-  // A text may have left its neighbors only just enough room, where they're easy to guess. So each
-  // run with the same needs is dealt again, over all the room that it turned out to have.
-  dealt = ordering.texts.filter(index => mixed.has(index) and draft.values.has(index))
-  for run in ordering.runs(session.puzzle, dealt) {
+  // A text may have left its neighbors only just enough room, where they're easy to guess. So once
+  // all have values, each run with the same needs is dealt again, over the room that it now has.
+  if mixed.any(index => not draft.values.has(index)) { return }
+  for run in ordering.runs(puzzle, ordering.sorted.filter(index => mixed.has(index))) {
     invariant is_paid(old session.budget, session.budget)
 
     if run.size == 1 { continue }
     earlier = run.map(index => draft.unset(index))
     if not deal_alike(edit session, edit sources, edit draft, ordering, run) {
-      for i, value in earlier { draft.set(session.puzzle, run[i], value) }
+      for i, value in earlier { draft.set(puzzle, run[i], value) }
     }
   }
 }
@@ -113,8 +118,9 @@ fn deal_narrowest(
   claim session.budget.left <= old session.budget.left
 
   puzzle = session.puzzle
-  narrowest = stretch.map(index => breadth(puzzle.unknowns[index])).min()
-  players = stretch.filter(index => breadth(puzzle.unknowns[index]) == narrowest)
+  texts = stretch.filter(index => not puzzle.unknowns[index].is_numeric())
+  narrowest = texts.map(index => breadth(puzzle.unknowns[index])).min()
+  players = texts.filter(index => breadth(puzzle.unknowns[index]) == narrowest)
   Room { firsts, lasts } = ordering.room(edit session, edit sources, draft, stretch)
 
   var pool = List<Card>()

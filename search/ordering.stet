@@ -7,9 +7,8 @@ import ./speller { End, Span, max_padded_length, spare_length }
 import ./texts { Sources, outermost, text_of }
 import ./work { is_paid }
 
-// The group's texts, other than its dates, in an order that suits every pair, and the unknowns just
-// below and above each.
-pub data Ordering { texts: List<Size>, below: Map<Size, List<Size>>, above: Map<Size, List<Size>> }
+// The group's unknowns in an order that suits every pair, and those just below and above each.
+pub data Ordering { sorted: List<Size>, below: Map<Size, List<Size>>, above: Map<Size, List<Size>> }
 
 // The first or the last text that an unknown can have, if all those beyond it are to have one too.
 // Its neighbor's edge is looked for among the texts of up to `length` characters.
@@ -20,20 +19,37 @@ pub type Edges = Map<Size, Edge>  // By unknown.
 // Both edges of some texts.
 pub data Room { firsts: Edges = Map(), lasts: Edges = Map() }
 
+// Dates that are equal may each be at most the other, and then no pair of dates is counted.
 pub fn Ordering.new(puzzle: Puzzle, group: Group) -> Ordering {
-  var below = Map.of(group.unknowns, index => (index, List<Size>())), above = copy below
-  var pairs = List<(Size, Size)>()
+  var text_pairs = List<(Size, Size)>(), date_pairs = List<(Size, Size)>()
   for link in group.links {
-    :precedes(earlier, later) = link else continue
-    (first, second) = (puzzle.unknown_at[earlier], puzzle.unknown_at[later])
-    below[second].push(first)
-    above[first].push(second)
-    pairs.push((second, first))
+    match link {
+      :precedes(a, b) => text_pairs.push((puzzle.unknown_at[a], puzzle.unknown_at[b]))
+      :compare(:day(a), :less_than | :at_most, :day(b))
+          | :compare(:day(b), :greater_than | :at_least, :day(a)) => {
+        pair = (puzzle.unknown_at[a], puzzle.unknown_at[b])
+        if pair.0 != pair.1 { date_pairs.push(pair) }
+      }
+      else => {}
+    }
   }
 
-  :sorted(sorted) =
-    graph.dependency_order(group.unknowns, pairs) else panic("the originals are in order")
-  Ordering { texts: sorted.filter(index => not puzzle.unknowns[index].is_numeric()), below, above }
+  ordering_of(group, text_pairs + date_pairs)
+    else ordering_of(group, text_pairs)
+    else panic("the originals are in order")
+}
+
+// Returns none if the pairs go around in a circle.
+fn ordering_of(group: Group, pairs: [(Size, Size)]) -> Ordering? {
+  var below = Map.of(group.unknowns, index => (index, List<Size>())), above = copy below
+  for (first, second) in pairs {
+    below[second].push(first)
+    above[first].push(second)
+  }
+
+  edges = pairs.map(((first, second)) => (second, first))
+  :sorted(sorted) = graph.dependency_order(group.unknowns, edges) else return none
+  Ordering { sorted, below, above }
 }
 
 // Returns those of `texts` that have no value yet, in stretches that no pair joins. Each keeps the
@@ -139,6 +155,13 @@ pub fn next_edge(
 ) -> Edge? {
   claim is_paid(old session.budget, session.budget)
   claim session.budget.left <= old session.budget.left
+
+  // A date that isn't an identifier can be the same as its neighbor.
+  if not session.puzzle.unknowns[index].is_identifier
+      and limit is some(edge)
+      and session.allows(draft, index, :text(edge.text)) {
+    return limit
+  }
 
   length = limit?.length else 0
   text =

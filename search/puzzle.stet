@@ -191,3 +191,7 @@ pub fn Unknown.is_numeric(self) -> Bool {
 }
 
 pub fn Group.has_ordered_texts(self) -> Bool { @links.any(link => link is :precedes(_, _)) }
+
+pub fn Puzzle.has_texts_among_dates(self, group: Group) -> Bool {
+  group.has_ordered_texts() and group.unknowns.any(index => @unknowns[index].is_numeric())
+}

@@ -4,6 +4,7 @@ import random { Rng }
 import ./budget { Budget, Spent }
 import ./numbers { Numbers }
 import ./ordered_texts
+import ./ordering { Room }
 import ./progress { Progress }
 import ./puzzle { Group, Puzzle }
 import ./session { Draft, Session }
@@ -138,6 +139,16 @@ fn attempt_group(
 
   session.budget.spend(group.unknowns.size)
   var draft = copy start
+
+  // Dates may leave no room between them for a text such as 2026-02-30, so they take turns to go
+  // first.
+  if attempt % 2 == 1 and session.puzzle.has_texts_among_dates(group) {
+    ordered_texts.fill(edit session, edit sources, edit draft, group)
+    var around_texts = Numbers.prepare(edit session, group, draft, Room {}) else return draft
+    around_texts.fill(edit session, edit draft, attempt, urgent)
+    return draft
+  }
+
   solver.fill(edit session, edit draft, attempt, urgent)
   if group.has_ordered_texts() {
     ordered_texts.fill(edit session, edit sources, edit draft, group)

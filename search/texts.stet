@@ -3,7 +3,7 @@
 import random { Rng }
 import ../model/pattern { Pattern }
 import ../model/record { Value }
-import ../model/timestamp { timestamp_pattern }
+import ../model/timestamp { date_pattern, timestamp_pattern }
 import ../rules/quality { Catalog }
 import ./budget { Budget }
 import ./puzzle { Group, Need, Puzzle, Unknown, required_form }
@@ -225,6 +225,7 @@ pub fn spelling_for(catalog: Catalog, needs: [Need]) -> Spelling {
       :before(limit) => spelling.patterns.push((Pattern.before(limit), holds))
       :after(limit) => spelling.patterns.push((Pattern.after(limit), holds))
       :luhn if holds => spelling.patterns.push((only_digits, true))
+      :date if holds => spelling.patterns.push((date_pattern, true))
       :timestamp => spelling.patterns.push((timestamp_pattern, holds))
       :form(_) => {}  // It's set before each text is drawn.
       // Most draws meet these, so testing each is enough.

@@ -3,7 +3,7 @@
 
 import json
 import random { Rng }
-import time
+import time { Date }
 import ./helpers { given_up }
 
 // Texts in order, and checks that some of them may fail.
@@ -38,6 +38,13 @@ fn draw_log(count: Size, edit rng: Rng) -> Sorted {
   Sorted { texts, checks: sources.map(source => pattern(source)) }
 }
 
+fn draw_dates(count: Size, edit rng: Rng) -> Sorted {
+  (first, step) = (rng.between(0, 20_000), rng.between(1, 40))
+  texts = List.filled_by(count, i => Date.from_day_number(first + step * i).text())
+  sources = [`\d{4}-\d\d-\d\d`, `(19|20).*`, `.*-0[1-6]-.*`]
+  Sorted { texts, checks: sources.map(source => pattern(source)) + [`"date"`] }
+}
+
 fn mistyped(text: Str, edit rng: Rng) -> Text {
   (start, last) = (text[..text.size - 1], text[text.size - 1..])
   pick(edit rng, [start, "{text}A", "{text} ", "{start}O", "{start}-{last}", "{text}{last}"])
@@ -46,7 +53,12 @@ fn mistyped(text: Str, edit rng: Rng) -> Text {
 test "no text in a sorted list is given up on, whichever checks its neighbors fail" (seed: Int) {
   var rng = random.new(seed)
   count = rng.between(3, 60)
-  drawn = if rng.chance(0.5) { draw_codes(count, edit rng) } else { draw_log(count, edit rng) }
+  drawn = match rng.below(3) {
+    0 => draw_codes(count, edit rng)
+    1 => draw_log(count, edit rng)
+    else => draw_dates(count, edit rng)
+  }
+
   share = [0.0, 0.1, 0.5, 0.9][rng.below(4)]
   var texts =
     drawn.texts.map(text => if rng.chance(share) { mistyped(text, edit rng) } else { text })
