@@ -102,7 +102,7 @@ fn Builder.add_unknown(
   digits: Size,
 ) {
   unknown = @puzzle.unknowns[index]
-  bounds = if pinned is some(kept) {
+  var bounds = if pinned is some(kept) {
     Bounds.only(units_of(unknown, kept) else panic("an original fits its own places"))
   } else if unknown.kind is :number {
     high = power_of_ten(digits + unknown.places).sub_int(1)
@@ -111,12 +111,21 @@ fn Builder.add_unknown(
     day_bounds(unknown)
   }
 
+  // Choices with no gaps, such as a century's days, need only bounds, which cost far less.
+  if choices is some(allowed) {
+    bounds = allowed.value.narrowed(bounds) else panic("an original is among its choices")
+  }
+
   cell = @built.network.add_cell(bounds)
   @by_unknown[index] = Scaled { cell, places: unknown.places }
   if pinned is not none { return }
 
-  if choices is some(allowed) { @built.network.constrain(:among(cell, allowed)) }
-  @built.variables[cell] = Variable { index, cell, choices }
+  variable = Variable { index, cell, choices }
+  if choices is some(allowed) and variable.count_within(bounds) != bounds.width().add_int(1) {
+    @built.network.constrain(:among(cell, allowed))
+  }
+
+  @built.variables[cell] = variable
 }
 
 // Dates sort as their texts do, so a limit that's any text at all comes to a day.

@@ -25,6 +25,12 @@ pub fn Choices.ranks(self, bounds: Bounds) -> (Int, Int) {
   }
 }
 
+// Returns the first and the last of them, or none if there are none.
+pub fn Choices.narrowed(self, bounds: Bounds) -> Bounds? {
+  (first, end) = @ranks(bounds)
+  if first < end { Bounds { low: @at(first), high: @at(end - 1) } } else { none }
+}
+
 pub fn Choices.at(self, rank: Int) -> Integer {
   match self {
     :sorted(values) => values[rank]

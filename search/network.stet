@@ -184,9 +184,7 @@ fn Network.apply(edit self, index: Size) {
       @narrow(b, difference_of(@bounds[a], allowed))
     }
     :among(cell, choices) => {
-      (first, end) = choices.value.ranks(@bounds[cell])
-      if first >= end { fail Conflict {} }
-      bounds = Bounds { low: choices.value.at(first), high: choices.value.at(end - 1) }
+      bounds = choices.value.narrowed(@bounds[cell]) else fail Conflict {}
       @narrow(cell, bounds)
     }
   }
