@@ -12,7 +12,7 @@ import ./promises/unread
 import ./rules/identifiers { must_be_identifier }
 import ./rules/judge { Findings }
 import ./rules/language
-import ./rules/quality { holds_timestamp }
+import ./rules/quality { day_of, holds_timestamp }
 import ./rules/reading
 import ./rules/rulebook { Rulebook }
 import ./search/budget { Budget }
@@ -146,6 +146,17 @@ pub fn substitute(
     }
   }
 
+  // A date that's compared is still a date.
+  claim if succeeds {
+    spec original = Record.of(record)
+    every node in 0..original.values.size {
+      if judge.examine(original, Rulebook.parse(rules))
+          .is_compared_date(node, original.values[node]) {
+        day_of(Record.of(result.record).values[node]) is not none
+      }
+    }
+  }
+
   claim if succeeds { work.steps_taken() <= budget }
   claim if succeeds { result.is_budget_spent or Budget.spend never failed }
 
@@ -174,6 +185,7 @@ pub fn substitute(
   if again.near_misses(shared) != near_misses { panic("a near miss changed") }
   if not keeps_identifiers(original, shared, findings) { panic("an identifier's matches changed") }
   if not keeps_timestamps(original, shared, is_read) { panic("a timestamp is no longer one") }
+  if not keeps_dates(original, shared, findings) { panic("a compared date is no longer one") }
 
   sightings = survival.find_sightings(original, shared)
   Substitute {
@@ -241,6 +253,23 @@ fn keeps_timestamps(original: Record, shared: Record, is_read: [Bool]) -> Bool {
 
   for node, value in original.values {
     if is_read[node] and holds_timestamp(value) and not holds_timestamp(shared.values[node]) {
+      return false
+    }
+  }
+
+  true
+}
+
+fn keeps_dates(original: Record, shared: Record, findings: Findings) -> Bool {
+  require original.values.size == shared.values.size
+  claim result == every node in 0..original.values.size {
+    if findings.is_compared_date(node, original.values[node]) {
+      day_of(shared.values[node]) is not none
+    }
+  }
+
+  for node, value in original.values {
+    if findings.is_compared_date(node, value) and day_of(shared.values[node]) is none {
       return false
     }
   }
