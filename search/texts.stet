@@ -112,12 +112,16 @@ pub fn outermost(
 
   puzzle = session.puzzle
   edit source = sources.source_of(puzzle, puzzle.unknowns[index], true, edit session.budget)
+
+  // A source's texts suit its patterns already, and matching a long one again would be slow.
+  untested = puzzle.unknowns[index].needs.filter(need => need.quality is not :matches(_))
   var reached: Text? = limit
   for _ in 0..max_draws {
     session.budget.spend(1)
     span = if end is :first { Span { floor: reached } } else { Span { ceiling: reached } }
     text = try source.outermost(end, span, length, edit session)
-    if session.allows(draft, index, :text(text)) { return text }
+    value = Value.text(text)
+    if session.is_free(draft, index, value) and puzzle.meets(value, untested) { return text }
     reached = text
   }
 
