@@ -4,7 +4,7 @@
 
 import json
 import time { Date }
-import ./helpers { substitute_for }
+import ./helpers { near_substitute_for, substitute_for }
 
 type Day = Int where -25_000 <= it <= 10_000  // From 1901 to 1997.
 type Nights = Int where 1 <= it <= 30
@@ -86,4 +86,41 @@ test "new numbers don't keep their shares of a total" {
   checks = [("", `{"compare":[{"sum":"0/*"},"equal",{"field":"1"}]}`)]
   (first, second) = (`[[901.01, 902.02], 1803.03]`, `[[-5.50, 71234.75], 71229.25]`)
   expect_one_substitute(first, second, checks, each(0..10))
+}
+
+test "new codes in a sorted list say no more than which were mistyped" {
+  checks = [("", `{"ascending":"*"}`), ("/*", `{"pattern":"INV-\\d{6}"}`)]
+  (seed, is_near) = (each(0..5), each(false, true))
+  made = [(204_100, 10), (771_003, 4_321)].map(((first, step)) => {
+    record = json.encode(List.filled_by(50, i => {
+      number = first + step * i
+      "INV-{if i % 10 == 5 { number / 10 } else { number }}"
+    }))
+
+    if is_near {
+      near_substitute_for(record, checks, seed)
+    } else {
+      substitute_for(record, checks, seed)
+    }
+  })
+
+  expect made[0].record == made[1].record
+}
+
+test "a new date says no more than its pattern or its comparison does" {
+  (check, first, second) = each(
+    (`{"at":["0",{"all_of":["date",{"pattern":"19.*"}]}]}`, `["1970-01-01"]`, `["1931-07-19"]`),
+    (
+      `{"compare":[{"field":"0"},"equal",{"field":"1"}]}`,
+      `["1970-01-01", "1970-01-02"]`,
+      `["1984-02-20", "1931-07-19"]`,
+    ),
+    (
+      `{"ascending":"*"}`,
+      `["1970-01-01", "1970-02-30", "1970-03-01T08:00:00Z"]`,
+      `["1931-07-19", "1984", "1999-12-31T23:59:59Z"]`,
+    ),
+  )
+
+  expect_one_substitute(first, second, [("", check)], each(0..5))
 }
