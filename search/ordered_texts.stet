@@ -6,7 +6,7 @@
 
 import ../model/record { Value }
 import ./ordering { Edges, Ordering, Room, next_edge }
-import ./puzzle { Group, Unknown }
+import ./puzzle { Group, Puzzle, Unknown }
 import ./session { Draft, Session }
 import ./speller { Span }
 import ./texts { Sources, invent, text_of }
@@ -43,23 +43,24 @@ pub fn fill(edit session: Session, edit sources: Sources, edit draft: Draft, gro
 
   puzzle = session.puzzle
   ordering = Ordering(puzzle, group)
-  var stretches = ordering.stretches(ordering.sorted, draft), mixed = Set<Size>()
+  var stretches = ordering.stretches(ordering.sorted, draft), crowded = Set<Size>()
   while stretches.pop() is some(stretch) {
     invariant is_paid(old session.budget, session.budget)
     decreases session.budget.left
 
     session.budget.spend(1 + stretch.size)
-    if stretch.all(index => puzzle.unknowns[index].is_numeric()) { continue }
+    players = narrowest(puzzle, stretch)
+    if players.is_empty() { continue }
     if deal_alike(edit session, edit sources, edit draft, ordering, stretch) { continue }
-    mixed.extend(stretch)
-    stuck = deal_narrowest(edit session, edit sources, edit draft, ordering, stretch)
+    stuck = deal_mixed(edit session, edit sources, edit draft, ordering, stretch, players)
+    if players.any(index => not draft.values.has(index)) { crowded.extend(stretch) }
     stretches += ordering.stretches(stretch.filter(index => index != stuck), draft)
   }
 
-  // A text may have left its neighbors only just enough room, where they're easy to guess. So once
-  // all have values, each run with the same needs is dealt again, over the room that it now has.
-  if mixed.any(index => not draft.values.has(index)) { return }
-  for run in ordering.runs(puzzle, ordering.sorted.filter(index => mixed.has(index))) {
+  // Texts that were passed over may have been left only just enough room, where they're easy to
+  // guess. So once all have values, each run with the same needs is dealt again, over all its room.
+  if crowded.any(index => not draft.values.has(index)) { return }
+  for run in ordering.runs(puzzle, ordering.sorted.filter(index => crowded.has(index))) {
     invariant is_paid(old session.budget, session.budget)
 
     if run.size == 1 { continue }
@@ -105,22 +106,20 @@ fn deal_alike(
   true
 }
 
-// Gives a value to at least one of the texts with the narrowest needs, or else returns one that
-// can't have any.
-fn deal_narrowest(
+// Gives a value to at least one of the `players`, which are some of the stretch's texts, or else
+// returns one that can't have any.
+fn deal_mixed(
   edit session: Session,
   edit sources: Sources,
   edit draft: Draft,
   ordering: Ordering,
   stretch: [Size],
+  players: [Size],
 ) -> Size? {
   claim is_paid(old session.budget, session.budget)
   claim session.budget.left <= old session.budget.left
 
   puzzle = session.puzzle
-  texts = stretch.filter(index => not puzzle.unknowns[index].is_numeric())
-  narrowest = texts.map(index => breadth(puzzle.unknowns[index])).min()
-  players = texts.filter(index => breadth(puzzle.unknowns[index]) == narrowest)
   Room { firsts, lasts } = ordering.room(edit session, edit sources, draft, stretch)
 
   var pool = List<Card>()
@@ -162,8 +161,14 @@ fn deal_narrowest(
   none
 }
 
-// There's usually room for a text with broad needs between two with narrow ones, and seldom the
-// other way around.
+// Returns the texts to deal first. There's usually room for a text with broad needs between two
+// with narrow ones, and seldom the other way around.
+fn narrowest(puzzle: Puzzle, stretch: [Size]) -> List<Size> {
+  texts = stretch.filter(index => not puzzle.unknowns[index].is_numeric())
+  least = texts.map(index => breadth(puzzle.unknowns[index])).min()
+  texts.filter(index => breadth(puzzle.unknowns[index]) == least)
+}
+
 fn breadth(unknown: Unknown) -> Int {
   breadths = unknown.needs.filter(need => need.holds).map(need => match need.quality {
     :listed(_) => 0
