@@ -7,10 +7,11 @@ import ./numbers
 import ./speller
 import ./texts
 
-// The choices and numbers that were drawn, the moves that were weighed or worked out on the way to
+// The texts and numbers that were tried, the moves that were weighed or worked out on the way to
 // a text or a calendar, and the constraints that were applied.
 pub spec fn steps_taken() -> Int {
-  texts.draw_choice.calls.size
+  texts.Source.draw.calls.size
+    + texts.Source.outermost.calls.size
     + numbers.draw.calls.size
     + numbers.draw_share.calls.size
     + speller.Speller.open_moves.calls.size
