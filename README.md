@@ -78,6 +78,11 @@ A value that's missing or of the wrong type fails, so write `{"when": ["present"
 
 So if an id is a plain number, or no rule reads it, give it an `identifier` rule.
 
+## Dates
+A real date becomes another real date if it's a field of a `compare`, or an `ascending` reads it, whatever the relation and whatever is on the other side. So does one whose `date` check, limit or `days` a verdict rests on. A date that has to match a pattern too is spread over the days that the pattern allows.
+
+Any other date is replaced like any other text, so to keep it a date, give it a `date` rule.
+
 ## Timestamps
 A timestamp that a rule reads becomes another real timestamp, so a validator that parses times gets as far as the problem that you want to share. There's no check or option for this.
 
@@ -116,11 +121,11 @@ Entries come in the order of the verdicts, then of their parts, then from left t
 Within its form or gap, a value is invented with no regard for the original. If that leaves only the original, as with "--", or the search gives up, it's unchanged and among the survivors. A form or a gap is never dropped to let a value change.
 
 ## What a substitute still shows
-It shows the survivors, the record's shape (names, list sizes and JSON types), the decimal places of the numbers that rules read, which values are identifiers and which of those match, whether a text that's compared is a date, which of the values that rules read were timestamps, and whatever the verdicts rest on. That includes which parts failed: each part of an `all_of`, each place of an `at` and each pair of neighbors in an `ascending` passes or fails as it did, so a validator gives the same error.
+It shows the survivors, the record's shape (names, list sizes and JSON types), the decimal places of the numbers that rules read, which values are identifiers and which of those match, whether a text that's compared is a date (so which of two was the impossible one, even under a near rule), which of the values that rules read were timestamps, and whatever the verdicts rest on. That includes which parts failed: each part of an `all_of`, each place of an `at` and each pair of neighbors in an `ascending` passes or fails as it did, so a validator gives the same error.
 
 It also shows which part of an `any_of` or a `none_of` was the first to pass, and whether a `when`'s condition held. So a condition such as "the country is GB" can give a value away, even though that value is replaced.
 
-It doesn't show when a replaced timestamp was, beyond what the verdicts rest on, such as its order among others or its side of a limit. Another text can come out as a timestamp by chance, as under a pattern of digits.
+It doesn't show when a replaced timestamp was, beyond what the verdicts rest on, such as its order among others or its side of a limit. Another text can come out as a timestamp or a date by chance, as under a pattern of digits.
 
 Near rules add the gaps and forms in `near_misses`, and nothing more.
 
@@ -139,6 +144,7 @@ The proofs start from the record as it's been read into values, and from the rul
 - It has the same gaps and forms as the record, at any budget, and those are the ones in `near_misses`. Finding the misses, and working out a gap's size or a text's form, are only tested.
 - Identifiers match exactly where they did. It's proved that this covers the values that `identifier`, `unique` or `refers_to` reads, two fields that are compared for equality, and any text that a rule reads, unless it's a date or on some rule's list. Picking out the other identifiers is only tested.
 - Each timestamp that a rule reads is still a timestamp, at any budget. Telling whether a text is one is only tested.
+- Each date that was found to be a field of a `compare`, or read by an `ascending`, is still a real date, at any budget. Finding those, and telling whether a text is a date, are only tested.
 
 **Proved:**
 - A text, a number or a bool that no rule reads has no effect on the substitute's `record`, apart from its JSON type. Names and list sizes still show, even inside a field that no rule reads. A value counts as read exactly if a rule's paths reach it, which depends only on the record's shape (rules/reading.stet).
@@ -155,4 +161,12 @@ The proofs start from the record as it's been read into values, and from the rul
 - That a near rule shows no more than its entries, and makes no difference if it has none.
 - That a text, a price or a date with thousands of possible values is unchanged in no more than about 1 run of 100. It can be more where the rules crowd many values together, as when thousands are in order or share a small total.
 - That time and memory grow in step with the record when a rule on each line looks at all the lines, and memory does when many values are on one long list.
-- That the search seldom gives up. It may miss a solution that exists, and then keeps and lists the original. That's likelier where a thousand or more texts are in order and nearly all keep their forms, or where a text with a form or a narrow pattern has to fit between timestamps.
+- That the search seldom gives up, even on a sorted list of codes, dates or timestamps of which many are mistyped or fail a pattern.
+
+## Where the search gives up
+It may miss a solution that exists, and then keeps and lists the originals. These are the kinds of record that are known to do that:
+- Texts in an order that also goes down in places, where they need nearly every value that their list or their pattern has. Other texts in that order may be kept with them.
+- Very long sorted lists whose values go in and out of a pattern. About 20,000 such dates spend the default budget, and so do about 200,000 timestamps.
+- Dates that have to be in order with a text that has a form or a narrow pattern, and are also tied by arithmetic on their `days`.
+- Amounts that are tied by a product that few of them fit, such as a fixed rate of 1.0837. They may be kept, or come out as 0.00 and so leave a 0.00 unchanged.
+- A running balance of thousands of rows, or a text that has to match a dozen patterns such as `.*word.*`. Either can spend the budget, and then easier values are kept too.
