@@ -27,7 +27,6 @@ Settled:
 
 Compared dates:
 - A field of a `compare`, or a value that an `ascending` reads, stays a date even in a part that no verdict rests on, and even if the other side is a number or is missing. A limit that's a number counts as a `compare`.
-- A date that only a `days` term, or a limit that's a text, reads stays one wherever a verdict rests on that.
 
 Near rules:
 - If no near rule has a miss, the substitute is the same as without `near`, from the same random numbers and budget.

@@ -5,7 +5,7 @@ import ../model/pattern { Pattern }
 import ../model/record { Value }
 import ../model/timestamp { date_pattern, timestamp_pattern }
 import ../rules/quality { Catalog }
-import ./budget { Budget }
+import ./budget { Budget, Spent }
 import ./puzzle { Group, Need, Puzzle, Unknown, required_form }
 import ./session { Draft, Session }
 import ./speller { End, Span, Speller, Spelling }
@@ -146,7 +146,7 @@ fn Sources.source_of(
   unknown: Unknown,
   is_ordered: Bool,
   edit budget: Budget,
-) -> edit Source fails budget.Spent {
+) -> edit Source fails Spent {
   form = required_form(unknown.needs)
   demand = Demand {
     is_flag: unknown.kind is :bool,
