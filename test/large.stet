@@ -3,13 +3,9 @@
 import json
 import random
 import standin
-import time
+import ../tests/samples { list_of, timestamp_at }
 
 const order_rules: [u8] = embed "../demo/rules.json"
-
-fn list_of(count: Size, item: fn(Int) -> Text) -> Text {
-  "[{List.filled_by(count, i => item(i)).join(",")}]"
-}
 
 fn order(line_count: Size, variant: Int) -> Text {
   lines = list_of(line_count, i => {
@@ -55,7 +51,7 @@ fn code(i: Int, variant: Int) -> Text {
 fn swapped(i: Int) -> Int { i + [1, -1, 0][min(i % 10, 2)] }
 
 fn timestamp(minutes: Int, zone: Str) -> Text {
-  json.quote(time.format(Moment.from_seconds(60 * minutes)).replace(".000Z", zone))
+  json.quote(timestamp_at(60 * minutes).replace("Z", zone))
 }
 
 fn substitute_for(record: Str, rules: [u8]) -> standin.Substitute {

@@ -3,8 +3,8 @@
 // altering the original, or that kept its length or its first letter, would tell them apart.
 
 import json
-import time { Date }
 import ./helpers { near_substitute_for, substitute_for }
+import ./samples { date_on, timestamp_at }
 
 type Day = Int where -25_000 <= it <= 10_000  // From 1901 to 1997.
 type Nights = Int where 1 <= it <= 30
@@ -15,9 +15,7 @@ fn expect_one_substitute(first: Str, second: Str, checks: [(Str, Str)], seed: In
   expect made.record == substitute_for(second, checks, seed).record
 }
 
-fn dates(days: [Int]) -> Text {
-  "[{days.map(day => json.quote(Date.from_day_number(day).text())).join(",")}]"
-}
+fn dates(days: [Int]) -> Text { json.encode(days.map(day => date_on(day))) }
 
 test "a new text says nothing of the original" (first: Text, second: Text, seed: Int) {
   checks = [("/0", `"present"`)]
@@ -72,9 +70,7 @@ test "new dates don't keep how far apart they were" (day: Day, nights: Nights, s
 type Second = Int where -62_135_596_800 <= it <= 253_402_000_000  // From 0001 to late in 9999.
 type Pause = Int where 1 <= it <= 100_000
 
-fn timestamps(seconds: [Int]) -> Text {
-  json.encode(seconds.map(second => time.format(Moment.from_seconds(second)).replace(".000", "")))
-}
+fn timestamps(seconds: [Int]) -> Text { json.encode(seconds.map(second => timestamp_at(second))) }
 
 test "new timestamps don't say when, or how far apart" (start: Second, pause: Pause, seed: Int) {
   check = each(`{"at":["*","present"]}`, `{"ascending":"*"}`, `{"unique":"*"}`)

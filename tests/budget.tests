@@ -3,10 +3,7 @@
 import json
 import ./helpers { rules_of, substitute_for, unchanged, value_at }
 import ./plain { plain_verdicts }
-
-fn list_of(count: Size, item: fn(Int) -> Text) -> Text {
-  "[{List.filled_by(count, i => item(i)).join(",")}]"
-}
+import ./samples { list_of }
 
 fn one_of(count: Size, item: fn(Int) -> Text) -> Text { `{"one_of":` + list_of(count, item) + "}" }
 

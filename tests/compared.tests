@@ -3,14 +3,12 @@
 import json
 import standin { NearMiss, Substitute }
 import time { Date }
-import ./helpers { near_substitute_for, substitute_for, unchanged }
+import ./helpers { near_substitute_for, substitute_for, texts_of, unchanged }
 import ./plain { is_plain_timestamp }
 
 fn comparing(relation: Str) -> Text {
   `{"compare":[{"field":"0"},"` + relation + `",{"field":"1"}]}`
 }
-
-fn texts_of(made: Substitute) -> List<Text> { json.decode<List<Text>>(made.record.json()) }
 
 fn is_date(text: Str) -> Bool { Date.parse(text) is not none }
 

@@ -4,7 +4,8 @@ import json
 import random
 import time { Date }
 import ../model/pattern { Pattern }
-import ./helpers { given_up, substitute_for }
+import ./helpers { given_up, pick, substitute_for, texts_of }
+import ./samples { date_on }
 
 fn date_matching(source: Str) -> Text {
   `{"all_of":["date",{"pattern":` + json.quote(source) + "}]}"
@@ -14,7 +15,7 @@ fn date_matching(source: Str) -> Text {
 fn substitutes_of(date: Str, source: Str) -> List<Text> {
   (record, check) = ("[{json.quote(date)}]", date_matching(source))
   List.filled_by(300, seed => {
-    json.decode<List<Text>>(substitute_for(record, [("/0", check[..])], seed).record.json())[0]
+    texts_of(substitute_for(record, [("/0", check[..])], seed))[0]
   })
 }
 
@@ -47,10 +48,10 @@ const days: List<Text> = [`.*`, `12-\d\d`, `..-01`, `0[2-4]-.[09]`, `(01|07)-31`
 
 test "dates are spread over the days that any pattern allows, and never given up on" (seed: Int) {
   var rng = random.new(seed)
-  (year, first_year, year_count) = years[rng.below(years.size)]
-  source = "{year}-{days[rng.below(days.size)]}"
+  (year, first_year, year_count) = pick(edit rng, years)
+  source = "{year}-{pick(edit rng, days)}"
   (pattern, start) = (Pattern.parse(source), Date.of(first_year, 1, 1) else panic("no such year"))
-  in_year = List.filled_by(365, i => Date.from_day_number(start.day_number() + i).text())
+  in_year = List.filled_by(365, i => date_on(start.day_number() + i))
   allowed = in_year.filter(date => pattern.matches(date))
 
   // The same days can be picked out from a list, or by a pattern that has to fail.
@@ -73,7 +74,7 @@ test "dates are spread over the days that any pattern allows, and never given up
 fn expect_spread(date: Str, check: Str, count: Int, seed: Int) {
   record = json.encode(List.filled(100, "{date}"))
   expect given_up(record, [("/*", check)], seed).is_empty()
-  drawn = json.decode<List<Text>>(substitute_for(record, [("/*", check)], seed).record.json())
+  drawn = texts_of(substitute_for(record, [("/*", check)], seed))
   for _, same in drawn.group_by(each => each) { expect same.size <= 7 + 300 / count }
 }
 

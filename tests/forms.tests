@@ -3,12 +3,10 @@
 import json
 import random { Rng }
 import standin { NearMiss, Substitute }
-import ./helpers { given_up, near_substitute_for, substitute_for, tree, unchanged, value_at }
-import ./plain { plain_form }
-
-fn text_at(made: Substitute, path: Str) -> Text {
-  value_at(made, path).as_text() else panic("{path} isn't a text")
+import ./helpers {
+  given_up, near_substitute_for, pick, substitute_for, text_at, texts_of, tree, unchanged,
 }
+import ./plain { plain_form }
 
 fn form_at(made: Substitute, path: Str) -> Text { plain_form(text_at(made, path)) }
 
@@ -108,7 +106,7 @@ test "ten codes that fill their form become the ten digits, and all survive" {
   digits = List.filled_by(10, i => "{i}")
   for seed in 0..300 {
     made = near_substitute_for(json.encode(digits), [("/*", `{"pattern":"[A-Z]"}`)], seed)
-    expect json.decode<List<Text>>(made.record.json()).sorted() == digits
+    expect texts_of(made).sorted() == digits
     expect made.survivors.size == 10
   }
 }
@@ -167,7 +165,7 @@ test "texts that are out of order in places are all invented, whatever their for
     else => ["9999", "Aaaaa", "aaaa", "aaaaaaa"]
   }
 
-  var texts = List.filled_by(200, _ => draw_word(forms[rng.below(forms.size)], edit rng)).sorted()
+  var texts = List.filled_by(200, _ => draw_word(pick(edit rng, forms), edit rng)).sorted()
   texts.dedup()
   for _ in 0..rng.between(1, 100) { texts.swap(rng.below(texts.size), rng.below(texts.size)) }
   checks = [("", `{"ascending":"*"}`), ("/*", `{"pattern":"\\w+"}`)]

@@ -3,15 +3,11 @@
 import json
 import standin
 import tasks
-import time { Date }
 import ./helpers { near_substitute_for, substitute_for, unchanged }
+import ./samples { date_on, list_of }
 
 // These leave room for many times what the records here need.
 const limits = tasks.Limits { cpu: :total(5s), memory: 128 << 20 }
-
-fn rows(count: Size, row: fn(Int) -> Text) -> Text {
-  "[{List.filled_by(count, i => row(i)).join(",")}]"
-}
 
 fn expect_within_limits(record: Str, checks: [(Str, Str)], budget: Size) {
   made = tasks.isolated(limits: limits, () => substitute_for(record, checks, 1, budget))
@@ -19,7 +15,7 @@ fn expect_within_limits(record: Str, checks: [(Str, Str)], budget: Size) {
 }
 
 test "each of many lines can ask whether the lines are in order" {
-  expect_within_limits(rows(4_000, i => "{i}"), [("/*", `{"ascending":"/*"}`)], 0)
+  expect_within_limits(list_of(4_000, i => "{i}"), [("/*", `{"ascending":"/*"}`)], 0)
 }
 
 test "each of many lines can apply any check to all the lines" {
@@ -37,15 +33,15 @@ test "each of many lines can apply any check to all the lines" {
     `{"at":["/lines",` + template.replace("PATH", "*") + "]}",
   )
 
-  record = `{"lines":` + rows(20_000, i => "{i}") + "}"
+  record = `{"lines":` + list_of(20_000, i => "{i}") + "}"
   expect_within_limits(record, [("/lines/*", check[..])], 0)
 }
 
 test "each of many lines can repeat a near miss, or look past many that don't count" {
   (record, check, entries) = each(
-    (rows(20_000, i => "{(i + 1) % 20_000}"), `{"ascending":"/*"}`, 20_000),
-    (rows(20_000, i => "{-i}"), `{"any_of":[{"ascending":"/*"},"present"]}`, 0),
-    (rows(20_000, i => "{i}"), `{"at":["/*",{"at":["/0","date"]}]}`, 0),
+    (list_of(20_000, i => "{(i + 1) % 20_000}"), `{"ascending":"/*"}`, 20_000),
+    (list_of(20_000, i => "{-i}"), `{"any_of":[{"ascending":"/*"},"present"]}`, 0),
+    (list_of(20_000, i => "{i}"), `{"at":["/*",{"at":["/0","date"]}]}`, 0),
   )
 
   made = tasks.isolated(limits: limits, () => near_substitute_for(record, [("/*", check)], 1, 0))
@@ -53,7 +49,7 @@ test "each of many lines can repeat a near miss, or look past many that don't co
 }
 
 test "many prices can be on one long list, and have a total" {
-  prices = rows(2_000, i => "{i}")
+  prices = list_of(2_000, i => "{i}")
   listed = `{"one_of":` + prices + "}"
   checks = [("", `{"compare":[{"sum":"*"},"at_least",{"number":5}]}`), ("/*", listed[..])]
   expect_within_limits(prices, checks, standin.default_budget)
@@ -64,14 +60,14 @@ type Sort = number | date | text
 fn nth(sort: Sort, n: Int) -> Text {
   match sort {
     :number => "{n}"
-    :date => json.quote(Date.from_day_number(n).text())
+    :date => json.quote(date_on(n))
     :text => json.quote(n.zero_pad(5))
   }
 }
 
 test "values of any sort can be on one long list, and be in order" {
   sort = each(Sort.all)
-  listed = `{"one_of":` + rows(3_000, i => nth(sort, i)) + "}"
+  listed = `{"one_of":` + list_of(3_000, i => nth(sort, i)) + "}"
   checks = [("", `{"ascending":"*"}`), ("/*", listed[..])]
-  expect_within_limits(rows(2_900, i => nth(sort, i)), checks, standin.default_budget)
+  expect_within_limits(list_of(2_900, i => nth(sort, i)), checks, standin.default_budget)
 }

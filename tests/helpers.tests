@@ -1,5 +1,5 @@
 import json
-import random
+import random { Rng }
 import standin { Rule, Substitute }
 import ../model/record { Record }
 import ../rules/judge
@@ -72,3 +72,12 @@ pub fn given_up(
 pub fn value_at(made: Substitute, path: Str) -> json.Tree {
   look_up(made.record, path.split('/').map(name => "{name}")) else panic("nothing is at {path}")
 }
+
+pub fn text_at(made: Substitute, path: Str) -> Text {
+  value_at(made, path).as_text() else panic("{path} isn't a text")
+}
+
+// Returns a substitute that's a list of texts.
+pub fn texts_of(made: Substitute) -> List<Text> { json.decode<List<Text>>(made.record.json()) }
+
+pub fn pick<T: Copy>(edit rng: Rng, choices: [T]) -> T { choices[rng.below(choices.size)] }

@@ -1,17 +1,15 @@
 // Timestamps that are in order, by themselves or among other texts.
 
 import json
-import time
-import ./helpers { given_up, near_substitute_for, substitute_for, unchanged }
+import ./helpers { given_up, near_substitute_for, substitute_for, texts_of, unchanged }
 import ./plain { is_plain_timestamp }
+import ./samples { timestamp_at }
 
 const in_order: List<(Str, Str)> = [("", `{"ascending":"*"}`)]
 
 // Returns timestamps from 2026-12-01T00:00:00Z on.
 fn log_of(count: Size, seconds_apart: Int = 60) -> List<Text> {
-  List.filled_by(count, i => {
-    time.format(Moment.from_seconds(1_796_083_200 + seconds_apart * i)).replace(".000", "")
-  })
+  List.filled_by(count, i => timestamp_at(1_796_083_200 + seconds_apart * i))
 }
 
 fn with_swaps(take log: List<Text>) -> List<Text> {
@@ -25,7 +23,7 @@ test "a log of 3,000 timestamps goes down only where it did" {
   log.swap(99, 100)
   record = json.encode(log)
   made = each(substitute_for(record, in_order, 1), near_substitute_for(record, in_order, 1))
-  times = json.decode<List<Text>>(made.record.json())
+  times = texts_of(made)
   expect times.size == 3_000 and times.all(text => is_plain_timestamp(:text(text)))
   expect not made.is_budget_spent and unchanged(made).is_empty()
   for i in 1..3_000 { expect (times[i] < times[i - 1]) == (i == 100) }
@@ -55,7 +53,7 @@ test "a log is all invented when half of it isn't timestamps" {
 test "the other texts in a log aren't dealt its timestamps" {
   log = mixed_log(19, "+01:00")
   made = substitute_for(json.encode(log), in_order, each(0..3))
-  for i, text in json.decode<List<Text>>(made.record.json()) {
+  for i, text in texts_of(made) {
     expect is_plain_timestamp(:text(text)) == is_plain_timestamp(:text(log[i]))
   }
 }
@@ -89,7 +87,7 @@ fn expect_real_and_replaced(log: [Text], checks: [(Str, Str)], seed: Int, most_u
   made = substitute_for(json.encode(log), in_order + checks, seed)
   expect not made.is_budget_spent
   expect unchanged(made).size <= most_unchanged
-  expect json.decode<List<Text>>(made.record.json()).all(text => is_plain_timestamp(:text(text)))
+  expect texts_of(made).all(text => is_plain_timestamp(:text(text)))
 }
 
 test "a month's log is replaced when it goes in and out of office hours every day" {
@@ -109,10 +107,7 @@ test "the entries of a tight log aren't crowded against the ends of office hours
   checks =
     in_order + [("/*", `{"pattern":"2026-12-0[1-6].*"}`), ("/*", `{"pattern":".*T(09|1[0-6]):.*"}`)]
   times = List
-    .filled_by(
-      10,
-      seed => json.decode<List<Text>>(substitute_for(record, checks, seed).record.json()),
-    )
+    .filled_by(10, seed => texts_of(substitute_for(record, checks, seed)))
     .flat_map(texts => texts.map(text => "{text[11..16]}"))
 
   // These are 4 of a day's 1,440 minutes, so about 8 of the 3,000 should be in them.

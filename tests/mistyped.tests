@@ -1,9 +1,9 @@
 // Sorted lists of codes or dates, of which some are mistyped.
 
 import json
-import time { Date }
-import ./helpers { given_up, near_substitute_for, substitute_for, unchanged }
+import ./helpers { given_up, near_substitute_for, substitute_for, texts_of, unchanged }
 import ./plain { plain_form }
+import ./samples { date_on }
 
 const six_digits: List<(Str, Str)> = [("", `{"ascending":"*"}`), ("/*", `{"pattern":"INV-\\d{6}"}`)]
 
@@ -19,7 +19,7 @@ test "a short code keeps its form between two others, and all are seldom unchang
   var counts = Map<Text, Int>()
   for seed in 0..300 {
     made = near_substitute_for(`["INV-204170", "INV-20418", "INV-204190"]`, six_digits, seed)
-    expect plain_form(json.decode<List<Text>>(made.record.json())[1]) == "AAA-99999"
+    expect plain_form(texts_of(made)[1]) == "AAA-99999"
     for path in unchanged(made) { counts.increment(path) }
   }
 
@@ -60,7 +60,7 @@ test "a sorted list of dates is all invented around those that are mistyped" {
   (kept_length, ending) = each((8, "32"), (9, ""))
   (gap, period) = (each(1, 20), each(2, 10))
   dates = List.filled_by(200, i => {
-    date = Date.from_day_number(20_454 + gap * i).text()
+    date = date_on(20_454 + gap * i)
     if i % period == 1 { "{date[..kept_length]}{ending}" } else { date }
   })
 

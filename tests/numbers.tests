@@ -1,14 +1,10 @@
 import ./helpers { given_up, substitute_for, unchanged, value_at }
+import ./samples { list_of }
 
 const line_adds_up = `{"compare":[{"times":[{"field":"0"},{"field":"1"}]},"equal",{"field":"2"}]}`
 
 fn sum_is(path: Str, relation: Str, term: Str) -> Text {
   `{"compare":[{"sum":"` + path + `"},"` + relation + `",` + term + "]}"
-}
-
-// Returns a JSON list.
-fn rows(count: Size, row: fn(Int) -> Text) -> Text {
-  "[{List.filled_by(count, i => row(i)).join(",")}]"
 }
 
 test "numbers are invented, whether they pass or fail" {
@@ -64,18 +60,18 @@ test "shares that have to come to 100 are all invented" {
 test "many lines share a tight limit" {
   fits = sum_is("*/2", "at_most", `{"number":3000}`)
   checks = [("/*", line_adds_up), ("", fits[..]), ("/*/*", `{"greater_than":0}`)]
-  expect given_up(rows(100, _ => "[1, 9.99, 9.99]"), checks, each(0..3)).is_empty()
+  expect given_up(list_of(100, _ => "[1, 9.99, 9.99]"), checks, each(0..3)).is_empty()
 }
 
 test "small quantities share a tight limit" {
   fits = sum_is("*", "at_most", `{"number":300}`)
   checks = [("", fits[..]), ("/*", `{"all_of":[{"at_least":1},{"at_most":10}]}`)]
-  expect given_up(rows(100, _ => "1"), checks, each(0..3)).is_empty()
+  expect given_up(list_of(100, _ => "1"), checks, each(0..3)).is_empty()
 }
 
 test "a long run of distinct numbers stays in order" {
   checks = [("", `{"ascending":"*"}`), ("", `{"unique":"*"}`), ("/*", `{"at_least":1}`)]
-  expect unchanged(substitute_for(rows(300, i => "{i + 1}"), checks, each(0..3))).is_empty()
+  expect unchanged(substitute_for(list_of(300, i => "{i + 1}"), checks, each(0..3))).is_empty()
 }
 
 test "numeric references keep their targets" {
@@ -134,13 +130,13 @@ test "a date that also has to match a pattern changes" {
 
 test "each number stays within a tenth of the sum that it's part of" {
   check = `{"compare":[{"times":[{"field":""},{"number":10}]},"at_most",{"sum":"/*"}]}`
-  expect given_up(rows(30, i => "{i + 1}"), [("/*", check)], each(0..3)).is_empty()
+  expect given_up(list_of(30, i => "{i + 1}"), [("/*", check)], each(0..3)).is_empty()
 }
 
 test "products that have to come to a fixed total are all invented" {
   adds_up = sum_is("*/2", "equal", `{"number":100}`)
   checks = [("/*", line_adds_up), ("", adds_up[..]), ("/*/*", `{"greater_than":0}`)]
-  expect given_up(rows(10, _ => "[2, 5.00, 10.00]"), checks, each(0..3)).is_empty()
+  expect given_up(list_of(10, _ => "[2, 5.00, 10.00]"), checks, each(0..3)).is_empty()
 }
 
 test "what the search can't find is kept and listed, and the rest changes around it" {
@@ -153,7 +149,7 @@ test "what the search can't find is kept and listed, and the rest changes around
 test "a hard group spends the budget only after the easy ones are solved" {
   adds_up = sum_is("/0/*", "equal", `{"number":19900}`)
   checks = [("", adds_up[..]), ("/1", `"present"`)]
-  made = substitute_for(`[` + rows(200, i => "{i}") + `, "Ann"]`, checks, 1, 1_000)
+  made = substitute_for(`[` + list_of(200, i => "{i}") + `, "Ann"]`, checks, 1, 1_000)
   expect made.is_budget_spent and unchanged(made) == List.filled_by(200, i => "/0/{i}")
 }
 
@@ -162,7 +158,7 @@ test "a budget that runs out while improving a solution keeps that solution" {
   one_sided = `{"compare":[{"times":[{"field":"0"},{"field":"1"}]},"equal",{"number":0}]}`
   balanced = sum_is("*/0", "equal", `{"sum":"*/1"}`)
   checks = [("/*", one_sided), ("", balanced[..]), ("/*/*", `{"at_least":0}`)]
-  ledger = rows(60, i => if i % 2 == 0 { "[0.00, 5.00]" } else { "[5.00, 0.00]" })
+  ledger = list_of(60, i => if i % 2 == 0 { "[0.00, 5.00]" } else { "[5.00, 0.00]" })
   results = List.filled_by(6, i => substitute_for(ledger, checks, 1, 10_000 << i))
   expect results.any(made => made.is_budget_spent and unchanged(made).size < 60)
 }

@@ -1,17 +1,13 @@
 // A validator names the part or the item that failed, so a substitute has to fail at the same ones.
 
 import standin { Substitute }
-import ./helpers { rules_of, substitute_for, value_at }
+import ./helpers { rules_of, substitute_for, text_at }
 import ./plain { plain_verdicts }
 
 // Returns + or - for each place that each of the checks applies to.
 fn marks(made: Substitute, checks: [(Str, Str)]) -> Text {
   found = plain_verdicts(made.record, rules_of(checks))
   found.map(verdict => if verdict.passed { "+" } else { "-" }).join("")
-}
-
-fn text_at(made: Substitute, path: Str) -> Text {
-  value_at(made, path).as_text() else panic("{path} isn't a text")
 }
 
 test "a card with a wrong check digit keeps its 16 digits" {

@@ -2,9 +2,7 @@
 
 import json
 import standin { Substitute }
-import ./helpers { substitute_for, unchanged, value_at }
-
-fn texts_of(made: Substitute) -> List<Text> { json.decode<List<Text>>(made.record.json()) }
+import ./helpers { substitute_for, texts_of, unchanged, value_at }
 
 fn listed(made: Substitute) -> List<Text> { made.survivors.map(each => each.path) }
 

@@ -4,6 +4,7 @@
 
 import json
 import ./helpers { near_substitute_for, substitute_for }
+import ./samples { list_of }
 
 // The record is a list. Of 1,000 runs, 10 is the aim, and the rest is room for chance.
 fn expect_no_favorite(record: Str, checks: [(Str, Str)], are_near: Bool = false) {
@@ -42,10 +43,6 @@ test "a price or a date isn't favored for being just under its limit" {
   )
 
   expect_no_favorite(record, [("/0", check)])
-}
-
-fn list_of(count: Size, item: fn(Int) -> Text) -> Text {
-  "[{List.filled_by(count, i => item(i)).join(",")}]"
 }
 
 test "no price or date is favored in a list that's in order" {

@@ -3,13 +3,11 @@
 
 import json
 import random { Rng }
-import time { Date }
-import ./helpers { given_up }
+import ./helpers { given_up, pick }
+import ./samples { date_on, timestamp_at }
 
 // Texts in order, and checks that some of them may fail.
 data Sorted { texts: List<Text>, checks: List<Text> }
-
-fn pick(edit rng: Rng, choices: [Str]) -> Text { choices[rng.below(choices.size)] }
 
 fn pattern(source: Str) -> Text { `{"pattern":` + json.quote(source) + "}" }
 
@@ -30,9 +28,7 @@ fn draw_codes(count: Size, edit rng: Rng) -> Sorted {
 
 fn draw_log(count: Size, edit rng: Rng) -> Sorted {
   (first, step) = (1_796_083_200 + rng.below(86_400), rng.between(1, 2_500_000 / count))
-  texts = List.filled_by(count, i => {
-    time.format(Moment.from_seconds(first + step * i)).replace(".000", "")
-  })
+  texts = List.filled_by(count, i => timestamp_at(first + step * i))
 
   sources = [`2026-12-.*`, `.*T(09|1[0-6]):.*`, `.*-\d[05]T.*`, `[01].*`, `[\d:T-]+Z`]
   Sorted { texts, checks: sources.map(source => pattern(source)) }
@@ -40,7 +36,7 @@ fn draw_log(count: Size, edit rng: Rng) -> Sorted {
 
 fn draw_dates(count: Size, edit rng: Rng) -> Sorted {
   (first, step) = (rng.between(0, 20_000), rng.between(1, 40))
-  texts = List.filled_by(count, i => Date.from_day_number(first + step * i).text())
+  texts = List.filled_by(count, i => date_on(first + step * i))
   sources = [`\d{4}-\d\d-\d\d`, `(19|20).*`, `.*-0[1-6]-.*`]
   Sorted { texts, checks: sources.map(source => pattern(source)) + [`"date"`] }
 }
@@ -59,7 +55,7 @@ test "no text in a sorted list is given up on, whichever checks its neighbors fa
     else => draw_dates(count, edit rng)
   }
 
-  share = [0.0, 0.1, 0.5, 0.9][rng.below(4)]
+  share = pick(edit rng, [0.0, 0.1, 0.5, 0.9])
   var texts =
     drawn.texts.map(text => if rng.chance(share) { mistyped(text, edit rng) } else { text })
   texts.sort()

@@ -1,11 +1,6 @@
 import json
 import random
-import standin
-import ./helpers { given_up, substitute_for, unchanged, value_at }
-
-fn text_at(made: standin.Substitute, path: Str) -> Text {
-  value_at(made, path).as_text() else panic("{path} isn't a text")
-}
+import ./helpers { given_up, substitute_for, text_at, unchanged }
 
 test "texts change, whether they pass or fail" {
   check = each(

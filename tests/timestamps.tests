@@ -1,13 +1,12 @@
 // A timestamp that a rule reads is replaced by a real timestamp.
 
-import json
 import standin { NearMiss, Substitute }
-import ./helpers { near_substitute_for, substitute_for, tree, unchanged, value_at }
+import ./helpers { near_substitute_for, substitute_for, texts_of, unchanged }
 import ./plain { is_plain_timestamp }
 
 // Returns the substitute's list, which has to be all timestamps.
 fn timestamps_of(made: Substitute) -> List<Text> {
-  texts = json.decode<List<Text>>(made.record.json())
+  texts = texts_of(made)
   for text in texts { expect is_plain_timestamp(:text(text)) }
   texts
 }

@@ -3,7 +3,7 @@
 import json
 import random { Rng }
 import standin { Check, Kind, Relation, Rule, Term }
-import ./helpers { tree }
+import ./helpers { pick, tree }
 
 pub data World { record: json.Tree, rules: List<Rule> }
 
@@ -97,8 +97,6 @@ fn draw_link(edit rng: Rng) -> Check {
     else => :compare(:field(paths[0]), relation, :field(paths[1]))
   }
 }
-
-fn pick<T: Copy>(edit rng: Rng, choices: [T]) -> T { choices[rng.below(choices.size)] }
 
 fn draw_record(edit rng: Rng) -> json.Tree {
   // Some records are all numbers or all texts, so that whole sums and orderings hold.
