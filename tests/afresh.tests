@@ -3,7 +3,7 @@
 // altering the original, or that kept its length or its first letter, would tell them apart.
 
 import json
-import ./helpers { near_substitute_for, substitute_for }
+import ./helpers { substitute_for }
 import ./samples { date_on, timestamp_at }
 
 type Day = Int where -25_000 <= it <= 10_000  // From 1901 to 1997.
@@ -86,18 +86,14 @@ test "new numbers don't keep their shares of a total" {
 
 test "new codes in a sorted list say no more than which were mistyped" {
   checks = [("", `{"ascending":"*"}`), ("/*", `{"pattern":"INV-\\d{6}"}`)]
-  (seed, is_near) = (each(0..5), each(false, true))
+  (seed, are_near) = (each(0..5), each(false, true))
   made = [(204_100, 10), (771_003, 4_321)].map(((first, step)) => {
     record = json.encode(List.filled_by(50, i => {
       number = first + step * i
       "INV-{if i % 10 == 5 { number / 10 } else { number }}"
     }))
 
-    if is_near {
-      near_substitute_for(record, checks, seed)
-    } else {
-      substitute_for(record, checks, seed)
-    }
+    substitute_for(record, checks, seed, are_near: are_near)
   })
 
   expect made[0].record == made[1].record

@@ -3,7 +3,7 @@
 import json
 import standin { NearMiss, Substitute }
 import time { Date }
-import ./helpers { near_substitute_for, substitute_for, texts_of, unchanged }
+import ./helpers { substitute_for, texts_of, unchanged }
 import ./plain { is_plain_timestamp }
 
 fn comparing(relation: Str) -> Text {
@@ -13,16 +13,10 @@ fn comparing(relation: Str) -> Text {
 fn is_date(text: Str) -> Bool { Date.parse(text) is not none }
 
 // Returns the substitute for each of 300 seeds. No date may be unchanged for more than 3 of them.
-fn runs_of(record: Str, relation: Str, is_near: Bool = false) -> List<Substitute> {
+fn runs_of(record: Str, relation: Str, are_near: Bool = false) -> List<Substitute> {
   check = comparing(relation)
   checks = [("", check[..])]
-  runs = List.filled_by(300, seed => {
-    if is_near {
-      near_substitute_for(record, checks, seed)
-    } else {
-      substitute_for(record, checks, seed)
-    }
-  })
+  runs = List.filled_by(300, seed => substitute_for(record, checks, seed, are_near: are_near))
 
   for i, text in json.decode<List<Text>>(record) {
     if is_date(text) { expect runs.count(made => unchanged(made).has("/{i}")) <= 3 }
@@ -54,7 +48,7 @@ test "a date that's compared with an impossible one stays a date" {
 
 test "it does under a near rule too, where both keep their forms and the other stays impossible" {
   entries = ["/0", "/1"].map(path => NearMiss { rule: "r0", path, kept: :form("9999-99-99") })
-  for made in runs_of(with_impossible, "at_most", is_near: true) {
+  for made in runs_of(with_impossible, "at_most", are_near: true) {
     expect texts_of(made).map(text => is_date(text)) == [true, false]
     expect made.near_misses == entries
   }
@@ -63,9 +57,6 @@ test "it does under a near rule too, where both keep their forms and the other s
 test "with no budget, both are kept and listed" {
   check = comparing("at_most")
   checks = [("", check[..])]
-  made = each(
-    substitute_for(with_impossible, checks, 1, 0),
-    near_substitute_for(with_impossible, checks, 1, 0),
-  )
+  made = substitute_for(with_impossible, checks, 1, 0, are_near: each(false, true))
   expect unchanged(made) == ["/0", "/1"]
 }

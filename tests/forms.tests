@@ -3,9 +3,7 @@
 import json
 import random { Rng }
 import standin { NearMiss, Substitute }
-import ./helpers {
-  given_up, near_substitute_for, pick, substitute_for, text_at, texts_of, tree, unchanged,
-}
+import ./helpers { given_up, pick, substitute_for, text_at, texts_of, tree, unchanged }
 import ./plain { plain_form }
 
 fn form_at(made: Substitute, path: Str) -> Text { plain_form(text_at(made, path)) }
@@ -14,7 +12,7 @@ fn entry(rule: Str, path: Str, form: Str) -> NearMiss { NearMiss { rule, path, k
 
 // Applies a near check to the whole record, and returns the paths of the entries.
 fn paths(record: Str, check: Str) -> List<Text> {
-  near_substitute_for(record, [("", check)], 1).near_misses.map(miss => miss.path)
+  substitute_for(record, [("", check)], 1, are_near: true).near_misses.map(miss => miss.path)
 }
 
 test "near is false by default, and has to be a bool" {
@@ -44,7 +42,7 @@ fn expect_five_forms(made: Substitute) {
 test "five texts that fail five rules keep their forms, and are seldom unchanged" {
   var counts = Map<Text, Int>()
   for seed in 0..300 {
-    made = near_substitute_for(five_texts, five_checks, seed)
+    made = substitute_for(five_texts, five_checks, seed, are_near: true)
     expect_five_forms(made)
     for path in unchanged(made) { counts.increment(path) }
   }
@@ -54,15 +52,15 @@ test "five texts that fail five rules keep their forms, and are seldom unchanged
 
 test "they keep their forms at any budget" {
   for budget in 0..=200 {
-    expect_five_forms(near_substitute_for(five_texts, five_checks, 1, budget))
+    expect_five_forms(substitute_for(five_texts, five_checks, 1, budget, are_near: true))
   }
 }
 
 test "texts with the same forms get the same substitute" {
   others = `["0000", "1234567890123456", "01/13/2020", "bob.ray@company.com ", "Ab中"]`
   seed = each(0..10)
-  expect near_substitute_for(others, five_checks, seed).record
-    == near_substitute_for(five_texts, five_checks, seed).record
+  expect substitute_for(others, five_checks, seed, are_near: true).record
+    == substitute_for(five_texts, five_checks, seed, are_near: true).record
 }
 
 const british_postcode = `{"when":[{"at":["0",{"one_of":["GB"]}]},`
@@ -70,7 +68,7 @@ const british_postcode = `{"when":[{"at":["0",{"one_of":["GB"]}]},`
 
 test "a when shows the form of what follows, and not of its condition" {
   for seed in 0..300 {
-    made = near_substitute_for(`["GB", "90210"]`, [("", british_postcode[..])], seed)
+    made = substitute_for(`["GB", "90210"]`, [("", british_postcode[..])], seed, are_near: true)
     expect made.near_misses == [entry("r0", "/1", "99999")] and form_at(made, "1") == "99999"
   }
 }
@@ -83,7 +81,7 @@ test "with no miss, the substitute is the same as without near" {
   )
 
   for seed in 0..300 {
-    made = near_substitute_for(record, [("", check)], seed)
+    made = substitute_for(record, [("", check)], seed, are_near: true)
     expect made.near_misses.is_empty() and made == substitute_for(record, [("", check)], seed)
   }
 }
@@ -105,7 +103,8 @@ test "an identifier that matches a text has its form, and no entry" {
 test "ten codes that fill their form become the ten digits, and all survive" {
   digits = List.filled_by(10, i => "{i}")
   for seed in 0..300 {
-    made = near_substitute_for(json.encode(digits), [("/*", `{"pattern":"[A-Z]"}`)], seed)
+    made =
+      substitute_for(json.encode(digits), [("/*", `{"pattern":"[A-Z]"}`)], seed, are_near: true)
     expect texts_of(made).sorted() == digits
     expect made.survivors.size == 10
   }
@@ -114,14 +113,14 @@ test "ten codes that fill their form become the ten digits, and all survive" {
 test "a text that's the only one of its form stays, and survives" {
   text = each("--", "")
   for seed in 0..300 {
-    made = near_substitute_for(json.encode([text]), [("/0", `"date"`)], seed)
+    made = substitute_for(json.encode([text]), [("/0", `"date"`)], seed, are_near: true)
     expect made.near_misses == [entry("r0", "/0", text)] and unchanged(made) == ["/0"]
   }
 }
 
 test "a long text keeps its form, and is replaced within the budget" {
   text = "word ".repeat(14_000)
-  made = near_substitute_for(json.encode([text]), [("/0", `{"max_length":65535}`)], 1)
+  made = substitute_for(json.encode([text]), [("/0", `{"max_length":65535}`)], 1, are_near: true)
   expect form_at(made, "0") == "aaaa ".repeat(14_000)
   expect made.survivors.is_empty() and not made.is_budget_spent
 }

@@ -3,7 +3,7 @@
 import json
 import standin { GapSize, NearMiss, Substitute }
 import time { Date }
-import ./helpers { given_up, near_substitute_for, unchanged, value_at }
+import ./helpers { given_up, substitute_for, unchanged, value_at }
 
 // Returns a number without its point, which for a price is its cents.
 fn units(made: Substitute, path: Str) -> Int {
@@ -20,8 +20,10 @@ fn entry(path: Str, size: GapSize) -> NearMiss { NearMiss { rule: "r0", path, ke
 
 // Runs a case with 300 seeds, and then with one seed at every budget up to 200.
 fn in_every_run(record: Str, checks: [(Str, Str)], check: fn(Substitute)) {
-  for seed in 0..300 { check(near_substitute_for(record, checks, seed)) }
-  for budget in 0..=200 { check(near_substitute_for(record, checks, 1, budget)) }
+  for seed in 0..300 { check(substitute_for(record, checks, seed, are_near: true)) }
+  for budget in 0..=200 {
+    check(substitute_for(record, checks, 1, budget, are_near: true))
+  }
 }
 
 const adds_up: List<(Str, Str)> = [("/1", `{"compare":[{"field":""},"equal",{"sum":"/0/*"}]}`)]
@@ -41,8 +43,8 @@ test "a total stays about as far from its sum" {
 
 test "the exact gap has no effect on the substitute" {
   for seed in 0..300 {
-    first = near_substitute_for("[[19.99, 5.25], 25.33]", adds_up, seed)
-    second = near_substitute_for("[[70.10, 3.15], 73.27]", adds_up, seed)
+    first = substitute_for("[[19.99, 5.25], 25.33]", adds_up, seed, are_near: true)
+    second = substitute_for("[[70.10, 3.15], 73.27]", adds_up, seed, are_near: true)
     expect (first.record, first.near_misses) == (second.record, second.near_misses)
   }
 }
@@ -53,7 +55,8 @@ test "a number that's just over its limit can be any that's about as far over" {
     expect made.near_misses == [entry("/0", :positive(0))] and 11 <= units(made, "0") <= 19
   })
 
-  drawn = List.filled_by(300, seed => units(near_substitute_for("[11]", checks, seed), "0"))
+  drawn =
+    List.filled_by(300, seed => units(substitute_for("[11]", checks, seed, are_near: true), "0"))
   expect Set.of(drawn).size == 9
 }
 
@@ -92,13 +95,17 @@ test "a list goes down about as far as it did" {
 test "a gap can be far larger or smaller than any constant in the rules" {
   (record, size) =
     each(("[1e300, 7]", GapSize.positive(299)), ("[1e-40, 0]", GapSize.positive(-40)))
-  made = near_substitute_for(record, [("", `{"ascending":"*"}`)], each(0..5))
+  made = substitute_for(record, [("", `{"ascending":"*"}`)], each(0..5), are_near: true)
   expect made.near_misses == [entry("/1", size)] and not unchanged(made).has("/0")
 }
 
 test "a gap is listed even if it's between counts, or at a place that's missing" {
-  made =
-    near_substitute_for("[1, 2]", [("/x", `{"compare":[{"count":"/*"},"equal",{"number":30}]}`)], 1)
+  made = substitute_for(
+    "[1, 2]",
+    [("/x", `{"compare":[{"count":"/*"},"equal",{"number":30}]}`)],
+    1,
+    are_near: true,
+  )
   expect made.near_misses == [entry("/x", :negative(1))]
 }
 
@@ -106,7 +113,7 @@ test "an impossible date has a form and no gap, and doesn't become a real date" 
   check = each(`{"ascending":"*"}`, `{"at":["1",{"at_least":"5000-01-01"}]}`)
   checks = [("", check), ("/0", each(`"date"`, `"present"`))]
   for seed in 0..300 {
-    made = near_substitute_for(`["2023-03-01", "2023-02-29"]`, checks, seed)
+    made = substitute_for(`["2023-03-01", "2023-02-29"]`, checks, seed, are_near: true)
     expect made.near_misses.all(miss => miss.kept == :form("9999-99-99"))
     expect not made.near_misses.is_empty() and date_at(made, "1") is none
   }
@@ -116,7 +123,7 @@ test "two forms show no more of a real and an impossible date than which was whi
   check = each(`{"ascending":"*"}`, `{"compare":[{"field":"0"},"equal",{"field":"1"}]}`)
   records = [`["2023-03-01", "2023-02-29"]`, `["1987-06-05", "1911-13-45"]`]
   for seed in 0..300 {
-    made = records.map(record => near_substitute_for(record, [("", check)], seed).record)
+    made = records.map(record => substitute_for(record, [("", check)], seed, are_near: true).record)
     expect made[0] == made[1]
   }
 }
@@ -126,7 +133,7 @@ test "20,000 prices are replaced, and their total is still a few cents too high"
   written = (cents + [cents.sum() + 9]).map(each => "{each / 100}.{(each % 100).zero_pad(2)}")
   record = "[[{written[..20_000].join(",")}], {written[20_000]}]"
   limits = each(`"present"`, `{"all_of":[{"at_least":0.01},{"at_most":90}]}`)
-  made = near_substitute_for(record, adds_up + [("/0/*", limits)], 1)
+  made = substitute_for(record, adds_up + [("/0/*", limits)], 1, are_near: true)
   expect unchanged(made).size < 20 and not made.is_budget_spent
   prices = json.decode<List<json.Tree>>(value_at(made, "0").json())
   sum = prices.sum(price => price.json().replace(".", "").to_int() else panic("not a price"))

@@ -3,7 +3,7 @@
 import json
 import standin
 import tasks
-import ./helpers { near_substitute_for, substitute_for, unchanged }
+import ./helpers { substitute_for, unchanged }
 import ./samples { date_on, list_of }
 
 // These leave room for many times what the records here need.
@@ -44,7 +44,10 @@ test "each of many lines can repeat a near miss, or look past many that don't co
     (list_of(20_000, i => "{i}"), `{"at":["/*",{"at":["/0","date"]}]}`, 0),
   )
 
-  made = tasks.isolated(limits: limits, () => near_substitute_for(record, [("/*", check)], 1, 0))
+  made = tasks.isolated(
+    limits: limits,
+    () => substitute_for(record, [("/*", check)], 1, 0, are_near: true),
+  )
   expect made.near_misses.size == entries
 }
 

@@ -12,13 +12,13 @@ import ./plain { look_up }
 pub fn tree(source: Str) -> json.Tree { json.parse(source).tree() }
 
 // Makes a rule from each path and check, with the check in JSON. They're named r0, r1 and so on.
-pub fn rules_of(checks: [(Str, Str)]) -> List<Rule> {
+pub fn rules_of(checks: [(Str, Str)], are_near: Bool = false) -> List<Rule> {
   var written = List<Text>()
   for index, (at, check) in checks {
     written.push(`{"name":"r` + "{index}" + `","at":` + json.quote(at) + `,"check":` + check + "}")
   }
 
-  standin.read_rules("[{written.join(",")}]")
+  standin.read_rules("[{written.join(",")}]").map(rule => Rule { ..rule, near: are_near })
 }
 
 pub fn substitute_for(
@@ -26,24 +26,10 @@ pub fn substitute_for(
   checks: [(Str, Str)],
   seed: Int,
   budget: Size = standin.default_budget,
+  are_near: Bool = false,
 ) -> Substitute {
   var rng = random.new(seed)
-  standin.substitute(tree(record), rules_of(checks), edit rng, budget)
-}
-
-// The same, with every rule near.
-pub fn near_substitute_for(
-  record: Str,
-  checks: [(Str, Str)],
-  seed: Int,
-  budget: Size = standin.default_budget,
-) -> Substitute {
-  var rng = random.new(seed)
-  standin.substitute(tree(record), near_rules_of(checks), edit rng, budget)
-}
-
-pub fn near_rules_of(checks: [(Str, Str)]) -> List<Rule> {
-  rules_of(checks).map(rule => Rule { ..rule, near: true })
+  standin.substitute(tree(record), rules_of(checks, are_near), edit rng, budget)
 }
 
 // Returns the paths whose values are still in their own places.
@@ -59,8 +45,7 @@ pub fn given_up(
   seed: Int,
   are_near: Bool = false,
 ) -> List<Text> {
-  rules = if are_near { near_rules_of(checks) } else { rules_of(checks) }
-  (record, book) = (Record.of(tree(source)), Rulebook.parse(rules))
+  (record, book) = (Record.of(tree(source)), Rulebook.parse(rules_of(checks, are_near)))
   puzzle = Puzzle(record, judge.examine(record, book), book.catalog)
   var rng = random.new(seed)
   searched = search.solve_all(puzzle, Progress(record, puzzle), standin.default_budget, edit rng)

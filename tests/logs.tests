@@ -1,7 +1,7 @@
 // Timestamps that are in order, by themselves or among other texts.
 
 import json
-import ./helpers { given_up, near_substitute_for, substitute_for, texts_of, unchanged }
+import ./helpers { given_up, substitute_for, texts_of, unchanged }
 import ./plain { is_plain_timestamp }
 import ./samples { timestamp_at }
 
@@ -22,7 +22,7 @@ test "a log of 3,000 timestamps goes down only where it did" {
   expect log[0] == "2026-12-01T00:00:00Z"
   log.swap(99, 100)
   record = json.encode(log)
-  made = each(substitute_for(record, in_order, 1), near_substitute_for(record, in_order, 1))
+  made = substitute_for(record, in_order, 1, are_near: each(false, true))
   times = texts_of(made)
   expect times.size == 3_000 and times.all(text => is_plain_timestamp(:text(text)))
   expect not made.is_budget_spent and unchanged(made).is_empty()

@@ -1,7 +1,7 @@
 // Sorted lists of codes or dates, of which some are mistyped.
 
 import json
-import ./helpers { given_up, near_substitute_for, substitute_for, texts_of, unchanged }
+import ./helpers { given_up, substitute_for, texts_of, unchanged }
 import ./plain { plain_form }
 import ./samples { date_on }
 
@@ -18,7 +18,8 @@ fn invoices(count: Size, is_short: fn(Int) -> Bool) -> Text {
 test "a short code keeps its form between two others, and all are seldom unchanged" {
   var counts = Map<Text, Int>()
   for seed in 0..300 {
-    made = near_substitute_for(`["INV-204170", "INV-20418", "INV-204190"]`, six_digits, seed)
+    made =
+      substitute_for(`["INV-204170", "INV-20418", "INV-204190"]`, six_digits, seed, are_near: true)
     expect plain_form(texts_of(made)[1]) == "AAA-99999"
     for path in unchanged(made) { counts.increment(path) }
   }
@@ -28,7 +29,7 @@ test "a short code keeps its form between two others, and all are seldom unchang
 
 test "100 codes are replaced around a short one that keeps its form" {
   record = invoices(100, i => i == 50)
-  runs = List.filled_by(20, seed => near_substitute_for(record, six_digits, seed))
+  runs = List.filled_by(20, seed => substitute_for(record, six_digits, seed, are_near: true))
   expect runs.all(made => not made.is_budget_spent)
   expect runs.sum(made => unchanged(made).size) <= 20
 }

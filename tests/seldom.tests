@@ -3,18 +3,14 @@
 // often.
 
 import json
-import ./helpers { near_substitute_for, substitute_for }
+import ./helpers { substitute_for }
 import ./samples { list_of }
 
 // The record is a list. Of 1,000 runs, 10 is the aim, and the rest is room for chance.
 fn expect_no_favorite(record: Str, checks: [(Str, Str)], are_near: Bool = false) {
   var counts = Map<(Size, Text), Int>()
   for seed in 0..1_000 {
-    made = if are_near {
-      near_substitute_for(record, checks, seed)
-    } else {
-      substitute_for(record, checks, seed)
-    }
+    made = substitute_for(record, checks, seed, are_near: are_near)
 
     :list(items) = made.record else panic("the shape is kept")
     for position, item in items { counts.increment((position, item.json())) }

@@ -1,7 +1,7 @@
 // A timestamp that a rule reads is replaced by a real timestamp.
 
 import standin { NearMiss, Substitute }
-import ./helpers { near_substitute_for, substitute_for, texts_of, unchanged }
+import ./helpers { substitute_for, texts_of, unchanged }
 import ./plain { is_plain_timestamp }
 
 // Returns the substitute's list, which has to be all timestamps.
@@ -29,7 +29,7 @@ test "a near miss between two timestamps has their forms, and no gap" {
   })
 
   for seed in 0..300 {
-    made = near_substitute_for(start_and_end, [("", ends_after_start[..])], seed)
+    made = substitute_for(start_and_end, [("", ends_after_start[..])], seed, are_near: true)
     times = timestamps_of(made)
     expect made.near_misses == entries and times[1] < times[0] and unchanged(made).is_empty()
   }
