@@ -12,13 +12,11 @@ import ./plain {
   plain_compared_dates, plain_identifiers, plain_misses, plain_parts, plain_reasons, plain_verdicts,
   pointer, relates, select,
 }
-import ./worlds {
-  Flavor, World, draw_crowded_world, draw_idle_world, draw_world, each_flavor, flavored,
-}
+import ./worlds { Flavor, World, draw_world, draw_worlds, each_flavor }
 
-fn substitute_in(world: World, seed: Int) -> Substitute {
+fn substitute_in(world: World) -> Substitute {
   // Every promise has to hold when the search is cut short too.
-  var rng = random.new(seed)
+  var rng = random.new(world.seed)
   budget = if rng.chance(0.25) { rng.below(2_000) } else { standin.default_budget }
   standin.substitute(world.record, world.rules, edit rng, budget)
 }
@@ -68,8 +66,8 @@ fn timestamps_read(record: Tree, rules: [Rule]) -> List<Names> {
   })
 }
 
-fn expect_same_matches(world: World, seed: Int, places: [Names]) {
-  made = substitute_in(world, seed)
+fn expect_same_matches(world: World, places: [Names]) {
+  made = substitute_in(world)
   for a in places {
     for b in places {
       did_match = relates(look_up(world.record, a), :equal, look_up(world.record, b))
@@ -79,18 +77,14 @@ fn expect_same_matches(world: World, seed: Int, places: [Names]) {
 }
 
 test "verdicts agree with a plain reading of the rules" (seed: Int) {
-  flavor = each_flavor()
-  for round in 0..10 {
-    world = flavored(flavor, draw_world(seed *% 10 +% round), seed)
+  for world in draw_worlds(seed, each_flavor(), usual: 10) {
     expect standin.verdicts(world.record, world.rules) == plain_verdicts(world.record, world.rules)
   }
 }
 
 test "a substitute has the same shape and the same verdicts" (seed: Int) {
-  flavor = each_flavor()
-  for round in 0..10 {
-    world = flavored(flavor, draw_world(seed *% 10 +% round), seed)
-    made = substitute_in(world, seed)
+  for world in draw_worlds(seed, each_flavor(), usual: 10) {
+    made = substitute_in(world)
     expect leaves(made.record, []) == leaves(world.record, [])
     for place in leaves(world.record, []) {
       (before, after) = (look_up(world.record, place), look_up(made.record, place))
@@ -102,18 +96,15 @@ test "a substitute has the same shape and the same verdicts" (seed: Int) {
 }
 
 test "every part that a verdict rests on passes or fails as it did, at any depth" (seed: Int) {
-  flavor = each_flavor()
-  for round in 0..10 {
-    world = flavored(flavor, draw_world(seed *% 10 +% round), seed)
-    made = substitute_in(world, seed)
+  for world in draw_worlds(seed, each_flavor(), usual: 10) {
+    made = substitute_in(world)
     for part in plain_parts(world.record, world.rules) { expect part.holds_for(made.record) }
   }
 }
 
 test "every value that's still there is listed, and every listing is true" (seed: Int) {
-  flavor = each_flavor()
-  world = flavored(flavor, draw_world(seed), seed)
-  made = substitute_in(world, seed)
+  world = draw_world(seed, each_flavor())
+  made = substitute_in(world)
   places = leaves(world.record, [])
   for place in places {
     (before, after) = (look_up(world.record, place), look_up(made.record, place))
@@ -136,8 +127,7 @@ test "every value that's still there is listed, and every listing is true" (seed
 }
 
 test "a budget that isn't spent makes no difference" (seed: Int) {
-  flavor = each_flavor()
-  world = flavored(flavor, draw_world(seed), seed)
+  world = draw_world(seed, each_flavor())
   var rng = random.new(seed)
   unhurried = standin.substitute(world.record, world.rules, edit rng)
   for budget in [0, 10, 100, 1_000, 10_000] {
@@ -148,72 +138,56 @@ test "a budget that isn't spent makes no difference" (seed: Int) {
 }
 
 test "what no rule reads has no effect on the substitute" (seed: Int) {
-  flavor = each_flavor()
-  world = flavored(flavor, draw_world(seed), seed)
+  world = draw_world(seed, each_flavor())
   other = World {
     ..world,
     record: scramble(world.record, "", paths_read(world.record, world.rules)),
   }
 
-  expect substitute_in(other, seed).record == substitute_in(world, seed).record
+  expect substitute_in(other).record == substitute_in(world).record
 }
 
 // A substitute differs from its record in just the values that were replaced. So if it has the same
 // reasons, and those values had no effect, the same random numbers make it its own substitute.
 test "a value that's replaced has no effect on the substitute, at any budget" (seed: Int) {
-  flavor = each_flavor()
-  for round in 0..20 {
-    draw = seed *% 20 +% round
-    world = match round {
-      0..=6 => draw_world(draw)
-      7..=9 => draw_crowded_world(draw)
-      else => draw_idle_world(draw)
-    }
-
-    World { record, rules } = flavored(flavor, world, draw)
-    shown = substitute_in(World { record, rules }, draw).record
+  // Half are idle, since a part that no verdict rests on is where a value could show unnoticed.
+  for world in draw_worlds(seed, each_flavor(), usual: 7, crowded: 3, idle: 10) {
+    (record, rules, shown) = (world.record, world.rules, substitute_in(world).record)
     if plain_reasons(shown, rules) == plain_reasons(record, rules)
         and plain_identifiers(shown, rules) == plain_identifiers(record, rules)
         and plain_compared_dates(shown, rules) == plain_compared_dates(record, rules)
         and timestamps_read(shown, rules) == timestamps_read(record, rules) {
-      expect substitute_in(World { record: shown, rules }, draw).record == shown
+      expect substitute_in(World { ..world, record: shown }).record == shown
     }
   }
 }
 
 test "identifiers match exactly where they did" (seed: Int) {
-  flavor = each_flavor()
-  var world = flavored(flavor, draw_world(seed), seed)
+  var world = draw_world(seed, each_flavor())
   paths = ["/a", "/items/*", "/rows/*/b"]
   for path in paths {
     world.rules.push(Rule { name: "id", at: path, check: :identifier })
   }
 
-  expect_same_matches(world, seed, paths.flat_map(path => select(world.record, [], path)))
+  expect_same_matches(world, paths.flat_map(path => select(world.record, [], path)))
 }
 
 test "identifiers that no rule marks match where they did too" (seed: Int) {
-  flavor = each_flavor()
-  for round in 0..10 {
-    world = flavored(flavor, draw_world(seed *% 10 +% round), seed)
-    expect_same_matches(world, seed, plain_identifiers(world.record, world.rules))
+  for world in draw_worlds(seed, each_flavor(), usual: 10) {
+    expect_same_matches(world, plain_identifiers(world.record, world.rules))
   }
 }
 
 test "identifiers match where they did, when the rules leave them little room" (seed: Int) {
-  flavor = each_flavor()
-  for round in 0..3 {
-    world = flavored(flavor, draw_crowded_world(seed *% 10 +% round), seed)
-    expect_same_matches(world, seed, select(world.record, [], "/*"))
-    made = substitute_in(world, seed)
+  for world in draw_worlds(seed, each_flavor(), crowded: 3) {
+    expect_same_matches(world, select(world.record, [], "/*"))
+    made = substitute_in(world)
     expect plain_verdicts(made.record, world.rules) == plain_verdicts(world.record, world.rules)
   }
 }
 
 test "the identifiers are those of a plain reading of the rules" (seed: Int) {
-  flavor = each_flavor()
-  for round in 0..10 {
-    world = flavored(flavor, draw_world(seed *% 10 +% round), seed)
+  for world in draw_worlds(seed, each_flavor(), usual: 10) {
     record = Record.of(world.record)
     findings = judge.examine(record, Rulebook.parse(world.rules))
     var found = Set<Text>()
@@ -226,13 +200,11 @@ test "the identifiers are those of a plain reading of the rules" (seed: Int) {
   }
 }
 
+// A few worlds are crowded here and below, since a value that's kept has to meet the promise too.
 test "the list is that of a plain reading, and the substitute keeps it, at any budget" (seed: Int) {
   flavor = Flavor { is_near: true, has_timestamps: each(false, true) }
-  for round in 0..20 {
-    draw = seed *% 20 +% round
-    world =
-      flavored(flavor, if round < 17 { draw_world(draw) } else { draw_crowded_world(draw) }, draw)
-    made = substitute_in(world, draw)
+  for world in draw_worlds(seed, flavor, usual: 17, crowded: 3) {
+    made = substitute_in(world)
     expect made.near_misses == plain_misses(world.record, world.rules)
     expect plain_misses(made.record, world.rules) == made.near_misses
   }
@@ -240,25 +212,19 @@ test "the list is that of a plain reading, and the substitute keeps it, at any b
 
 test "near rules with nothing to list make no difference, at any budget" (seed: Int) {
   flavor = Flavor { is_near: false, has_timestamps: each(false, true) }
-  for round in 0..20 {
-    draw = seed *% 20 +% round
-    World { record, rules } = flavored(flavor, draw_world(draw), draw)
-    marked = rules.map(rule => {
-      Rule { ..rule, near: plain_misses(record, [Rule { ..rule, near: true }]).is_empty() }
+  for world in draw_worlds(seed, flavor, usual: 20) {
+    marked = world.rules.map(rule => {
+      Rule { ..rule, near: plain_misses(world.record, [Rule { ..rule, near: true }]).is_empty() }
     })
 
-    expect substitute_in(World { record, rules: marked }, draw)
-      == substitute_in(World { record, rules }, draw)
+    expect substitute_in(World { ..world, rules: marked }) == substitute_in(world)
   }
 }
 
 test "every timestamp that a rule reads is still one, at any budget" (seed: Int) {
   flavor = Flavor { is_near: each(false, true), has_timestamps: true }
-  for round in 0..20 {
-    draw = seed *% 20 +% round
-    world =
-      flavored(flavor, if round < 17 { draw_world(draw) } else { draw_crowded_world(draw) }, draw)
-    made = substitute_in(world, draw)
+  for world in draw_worlds(seed, flavor, usual: 17, crowded: 3) {
+    made = substitute_in(world)
     for place in timestamps_read(world.record, world.rules) {
       expect is_plain_timestamp(look_up(made.record, place))
     }
@@ -266,17 +232,9 @@ test "every timestamp that a rule reads is still one, at any budget" (seed: Int)
 }
 
 test "every date that's compared is still one, at any budget" (seed: Int) {
-  flavor = each_flavor()
-  for round in 0..20 {
-    draw = seed *% 20 +% round
-    drawn = match round {
-      0..=11 => draw_world(draw)
-      12..=15 => draw_crowded_world(draw)
-      else => draw_idle_world(draw)
-    }
-
-    world = flavored(flavor, drawn, draw)
-    made = substitute_in(world, draw)
+  // A date stays one even in a part that no verdict rests on, so idle worlds count too.
+  for world in draw_worlds(seed, each_flavor(), usual: 12, crowded: 4, idle: 4) {
+    made = substitute_in(world)
     for place in plain_compared_dates(world.record, world.rules) {
       expect is_plain_date(look_up(made.record, place))
     }

@@ -5,7 +5,43 @@ import random { Rng }
 import standin { Check, Kind, Relation, Rule, Term }
 import ./helpers { pick, tree }
 
-pub data World { record: json.Tree, rules: List<Rule> }
+// `seed` is what the world was drawn from.
+pub data World { record: json.Tree, rules: List<Rule>, seed: Int }
+
+// Most of a world's rules can be made near, and some of its texts timestamps.
+pub data Flavor { is_near: Bool, has_timestamps: Bool }
+
+pub fn each_flavor() -> Flavor {
+  Flavor { is_near: each(false, true), has_timestamps: each(false, true) }
+}
+
+// Returns that many worlds of each kind, each from a seed of its own.
+// - A usual world has any checks on any values. These vary the most, so a test has most of them.
+// - A crowded one leaves its identifiers few values, so that the search has to undo and keep some.
+// - An idle one has its checks in parts that no verdict rests on.
+pub fn draw_worlds(
+  seed: Int,
+  flavor: Flavor,
+  usual: Size = 0,
+  crowded: Size = 0,
+  idle: Size = 0,
+) -> List<World> {
+  count = usual + crowded + idle
+  List.filled_by(count, i => {
+    own_seed = seed *% count +% i
+    world = if i < usual {
+      draw_usual_world(own_seed)
+    } else if i < usual + crowded {
+      draw_crowded_world(own_seed)
+    } else {
+      draw_idle_world(own_seed)
+    }
+
+    flavored(flavor, world)
+  })
+}
+
+pub fn draw_world(seed: Int, flavor: Flavor) -> World { flavored(flavor, draw_usual_world(seed)) }
 
 const numbers: List<Text> = ["0", "1", "2", "3", "2.0", "-4", "0.5", "12.25", "1e2", "7351"]
 
@@ -16,37 +52,26 @@ const texts: List<Text> = [
 const single_paths: List<Text> = ["", "a", "b", "../a", "../b", "/a", "/b", "/c", "/rows/0/a"]
 const plural_paths: List<Text> = ["/items/*", "/rows/*/a", "/rows/*/b", "/rows/*", "*", "/*"]
 
-pub fn draw_world(seed: Int) -> World {
+fn draw_usual_world(seed: Int) -> World {
   var rng = random.new(seed), rules = List<Rule>()
   for index in 0..=rng.below(6) {
     rules.push(Rule { name: "r{index}", at: draw_path(edit rng), check: draw_check(edit rng, 2) })
   }
 
-  World { record: draw_record(edit rng), rules }
+  World { record: draw_record(edit rng), rules, seed }
 }
 
-// If `is_near`, most of the rules are made near.
-pub fn near_if(is_near: Bool, world: World, seed: Int) -> World {
-  var rng = random.new(seed)
-  World {
-    ..world,
-    rules: world.rules.map(rule => Rule { ..rule, near: is_near and rng.chance(0.8) }),
-  }
-}
-
-pub data Flavor { is_near: Bool, has_timestamps: Bool }
-
-pub fn each_flavor() -> Flavor {
-  Flavor { is_near: each(false, true), has_timestamps: each(false, true) }
-}
-
-pub fn flavored(flavor: Flavor, world: World, seed: Int) -> World {
-  near_if(flavor.is_near, if flavor.has_timestamps { with_timestamps(world) } else { world }, seed)
+fn flavored(flavor: Flavor, take world: World) -> World {
+  if flavor.has_timestamps { world = with_timestamps(world) }
+  var rng = random.new(world.seed)
+  for edit rule in world.rules { rule.near = flavor.is_near and rng.chance(0.8) }
+  world
 }
 
 // Turns some of the texts into timestamps, and one into an impossible time, in the rules as well.
 fn with_timestamps(world: World) -> World {
   World {
+    ..world,
     record: tree(put_timestamps(world.record.json())),
     rules: standin.read_rules(put_timestamps(json.encode_deep(world.rules))),
   }
@@ -62,15 +87,15 @@ fn put_timestamps(source: Str) -> Text {
 }
 
 // Every value is an identifier, and the drawn checks are in parts that no verdict rests on.
-pub fn draw_idle_world(seed: Int) -> World {
-  World { record, rules } = draw_world(seed)
-  idle = rules.map(rule => Rule { ..rule, check: :any_of([:identifier, rule.check]) })
+fn draw_idle_world(seed: Int) -> World {
+  world = draw_usual_world(seed)
+  idle = world.rules.map(rule => Rule { ..rule, check: :any_of([:identifier, rule.check]) })
   marks = ["/*", "/*/*", "/*/*/*"].map(at => Rule { name: "id", at, check: :identifier })
-  World { record, rules: idle + marks }
+  World { ..world, rules: idle + marks }
 }
 
 // A list of identifiers with about as many values to choose from, where one often forces another.
-pub fn draw_crowded_world(seed: Int) -> World {
+fn draw_crowded_world(seed: Int) -> World {
   var rng = random.new(seed)
   values: List<Text> = match rng.below(3) {
     0 => ["0", "1", "2", "3", "4"]
@@ -81,7 +106,7 @@ pub fn draw_crowded_world(seed: Int) -> World {
   record = tree("[{List.filled_by(rng.between(2, 5), _ => pick(edit rng, values)).join(",")}]")
   var checks: List<(Str, Check)> = [("/*", :identifier), ("/*", :one_of(values.map(v => tree(v))))]
   for _ in 0..rng.below(4) { checks.push(("", draw_link(edit rng))) }
-  World { record, rules: checks.map(((at, check)) => Rule { name: "r", at, check }) }
+  World { record, rules: checks.map(((at, check)) => Rule { name: "r", at, check }), seed }
 }
 
 fn draw_link(edit rng: Rng) -> Check {
