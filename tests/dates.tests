@@ -1,11 +1,87 @@
-// Dates that also have to match a pattern.
+// A real date that's checked, limited or compared becomes another real date.
 
 import json
 import random
+import standin { NearMiss, Substitute }
 import time { Date }
 import ../model/pattern { Pattern }
-import ./helpers { given_up, pick, substitute_for, texts_of }
+import ./helpers { given_up, in_order, pick, substitute_for, text_at, texts_of, unchanged }
+import ./plain { is_plain_timestamp }
 import ./samples { date_on }
+
+test "dates keep their limits and their distances" {
+  stay = `{"compare":[{"minus":[{"days":"1"},{"days":"0"}]},"equal",{"number":14}]}`
+  limits =
+    each(`{"less_than":"1990"}`, `{"all_of":[{"at_least":"1984-02"},{"at_most":"1984-04-01"}]}`)
+  made = substitute_for(`["1984-02-20", "1984-03-05"]`, [("", stay), ("/*", limits)], each(0..5))
+  expect unchanged(made).is_empty()
+}
+
+test "numbers and dates that are tied together each take what suits them from one list" {
+  listed = `{"one_of":[1, 2, 3, 0.5, 1.5, 2.5, "1970-02-01", "1970-03-01", "1970-04-01"]}`
+  below = `{"compare":[{"plus":[{"field":"0"},{"field":"1"}]},"less_than",{"days":"2"}]}`
+  checks = [("/*", listed), ("", below)]
+  expect given_up(`[1, 0.5, "1970-02-01"]`, checks, each(0..5)).is_empty()
+}
+
+// Dates that are compared.
+
+fn comparing(relation: Str) -> Text {
+  `{"compare":[{"field":"0"},"` + relation + `",{"field":"1"}]}`
+}
+
+fn is_date(text: Str) -> Bool { Date.parse(text) is not none }
+
+// Returns the substitute for each of 300 seeds. No date may be unchanged for more than 3 of them.
+fn runs_of(record: Str, relation: Str, are_near: Bool = false) -> List<Substitute> {
+  check = comparing(relation)
+  checks = [("", check[..])]
+  runs = List.filled_by(300, seed => substitute_for(record, checks, seed, are_near: are_near))
+
+  for i, text in json.decode<List<Text>>(record) {
+    if is_date(text) { expect runs.count(made => unchanged(made).has("/{i}")) <= 3 }
+  }
+
+  runs
+}
+
+test "a due date that's compared with a timestamp stays a date" {
+  for made in runs_of(`["2026-12-31", "2026-12-01T08:00:00Z"]`, "at_least") {
+    texts = texts_of(made)
+    expect is_date(texts[0]) and is_plain_timestamp(:text(texts[1]))
+  }
+}
+
+test "two dates that are compared for equality stay dates, and match as they did" {
+  second = each("2026-03-01", "2026-03-02")
+  for made in runs_of(json.encode(["2026-03-01", second]), "equal") {
+    texts = texts_of(made)
+    expect texts.all(text => is_date(text)) and (texts[0] == texts[1]) == (second == "2026-03-01")
+  }
+}
+
+const with_impossible = `["2026-03-01", "2026-02-30"]`
+
+test "a date that's compared with an impossible one stays a date" {
+  for made in runs_of(with_impossible, "at_most") { expect is_date(texts_of(made)[0]) }
+}
+
+test "it does under a near rule too, where both keep their forms and the other stays impossible" {
+  entries = ["/0", "/1"].map(path => NearMiss { rule: "r0", path, kept: :form("9999-99-99") })
+  for made in runs_of(with_impossible, "at_most", are_near: true) {
+    expect texts_of(made).map(text => is_date(text)) == [true, false]
+    expect made.near_misses == entries
+  }
+}
+
+test "with no budget, both are kept and listed" {
+  check = comparing("at_most")
+  checks = [("", check[..])]
+  made = substitute_for(with_impossible, checks, 1, 0, are_near: each(false, true))
+  expect unchanged(made) == ["/0", "/1"]
+}
+
+// Dates that also have to match a pattern.
 
 fn date_matching(source: Str) -> Text {
   `{"all_of":["date",{"pattern":` + json.quote(source) + "}]}"
@@ -90,4 +166,59 @@ test "dates with a pattern are invented when they're tied to each other too" {
 
   checks = [("/*", date_matching(`19[0-5].*-01`)), ("", tie)]
   expect given_up(record, checks.map(((at, check)) => (at, check[..])), each(0..10)).is_empty()
+}
+
+test "a date that also has to match a pattern changes" {
+  checks = [("/0", `"date"`), ("/0", each(`{"pattern":"19.*"}`, `{"pattern":".*-01"}`))]
+  expect unchanged(substitute_for(`["1984-02-01"]`, checks, each(0..5))).is_empty()
+}
+
+// Dates that are in order with other texts.
+
+test "a date stays on its side of a text that can't change" {
+  checks = [("", `{"ascending":"*"}`), ("/0", `"date"`), ("/1", `{"one_of":["1990-06"]}`)]
+  made = substitute_for(`["1990-05-05", "1990-06"]`, checks, each(0..5))
+  expect text_at(made, "0") < "1990-06" and unchanged(made).has("/1")
+}
+
+test "a text that isn't a date stays between two that are" {
+  checks = [("", `{"ascending":"*"}`), ("/*", `"date"`)]
+  made = substitute_for(`["2023-01-05", "2023-02-29", "2023-03-01"]`, checks, each(0..5))
+  expect unchanged(made).is_empty()
+}
+
+test "dates that go down in places stay in order around several texts that aren't dates" {
+  var dates = List.filled_by(30, i => "{1970 + i}-02-{if i % 6 == 3 { 30 } else { 28 }}")
+  dates.swap(0, 1)
+  checks = [("", `{"ascending":"*"}`), ("/*", `"date"`)]
+  expect given_up(json.encode(dates), checks, each(0..10)).is_empty()
+}
+
+test "a sorted list of dates is all invented around those that are mistyped" {
+  (kept_length, ending) = each((8, "32"), (9, ""))
+  (gap, period) = (each(1, 20), each(2, 10))
+  dates = List.filled_by(200, i => {
+    date = date_on(20_454 + gap * i)
+    if i % period == 1 { "{date[..kept_length]}{ending}" } else { date }
+  })
+
+  (check, is_near) = each((`"date"`, true), (`{"pattern":"20\\d\\d-\\d\\d-\\d+"}`, false))
+  checks = [("", `{"ascending":"*"}`), ("/*", check)]
+  expect given_up(json.encode(dates.sorted()), checks, 1, is_near).is_empty()
+}
+
+test "a date stays on its side of a timestamp that's held to one day" {
+  checks = in_order + [("/*", `"date"`), ("/1", `{"pattern":"2024-02-29.*"}`)]
+  record = `["2024-02-01", "2024-02-29T08:00:00Z", "2024-03-05"]`
+  expect given_up(record, checks, each(0..10)).is_empty()
+}
+
+test "a date leaves room for a timestamp that mustn't match a pattern" {
+  (record, at, source) = each(
+    (`["1990-02-01", "1990-02-28T08:00:00Z"]`, "/1", "[2-9].*"),
+    (`["3026-02-28T08:00:00Z", "3026-03-05"]`, "/0", "[0-2].*"),
+  )
+
+  check = `{"none_of":[{"pattern":"` + source + `"}]}`
+  expect given_up(record, in_order + [("/*", `"date"`), (at, check[..])], each(0..10)).is_empty()
 }

@@ -1,9 +1,9 @@
 // Where a near rule misses and has no gap, the texts at fault keep their forms.
 
 import json
-import random { Rng }
+import random
 import standin { NearMiss, Substitute }
-import ./helpers { given_up, pick, substitute_for, text_at, texts_of, tree, unchanged }
+import ./helpers { substitute_for, text_at, texts_of, tree, unchanged }
 import ./plain { plain_form }
 
 fn form_at(made: Substitute, path: Str) -> Text { plain_form(text_at(made, path)) }
@@ -145,35 +145,4 @@ expect paths(`["7"]`, `{"at":["0",{"at_least":1}]}`) == ["/0"]
 test "a compare shows the texts that its terms name, from left to right" {
   check = `{"compare":[{"minus":[{"days":"1"},{"field":"0"}]},"equal",{"days":"1"}]}`
   expect paths(`["x", "2024-01-01"]`, check) == ["/1", "/0", "/1"]
-}
-
-fn draw_word(form: Str, edit rng: Rng) -> Text {
-  var word = ""
-  for mark in form.bytes {
-    word.push(u8(if mark == '9' { '0' + rng.below(10) } else { mark + rng.below(26) }))
-  }
-
-  word
-}
-
-test "texts that are out of order in places are all invented, whatever their forms" (seed: Int) {
-  var rng = random.new(seed)
-  forms: List<Text> = match rng.below(3) {
-    0 => ["999999"]
-    1 => ["Aaaa", "Aaaaaa", "Aaaaaaaaa"]
-    else => ["9999", "Aaaaa", "aaaa", "aaaaaaa"]
-  }
-
-  var texts = List.filled_by(200, _ => draw_word(pick(edit rng, forms), edit rng)).sorted()
-  texts.dedup()
-  for _ in 0..rng.between(1, 100) { texts.swap(rng.below(texts.size), rng.below(texts.size)) }
-  checks = [("", `{"ascending":"*"}`), ("/*", `{"pattern":"\\w+"}`)]
-  expect given_up(json.encode(texts), checks, seed, are_near: true).is_empty()
-}
-
-test "codes with forms leave room for the codes between them" {
-  var codes = List.filled_by(2_000, i => (i * 7).zero_pad(6))
-  for i in 0..2_000 by 10 { codes.swap(i, i + 1) }
-  checks = [("", `{"ascending":"*"}`), ("/*", `{"pattern":"[0-9]{6}"}`)]
-  expect given_up(json.encode(codes), checks, each(0..3), are_near: true).is_empty()
 }

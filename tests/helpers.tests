@@ -9,6 +9,8 @@ import ../search/puzzle { Puzzle }
 import ../search/search
 import ./plain { look_up }
 
+pub const in_order: List<(Str, Str)> = [("", `{"ascending":"*"}`)]
+
 pub fn tree(source: Str) -> json.Tree { json.parse(source).tree() }
 
 // Makes a rule from each path and check, with the check in JSON. They're named r0, r1 and so on.

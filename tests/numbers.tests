@@ -115,19 +115,6 @@ test "one of two possible numbers isn't given away if it's written as following 
   expect 30 < kept.count(paths => paths == ["/0", "/1"]) < 70
 }
 
-test "dates keep their limits and their distances" {
-  stay = `{"compare":[{"minus":[{"days":"1"},{"days":"0"}]},"equal",{"number":14}]}`
-  limits =
-    each(`{"less_than":"1990"}`, `{"all_of":[{"at_least":"1984-02"},{"at_most":"1984-04-01"}]}`)
-  made = substitute_for(`["1984-02-20", "1984-03-05"]`, [("", stay), ("/*", limits)], each(0..5))
-  expect unchanged(made).is_empty()
-}
-
-test "a date that also has to match a pattern changes" {
-  checks = [("/0", `"date"`), ("/0", each(`{"pattern":"19.*"}`, `{"pattern":".*-01"}`))]
-  expect unchanged(substitute_for(`["1984-02-01"]`, checks, each(0..5))).is_empty()
-}
-
 test "each number stays within a tenth of the sum that it's part of" {
   check = `{"compare":[{"times":[{"field":""},{"number":10}]},"at_most",{"sum":"/*"}]}`
   expect given_up(list_of(30, i => "{i + 1}"), [("/*", check)], each(0..3)).is_empty()
@@ -161,11 +148,4 @@ test "a budget that runs out while improving a solution keeps that solution" {
   ledger = list_of(60, i => if i % 2 == 0 { "[0.00, 5.00]" } else { "[5.00, 0.00]" })
   results = List.filled_by(6, i => substitute_for(ledger, checks, 1, 10_000 << i))
   expect results.any(made => made.is_budget_spent and unchanged(made).size < 60)
-}
-
-test "numbers and dates that are tied together each take what suits them from one list" {
-  listed = `{"one_of":[1, 2, 3, 0.5, 1.5, 2.5, "1970-02-01", "1970-03-01", "1970-04-01"]}`
-  below = `{"compare":[{"plus":[{"field":"0"},{"field":"1"}]},"less_than",{"days":"2"}]}`
-  checks = [("/*", listed), ("", below)]
-  expect given_up(`[1, 0.5, "1970-02-01"]`, checks, each(0..5)).is_empty()
 }

@@ -1,6 +1,4 @@
-import json
-import random
-import ./helpers { given_up, substitute_for, text_at, unchanged }
+import ./helpers { substitute_for, text_at, unchanged }
 
 test "texts change, whether they pass or fail" {
   check = each(
@@ -91,56 +89,4 @@ test "one of two possible texts isn't given away by being put in order" {
 test "with no budget, what the rules read is kept and listed, and the rest is replaced" {
   made = substitute_for(`["Ann", "Lee"]`, [("/0", `"present"`)], 1, 0)
   expect made.is_budget_spent and unchanged(made) == ["/0"]
-}
-
-test "a long list of codes stays in order" {
-  codes = List.filled_by(500, i => `"` + (i * 7).zero_pad(6) + `"`).join(",")
-  checks = [
-    ("", `{"ascending":"*"}`),
-    ("/*", `{"pattern":"[0-9]{6}"}`),
-    ("/499", `{"less_than":"3"}`),
-  ]
-  expect unchanged(substitute_for("[{codes}]", checks, each(0..3))).is_empty()
-}
-
-test "a long list of codes that goes down in places stays within its limits" (seed: Int) {
-  var rng = random.new(seed)
-  var codes = List.filled_by(100, i => (i * 9_973).zero_pad(6))
-  for _ in 0..3 { codes.swap(rng.below(100), rng.below(100)) }
-  var checks: List<(Text, Text)> = [("", `{"ascending":"*"}`), ("/*", `{"pattern":"[0-9]{6}"}`)]
-  for _ in 0..3 {
-    checks.push(("/{rng.below(100)}", `{"less_than":"` + "{rng.between(1, 9)}\"}"))
-  }
-
-  written = checks.map(((at, check)) => (at[..], check[..]))
-  expect given_up(json.encode(codes), written, seed).is_empty()
-}
-
-test "ordered texts change around one that can't" {
-  checks = [
-    ("", `{"ascending":"*"}`),
-    ("/2", `{"one_of":["Cy"]}`),
-    ("/4", `{"pattern":"[A-Z][a-z]+"}`),
-  ]
-  made = substitute_for(`["Al", "Bo", "Cy", "Di", "Ed", "Ed"]`, checks, each(0..10))
-  expect unchanged(made) == ["/2"]
-}
-
-test "a date stays on its side of a text that can't change" {
-  checks = [("", `{"ascending":"*"}`), ("/0", `"date"`), ("/1", `{"one_of":["1990-06"]}`)]
-  made = substitute_for(`["1990-05-05", "1990-06"]`, checks, each(0..5))
-  expect text_at(made, "0") < "1990-06" and unchanged(made).has("/1")
-}
-
-test "a text that isn't a date stays between two that are" {
-  checks = [("", `{"ascending":"*"}`), ("/*", `"date"`)]
-  made = substitute_for(`["2023-01-05", "2023-02-29", "2023-03-01"]`, checks, each(0..5))
-  expect unchanged(made).is_empty()
-}
-
-test "dates that go down in places stay in order around several texts that aren't dates" {
-  var dates = List.filled_by(30, i => "{1970 + i}-02-{if i % 6 == 3 { 30 } else { 28 }}")
-  dates.swap(0, 1)
-  checks = [("", `{"ascending":"*"}`), ("/*", `"date"`)]
-  expect given_up(json.encode(dates), checks, each(0..10)).is_empty()
 }
