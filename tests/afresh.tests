@@ -116,3 +116,19 @@ test "a new date says no more than its pattern or its comparison does" {
 
   expect_one_substitute(first, second, [("", check)], each(0..5))
 }
+
+test "a new number says nothing of where the original was in its range" {
+  seed = each(0..20)
+  checks = [("/0", `{"at_least":20000}`)]
+  expect substitute_for("[51234]", checks, seed).record
+    == substitute_for("[987654]", checks, seed).record
+}
+
+test "a sum that no verdict rests on doesn't show whether a text was a date" {
+  // Only a date has days, so only one of the records gets as far as the sum.
+  sum = `{"plus":[{"days":"0"},{"field":"1"}]}`
+  either = `{"any_of":["present",{"compare":[` + sum + `,"at_least",{"number":0}]}]}`
+  (checks, seed) = ([("", either[..]), ("/0", `"identifier"`)], each(0..5))
+  expect substitute_for(`["2001-02-03", 5]`, checks, seed).record
+    == substitute_for(`["unknown", 5]`, checks, seed).record
+}

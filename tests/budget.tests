@@ -59,3 +59,8 @@ test "many texts that share a few spellings only look for them once" {
   check = `{"any_of":[{"pattern":"GB|IE|FR"},{"one_of":["GB"]}]}`
   expect_cost(list_of(1_000, _ => `"GB"`), [("/*", check)], 4_000)
 }
+
+test "with no budget, what the rules read is kept and listed, and the rest is replaced" {
+  made = substitute_for(`["Ann", "Lee"]`, [("/0", `"present"`)], 1, 0)
+  expect made.is_budget_spent and unchanged(made) == ["/0"]
+}

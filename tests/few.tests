@@ -3,7 +3,8 @@
 
 import json
 import random
-import ./helpers { given_up, substitute_for, value_at }
+import standin { Substitute }
+import ./helpers { substitute_for, text_at, texts_of, unchanged, value_at }
 
 // No value should come up more than half the time, and the rest is room for chance.
 fn expect_no_giveaway(record: Str, checks: [(Str, Str)], path: Str) {
@@ -98,22 +99,138 @@ test "either of two possible values gets the same substitute from the same seed"
   expect made[0] == made[1]
 }
 
-test "identifiers aren't given up on because others have taken their values" (seed: Int) {
-  // Each has a list of its own, with its original and some of the others'.
-  var rng = random.new(seed)
-  quote = rng.choice(["", `"`]) else ""
-  values = List.filled_by(rng.between(2, 6), i => "{quote}{i}{quote}")
-  var checks: List<(Text, Text)> = [("/*", `"identifier"`)]
-  for i, value in values {
-    allowed = values.filter(other => other == value or rng.chance(0.5))
-    checks.push(("/{i}", `{"one_of":[` + allowed.join(",") + "]}"))
-  }
+test "one of two possible values isn't given away by always changing" {
+  (record, check) = each(
+    (`[true]`, `"present"`),
+    (`["F"]`, `{"one_of":["F","M"]}`),
+    (`["F"]`, `{"pattern":"[FM]"}`),
+  )
 
-  record = "[{values.join(",")}]"
-  expect given_up(record, checks.map(((at, check)) => (at[..], check[..])), seed).is_empty()
+  kept = List.filled_by(100, seed => unchanged(substitute_for(record, [("/0", check)], seed)).size)
+  expect 30 < kept.sum() < 70
 }
 
-test "identifiers can use every value that there is" {
-  record = json.encode(List.filled_by(1_000, i => i.zero_pad(3)))
-  expect given_up(record, [("/*", `{"pattern":"[0-9]{3}"}`)], each(0..10)).is_empty()
+test "an optional M or F isn't given away by always becoming the other" {
+  checks = [("/0", `{"pattern":"[MF]?"}`)]
+  made = List.filled_by(100, seed => text_at(substitute_for(`["M"]`, checks, seed), "0"))
+  expect made.count(text => text == "F") < 70
+}
+
+test "an identifier isn't given away when another has one of its three values" {
+  checks = [("/0", `{"pattern":"[ABC]"}`), ("/1", `{"pattern":"B"}`)]
+  made = List.filled_by(100, seed => text_at(substitute_for(`["A", "B"]`, checks, seed), "0"))
+  expect 30 < made.count(text => text == "C") < 70
+}
+
+// The order favors the lower of the two, but it has to do so whichever the original was.
+test "one of two possible texts isn't given away by being put in order" {
+  checks = [("/0", each(`{"one_of":["F","M"]}`, `{"pattern":"[FM]"}`)), ("", `{"ascending":"*"}`)]
+  counts = [`["F", "Zoe"]`, `["M", "Zoe"]`].map(record => {
+    List
+      .filled_by(400, seed => text_at(substitute_for(record, checks, seed), "0"))
+      .count(t => t == "F")
+  })
+
+  expect counts.all(count => 80 < count < 320) and (counts[0] - counts[1]).abs() < 40
+}
+
+test "one of two possible numbers isn't given away by always changing" {
+  check = each(
+    `{"one_of":[1, 50]}`,
+    `{"all_of":[{"at_least":0},{"at_most":1}]}`,
+    `{"all_of":[{"one_of":[1, 2, 3]},{"one_of":[1, 3, 5]}]}`,
+    `{"all_of":[{"one_of":[1, 2, 3]},{"compare":[{"field":""},"not_equal",{"number":2}]}]}`,
+  )
+
+  kept = List.filled_by(100, seed => unchanged(substitute_for("[1]", [("/0", check)], seed)).size)
+  expect 30 < kept.sum() < 70
+}
+
+test "one of two possible numbers isn't given away by what follows from it" {
+  fee = `{"compare":[{"field":"1"},"equal",{"times":[{"field":"0"},{"number":100}]}]}`
+  checks = [("/0", `{"one_of":[1, 2]}`), ("", fee)]
+  record = each("[1, 100]", "[2, 200]")
+  kept = List.filled_by(100, seed => unchanged(substitute_for(record, checks, seed)))
+  expect 30 < kept.count(paths => paths == ["/0", "/1"]) < 70
+}
+
+test "one of two possible numbers isn't given away if it's written as following from another" {
+  plan = `{"compare":[{"field":"0"},"equal",{"times":[{"field":"1"},{"number":0.01}]}]}`
+  checks = [("/0", `{"one_of":[1, 2]}`), ("", plan)]
+  kept = List.filled_by(100, seed => unchanged(substitute_for("[1, 100]", checks, seed)))
+  expect 30 < kept.count(paths => paths == ["/0", "/1"]) < 70
+}
+
+// Nor can an original be read from the values that are missing.
+
+fn listed(made: Substitute) -> List<Text> { made.survivors.map(each => each.path) }
+
+test "two conditions out of four can't be read from the two that are given" {
+  checks = [("/*", `{"one_of":["asthma","diabetes","epilepsy","hiv"]}`), ("", `{"unique":"*"}`)]
+  var pairs = Set<List<Text>>()
+  for seed in 0..300 {
+    shown = texts_of(substitute_for(`["diabetes", "hiv"]`, checks, seed))
+    pairs.add(shown.sorted())
+    for first in ["diabetes", "asthma"] {
+      made = substitute_for("[{json.quote(first)}, \"hiv\"]", checks, seed)
+      expect texts_of(made) == shown
+      expect listed(made).has("/0") == shown.has(first)
+      expect listed(made).has("/1") == shown.has("hiv")
+    }
+  }
+
+  expect pairs.size == 6
+}
+
+test "an order's one currency can't be read from the three that are used" {
+  checks = [("/*", `{"one_of":["EUR","GBP","USD","CHF"]}`)]
+  [pounds, euros] = ["GBP", "EUR"].map(code => json.encode(List.filled(30, "{code}"))) else return
+  var counts = Map<Text, Int>()
+  for seed in 0..300 {
+    made = substitute_for(pounds, checks, seed)
+    expect made.record == substitute_for(euros, checks, seed).record
+    expect made.survivors.size == if texts_of(made).has("GBP") { 30 } else { 0 }
+    for code in texts_of(made) { counts.increment(code) }
+  }
+
+  expect counts.size == 4 and counts.all((_, count) => 1_350 <= count <= 3_150)
+}
+
+test "a square root's sign can't be read from the other one" {
+  checks = [("/0", `{"compare":[{"times":[{"field":""},{"field":""}]},"equal",{"number":4}]}`)]
+  for seed in 0..300 {
+    (plus, minus) = (substitute_for("[2]", checks, seed), substitute_for("[-2]", checks, seed))
+    expect plus.record == minus.record
+    is_plus = value_at(plus, "0").as_int() == 2
+    expect (plus.survivors.size, minus.survivors.size) == if is_plus { (1, 0) } else { (0, 1) }
+  }
+}
+
+const second_is_b: List<(Str, Str)> = [
+  ("/*", `{"one_of":["A","B","C"]}`),
+  ("", `{"unique":"*"}`),
+  ("/1", `{"one_of":["B"]}`),
+]
+
+test "a code can't be read from the one that's left beside a code that can't change" {
+  var firsts = Set<Text>()
+  for seed in 0..300 {
+    shown = texts_of(substitute_for(`["A", "B"]`, second_is_b, seed))
+    expect texts_of(substitute_for(`["C", "B"]`, second_is_b, seed)) == shown
+    expect shown[1] == "B"
+    firsts.add(shown[0])
+  }
+
+  expect firsts.keys().sorted() == ["A", "C"]
+}
+
+test "a code that can't change is listed and stays distinct, at any budget" {
+  set_time_limit(120s)
+  record = each(`["A", "B"]`, `["C", "B"]`)
+  for seed in 0..300 {
+    for budget in 0..=200 {
+      made = substitute_for(record, second_is_b, seed, budget)
+      expect texts_of(made)[0] != "B" and texts_of(made)[1] == "B" and unchanged(made).has("/1")
+    }
+  }
 }

@@ -28,13 +28,6 @@ test "a number keeps its decimal places" {
     and value_at(made, "1").as_int() is not none
 }
 
-test "a new number says nothing of where the original was in its range" {
-  seed = each(0..20)
-  checks = [("/0", `{"at_least":20000}`)]
-  expect substitute_for("[51234]", checks, seed).record
-    == substitute_for("[987654]", checks, seed).record
-}
-
 test "an invoice's products and total hold or fail as they did" {
   total = each("70.47", "70.48")
   record = "[[[3, 19.99, 59.97], [2, 5.25, 10.50], [1, 2.00, 0.00]], {total}]"
@@ -74,45 +67,12 @@ test "a long run of distinct numbers stays in order" {
   expect unchanged(substitute_for(list_of(300, i => "{i + 1}"), checks, each(0..3))).is_empty()
 }
 
-test "numeric references keep their targets" {
-  checks = [("/1/*", `{"refers_to":"/0/*"}`)]
-  made = substitute_for("[[7, 8], [8.0, 9, 7]]", checks, each(0..5))
-  expect made.survivors.is_empty() and value_at(made, "1/2") == value_at(made, "0/0")
-}
-
 test "only the numbers that the rules force are kept" {
   product = `{"compare":[{"times":[{"field":"0"},{"field":"0"}]},"equal",{"number":1522756}]}`
   above = `{"compare":[{"field":"1"},"greater_than",{"field":"0"}]}`
   checks = [("", product), ("", above), ("/0", `{"at_least":0}`)]
   made = substitute_for("[1234, 98765]", checks, each(0..5))
   expect unchanged(made) == ["/0"] and not made.is_budget_spent
-}
-
-test "one of two possible numbers isn't given away by always changing" {
-  check = each(
-    `{"one_of":[1, 50]}`,
-    `{"all_of":[{"at_least":0},{"at_most":1}]}`,
-    `{"all_of":[{"one_of":[1, 2, 3]},{"one_of":[1, 3, 5]}]}`,
-    `{"all_of":[{"one_of":[1, 2, 3]},{"compare":[{"field":""},"not_equal",{"number":2}]}]}`,
-  )
-
-  kept = List.filled_by(100, seed => unchanged(substitute_for("[1]", [("/0", check)], seed)).size)
-  expect 30 < kept.sum() < 70
-}
-
-test "one of two possible numbers isn't given away by what follows from it" {
-  fee = `{"compare":[{"field":"1"},"equal",{"times":[{"field":"0"},{"number":100}]}]}`
-  checks = [("/0", `{"one_of":[1, 2]}`), ("", fee)]
-  record = each("[1, 100]", "[2, 200]")
-  kept = List.filled_by(100, seed => unchanged(substitute_for(record, checks, seed)))
-  expect 30 < kept.count(paths => paths == ["/0", "/1"]) < 70
-}
-
-test "one of two possible numbers isn't given away if it's written as following from another" {
-  plan = `{"compare":[{"field":"0"},"equal",{"times":[{"field":"1"},{"number":0.01}]}]}`
-  checks = [("/0", `{"one_of":[1, 2]}`), ("", plan)]
-  kept = List.filled_by(100, seed => unchanged(substitute_for("[1, 100]", checks, seed)))
-  expect 30 < kept.count(paths => paths == ["/0", "/1"]) < 70
 }
 
 test "each number stays within a tenth of the sum that it's part of" {

@@ -3,7 +3,7 @@
 // often.
 
 import json
-import ./helpers { substitute_for }
+import ./helpers { substitute_for, unchanged }
 import ./samples { list_of }
 
 // The record is a list. Of 1,000 runs, 10 is the aim, and the rest is room for chance.
@@ -97,4 +97,20 @@ test "no text is favored within a form, and no price or date within a gap" {
   )
 
   expect_no_favorite(record, [("", check)], are_near: true)
+}
+
+test "a name, a price and a date are seldom unchanged" {
+  checks = [
+    ("/0", `{"min_length":2}`),
+    ("/1", `{"all_of":[{"at_least":0},{"at_most":1000}]}`),
+    ("/2", `"date"`),
+  ]
+
+  var counts = Map<Text, Int>()
+  for seed in 0..300 {
+    made = substitute_for(`["Ann Lee", 19.99, "2001-02-03"]`, checks, seed)
+    for path in unchanged(made) { counts.increment(path) }
+  }
+
+  expect counts.all((_, count) => count <= 3)
 }
