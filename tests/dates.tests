@@ -81,6 +81,22 @@ test "with no budget, both are kept and listed" {
   expect unchanged(made) == ["/0", "/1"]
 }
 
+test "a date stays one when it's compared with a number, or with what's missing" {
+  check =
+    each(("/0", `{"at_least":5}`), ("", `{"compare":[{"field":"0"},"at_most",{"field":"9"}]}`))
+  for seed in 0..300 {
+    expect is_date(text_at(substitute_for(`["2026-03-01"]`, [check], seed), "0"))
+  }
+}
+
+test "dates that are read but not compared are replaced like any other texts" {
+  checks = [each(("/*", `"present"`), ("", `{"unique":"*"}`))]
+  for seed in 0..300 {
+    expect substitute_for(`["2026-03-01", "2026-03-02"]`, checks, seed).record
+      == substitute_for(`["Ann", "Bo"]`, checks, seed).record
+  }
+}
+
 // Dates that also have to match a pattern.
 
 fn date_matching(source: Str) -> Text {
@@ -109,6 +125,12 @@ test "a date of birth is spread over the century that its pattern allows" {
   dates = substitutes_of("1970-01-01", `19\d\d-\d\d-\d\d`)
   expect Set.of(dates).size >= 250
   expect Set.of(dates.map(date => "{date[..3]}")).size == 10
+}
+
+test "the first of a month becomes the first of any month from 2000 on" {
+  dates = substitutes_of("1984-02-01", ".*-01")
+  expect dates.all(date => is_date(date) and date.ends_with("-01") and date >= "2000")
+  expect Set.of(dates).size >= 290
 }
 
 // Patterns for a year, each with the first year that it allows, and how many it does.

@@ -2,7 +2,8 @@
 
 import json
 import random
-import ./helpers { given_up, substitute_for, text_at, value_at }
+import ./helpers { given_up, substitute_for, text_at, tree, value_at }
+import ./plain { relates }
 
 test "identifiers that no rule compares still match, and meet each other's rules" {
   checks = [("/a", `{"pattern":"C-[0-9]+"}`), ("/b", `{"max_length":5}`), ("/c", `"present"`)]
@@ -21,6 +22,16 @@ test "numeric references keep their targets" {
   checks = [("/1/*", `{"refers_to":"/0/*"}`)]
   made = substitute_for("[[7, 8], [8.0, 9, 7]]", checks, each(0..5))
   expect made.survivors.is_empty() and value_at(made, "1/2") == value_at(made, "0/0")
+}
+
+test "1 and 1.0 match and keep how they're written, but the text 1 matches neither" {
+  for seed in 0..300 {
+    made = substitute_for(`[1, 1.0, "1"]`, [("/*", `"identifier"`)], seed)
+    whole = value_at(made, "0").json()
+    expect whole.to_int() is not none and value_at(made, "1").json() == "{whole}.0"
+    written_out = json.Number.of(text_at(made, "2")).map(number => json.Tree.number(number))
+    expect not relates(written_out, :equal, tree(whole))
+  }
 }
 
 test "identifiers stay distinct when few are left to choose from" {

@@ -1,3 +1,4 @@
+import ../model/pattern { Pattern }
 import ./helpers { given_up, substitute_for, unchanged, value_at }
 import ./samples { list_of }
 
@@ -26,6 +27,13 @@ test "a number keeps its decimal places" {
   made = substitute_for(`[12.50, 3]`, [("/*", `"present"`)], each(0..5))
   expect value_at(made, "0").json().cut('.').1?.size == 2
     and value_at(made, "1").as_int() is not none
+}
+
+test "a number with an exponent keeps its places, and is written without one" {
+  for seed in 0..300 {
+    made = substitute_for("[1.5e3, 1.5e-3]", [("/*", `"present"`)], seed)
+    expect Pattern.parse(`\[\d+,\d+\.\d{4}\]`).matches(made.record.json())
+  }
 }
 
 test "an invoice's products and total hold or fail as they did" {

@@ -1,7 +1,7 @@
 import json
 import random
 import standin { Survivor }
-import ./helpers { rules_of, substitute_for, tree, unchanged, value_at }
+import ./helpers { rules_of, substitute_for, text_at, tree, unchanged, value_at }
 import ./plain { relates }
 
 test "values that no rule reads are replaced by others of their type" {
@@ -9,6 +9,20 @@ test "values that no rule reads are replaced by others of their type" {
   expect made.survivors.is_empty()
   expect value_at(made, "name") is :text(_)
   expect value_at(made, "salary").as_int() is not none and value_at(made, "huge") is :number(_)
+}
+
+test "what no rule reads becomes ten letters, four digits or the toss of a coin" {
+  var true_count = 0
+  for seed in 0..300 {
+    made = substitute_for(`["Ann Lee", -0.125, true]`, [], seed)
+    word = text_at(made, "0")
+    expect word.size == 10 and word.bytes.all(byte => byte is 'a'..='z')
+    expect value_at(made, "1").json().to_int() is some(number) and 1_000 <= number <= 9_999
+    expect value_at(made, "2") is :bool(_)
+    if value_at(made, "2") == :bool(true) { true_count += 1 }
+  }
+
+  expect 120 <= true_count <= 180
 }
 
 test "a null and an empty list or object can't change, and are listed" {

@@ -1,5 +1,5 @@
 import json
-import standin { Verdict }
+import standin { Check, Rule, Verdict }
 import ./helpers { rules_of, tree }
 
 // Checks each item of a JSON list, and returns + for a pass and - for a failure.
@@ -14,6 +14,7 @@ expect marks(`{"min_length":2}`, `["é", "ab", [1, 2], {"a":1}, 100]`) == "-++--
 expect marks(`{"max_length":1}`, `["é", "ab", [1, 2], {"a":1}, 1]`) == "+--+-"
 expect marks(`{"max_places":1}`, `[1, 1.50, 1.25, 1e-2, "1"]`) == "++---"
 expect marks(`{"pattern":"[0-9]+"}`, `["12", "1a", 12]`) == "+--"
+expect marks(`{"pattern":"[[:alpha:]]+"}`, `["abc", "a]", "[]]"]`) == "-++"  // It isn't a class.
 expect marks(`{"one_of":[1, "a", null]}`, `[1.0, "1", "a", null, true, []]`) == "+-++--"
 expect marks(`"date"`, `["2024-02-29", "2023-02-29", "2024-2-9", 20240229]`) == "+---"
 expect marks(`"luhn"`, `["79927398713", "79927398710", "", "0 0", 0]`) == "+----"
@@ -78,3 +79,18 @@ test "a huge number is refused only if a rule reads it" {
   expect standin.verdicts(record, rules_of([("/a", `"present"`)])) fails :number_too_long("/a")
   expect standin.verdicts(record, rules_of([("/b", `"present"`)]))[0].passed
 }
+
+// Returns what's printed for the Problem that a rule runs into.
+fn problem_with(record: Str, at: Str, check: Check) -> Text {
+  _ = standin.verdicts(tree(record), [Rule { name: "r", at, check }]) catch problem {
+    return "{problem}"
+  }
+
+  "no problem"
+}
+
+expect problem_with("[]", "", :pattern("("))
+  == `the rule "r" is invalid: in the pattern "(", a ( has no )`
+
+expect problem_with(`{"a": 1e1000}`, "/a", :present)
+  == `the number at "/a" has over 1000 digits on one side of its point`
