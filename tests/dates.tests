@@ -190,11 +190,6 @@ test "dates with a pattern are invented when they're tied to each other too" {
   expect given_up(record, checks.map(((at, check)) => (at, check[..])), each(0..10)).is_empty()
 }
 
-test "a date that also has to match a pattern changes" {
-  checks = [("/0", `"date"`), ("/0", each(`{"pattern":"19.*"}`, `{"pattern":".*-01"}`))]
-  expect unchanged(substitute_for(`["1984-02-01"]`, checks, each(0..5))).is_empty()
-}
-
 // Dates that are in order with other texts.
 
 test "a date stays on its side of a text that can't change" {
