@@ -4,6 +4,7 @@ pub module
 
 import json
 import random { Rng }
+import ./model/dates { day_of, holds_timestamp }
 import ./model/gap
 import ./model/record { Record, Value }
 import ./promises/matching
@@ -12,7 +13,6 @@ import ./promises/unread
 import ./rules/identifiers { must_be_identifier }
 import ./rules/judge { Findings }
 import ./rules/language
-import ./rules/quality { day_of, holds_timestamp }
 import ./rules/reading
 import ./rules/rulebook { Rulebook }
 import ./search/budget { Budget }

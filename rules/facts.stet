@@ -1,12 +1,13 @@
 // What has to stay true of a record's values for its verdicts to stay the same, given that its
 // shape and its identifiers' matches do. A fact names nodes, and holds none of their values.
 
+import ../model/dates { day_of }
 import ../model/exact { Exact }
 import ../model/gap { GapSize }
 import ../model/record { Record }
 import ../model/selector { Place }
 import ./language { Relation }
-import ./quality { Quality, day_of }
+import ./quality { Quality }
 
 // `number` and `day` hold a node, and `step` holds a position in a list of Steps.
 pub type Operand = constant(Exact) | number(Size) | day(Size) | step(Size)

@@ -2,9 +2,10 @@
 // noted. It leaves out a text that's a date or is on any list, if no rule matches it against
 // others.
 
+import ../model/dates { day_of }
 import ../model/record { Record, Value }
 import ../model/selector { Place, Selector }
-import ./quality { Catalog, day_of }
+import ./quality { Catalog }
 import ./reading { is_at, reaches, rules_read }
 import ./rulebook { ParsedRule, Rulebook, Test }
 

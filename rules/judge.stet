@@ -1,5 +1,6 @@
 // Applies rules to a record, and notes the facts that each verdict rests on.
 
+import ../model/dates { day_of }
 import ../model/exact { Exact }
 import ../model/record { Record, Value }
 import ../model/selector { Place, Selector, SingleSelector }
@@ -9,7 +10,7 @@ import ./identifiers {
 }
 import ./language { Kind, NearMiss, Problem, Relation, Verdict }
 import ./misses { Misses }
-import ./quality { Quality, day_of }
+import ./quality { Quality }
 import ./reading { is_at, reaches, reaches_from, reads, rules_read, term_reads }
 import ./rulebook { Formula, Rulebook, Test }
 

@@ -1,6 +1,7 @@
 // What a near rule keeps of the checks that missed. Its entries are read from the same facts that
 // the search is given, so the search can't know more of a miss than the list says.
 
+import ../model/dates { day_of }
 import ../model/exact { Exact }
 import ../model/form { form_of }
 import ../model/gap { size_between }
@@ -8,7 +9,6 @@ import ../model/record { Record, Value }
 import ../model/selector { Place }
 import ./facts { Amount, Fact, Reason, constant, day_at, gather, number_at }
 import ./language { NearMiss }
-import ./quality { day_of }
 import ./rulebook { Formula }
 
 // One rule's misses, in the order of its verdicts. A rule that isn't near has none.

@@ -1,10 +1,9 @@
 // What a rule can ask of one value by itself.
 
-import time { Date }
+import ../model/dates { day_of, holds_timestamp }
 import ../model/form { form_of }
 import ../model/pattern { Pattern }
 import ../model/record { Value }
-import ../model/timestamp { is_timestamp }
 
 // `matches` and `listed` hold a position in a Catalog.
 pub type Quality =
@@ -38,14 +37,6 @@ pub fn Catalog.has_quality(self, value: Value, quality: Quality) -> Bool {
     :timestamp => holds_timestamp(value)
   }
 }
-
-// Returns the days since 1970, if the value is a date that's written YYYY-MM-DD.
-pub fn day_of(value: Value) -> Int? {
-  :text(text) = value else return none
-  (try Date.parse(text)).day_number()
-}
-
-pub fn holds_timestamp(value: Value) -> Bool { value is :text(text) and is_timestamp(text) }
 
 fn has_luhn_digit(text: Str) -> Bool {
   var total = 0

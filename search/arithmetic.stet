@@ -2,13 +2,12 @@
 // place, and a date's counts days.
 
 import big { Integer }
-import time { Date }
+import ../model/dates { date_text, day_count, day_of, first_day }
 import ../model/exact { Exact, power_of_ten }
 import ../model/gap { GapSize, ends_of }
 import ../model/record { Value }
 import ../rules/facts { Operand }
 import ../rules/language { Relation }
-import ../rules/quality { day_of }
 import ./choices { Choices }
 import ./network { Bounds, Cell, Network }
 import ./ordering { Room }
@@ -44,9 +43,6 @@ type Builder {
   by_step: Map<Size, Scaled> = Map(),
   gaps: Map<Operand, (Operand, GapSize)> = Map(),  // By each side, if the network is roomy.
 }
-
-const first_day = -719_528       // 0000-01-01
-pub const day_count = 3_652_425  // Through 9999-12-31.
 
 // A wider gap has so many values in it that identifiers don't meet there.
 const max_clearance_digits = 9
@@ -289,5 +285,3 @@ pub fn value_from(unknown: Unknown, units: Integer) -> Value {
   if unknown.kind is :number { return :number(Exact(units, unknown.places)) }
   :text(date_text(units.to_int() else panic("a day is within its bounds")))
 }
-
-fn date_text(day: Int) -> Text { Date.from_day_number(day).text() }

@@ -1,9 +1,8 @@
 // The days whose dates match some patterns and don't match others. There may be millions, so they
 // aren't listed. Dates whose starts leave every pattern in the same position share a node.
 
-import time { Date }
+import ../model/dates { date_pattern, date_text, day_of }
 import ../model/pattern { Pattern, Position, advance_all, are_met }
-import ../model/timestamp { date_pattern }
 import ./budget { Budget }
 import ./work { is_paid }
 
@@ -58,7 +57,7 @@ pub fn Calendar.count(self) -> Int { @nodes[0].count }
 // Counts the days before `day`, which is in the years 0000 to 9999. Returns whether it's one too.
 pub fn Calendar.locate(self, day: Int) -> (Int, Bool) {
   var node = 0, before = 0
-  for char in Date.from_day_number(day).text().bytes {
+  for char in date_text(day).bytes {
     branches = @nodes[node].branches
     before += branches.sum(branch => if branch.char < char {
       @nodes[branch.target].count
@@ -89,5 +88,5 @@ pub fn Calendar.day(self, rank: Int) -> Int {
     }
   }
 
-  (Date.parse(text) else panic("only dates are counted")).day_number()
+  day_of(:text(text)) else panic("only dates are counted")
 }

@@ -1,3 +1,5 @@
+import time { Date }
+
 fn calendar_of(patterns: [(Str, Bool)]) -> Calendar {
   var budget = Budget(1_000_000)
   Calendar(patterns.map(((source, holds)) => (Pattern.parse(source), holds)), edit budget)

@@ -1,7 +1,8 @@
 // The values that a list or some patterns leave a number or a date, as its cell counts them.
 
 import big { Integer }
-import ./arithmetic { day_count, units_of }
+import ../model/dates { day_count }
+import ./arithmetic { units_of }
 import ./budget { Budget }
 import ./calendar { Calendar }
 import ./network { Bounds, is_less }

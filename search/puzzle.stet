@@ -2,11 +2,12 @@
 // holds none of the record's values.
 
 import graph { Graph }
+import ../model/dates { holds_timestamp }
 import ../model/record { Record, Value }
 import ../rules/facts { Fact, Operand, Step }
 import ../rules/judge { Findings, kind_of }
 import ../rules/language { Kind }
-import ../rules/quality { Catalog, Quality, holds_timestamp }
+import ../rules/quality { Catalog, Quality }
 
 pub data Need { quality: Quality, holds: Bool }
 

@@ -1,9 +1,9 @@
 // Invents texts and flags.
 
 import random { Rng }
+import ../model/dates { date_pattern, timestamp_pattern }
 import ../model/pattern { Pattern }
 import ../model/record { Value }
-import ../model/timestamp { date_pattern, timestamp_pattern }
 import ../rules/quality { Catalog }
 import ./budget { Budget, Spent }
 import ./puzzle { Group, Need, Puzzle, Unknown, required_form }

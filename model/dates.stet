@@ -1,12 +1,29 @@
-// A timestamp is a whole text such as 2026-12-01T22:15:00Z, with a real date and time, in the years
-// 0001 to 9999.
+// Dates and timestamps, as a record writes them.
+//
+// A date is a whole text such as 2026-12-01, on a real day in the years 0000 to 9999. A timestamp
+// is one such as 2026-12-01T22:15:00Z, with a real date and time, in the years 0001 to 9999.
 
 import time { Date }
 import ./pattern { Pattern }
+import ./record { Value }
+
+// A day is a count of days since 1970.
+pub const first_day = -719_528   // 0000-01-01
+pub const day_count = 3_652_425  // Through 9999-12-31.
+
+// Returns none if the value isn't a date.
+pub fn day_of(value: Value) -> Int? {
+  :text(text) = value else return none
+  (try Date.parse(text)).day_number()
+}
+
+pub fn date_text(day: Int) -> Text { Date.from_day_number(day).text() }
+
+pub fn holds_timestamp(value: Value) -> Bool { value is :text(text) and is_timestamp(text) }
 
 const timestamp_length = 20
 
-pub fn is_timestamp(text: Str) -> Bool {
+fn is_timestamp(text: Str) -> Bool {
   bytes = text.bytes
   if bytes.size != timestamp_length { return false }
   if [bytes[10], bytes[13], bytes[16], bytes[19]] != ['T', ':', ':', 'Z'] { return false }
