@@ -4,10 +4,11 @@ pub module
 
 import json
 import random { Rng }
-import ./model/dates { day_of, holds_timestamp }
+import ./model/dates { day_of, holds_date, holds_timestamp }
 import ./model/gap
 import ./model/record { Record, Value }
 import ./promises/matching
+import ./promises/staying { stays }
 import ./promises/survival { Sighting }
 import ./promises/unread
 import ./rules/identifiers { must_be_identifier }
@@ -184,8 +185,13 @@ pub fn substitute(
   if again.verdicts != findings.verdicts { panic("a verdict changed") }
   if again.near_misses(shared) != near_misses { panic("a near miss changed") }
   if not keeps_identifiers(original, shared, findings) { panic("an identifier's matches changed") }
-  if not keeps_timestamps(original, shared, is_read) { panic("a timestamp is no longer one") }
-  if not keeps_dates(original, shared, findings) { panic("a compared date is no longer one") }
+  if not stays(holds_timestamp, is_read, original.values, shared.values) {
+    panic("a timestamp is no longer one")
+  }
+
+  if not stays(holds_date, findings.compared_mask(), original.values, shared.values) {
+    panic("a compared date is no longer one")
+  }
 
   sightings = survival.find_sightings(original, shared)
   Substitute {
@@ -241,40 +247,6 @@ fn keeps_identifiers(original: Record, shared: Record, findings: Findings) -> Bo
 spec fn keeps_match(original: Record, shared: Record, a: Int, b: Int) -> Bool {
   (original.values.get(a) == original.values.get(b))
     == (shared.values.get(a) == shared.values.get(b))
-}
-
-fn keeps_timestamps(original: Record, shared: Record, is_read: [Bool]) -> Bool {
-  require original.values.size == is_read.size, shared.values.size == is_read.size
-  claim result == every node in 0..original.values.size {
-    if is_read[node] and holds_timestamp(original.values[node]) {
-      holds_timestamp(shared.values[node])
-    }
-  }
-
-  for node, value in original.values {
-    if is_read[node] and holds_timestamp(value) and not holds_timestamp(shared.values[node]) {
-      return false
-    }
-  }
-
-  true
-}
-
-fn keeps_dates(original: Record, shared: Record, findings: Findings) -> Bool {
-  require original.values.size == shared.values.size
-  claim result == every node in 0..original.values.size {
-    if findings.is_compared_date(node, original.values[node]) {
-      day_of(shared.values[node]) is not none
-    }
-  }
-
-  for node, value in original.values {
-    if findings.is_compared_date(node, value) and day_of(shared.values[node]) is none {
-      return false
-    }
-  }
-
-  true
 }
 
 fn describe(sighting: Sighting, original: Record, findings: Findings, rules: [Rule]) -> Survivor {

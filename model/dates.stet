@@ -19,6 +19,8 @@ pub fn day_of(value: Value) -> Int? {
 
 pub fn date_text(day: Int) -> Text { Date.from_day_number(day).text() }
 
+pub fn holds_date(value: Value) -> Bool { day_of(value) is not none }
+
 pub fn holds_timestamp(value: Value) -> Bool { value is :text(text) and is_timestamp(text) }
 
 const timestamp_length = 20

@@ -41,6 +41,11 @@ pub fn Findings.is_compared_date(self, node: Size, value: Value) -> Bool {
 // Returns whether each node is read.
 pub fn Findings.read_mask(self) -> List<Bool> { @readers.map(readers => not readers.is_empty()) }
 
+// Returns whether each node is compared.
+pub fn Findings.compared_mask(self) -> List<Bool> {
+  List.filled_by(@readers.size, node => @compared.has(node))
+}
+
 // `record` is the one that was examined.
 pub fn Findings.near_misses(self, record: Record) -> List<NearMiss> {
   @misses.flat_map(misses => misses.entries(record))

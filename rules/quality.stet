@@ -1,6 +1,6 @@
 // What a rule can ask of one value by itself.
 
-import ../model/dates { day_of, holds_timestamp }
+import ../model/dates { holds_date, holds_timestamp }
 import ../model/form { form_of }
 import ../model/pattern { Pattern }
 import ../model/record { Value }
@@ -29,7 +29,7 @@ pub fn Catalog.has_quality(self, value: Value, quality: Quality) -> Bool {
     :max_places(places) => value is :number(number) and number.places <= places
     :matches(index) => value is :text(text) and @patterns[index].matches(text)
     :listed(index) => @lists[index].has(value)
-    :date => day_of(value) is not none
+    :date => holds_date(value)
     :luhn => value is :text(text) and has_luhn_digit(text)
     :before(limit) => value is :text(text) and text < limit
     :after(limit) => value is :text(text) and text > limit
