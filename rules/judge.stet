@@ -1,6 +1,6 @@
 // Applies rules to a record, and notes the facts that each verdict rests on.
 
-import ../model/dates { day_of }
+import ../model/dates { day_of, holds_date, holds_timestamp }
 import ../model/exact { Exact }
 import ../model/record { Record, Value }
 import ../model/selector { Place, Selector, SingleSelector }
@@ -34,8 +34,18 @@ pub fn Findings.is_identifier(self, node: Size, value: Value) -> Bool {
   @matched.has(node) or (is_read_text and not @categories.has(node))
 }
 
-pub fn Findings.is_compared_date(self, node: Size, value: Value) -> Bool {
-  @compared.has(node) and day_of(value) is not none
+// A timestamp that's read stays a timestamp, and a date that's compared stays a date. No verdict
+// need rest on that, but a validator that parses them would refuse other texts. `record` is the one
+// that was examined.
+pub fn Findings.staying_facts(self, record: Record) -> List<Fact> {
+  var facts = List<Fact>()
+  for node, value in record.values {
+    if @readers[node].is_empty() { continue }
+    if holds_timestamp(value) { facts.push(:quality(node, :timestamp, true)) }
+    if @compared.has(node) and holds_date(value) { facts.push(:quality(node, :date, true)) }
+  }
+
+  facts
 }
 
 // Returns whether each node is read.
@@ -54,6 +64,10 @@ pub fn Findings.near_misses(self, record: Record) -> List<NearMiss> {
 pub spec fn Findings.counts_as_identifier(self, node: Size, value: Value) -> Bool {
   if @matched.has(node) { return true }
   value is :text(_) and @is_read(node) and not @categories.has(node)
+}
+
+pub spec fn Findings.is_compared_date(self, node: Size, value: Value) -> Bool {
+  @compared.has(node) and day_of(value) is not none
 }
 
 spec fn has_true_categories(findings: Findings, record: Record, book: Rulebook) -> Bool {
@@ -199,10 +213,6 @@ fn Judge.passes(edit self, test: Test, here: Place) -> Bool fails Problem {
     }
   }
 
-  if test is :compare(left, _, right) {
-    @findings.compared.extend([left, right].filter_map(side => field_at(@record, side, here)))
-  }
-
   mark = @misses.mark()
   passed = match test {
     :present => @visit(here) is some(node) and @record.values[node] is not :null
@@ -210,13 +220,13 @@ fn Judge.passes(edit self, test: Test, here: Place) -> Bool fails Problem {
     :has(quality) => @visit(here) is some(node) and @has(node, quality)
     :text_limit(relation, limit) => @visit(here) is some(node) and @is_within(node, relation, limit)
     :compare(:field(left), relation, :field(right)) => {
-      (first, second) = (@visit_single(left, here), @visit_single(right, here))
+      (first, second) = (@visit_compared(left, here), @visit_compared(right, here))
       holds = first is some(a) and second is some(b) and @relates(a, relation, b)
       if not holds { @misses.note_pair(@record, first, second, here) }
       holds
     }
     :compare(left, relation, right) => {
-      (first, second) = (@amount(left, here), @amount(right, here))
+      (first, second) = (@side(left, here), @side(right, here))
       if first is some(a) and second is some(b) {
         holds = @compares(a, relation, b)
         if not holds { @misses.note_gap(a, b, here) }
@@ -413,6 +423,13 @@ fn Judge.visit_single(edit self, selector: SingleSelector, here: Place) -> Size?
   @visit(selector.select(@record, here)[0])
 }
 
+// Visits a field that's one side of a compare.
+fn Judge.visit_compared(edit self, selector: SingleSelector, here: Place) -> Size? {
+  node = try @visit_single(selector, here)
+  @findings.compared.add(node)
+  node
+}
+
 // Returns the nodes that are present, which leaves out what's missing or null.
 fn Judge.visit_all(edit self, selector: Selector, here: Place) -> List<Size> {
   claim if succeeds { @follows(old self) }
@@ -447,7 +464,6 @@ fn Judge.visit_all(edit self, selector: Selector, here: Place) -> List<Size> {
   nodes
 }
 
-// allow(may-not-terminate): It only calls itself for :date, which doesn't call it again.
 fn Judge.has(edit self, node: Size, quality: Quality) -> Bool {
   claim @follows(old self) and identical(@findings.readers, old @findings.readers)
 
@@ -463,12 +479,6 @@ fn Judge.has(edit self, node: Size, quality: Quality) -> Bool {
   holds = @book.catalog.has_quality(@record.values[node], quality)
   if holds and quality is :date | :listed(_) { @findings.categories.add(node) }
   @reasons.push(:fact(:quality(node, quality, holds)))
-
-  // A date that's compared with a limit stays a date, even if no rule says that it has to be one.
-  if quality is :before(_) | :after(_) and day_of(@record.values[node]) is not none {
-    _ = @has(node, :date)
-  }
-
   holds
 }
 
@@ -477,6 +487,9 @@ fn Judge.is_within(edit self, node: Size, relation: Relation, limit: Str) -> Boo
 
   holds =
     @has(node, if relation is :less_than | :at_least { :before(limit) } else { :after(limit) })
+
+  // A verdict that rests on a date's limit also rests on its being a date, so it stays one.
+  if holds_date(@record.values[node]) { _ = @has(node, :date) }
   passed = @record.values[node] is :text(_) and holds == (relation is :less_than | :greater_than)
   if not passed { @misses.note_limit(@record, node, limit) }
   passed
@@ -493,7 +506,7 @@ fn Judge.relates(edit self, left: Size, relation: Relation, right: Size) -> Bool
     return @compares(a, relation, b)
   }
 
-  if [left, right].all(node => day_of(@record.values[node]) is not none) {
+  if [left, right].all(node => holds_date(@record.values[node])) {
     (first, second) = (@day_at(left), @day_at(right))
     return first is some(a) and second is some(b) and @compares(a, relation, b)
   }
@@ -531,6 +544,13 @@ fn Judge.refers_to(edit self, selector: Selector, here: Place) -> Bool {
   node = @visit(here) else return false
   @findings.matched.add(node)
   @is_comparable(node) and @targets[key].has(@record.values[node])
+}
+
+// Returns what one side of a compare comes to.
+fn Judge.side(edit self, formula: Formula, here: Place) -> Amount? fails Problem {
+  :field(selector) = formula else return @amount(formula, here)
+  node = try @visit_compared(selector, here)
+  number_at(@record, node)
 }
 
 // Returns none if the formula needs a number or a date where there isn't one.
@@ -592,11 +612,6 @@ fn Judge.combine(edit self, left: Amount, operator: Operator, right: Amount) -> 
   if left.operand is :constant(_) and right.operand is :constant(_) { return constant(value) }
   @findings.steps.push(Step { left: left.operand, operator, right: right.operand })
   Amount { value, operand: :step(@findings.steps.size - 1) }
-}
-
-fn field_at(record: Record, formula: Formula, here: Place) -> Size? {
-  :field(selector) = formula else return none
-  selector.select(record, here)[0].found()
 }
 
 pub table kind_of(value: Value) -> Kind {

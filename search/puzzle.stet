@@ -2,7 +2,6 @@
 // holds none of the record's values.
 
 import graph { Graph }
-import ../model/dates { holds_timestamp }
 import ../model/record { Record, Value }
 import ../rules/facts { Fact, Operand, Step }
 import ../rules/judge { Findings, kind_of }
@@ -41,10 +40,8 @@ pub fn Puzzle.new(record: Record, findings: Findings, catalog: Catalog) -> Puzzl
   }
 
   puzzle.add_unknowns(record, findings)
-  for fact in findings.facts {
-    if fact is :quality(node, quality, holds) { puzzle.add_need(node, Need { quality, holds }) }
-  }
-
+  puzzle.add_needs(findings.staying_facts(record))
+  puzzle.add_needs(findings.facts)
   puzzle.add_groups(findings.facts, operands)
   puzzle
 }
@@ -99,19 +96,16 @@ fn Puzzle.add_unknowns(edit self, record: Record, findings: Findings) {
     @unknowns[index].nodes.push(node)
     @unknowns[index].places = min(@unknowns[index].places, places)
     @unknown_at[node] = index
-
-    // No rule asks for these, but a validator that parses times or dates would refuse other texts.
-    if holds_timestamp(value) { @add_need(node, Need { quality: :timestamp, holds: true }) }
-    if findings.is_compared_date(node, value) {
-      @add_need(node, Need { quality: :date, holds: true })
-    }
   }
 }
 
-fn Puzzle.add_need(edit self, node: Size, need: Need) {
-  edit unknown = @unknowns[@unknown_at.get(node) else return]
-  _ = unknown.needs.push_unique(need)
-  if need.holds and need.quality is :max_places(most) { unknown.places = min(unknown.places, most) }
+fn Puzzle.add_needs(edit self, facts: [Fact]) {
+  for fact in facts {
+    :quality(node, quality, holds) = fact else continue
+    edit unknown = @unknowns[@unknown_at.get(node) else continue]
+    _ = unknown.needs.push_unique(Need { quality, holds })
+    if holds and quality is :max_places(most) { unknown.places = min(unknown.places, most) }
+  }
 }
 
 // The graph has a vertex for each unknown, and then one for each step.
