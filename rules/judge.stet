@@ -614,7 +614,7 @@ fn Judge.combine(edit self, left: Amount, operator: Operator, right: Amount) -> 
   Amount { value, operand: :step(@findings.steps.size - 1) }
 }
 
-pub table kind_of(value: Value) -> Kind {
+table kind_of(value: Value) -> Kind {
   :null                         => :null
   :flag(_)                      => :bool
   :number(_) or :huge_number(_) => :number

@@ -100,7 +100,7 @@ fn Builder.add_unknown(
   unknown = @puzzle.unknowns[index]
   var bounds = if pinned is some(kept) {
     Bounds.only(units_of(unknown, kept) else panic("an original fits its own places"))
-  } else if unknown.kind is :number {
+  } else if unknown.domain is :number {
     high = power_of_ten(digits + unknown.places).sub_int(1)
     Bounds { low: high.neg(), high }
   } else {
@@ -275,13 +275,13 @@ fn Builder.set_role(edit self, cell: Cell, role: Role) {
 
 // Returns what an unknown's cell holds for this value, or none if it can't have it.
 pub fn units_of(unknown: Unknown, value: Value) -> Integer? {
-  if unknown.kind is :text { return Integer.from_int(try day_of(value)) }
+  if unknown.domain is :date { return Integer.from_int(try day_of(value)) }
   :number(number) = value else return none
   if number.places <= unknown.places { number.units_at(unknown.places) } else { none }
 }
 
 // The reverse of `units_of`.
 pub fn value_from(unknown: Unknown, units: Integer) -> Value {
-  if unknown.kind is :number { return :number(Exact(units, unknown.places)) }
+  if unknown.domain is :number { return :number(Exact(units, unknown.places)) }
   :text(date_text(units.to_int() else panic("a day is within its bounds")))
 }

@@ -59,7 +59,7 @@ pub fn KnownChoices.of(
   claim is_paid(old budget, budget)
   claim budget.left <= old budget.left
 
-  is_date = unknown.kind is :text
+  is_date = unknown.domain is :date
   patterns = unknown.needs.filter(need => is_date and need.quality is :matches(_))
   key = Reading { list: required_list(unknown.needs), patterns, is_date, places: unknown.places }
   if key.list is none and patterns.is_empty() { return none }

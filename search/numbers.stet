@@ -246,7 +246,7 @@ fn draw(
     return choices.value.at(rank.to_int() else panic("a rank is within its bounds"))
   }
 
-  if unknown.kind is :text { return draw_near(year_2000, bounds, reach, draws, edit rng) }
+  if unknown.domain is :date { return draw_near(year_2000, bounds, reach, draws, edit rng) }
 
   // Where few values fit, as when a product has to be zero, one is often the nearest to zero.
   if draws == modest_draws {
@@ -287,7 +287,7 @@ fn draw_share(bounds: Bounds, edit rng: Rng) -> Integer {
 fn reach_of(unknown: Unknown, variable: Variable, spread: Int) -> Integer {
   stretch = if variable.choices is some(choices) and choices.value is :days(_) {
     200  // Enough for all of a century.
-  } else if unknown.kind is :text {
+  } else if unknown.domain is :date {
     40
   } else if unknown.is_identifier {
     400

@@ -4,16 +4,18 @@
 import graph { Graph }
 import ../model/record { Record, Value }
 import ../rules/facts { Fact, Operand, Step }
-import ../rules/judge { Findings, kind_of }
-import ../rules/language { Kind }
+import ../rules/judge { Findings }
 import ../rules/quality { Catalog, Quality }
 
 pub data Need { quality: Quality, holds: Bool }
 
+// What an unknown is drawn from. A text that has to be a date is drawn from the dates.
+pub type Domain = flag | number | date | text
+
 // A value to invent. Identifiers that match are one unknown, with several nodes.
 pub data Unknown {
   nodes: List<Size> = [],
-  kind: Kind,
+  domain: Domain,
   places: Size,  // The most decimal places that a number may be given.
   is_identifier: Bool,
   needs: List<Need> = [],
@@ -83,15 +85,13 @@ fn longest_constant(operands: [Operand], facts: [Fact], catalog: Catalog) -> Siz
 fn Puzzle.add_unknowns(edit self, record: Record, findings: Findings) {
   var by_identifier = Map<Value, Size>()
   for node, value in record.values {
-    if findings.readers[node].is_empty() or value is :null | :list | :object { continue }
-
+    if findings.readers[node].is_empty() { continue }
+    domain = domain_of(value) else continue
     is_identifier = findings.is_identifier(node, value)
     next = @unknowns.size
     index = if is_identifier { by_identifier.get_or_insert(value, next) } else { next }
     places = record.places[node]
-    if index == next {
-      @unknowns.push(Unknown { kind: kind_of(value), places, is_identifier })
-    }
+    if index == next { @unknowns.push(Unknown { domain, places, is_identifier }) }
 
     @unknowns[index].nodes.push(node)
     @unknowns[index].places = min(@unknowns[index].places, places)
@@ -99,11 +99,20 @@ fn Puzzle.add_unknowns(edit self, record: Record, findings: Findings) {
   }
 }
 
+// Returns none for a value that can't change. A date counts as a text until a need says otherwise.
+table domain_of(value: Value) -> Domain? {
+  :flag(_)                      => :flag
+  :number(_) or :huge_number(_) => :number
+  :text(_)                      => :text
+  :null or :list or :object     => none
+}
+
 fn Puzzle.add_needs(edit self, facts: [Fact]) {
   for fact in facts {
     :quality(node, quality, holds) = fact else continue
     edit unknown = @unknowns[@unknown_at.get(node) else continue]
     _ = unknown.needs.push_unique(Need { quality, holds })
+    if holds and quality is :date { unknown.domain = :date }
     if holds and quality is :max_places(most) { unknown.places = min(unknown.places, most) }
   }
 }
@@ -181,9 +190,7 @@ pub fn required_form(needs: [Need]) -> Str? {
 }
 
 // Numbers and dates are found by arithmetic, and the other unknowns by drawing.
-pub fn Unknown.is_numeric(self) -> Bool {
-  @kind is :number or @needs.has(Need { quality: :date, holds: true })
-}
+pub fn Unknown.is_numeric(self) -> Bool { @domain is :number | :date }
 
 pub fn Group.has_ordered_texts(self) -> Bool { @links.any(link => link is :precedes(_, _)) }
 

@@ -149,7 +149,7 @@ fn Sources.source_of(
 ) -> edit Source fails Spent {
   form = required_form(unknown.needs)
   demand = Demand {
-    is_flag: unknown.kind is :bool,
+    is_flag: unknown.domain is :flag,
     is_identifier: unknown.is_identifier,
     is_ordered,
     has_form: form is not none,
