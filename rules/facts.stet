@@ -9,8 +9,8 @@ import ../model/selector { Place }
 import ./language { Relation }
 import ./quality { Quality }
 
-// `number` and `day` hold a node, and `step` holds a position in a list of Steps.
-pub type Operand = constant(Exact) | number(Size) | day(Size) | step(Size)
+// `number` and `day` hold a node, and `result` holds a position in a list of Operations.
+pub type Operand = constant(Exact) | number(Size) | day(Size) | result(Size)
 
 // What a formula comes to in this record, and how to work it out for another.
 pub data Amount { value: Exact, operand: Operand }
@@ -28,8 +28,8 @@ pub fn day_at(record: Record, node: Size) -> Amount? {
 
 pub type Operator = add | multiply
 
-// One step of arithmetic, which only uses earlier steps.
-pub data Step { left: Operand, operator: Operator, right: Operand }
+// An addition or a multiplication, which only uses the results of earlier ones.
+pub data Operation { left: Operand, operator: Operator, right: Operand }
 
 pub type Fact =
   | quality(node: Size, quality: Quality, holds: Bool)

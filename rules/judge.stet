@@ -4,7 +4,7 @@ import ../model/dates { day_of, holds_date, holds_timestamp }
 import ../model/exact { Exact }
 import ../model/record { Record, Value }
 import ../model/selector { Place, Selector, SingleSelector }
-import ./facts { Amount, Fact, Operator, Reason, Step, constant, day_at, gather, number_at }
+import ./facts { Amount, Fact, Operation, Operator, Reason, constant, day_at, gather, number_at }
 import ./identifiers {
   is_present, matches, may_be_category, must_be_identifier, reaches_present, rules_match,
 }
@@ -21,7 +21,7 @@ pub data Findings {
   categories: Set<Size> = Set(),  // The nodes that a rule found to be a date or a listed choice.
   compared: Set<Size> = Set(),    // The fields of a compare, and what an ascending reads.
   facts: List<Fact> = [],
-  steps: List<Step> = [],
+  operations: List<Operation> = [],
   misses: List<Misses> = [],  // By rule.
 }
 
@@ -610,8 +610,8 @@ fn Judge.combine(edit self, left: Amount, operator: Operator, right: Amount) -> 
   }
 
   if left.operand is :constant(_) and right.operand is :constant(_) { return constant(value) }
-  @findings.steps.push(Step { left: left.operand, operator, right: right.operand })
-  Amount { value, operand: :step(@findings.steps.size - 1) }
+  @findings.operations.push(Operation { left: left.operand, operator, right: right.operand })
+  Amount { value, operand: :result(@findings.operations.size - 1) }
 }
 
 table kind_of(value: Value) -> Kind {

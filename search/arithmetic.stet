@@ -40,7 +40,7 @@ type Builder {
   puzzle: read Puzzle,
   built: Arithmetic,
   by_unknown: Map<Size, Scaled> = Map(),
-  by_step: Map<Size, Scaled> = Map(),
+  by_operation: Map<Size, Scaled> = Map(),
   gaps: Map<Operand, (Operand, GapSize)> = Map(),  // By each side, if the network is roomy.
 }
 
@@ -181,8 +181,8 @@ fn Builder.add_comparison(edit self, left: Operand, relation: Relation, right: O
     :equal => {
       @built.network.constrain(:at_most(a, b, 0))
       @built.network.constrain(:at_most(b, a, 0))
-      if right is :step(_) { @set_role(first.cell, :derived) }
-      if left is :step(_) { @set_role(second.cell, :derived) }
+      if right is :result(_) { @set_role(first.cell, :derived) }
+      if left is :result(_) { @set_role(second.cell, :derived) }
     }
   }
 }
@@ -195,8 +195,8 @@ fn Builder.add_gap(edit self, left: Operand, right: Operand, size: GapSize) {
   (a, b) = (@rescale(first, places), @rescale(second, places))
   (low, high) = ends_of(size, places)
   @built.network.constrain(:apart(a, b, Frozen.of(Bounds { low, high })))
-  if right is :step(_) { @set_role(first.cell, :derived) }
-  if left is :step(_) { @set_role(second.cell, :derived) }
+  if right is :result(_) { @set_role(first.cell, :derived) }
+  if left is :result(_) { @set_role(second.cell, :derived) }
 }
 
 // Returns how far apart to keep two operands that the rules allow to be equal.
@@ -223,8 +223,8 @@ fn Builder.are_distinct_identifiers(self, left: Operand, right: Operand) -> Bool
   first != second and [first, second].all(index => @puzzle.unknowns[index].is_identifier)
 }
 
-// `depth` counts the steps between this operand and its comparison.
-// allow(may-not-terminate): A step only uses earlier ones, and a sum of n is log n deep.
+// `depth` counts the operations between this operand and its comparison.
+// allow(may-not-terminate): An operation only uses earlier ones, and a sum of n is log n deep.
 fn Builder.add_operand(edit self, operand: Operand, depth: Size) -> Scaled {
   match operand {
     :constant(number) => {
@@ -235,25 +235,25 @@ fn Builder.add_operand(edit self, operand: Operand, depth: Size) -> Scaled {
       if depth > 2 { @set_role(scaled.cell, :term) }
       scaled
     }
-    :step(index) => {
-      if not @by_step.has(index) { @by_step[index] = @add_step(index, depth + 1) }
-      @by_step[index]
+    :result(index) => {
+      if not @by_operation.has(index) { @by_operation[index] = @add_operation(index, depth + 1) }
+      @by_operation[index]
     }
   }
 }
 
-fn Builder.add_step(edit self, index: Size, depth: Size) -> Scaled {
-  step = @puzzle.steps[index]
-  (left, right) = (@add_operand(step.left, depth), @add_operand(step.right, depth))
-  match step.operator {
+fn Builder.add_operation(edit self, index: Size, depth: Size) -> Scaled {
+  operation = @puzzle.operations[index]
+  (left, right) = (@add_operand(operation.left, depth), @add_operand(operation.right, depth))
+  match operation.operator {
     :add => {
       places = max(left.places, right.places)
       (a, b) = (@rescale(left, places), @rescale(right, places))
       Scaled { cell: @built.network.add_sum(a, b), places }
     }
     :multiply => {
-      if step.right is not :constant(_) { @set_role(left.cell, :factor) }
-      if step.left is not :constant(_) { @set_role(right.cell, :factor) }
+      if operation.right is not :constant(_) { @set_role(left.cell, :factor) }
+      if operation.left is not :constant(_) { @set_role(right.cell, :factor) }
       cell = @built.network.add_product(left.cell, right.cell)
       Scaled { cell, places: left.places + right.places }
     }

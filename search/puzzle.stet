@@ -3,7 +3,7 @@
 
 import graph { Graph }
 import ../model/record { Record, Value }
-import ../rules/facts { Fact, Operand, Step }
+import ../rules/facts { Fact, Operand, Operation }
 import ../rules/judge { Findings }
 import ../rules/quality { Catalog, Quality }
 
@@ -28,7 +28,7 @@ pub data Puzzle {
   unknowns: List<Unknown> = [],
   unknown_at: Map<Size, Size> = Map(),  // By node.
   groups: List<Group> = [],
-  steps: List<Step>,
+  operations: List<Operation>,
   catalog: Catalog,
   longest_constant: Size,  // In digits.
 }
@@ -36,7 +36,7 @@ pub data Puzzle {
 pub fn Puzzle.new(record: Record, findings: Findings, catalog: Catalog) -> Puzzle {
   operands = used_operands(findings)
   var puzzle = Puzzle {
-    steps: findings.steps,
+    operations: findings.operations,
     catalog,
     longest_constant: longest_constant(operands, findings.facts, catalog),
   }
@@ -48,16 +48,16 @@ pub fn Puzzle.new(record: Record, findings: Findings, catalog: Catalog) -> Puzzl
   puzzle
 }
 
-// Returns what the facts compare, and all that it's worked out from. The other steps are from parts
-// that no verdict rests on, and would show how far the original got in those.
+// Returns what the facts compare, and all that it's worked out from. The other operations are from
+// parts that no verdict rests on, and would show how far the original got in those.
 fn used_operands(findings: Findings) -> List<Operand> {
   var used = Set<Operand>()
   for fact in findings.facts {
     if fact is :compare(left, _, right) | :gap(left, right, _, _) { used.extend([left, right]) }
   }
 
-  for index, step in reverse findings.steps {
-    if used.has(:step(index)) { used.extend([step.left, step.right]) }
+  for index, operation in reverse findings.operations {
+    if used.has(:result(index)) { used.extend([operation.left, operation.right]) }
   }
 
   used.keys()
@@ -117,20 +117,23 @@ fn Puzzle.add_needs(edit self, facts: [Fact]) {
   }
 }
 
-// The graph has a vertex for each unknown, and then one for each step.
+// The graph has a vertex for each unknown, and then one for each operation.
 fn Puzzle.add_groups(edit self, facts: [Fact], operands: [Operand]) {
   var edges = List<(Int, Int)>()
   for operand in operands {
-    :step(index) = operand else continue
-    step = @steps[index]
-    for part in @vertices([step.left, step.right]) { edges.push((@unknowns.size + index, part)) }
+    :result(index) = operand else continue
+    operation = @operations[index]
+    for part in @vertices([operation.left, operation.right]) {
+      edges.push((@unknowns.size + index, part))
+    }
   }
 
   for fact in facts {
     if @linked_by(fact) is [left, right] { edges.push((left, right)) }
   }
 
-  network = Graph.from_edges(@unknowns.size + @steps.size, edges) else panic("over 2^30 values")
+  network =
+    Graph.from_edges(@unknowns.size + @operations.size, edges) else panic("over 2^30 values")
   components = network.connected_components()
   var groups = List.filled(components.count, Group {})
   for index in 0..@unknowns.size { groups[components.labels[index]].unknowns.push(index) }
@@ -159,7 +162,7 @@ fn Puzzle.vertices(self, operands: [Operand]) -> List<Size> {
   operands.filter_map(operand => match operand {
     :constant(_) => none
     :number(node) | :day(node) => @unknown_at[node]
-    :step(index) => @unknowns.size + index
+    :result(index) => @unknowns.size + index
   })
 }
 

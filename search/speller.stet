@@ -76,10 +76,10 @@ pub data Spelled { text: Text, chance: F64 }
 
 pub type End = first | last
 
-// How a walk chooses its steps.
+// How a walk chooses its strides.
 type Aim = plain | any | outermost(End)
 
-data Step { char: Char, target: Size }
+data Stride { char: Char, target: Size }
 
 // Where a walk has got to. While its text is the start of its floor or its ceiling, that limits the
 // next character. The characters that have led nowhere are then taken out of `codes`.
@@ -205,14 +205,14 @@ fn Speller.walk(
       continue
     }
 
-    (step, odds) = match aim {
-      :plain => draw_step(moves, may_end, true, length, edit rng)
-      :any => draw_step(moves, may_end, false, length, edit rng)
-      :outermost(end) => (outermost_step(moves, may_end, end), 1.0)
+    (stride, odds) = match aim {
+      :plain => draw_stride(moves, may_end, true, length, edit rng)
+      :any => draw_stride(moves, may_end, false, length, edit rng)
+      :outermost(end) => (outermost_stride(moves, may_end, end), 1.0)
     }
 
     chance = here.chance * odds
-    Step { char, target } = step else return Spelled { text, chance }
+    Stride { char, target } = stride else return Spelled { text, chance }
     next = Footing {
       junction: target,
       chance,
@@ -228,14 +228,14 @@ fn Speller.walk(
   none
 }
 
-// Returns a step, or none to end the text, and its chance.
-fn draw_step(
+// Returns a stride, or none to end the text, and its chance.
+fn draw_stride(
   moves: [read Move],
   may_end: Bool,
   is_plain: Bool,
   length: Size,
   edit rng: Rng,
-) -> (Step?, F64) {
+) -> (Stride?, F64) {
   var weights = moves.map(move => if is_plain { move.weight } else { ending_weight })
   if may_end {
     weights.push(if is_plain and length < usual_min_length { 0 } else { ending_weight })
@@ -244,19 +244,19 @@ fn draw_step(
   chosen = draw_weighted(weights, edit rng)
   chance = F64(max(weights[chosen], 1)) / F64(max(weights.sum(), 1))
   move = moves.get(chosen) else return (none, chance)
-  step = Step { char: draw_char(move.ranges, edit rng), target: move.target }
-  (step, chance / F64(total_width(move.ranges)))
+  stride = Stride { char: draw_char(move.ranges, edit rng), target: move.target }
+  (stride, chance / F64(total_width(move.ranges)))
 }
 
 // A text sorts before any that it's the start of.
-fn outermost_step(moves: [read Move], may_end: Bool, end: End) -> Step? {
+fn outermost_stride(moves: [read Move], may_end: Bool, end: End) -> Stride? {
   if end is :first and may_end { return none }
-  var best: Step? = none
+  var best: Stride? = none
   for move in moves {
     for range in move.ranges {
       char = char_of(if end is :first { range.first } else { range.last })
       if best is some(other) and (other.char < char) == (end is :first) { continue }
-      best = Step { char, target: move.target }
+      best = Stride { char, target: move.target }
     }
   }
 
@@ -278,7 +278,7 @@ fn Footing.limited(self, span: Span, size: Size) -> Footing {
 
 fn code_at(limit: Str?, at: Size) -> Int? { Int((try (try limit).decode_char(at)).0) }
 
-// Takes back the last step. A junction that led nowhere along a limit may still do so elsewhere.
+// Takes back the last stride. A junction that led nowhere along a limit may still do so elsewhere.
 fn Speller.turn_back(edit self, edit trail: List<Footing>, longest: Int) {
   lost = trail.pop() else return
   if not lost.is_on_floor and not lost.is_on_ceiling {
