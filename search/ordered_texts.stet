@@ -8,7 +8,7 @@ import ../model/record { Value }
 import ./ordering { Edges, Ordering, Room, next_edge }
 import ./puzzle { Group, Puzzle, Unknown }
 import ./session { Draft, Session }
-import ./speller { Span }
+import ./span { Span }
 import ./texts { Sources, invent, text_of }
 import ./work { is_paid }
 

@@ -3,7 +3,8 @@
 import graph { Graph }
 import ./puzzle { Group, Puzzle }
 import ./session { Draft, Session }
-import ./speller { End, Span, max_padded_length, spare_length }
+import ./span { End, Span }
+import ./speller { max_padded_length, spare_length }
 import ./texts { Sources, outermost, text_of }
 import ./work { is_paid }
 

@@ -6,27 +6,13 @@ import ../model/form { codes_of, usual_codes_of }
 import ../model/pattern { Pattern, Position, advance_all, are_met }
 import ../model/pattern_syntax { CodeRange, last_code }
 import ./budget { Budget, Spent }
+import ./span { End, Footing, Span, Trail, any_code }
 import ./work { is_paid }
 
 pub data Spelling {
   min_length: Size = 0,
   max_length: Int = Int.max_value(),
   patterns: List<(Pattern, Bool)> = [],  // Each with whether it has to match.
-}
-
-// The texts that sort after `floor` and before `ceiling`.
-pub data Span { floor: Text? = none, ceiling: Text? = none }
-
-pub fn Span.has(self, text: Str) -> Bool {
-  not (@floor is some(limit) and text <= limit) and not (@ceiling is some(limit) and text >= limit)
-}
-
-// Returns the texts that are in both spans.
-pub fn Span.overlap(self, other: Span) -> Span {
-  Span {
-    floor: [@floor, other.floor].filter_map(limit => limit).max(),
-    ceiling: [@ceiling, other.ceiling].filter_map(limit => limit).min(),
-  }
 }
 
 // From the most to the least pleasant to find in a record.
@@ -74,24 +60,10 @@ pub type Speller {
 // `chance` is about how likely a draw is to give this text.
 pub data Spelled { text: Text, chance: F64 }
 
-pub type End = first | last
-
-// How a walk chooses its strides.
-type Aim = plain | any | outermost(End)
-
 data Stride { char: Char, target: Size }
 
-// Where a walk has got to. While its text is the start of its floor or its ceiling, that limits the
-// next character. The characters that have led nowhere are then taken out of `codes`.
-data Footing {
-  junction: Size,
-  chance: F64,
-  is_on_floor: Bool,
-  is_on_ceiling: Bool,
-  codes: CodeRange,
-}
-
-const any_code = CodeRange { first: 0, last: last_code }
+// What a walk does next, and the chance that it would. With no stride, it ends the text.
+data Turn { stride: Stride?, chance: F64 }
 
 // This many more characters leave room for any number of texts that a record could hold.
 pub const spare_length = 12
@@ -140,8 +112,10 @@ pub fn Speller.draw(
   room = @spelling.patterns.sum(((pattern, _)) => pattern.size())
     + 24
     + max((span.floor else "").size, (span.ceiling else "").size)
-  aim = if is_plain { Aim.plain } else { :any }
-  @walk(aim, span, min(@spelling.max_length, @spelling.min_length + room), edit rng, edit budget)
+  longest = min(@spelling.max_length, @spelling.min_length + room)
+  @walk(span, longest, edit budget, (moves, may_end, length) => {
+    draw_turn(moves, may_end, is_plain, length, edit rng)
+  })
 }
 
 // Returns the first or the last text in the span. Texts that can go on for ever have neither, so
@@ -151,7 +125,6 @@ pub fn Speller.outermost(
   end: End,
   span: Span,
   length: Size,
-  edit rng: Rng,
   edit budget: Budget,
 ) -> Text? {
   claim is_paid(old budget, budget)
@@ -161,81 +134,87 @@ pub fn Speller.outermost(
   widest = @spelling.patterns.map(((pattern, _)) => pattern.size()).max() else 0
   needed = max(least, min(widest, max_padded_length))
   longest = min(@spelling.max_length, max(length, needed + spare_length))
-  (try @walk(:outermost(end), span, longest, edit rng, edit budget)).text
+  found = @walk(span, longest, edit budget, (moves, may_end, _) => {
+    Turn { stride: outermost_stride(moves, may_end, end), chance: 1.0 }
+  })
+
+  found?.text
 }
 
+// Spells a text of up to `longest` characters, and backs out of dead ends. At each turn, `choose`
+// is given the moves that are open, whether the text may end there, and its length so far.
 fn Speller.walk(
   edit self,
-  aim: Aim,
   span: Span,
   longest: Int,
-  edit rng: Rng,
   edit budget: Budget,
+  choose: fn([read Move], Bool, Size) -> Turn,
 ) -> Spelled? {
   claim is_paid(old budget, budget)
   claim budget.left <= old budget.left
 
-  var text = "", trail: List<Footing> = [first_footing(span)]
-  while trail.last() is some(here) {
+  var trail = Trail(span)
+  while trail.here() is some(here) {
     invariant is_paid(old budget, budget)  // The prover can find this, but slowly.
     decreases budget.left
 
     budget.spend(1)
-    length = trail.size - 1
     if @junctions[here.junction].moves is none { @explore(here.junction, edit budget) }
-    var moves = @open_moves(here.junction, length, longest)
-    var clipped = List<Move>(), marked = List<Move>()
-    if here.codes != any_code {
-      clipped = within(moves, here.codes)
-      moves = clipped.map(move => move)
+    if @next_turn(trail, here, longest, choose) is some(turn) {
+      chance = here.chance * turn.chance
+      Stride { char, target } = turn.stride else return Spelled { text: trail.text, chance }
+      trail.go_on(char, target, chance)
+    } else {
+      // A junction that led nowhere along a limit may still lead somewhere away from it.
+      if not here.is_on_limit() { @dead_ends.add((here.junction, trail.length(), longest)) }
+      trail.turn_back()
     }
-
-    if @form is some(form) {
-      marked = moves.flat_map(move => with_mark(move, form[length]))
-      moves = marked.map(move => move)
-    }
-
-    may_end = @junctions[here.junction].may_end
-      and length >= @spelling.min_length
-      and not here.is_on_floor
-      and not (here.is_on_ceiling and text.size == span.ceiling?.size)
-    if moves.is_empty() and not may_end {
-      @turn_back(edit trail, longest)
-      _ = text.pop()
-      continue
-    }
-
-    (stride, odds) = match aim {
-      :plain => draw_stride(moves, may_end, true, length, edit rng)
-      :any => draw_stride(moves, may_end, false, length, edit rng)
-      :outermost(end) => (outermost_stride(moves, may_end, end), 1.0)
-    }
-
-    chance = here.chance * odds
-    Stride { char, target } = stride else return Spelled { text, chance }
-    next = Footing {
-      junction: target,
-      chance,
-      is_on_floor: here.is_on_floor and code_at(span.floor, text.size) == Int(char),
-      is_on_ceiling: here.is_on_ceiling and code_at(span.ceiling, text.size) == Int(char),
-      codes: any_code,
-    }
-
-    text.push_char(char)
-    trail.push(next.limited(span, text.size))
   }
 
   none
 }
 
-// Returns a stride, or none to end the text, and its chance.
-fn draw_stride(
+// Returns none at a dead end.
+fn Speller.next_turn(
+  self,
+  trail: Trail,
+  here: Footing,
+  longest: Int,
+  choose: fn([read Move], Bool, Size) -> Turn,
+) -> Turn? {
+  length = trail.length()
+  open = @open_moves(here.junction, length, longest)
+  narrowed = @narrow(open, here.codes, length)
+  moves = if narrowed is some(fewer) { borrow_each(fewer) } else { open }
+  may_end = @junctions[here.junction].may_end and length >= @spelling.min_length and trail.may_end()
+  if moves.is_empty() and not may_end { return none }
+  choose(moves, may_end, length)
+}
+
+// Narrows the moves to the span's `codes`, and then to the form's next mark. Returns none if
+// there's neither to keep to.
+fn Speller.narrow(self, moves: [read Move], codes: CodeRange, length: Size) -> List<Move>? {
+  if codes == any_code {
+    form = try @form
+    return moves.flat_map(move => with_mark(move, form[length]))
+  }
+
+  clipped = within(moves, codes)
+  form = @form else return clipped
+  clipped.flat_map(move => with_mark(move, form[length]))
+}
+
+// Most turns choose among a junction's own moves, which are borrowed so that they aren't copied for
+// each character. Narrowed moves are new ones, and this gives them the same type.
+fn borrow_each(moves: [Move]) -> List<read Move> { moves.map(move => move) }
+
+fn draw_turn(
   moves: [read Move],
   may_end: Bool,
   is_plain: Bool,
   length: Size,
   edit rng: Rng,
-) -> (Stride?, F64) {
+) -> Turn {
   var weights = moves.map(move => if is_plain { move.weight } else { ending_weight })
   if may_end {
     weights.push(if is_plain and length < usual_min_length { 0 } else { ending_weight })
@@ -243,9 +222,9 @@ fn draw_stride(
 
   chosen = draw_weighted(weights, edit rng)
   chance = F64(max(weights[chosen], 1)) / F64(max(weights.sum(), 1))
-  move = moves.get(chosen) else return (none, chance)
+  move = moves.get(chosen) else return Turn { stride: none, chance }
   stride = Stride { char: draw_char(move.ranges, edit rng), target: move.target }
-  (stride, chance / F64(total_width(move.ranges)))
+  Turn { stride, chance: chance / F64(total_width(move.ranges)) }
 }
 
 // A text sorts before any that it's the start of.
@@ -261,31 +240,6 @@ fn outermost_stride(moves: [read Move], may_end: Bool, end: End) -> Stride? {
   }
 
   best
-}
-
-fn first_footing(span: Span) -> Footing {
-  (is_on_floor, is_on_ceiling) = (span.floor is not none, span.ceiling is not none)
-  Footing { junction: 0, chance: 1.0, is_on_floor, is_on_ceiling, codes: any_code }.limited(span, 0)
-}
-
-// `size` is that of the text so far, in bytes. Any character can follow the whole floor, and none
-// the whole ceiling.
-fn Footing.limited(self, span: Span, size: Size) -> Footing {
-  first = if @is_on_floor { code_at(span.floor, size) else 0 } else { 0 }
-  last = if @is_on_ceiling { code_at(span.ceiling, size) else -1 } else { last_code }
-  Footing { ..self, codes: CodeRange { first, last } }
-}
-
-fn code_at(limit: Str?, at: Size) -> Int? { Int((try (try limit).decode_char(at)).0) }
-
-// Takes back the last stride. A junction that led nowhere along a limit may still do so elsewhere.
-fn Speller.turn_back(edit self, edit trail: List<Footing>, longest: Int) {
-  lost = trail.pop() else return
-  if not lost.is_on_floor and not lost.is_on_ceiling {
-    @dead_ends.add((lost.junction, trail.size, longest))
-  } else if edit trail.last() is some(before) {
-    if lost.is_on_floor { before.codes.first += 1 } else { before.codes.last -= 1 }
-  }
 }
 
 fn Speller.open_moves(self, here: Size, length: Size, longest: Int) -> List<read Move> {

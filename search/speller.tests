@@ -124,8 +124,8 @@ test "a draw follows its limits as far as they agree, and is plain where it can 
 }
 
 fn outermost_of(spelling: Spelling, end: End, span: Span, length: Size = 0) -> Text? {
-  var speller = Speller(spelling), rng = random.new(1), budget = Budget(100_000)
-  speller.outermost(end, span, length, edit rng, edit budget)
+  var speller = Speller(spelling), budget = Budget(100_000)
+  speller.outermost(end, span, length, edit budget)
 }
 
 test "the outermost texts in a span are the first and the last of a sorted list" (seed: Int) {

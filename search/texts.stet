@@ -8,7 +8,8 @@ import ../rules/quality { Catalog }
 import ./budget { Budget, Spent }
 import ./puzzle { Group, Need, Puzzle, Unknown, required_form }
 import ./session { Draft, Session }
-import ./speller { End, Span, Speller, Spelling }
+import ./span { End, Span }
+import ./speller { Speller, Spelling }
 import ./work { is_paid }
 
 // A check digit lets one draw in ten through, so this many all but never miss.
@@ -136,7 +137,7 @@ fn Source.outermost(edit self, end: End, span: Span, length: Size, edit session:
     } else {
       in_span(texts, span).last()
     }
-    :spelled(speller) => speller.outermost(end, span, length, edit session.rng, edit session.budget)
+    :spelled(speller) => speller.outermost(end, span, length, edit session.budget)
   }
 }
 
