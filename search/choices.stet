@@ -7,7 +7,7 @@ import ./budget { Budget }
 import ./calendar { Calendar }
 import ./network { Bounds, is_less }
 import ./puzzle { Need, Puzzle, Unknown, required_list }
-import ./texts { spelling_for }
+import ./sources { spelling_for }
 import ./work { is_paid }
 
 pub type Choices = sorted(List<Integer>) | days(Calendar)

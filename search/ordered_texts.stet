@@ -8,8 +8,9 @@ import ../model/record { Value }
 import ./ordering { Edges, Ordering, Room, next_edge }
 import ./puzzle { Group, Puzzle, Unknown }
 import ./session { Draft, Session }
+import ./sources { Sources }
 import ./span { Span }
-import ./texts { Sources, invent, text_of }
+import ./texts { invent, text_of }
 import ./work { is_paid }
 
 // A text to deal, and the unknown whose needs it's known to meet.

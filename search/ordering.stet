@@ -3,9 +3,10 @@
 import graph { Graph }
 import ./puzzle { Group, Puzzle }
 import ./session { Draft, Session }
+import ./sources { Sources }
 import ./span { End, Span }
 import ./speller { max_padded_length, spare_length }
-import ./texts { Sources, outermost, text_of }
+import ./texts { outermost, text_of }
 import ./work { is_paid }
 
 // The group's unknowns in an order that suits every pair, and those just below and above each.

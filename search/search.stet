@@ -8,7 +8,8 @@ import ./ordering { Room }
 import ./progress { Progress }
 import ./puzzle { Group, Puzzle }
 import ./session { Draft, Session }
-import ./texts { Sources }
+import ./sources { Sources }
+import ./texts
 import ./work { is_paid, steps_taken }
 
 const max_attempts = 11
@@ -25,7 +26,7 @@ pub fn solve_all(puzzle: Puzzle, take progress: Progress, budget: Size, edit rng
   claim terminates
   claim if result.is_finished { Budget.spend never failed }
 
-  var sources = Sources {}, redone = Map<Size, Int>()
+  var sources = Sources(), redone = Map<Size, Int>()
   var session = Session { puzzle, rng: random.new(rng.next()), budget: Budget(budget), progress }
 
   spec start = session.budget

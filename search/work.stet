@@ -4,14 +4,15 @@ import ../model/pattern
 import ./budget { Budget }
 import ./network
 import ./numbers
+import ./sources
 import ./speller
-import ./texts
 
 // The texts and numbers that were tried, the moves that were weighed or worked out on the way to
 // a text or a calendar, and the constraints that were applied.
 pub spec fn steps_taken() -> Int {
-  texts.Source.draw.calls.size
-    + texts.Source.outermost.calls.size
+  sources.Source.draw.calls.size
+    + sources.OrderedSource.draw.calls.size
+    + sources.OrderedSource.outermost.calls.size
     + numbers.draw.calls.size
     + numbers.draw_share.calls.size
     + speller.Speller.open_moves.calls.size
