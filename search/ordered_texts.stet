@@ -5,7 +5,8 @@
 // other. The places that are passed over are dealt again, between those that were filled.
 
 import ../model/record { Value }
-import ./ordering { Edges, Ordering, Room, next_edge }
+import ./edge { Edges }
+import ./ordering { Ordering, Room, next_edge }
 import ./puzzle { Group, Puzzle, Unknown }
 import ./session { Draft, Session }
 import ./sources { Sources }

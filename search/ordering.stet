@@ -1,22 +1,16 @@
 // Which of a group's texts have to sort before which, and how much room that leaves each one.
 
 import graph { Graph }
+import ./edge { Edge, Edges }
 import ./puzzle { Group, Puzzle }
 import ./session { Draft, Session }
 import ./sources { Sources }
 import ./span { End, Span }
-import ./speller { max_padded_length, spare_length }
 import ./texts { outermost, text_of }
 import ./work { is_paid }
 
 // The group's unknowns in an order that suits every pair, and those just below and above each.
 pub data Ordering { sorted: List<Size>, below: Map<Size, List<Size>>, above: Map<Size, List<Size>> }
-
-// The first or the last text that an unknown can have, if all those beyond it are to have one too.
-// Its neighbor's edge is looked for among the texts of up to `length` characters.
-pub data Edge { text: Text, length: Size }
-
-pub type Edges = Map<Size, Edge>  // By unknown.
 
 // Both edges of some texts.
 pub data Room { firsts: Edges = Map(), lasts: Edges = Map() }
@@ -88,7 +82,7 @@ fn Ordering.split(self, texts: [Size], are_joined: fn(Size, Size) -> Bool) -> Li
 pub fn Ordering.limit(self, index: Size, end: End, draft: Draft, edges: Edges) -> Edge? {
   neighbors = if end is :first { @below[index] } else { @above[index] }
   limits = neighbors.filter_map(other => match draft.values.get(other) {
-    some(value) => edge_at(text_of(value))
+    some(value) => Edge.at(text_of(value))
     none => edges.get(other)
   })
 
@@ -165,15 +159,6 @@ pub fn next_edge(
     return limit
   }
 
-  length = limit?.length else 0
-  text =
-    outermost(edit session, edit sources, draft, index, end, limit?.text, length) else return limit
-
-  // A text that ran to its full length can't ask for more, or each edge would outgrow the last.
-  if text.char_count() == length { Edge { text, length } } else { edge_at(text) }
-}
-
-fn edge_at(take text: Text) -> Edge {
-  length = min(text.char_count() + spare_length, max_padded_length)
-  Edge { text, length }
+  text = outermost(edit session, edit sources, draft, index, end, limit) else return limit
+  Edge.inside(limit, text)
 }

@@ -7,6 +7,7 @@ import ../model/pattern { Pattern }
 import ../model/record { Value }
 import ../rules/quality { Catalog }
 import ./budget { Budget, Spent }
+import ./edge { Edge, longest_inside }
 import ./puzzle { Need, Puzzle, Unknown, required_form }
 import ./session { Session }
 import ./span { End, Span }
@@ -135,17 +136,18 @@ pub fn OrderedSource.draw(edit self, span: Span, draws: Size, edit session: Sess
   }
 }
 
+// Returns the first or the last text in the span, for an edge inside `limit`.
 pub fn OrderedSource.outermost(
   edit self,
   end: End,
   span: Span,
-  length: Size,
+  limit: read Edge?,
   edit budget: Budget,
 ) -> Text? {
   match edit self {
     :sorted(texts) if end is :first => in_span(texts, span).first()
     :sorted(texts) => in_span(texts, span).last()
-    :spelled(speller) => speller.outermost(end, span, length, edit budget)
+    :spelled(speller) => speller.outermost(end, span, longest_inside(limit, speller), edit budget)
   }
 }
 

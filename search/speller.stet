@@ -65,12 +65,6 @@ data Stride { char: Char, target: Size }
 // What a walk does next, and the chance that it would. With no stride, it ends the text.
 data Turn { stride: Stride?, chance: F64 }
 
-// This many more characters leave room for any number of texts that a record could hold.
-pub const spare_length = 12
-
-// One very long text or pattern mustn't make every outermost text near it as long.
-pub const max_padded_length = 200
-
 // A walk ends before this length only if it has to, since short texts often collide.
 const usual_min_length = 6
 const ending_weight = 16
@@ -118,23 +112,26 @@ pub fn Speller.draw(
   })
 }
 
-// Returns the first or the last text in the span. Texts that can go on for ever have neither, so
-// this leaves out those of over `length` characters, unless its patterns may call for more.
+// No text that it can spell has fewer characters.
+pub fn Speller.shortest(self) -> Size { max(@spelling.min_length, @junctions[0].distance) }
+
+// Returns the size of its largest pattern, which is enough characters to cross that once.
+pub fn Speller.widest_pattern(self) -> Size {
+  @spelling.patterns.map(((pattern, _)) => pattern.size()).max() else 0
+}
+
+// Returns the first or the last text in the span, of those with up to `longest` characters.
 pub fn Speller.outermost(
   edit self,
   end: End,
   span: Span,
-  length: Size,
+  longest: Int,
   edit budget: Budget,
 ) -> Text? {
   claim is_paid(old budget, budget)
   claim budget.left <= old budget.left
 
-  least = max(@spelling.min_length, @junctions[0].distance)
-  widest = @spelling.patterns.map(((pattern, _)) => pattern.size()).max() else 0
-  needed = max(least, min(widest, max_padded_length))
-  longest = min(@spelling.max_length, max(length, needed + spare_length))
-  found = @walk(span, longest, edit budget, (moves, may_end, _) => {
+  found = @walk(span, min(@spelling.max_length, longest), edit budget, (moves, may_end, _) => {
     Turn { stride: outermost_stride(moves, may_end, end), chance: 1.0 }
   })
 

@@ -123,9 +123,9 @@ test "a draw follows its limits as far as they agree, and is plain where it can 
   expect texts_below.all(text => Pattern.parse(`[!-/][0-9A-Za-z]+`).matches(text))
 }
 
-fn outermost_of(spelling: Spelling, end: End, span: Span, length: Size = 0) -> Text? {
+fn outermost_of(spelling: Spelling, end: End, span: Span) -> Text? {
   var speller = Speller(spelling), budget = Budget(100_000)
-  speller.outermost(end, span, length, edit budget)
+  speller.outermost(end, span, 20, edit budget)
 }
 
 test "the outermost texts in a span are the first and the last of a sorted list" (seed: Int) {
@@ -139,11 +139,4 @@ test "the outermost texts in a span are the first and the last of a sorted list"
 
   expect outermost_of(spelling, :first, span) == expected.first()
   expect outermost_of(spelling, :last, span) == expected.last()
-}
-
-test "an outermost text that could go on for ever stops at its length" {
-  digits = spelling_of([(`\d+`, true)])
-  expect outermost_of(digits, :first, Span { floor: "5" }) == "50"
-  expect outermost_of(digits, :last, Span { ceiling: "5" }) == "4" + "9".repeat(16)
-  expect outermost_of(digits, :last, Span { ceiling: "5" }, 40) == "4" + "9".repeat(39)
 }

@@ -2,6 +2,7 @@
 
 import random { Rng }
 import ../model/record { Value }
+import ./edge { Edge }
 import ./puzzle { Group }
 import ./session { Draft, Session }
 import ./sources { Candidate, Sources, max_draws }
@@ -113,8 +114,7 @@ pub fn outermost(
   draft: Draft,
   index: Size,
   end: End,
-  limit: Str?,
-  length: Size,
+  limit: read Edge?,
 ) -> Text? {
   claim is_paid(old session.budget, session.budget)
   claim session.budget.left <= old session.budget.left
@@ -124,11 +124,11 @@ pub fn outermost(
 
   // A source's texts suit its patterns already, and matching a long one again would be slow.
   untested = puzzle.unknowns[index].needs.filter(need => need.quality is not :matches(_))
-  var reached: Text? = limit
+  var reached: Text? = limit?.text
   for _ in 0..max_draws {
     session.budget.spend(1)
     span = if end is :first { Span { floor: reached } } else { Span { ceiling: reached } }
-    text = try source.outermost(end, span, length, edit session.budget)
+    text = try source.outermost(end, span, limit, edit session.budget)
     value = Value.text(text)
     if session.is_free(draft, index, value) and puzzle.meets(value, untested) { return text }
     reached = text
