@@ -10,7 +10,7 @@ import ../rules/facts { Operand }
 import ../rules/language { Relation }
 import ./choices { Choices }
 import ./network { Bounds, Cell, Network }
-import ./ordering { Room }
+import ./ordering { TextRoom }
 import ./puzzle { Group, Puzzle, Unknown }
 
 // The order to choose values in. A product is easy to find from its factors, and a total from its
@@ -54,7 +54,7 @@ pub fn Arithmetic.new(
   group: Group,
   pinned: Map<Size, Value>,
   choices: Map<Size, Frozen<Choices>>,
-  text_room: Room,
+  text_room: TextRoom,
   is_roomy: Bool,
 ) -> Arithmetic {
   // Bounds have to be finite, so they're set far beyond any number that the group is tied to.
@@ -144,7 +144,13 @@ fn day_bounds(unknown: Unknown) -> Bounds {
 
 // Dates have to stay in order across the other texts that are between them, and with those that are
 // kept. So such a text gets a cell too, for the last day that doesn't sort after it.
-fn Builder.add_order(edit self, first: Size, second: Size, pinned: Map<Size, Value>, room: Room) {
+fn Builder.add_order(
+  edit self,
+  first: Size,
+  second: Size,
+  pinned: Map<Size, Value>,
+  room: TextRoom,
+) {
   for index in [first, second] {
     if @by_unknown.has(index) { continue }
     bounds = if pinned.get(index) is some(:text(kept)) {

@@ -8,7 +8,7 @@ import ../model/record { Value }
 import ./arithmetic { Arithmetic, Variable, value_from }
 import ./choices { Choices }
 import ./network { Bounds, Cell, Network, floor_div, is_less, least, overlap }
-import ./ordering { Room }
+import ./ordering { TextRoom }
 import ./puzzle { Group, Puzzle, Unknown }
 import ./session { Draft, Session }
 import ./work { is_paid }
@@ -31,19 +31,25 @@ const many_values = 200
 const modest_draws = 24
 const year_2000 = 10_957
 
-// The network has settled, and each attempt leaves it so. `room` has each variable's bounds then.
-pub type Numbers { network: Network, variables: Map<Cell, Variable>, room: Map<Cell, Bounds> }
+// The network has settled, and each attempt leaves it so. `start_bounds` has each variable's
+// bounds then.
+pub type Numbers {
+  network: Network,
+  variables: Map<Cell, Variable>,
+  start_bounds: Map<Cell, Bounds>,
+}
 
 // The values that follow from one choice, and what they add to a draft's `predictability`.
 data Outcome { values: List<(Size, Value)> = [], predictability: Int = 0 }
 
-// `pinned` has the values that are settled. Returns none if the rest of the group can't be solved
-// within the network's bounds.
+// `pinned` has the values that are settled, and `text_room` is what the dates have to leave for the
+// texts that they're in order with. Returns none if the rest of the group can't be solved within
+// the network's bounds.
 pub fn Numbers.prepare(
   edit session: Session,
   group: Group,
   pinned: Draft,
-  text_room: Room,
+  text_room: TextRoom,
 ) -> Numbers? {
   claim is_paid(old session.budget, session.budget)
   claim session.budget.left <= old session.budget.left
@@ -73,8 +79,8 @@ pub fn Numbers.prepare(
     is_roomy: not session.is_displacing,
   )
   if not built.network.settle(edit session.budget) { return none }
-  room = Map.of(built.variables.keys(), cell => (cell, built.network.bounds[cell]))
-  Numbers { network: built.network, variables: built.variables, room }
+  start_bounds = Map.of(built.variables.keys(), cell => (cell, built.network.bounds[cell]))
+  Numbers { network: built.network, variables: built.variables, start_bounds }
 }
 
 // Adds as many values to the draft as it can. The unknowns in `urgent` are chosen early.
@@ -207,7 +213,9 @@ fn Numbers.values_of(self, session: Session, draft: Draft, cells: [Cell]) -> Lis
 // they're near an end of their room, as the last terms of a sum are when the first have used it up.
 fn Numbers.predictability(self, chosen: Variable, reach: Integer, pushed: [Cell]) -> Int {
   // Rating what follows from one of a few values would leave only those in the middle.
-  if is_less(chosen.count_within(@room[chosen.cell]), Integer.from_int(few_values)) { return 0 }
+  if is_less(chosen.count_within(@start_bounds[chosen.cell]), Integer.from_int(few_values)) {
+    return 0
+  }
 
   @chance(chosen, reach) + @nearness_to_ends(pushed)
 }
@@ -215,9 +223,9 @@ fn Numbers.predictability(self, chosen: Variable, reach: Integer, pushed: [Cell]
 fn Numbers.nearness_to_ends(self, cells: [Cell]) -> Int {
   cells.sum(cell => {
     variable = @variables.get(cell) else return 0
-    (room, units) = (@room[cell], @network.bounds[cell].low)
-    below = variable.count_within(Bounds { low: room.low, high: units })
-    above = variable.count_within(Bounds { low: units, high: room.high })
+    (start, units) = (@start_bounds[cell], @network.bounds[cell].low)
+    below = variable.count_within(Bounds { low: start.low, high: units })
+    above = variable.count_within(Bounds { low: units, high: start.high })
     max(@chance(variable, below), @chance(variable, above))
   })
 }
@@ -225,7 +233,7 @@ fn Numbers.nearness_to_ends(self, cells: [Cell]) -> Int {
 // Returns the chance of guessing one of `count` values, in whole percent. It only counts if the
 // variable has room for ten times as many.
 fn Numbers.chance(self, variable: Variable, count: Integer) -> Int {
-  if is_less(variable.count_within(@room[variable.cell]), count.mul_int(10)) { return 0 }
+  if is_less(variable.count_within(@start_bounds[variable.cell]), count.mul_int(10)) { return 0 }
   100 / (count.to_int() else return 0)
 }
 

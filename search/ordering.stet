@@ -12,8 +12,8 @@ import ./work { is_paid }
 // The group's unknowns in an order that suits every pair, and those just below and above each.
 pub data Ordering { sorted: List<Size>, below: Map<Size, List<Size>>, above: Map<Size, List<Size>> }
 
-// Both edges of some texts.
-pub data Room { firsts: Edges = Map(), lasts: Edges = Map() }
+// The room that some texts have, as both edges of each.
+pub data TextRoom { firsts: Edges = Map(), lasts: Edges = Map() }
 
 // Dates that are equal may each be at most the other, and then no pair of dates is counted.
 pub fn Ordering.new(puzzle: Puzzle, group: Group) -> Ordering {
@@ -108,12 +108,12 @@ pub fn Ordering.room(
   edit sources: Sources,
   draft: Draft,
   texts: [Size],
-) -> Room {
+) -> TextRoom {
   claim is_paid(old session.budget, session.budget)
   claim session.budget.left <= old session.budget.left
 
   firsts = @edges(edit session, edit sources, draft, texts, :first)
-  Room { firsts, lasts: @edges(edit session, edit sources, draft, texts.reversed(), :last) }
+  TextRoom { firsts, lasts: @edges(edit session, edit sources, draft, texts.reversed(), :last) }
 }
 
 // The texts are in order from `end`.

@@ -4,7 +4,7 @@ import random { Rng }
 import ./budget { Budget, Spent }
 import ./numbers { Numbers }
 import ./ordered_texts
-import ./ordering { Room }
+import ./ordering { TextRoom }
 import ./progress { Progress }
 import ./puzzle { Group, Puzzle }
 import ./session { Draft, Session }
@@ -145,7 +145,7 @@ fn attempt_group(
   // first.
   if attempt % 2 == 1 and session.puzzle.has_texts_among_dates(group) {
     ordered_texts.fill(edit session, edit sources, edit draft, group)
-    var around_texts = Numbers.prepare(edit session, group, draft, Room {}) else return draft
+    var around_texts = Numbers.prepare(edit session, group, draft, TextRoom {}) else return draft
     around_texts.fill(edit session, edit draft, attempt, urgent)
     return draft
   }
