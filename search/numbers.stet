@@ -6,17 +6,13 @@ import random { Rng }
 import ../model/exact { power_of_ten }
 import ../model/record { Value }
 import ./arithmetic { Arithmetic, Variable, value_from }
+import ./attempts { Attempt }
 import ./choices { Choices }
 import ./network { Bounds, Cell, Network, floor_div, is_less, least, overlap }
 import ./ordering { TextRoom }
 import ./puzzle { Group, Puzzle, Unknown }
 import ./session { Draft, Session }
 import ./work { is_paid }
-
-// How far apart values are drawn in each attempt, in tenths. Wide draws look best, but in a sum
-// with a limit the first few would use it all up. The second attempt shares out sums first.
-const spreads: List<Int> = [2_000, 2_000, 200, 30, 3, 1_000_000, 500]
-const sharing_attempt = 1
 
 // For one variable: the values to draw, and those to try in the network.
 const max_draws = 400
@@ -88,7 +84,7 @@ pub fn Numbers.fill(
   edit self,
   edit session: Session,
   edit draft: Draft,
-  attempt: Size,
+  attempt: Attempt,
   urgent: Set<Size>,
 ) {
   claim is_paid(old session.budget, session.budget)
@@ -103,10 +99,10 @@ pub fn Numbers.fill(
   session.rng.shuffle(edit order)
   order.sort_by(variable => @priority(variable, attempt, urgent))
   start = @network.mark()
-  if attempt == sharing_attempt { @share_out_sums(edit session, edit draft) }
+  if attempt.shares_out_sums { @share_out_sums(edit session, edit draft) }
   for variable in order {
     if @network.bounds[variable.cell].is_fixed() { continue }
-    outcome = @choose(edit session, draft, variable, spreads[attempt % spreads.size]) else continue
+    outcome = @choose(edit session, draft, variable, attempt.spread) else continue
     draft.predictability += outcome.predictability
     for (index, value) in outcome.values { draft.set(session.puzzle, index, value) }
   }
@@ -140,11 +136,11 @@ fn Numbers.share_out_sums(edit self, edit session: Session, edit draft: Draft) {
   }
 }
 
-fn Numbers.priority(self, variable: Variable, attempt: Size, urgent: Set<Size>) -> Int {
+fn Numbers.priority(self, variable: Variable, attempt: Attempt, urgent: Set<Size>) -> Int {
   // A coin is tossed first, or the draw of a number that's tied to it would favor one side.
   if variable.count_within(@network.bounds[variable.cell]).to_int() == 2 { return -2 }
   if urgent.has(variable.index) { return -1 }
-  if attempt >= spreads.size { return 0 }  // The usual order has had its chance.
+  if attempt.ignores_roles { return 0 }
   is_narrow = is_less(@network.bounds[variable.cell].width(), Integer.from_int(1_000))
   2 * Int(variable.role) + if is_narrow { 0 } else { 1 }
 }

@@ -1,6 +1,7 @@
 // Invents the values that rules read, one group at a time.
 
 import random { Rng }
+import ./attempts { Attempt, attempts }
 import ./budget { Budget, Spent }
 import ./numbers { Numbers }
 import ./ordered_texts
@@ -11,8 +12,6 @@ import ./session { Draft, Session }
 import ./sources { Sources }
 import ./texts
 import ./work { is_paid, steps_taken }
-
-const max_attempts = 11
 
 // Groups could take one identifier from each other for ever, so one may only do that until this
 // many of its unknowns have been solved again.
@@ -99,7 +98,7 @@ fn best_draft(edit session: Session, edit sources: Sources, group: Group) -> Dra
   room = ordered_texts.room_among_dates(edit session, edit sources, start, group)
   var solver = Numbers.prepare(edit session, group, start, room) else return start
   var best = copy start, stuck = Set<Size>()
-  for attempt in 0..max_attempts {
+  for attempt in attempts {
     draft = attempt_group(
       edit session,
       edit sources,
@@ -132,7 +131,7 @@ fn attempt_group(
   edit solver: Numbers,
   group: Group,
   start: Draft,
-  attempt: Size,
+  attempt: Attempt,
   urgent: Set<Size>,
 ) -> Draft {
   claim is_paid(old session.budget, session.budget)
@@ -140,10 +139,7 @@ fn attempt_group(
 
   session.budget.spend(group.unknowns.size)
   var draft = copy start
-
-  // Dates may leave no room between them for a text such as 2026-02-30, so they take turns to go
-  // first.
-  if attempt % 2 == 1 and session.puzzle.has_texts_among_dates(group) {
+  if attempt.puts_texts_first and session.puzzle.has_texts_among_dates(group) {
     ordered_texts.fill(edit session, edit sources, edit draft, group)
     var around_texts = Numbers.prepare(edit session, group, draft, TextRoom {}) else return draft
     around_texts.fill(edit session, edit draft, attempt, urgent)
