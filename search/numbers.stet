@@ -24,8 +24,30 @@ const few_values = 16
 // Any one of this many values comes up in well under 1 draw of 100.
 const many_values = 200
 
-const modest_draws = 24
+// Of the variables with one role, those whose bounds are closer than this are chosen first.
+const narrow_width = 1_000
+
+// Dates are drawn from this day on where they can be, and numbers from 1.
 const year_2000 = 10_957
+
+// A variable's first draws keep to that side of the origin. Later ones go both ways.
+const modest_draws = 24
+
+// After `steady_draws`, the reach may be widened once more for every `draws_per_widening`. Each
+// widening makes it four times as far.
+const steady_draws = 12
+const draws_per_widening = 3
+const max_widenings = 30
+const bits_per_widening = 2
+
+// How many times an attempt's spread each kind of value reaches. In the first attempt, a plain
+// number reaches 200.
+const date_stretch = 40             // 8,000 days, or about 22 years.
+const patterned_date_stretch = 200  // 40,000 of its days, which is enough for all of a century.
+const identifier_stretch = 400      // Identifiers need room to differ.
+
+// Even the narrowest spread leaves a few values to choose from.
+const least_reach = 3
 
 // The network has settled, and each attempt leaves it so. `start_bounds` has each variable's
 // bounds then.
@@ -141,7 +163,7 @@ fn Numbers.priority(self, variable: Variable, attempt: Attempt, urgent: Set<Size
   if variable.count_within(@network.bounds[variable.cell]).to_int() == 2 { return -2 }
   if urgent.has(variable.index) { return -1 }
   if attempt.ignores_roles { return 0 }
-  is_narrow = is_less(@network.bounds[variable.cell].width(), Integer.from_int(1_000))
+  is_narrow = is_less(@network.bounds[variable.cell].width(), Integer.from_int(narrow_width))
   2 * Int(variable.role) + if is_narrow { 0 } else { 1 }
 }
 
@@ -269,7 +291,8 @@ fn draw_near(
   draws: Size,
   edit rng: Rng,
 ) -> Integer {
-  reach = usual_reach.shl(2 * rng.below(((draws - 12) / 3).clamp(0, 30) + 1))
+  widenings = ((draws - steady_draws) / draws_per_widening).clamp(0, max_widenings)
+  reach = usual_reach.shl(bits_per_widening * rng.below(widenings + 1))
   start = bounds.nearest(origin)
 
   upward = overlap(bounds, Bounds { low: start, high: start.add(reach) })
@@ -288,19 +311,20 @@ fn draw_share(bounds: Bounds, edit rng: Rng) -> Integer {
   draw_within(Bounds { low: bounds.low.add(quarter), high: bounds.high.sub(quarter) }, edit rng)
 }
 
+// Returns how far a variable's first draws reach, in its own units. `spread` is in tenths.
 fn reach_of(unknown: Unknown, variable: Variable, spread: Int) -> Integer {
   stretch = if variable.choices is some(choices) and choices.value is :days(_) {
-    200  // Enough for all of a century.
+    patterned_date_stretch
   } else if unknown.domain is :date {
-    40
+    date_stretch
   } else if unknown.is_identifier {
-    400
+    identifier_stretch
   } else {
     1
   }
 
   tenths = power_of_ten(unknown.places).mul_int(spread * stretch)
-  floor_div(tenths, Integer.from_int(10)).add_int(3)
+  floor_div(tenths, Integer.from_int(10)).add_int(least_reach)
 }
 
 fn draw_within(bounds: Bounds, edit rng: Rng) -> Integer {
