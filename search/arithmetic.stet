@@ -36,6 +36,10 @@ pub data Arithmetic { network: Network, variables: Map<Cell, Variable> = Map() }
 // A cell, and the decimal place that it counts.
 data Scaled { cell: Cell, places: Size }
 
+// The two sides of a comparison or a gap. `a` and `b` are `first` and `second` at the same scale,
+// where both count `places`.
+data Sides { first: Cell, second: Cell, a: Cell, b: Cell, places: Size }
+
 type Builder {
   puzzle: read Puzzle,
   built: Arithmetic,
@@ -107,7 +111,7 @@ fn Builder.add_unknown(
     day_bounds(unknown)
   }
 
-  // Choices with no gaps, such as a century's days, need only bounds, which cost far less.
+  // Choices with no holes, such as a century's days, need only bounds, which cost far less.
   if choices is some(allowed) {
     bounds = allowed.value.narrowed(bounds) else panic("an original is among its choices")
   }
@@ -165,8 +169,8 @@ fn Builder.add_order(
     @by_unknown[index] = Scaled { cell: @built.network.add_cell(bounds), places: 0 }
   }
 
-  gap = if @puzzle.unknowns[second].is_numeric() { 1 } else { 0 }
-  @built.network.constrain(:at_most(@by_unknown[first].cell, @by_unknown[second].cell, gap))
+  margin = if @puzzle.unknowns[second].is_numeric() { 1 } else { 0 }
+  @built.network.constrain(:at_most(@by_unknown[first].cell, @by_unknown[second].cell, margin))
 }
 
 fn last_day_by(text: Str) -> Integer {
@@ -174,39 +178,47 @@ fn last_day_by(text: Str) -> Integer {
 }
 
 fn Builder.add_comparison(edit self, left: Operand, relation: Relation, right: Operand) {
-  (first, second) = (@add_operand(left, 0), @add_operand(right, 0))
-  places = max(first.places, second.places)
-  (a, b) = (@rescale(first, places), @rescale(second, places))
-  least_gap = @least_gap(left, right, places)
+  sides = @add_sides(left, right)
+  Sides { a, b, places, .. } = sides
+  margin = @margin_between(left, right, places)
   match relation {
     :less_than => @built.network.constrain(:at_most(a, b, 1))
-    :at_most => @built.network.constrain(:at_most(a, b, least_gap))
-    :at_least => @built.network.constrain(:at_most(b, a, least_gap))
+    :at_most => @built.network.constrain(:at_most(a, b, margin))
+    :at_least => @built.network.constrain(:at_most(b, a, margin))
     :greater_than => @built.network.constrain(:at_most(b, a, 1))
     :not_equal => @built.network.constrain(:differs(a, b))
     :equal => {
       @built.network.constrain(:at_most(a, b, 0))
       @built.network.constrain(:at_most(b, a, 0))
-      if right is :result(_) { @set_role(first.cell, :derived) }
-      if left is :result(_) { @set_role(second.cell, :derived) }
+      @derive_from_results(left, right, sides)
     }
   }
 }
 
-// A gap ties its sides nearly as tightly as an equation does, so a total still follows from its
-// terms.
+// A near miss's gap ties its sides nearly as tightly as an equation does, so a total still follows
+// from its terms.
 fn Builder.add_gap(edit self, left: Operand, right: Operand, size: GapSize) {
+  sides = @add_sides(left, right)
+  (low, high) = ends_of(size, sides.places)
+  @built.network.constrain(:apart(sides.a, sides.b, Frozen.of(Bounds { low, high })))
+  @derive_from_results(left, right, sides)
+}
+
+fn Builder.add_sides(edit self, left: Operand, right: Operand) -> Sides {
   (first, second) = (@add_operand(left, 0), @add_operand(right, 0))
   places = max(first.places, second.places)
   (a, b) = (@rescale(first, places), @rescale(second, places))
-  (low, high) = ends_of(size, places)
-  @built.network.constrain(:apart(a, b, Frozen.of(Bounds { low, high })))
-  if right is :result(_) { @set_role(first.cell, :derived) }
-  if left is :result(_) { @set_role(second.cell, :derived) }
+  Sides { first: first.cell, second: second.cell, a, b, places }
+}
+
+// A variable that's tied to the result of some arithmetic follows from it, and is chosen last.
+fn Builder.derive_from_results(edit self, left: Operand, right: Operand, sides: Sides) {
+  if right is :result(_) { @set_role(sides.first, :derived) }
+  if left is :result(_) { @set_role(sides.second, :derived) }
 }
 
 // Returns how far apart to keep two operands that the rules allow to be equal.
-fn Builder.least_gap(self, left: Operand, right: Operand, places: Size) -> Int {
+fn Builder.margin_between(self, left: Operand, right: Operand, places: Size) -> Int {
   if not @are_distinct_identifiers(left, right) { return 0 }
 
   // Where a list goes down by a gap, its neighbors could be squeezed into the gap, and so onto the

@@ -14,7 +14,7 @@ pub data Bounds { low: Integer, high: Integer }
 pub type Constraint =
   | sum(Cell, Cell, total: Cell)
   | product(Cell, Cell, total: Cell)
-  | at_most(Cell, Cell, gap: Int)  // The first is at least `gap` below the second.
+  | at_most(Cell, Cell, margin: Int)  // The first is at least `margin` below the second.
   | differs(Cell, Cell)
   | apart(Cell, Cell, Frozen<Bounds>)  // The first minus the second is within the bounds.
   | among(Cell, Frozen<Choices>)
@@ -170,16 +170,16 @@ fn Network.apply(edit self, index: Size) {
       if quotient_of(@bounds[total], @bounds[b]) is some(bounds) { @narrow(a, bounds) }
       if quotient_of(@bounds[total], @bounds[a]) is some(bounds) { @narrow(b, bounds) }
     }
-    :at_most(a, b, gap) => {
-      @narrow(a, Bounds { low: @bounds[a].low, high: @bounds[b].high.sub_int(gap) })
-      @narrow(b, Bounds { low: @bounds[a].low.add_int(gap), high: @bounds[b].high })
+    :at_most(a, b, margin) => {
+      @narrow(a, Bounds { low: @bounds[a].low, high: @bounds[b].high.sub_int(margin) })
+      @narrow(b, Bounds { low: @bounds[a].low.add_int(margin), high: @bounds[b].high })
     }
     :differs(a, b) => {
       if @bounds[b].is_fixed() { @narrow(a, without(@bounds[a], @bounds[b].low)) }
       if @bounds[a].is_fixed() { @narrow(b, without(@bounds[b], @bounds[a].low)) }
     }
-    :apart(a, b, gap) => {
-      allowed = copy gap.value
+    :apart(a, b, difference) => {
+      allowed = copy difference.value
       @narrow(a, sum_of(@bounds[b], allowed))
       @narrow(b, difference_of(@bounds[a], allowed))
     }
