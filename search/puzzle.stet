@@ -145,7 +145,8 @@ fn Puzzle.add_groups(edit self, facts: [Fact], operands: [Operand]) {
 
   groups.retain(group => not group.unknowns.is_empty())
 
-  // The small ones go first, so that one hard group can't spend the budget of many easy ones.
+  // Those with the fewest unknowns go first, since they're usually the cheapest. But one hard text
+  // is a small group too, and can still spend the budget of all that come after it.
   groups.sort_by_int(group => group.unknowns.size)
   @groups = groups
 }

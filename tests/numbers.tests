@@ -101,7 +101,7 @@ test "what the search can't find is kept and listed, and the rest changes around
   expect unchanged(substitute_for("[1000003, 999983, 7]", checks, 1)) == ["/0", "/1"]
 }
 
-test "a hard group spends the budget only after the easy ones are solved" {
+test "a large group spends the budget only after the small ones are solved" {
   adds_up = sum_is("/0/*", "equal", `{"number":19900}`)
   checks = [("", adds_up[..]), ("/1", `"present"`)]
   made = substitute_for(`[` + list_of(200, i => "{i}") + `, "Ann"]`, checks, 1, 1_000)
