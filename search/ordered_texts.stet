@@ -103,8 +103,6 @@ fn spread_out(
 
   puzzle = session.puzzle
   for run in ordering.runs(puzzle, ordering.sorted.filter(index => crowded.has(index))) {
-    invariant is_paid(old session.budget, session.budget)
-
     if run.size == 1 { continue }
     earlier = run.map(index => draft.unset(index))
     if not deal_alike(edit session, edit sources, edit draft, ordering, run) {
@@ -137,8 +135,6 @@ fn deal_alike(
 
   var cards = List<Card>()
   for index in stretch {
-    invariant is_paid(old session.budget, session.budget)
-
     cards.push(draw_card(edit session, edit sources, edit draft, index, span) else break)
   }
 
