@@ -239,7 +239,8 @@ fn outermost_stride(moves: [read Move], may_end: Bool, end: End) -> Stride? {
   best
 }
 
-fn Speller.open_moves(self, here: Size, length: Size, longest: Int) -> List<read Move> {
+// It's inline because a walk calls it for every character.
+inline fn Speller.open_moves(self, here: Size, length: Size, longest: Int) -> List<read Move> {
   var open = List<read Move>()
   if @junctions[here].moves is some(moves) {
     for move in moves {
