@@ -1,7 +1,8 @@
 # standin
-Replaces a private record's contents with invented values that pass and fail the same rules, so that a validation problem can be shared without the customer's details.
+When a validator rejects a customer's record, support staff need to see the problem without seeing the customer's details. This package makes a *substitute* for such a record. The substitute has the same shape and invented values, and it passes and fails the same rules at the same places. If any of the original values are still in it, the package tells you which, so that you can decide whether it's fit to share.
 
-Add it to a project with `stet add PATH_TO_THIS_FOLDER support/standin`. Then give it a JSON record, your rules and a random number generator:
+## Making a substitute
+Add the package to your project with `stet add PATH_TO_THIS_FOLDER support/standin`. Then give `substitute` a JSON record, your rules and a random number generator. You can save this program as src/main.stet, and run it with `stet run src/main.stet`:
 
 ```stet
 import json
@@ -26,24 +27,69 @@ fn main() {
 }
 ```
 
-demo/ has a fuller example, with its order and its rules in JSON files. Run it with `stet run demo/main.stet`.
+The values differ from run to run. One run printed this, with the last two lines on standard error:
+
+```text
+{"name":"awttblnqor","currency":"GBP","prices":[175.01,5.29],"total":57.17}
+check before sharing: /currency
+check this name too: name
+```
+
+The name and the numbers are invented, and the total is still wrong. The currency is listed because "GBP" is the only value that passes its rule, so it couldn't change. The member called `name` is listed because no rule mentions it, and the names of members are never changed.
+
+demo/ has a fuller example, with its order and its rules in JSON files. Run it from this folder with `stet run demo/main.stet`.
+
+## Before you share one
+**Share only a Substitute's `record`.** Its other fields describe the original, and are there to help you decide:
+- `survivors` lists each original value that's still there, with its path and the rules that read it. A survivor may be unchanged in its own place, because it was kept or was drawn again by chance. Or it may be spelled like a value or a name elsewhere, as small numbers often are by chance.
+- `unknown_names` lists the member names that no rule spells out. Look for any that are private, such as the keys of a map of e-mail addresses.
+- `near_misses` lists the extra details that a rule keeps if you mark it as [near](#near-rules), such as how many digits a mistyped code had.
+- `is_budget_spent` is true if the search for values was cut short. Whatever it didn't get to is unchanged, and is among the survivors.
+
+Even with no survivors, a substitute [still shows some things](#what-a-substitute-still-shows), such as the record's shape and why it failed.
+
+## What's proved and what's tested
+The proofs start from the record as it's been read into values, and from the rules as they've been parsed. Reading and writing JSON, parsing rules and writing paths are only tested. The proofs cover the calls that return, and it's only tested that `substitute` doesn't panic.
+
+**It isn't proved that a value that a rule reads gets replaced.** A substitute that kept them all, and listed them, would meet every proof. So always look at the survivors.
+
+**These are proved:**
+- A text, a number or a bool that no rule reads has no effect on the substitute's `record`, apart from its JSON type. Names and list sizes still show, even inside a field that no rule reads. A value counts as read exactly if a rule's paths reach it, which depends only on the record's shape (rules/reading.stet).
+- The survivors include the path of every value that's unchanged, and of every text or number that equals a value anywhere in the substitute, or is spelled like a value or a name there. What counts as spelled alike is only tested, and so are a survivor's other fields, and that nothing else is listed.
+- `unknown_names` has every member name that no rule spells out. Finding the names that the rules spell out is only tested.
+- The search ends, it takes no more than `budget` steps, and `is_budget_spent` is true if it ran out. A step is drawing a choice or a number, weighing a character or applying a constraint. It's only tested that copying lists and patterns counts too. Nothing bounds the time that one step takes.
+- The function that works out a text's [form](#near-rules) never returns a letter, a digit or a character beyond ASCII, other than the four marks.
+- `substitute` fails only where `verdicts`, which just applies the rules, fails too. Which records and rules that refuses is only tested.
+
+**These are checked on every call,** so a mistake would be a panic and never a wrong substitute. It's proved that no substitute is returned without passing these checks, whatever the budget:
+- The substitute has the same names and list sizes.
+- It passes and fails the same rules at the same paths. It's only tested that the checks mean what this page says, and that a rule fails at the same parts.
+- [Identifiers](#identifiers) that matched still match, and distinct ones stay distinct. It's proved that this covers the values that `identifier`, `unique` or `refers_to` reads, two fields that are compared for equality, and any text that a rule reads, unless it's a date or on some rule's list. Picking out the other identifiers is only tested.
+- Each [timestamp](#timestamps) that a rule reads is still a timestamp. Telling whether a text is one is only tested.
+- Each [date](#dates) that was found to be a field of a `compare`, or read by an `ascending`, is still a real date. Finding those, and telling whether a text is a date, are only tested.
+- The substitute has the same near misses as the record, and those are the ones in `near_misses`. Finding the misses, and working out a gap's size or a text's form, are only tested.
+
+**These are only tested:**
+- Each check means what this page says, and the identifiers and the near misses are just those that it describes. The tests compare them with a separate, plain implementation on randomly drawn records and rules. They also check the verdicts, failing parts, matches, survivors and unread fields of those records' substitutes.
+- A value keeps its JSON type.
+- A value that's replaced has no effect on the substitute, which therefore doesn't show when a timestamp was. The search is never given the record, and can only see an original by keeping it (search/progress.stet).
+- A near rule shows no more than its entries in `near_misses`, and makes no difference if it has none.
+- A text, a price or a date with thousands of possible values is unchanged in no more than about 1 run of 100.
+- Time and memory grow in step with the record when a rule on each line looks at all the lines, and memory does when many values are on one long list.
+- The search seldom gives up, even on a sorted list of codes, dates or timestamps of which many are mistyped or fail a pattern.
+
+The known exceptions to the last three are under [Limits](#limits). The rest of this page has the fine points.
 
 ## Calls
 | Call | What it does |
 |-|-|
-| `substitute(record, rules, edit rng, budget)` | Returns a `Substitute`. The same arguments give the same one. |
-| `verdicts(record, rules)` | Returns each rule's name, path and whether it passed, for each place that it applies to. |
-| `read_rules(json)` | Reads a list of rules, such as `[{"name": "born", "at": "/born", "check": "date"}]`. |
+| `substitute(record, rules, edit rng, budget)` | It returns a `Substitute`. The same arguments give the same one. |
+| `verdicts(record, rules)` | It returns each rule's name, its path and whether it passed, for each place that the rule applies to. |
+| `read_rules(json)` | It reads a list of rules, such as `[{"name": "born", "at": "/born", "check": "date"}]`. |
 
-`substitute` and `verdicts` fail with a `Problem` if a rule is malformed, or reads a number that has over 1,000 digits on one side of its point.
+`substitute` and `verdicts` fail with a `Problem` if a rule is malformed, or if a number or a pattern is beyond the [limits](#limits).
 
-**Share only a Substitute's `record`.** Its other fields describe the original, and are for deciding whether to:
-- `survivors` has each original value that's still there, with its path and the rules that read it. It's either unchanged, whether it was kept or drawn again by chance, or spelled like a value or a name elsewhere, as small numbers often are by chance.
-- `unknown_names` has the member names that no rule spells out. Names are never changed, so look for any that are data, such as a map's keys.
-- `near_misses` has every gap and form that the [near rules](#near-rules) keep.
-- `is_budget_spent` says that the search was cut short. Whatever it didn't get to is unchanged, and among the survivors.
-
-`budget` counts steps of the search, and defaults to 50 million, which is usually about ten seconds' worth. It can be minutes if numbers with hundreds of digits are multiplied, and it doesn't cover checking the record. An order of 20,000 lines takes about two seconds. A rule that ties each of n values to the sum of them all takes n² steps, and n numbers or dates that have to be on a list of m take n × m.
+`budget` counts steps of the search and not time, so that the same call always gives the same answer. You can leave it out. The default is 50 million, which is usually about ten seconds' worth, and an order of 20,000 lines takes about two seconds.
 
 ## Rules
 A rule has a `name`, a `check`, and the path `at` which to apply it, which defaults to the whole record. Paths are JSON Pointers in which `*` is every item or member, as in `/lines/*/price`. One that doesn't begin with `/` starts at the place being checked, so `""` is that place and `../currency` is its neighbor. In a name, write `~0` for `~`, `~1` for `/`, `~2` for `*` and `~3` for a dot in `..`.
@@ -54,7 +100,7 @@ A rule has a `name`, a `check`, and the path `at` which to apply it, which defau
 | `{"kind": "text"}` | It's of that type: `null`, `bool`, `number`, `text`, `list` or `object`. |
 | `{"min_length": 2}`, `max_length` | A text has at least, or at most, that many code points, or a list or an object that many items. |
 | `{"max_places": 2}` | A number needs no more decimal places. With 0, it's whole. |
-| `{"pattern": "[A-Z]\\d+"}` | The whole text matches. Patterns have `. [] [^] () \| * + ? {n,m}` and ASCII `\d \w \s`, but no lookaround or backreferences. |
+| `{"pattern": "[A-Z]\\d+"}` | The whole text matches. Patterns have `. [] [^] () \| * + ? {n,m}` and ASCII `\d \w \s`. A `.` matches a line break too. |
 | `{"one_of": ["kg", 1, null]}` | It equals one of those. |
 | `"date"` | It's a real date, written YYYY-MM-DD. |
 | `"luhn"` | It's a text of digits that ends in a Luhn check digit. |
@@ -72,9 +118,11 @@ A term is `{"field": PATH}`, `{"number": 1.5}`, `{"sum": PATH}`, `{"count": PATH
 
 A value that's missing or of the wrong type fails, so write `{"when": ["present", CHECK]}` for an optional one. `sum`, `count`, `ascending` and `unique` skip what's missing or null.
 
-**Identifiers** that matched still match, and distinct ones stay distinct. They are:
-- the values that `identifier`, `unique` or `refers_to` reads, two fields that are compared for equality, and texts that are put in order, unless both are dates
-- any other text that a rule reads, unless some rule finds it to be a date or one of a list
+## Identifiers
+Identifiers that matched still match, and distinct ones stay distinct. These values are identifiers:
+- Any value that `identifier`, `unique` or `refers_to` reads is one, and so are two fields that are compared for equality.
+- Two texts that are put in order are, unless both are dates.
+- Any other text that a rule reads is one, unless some rule finds it to be a date or one of a list.
 
 So if an id is a plain number, or no rule reads it, give it an `identifier` rule.
 
@@ -133,40 +181,25 @@ Values are invented with no regard for the originals. Take two records that are 
 
 **Fields with few values will often be listed by chance,** as a bool is half the time. **Running again until none is listed gives them away,** since a reader then knows that each original is one of the values that are missing.
 
-## What's proved and what's tested
-The proofs start from the record as it's been read into values, and from the rules as they've been parsed. Reading and writing JSON, parsing rules and writing paths are only tested. The proofs cover the calls that return: that `substitute` doesn't panic is only tested.
+## Limits
+**Some numbers and patterns are refused or misread.**
+- A number that a rule reads or contains is refused if it has over 1,000 digits on one side of its point.
+- A pattern is refused if it has lookaround or a backreference, if its groups are nested about 200 deep, or if its counts expand to over 100,000 steps.
+- A POSIX class such as `[[:alpha:]]` isn't refused, and is read as plain characters.
 
-**It isn't proved that a value that a rule reads gets replaced.** A substitute that kept them all, and listed them, would meet every proof. So always look at the survivors.
+**Some records are slow.** The budget doesn't cover reading and checking the record, and a step takes longer with longer numbers and larger patterns.
+- A large count over a repeat is slow, whatever the budget. `(\S+\s*){1,500}` on 500 texts of 2 KB takes minutes.
+- The default budget can take minutes if numbers with hundreds of digits are multiplied.
+- A rule that ties each of n values to the sum of them all takes n² steps, and n numbers or dates that have to be on a list of m take n × m.
 
-**Checked on every call,** where a mistake would be a panic and never a wrong substitute. It's proved that none is returned without passing these checks:
-- The substitute has the same names and list sizes.
-- It gets the same verdicts at the same paths. That the checks mean what this page says, and that a rule fails at the same parts, are only tested.
-- It has the same gaps and forms as the record, at any budget, and those are the ones in `near_misses`. Finding the misses, and working out a gap's size or a text's form, are only tested.
-- Identifiers match exactly where they did. It's proved that this covers the values that `identifier`, `unique` or `refers_to` reads, two fields that are compared for equality, and any text that a rule reads, unless it's a date or on some rule's list. Picking out the other identifiers is only tested.
-- Each timestamp that a rule reads is still a timestamp, at any budget. Telling whether a text is one is only tested.
-- Each date that was found to be a field of a `compare`, or read by an `ascending`, is still a real date, at any budget. Finding those, and telling whether a text is a date, are only tested.
+**Some values come up far more often than others,** so an original with such a value is often unchanged.
+- A product with no lower limit, such as a weight times a price, mostly comes out as 0.00.
+- A value can be unchanged in more than 1 run of 100 where the rules crowd many values together, as when thousands are in order or share a small total.
 
-**Proved:**
-- A text, a number or a bool that no rule reads has no effect on the substitute's `record`, apart from its JSON type. Names and list sizes still show, even inside a field that no rule reads. A value counts as read exactly if a rule's paths reach it, which depends only on the record's shape (rules/reading.stet).
-- The survivors include the path of every value that's unchanged, and of every text or number that equals a value anywhere in the substitute, or is spelled like a value or a name there. What counts as spelled alike is only tested, and so are a survivor's other fields, and that nothing else is listed.
-- `unknown_names` has every member name that no rule spells out. Finding the names that the rules spell out is only tested.
-- The search ends, it takes no more than `budget` steps, and `is_budget_spent` is true if it ran out. A step is drawing a choice or a number, weighing a character or applying a constraint. That copying lists and patterns counts too is only tested. Nothing bounds the time that one step takes, which grows with the numbers' digits and the patterns' sizes.
-- The function that works out a form never returns a letter, a digit or a character beyond ASCII, other than the four marks.
-- `substitute` fails only where `verdicts` does. Which records and rules that refuses is only tested.
-
-**Only tested:**
-- What each check means, exactly which values are identifiers, and which gaps and forms are listed. These are compared with a separate, plain implementation on drawn records and rules, which also test the verdicts, failing parts, matches, survivors and unread fields of their substitutes.
-- That a value keeps its JSON type.
-- That a value that's replaced has no effect on the substitute, and so that it doesn't show when a timestamp was. The search is never given the record, and can only see an original by keeping it (search/progress.stet).
-- That a near rule shows no more than its entries, and makes no difference if it has none.
-- That a text, a price or a date with thousands of possible values is unchanged in no more than about 1 run of 100. It can be more where the rules crowd many values together, as when thousands are in order or share a small total.
-- That time and memory grow in step with the record when a rule on each line looks at all the lines, and memory does when many values are on one long list.
-- That the search seldom gives up, even on a sorted list of codes, dates or timestamps of which many are mistyped or fail a pattern.
-
-## Where the search gives up
-It may miss a solution that exists, and then keeps and lists the originals. These are the kinds of record that are known to do that:
-- Texts in an order that also goes down in places, where they need nearly every value that their list or their pattern has. Other texts in that order may be kept with them.
-- Very long sorted lists whose values go in and out of a pattern. About 20,000 such dates spend the default budget, and so do about 200,000 timestamps.
-- Dates that have to be in order with a text that has a form or a narrow pattern, and are also tied by arithmetic on their `days`.
-- Amounts that are tied by a product that few of them fit, such as a fixed rate of 1.0837. They may be kept, or come out as 0.00 and so leave a 0.00 unchanged.
-- A running balance of thousands of rows, or a text that has to match a dozen patterns such as `.*word.*`. Either can spend the budget, and then easier values are kept too.
+**The search may miss a solution that exists.** It then keeps and lists the originals. These kinds of record are known to do that:
+- Texts in an order that also goes down in places may be kept if they need nearly every value that their list or their pattern has. Other texts in that order may be kept with them.
+- Part of a list of dates may be kept if many are mistyped, it goes down in places, and both `ascending` and `date` are near.
+- Dates may be kept if they have to be in order with a text that has a form or a narrow pattern, and are also tied by arithmetic on their `days`.
+- Amounts may be kept if they're tied by a product that few of them fit, such as a fixed rate of 1.0837. Or they may come out as 0.00, and so leave a 0.00 unchanged.
+- A very long sorted list whose values go in and out of a pattern can spend the default budget. About 20,000 such dates do, and so do about 200,000 timestamps.
+- A running balance of thousands of rows can spend the budget, and so can a text that has to match a dozen patterns such as `.*word.*`. Easier values are then kept too.
